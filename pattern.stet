@@ -1,0 +1,71 @@
+// Reads a pattern's text, such as `/shop//item`, into the moves that the automaton makes for it.
+
+import scan { Scanner }
+
+// A step of a pattern is one or more moves. `//item` is `any_depth` and then `child("item")`.
+pub type Move =
+  | any_depth  // Passes over any number of levels, including none.
+  | child(Text)
+  | any_child
+
+// The offset is in bytes, from the start of the pattern.
+pub data SyntaxError { offset: Size, message: Text }
+
+// Punctuation that patterns don't use is left out too, so that XPath's `a|b` or `text()` is refused
+// and not read as a name that never matches.
+const name_ends = ascii_set_where(c => {
+  not (c is 'a'..='z' | 'A'..='Z' | '0'..='9' | '_' | '-' | '.' | ':')
+})
+
+pub fn parse(text: Str) -> List<Move> fails SyntaxError {
+  var input = scan.new(text.trim_end()), moves = List<Move>()
+  if not input.eat_token("/") {
+    fail error_at(input.offset(), "a pattern starts with / or //")
+  }
+
+  loop {
+    read_step(edit input, edit moves)
+    if input.is_at_end() { return moves }
+    expect_token(edit input, "/")
+  }
+}
+
+// Reads what follows a step's first slash.
+fn read_step(edit input: Scanner, edit moves: List<Move>) {
+  if input.eat("/") { moves.push(:any_depth) }
+  moves.push(if input.eat_token("*") { :any_child } else { :child(read_name(edit input)) })
+}
+
+fn read_name(edit input: Scanner) -> Text {
+  if input.skip_to_token() is some('\'' | '"') { return read_quoted(edit input) }
+
+  start = input.offset()
+  name = input.eat_until_one_of(name_ends)
+  if name.is_empty() { fail error_at(start, "expected a name") }
+  if name == "." or name == ".." or name.contains("::") {
+    fail error_at(start, "XPath's axes aren't supported, so put this in quotes if it's a name")
+  }
+
+  name
+}
+
+// Inside the quotes, the quote is written twice to stand for itself.
+fn read_quoted(edit input: Scanner) -> Text {
+  quote = if input.skip_to_token() == '"' { "\"" } else { "'" }
+  start = input.offset()
+  if not input.eat(quote) { fail error_at(start, "expected a value in quotes") }
+
+  var text = ""
+  loop {
+    text.add(input.eat_until_text(quote))
+    if not input.eat(quote) { fail error_at(start, "this quote is never closed") }
+    if not input.eat(quote) { return text }
+    text.add(quote)
+  }
+}
+
+fn expect_token(edit input: Scanner, token: Str) {
+  if not input.eat_token(token) { fail error_at(input.offset(), "expected {token}") }
+}
+
+fn error_at(offset: Size, message: Str) -> SyntaxError { SyntaxError { offset, message } }

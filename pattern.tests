@@ -1,0 +1,42 @@
+// Returns the offset and the message with which a pattern is refused.
+fn refusal(text: Str) -> Text {
+  _ = parse(text) catch e { return "{e.offset}: {e.message}" }
+  "accepted"
+}
+
+test "child steps, any-depth steps and wildcards" {
+  expect parse("/shop/item") == [:child("shop"), :child("item")]
+  expect parse("//item/*") == [:any_depth, :child("item"), :any_child]
+  expect parse(" /a // * ") == [:child("a"), :any_depth, :any_child]
+}
+
+test "a name may have a prefix, digits and letters of any script" {
+  expect parse("/dc:title/0/größe/a-b_c.d")
+    == [:child("dc:title"), :child("0"), :child("größe"), :child("a-b_c.d")]
+}
+
+test "any name can be written in quotes" (name: Text) {
+  expect parse("/'{name.replace("'", "''")}'") == [:child(name)]
+  expect parse("/\"{name.replace("\"", "\"\"")}\"") == [:child(name)]
+}
+
+test "a star in quotes is a name" { expect parse("/'*'/''") == [:child("*"), :child("")] }
+
+test "a broken step is refused, with its place" {
+  expect refusal("") == "0: a pattern starts with / or //"
+  expect refusal("item") == "0: a pattern starts with / or //"
+  expect refusal("/") == "1: expected a name"
+  expect refusal("/a/") == "3: expected a name"
+  expect refusal("/a///b") == "4: expected a name"
+  expect refusal("/a b") == "3: expected /"
+  expect refusal("/a/'b") == "3: this quote is never closed"
+}
+
+test "XPath that means something else here is refused" {
+  expect refusal("/a|/b") == "2: expected /"
+  expect refusal("/a/text()") == "7: expected /"
+  expect refusal("/a/@id") == "3: expected a name"
+  expect refusal("/dc:*") == "4: expected /"
+  expect refusal("/a/{each(".", "..", "parent::b")}")
+    == "3: XPath's axes aren't supported, so put this in quotes if it's a name"
+}

@@ -1,0 +1,84 @@
+// All of a table's patterns as one tree of states, in which patterns that begin with the same moves
+// share the states for them. A node *reaches* a state if its ancestry matches the moves that lead
+// there from the start.
+
+import ./pattern { Move }
+
+pub type StateId = index of Automaton.states
+
+// A number for each name that some pattern mentions, so that a node's name is hashed only once.
+pub type NameId = Size
+
+// A rule's position in its table, and its rank.
+pub data Candidate { rule: Size, rank: Int }
+
+pub data State {
+  // The moves to a child of the node that reached this state.
+  children: Map<NameId, StateId> = Map(),
+  any_child: StateId? = none,
+
+  // The move that stays on that node.
+  any_depth: StateId? = none,
+
+  // Whether an any-depth move leads here, so that a node's descendants reach this state if it does.
+  is_inherited: Bool = false,
+
+  // The best of the rules whose patterns end here.
+  best: Candidate? = none,
+}
+
+pub type Automaton {
+  pub readonly states: List<State> = [State {}],
+  pub readonly names: Map<Text, NameId> = Map(),
+}
+
+pub fn Automaton.new() -> Automaton { Automaton {} }
+
+// The state that the document reaches, above its root.
+pub fn Automaton.start(self) -> StateId { StateId.at(@states, 0) }
+
+pub fn Automaton.add(edit self, moves: [Move], candidate: Candidate) {
+  var at = @start()
+  for move in moves {
+    at = @target(at, move) else { @add_state(at, move) }
+  }
+
+  edit state = @states[at]
+  state.best = better_of(state.best, candidate)
+}
+
+// Returns where a move leads, if an earlier pattern has made it from the same state.
+fn Automaton.target(self, source: StateId, move: Move) -> StateId? {
+  state = @states[source]
+  match move {
+    :any_depth => state.any_depth
+    :child(name) => state.children.get(try @names.get(name))
+    :any_child => state.any_child
+  }
+}
+
+fn Automaton.add_state(edit self, source: StateId, move: Move) -> StateId {
+  @states.push(State { is_inherited: move is :any_depth })
+  added = StateId.at(@states, @states.size - 1)
+
+  edit state = @states[source]
+  match move {
+    :any_depth => state.any_depth = added
+    :child(name) => state.children[@names.get_or_insert(name, @names.size)] = added
+    :any_child => state.any_child = added
+  }
+
+  added
+}
+
+// The higher rank wins, and then the rule that was registered first.
+pub fn better_of(best: Candidate?, other: Candidate) -> Candidate {
+  first = best else return other
+  if other.rank > first.rank or (other.rank == first.rank and other.rule < first.rule) {
+    other
+  } else {
+    first
+  }
+}
+
+pub fn State.has_child_moves(self) -> Bool { not @children.is_empty() or @any_child is not none }

@@ -1,0 +1,77 @@
+// Makes a rule whose outcome is its own pattern.
+fn rule(pattern: Str, rank: Int = 0) -> Rule<Text> { Rule { pattern, outcome: pattern, rank } }
+
+// Feeds a matcher events such as "a b / /", in which each slash closes a node, and lists each node
+// that has a winner as "its number:its outcome".
+fn winners(take rules: List<Rule<Text>>, events: Str) -> Text {
+  var matcher = RuleTable.new(rules).matcher(), found = List<Text>(), number = 0
+  for event in events.words() {
+    if event == "/" {
+      matcher.close()
+      continue
+    }
+
+    number += 1
+    if matcher.open(event).winner is some(winner) { found.push("{number}:{winner.outcome}") }
+  }
+
+  found.join(" ")
+}
+
+test "a child step goes down exactly one level" {
+  expect winners([rule("/a/b")], "a b b / / c b / / b / / b") == "2:/a/b 6:/a/b"
+  expect winners([rule("/*/*")], "a b c / / d") == "2:/*/* 4:/*/*"
+}
+
+test "an any-depth step goes down one level or more" {
+  expect winners([rule("//a")], "a b a") == "1://a 3://a"
+  expect winners([rule("/a//a")], "a a b a / / / / b a") == "2:/a//a 4:/a//a"
+}
+
+test "a partial match that fails doesn't hide one that starts inside it" {
+  expect winners([rule("//a/a/b")], "a a a b") == "4://a/a/b"
+}
+
+test "the highest rank wins, and then the first rule" {
+  expect winners([rule("//*", -1), rule("//b"), rule("/a/b", 1)], "a b b") == "1://* 2:/a/b 3://b"
+  expect winners([rule("//a"), rule("/a")], "a") == "1://a"
+  expect winners([rule("/a"), rule("//a")], "a") == "1:/a"
+  expect winners([rule("/a", Int.min_value()), rule("/*", Int.max_value())], "a") == "1:/*"
+}
+
+test "an empty table matches nothing" { expect winners([], "a b / /") == "" }
+
+test "patterns share the states of the steps that they begin with" {
+  rule_table = RuleTable.new([rule("/a//b/c"), rule("/a//b/d"), rule("/a//b"), rule("/a//b/c")])
+  expect rule_table.automaton.states.size == 6  // The start, a, //, b, c and d.
+}
+
+test "a bad pattern's error says which rule has it, and where" {
+  expect RuleTable.new([rule("/a"), rule("/a/")]) fails :bad_pattern(1, 3, "expected a name")
+  expect "{RuleError.bad_pattern(1, 3, "expected a name")}" == "rule 1, at byte 3: expected a name"
+}
+
+test "a node's winner can be asked for again until it closes" {
+  var matcher = RuleTable.new([rule("/a")]).matcher()
+  expect matcher.winner() is none
+  winner = matcher.open("a").winner
+  _ = matcher.open("b")
+  expect matcher.winner() is none and matcher.depth() == 2
+  matcher.close()
+  expect matcher.winner() == winner and winner?.rule == 0
+}
+
+test "a close with nothing open fails, and the matcher can go on" {
+  var matcher = RuleTable.new([rule("/a")]).matcher()
+  expect matcher.close() fails NothingOpen {}
+  expect matcher.open("a").winner?.rule == 0
+}
+
+test "a state that's reached in many ways is active only once" {
+  var matcher = RuleTable.new([rule("//a".repeat(20))]).matcher()
+  for depth in 1..=100 {
+    expect (matcher.open("a").winner is not none) == (depth >= 20)
+  }
+
+  expect matcher.stack.active.size <= 100 * 21
+}

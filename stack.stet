@@ -1,0 +1,86 @@
+// Runs an automaton down a tree, and keeps the active states of each node that's open.
+
+import ./automaton { Automaton, Candidate, StateId, better_of }
+
+// What's kept for an open node, or for the document above the root.
+pub data Frame {
+  // Where its part of `Stack.active` begins. That part ends where the next frame's begins.
+  first_active: Size,
+
+  winner: Candidate? = none,
+}
+
+pub type Stack {
+  // The first frame is the document's, and is never closed.
+  frames: List<Frame>,
+
+  // For each frame, the states that its node reached and that have moves to a child. No frame has
+  // a state twice.
+  pub readonly active: List<StateId> = [],
+
+  // The rest is scratch space for the node that's being opened. These are the states that it has
+  // reached, and whose moves haven't been followed yet.
+  pending: List<StateId> = [],
+
+  // Marks the inherited states that it has reached by itself, and so doesn't take from its parent.
+  is_renewed: SideTable<StateId, Bool>,
+}
+
+pub fn Stack.new(automaton: Automaton) -> Stack {
+  var stack = Stack {
+    frames: [Frame { first_active: 0 }],
+    is_renewed: SideTable<StateId, Bool>.filled(automaton.states, false),
+  }
+
+  start = automaton.start()
+  stack.active.push(start)
+  if automaton.states[start].any_depth is some(below) { stack.active.push(below) }
+  stack
+}
+
+pub fn Stack.depth(self) -> Size { @frames.size - 1 }
+
+pub fn Stack.top(self) -> Frame { @frames[@frames.size - 1] }
+
+pub fn Stack.open(edit self, automaton: Automaton, name: Str) {
+  parent = @top()
+  var frame = Frame { first_active: @active.size }
+
+  name_id = automaton.names.get(name)
+  for id in @active[parent.first_active..] {
+    state = automaton.states[id]
+    if name_id is some(known) and state.children.get(known) is some(next) { @pending.push(next) }
+    if state.any_child is some(next) { @pending.push(next) }
+  }
+
+  while @pending.pop() is some(id) {
+    state = automaton.states[id]
+    if state.best is some(candidate) { frame.winner = better_of(frame.winner, candidate) }
+    if state.has_child_moves() { @active.push(id) }
+    if state.any_depth is some(next) { @pending.push(next) }
+  }
+
+  @inherit(automaton, parent.first_active, frame.first_active)
+  @frames.push(frame)
+}
+
+// Adds the inherited states of the parent's part of `active` to the new node's part. Leaving out
+// those that it already has is what keeps `//a//a//a` from taking exponential time.
+fn Stack.inherit(edit self, automaton: Automaton, parent_start: Size, own_start: Size) {
+  own_end = @active.size
+  for id in @active[own_start..] { @is_renewed[id] = true }
+
+  for at in parent_start..own_start {
+    id = @active[at]
+    if automaton.states[id].is_inherited and not @is_renewed[id] { @active.push(id) }
+  }
+
+  for id in @active[own_start..own_end] { @is_renewed[id] = false }
+}
+
+pub fn Stack.close(edit self) {
+  require @depth() > 0
+
+  @active.truncate(@top().first_active)
+  _ = @frames.pop()
+}

@@ -54,8 +54,15 @@ pub fn RuleTable.matcher(self) -> Matcher<Outcome> {
 // The rule that a node gets. `rule` is its position in the table's list of rules.
 pub data Match<Outcome: Owned + Copy> { rule: Size, outcome: Outcome }
 
-// What to do with a node. It has no winner if no rule matches it.
-pub data Decision<Outcome: Owned + Copy> { winner: Match<Outcome>? }
+// What to do with a node.
+pub data Decision<Outcome: Owned + Copy> {
+  // This is none if no rule matches the node.
+  winner: Match<Outcome>?,
+
+  // If this is false, nothing inside the node can match, so its descendants' events can be left
+  // out. The node itself still has to be closed.
+  descend: Bool,
+}
 
 // A close event arrived when no node was open.
 pub data NothingOpen {}
@@ -73,7 +80,7 @@ pub fn Matcher.depth(self) -> Size { @stack.depth() }
 // Begins a child of the innermost open node, or a root if none is open.
 pub fn Matcher.open(edit self, name: Str) -> Decision<Outcome> {
   @stack.open(@rule_table.automaton, name)
-  Decision { winner: @winner() }
+  Decision { winner: @winner(), descend: @stack.descend() }
 }
 
 // Ends the innermost open node.
@@ -84,6 +91,6 @@ pub fn Matcher.close(edit self) fails NothingOpen {
 
 // Returns the rule that the innermost open node got, for handling its text or its end.
 pub fn Matcher.winner(self) -> Match<Outcome>? {
-  rule = (try @stack.top().winner).rule
+  rule = (try @stack.winner()).rule
   Match { rule, outcome: @rule_table.rules[rule].outcome }
 }

@@ -75,3 +75,30 @@ test "a state that's reached in many ways is active only once" {
 
   expect matcher.stack.active.size <= 100 * 21
 }
+
+// Opens each node of a path such as "a b" inside the one before, and returns the last decision.
+fn decision_at(take rules: List<Rule<Text>>, path: Str) -> Decision<Text> {
+  var matcher = RuleTable.new(rules).matcher()
+  path.words().map(name => matcher.open(name)).last() else panic("the path is empty")
+}
+
+test "a subtree is skippable once no pattern can go on into it" {
+  rules = [rule("/a/b/c"), rule("/a/d//e")].list()
+  expect decision_at(rules, each("a", "a b", "a d", "a d x x", "a d e")).descend
+  expect not decision_at(rules, each("x", "a x", "a b c", "a b x", "x a", "x a b")).descend
+  expect not decision_at([], "a").descend
+}
+
+test "reading a skippable subtree anyway finds nothing, and takes no memory" {
+  var matcher = RuleTable.new([rule("/a/b")]).matcher()
+  _ = matcher.open("a")
+  expect matcher.open("b").winner?.rule == 0
+  for _ in 0..50 {
+    expect matcher.open("b") == Decision { winner: none, descend: false }
+  }
+
+  expect matcher.depth() == 52 and matcher.stack.frames.size == 3
+
+  for _ in 0..50 { matcher.close() }
+  expect matcher.winner()?.rule == 0
+}

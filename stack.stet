@@ -8,11 +8,17 @@ pub data Frame {
   first_active: Size,
 
   winner: Candidate? = none,
+
+  // Whether any of its descendants could have a winner.
+  descend: Bool = true,
 }
 
 pub type Stack {
   // The first frame is the document's, and is never closed.
-  frames: List<Frame>,
+  pub readonly frames: List<Frame>,
+
+  // The number of open nodes below a frame that said not to descend. They need no frames.
+  skipped: Size = 0,
 
   // For each frame, the states that its node reached and that have moves to a child. No frame has
   // a state twice.
@@ -38,12 +44,25 @@ pub fn Stack.new(automaton: Automaton) -> Stack {
   stack
 }
 
-pub fn Stack.depth(self) -> Size { @frames.size - 1 }
+pub fn Stack.depth(self) -> Size { @frames.size - 1 + @skipped }
 
-pub fn Stack.top(self) -> Frame { @frames[@frames.size - 1] }
+fn Stack.top(self) -> Frame { @frames[@frames.size - 1] }
+
+// The winner of the innermost open node.
+pub fn Stack.winner(self) -> Candidate? {
+  if @skipped > 0 { none } else { @top().winner }
+}
+
+// Whether any descendant of the innermost open node could have a winner.
+pub fn Stack.descend(self) -> Bool { @top().descend }
 
 pub fn Stack.open(edit self, automaton: Automaton, name: Str) {
   parent = @top()
+  if not parent.descend {
+    @skipped += 1
+    return
+  }
+
   var frame = Frame { first_active: @active.size }
 
   name_id = automaton.names.get(name)
@@ -61,6 +80,7 @@ pub fn Stack.open(edit self, automaton: Automaton, name: Str) {
   }
 
   @inherit(automaton, parent.first_active, frame.first_active)
+  frame.descend = @active.size > frame.first_active
   @frames.push(frame)
 }
 
@@ -80,6 +100,11 @@ fn Stack.inherit(edit self, automaton: Automaton, parent_start: Size, own_start:
 
 pub fn Stack.close(edit self) {
   require @depth() > 0
+
+  if @skipped > 0 {
+    @skipped -= 1
+    return
+  }
 
   @active.truncate(@top().first_active)
   _ = @frames.pop()

@@ -56,6 +56,7 @@ fn expect_agreement(rules: [ModelRule], events: [Event]) {
         ancestry.push(node)
         decision = matcher.open(node.name)
         expect decision.winner?.rule == model.winner(rules, ancestry)
+        expect decision.descend == model.could_match_below(rules, ancestry)
         expect decision.winner?.outcome == decision.winner?.rule
       }
       :close => {
@@ -73,5 +74,41 @@ test "each node gets the rule that its full ancestry gives" (seed: u64) {
   var rng = random.new(seed)
   for _ in 0..10 {
     expect_agreement(random_rules(edit rng), random_events(edit rng))
+  }
+}
+
+// Gives one matcher every event, and another only those outside the subtrees that it says to skip.
+fn expect_skipping_loses_nothing(rules: [ModelRule], events: [Event]) {
+  var reader = matcher_for(rules), skipper = matcher_for(rules), ancestry = List<Node>()
+  var is_skipping = false
+  for event in events {
+    match event {
+      :open(node) => {
+        ancestry.push(node)
+        decision = reader.open(node.name)
+        if is_skipping {
+          expect model.winner(rules, ancestry) is none
+        } else {
+          expect skipper.open(node.name) == decision
+          is_skipping = not decision.descend
+        }
+      }
+      :close => {
+        if ancestry.size == skipper.depth() {
+          skipper.close()
+          is_skipping = false
+        }
+
+        _ = ancestry.pop()
+        reader.close()
+      }
+    }
+  }
+}
+
+test "a skippable subtree has no match, and skipping it changes no other answer" (seed: u64) {
+  var rng = random.new(seed)
+  for _ in 0..10 {
+    expect_skipping_loses_nothing(random_rules(edit rng), random_events(edit rng))
   }
 }

@@ -33,3 +33,17 @@ pub fn winner(rules: [ModelRule], ancestry: [Node]) -> Int? {
 
   best
 }
+
+// Whether a rule has steps left over that could go on below the last node of `ancestry`.
+pub fn could_match_below(rules: [ModelRule], ancestry: [Node]) -> Bool {
+  for rule in rules {
+    for done, next in rule.steps {
+      highest = if next.is_any_depth { 0 } else { ancestry.size }
+      for depth in highest..=ancestry.size {
+        if matches(rule.steps[..done], ancestry[..depth]) { return true }
+      }
+    }
+  }
+
+  false
+}

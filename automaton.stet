@@ -2,6 +2,7 @@
 // share the states for them. A node *reaches* a state if its ancestry matches the moves that lead
 // there from the start.
 
+import ./attribute { AttributeTest }
 import ./pattern { Move }
 
 pub type StateId = index of Automaton.states
@@ -17,7 +18,8 @@ pub data State {
   children: Map<NameId, StateId> = Map(),
   any_child: StateId? = none,
 
-  // The move that stays on that node.
+  // The moves that stay on that node.
+  attribute_tests: Map<AttributeTest, StateId> = Map(),
   any_depth: StateId? = none,
 
   // Whether an any-depth move leads here, so that a node's descendants reach this state if it does.
@@ -54,6 +56,7 @@ fn Automaton.target(self, source: StateId, move: Move) -> StateId? {
     :any_depth => state.any_depth
     :child(name) => state.children.get(try @names.get(name))
     :any_child => state.any_child
+    :attribute(test) => state.attribute_tests.get(test)
   }
 }
 
@@ -66,6 +69,7 @@ fn Automaton.add_state(edit self, source: StateId, move: Move) -> StateId {
     :any_depth => state.any_depth = added
     :child(name) => state.children[@names.get_or_insert(name, @names.size)] = added
     :any_child => state.any_child = added
+    :attribute(test) => state.attribute_tests[test] = added
   }
 
   added

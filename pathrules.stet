@@ -77,9 +77,10 @@ pub type Matcher<Outcome: Owned + Copy> { rule_table: RuleTable<Outcome>, stack:
 // The number of nodes that are open.
 pub fn Matcher.depth(self) -> Size { @stack.depth() }
 
-// Begins a child of the innermost open node, or a root if none is open.
-pub fn Matcher.open(edit self, name: Str) -> Decision<Outcome> {
-  @stack.open(@rule_table.automaton, name)
+// Begins a child of the innermost open node, or a root if none is open. Each attribute is a
+// name and a value. The arguments are only borrowed for the call.
+pub fn Matcher.open(edit self, name: Str, attributes: [(Str, Str)] = []) -> Decision<Outcome> {
+  @stack.open(@rule_table.automaton, name, attributes)
   Decision { winner: @winner(), descend: @stack.descend() }
 }
 

@@ -102,3 +102,25 @@ test "reading a skippable subtree anyway finds nothing, and takes no memory" {
   for _ in 0..50 { matcher.close() }
   expect matcher.winner()?.rule == 0
 }
+
+fn passes(filter: Str, attributes: [(Str, Str)]) -> Bool {
+  var matcher = RuleTable.new([rule("/a{filter}")]).matcher()
+  matcher.open("a", attributes).winner is not none
+}
+
+test "each kind of attribute test" {
+  attributes: List<(Str, Str)> = [("id", ""), ("lang", "en-GB"), ("class", " big\tred ")]
+  expect passes(each("[@id]", "[@id='']", "[@lang='en-GB']", "[@lang!='en']"), attributes)
+  expect passes(each("[@lang^='en']", "[@class~='red']", "[not(@x)][@id]"), attributes)
+  expect not passes(each("[@ID]", "[@lang='en']", "[@lang!='en-GB']", "[@id][@x]"), attributes)
+  expect not passes(each("[@lang^='GB']", "[@class~='re']", "[@class~='bigred']"), attributes)
+}
+
+test "a missing attribute fails every comparison, and so passes its negation" {
+  test = each("@x", "@x=''", "@x!='1'", "@x^=''", "@x~='1'")
+  expect not passes("[{test}]", []) and passes("[not({test})]", [])
+}
+
+test "if an attribute is given twice, the first counts" {
+  expect passes("[@x='1'][not(@x='2')]", [("x", "1"), ("x", "2")])
+}

@@ -1,12 +1,14 @@
 // Reads a pattern's text, such as `/shop//item`, into the moves that the automaton makes for it.
 
 import scan { Scanner }
+import ./attribute { AttributeTest, Comparison }
 
 // A step of a pattern is one or more moves. `//item` is `any_depth` and then `child("item")`.
 pub type Move =
   | any_depth  // Passes over any number of levels, including none.
   | child(Text)
   | any_child
+  | attribute(AttributeTest)
 
 // The offset is in bytes, from the start of the pattern.
 pub data SyntaxError { offset: Size, message: Text }
@@ -34,6 +36,37 @@ pub fn parse(text: Str) -> List<Move> fails SyntaxError {
 fn read_step(edit input: Scanner, edit moves: List<Move>) {
   if input.eat("/") { moves.push(:any_depth) }
   moves.push(if input.eat_token("*") { :any_child } else { :child(read_name(edit input)) })
+
+  while input.eat_token("[") {
+    moves.push(:attribute(read_attribute_test(edit input)))
+    expect_token(edit input, "]")
+  }
+}
+
+fn read_attribute_test(edit input: Scanner) -> AttributeTest {
+  is_negated = input.eat_token("not")
+  if is_negated { expect_token(edit input, "(") }
+  expect_token(edit input, "@")
+  name = read_name(edit input)
+  comparison = read_comparison(edit input)
+  if is_negated { expect_token(edit input, ")") }
+  AttributeTest { name, comparison, is_negated }
+}
+
+fn read_comparison(edit input: Scanner) -> Comparison {
+  if input.eat_token("=") { return :equals(read_quoted(edit input)) }
+  if input.eat_token("!=") { return :differs(read_quoted(edit input)) }
+  if input.eat_token("^=") { return :starts_with(read_quoted(edit input)) }
+  if input.eat_token("~=") { return :has_word(read_word(edit input)) }
+  :exists
+}
+
+// Anything but one word would silently match nothing.
+fn read_word(edit input: Scanner) -> Text {
+  start = input.offset()
+  text = read_quoted(edit input)
+  if text.words().get(0) != text { fail error_at(start, "~= takes exactly one word") }
+  text
 }
 
 fn read_name(edit input: Scanner) -> Text {

@@ -40,3 +40,28 @@ test "XPath that means something else here is refused" {
   expect refusal("/a/{each(".", "..", "parent::b")}")
     == "3: XPath's axes aren't supported, so put this in quotes if it's a name"
 }
+
+test "attribute tests follow their step, in order" {
+  expect parse(`/a[@id] [ not ( @'b c' != "]" ) ]/*`) == [
+    :child("a"),
+    :attribute(AttributeTest { name: "id", comparison: :exists }),
+    :attribute(AttributeTest { name: "b c", comparison: :differs("]"), is_negated: true }),
+    :any_child,
+  ]
+}
+
+test "a broken attribute test is refused" {
+  expect refusal("/a[b]") == "3: expected @"
+  expect refusal("/a[@]") == "4: expected a name"
+  expect refusal("/a[@b") == "5: expected ]"
+  expect refusal("/a[@b=1]") == "6: expected a value in quotes"
+  expect refusal("/a[@b>'1']") == "5: expected ]"
+  expect refusal("/a[@b and @c]") == "6: expected ]"
+  expect refusal("/a[not @b]") == "7: expected ("
+  expect refusal("/a[not(@b]") == "9: expected )"
+  expect refusal("/[@b]") == "1: expected a name"
+}
+
+test "a word test that could never pass is refused" {
+  expect refusal("/a[@x~='{each("2 1", "", " 1")}']") == "7: ~= takes exactly one word"
+}

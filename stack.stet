@@ -1,5 +1,6 @@
 // Runs an automaton down a tree, and keeps the active states of each node that's open.
 
+import ./attribute { Attribute }
 import ./automaton { Automaton, Candidate, StateId, better_of }
 
 // What's kept for an open node, or for the document above the root.
@@ -56,7 +57,7 @@ pub fn Stack.winner(self) -> Candidate? {
 // Whether any descendant of the innermost open node could have a winner.
 pub fn Stack.descend(self) -> Bool { @top().descend }
 
-pub fn Stack.open(edit self, automaton: Automaton, name: Str) {
+pub fn Stack.open(edit self, automaton: Automaton, name: Str, attributes: [Attribute]) {
   parent = @top()
   if not parent.descend {
     @skipped += 1
@@ -77,6 +78,9 @@ pub fn Stack.open(edit self, automaton: Automaton, name: Str) {
     if state.best is some(candidate) { frame.winner = better_of(frame.winner, candidate) }
     if state.has_child_moves() { @active.push(id) }
     if state.any_depth is some(next) { @pending.push(next) }
+    for test, next in state.attribute_tests {
+      if test.passes(attributes) { @pending.push(next) }
+    }
   }
 
   @inherit(automaton, parent.first_active, frame.first_active)

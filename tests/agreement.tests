@@ -1,16 +1,31 @@
 // Compares the package with the model, on random tables and trees.
 
-import pathrules { Matcher, Rule, RuleTable }
+import pathrules { Decision, Matcher, Rule, RuleTable }
 import random { Rng }
-import ./model { ModelRule, Node, Step }
+import ./model { Filter, ModelRule, Node, Step }
 
 // There are few names, so that patterns often match and overlap. No pattern mentions the last one.
 const names: List<Text> = ["a", "b", "c", "other"]
+const attribute_names: List<Text> = ["x", "y"]
+const values: List<Text> = ["", "1", "12", "2 1"]
+const words: List<Text> = ["1", "2", "12"]
+const operators: List<Text> = ["", "=", "=", "!=", "^=", "~="]
+
+fn pick(edit rng: Rng, choices: [Text]) -> Text { choices[rng.below(choices.size)] }
+
+fn random_filter(edit rng: Rng) -> Filter {
+  operator = pick(edit rng, operators)
+  operand = pick(edit rng, if operator == "~=" { words } else { values })
+  :attribute(pick(edit rng, attribute_names), operator, operand, rng.chance(0.3))
+}
 
 fn random_step(edit rng: Rng) -> Step {
   Step {
     is_any_depth: rng.chance(0.5),
-    name: if rng.chance(0.3) { none } else { names[rng.below(3)] },
+    name: if rng.chance(0.3) { none } else { pick(edit rng, names[..3]) },
+    filters: List.filled_by(if rng.chance(0.6) { 0 } else { rng.between(1, 3) }, _ => {
+      random_filter(edit rng)
+    }),
   }
 }
 
@@ -21,6 +36,14 @@ fn random_rules(edit rng: Rng) -> List<ModelRule> {
   })
 }
 
+// A node may have two attributes with the same name.
+fn random_node(edit rng: Rng) -> Node {
+  attributes =
+    List.filled_by(rng.below(4), _ => { (pick(edit rng, attribute_names), pick(edit rng, values)) })
+
+  Node { name: pick(edit rng, names), attributes }
+}
+
 type Event = open(Node) | close
 
 // Returns a document with one or more roots, which may be flat or deep.
@@ -29,7 +52,7 @@ fn random_events(edit rng: Rng) -> List<Event> {
   max_depth = rng.between(2, 8)
   for _ in 0..80 {
     if depth == 0 or (depth < max_depth and rng.chance(0.55)) {
-      events.push(:open(Node { name: names[rng.below(names.size)] }))
+      events.push(:open(random_node(edit rng)))
       depth += 1
     } else {
       events.push(:close)
@@ -48,13 +71,17 @@ fn matcher_for(rules: [ModelRule]) -> Matcher<Int> {
   })).matcher()
 }
 
+fn open(edit matcher: Matcher<Int>, node: Node) -> Decision<Int> {
+  matcher.open(node.name, node.attributes.map(pair => (pair.0[..], pair.1[..])))
+}
+
 fn expect_agreement(rules: [ModelRule], events: [Event]) {
   var matcher = matcher_for(rules), ancestry = List<Node>()
   for event in events {
     match event {
       :open(node) => {
         ancestry.push(node)
-        decision = matcher.open(node.name)
+        decision = open(edit matcher, node)
         expect decision.winner?.rule == model.winner(rules, ancestry)
         expect decision.descend == model.could_match_below(rules, ancestry)
         expect decision.winner?.outcome == decision.winner?.rule
@@ -85,11 +112,11 @@ fn expect_skipping_loses_nothing(rules: [ModelRule], events: [Event]) {
     match event {
       :open(node) => {
         ancestry.push(node)
-        decision = reader.open(node.name)
+        decision = open(edit reader, node)
         if is_skipping {
           expect model.winner(rules, ancestry) is none
         } else {
-          expect skipper.open(node.name) == decision
+          expect open(edit skipper, node) == decision
           is_skipping = not decision.descend
         }
       }

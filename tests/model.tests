@@ -1,19 +1,61 @@
 // The slow, plain meaning of a table: test every pattern against a node's full ancestry. It shares
 // no code with the package, and has its own form of pattern, which it writes out as text.
 
-pub data Step { is_any_depth: Bool, name: Text? }
+pub type Filter = attribute(name: Text, operator: Text, operand: Text, is_negated: Bool)
+pub data Step { is_any_depth: Bool, name: Text?, filters: List<Filter> }
 pub data ModelRule { steps: List<Step>, rank: Int }
-pub data Node { name: Text }
+pub data Node { name: Text, attributes: List<(Text, Text)> }
 
 pub fn pattern_text(steps: [Step]) -> Text {
-  steps.map(step => "{if step.is_any_depth { "//" } else { "/" }}{step.name else "*"}").join("")
+  var text = ""
+  for step in steps {
+    text.add(if step.is_any_depth { "//" } else { "/" })
+    text.add(step.name else "*")
+    for filter in step.filters { text.add("[{filter_text(filter)}]") }
+  }
+
+  text
+}
+
+fn filter_text(filter: Filter) -> Text {
+  match filter {
+    :attribute(name, operator, operand, is_negated) => {
+      test = if operator == "" { "@{name}" } else { "@{name}{operator}'{operand}'" }
+      if is_negated { "not({test})" } else { test }
+    }
+  }
+}
+
+fn Node.attribute(self, name: Str) -> Text? {
+  (try @attributes.first_where(pair => pair.0 == name)).1
+}
+
+fn compares(value: Text?, operator: Str, operand: Str) -> Bool {
+  text = value else return false
+  match operator {
+    "" => true
+    "=" => text == operand
+    "!=" => text != operand
+    "^=" => text.first_bytes(operand.size) == operand
+    "~=" => " {text} ".contains(" {operand} ")
+    else => panic("unknown operator")
+  }
+}
+
+fn fits(step: Step, node: Node) -> Bool {
+  if step.name is some(name) and name != node.name { return false }
+  step.filters.all(filter => match filter {
+    :attribute(name, operator, operand, is_negated) => {
+      compares(node.attribute(name), operator, operand) != is_negated
+    }
+  })
 }
 
 // Whether the steps lead from the document to the last node of `ancestry`, which starts at a root.
 fn matches(steps: [Step], ancestry: [Node]) -> Bool {
   step = steps.last() else return ancestry.is_empty()
   node = ancestry.last() else return false
-  if step.name is some(name) and name != node.name { return false }
+  if not fits(step, node) { return false }
 
   highest = if step.is_any_depth { 0 } else { ancestry.size - 1 }
   for depth in reverse highest..ancestry.size {

@@ -3,7 +3,7 @@
 // there from the start.
 
 import ./attribute { AttributeTest }
-import ./pattern { Move }
+import ./pattern { Move, Positions }
 
 pub type StateId = index of Automaton.states
 
@@ -20,6 +20,7 @@ pub data State {
 
   // The moves that stay on that node.
   attribute_tests: Map<AttributeTest, StateId> = Map(),
+  positions: Map<Positions, StateId> = Map(),
   any_depth: StateId? = none,
 
   // Whether an any-depth move leads here, so that a node's descendants reach this state if it does.
@@ -57,6 +58,7 @@ fn Automaton.target(self, source: StateId, move: Move) -> StateId? {
     :child(name) => state.children.get(try @names.get(name))
     :any_child => state.any_child
     :attribute(test) => state.attribute_tests.get(test)
+    :position(positions) => state.positions.get(positions)
   }
 }
 
@@ -70,6 +72,7 @@ fn Automaton.add_state(edit self, source: StateId, move: Move) -> StateId {
     :child(name) => state.children[@names.get_or_insert(name, @names.size)] = added
     :any_child => state.any_child = added
     :attribute(test) => state.attribute_tests[test] = added
+    :position(positions) => state.positions[positions] = added
   }
 
   added

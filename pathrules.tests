@@ -124,3 +124,35 @@ test "a missing attribute fails every comparison, and so passes its negation" {
 test "if an attribute is given twice, the first counts" {
   expect passes("[@x='1'][not(@x='2')]", [("x", "1"), ("x", "2")])
 }
+
+test "a position counts the siblings that have the step's name" {
+  expect winners([rule("/r/b[2]")], "r a / b / a / b / b /") == "5:/r/b[2]"
+  expect winners([rule("/r/*[2]")], "r a / b / a / b / b /") == "3:/r/*[2]"
+  expect winners([rule("/a[2..3]")], "a / a / a / a /") == "2:/a[2..3] 3:/a[2..3]"
+  expect winners([rule("/a[3..]")], "a / a / a / a /") == "3:/a[3..] 4:/a[3..]"
+}
+
+test "each parent counts its own children, even under an any-depth step" {
+  expect winners([rule("//b[2]")], "r b b / / b b / b / / / r b") == "4://b[2] 6://b[2]"
+}
+
+test "a position counts only the siblings that passed the tests before it" {
+  var matcher = RuleTable.new([rule("/a[2][@x]"), rule("/a[@x][2]")]).matcher()
+  outcomes = [false, true, true].map(has_x => {
+    decision = matcher.open("a", if has_x { [("x", "")] } else { [] })
+    matcher.close()
+    decision.winner?.outcome else "none"
+  })
+
+  expect outcomes == ["none", "/a[2][@x]", "/a[@x][2]"]
+}
+
+test "siblings take no memory, however many names they have" {
+  var matcher = RuleTable.new([rule("//*[2]"), rule("//n7[1]")]).matcher()
+  for n in 0..1000 {
+    for _ in 0..2 { _ = matcher.open("n{n}") }
+    for _ in 0..2 { matcher.close() }
+  }
+
+  expect matcher.stack.counts.size == 2
+}

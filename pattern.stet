@@ -9,6 +9,14 @@ pub type Move =
   | child(Text)
   | any_child
   | attribute(AttributeTest)
+  | position(Positions)
+
+// Counts from 1, among the siblings that passed the earlier moves of the same step.
+pub data Positions { first: Int, last: Int? }
+
+pub fn Positions.has(self, position: Int) -> Bool {
+  position >= @first and not (@last is some(last) and position > last)
+}
 
 // The offset is in bytes, from the start of the pattern.
 pub data SyntaxError { offset: Size, message: Text }
@@ -18,6 +26,8 @@ pub data SyntaxError { offset: Size, message: Text }
 const name_ends = ascii_set_where(c => {
   not (c is 'a'..='z' | 'A'..='Z' | '0'..='9' | '_' | '-' | '.' | ':')
 })
+
+const digits = ascii_set("0123456789")
 
 pub fn parse(text: Str) -> List<Move> fails SyntaxError {
   var input = scan.new(text.trim_end()), moves = List<Move>()
@@ -38,9 +48,40 @@ fn read_step(edit input: Scanner, edit moves: List<Move>) {
   moves.push(if input.eat_token("*") { :any_child } else { :child(read_name(edit input)) })
 
   while input.eat_token("[") {
-    moves.push(:attribute(read_attribute_test(edit input)))
+    moves.push(read_filter(edit input))
     expect_token(edit input, "]")
   }
+}
+
+fn read_filter(edit input: Scanner) -> Move {
+  next = input.skip_to_token()
+  if next is some('0'..='9') { return :position(read_positions(edit input)) }
+  if next == '@' or input.rest.starts_with("not") {
+    return :attribute(read_attribute_test(edit input))
+  }
+
+  if input.rest.starts_with("last()") {
+    fail error_at(input.offset(), "last() isn't known yet when a node opens")
+  }
+
+  fail error_at(input.offset(), "expected an attribute test or a position")
+}
+
+fn read_positions(edit input: Scanner) -> Positions {
+  start = input.offset()
+  first = read_number(edit input)
+  if first == 0 { fail error_at(start, "positions count from 1") }
+  if not input.eat_token("..") { return Positions { first, last: first } }
+  if input.skip_to_token() is not some('0'..='9') { return Positions { first, last: none } }
+
+  last = read_number(edit input)
+  if last < first { fail error_at(start, "this range has no positions") }
+  Positions { first, last }
+}
+
+fn read_number(edit input: Scanner) -> Int {
+  start = input.offset()
+  input.eat_while(digits).to_int() else fail error_at(start, "this position is too large")
 }
 
 fn read_attribute_test(edit input: Scanner) -> AttributeTest {

@@ -51,7 +51,7 @@ test "attribute tests follow their step, in order" {
 }
 
 test "a broken attribute test is refused" {
-  expect refusal("/a[b]") == "3: expected @"
+  expect refusal("/a[b]") == "3: expected an attribute test or a position"
   expect refusal("/a[@]") == "4: expected a name"
   expect refusal("/a[@b") == "5: expected ]"
   expect refusal("/a[@b=1]") == "6: expected a value in quotes"
@@ -64,4 +64,22 @@ test "a broken attribute test is refused" {
 
 test "a word test that could never pass is refused" {
   expect refusal("/a[@x~='{each("2 1", "", " 1")}']") == "7: ~= takes exactly one word"
+}
+
+test "a position is a number or a range" {
+  expect parse("/a[3][ 2 .. 5 ][4..]") == [
+    :child("a"),
+    :position(Positions { first: 3, last: 3 }),
+    :position(Positions { first: 2, last: 5 }),
+    :position(Positions { first: 4, last: none }),
+  ]
+}
+
+test "a position that no node could be known to have is refused" {
+  expect refusal(each("/a[0]", "/a[0..2]")) == "3: positions count from 1"
+  expect refusal("/a[3..2]") == "3: this range has no positions"
+  expect refusal("/a[-1]") == "3: expected an attribute test or a position"
+  expect refusal("/a[last()]") == "3: last() isn't known yet when a node opens"
+  expect refusal("/a[1..9223372036854775808]") == "6: this position is too large"
+  expect refusal("/a[1.5]") == "4: expected ]"
 }

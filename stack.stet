@@ -5,8 +5,9 @@ import ./automaton { Automaton, Candidate, StateId, better_of }
 
 // What's kept for an open node, or for the document above the root.
 pub data Frame {
-  // Where its part of `Stack.active` begins. That part ends where the next frame's begins.
+  // Where its parts of the stack's lists begin. Each part ends where the next frame's begins.
   first_active: Size,
+  first_count: Size,
 
   winner: Candidate? = none,
 
@@ -25,6 +26,12 @@ pub type Stack {
   // a state twice.
   pub readonly active: List<StateId> = [],
 
+  // For a frame's depth and a state that has position moves, how many of that frame's children
+  // have reached the state. Counting by state and not by name keeps a node with a million
+  // differently named children from taking any more room. Only the last frame gains entries, so
+  // the Map's order is that of the frames.
+  pub readonly counts: Map<(Size, StateId), Int> = Map(),
+
   // The rest is scratch space for the node that's being opened. These are the states that it has
   // reached, and whose moves haven't been followed yet.
   pending: List<StateId> = [],
@@ -35,7 +42,7 @@ pub type Stack {
 
 pub fn Stack.new(automaton: Automaton) -> Stack {
   var stack = Stack {
-    frames: [Frame { first_active: 0 }],
+    frames: [Frame { first_active: 0, first_count: 0 }],
     is_renewed: SideTable<StateId, Bool>.filled(automaton.states, false),
   }
 
@@ -64,28 +71,52 @@ pub fn Stack.open(edit self, automaton: Automaton, name: Str, attributes: [Attri
     return
   }
 
-  var frame = Frame { first_active: @active.size }
+  first_active = @active.size
+  @follow_child_moves(automaton, parent, name)
+  winner = @follow_pending(automaton, attributes)
+  @inherit(automaton, parent.first_active, first_active)
+  descend = @active.size > first_active
+  @frames.push(Frame { first_active, first_count: @counts.size, winner, descend })
+}
 
+fn Stack.follow_child_moves(edit self, automaton: Automaton, parent: Frame, name: Str) {
   name_id = automaton.names.get(name)
   for id in @active[parent.first_active..] {
     state = automaton.states[id]
     if name_id is some(known) and state.children.get(known) is some(next) { @pending.push(next) }
     if state.any_child is some(next) { @pending.push(next) }
   }
+}
 
+// Follows the moves that stay on the new node, and returns the best rule that it reaches. Only one
+// move leads to each state, so none is visited twice, and no sibling is counted twice.
+fn Stack.follow_pending(edit self, automaton: Automaton, attributes: [Attribute]) -> Candidate? {
+  var winner: Candidate? = none
   while @pending.pop() is some(id) {
     state = automaton.states[id]
-    if state.best is some(candidate) { frame.winner = better_of(frame.winner, candidate) }
+    if state.best is some(candidate) { winner = better_of(winner, candidate) }
     if state.has_child_moves() { @active.push(id) }
     if state.any_depth is some(next) { @pending.push(next) }
     for test, next in state.attribute_tests {
       if test.passes(attributes) { @pending.push(next) }
     }
+
+    if not state.positions.is_empty() {
+      position = @count_sibling(id)
+      for positions, next in state.positions {
+        if positions.has(position) { @pending.push(next) }
+      }
+    }
   }
 
-  @inherit(automaton, parent.first_active, frame.first_active)
-  frame.descend = @active.size > frame.first_active
-  @frames.push(frame)
+  winner
+}
+
+// Returns the new node's position among those of its parent's children that have reached a state.
+fn Stack.count_sibling(edit self, id: StateId) -> Int {
+  edit count = @counts.get_or_insert((@frames.size - 1, id), 0)
+  count += 1
+  count
 }
 
 // Adds the inherited states of the parent's part of `active` to the new node's part. Leaving out
@@ -110,6 +141,8 @@ pub fn Stack.close(edit self) {
     return
   }
 
-  @active.truncate(@top().first_active)
+  frame = @top()
+  @active.truncate(frame.first_active)
+  for at in reverse frame.first_count..@counts.size { @counts.swap_remove(@counts.key_at(at)) }
   _ = @frames.pop()
 }

@@ -2,7 +2,7 @@
 
 import pathrules { Decision, Matcher, Rule, RuleTable }
 import random { Rng }
-import ./model { Filter, ModelRule, Node, Step }
+import ./model { Filter, ModelRule, Node, Step, Walk }
 
 // There are few names, so that patterns often match and overlap. No pattern mentions the last one.
 const names: List<Text> = ["a", "b", "c", "other"]
@@ -14,6 +14,11 @@ const operators: List<Text> = ["", "=", "=", "!=", "^=", "~="]
 fn pick(edit rng: Rng, choices: [Text]) -> Text { choices[rng.below(choices.size)] }
 
 fn random_filter(edit rng: Rng) -> Filter {
+  if rng.chance(0.5) {
+    first = rng.between(1, 3)
+    return :position(first, if rng.chance(0.3) { none } else { first + rng.below(3) })
+  }
+
   operator = pick(edit rng, operators)
   operand = pick(edit rng, if operator == "~=" { words } else { values })
   :attribute(pick(edit rng, attribute_names), operator, operand, rng.chance(0.3))
@@ -76,24 +81,24 @@ fn open(edit matcher: Matcher<Int>, node: Node) -> Decision<Int> {
 }
 
 fn expect_agreement(rules: [ModelRule], events: [Event]) {
-  var matcher = matcher_for(rules), ancestry = List<Node>()
+  var matcher = matcher_for(rules), walk = Walk {}
   for event in events {
     match event {
       :open(node) => {
-        ancestry.push(node)
+        walk.open(node)
         decision = open(edit matcher, node)
-        expect decision.winner?.rule == model.winner(rules, ancestry)
-        expect decision.descend == model.could_match_below(rules, ancestry)
+        expect decision.winner?.rule == model.winner(rules, walk.ancestry)
+        expect decision.descend == model.could_match_below(rules, walk.ancestry)
         expect decision.winner?.outcome == decision.winner?.rule
       }
       :close => {
-        _ = ancestry.pop()
+        walk.close()
         matcher.close()
       }
     }
 
-    expect matcher.depth() == ancestry.size
-    expect matcher.winner()?.rule == model.winner(rules, ancestry)
+    expect matcher.depth() == walk.ancestry.size
+    expect matcher.winner()?.rule == model.winner(rules, walk.ancestry)
   }
 }
 
@@ -106,27 +111,27 @@ test "each node gets the rule that its full ancestry gives" (seed: u64) {
 
 // Gives one matcher every event, and another only those outside the subtrees that it says to skip.
 fn expect_skipping_loses_nothing(rules: [ModelRule], events: [Event]) {
-  var reader = matcher_for(rules), skipper = matcher_for(rules), ancestry = List<Node>()
+  var reader = matcher_for(rules), skipper = matcher_for(rules), walk = Walk {}
   var is_skipping = false
   for event in events {
     match event {
       :open(node) => {
-        ancestry.push(node)
+        walk.open(node)
         decision = open(edit reader, node)
         if is_skipping {
-          expect model.winner(rules, ancestry) is none
+          expect model.winner(rules, walk.ancestry) is none
         } else {
           expect open(edit skipper, node) == decision
           is_skipping = not decision.descend
         }
       }
       :close => {
-        if ancestry.size == skipper.depth() {
+        if walk.ancestry.size == skipper.depth() {
           skipper.close()
           is_skipping = false
         }
 
-        _ = ancestry.pop()
+        walk.close()
         reader.close()
       }
     }

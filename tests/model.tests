@@ -1,10 +1,16 @@
 // The slow, plain meaning of a table: test every pattern against a node's full ancestry. It shares
 // no code with the package, and has its own form of pattern, which it writes out as text.
 
-pub type Filter = attribute(name: Text, operator: Text, operand: Text, is_negated: Bool)
+pub type Filter =
+  | attribute(name: Text, operator: Text, operand: Text, is_negated: Bool)
+  | position(first: Int, last: Int?)
+
 pub data Step { is_any_depth: Bool, name: Text?, filters: List<Filter> }
 pub data ModelRule { steps: List<Step>, rank: Int }
 pub data Node { name: Text, attributes: List<(Text, Text)> }
+
+// An ancestry has one of these for each node on the way down from a root.
+pub data Level { node: Node, earlier_siblings: List<Node> }
 
 pub fn pattern_text(steps: [Step]) -> Text {
   var text = ""
@@ -23,6 +29,8 @@ fn filter_text(filter: Filter) -> Text {
       test = if operator == "" { "@{name}" } else { "@{name}{operator}'{operand}'" }
       if is_negated { "not({test})" } else { test }
     }
+    :position(first, none) => "{first}.."
+    :position(first, some(last)) => if first == last { "{first}" } else { "{first}..{last}" }
   }
 }
 
@@ -42,20 +50,38 @@ fn compares(value: Text?, operator: Str, operand: Str) -> Bool {
   }
 }
 
-fn fits(step: Step, node: Node) -> Bool {
-  if step.name is some(name) and name != node.name { return false }
-  step.filters.all(filter => match filter {
+// As in XPath, each filter narrows the list of siblings that the one before it left.
+fn fits(step: Step, level: Level) -> Bool {
+  if step.name is some(name) and name != level.node.name { return false }
+
+  var siblings = level.earlier_siblings.filter(node => step.name is none or step.name == node.name)
+  for filter in step.filters {
+    if not passes(filter, level.node, siblings.size + 1) { return false }
+    var kept = List<Node>()
+    for index, node in siblings {
+      if passes(filter, node, index + 1) { kept.push(node) }
+    }
+
+    siblings = kept
+  }
+
+  true
+}
+
+fn passes(filter: Filter, node: Node, position: Int) -> Bool {
+  match filter {
     :attribute(name, operator, operand, is_negated) => {
       compares(node.attribute(name), operator, operand) != is_negated
     }
-  })
+    :position(first, last) => first <= position <= (last else position)
+  }
 }
 
-// Whether the steps lead from the document to the last node of `ancestry`, which starts at a root.
-fn matches(steps: [Step], ancestry: [Node]) -> Bool {
+// Whether the steps lead from the document to the last node of `ancestry`.
+fn matches(steps: [Step], ancestry: [Level]) -> Bool {
   step = steps.last() else return ancestry.is_empty()
-  node = ancestry.last() else return false
-  if not fits(step, node) { return false }
+  level = ancestry.last() else return false
+  if not fits(step, level) { return false }
 
   highest = if step.is_any_depth { 0 } else { ancestry.size - 1 }
   for depth in reverse highest..ancestry.size {
@@ -66,7 +92,7 @@ fn matches(steps: [Step], ancestry: [Node]) -> Bool {
 }
 
 // Returns the position of the rule that the last node of `ancestry` gets.
-pub fn winner(rules: [ModelRule], ancestry: [Node]) -> Int? {
+pub fn winner(rules: [ModelRule], ancestry: [Level]) -> Int? {
   var best: Int? = none
   for index, rule in rules {
     if best is some(earlier) and rules[earlier].rank >= rule.rank { continue }
@@ -77,7 +103,7 @@ pub fn winner(rules: [ModelRule], ancestry: [Node]) -> Int? {
 }
 
 // Whether a rule has steps left over that could go on below the last node of `ancestry`.
-pub fn could_match_below(rules: [ModelRule], ancestry: [Node]) -> Bool {
+pub fn could_match_below(rules: [ModelRule], ancestry: [Level]) -> Bool {
   for rule in rules {
     for done, next in rule.steps {
       highest = if next.is_any_depth { 0 } else { ancestry.size }
@@ -88,4 +114,16 @@ pub fn could_match_below(rules: [ModelRule], ancestry: [Node]) -> Bool {
   }
 
   false
+}
+
+// Follows a document's events, and forgets nothing that a pattern could ask about.
+pub data Walk { ancestry: List<Level> = [], closed_children: List<Node> = [] }
+
+pub fn Walk.open(edit self, node: Node) {
+  @ancestry.push(Level { node, earlier_siblings: replace(edit @closed_children, []) })
+}
+
+pub fn Walk.close(edit self) {
+  level = @ancestry.pop() else panic("no node is open")
+  @closed_children = level.earlier_siblings + [level.node]
 }

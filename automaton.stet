@@ -10,8 +10,17 @@ pub type StateId = index of Automaton.states
 // A number for each name that some pattern mentions, so that a node's name is hashed only once.
 pub type NameId = Size
 
-// A rule's position in its table, and its rank.
-pub data Candidate { rule: Size, rank: Int }
+pub type ModeId = Size
+
+// What matching needs to know of a rule.
+pub data Candidate {
+  // Its position in its table.
+  rule: Size,
+  rank: Int,
+
+  // The mode of the children of a node that it wins, or none if no rule applies to them.
+  next_mode: ModeId?,
+}
 
 pub data State {
   // The moves to a child of the node that reached this state.
@@ -26,8 +35,11 @@ pub data State {
   // Whether an any-depth move leads here, so that a node's descendants reach this state if it does.
   is_inherited: Bool = false,
 
-  // The best of the rules whose patterns end here.
-  best: Candidate? = none,
+  // For each mode, the best of its rules whose patterns end here.
+  best: Map<ModeId, Candidate> = Map(),
+
+  // The modes of the rules whose patterns go on from here by a move to a child.
+  modes_below: Set<ModeId> = Set(),
 }
 
 pub type Automaton {
@@ -40,14 +52,15 @@ pub fn Automaton.new() -> Automaton { Automaton {} }
 // The state that the document reaches, above its root.
 pub fn Automaton.start(self) -> StateId { StateId.at(@states, 0) }
 
-pub fn Automaton.add(edit self, moves: [Move], candidate: Candidate) {
+pub fn Automaton.add(edit self, moves: [Move], mode: ModeId, candidate: Candidate) {
   var at = @start()
   for move in moves {
+    if move is :child(_) | :any_child { @states[at].modes_below.add(mode) }
     at = @target(at, move) else { @add_state(at, move) }
   }
 
   edit state = @states[at]
-  state.best = better_of(state.best, candidate)
+  state.best[mode] = better_of(state.best.get(mode), candidate)
 }
 
 // Returns where a move leads, if an earlier pattern has made it from the same state.
@@ -88,4 +101,4 @@ pub fn better_of(best: Candidate?, other: Candidate) -> Candidate {
   }
 }
 
-pub fn State.has_child_moves(self) -> Bool { not @children.is_empty() or @any_child is not none }
+pub fn State.has_child_moves(self) -> Bool { not @modes_below.is_empty() }

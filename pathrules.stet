@@ -5,9 +5,20 @@
 
 pub module
 
-import ./automaton { Automaton, Candidate }
+import ./automaton { Automaton, Candidate, ModeId }
 import ./pattern
 import ./stack { Stack }
+
+// The mode of a document's root, and of a rule that names no other.
+pub const default_mode = "default"
+
+const default_mode_id: ModeId = 0
+
+// What a rule does to the descendants of a node that it wins.
+pub type Descendants =
+  | same_mode
+  | mode(Text)  // They're in this mode, until the rule of one of them switches again.
+  | skip        // No rule applies to them.
 
 // A pattern, and what to do with the nodes that it matches. README.md has the patterns' syntax.
 pub data Rule<Outcome: Owned + Copy> {
@@ -16,16 +27,23 @@ pub data Rule<Outcome: Owned + Copy> {
 
   // If several rules match a node, the highest rank wins, and then the earliest in the table.
   rank: Int = 0,
+
+  // The rule only applies to nodes that are in this mode.
+  mode: Text = default_mode,
+  descendants: Descendants = :same_mode,
 }
 
 // Why a table was refused. `rule` is a position in the list of rules, and `offset` is a position in
 // that rule's pattern, in bytes. Both count from 0.
-pub type RuleError = bad_pattern(rule: Size, offset: Size, message: Text)
+pub type RuleError =
+  | bad_pattern(rule: Size, offset: Size, message: Text)
+  | unknown_mode(rule: Size, mode: Text)
 
 RuleError is Shown {
   fn text(self) -> Text {
     match self {
       :bad_pattern(rule, offset, message) => "rule {rule}, at byte {offset}: {message}"
+      :unknown_mode(rule, mode) => "rule {rule} switches to the mode \"{mode}\", which has no rules"
     }
   }
 }
@@ -37,10 +55,22 @@ pub type RuleTable<Outcome: Owned + Copy> {
 }
 
 pub fn RuleTable.new(take rules: List<Rule<Outcome>>) -> RuleTable<Outcome> fails RuleError {
+  var modes = Map<Text, ModeId>()
+  modes[default_mode] = default_mode_id
+  for rule in rules { _ = modes.get_or_insert(rule.mode, modes.size) }
+
   var automaton = Automaton.new()
   for index, rule in rules {
     moves = pattern.parse(rule.pattern) catch e { fail :bad_pattern(index, e.offset, e.message) }
-    automaton.add(moves, Candidate { rule: index, rank: rule.rank })
+    mode = modes[rule.mode]
+    next_mode: ModeId? = match rule.descendants {
+      :same_mode => mode
+      // A misspelled mode would otherwise drop the whole subtree, with no warning.
+      :mode(name) => modes.get(name) else fail :unknown_mode(index, name)
+      :skip => none
+    }
+
+    automaton.add(moves, mode, Candidate { rule: index, rank: rule.rank, next_mode })
   }
 
   RuleTable { automaton: Frozen.of(automaton), rules: Frozen.of(rules) }
@@ -48,7 +78,7 @@ pub fn RuleTable.new(take rules: List<Rule<Outcome>>) -> RuleTable<Outcome> fail
 
 // Returns a matcher that's at the start of a document.
 pub fn RuleTable.matcher(self) -> Matcher<Outcome> {
-  Matcher { rule_table: self, stack: Stack.new(@automaton) }
+  Matcher { rule_table: self, stack: Stack.new(@automaton, default_mode_id) }
 }
 
 // The rule that a node gets. `rule` is its position in the table's list of rules.

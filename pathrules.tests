@@ -156,3 +156,46 @@ test "siblings take no memory, however many names they have" {
 
   expect matcher.stack.counts.size == 2
 }
+
+fn in_mode(mode: Str, pattern: Str, descendants: Descendants = :same_mode) -> Rule<Text> {
+  Rule { pattern, outcome: "{mode}{pattern}", mode, descendants }
+}
+
+test "a mode holds for all of a node's descendants, and ends with the node" {
+  rules = [
+    in_mode(default_mode, "//quote", :mode("quoted")),
+    in_mode(default_mode, "//p"),
+    in_mode("quoted", "//p"),
+    in_mode("quoted", "//note", :mode(default_mode)),
+  ]
+
+  expect winners(rules.list(), "r quote x p / / note p / / p / / p")
+    == "2:default//quote 4:quoted//p 5:quoted//note 6:default//p 7:quoted//p 8:default//p"
+}
+
+test "a pattern of another mode still sees the full ancestry" {
+  rules = [in_mode(default_mode, "/a/b", :mode("m")), in_mode("m", "/c"), in_mode("m", "/a/b/c")]
+  expect winners(rules.list(), "a b c") == "2:default/a/b 3:m/a/b/c"
+}
+
+test "a rule that loses doesn't switch the mode" {
+  rules = [rule("/a", 1), in_mode(default_mode, "/a", each(:skip, :mode("m"))), rule("//b")]
+  expect winners(rules.list() + [in_mode("m", "//b")], "a b") == "1:/a 2://b"
+}
+
+test "a rule can skip a subtree that other rules would match in" {
+  rules = [in_mode(default_mode, "//draft", :skip), rule("//b")].list()
+  expect not decision_at(rules, "a draft").descend
+  expect winners(rules, "a draft b / / b") == "2:default//draft 4://b"
+}
+
+test "only the rules of a subtree's mode keep it from being skipped" {
+  rules = [in_mode(default_mode, "/a/b", :mode("m")), in_mode("m", "//c")].list()
+  expect decision_at(rules, "a b").descend and not decision_at(rules, "a x").descend
+}
+
+test "a switch to a mode that has no rules is refused" {
+  rules = [in_mode("quoted", "//p"), in_mode(default_mode, "//q", :mode("qouted"))]
+  expect RuleTable.new(rules.list()) fails :unknown_mode(1, "qouted")
+  expect "{RuleError.unknown_mode(1, "m")}" == `rule 1 switches to the mode "m", which has no rules`
+}

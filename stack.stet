@@ -1,7 +1,7 @@
 // Runs an automaton down a tree, and keeps the active states of each node that's open.
 
 import ./attribute { Attribute }
-import ./automaton { Automaton, Candidate, StateId, better_of }
+import ./automaton { Automaton, Candidate, ModeId, StateId, better_of }
 
 // What's kept for an open node, or for the document above the root.
 pub data Frame {
@@ -11,15 +11,15 @@ pub data Frame {
 
   winner: Candidate? = none,
 
-  // Whether any of its descendants could have a winner.
-  descend: Bool = true,
+  // The mode of its children, or none if none of its descendants could have a winner.
+  mode: ModeId?,
 }
 
 pub type Stack {
   // The first frame is the document's, and is never closed.
   pub readonly frames: List<Frame>,
 
-  // The number of open nodes below a frame that said not to descend. They need no frames.
+  // The number of open nodes below a frame that has no mode. They need no frames.
   skipped: Size = 0,
 
   // For each frame, the states that its node reached and that have moves to a child. No frame has
@@ -40,9 +40,9 @@ pub type Stack {
   is_renewed: SideTable<StateId, Bool>,
 }
 
-pub fn Stack.new(automaton: Automaton) -> Stack {
+pub fn Stack.new(automaton: Automaton, mode: ModeId) -> Stack {
   var stack = Stack {
-    frames: [Frame { first_active: 0, first_count: 0 }],
+    frames: [Frame { first_active: 0, first_count: 0, mode }],
     is_renewed: SideTable<StateId, Bool>.filled(automaton.states, false),
   }
 
@@ -62,21 +62,33 @@ pub fn Stack.winner(self) -> Candidate? {
 }
 
 // Whether any descendant of the innermost open node could have a winner.
-pub fn Stack.descend(self) -> Bool { @top().descend }
+pub fn Stack.descend(self) -> Bool { @top().mode is not none }
 
 pub fn Stack.open(edit self, automaton: Automaton, name: Str, attributes: [Attribute]) {
   parent = @top()
-  if not parent.descend {
+  mode = parent.mode else {
     @skipped += 1
     return
   }
 
   first_active = @active.size
   @follow_child_moves(automaton, parent, name)
-  winner = @follow_pending(automaton, attributes)
+  winner = @follow_pending(automaton, mode, attributes)
   @inherit(automaton, parent.first_active, first_active)
-  descend = @active.size > first_active
-  @frames.push(Frame { first_active, first_count: @counts.size, winner, descend })
+  next_mode = if winner is some(best) { best.next_mode } else { mode }
+  @frames.push(Frame {
+    first_active,
+    first_count: @counts.size,
+    winner,
+    mode: if_reachable(automaton, @active[first_active..], next_mode),
+  })
+}
+
+// Returns the mode if any of its rules lies below one of the states. The other modes needn't be
+// looked at, since only a rule of this one could switch to them.
+fn if_reachable(automaton: Automaton, states: [StateId], mode: ModeId?) -> ModeId? {
+  wanted = try mode
+  if states.any(id => automaton.states[id].modes_below.has(wanted)) { wanted } else { none }
 }
 
 fn Stack.follow_child_moves(edit self, automaton: Automaton, parent: Frame, name: Str) {
@@ -88,13 +100,19 @@ fn Stack.follow_child_moves(edit self, automaton: Automaton, parent: Frame, name
   }
 }
 
-// Follows the moves that stay on the new node, and returns the best rule that it reaches. Only one
-// move leads to each state, so none is visited twice, and no sibling is counted twice.
-fn Stack.follow_pending(edit self, automaton: Automaton, attributes: [Attribute]) -> Candidate? {
+// Follows the moves that stay on the new node, and returns the best rule of the mode that it
+// reaches. Only one move leads to each state, so none is visited twice, and no sibling is counted
+// twice.
+fn Stack.follow_pending(
+  edit self,
+  automaton: Automaton,
+  mode: ModeId,
+  attributes: [Attribute],
+) -> Candidate? {
   var winner: Candidate? = none
   while @pending.pop() is some(id) {
     state = automaton.states[id]
-    if state.best is some(candidate) { winner = better_of(winner, candidate) }
+    if state.best.get(mode) is some(candidate) { winner = better_of(winner, candidate) }
     if state.has_child_moves() { @active.push(id) }
     if state.any_depth is some(next) { @pending.push(next) }
     for test, next in state.attribute_tests {

@@ -6,6 +6,7 @@ import ./model { Filter, ModelRule, Node, Step, Walk }
 
 // There are few names, so that patterns often match and overlap. No pattern mentions the last one.
 const names: List<Text> = ["a", "b", "c", "other"]
+const modes: List<Text> = ["default", "m", "n"]
 const attribute_names: List<Text> = ["x", "y"]
 const values: List<Text> = ["", "1", "12", "2 1"]
 const words: List<Text> = ["1", "2", "12"]
@@ -35,9 +36,14 @@ fn random_step(edit rng: Rng) -> Step {
 }
 
 fn random_rules(edit rng: Rng) -> List<ModelRule> {
-  List.filled_by(rng.between(1, 8), _ => ModelRule {
+  mode_count = rng.between(1, 3)
+  rule_modes = List.filled_by(rng.between(1, 8), _ => pick(edit rng, modes[..mode_count]))
+  targets = rule_modes + [model.no_mode]
+  rule_modes.map(mode => ModelRule {
     steps: List.filled_by(rng.between(1, 4), _ => random_step(edit rng)),
     rank: rng.between(-1, 1),
+    mode,
+    switches_to: if rng.chance(0.5) { none } else { pick(edit rng, targets) },
   })
 }
 
@@ -73,6 +79,11 @@ fn matcher_for(rules: [ModelRule]) -> Matcher<Int> {
     pattern: model.pattern_text(rules[index].steps),
     outcome: index,
     rank: rules[index].rank,
+    mode: rules[index].mode,
+    descendants: match rules[index].switches_to {
+      none => :same_mode
+      some(mode) => if mode == model.no_mode { :skip } else { :mode(mode) }
+    },
   })).matcher()
 }
 

@@ -6,8 +6,11 @@ pub type Filter =
   | position(first: Int, last: Int?)
 
 pub data Step { is_any_depth: Bool, name: Text?, filters: List<Filter> }
-pub data ModelRule { steps: List<Step>, rank: Int }
+pub data ModelRule { steps: List<Step>, rank: Int, mode: Text, switches_to: Text? }
 pub data Node { name: Text, attributes: List<(Text, Text)> }
+
+// A mode that no rule is in, which is what skipping amounts to.
+pub const no_mode = "nothing"
 
 // An ancestry has one of these for each node on the way down from a root.
 pub data Level { node: Node, earlier_siblings: List<Node> }
@@ -91,10 +94,27 @@ fn matches(steps: [Step], ancestry: [Level]) -> Bool {
   false
 }
 
+// The mode of the children of the last node of `ancestry`.
+fn mode_below(rules: [ModelRule], ancestry: [Level]) -> Text {
+  var mode = "default"
+  for depth in 1..=ancestry.size {
+    index = best_in_mode(rules, mode, ancestry[..depth]) else continue
+    if rules[index].switches_to is some(next) { mode = next }
+  }
+
+  mode
+}
+
 // Returns the position of the rule that the last node of `ancestry` gets.
 pub fn winner(rules: [ModelRule], ancestry: [Level]) -> Int? {
+  if ancestry.is_empty() { return none }
+  best_in_mode(rules, mode_below(rules, ancestry[..ancestry.size - 1]), ancestry)
+}
+
+fn best_in_mode(rules: [ModelRule], mode: Str, ancestry: [Level]) -> Int? {
   var best: Int? = none
   for index, rule in rules {
+    if rule.mode != mode { continue }
     if best is some(earlier) and rules[earlier].rank >= rule.rank { continue }
     if matches(rule.steps, ancestry) { best = index }
   }
@@ -102,9 +122,11 @@ pub fn winner(rules: [ModelRule], ancestry: [Level]) -> Int? {
   best
 }
 
-// Whether a rule has steps left over that could go on below the last node of `ancestry`.
+// Whether a rule of the right mode has steps left that could go on below the last node.
 pub fn could_match_below(rules: [ModelRule], ancestry: [Level]) -> Bool {
+  mode = mode_below(rules, ancestry)
   for rule in rules {
+    if rule.mode != mode { continue }
     for done, next in rule.steps {
       highest = if next.is_any_depth { 0 } else { ancestry.size }
       for depth in highest..=ancestry.size {

@@ -3,7 +3,7 @@
 // there from the start.
 
 import ./attribute { AttributeTest }
-import ./pattern { Move, Positions }
+import ./pattern { Capture, Move, Positions }
 
 pub type StateId = index of Automaton.states
 
@@ -30,10 +30,14 @@ pub data State {
   // The moves that stay on that node.
   attribute_tests: Map<AttributeTest, StateId> = Map(),
   positions: Map<Positions, StateId> = Map(),
+  captures: Map<Capture, StateId> = Map(),
   any_depth: StateId? = none,
 
   // Whether an any-depth move leads here, so that a node's descendants reach this state if it does.
   is_inherited: Bool = false,
+
+  // Whether one of its moves tests or captures a position.
+  counts_siblings: Bool = false,
 
   // For each mode, the best of its rules whose patterns end here.
   best: Map<ModeId, Candidate> = Map(),
@@ -60,7 +64,7 @@ pub fn Automaton.add(edit self, moves: [Move], mode: ModeId, candidate: Candidat
   }
 
   edit state = @states[at]
-  state.best[mode] = better_of(state.best.get(mode), candidate)
+  if candidate.beats(state.best.get(mode)) { state.best[mode] = candidate }
 }
 
 // Returns where a move leads, if an earlier pattern has made it from the same state.
@@ -72,6 +76,7 @@ fn Automaton.target(self, source: StateId, move: Move) -> StateId? {
     :any_child => state.any_child
     :attribute(test) => state.attribute_tests.get(test)
     :position(positions) => state.positions.get(positions)
+    :capture(capture) => state.captures.get(capture)
   }
 }
 
@@ -80,25 +85,26 @@ fn Automaton.add_state(edit self, source: StateId, move: Move) -> StateId {
   added = StateId.at(@states, @states.size - 1)
 
   edit state = @states[source]
+  if move is :position(_) | :capture(Capture { source: :position, .. }) {
+    state.counts_siblings = true
+  }
+
   match move {
     :any_depth => state.any_depth = added
     :child(name) => state.children[@names.get_or_insert(name, @names.size)] = added
     :any_child => state.any_child = added
     :attribute(test) => state.attribute_tests[test] = added
     :position(positions) => state.positions[positions] = added
+    :capture(capture) => state.captures[capture] = added
   }
 
   added
 }
 
 // The higher rank wins, and then the rule that was registered first.
-pub fn better_of(best: Candidate?, other: Candidate) -> Candidate {
-  first = best else return other
-  if other.rank > first.rank or (other.rank == first.rank and other.rule < first.rule) {
-    other
-  } else {
-    first
-  }
+pub fn Candidate.beats(self, rival: Candidate?) -> Bool {
+  other = rival else return true
+  @rank > other.rank or (@rank == other.rank and @rule < other.rule)
 }
 
 pub fn State.has_child_moves(self) -> Bool { not @modes_below.is_empty() }

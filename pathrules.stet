@@ -81,8 +81,16 @@ pub fn RuleTable.matcher(self) -> Matcher<Outcome> {
   Matcher { rule_table: self, stack: Stack.new(@automaton, default_mode_id) }
 }
 
-// The rule that a node gets. `rule` is its position in the table's list of rules.
-pub data Match<Outcome: Owned + Copy> { rule: Size, outcome: Outcome }
+// The rule that a node gets.
+pub data Match<Outcome: Owned + Copy> {
+  // Its position in the table's list of rules.
+  rule: Size,
+  outcome: Outcome,
+
+  // What its pattern captured, by name, in the pattern's order. A capture of an attribute that the
+  // node didn't have is left out.
+  captures: Map<Text, Text>,
+}
 
 // What to do with a node.
 pub data Decision<Outcome: Owned + Copy> {
@@ -122,6 +130,7 @@ pub fn Matcher.close(edit self) fails NothingOpen {
 
 // Returns the rule that the innermost open node got, for handling its text or its end.
 pub fn Matcher.winner(self) -> Match<Outcome>? {
-  rule = (try @stack.winner()).rule
-  Match { rule, outcome: @rule_table.rules[rule].outcome }
+  winner = try @stack.winner()
+  rule = winner.candidate.rule
+  Match { rule, outcome: @rule_table.rules[rule].outcome, captures: @stack.captures_of(winner) }
 }

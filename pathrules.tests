@@ -199,3 +199,47 @@ test "a switch to a mode that has no rules is refused" {
   expect RuleTable.new(rules.list()) fails :unknown_mode(1, "qouted")
   expect "{RuleError.unknown_mode(1, "m")}" == `rule 1 switches to the mode "m", which has no rules`
 }
+
+// Opens a node, and lists its winner's captures.
+fn captured(edit matcher: Matcher<Text>, name: Str, attributes: [(Str, Str)] = []) -> Text {
+  winner = matcher.open(name, attributes).winner else return "no match"
+  winner.captures.map((key, value) => "{key}={value}").join(" ")
+}
+
+test "a match has what was captured from its node and its ancestors" {
+  var matcher = RuleTable.new([rule("/a(id=@id)/*(tag=name(), n=position())")]).matcher()
+  _ = matcher.open("a", [("id", "é")])
+  expect captured(edit matcher, "b") == "id=é tag=b n=1"
+  matcher.close()
+  expect captured(edit matcher, "c") == "id=é tag=c n=2"
+}
+
+test "a missing attribute is left out of the captures, and an empty one isn't" {
+  var matcher = RuleTable.new([rule("/a(x=@x, y=@y)")]).matcher()
+  expect captured(edit matcher, "a", [("y", "")]) == "y="
+}
+
+test "the nearest ancestor is captured, and the one outside it once that has closed" {
+  var matcher = RuleTable.new([rule("//s(id=@id)//p")]).matcher()
+  _ = matcher.open("s", [("id", "outer")])
+  _ = matcher.open("s", [("id", "inner")])
+  expect captured(edit matcher, "p") == "id=inner"
+  for _ in 0..2 { matcher.close() }
+  expect captured(edit matcher, "p") == "id=outer"
+  _ = matcher.open("s")
+  expect captured(edit matcher, "p") == ""
+}
+
+test "a node isn't taken for its own ancestor" {
+  var matcher = RuleTable.new([rule("//s(up=@id)//s(own=@id)")]).matcher()
+  expect captured(edit matcher, "s", [("id", "1")]) == "no match"
+  expect captured(edit matcher, "s", [("id", "2")]) == "up=1 own=2"
+  expect captured(edit matcher, "s", [("id", "3")]) == "up=2 own=3"
+}
+
+test "a captured position counts the siblings that passed the tests before it" {
+  var matcher = RuleTable.new([rule("/row(all=position())[2..](body=position())")]).matcher()
+  _ = matcher.open("row")
+  matcher.close()
+  expect captured(edit matcher, "row") == "all=2 body=1"
+}

@@ -10,6 +10,10 @@ pub type Move =
   | any_child
   | attribute(AttributeTest)
   | position(Positions)
+  | capture(Capture)  // Every node passes this, even one that has nothing to capture.
+
+pub data Capture { name: Text, source: Source }
+pub type Source = attribute(Text) | node_name | position
 
 // Counts from 1, among the siblings that passed the earlier moves of the same step.
 pub data Positions { first: Int, last: Int? }
@@ -30,27 +34,55 @@ const name_ends = ascii_set_where(c => {
 const digits = ascii_set("0123456789")
 
 pub fn parse(text: Str) -> List<Move> fails SyntaxError {
-  var input = scan.new(text.trim_end()), moves = List<Move>()
+  var input = scan.new(text.trim_end()), moves = List<Move>(), captured = Set<Text>()
   if not input.eat_token("/") {
     fail error_at(input.offset(), "a pattern starts with / or //")
   }
 
   loop {
-    read_step(edit input, edit moves)
+    read_step(edit input, edit moves, edit captured)
     if input.is_at_end() { return moves }
     expect_token(edit input, "/")
   }
 }
 
-// Reads what follows a step's first slash.
-fn read_step(edit input: Scanner, edit moves: List<Move>) {
+// Reads what follows a step's first slash. `captured` has the names of the captures so far.
+fn read_step(edit input: Scanner, edit moves: List<Move>, edit captured: Set<Text>) {
   if input.eat("/") { moves.push(:any_depth) }
   moves.push(if input.eat_token("*") { :any_child } else { :child(read_name(edit input)) })
 
-  while input.eat_token("[") {
-    moves.push(read_filter(edit input))
-    expect_token(edit input, "]")
+  loop {
+    if input.eat_token("[") {
+      moves.push(read_filter(edit input))
+      expect_token(edit input, "]")
+    } else if input.eat_token("(") {
+      moves.push(:capture(read_capture(edit input, edit captured)))
+      while input.eat_token(",") {
+        moves.push(:capture(read_capture(edit input, edit captured)))
+      }
+
+      expect_token(edit input, ")")
+    } else {
+      return
+    }
   }
+}
+
+fn read_capture(edit input: Scanner, edit captured: Set<Text>) -> Capture {
+  _ = input.skip_to_token()
+  start = input.offset()
+  name = read_name(edit input)
+  if captured.has(name) { fail error_at(start, "two captures have this name") }
+  captured.add(name)
+  expect_token(edit input, "=")
+  Capture { name, source: read_source(edit input) }
+}
+
+fn read_source(edit input: Scanner) -> Source {
+  if input.eat_token("@") { return :attribute(read_name(edit input)) }
+  if input.eat_token("name()") { return :node_name }
+  if input.eat_token("position()") { return :position }
+  fail error_at(input.offset(), "expected @attribute, name() or position()")
 }
 
 fn read_filter(edit input: Scanner) -> Move {

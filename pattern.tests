@@ -34,7 +34,7 @@ test "a broken step is refused, with its place" {
 
 test "XPath that means something else here is refused" {
   expect refusal("/a|/b") == "2: expected /"
-  expect refusal("/a/text()") == "7: expected /"
+  expect refusal("/a/text()") == "8: expected a name"
   expect refusal("/a/@id") == "3: expected a name"
   expect refusal("/dc:*") == "4: expected /"
   expect refusal("/a/{each(".", "..", "parent::b")}")
@@ -82,4 +82,22 @@ test "a position that no node could be known to have is refused" {
   expect refusal("/a[last()]") == "3: last() isn't known yet when a node opens"
   expect refusal("/a[1..9223372036854775808]") == "6: this position is too large"
   expect refusal("/a[1.5]") == "4: expected ]"
+}
+
+test "captures go among a step's tests" {
+  expect parse("/*(tag=name(), id = @xml:id)[1](n=position())") == [
+    :any_child,
+    :capture(Capture { name: "tag", source: :node_name }),
+    :capture(Capture { name: "id", source: :attribute("xml:id") }),
+    :position(Positions { first: 1, last: 1 }),
+    :capture(Capture { name: "n", source: :position }),
+  ]
+}
+
+test "a broken capture is refused" {
+  expect refusal("/a(x)") == "4: expected ="
+  expect refusal("/a(x=id)") == "5: expected @attribute, name() or position()"
+  expect refusal("/a(x=@id,)") == "9: expected a name"
+  expect refusal("/a(x=@id") == "8: expected )"
+  expect refusal("/a(x=@id)/b( x=@id)") == "13: two captures have this name"
 }

@@ -1,15 +1,28 @@
 // Runs an automaton down a tree, and keeps the active states of each node that's open.
 
-import ./attribute { Attribute }
-import ./automaton { Automaton, Candidate, ModeId, StateId, better_of }
+import ./attribute { Attribute, value_of }
+import ./automaton { Automaton, Candidate, ModeId, StateId }
+
+// A value that a capture took from an open node. The captures of one way through a pattern form a
+// chain, from the last to the first, so that ways with the same beginning share it.
+pub data Captured { name: Text, value: Text, previous: Chain }
+
+// The position in `Stack.captured` of a chain's last value, or none if it's empty.
+pub type Chain = Size?
+
+// A state that a node has reached, and what was captured on the way.
+pub data Reached { state: StateId, chain: Chain }
+
+pub data Winner { candidate: Candidate, chain: Chain }
 
 // What's kept for an open node, or for the document above the root.
 pub data Frame {
   // Where its parts of the stack's lists begin. Each part ends where the next frame's begins.
   first_active: Size,
   first_count: Size,
+  first_captured: Size,
 
-  winner: Candidate? = none,
+  winner: Winner? = none,
 
   // The mode of its children, or none if none of its descendants could have a winner.
   mode: ModeId?,
@@ -24,17 +37,19 @@ pub type Stack {
 
   // For each frame, the states that its node reached and that have moves to a child. No frame has
   // a state twice.
-  pub readonly active: List<StateId> = [],
+  pub readonly active: List<Reached> = [],
 
-  // For a frame's depth and a state that has position moves, how many of that frame's children
+  // For a frame's depth and a state that counts siblings, how many of that frame's children
   // have reached the state. Counting by state and not by name keeps a node with a million
   // differently named children from taking any more room. Only the last frame gains entries, so
   // the Map's order is that of the frames.
   pub readonly counts: Map<(Size, StateId), Int> = Map(),
 
+  pub readonly captured: List<Captured> = [],
+
   // The rest is scratch space for the node that's being opened. These are the states that it has
   // reached, and whose moves haven't been followed yet.
-  pending: List<StateId> = [],
+  pending: List<Reached> = [],
 
   // Marks the inherited states that it has reached by itself, and so doesn't take from its parent.
   is_renewed: SideTable<StateId, Bool>,
@@ -42,13 +57,16 @@ pub type Stack {
 
 pub fn Stack.new(automaton: Automaton, mode: ModeId) -> Stack {
   var stack = Stack {
-    frames: [Frame { first_active: 0, first_count: 0, mode }],
+    frames: [Frame { first_active: 0, first_count: 0, first_captured: 0, mode }],
     is_renewed: SideTable<StateId, Bool>.filled(automaton.states, false),
   }
 
   start = automaton.start()
-  stack.active.push(start)
-  if automaton.states[start].any_depth is some(below) { stack.active.push(below) }
+  stack.active.push(Reached { state: start, chain: none })
+  if automaton.states[start].any_depth is some(below) {
+    stack.active.push(Reached { state: below, chain: none })
+  }
+
   stack
 }
 
@@ -57,8 +75,20 @@ pub fn Stack.depth(self) -> Size { @frames.size - 1 + @skipped }
 fn Stack.top(self) -> Frame { @frames[@frames.size - 1] }
 
 // The winner of the innermost open node.
-pub fn Stack.winner(self) -> Candidate? {
+pub fn Stack.winner(self) -> Winner? {
   if @skipped > 0 { none } else { @top().winner }
+}
+
+// The winner has to be that of a node that's still open.
+pub fn Stack.captures_of(self, winner: Winner) -> Map<Text, Text> {
+  var pairs = List<(Text, Text)>(), chain = winner.chain
+  while chain is some(at) {
+    pairs.push((@captured[at].name, @captured[at].value))
+    chain = @captured[at].previous
+  }
+
+  pairs.reverse()
+  Map.of_pairs(pairs)
 }
 
 // Whether any descendant of the innermost open node could have a winner.
@@ -72,13 +102,15 @@ pub fn Stack.open(edit self, automaton: Automaton, name: Str, attributes: [Attri
   }
 
   first_active = @active.size
+  first_captured = @captured.size
   @follow_child_moves(automaton, parent, name)
-  winner = @follow_pending(automaton, mode, attributes)
+  winner = @follow_pending(automaton, mode, name, attributes)
   @inherit(automaton, parent.first_active, first_active)
-  next_mode = if winner is some(best) { best.next_mode } else { mode }
+  next_mode = if winner is some(best) { best.candidate.next_mode } else { mode }
   @frames.push(Frame {
     first_active,
     first_count: @counts.size,
+    first_captured,
     winner,
     mode: if_reachable(automaton, @active[first_active..], next_mode),
   })
@@ -86,19 +118,28 @@ pub fn Stack.open(edit self, automaton: Automaton, name: Str, attributes: [Attri
 
 // Returns the mode if any of its rules lies below one of the states. The other modes needn't be
 // looked at, since only a rule of this one could switch to them.
-fn if_reachable(automaton: Automaton, states: [StateId], mode: ModeId?) -> ModeId? {
+fn if_reachable(automaton: Automaton, active: [Reached], mode: ModeId?) -> ModeId? {
   wanted = try mode
-  if states.any(id => automaton.states[id].modes_below.has(wanted)) { wanted } else { none }
+  if active.any(each => automaton.states[each.state].modes_below.has(wanted)) {
+    wanted
+  } else {
+    none
+  }
 }
 
 fn Stack.follow_child_moves(edit self, automaton: Automaton, parent: Frame, name: Str) {
   name_id = automaton.names.get(name)
-  for id in @active[parent.first_active..] {
-    state = automaton.states[id]
-    if name_id is some(known) and state.children.get(known) is some(next) { @pending.push(next) }
-    if state.any_child is some(next) { @pending.push(next) }
+  for reached in @active[parent.first_active..] {
+    state = automaton.states[reached.state]
+    if name_id is some(known) and state.children.get(known) is some(next) {
+      @pending.push(reached.moved_to(next))
+    }
+
+    if state.any_child is some(next) { @pending.push(reached.moved_to(next)) }
   }
 }
+
+fn Reached.moved_to(self, state: StateId) -> Reached { Reached { state, chain: @chain } }
 
 // Follows the moves that stay on the new node, and returns the best rule of the mode that it
 // reaches. Only one move leads to each state, so none is visited twice, and no sibling is counted
@@ -107,27 +148,46 @@ fn Stack.follow_pending(
   edit self,
   automaton: Automaton,
   mode: ModeId,
+  name: Str,
   attributes: [Attribute],
-) -> Candidate? {
-  var winner: Candidate? = none
-  while @pending.pop() is some(id) {
-    state = automaton.states[id]
-    if state.best.get(mode) is some(candidate) { winner = better_of(winner, candidate) }
-    if state.has_child_moves() { @active.push(id) }
-    if state.any_depth is some(next) { @pending.push(next) }
-    for test, next in state.attribute_tests {
-      if test.passes(attributes) { @pending.push(next) }
+) -> Winner? {
+  var winner: Winner? = none
+  while @pending.pop() is some(reached) {
+    state = automaton.states[reached.state]
+    if state.best.get(mode) is some(candidate) and candidate.beats(winner?.candidate) {
+      winner = Winner { candidate, chain: reached.chain }
     }
 
-    if not state.positions.is_empty() {
-      position = @count_sibling(id)
-      for positions, next in state.positions {
-        if positions.has(position) { @pending.push(next) }
+    if state.has_child_moves() { @active.push(reached) }
+    if state.any_depth is some(next) { @pending.push(reached.moved_to(next)) }
+    for test, next in state.attribute_tests {
+      if test.passes(attributes) { @pending.push(reached.moved_to(next)) }
+    }
+
+    // No move reads the position of a state that doesn't count.
+    position = if state.counts_siblings { @count_sibling(reached.state) } else { 0 }
+    for positions, next in state.positions {
+      if positions.has(position) { @pending.push(reached.moved_to(next)) }
+    }
+
+    for capture, next in state.captures {
+      value: Text? = match capture.source {
+        :attribute(key) => value_of(attributes, key)
+        :node_name => name
+        :position => "{position}"
       }
+
+      @pending.push(Reached { state: next, chain: @extend(reached.chain, capture.name, value) })
     }
   }
 
   winner
+}
+
+fn Stack.extend(edit self, chain: Chain, name: Str, take value: Text?) -> Chain {
+  text = value else return chain
+  @captured.push(Captured { name, value: text, previous: chain })
+  @captured.size - 1
 }
 
 // Returns the new node's position among those of its parent's children that have reached a state.
@@ -138,17 +198,18 @@ fn Stack.count_sibling(edit self, id: StateId) -> Int {
 }
 
 // Adds the inherited states of the parent's part of `active` to the new node's part. Leaving out
-// those that it already has is what keeps `//a//a//a` from taking exponential time.
+// those that it already has is what keeps `//a//a//a` from taking exponential time, and it
+// makes captures come from the nearest ancestor.
 fn Stack.inherit(edit self, automaton: Automaton, parent_start: Size, own_start: Size) {
   own_end = @active.size
-  for id in @active[own_start..] { @is_renewed[id] = true }
+  for own in @active[own_start..] { @is_renewed[own.state] = true }
 
   for at in parent_start..own_start {
-    id = @active[at]
-    if automaton.states[id].is_inherited and not @is_renewed[id] { @active.push(id) }
+    id = @active[at].state
+    if automaton.states[id].is_inherited and not @is_renewed[id] { @active.push(@active[at]) }
   }
 
-  for id in @active[own_start..own_end] { @is_renewed[id] = false }
+  for own in @active[own_start..own_end] { @is_renewed[own.state] = false }
 }
 
 pub fn Stack.close(edit self) {
@@ -161,6 +222,7 @@ pub fn Stack.close(edit self) {
 
   frame = @top()
   @active.truncate(frame.first_active)
+  @captured.truncate(frame.first_captured)
   for at in reverse frame.first_count..@counts.size { @counts.swap_remove(@counts.key_at(at)) }
   _ = @frames.pop()
 }

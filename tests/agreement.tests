@@ -10,6 +10,7 @@ const modes: List<Text> = ["default", "m", "n"]
 const attribute_names: List<Text> = ["x", "y"]
 const values: List<Text> = ["", "1", "12", "2 1"]
 const words: List<Text> = ["1", "2", "12"]
+const sources: List<Text> = ["@x", "@y", "name()", "position()"]
 const operators: List<Text> = ["", "=", "=", "!=", "^=", "~="]
 
 fn pick(edit rng: Rng, choices: [Text]) -> Text { choices[rng.below(choices.size)] }
@@ -25,14 +26,20 @@ fn random_filter(edit rng: Rng) -> Filter {
   :attribute(pick(edit rng, attribute_names), operator, operand, rng.chance(0.3))
 }
 
-fn random_step(edit rng: Rng) -> Step {
-  Step {
-    is_any_depth: rng.chance(0.5),
-    name: if rng.chance(0.3) { none } else { pick(edit rng, names[..3]) },
-    filters: List.filled_by(if rng.chance(0.6) { 0 } else { rng.between(1, 3) }, _ => {
-      random_filter(edit rng)
-    }),
+// The step's number keeps the names of a pattern's captures apart.
+fn random_step(edit rng: Rng, number: Int) -> Step {
+  filter_count = if rng.chance(0.6) { 0 } else { rng.between(1, 3) }
+  var filters = List.filled_by(filter_count, _ => random_filter(edit rng))
+  for letter in ["p", "q"] {
+    if rng.chance(0.6) { continue }
+    filters.insert(
+      rng.below(filters.size + 1),
+      :capture("{letter}{number}", pick(edit rng, sources)),
+    )
   }
+
+  name: Text? = if rng.chance(0.3) { none } else { pick(edit rng, names[..3]) }
+  Step { is_any_depth: rng.chance(0.5), name, filters }
 }
 
 fn random_rules(edit rng: Rng) -> List<ModelRule> {
@@ -40,7 +47,7 @@ fn random_rules(edit rng: Rng) -> List<ModelRule> {
   rule_modes = List.filled_by(rng.between(1, 8), _ => pick(edit rng, modes[..mode_count]))
   targets = rule_modes + [model.no_mode]
   rule_modes.map(mode => ModelRule {
-    steps: List.filled_by(rng.between(1, 4), _ => random_step(edit rng)),
+    steps: List.filled_by(rng.between(1, 4), number => random_step(edit rng, number)),
     rank: rng.between(-1, 1),
     mode,
     switches_to: if rng.chance(0.5) { none } else { pick(edit rng, targets) },
@@ -100,7 +107,7 @@ fn expect_agreement(rules: [ModelRule], events: [Event]) {
         decision = open(edit matcher, node)
         expect decision.winner?.rule == model.winner(rules, walk.ancestry)
         expect decision.descend == model.could_match_below(rules, walk.ancestry)
-        expect decision.winner?.outcome == decision.winner?.rule
+        expect decision.winner == matcher.winner()
       }
       :close => {
         walk.close()
@@ -110,10 +117,15 @@ fn expect_agreement(rules: [ModelRule], events: [Event]) {
 
     expect matcher.depth() == walk.ancestry.size
     expect matcher.winner()?.rule == model.winner(rules, walk.ancestry)
+    if matcher.winner() is some(winner) {
+      expect winner.outcome == winner.rule
+      captures = winner.captures.map((name, value) => (copy name, copy value))
+      expect captures == model.captures(rules[winner.rule].steps, walk.ancestry)
+    }
   }
 }
 
-test "each node gets the rule that its full ancestry gives" (seed: u64) {
+test "each node gets the rule and the captures that its full ancestry gives" (seed: u64) {
   var rng = random.new(seed)
   for _ in 0..10 {
     expect_agreement(random_rules(edit rng), random_events(edit rng))

@@ -4,6 +4,7 @@
 pub type Filter =
   | attribute(name: Text, operator: Text, operand: Text, is_negated: Bool)
   | position(first: Int, last: Int?)
+  | capture(name: Text, source: Text)
 
 pub data Step { is_any_depth: Bool, name: Text?, filters: List<Filter> }
 pub data ModelRule { steps: List<Step>, rank: Int, mode: Text, switches_to: Text? }
@@ -20,7 +21,7 @@ pub fn pattern_text(steps: [Step]) -> Text {
   for step in steps {
     text.add(if step.is_any_depth { "//" } else { "/" })
     text.add(step.name else "*")
-    for filter in step.filters { text.add("[{filter_text(filter)}]") }
+    for filter in step.filters { text.add(filter_text(filter)) }
   }
 
   text
@@ -30,10 +31,11 @@ fn filter_text(filter: Filter) -> Text {
   match filter {
     :attribute(name, operator, operand, is_negated) => {
       test = if operator == "" { "@{name}" } else { "@{name}{operator}'{operand}'" }
-      if is_negated { "not({test})" } else { test }
+      if is_negated { "[not({test})]" } else { "[{test}]" }
     }
-    :position(first, none) => "{first}.."
-    :position(first, some(last)) => if first == last { "{first}" } else { "{first}..{last}" }
+    :position(first, none) => "[{first}..]"
+    :position(first, some(last)) => if first == last { "[{first}]" } else { "[{first}..{last}]" }
+    :capture(name, source) => "({name}={source})"
   }
 }
 
@@ -53,13 +55,27 @@ fn compares(value: Text?, operator: Str, operand: Str) -> Bool {
   }
 }
 
-// As in XPath, each filter narrows the list of siblings that the one before it left.
-fn fits(step: Step, level: Level) -> Bool {
-  if step.name is some(name) and name != level.node.name { return false }
+pub type Captures = List<(Text, Text)>
 
+// Returns what a step captures, if the node fits it. As in XPath, each filter narrows the list of
+// siblings that the one before it left.
+fn fit(step: Step, level: Level) -> Captures? {
+  if step.name is some(name) and name != level.node.name { return none }
+
+  var found: Captures = []
   var siblings = level.earlier_siblings.filter(node => step.name is none or step.name == node.name)
   for filter in step.filters {
-    if not passes(filter, level.node, siblings.size + 1) { return false }
+    if not passes(filter, level.node, siblings.size + 1) { return none }
+    if filter is :capture(name, source) {
+      value: Text? = match source {
+        "name()" => level.node.name
+        "position()" => "{siblings.size + 1}"
+        else => level.node.attribute(source.trim_prefix("@"))
+      }
+
+      if value is some(text) { found.push((name, text)) }
+    }
+
     var kept = List<Node>()
     for index, node in siblings {
       if passes(filter, node, index + 1) { kept.push(node) }
@@ -68,7 +84,7 @@ fn fits(step: Step, level: Level) -> Bool {
     siblings = kept
   }
 
-  true
+  found
 }
 
 fn passes(filter: Filter, node: Node, position: Int) -> Bool {
@@ -77,22 +93,24 @@ fn passes(filter: Filter, node: Node, position: Int) -> Bool {
       compares(node.attribute(name), operator, operand) != is_negated
     }
     :position(first, last) => first <= position <= (last else position)
+    :capture(_, _) => true
   }
 }
 
-// Whether the steps lead from the document to the last node of `ancestry`.
-fn matches(steps: [Step], ancestry: [Level]) -> Bool {
-  step = steps.last() else return ancestry.is_empty()
-  level = ancestry.last() else return false
-  if not fits(step, level) { return false }
-
+// Returns what the steps capture, if they lead from the document to the last node of `ancestry`.
+// It works upward from that node, and tries nearer ancestors first.
+pub fn captures(steps: [Step], ancestry: [Level]) -> Captures? {
+  step = steps.last() else return if ancestry.is_empty() { [] } else { none }
+  own = try fit(step, try ancestry.last())
   highest = if step.is_any_depth { 0 } else { ancestry.size - 1 }
   for depth in reverse highest..ancestry.size {
-    if matches(steps[..steps.size - 1], ancestry[..depth]) { return true }
+    if captures(steps[..steps.size - 1], ancestry[..depth]) is some(above) { return above + own }
   }
 
-  false
+  none
 }
+
+fn matches(steps: [Step], ancestry: [Level]) -> Bool { captures(steps, ancestry) is not none }
 
 // The mode of the children of the last node of `ancestry`.
 fn mode_below(rules: [ModelRule], ancestry: [Level]) -> Text {

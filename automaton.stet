@@ -27,7 +27,9 @@ pub data State {
   children: Map<NameId, StateId> = Map(),
   any_child: StateId? = none,
 
-  // The moves that stay on that node.
+  // The moves that stay on that node. Plain tests for equality are kept apart, by attribute and
+  // then by value, so that a thousand rules for different ids take one lookup.
+  equalities: Map<Text, Map<Text, StateId>> = Map(),
   attribute_tests: Map<AttributeTest, StateId> = Map(),
   positions: Map<Positions, StateId> = Map(),
   captures: Map<Capture, StateId> = Map(),
@@ -74,6 +76,9 @@ fn Automaton.target(self, source: StateId, move: Move) -> StateId? {
     :any_depth => state.any_depth
     :child(name) => state.children.get(try @names.get(name))
     :any_child => state.any_child
+    :attribute(AttributeTest { name, comparison: :equals(value), is_negated: false }) => {
+      (try state.equalities.get(name)).get(value)
+    }
     :attribute(test) => state.attribute_tests.get(test)
     :position(positions) => state.positions.get(positions)
     :capture(capture) => state.captures.get(capture)
@@ -93,6 +98,9 @@ fn Automaton.add_state(edit self, source: StateId, move: Move) -> StateId {
     :any_depth => state.any_depth = added
     :child(name) => state.children[@names.get_or_insert(name, @names.size)] = added
     :any_child => state.any_child = added
+    :attribute(AttributeTest { name, comparison: :equals(value), is_negated: false }) => {
+      state.equalities.get_or_insert(name, Map()).set(value, added)
+    }
     :attribute(test) => state.attribute_tests[test] = added
     :position(positions) => state.positions[positions] = added
     :capture(capture) => state.captures[capture] = added

@@ -46,6 +46,12 @@ test "patterns share the states of the steps that they begin with" {
   expect rule_table.automaton.states.size == 6  // The start, a, //, b, c and d.
 }
 
+test "patterns share their tests and captures too" {
+  step = "/a[@x='1'][not(@x='2')][2](y=@y)"
+  rule_table = RuleTable.new([rule("{step}/b"), rule("{step}/c"), rule("/a[@x='2']")])
+  expect rule_table.automaton.states.size == 9  // The start, the step's five, b, c and the 2.
+}
+
 test "a bad pattern's error says which rule has it, and where" {
   expect RuleTable.new([rule("/a"), rule("/a/")]) fails :bad_pattern(1, 3, "expected a name")
   expect "{RuleError.bad_pattern(1, 3, "expected a name")}" == "rule 1, at byte 3: expected a name"

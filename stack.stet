@@ -160,6 +160,12 @@ fn Stack.follow_pending(
 
     if state.has_child_moves() { @active.push(reached) }
     if state.any_depth is some(next) { @pending.push(reached.moved_to(next)) }
+    for key, by_value in state.equalities {
+      if value_of(attributes, key) is some(value) and by_value.get(value) is some(next) {
+        @pending.push(reached.moved_to(next))
+      }
+    }
+
     for test, next in state.attribute_tests {
       if test.passes(attributes) { @pending.push(reached.moved_to(next)) }
     }

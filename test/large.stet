@@ -75,8 +75,8 @@ fn main() {
     catalog(List.filled_by(10_000, n => rule("//item/{n}")), 2_000_000)
   })
 
-  measure("1 million nodes, with 10,000 rules for ids", 32 * megabyte, 10_000, () => {
-    catalog(List.filled_by(10_000, n => rule("//item[@id='{n}']/title")), 200_000)
+  measure("10 million nodes, with 10,000 rules for ids", 32 * megabyte, 10_000, () => {
+    catalog(List.filled_by(10_000, n => rule("//item[@id='{n}']/title")), 2_000_000)
   })
 
   measure("1 million levels", 1024 * megabyte, 999_998, () => {

@@ -78,6 +78,8 @@ pub fn RuleTable.new(take rules: List<Rule<Outcome>>) -> RuleTable<Outcome> fail
 
 // Returns a matcher that's at the start of a document.
 pub fn RuleTable.matcher(self) -> Matcher<Outcome> {
+  claim result.depth() == 0
+
   Matcher { rule_table: self, stack: Stack.new(@automaton, default_mode_id) }
 }
 
@@ -110,20 +112,29 @@ NothingOpen is Shown {
 }
 
 // A place in one document.
-pub type Matcher<Outcome: Owned + Copy> { rule_table: RuleTable<Outcome>, stack: Stack }
+pub type Matcher<Outcome: Owned + Copy> {
+  internal rule_table: RuleTable<Outcome>,
+  internal stack: Stack,
+}
 
 // The number of nodes that are open.
-pub fn Matcher.depth(self) -> Size { @stack.depth() }
+pub fn Matcher.depth(self) -> Int { @stack.depth() }
 
 // Begins a child of the innermost open node, or a root if none is open. Each attribute is a
 // name and a value. The arguments are only borrowed for the call.
 pub fn Matcher.open(edit self, name: Str, attributes: [(Str, Str)] = []) -> Decision<Outcome> {
+  claim @depth() == (old self).depth() + 1
+  claim result.descend == @stack.descend()
+
   @stack.open(@rule_table.automaton, name, attributes)
   Decision { winner: @winner(), descend: @stack.descend() }
 }
 
 // Ends the innermost open node.
 pub fn Matcher.close(edit self) fails NothingOpen {
+  claim fails == ((old self).depth() == 0)
+  claim if fails { identical(self, old self) } else { @depth() == (old self).depth() - 1 }
+
   if @depth() == 0 { fail NothingOpen {} }
   @stack.close()
 }

@@ -33,7 +33,7 @@ pub type Stack {
   pub readonly frames: List<Frame>,
 
   // The number of open nodes below a frame that has no mode. They need no frames.
-  skipped: Size = 0,
+  pub readonly skipped: Size = 0,
 
   // For each frame, the states that its node reached and that have moves to a child. No frame has
   // a state twice.
@@ -54,8 +54,12 @@ pub type Stack {
   // Marks the inherited states that it has reached by itself, and so doesn't take from its parent.
   is_renewed: SideTable<StateId, Bool>,
 }
+  claim @frames.size >= 1
+  claim if @skipped > 0 { @frames[@frames.size - 1].mode is none }
 
 pub fn Stack.new(automaton: Automaton, mode: ModeId) -> Stack {
+  claim result.depth() == 0
+
   var stack = Stack {
     frames: [Frame { first_active: 0, first_count: 0, first_captured: 0, mode }],
     is_renewed: SideTable<StateId, Bool>.filled(automaton.states, false),
@@ -70,7 +74,7 @@ pub fn Stack.new(automaton: Automaton, mode: ModeId) -> Stack {
   stack
 }
 
-pub fn Stack.depth(self) -> Size { @frames.size - 1 + @skipped }
+pub fn Stack.depth(self) -> Int { @frames.size - 1 + @skipped }
 
 fn Stack.top(self) -> Frame { @frames[@frames.size - 1] }
 
@@ -95,6 +99,12 @@ pub fn Stack.captures_of(self, winner: Winner) -> Map<Text, Text> {
 pub fn Stack.descend(self) -> Bool { @top().mode is not none }
 
 pub fn Stack.open(edit self, automaton: Automaton, name: Str, attributes: [Attribute]) {
+  claim if (old self).descend() {
+    @has_one_frame_more_than(old self)
+  } else {
+    identical(self, Stack { ..old self, skipped: old @skipped + 1 })
+  }
+
   parent = @top()
   mode = parent.mode else {
     @skipped += 1
@@ -128,6 +138,8 @@ fn if_reachable(automaton: Automaton, active: [Reached], mode: ModeId?) -> ModeI
 }
 
 fn Stack.follow_child_moves(edit self, automaton: Automaton, parent: Frame, name: Str) {
+  claim @only_adds_to(old self)
+
   name_id = automaton.names.get(name)
   for reached in @active[parent.first_active..] {
     state = automaton.states[reached.state]
@@ -151,8 +163,12 @@ fn Stack.follow_pending(
   name: Str,
   attributes: [Attribute],
 ) -> Winner? {
+  claim @only_adds_to(old self)
+
   var winner: Winner? = none
   while @pending.pop() is some(reached) {
+    invariant @only_adds_to(old self)
+
     state = automaton.states[reached.state]
     if state.best.get(mode) is some(candidate) and candidate.beats(winner?.candidate) {
       winner = Winner { candidate, chain: reached.chain }
@@ -207,6 +223,8 @@ fn Stack.count_sibling(edit self, id: StateId) -> Int {
 // those that it already has is what keeps `//a//a//a` from taking exponential time, and it
 // makes captures come from the nearest ancestor.
 fn Stack.inherit(edit self, automaton: Automaton, parent_start: Size, own_start: Size) {
+  claim @only_adds_to(old self)
+
   own_end = @active.size
   for own in @active[own_start..] { @is_renewed[own.state] = true }
 
@@ -220,6 +238,14 @@ fn Stack.inherit(edit self, automaton: Automaton, parent_start: Size, own_start:
 
 pub fn Stack.close(edit self) {
   require @depth() > 0
+  claim if old @skipped > 0 {
+    identical(self, Stack { ..old self, skipped: old @skipped - 1 })
+  } else {
+    @skipped == 0
+      and @frames == (old @frames)[..old @frames.size - 1]
+      and @active == (old @active).first_items((old self).top().first_active)
+      and @captured == (old @captured).first_items((old self).top().first_captured)
+  }
 
   if @skipped > 0 {
     @skipped -= 1
@@ -231,4 +257,27 @@ pub fn Stack.close(edit self) {
   @captured.truncate(frame.first_captured)
   for at in reverse frame.first_count..@counts.size { @counts.swap_remove(@counts.key_at(at)) }
   _ = @frames.pop()
+}
+
+// The rest is only for claims.
+
+spec fn Stack.only_adds_to(self, before: Stack) -> Bool {
+  @frames == before.frames
+    and @skipped == before.skipped
+    and before.active.is_prefix_of(@active)
+    and before.captured.is_prefix_of(@captured)
+}
+
+spec fn Stack.has_one_frame_more_than(self, before: Stack) -> Bool {
+  @skipped == 0
+    and @frames.size == before.frames.size + 1
+    and before.frames.is_prefix_of(@frames)
+    and before.active.is_prefix_of(@active)
+    and before.captured.is_prefix_of(@captured)
+    and @top().first_active == before.active.size
+    and @top().first_captured == before.captured.size
+}
+
+pub spec fn Stack.only_skips_more_than(self, before: Stack) -> Bool {
+  @skipped >= before.skipped and identical(self, Stack { ..before, skipped: @skipped })
 }

@@ -249,3 +249,36 @@ test "a captured position counts the siblings that passed the tests before it" {
   matcher.close()
   expect captured(edit matcher, "row") == "all=2 body=1"
 }
+
+type Piece = a | any_name | any_depth | has_x | second | capture
+type Pieces = List<Piece> where it.size <= 12
+
+fn pattern_of(pieces: [Piece]) -> Text {
+  var text = "//*"
+  for at, piece in pieces {
+    text.add(match piece {
+      :a => "/a"
+      :any_name => "/*"
+      :any_depth => "//a"
+      :has_x => "[@x]"
+      :second => "[1..2]"
+      :capture => "(c{at}=@x)"
+    })
+  }
+
+  text
+}
+
+test "a node keeps at most one of each thing for each state" (one: Pieces, other: Pieces) {
+  rule_table = RuleTable.new([rule(pattern_of(one)), rule(pattern_of(other))])
+  states = rule_table.automaton.states.size
+  var matcher = rule_table.matcher()
+  for _ in 0..30 {
+    before = copy matcher.stack
+    _ = matcher.open("a", [("x", "")])
+    added = matcher.stack.active[before.active.size..].map(reached => reached.state)
+    expect Set.of(added).size == added.size
+    expect matcher.stack.captured.size - before.captured.size <= states
+    expect matcher.stack.counts.size - before.counts.size <= states
+  }
+}

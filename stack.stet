@@ -56,6 +56,14 @@ pub type Stack {
 }
   claim @frames.size >= 1
   claim if @skipped > 0 { @frames[@frames.size - 1].mode is none }
+  // Every count belongs to an open frame, and lies in the part that goes when that frame does.
+  claim every at in 0..@counts.size {
+    @counts.key_at(at).0 < @frames.size and @frames[@counts.key_at(at).0].first_count <= at
+  }
+  claim every at in 0..@frames.size { @frames[at].first_count <= @counts.size }
+  claim every at in 0..@frames.size {
+    every below in at..@frames.size { @frames[at].first_count <= @frames[below].first_count }
+  }
 
 pub fn Stack.new(automaton: Automaton, mode: ModeId) -> Stack {
   claim result.depth() == 0
@@ -255,8 +263,21 @@ pub fn Stack.close(edit self) {
   frame = @top()
   @active.truncate(frame.first_active)
   @captured.truncate(frame.first_captured)
-  for at in reverse frame.first_count..@counts.size { @counts.swap_remove(@counts.key_at(at)) }
+  truncate(edit @counts, frame.first_count)
   _ = @frames.pop()
+}
+
+// Keeps the first entries. Removing from the end leaves them in their order.
+fn truncate(edit counts: Map<(Size, StateId), Int>, size: Size) {
+  require size <= counts.size
+  claim counts.size == size and every at in 0..size { counts.key_at(at) == (old counts).key_at(at) }
+
+  while counts.size > size {
+    invariant size <= counts.size <= old counts.size
+    invariant every at in 0..counts.size { counts.key_at(at) == (old counts).key_at(at) }
+
+    counts.swap_remove(counts.key_at(counts.size - 1))
+  }
 }
 
 // The rest is only for claims.

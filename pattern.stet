@@ -25,8 +25,8 @@ pub fn Positions.has(self, position: Int) -> Bool {
 // The offset is in bytes, from the start of the pattern.
 pub data SyntaxError { offset: Size, message: Text }
 
-// Punctuation that patterns don't use is left out too, so that XPath's `a|b` or `text()` is refused
-// and not read as a name that never matches.
+// Even punctuation that patterns don't use ends a name, so that XPath's `a|b` is refused, and not
+// read as a name that never matches.
 const name_ends = ascii_set_where(c => {
   not (c is 'a'..='z' | 'A'..='Z' | '0'..='9' | '_' | '-' | '.' | ':')
 })
@@ -34,12 +34,17 @@ const name_ends = ascii_set_where(c => {
 const digits = ascii_set("0123456789")
 
 pub fn parse(text: Str) -> List<Move> fails SyntaxError {
+  claim never panics
+  claim terminates
+
   var input = scan.new(text.trim_end()), moves = List<Move>(), captured = Set<Text>()
   if not input.eat_token("/") {
     fail error_at(input.offset(), "a pattern starts with / or //")
   }
 
   loop {
+    decreases input.remaining()
+
     read_step(edit input, edit moves, edit captured)
     if input.is_at_end() { return moves }
     expect_token(edit input, "/")
@@ -48,19 +53,20 @@ pub fn parse(text: Str) -> List<Move> fails SyntaxError {
 
 // Reads what follows a step's first slash. `captured` has the names of the captures so far.
 fn read_step(edit input: Scanner, edit moves: List<Move>, edit captured: Set<Text>) {
+  claim input.remaining() <= old input.remaining()
+
   if input.eat("/") { moves.push(:any_depth) }
   moves.push(if input.eat_token("*") { :any_child } else { :child(read_name(edit input)) })
 
   loop {
+    invariant input.remaining() <= old input.remaining()
+    decreases input.remaining()
+
     if input.eat_token("[") {
       moves.push(read_filter(edit input))
       expect_token(edit input, "]")
     } else if input.eat_token("(") {
-      moves.push(:capture(read_capture(edit input, edit captured)))
-      while input.eat_token(",") {
-        moves.push(:capture(read_capture(edit input, edit captured)))
-      }
-
+      read_captures(edit input, edit moves, edit captured)
       expect_token(edit input, ")")
     } else {
       return
@@ -68,7 +74,21 @@ fn read_step(edit input: Scanner, edit moves: List<Move>, edit captured: Set<Tex
   }
 }
 
+fn read_captures(edit input: Scanner, edit moves: List<Move>, edit captured: Set<Text>) {
+  claim input.remaining() <= old input.remaining()
+
+  loop {
+    invariant input.remaining() <= old input.remaining()
+    decreases input.remaining()
+
+    moves.push(:capture(read_capture(edit input, edit captured)))
+    if not input.eat_token(",") { return }
+  }
+}
+
 fn read_capture(edit input: Scanner, edit captured: Set<Text>) -> Capture {
+  claim input.remaining() <= old input.remaining()
+
   _ = input.skip_to_token()
   start = input.offset()
   name = read_name(edit input)
@@ -86,6 +106,8 @@ fn read_source(edit input: Scanner) -> Source {
 }
 
 fn read_filter(edit input: Scanner) -> Move {
+  claim input.remaining() <= old input.remaining()
+
   next = input.skip_to_token()
   if next is some('0'..='9') { return :position(read_positions(edit input)) }
   if next == '@' or input.rest.starts_with("not") {
@@ -157,6 +179,8 @@ fn read_name(edit input: Scanner) -> Text {
 
 // Inside the quotes, the quote is written twice to stand for itself.
 fn read_quoted(edit input: Scanner) -> Text {
+  claim input.remaining() <= old input.remaining()
+
   quote = if input.skip_to_token() == '"' { "\"" } else { "'" }
   start = input.offset()
   if not input.eat(quote) { fail error_at(start, "expected a value in quotes") }

@@ -1,0 +1,28 @@
+import system { FakeLog, FakeStdin, FakeStdout }
+
+const catalog: [u8] = embed "catalog.txt"
+
+// Returns the exit code and the output.
+fn run(input: [u8]) -> (u8, Text) {
+  var stdout = FakeStdout.new()
+  code = with Console = edit stdout, Stdin = FakeStdin.new(input), Log = FakeLog.new() { main() }
+  (code, stdout.out.utf8_lossy())
+}
+
+test "the sample catalog is imported" {
+  (code, output) = run(catalog)
+  expect code == 0
+  expect output.lines() == [
+    "t1: Hammer",
+    "t1: costs 12.50 euros",
+    `t1: "Hits the nail", 5 stars`,
+    "t2: is a draft",
+    "b1: Flat brush",
+    "b1: costs 3.20 euros",
+    "skipped 2 of 19 lines",
+  ]
+}
+
+test "a bad line stops the import" {
+  expect run(each("shop\n    section\n", "shop\n section\n", ": text\n")) == (1, "")
+}

@@ -1,3 +1,5 @@
+import tasks
+
 // Makes a rule whose outcome is its own pattern.
 fn rule(pattern: Str, rank: Int = 0) -> Rule<Text> { Rule { pattern, outcome: pattern, rank } }
 
@@ -70,6 +72,7 @@ test "a node's winner can be asked for again until it closes" {
 test "a close with nothing open fails, and the matcher can go on" {
   var matcher = RuleTable.new([rule("/a")]).matcher()
   expect matcher.close() fails NothingOpen {}
+  expect "{NothingOpen {}}" == "a node was closed when none was open"
   expect matcher.open("a").winner?.rule == 0
 }
 
@@ -281,4 +284,16 @@ test "a node keeps at most one of each thing for each state" (one: Pieces, other
     expect matcher.stack.captured.size - before.captured.size <= states
     expect matcher.stack.counts.size - before.counts.size <= states
   }
+}
+
+test "tasks that share a table don't see each other's documents" {
+  rule_table = RuleTable.new([rule("/a(id=@id)/b(n=position())")])
+  results = simulate(only: [], () => tasks.map(["1", "2", "3"], id => {
+    var matcher = rule_table.matcher()
+    _ = matcher.open("a", [("id", id)])
+    _ = tasks.sleep(1ms)
+    captured(edit matcher, "b")
+  }))
+
+  expect results == ["id=1 n=1", "id=2 n=1", "id=3 n=1"]
 }

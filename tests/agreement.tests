@@ -42,12 +42,21 @@ fn random_step(edit rng: Rng, number: Int) -> Step {
   Step { is_any_depth: rng.chance(0.5), name, filters }
 }
 
+fn random_steps(edit rng: Rng, start: [Step]) -> List<Step> {
+  var steps = copy start
+  for _ in 0..rng.between(1, 4 - start.size) { steps.push(random_step(edit rng, steps.size)) }
+  steps
+}
+
 fn random_rules(edit rng: Rng) -> List<ModelRule> {
   mode_count = rng.between(1, 3)
   rule_modes = List.filled_by(rng.between(1, 8), _ => pick(edit rng, modes[..mode_count]))
   targets = rule_modes + [model.no_mode]
+
+  // Patterns often begin alike, so that they share states.
+  stem = List.filled_by(3, number => random_step(edit rng, number))
   rule_modes.map(mode => ModelRule {
-    steps: List.filled_by(rng.between(1, 4), number => random_step(edit rng, number)),
+    steps: random_steps(edit rng, stem[..rng.below(stem.size)]),
     rank: rng.between(-1, 1),
     mode,
     switches_to: if rng.chance(0.5) { none } else { pick(edit rng, targets) },
@@ -129,6 +138,40 @@ test "each node gets the rule and the captures that its full ancestry gives" (se
   var rng = random.new(seed)
   for _ in 0..10 {
     expect_agreement(random_rules(edit rng), random_events(edit rng))
+  }
+}
+
+fn similar_filters() -> List<Filter> {
+  var filters: List<Filter> = [
+    :position(1, 1),
+    :position(1, 2),
+    :position(1, none),
+    :position(2, 2),
+  ]
+  for operator in ["", "=", "!=", "^=", "~="] {
+    for (name, operand) in [("x", "1"), ("x", "12"), ("y", "1")] {
+      for is_negated in [false, true] {
+        filters.push(:attribute(name, operator, operand, is_negated))
+      }
+    }
+  }
+
+  filters + sources.map(source => Filter.capture("p", source))
+}
+
+test "no two filters on the same step are mistaken for each other" {
+  var rng = random.new(1)
+  for one in similar_filters() {
+    for other in similar_filters() {
+      rules = [one, other].map(filter => ModelRule {
+        steps: [Step { is_any_depth: true, name: none, filters: [filter] }],
+        rank: 0,
+        mode: "default",
+        switches_to: none,
+      })
+
+      expect_agreement(rules, random_events(edit rng))
+    }
   }
 }
 

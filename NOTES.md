@@ -17,3 +17,14 @@
 5. For a given table, memory depends on the tree's depth, and never on its total size.
 6. A pattern that can't be understood is refused when I register it, and never taken to mean
    something else.
+
+## Other rules
+- A document may have several roots, which count as siblings. A new document needs a new matcher.
+- Names and values are compared byte for byte. A prefix such as `dc:` is just part of a name.
+- If a node has two attributes of one name, the first counts.
+- A pattern has to start with `/` or `//`, since a bare `item` could mean either.
+- These are refused: position 0, an empty range, two captures of one name in a pattern, `~=` with
+  anything but one word, and an unquoted name that's `.` or `..` or has `::`.
+- `descend` is false as soon as no rule of the children's mode has steps left that could go on below
+  the node. A step whose tests contradict each other still counts as one that could.
+- A rule in a mode that nothing switches to is accepted, and never wins.

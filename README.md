@@ -1,3 +1,116 @@
 # pathrules
 
-Matches many path patterns at once against a tree that arrives as open and close events.
+Matches many path patterns at once against a tree that arrives as open and close events, such as a
+huge XML or JSON document. As each node opens, you get the winning rule, its captures, and whether
+anything inside the node could match. The tree is never held, and the parser is yours to choose.
+
+Add it to a Stet program with `stet add PATH/TO/THIS/FOLDER local/pathrules`.
+
+```stet
+import local/pathrules { Rule, RuleTable }
+
+type Handler = price | draft
+
+fn main() {
+  rules = RuleTable<Handler>.new([
+    Rule { pattern: "/shop/item(sku=@sku)//price[1]", outcome: :price },
+    Rule { pattern: "/shop/item[@draft]", outcome: :draft, descendants: :skip },
+  ])
+
+  var matcher = rules.matcher()
+  _ = matcher.open("shop")
+  _ = matcher.open("item", [("sku", "t1")])
+  if matcher.open("price").winner is some(winner) {
+    Console.print("{winner.outcome} of {winner.captures.get("sku") else "?"}")  // price of t1
+  }
+
+  matcher.close()  // price
+  matcher.close()  // item
+
+  if not matcher.open("about").descend { Console.print("nothing in here can match") }
+  matcher.close()  // A skipped node is still closed.
+  matcher.close()  // shop
+}
+```
+
+[demo/main.stet](demo/main.stet) is a whole streaming importer to start from:
+
+    stet build demo/main.stet -o tmp/demo && tmp/demo < demo/catalog.txt
+
+## Calls
+| Call | What it does |
+|-|-|
+| `RuleTable.new(rules)` | Builds a table, or fails with a `RuleError` that says which rule is wrong, and where. |
+| `rules.matcher()` | Starts a document. Any number of matchers can share one table. |
+| `matcher.open(name, attributes)` | Begins a node, and returns its `winner`, if it has one, and whether to `descend`. |
+| `matcher.close()` | Ends the innermost open node, or fails with `NothingOpen`. |
+| `matcher.winner()` | Returns the innermost open node's winner again, for handling its text or its end. |
+| `matcher.depth()` | Returns the number of open nodes. |
+
+A winner has the rule's `outcome`, its position in the list as `rule`, and a Map of `captures`. If
+`descend` is false, you may leave out the events inside that node, or send them anyway.
+
+## Rules
+| Field | Meaning |
+|-|-|
+| `pattern` | Which nodes it matches. |
+| `outcome` | A value of your own type, which you get back. |
+| `rank` | The highest rank wins, and then the earliest rule. The default is 0. |
+| `mode` | The rule only applies to nodes in this mode. The default is `default_mode`, which roots are in. |
+| `descendants` | If the rule wins, its node's descendants stay in the `:same_mode` (the default), switch to `:mode("name")`, or get no rule at all, with `:skip`. |
+
+Modes only choose which rules compete. A pattern always starts at the top of the document, in any
+mode. Switching to a mode that has no rules is refused, since it's probably misspelled.
+
+## Patterns
+A pattern is a series of steps. Each is `/` or `//`, a name or `*`, and then any tests and captures.
+
+| Write | For |
+|-|-|
+| `/shop/item` | An `item` that's a child of the root `shop` |
+| `//item`, `/shop//item` | An `item` at any depth, or anywhere below `shop` |
+| `/shop/*` | A child with any name |
+| `/'first name'`, `/"it's"` | A name with spaces or punctuation other than `_-.:`. Double a quote to include it |
+| `//a[@id]` | It has the attribute |
+| `//a[@lang='en']`, `//a[@lang!='en']` | It has the attribute, with that value or with another |
+| `//a[@href^='https:']`, `//a[@class~='big']` | The value starts with that, or has that as one of its words |
+| `//a[not(@lang='en')]` | The opposite of a test, which a node without the attribute passes |
+| `//row[2]`, `//row[2..5]`, `//row[2..]` | Its position among its siblings, from 1. A range includes both ends |
+| `//item(sku=@sku)/title` | Captures an attribute. If it's missing, the pattern still matches, without that capture |
+| `//*(tag=name(), n=position())` | Captures the node's name and position |
+
+As in XPath, a position counts the siblings that passed the step so far. So `*[2]` is the second
+child, `row[2]` is the second row, and `row[@x][2]` is the second row that has an `x`. If a pattern
+fits in several ways, captures come from the nearest ancestors, settled from the last step back.
+
+Nothing can depend on what comes after a node opens, so there's no `last()`, and no test of a node's
+text or children.
+
+## Time and memory
+A node costs a lookup for each active state, and each of those states' tests in turn. Names and `=`
+tests are found by hashing, so ten thousand of them cost about the same as one. In test/large.stet, a
+node takes about 35 ns, or 90 ns with positions and captures.
+
+Each open node keeps at most one entry, one sibling count and one captured value for each state of
+the automaton. The demo imports 70 million nodes in half a megabyte.
+
+## What's proved, and what's tested
+These are proved. The first three are checked for a table whose outcomes are Ints.
+- After `descend` is false, any content that you send anyway gets no winner, and leaves the matcher
+  exactly as skipping it would.
+- Once a node's content has been read, whatever it was, none of the content's frames, states or
+  captures is kept, and those of the open nodes are as they were. Sibling counts are kept only for
+  parents that are still open.
+- `open` and `close` change the depth by one. `close` fails only if nothing is open, and then
+  changes nothing.
+- No text makes the pattern parser panic or hang.
+
+These are only tested:
+- **Each node gets the right rule and captures, and a skippable subtree has nothing that a rule would
+  match.** Random tables and trees are compared with tests/model.tests, which shares no code with the
+  package, and tries every pattern on each node's full ancestry.
+- The limit on what one open node keeps. test/large.stet also streams 10 million nodes under a limit
+  of one megabyte, and goes a million levels deep.
+- What patterns mean, and which are refused.
+
+The matcher's indexes and counts are checked at run time, and its loops aren't all proved to end.

@@ -78,7 +78,6 @@ fn read_captures(edit input: Scanner, edit moves: List<Move>, edit captured: Set
   claim input.remaining() <= old input.remaining()
 
   loop {
-    invariant input.remaining() <= old input.remaining()
     decreases input.remaining()
 
     moves.push(:capture(read_capture(edit input, edit captured)))

@@ -175,8 +175,6 @@ fn Stack.follow_pending(
 
   var winner: Winner? = none
   while @pending.pop() is some(reached) {
-    invariant @only_adds_to(old self)
-
     state = automaton.states[reached.state]
     if state.best.get(mode) is some(candidate) and candidate.beats(winner?.candidate) {
       winner = Winner { candidate, chain: reached.chain }
@@ -272,12 +270,7 @@ fn truncate(edit counts: Map<(Size, StateId), Int>, size: Size) {
   require size <= counts.size
   claim counts.size == size and every at in 0..size { counts.key_at(at) == (old counts).key_at(at) }
 
-  while counts.size > size {
-    invariant size <= counts.size <= old counts.size
-    invariant every at in 0..counts.size { counts.key_at(at) == (old counts).key_at(at) }
-
-    counts.swap_remove(counts.key_at(counts.size - 1))
-  }
+  while counts.size > size { counts.swap_remove(counts.key_at(counts.size - 1)) }
 }
 
 // The rest is only for claims.

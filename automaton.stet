@@ -3,6 +3,7 @@
 // there from the start.
 
 import ./attribute { AttributeTest }
+import ./captures { Shape, empty_shape }
 import ./pattern { Capture, Move, Positions }
 
 pub type StateId = index of Automaton.states
@@ -35,6 +36,9 @@ pub data State {
   captures: Map<Capture, StateId> = Map(),
   any_depth: StateId? = none,
 
+  // The names that are captured on the way here.
+  shape: Shape = empty_shape,
+
   // Whether an any-depth move leads here, so that a node's descendants reach this state if it does.
   is_inherited: Bool = false,
 
@@ -51,6 +55,9 @@ pub data State {
 pub type Automaton {
   pub readonly states: List<State> = [State {}],
   pub readonly names: Map<Text, NameId> = Map(),
+
+  // The shape that a name makes of a shorter one.
+  shapes: Map<(Shape, Text), Shape> = Map(),
 }
 
 pub fn Automaton.new() -> Automaton { Automaton {} }
@@ -86,7 +93,12 @@ fn Automaton.target(self, source: StateId, move: Move) -> StateId? {
 }
 
 fn Automaton.add_state(edit self, source: StateId, move: Move) -> StateId {
-  @states.push(State { is_inherited: move is :any_depth })
+  var shape = @states[source].shape
+  if move is :capture(capture) {
+    shape = @shapes.get_or_insert((shape, copy capture.name), Shape(@shapes.size + 1))
+  }
+
+  @states.push(State { shape, is_inherited: move is :any_depth })
   added = StateId.at(@states, @states.size - 1)
 
   edit state = @states[source]

@@ -122,8 +122,15 @@ pub fn Matcher.depth(self) -> Int { @stack.depth() }
 
 // Begins a child of the innermost open node, or a root if none is open. Each attribute is a
 // name and a value. The arguments are only borrowed for the call.
-pub fn Matcher.open(edit self, name: Str, attributes: [(Str, Str)] = []) -> Decision<Outcome> {
-  claim @depth() == (old self).depth() + 1
+//
+// This and `winner` have to be inline, and to copy the captures from just one place. That lets the
+// compiler leave the copy out for a caller who only reads them before the next event.
+pub inline fn Matcher.open(
+  edit self,
+  name: Str,
+  attributes: [(Str, Str)] = [],
+) -> Decision<Outcome> {
+  tested claim @depth() == (old self).depth() + 1
   claim result.descend == @stack.descend()
 
   @stack.open(@rule_table.automaton, name, attributes)
@@ -133,15 +140,16 @@ pub fn Matcher.open(edit self, name: Str, attributes: [(Str, Str)] = []) -> Deci
 // Ends the innermost open node.
 pub fn Matcher.close(edit self) fails NothingOpen {
   claim fails == ((old self).depth() == 0)
-  claim if fails { identical(self, old self) } else { @depth() == (old self).depth() - 1 }
+  tested claim if fails { identical(self, old self) } else { @depth() == (old self).depth() - 1 }
 
   if @depth() == 0 { fail NothingOpen {} }
   @stack.close()
 }
 
 // Returns the rule that the innermost open node got, for handling its text or its end.
-pub fn Matcher.winner(self) -> Match<Outcome>? {
+pub inline fn Matcher.winner(self) -> Match<Outcome>? {
   winner = try @stack.winner()
   rule = winner.candidate.rule
-  Match { rule, outcome: @rule_table.rules[rule].outcome, captures: @stack.captures_of(winner) }
+  captures = @stack.captures.shown_by(@stack.top().sheet)
+  Match { rule, outcome: @rule_table.rules[rule].outcome, captures }
 }

@@ -246,6 +246,26 @@ test "a node isn't taken for its own ancestor" {
   expect captured(edit matcher, "s", [("id", "3")]) == "up=2 own=3"
 }
 
+test "a winner keeps its captures, whatever the matcher reads after it" {
+  var matcher = RuleTable.new([rule("//s(id=@id)")]).matcher()
+  outer = matcher.open("s", [("id", "outer")]).winner
+  inner = matcher.open("s", [("id", "inner")]).winner
+  matcher.close()
+  expect matcher.winner() == outer
+  _ = matcher.open("s", [("id", "next")])
+  expect outer?.captures == Map.of_pairs([("id", "outer")])
+  expect inner?.captures == Map.of_pairs([("id", "inner")])
+}
+
+test "winners of one rule may have different captures missing" {
+  var matcher = RuleTable.new([rule("//a(x=@x, y=@y, z=@z)")]).matcher()
+  expect captured(edit matcher, "a", [("x", "1"), ("z", "2")]) == "x=1 z=2"
+  expect captured(edit matcher, "a", [("y", "3"), ("z", "4")]) == "y=3 z=4"
+  expect captured(edit matcher, "a", [("z", "5")]) == "z=5"
+  matcher.close()
+  expect matcher.winner()?.captures == Map.of_pairs([("y", "3"), ("z", "4")])
+}
+
 test "a captured position counts the siblings that passed the tests before it" {
   var matcher = RuleTable.new([rule("/row(all=position())[2..](body=position())")]).matcher()
   _ = matcher.open("row")
@@ -281,7 +301,7 @@ test "a node keeps at most one of each thing for each state" (one: Pieces, other
     _ = matcher.open("a", [("x", "")])
     added = matcher.stack.active[before.active.size..].map(reached => reached.state)
     expect Set.of(added).size == added.size
-    expect matcher.stack.captured.size - before.captured.size <= states
+    expect matcher.stack.captures.values.size - before.captures.values.size <= states
     expect matcher.stack.counts.size - before.counts.size <= states
   }
 }

@@ -11,17 +11,19 @@ pub type Event = open(Str, [(Str, Str)]) | close
 pub fn read_content(edit matcher: Matcher<Int>, events: [Event]) -> Int {
   spec before = old matcher
 
-  claim succeeds
+  tested claim succeeds
 
   // Reading what could have been skipped finds nothing, and leaves no trace.
-  claim if not before.stack.descend() { succeeds and result == 0 and identical(matcher, before) }
+  tested claim if not before.stack.descend() {
+    succeeds and result == 0 and identical(matcher, before)
+  }
 
   // Whatever the content was, none of its frames, states or captures is kept, and those of the
   // nodes around it are as they were.
-  claim matcher.depth() == before.depth()
-  claim matcher.stack.frames == before.stack.frames
-  claim matcher.stack.active == before.stack.active
-  claim matcher.stack.captured == before.stack.captured
+  tested claim matcher.depth() == before.depth()
+  tested claim matcher.stack.frames == before.stack.frames
+  tested claim matcher.stack.active == before.stack.active
+  tested claim matcher.stack.captures.values == before.stack.captures.values
 
   depth = matcher.depth()
   var matches = 0
@@ -59,15 +61,12 @@ spec fn builds_on(now: Stack, before: Stack) -> Bool {
   depth = before.frames.size
   before.frames.is_prefix_of(now.frames)
     and before.active.is_prefix_of(now.active)
-    and before.captured.is_prefix_of(now.captured)
-    and (every at in depth..now.frames.size {
-      now.frames[at].first_active >= before.active.size
-        and now.frames[at].first_captured >= before.captured.size
-    })
+    and before.captures.values.is_prefix_of(now.captures.values)
+    and (every at in depth..now.frames.size { now.frames[at].first_active >= before.active.size })
     and if now.frames.size == depth {
-      now.active.size == before.active.size and now.captured.size == before.captured.size
+      now.active.size == before.active.size
+        and now.captures.values.size == before.captures.values.size
     } else {
       now.frames[depth].first_active == before.active.size
-        and now.frames[depth].first_captured == before.captured.size
     }
 }

@@ -2,13 +2,7 @@
 
 import ./attribute { Attribute, value_of }
 import ./automaton { Automaton, Candidate, ModeId, StateId }
-
-// A value that a capture took from an open node. The captures of one way through a pattern form a
-// chain, from the last to the first, so that ways with the same beginning share it.
-pub data Captured { name: Text, value: Text, previous: Chain }
-
-// The position in `Stack.captured` of a chain's last value, or none if it's empty.
-pub type Chain = Size?
+import ./captures { Captures, Chain, SheetId, empty_chain }
 
 // A state that a node has reached, and what was captured on the way.
 pub data Reached { state: StateId, chain: Chain }
@@ -20,9 +14,9 @@ pub data Frame {
   // Where its parts of the stack's lists begin. Each part ends where the next frame's begins.
   first_active: Size,
   first_count: Size,
-  first_captured: Size,
 
   winner: Winner? = none,
+  sheet: SheetId = 0,
 
   // The mode of its children, or none if none of its descendants could have a winner.
   mode: ModeId?,
@@ -45,7 +39,7 @@ pub type Stack {
   // the Map's order is that of the frames.
   pub readonly counts: Map<(Size, StateId), Int> = Map(),
 
-  pub readonly captured: List<Captured> = [],
+  pub readonly captures: Captures = Captures.new(),
 
   // The rest is scratch space for the node that's being opened. These are the states that it has
   // reached, and whose moves haven't been followed yet.
@@ -69,14 +63,14 @@ pub fn Stack.new(automaton: Automaton, mode: ModeId) -> Stack {
   claim result.depth() == 0
 
   var stack = Stack {
-    frames: [Frame { first_active: 0, first_count: 0, first_captured: 0, mode }],
+    frames: [Frame { first_active: 0, first_count: 0, mode }],
     is_renewed: SideTable<StateId, Bool>.filled(automaton.states, false),
   }
 
   start = automaton.start()
-  stack.active.push(Reached { state: start, chain: none })
+  stack.active.push(Reached { state: start, chain: empty_chain })
   if automaton.states[start].any_depth is some(below) {
-    stack.active.push(Reached { state: below, chain: none })
+    stack.active.push(Reached { state: below, chain: empty_chain })
   }
 
   stack
@@ -84,30 +78,18 @@ pub fn Stack.new(automaton: Automaton, mode: ModeId) -> Stack {
 
 pub fn Stack.depth(self) -> Int { @frames.size - 1 + @skipped }
 
-fn Stack.top(self) -> Frame { @frames[@frames.size - 1] }
+pub fn Stack.top(self) -> Frame { @frames[@frames.size - 1] }
 
 // The winner of the innermost open node.
 pub fn Stack.winner(self) -> Winner? {
   if @skipped > 0 { none } else { @top().winner }
 }
 
-// The winner has to be that of a node that's still open.
-pub fn Stack.captures_of(self, winner: Winner) -> Map<Text, Text> {
-  var pairs = List<(Text, Text)>(), chain = winner.chain
-  while chain is some(at) {
-    pairs.push((@captured[at].name, @captured[at].value))
-    chain = @captured[at].previous
-  }
-
-  pairs.reverse()
-  Map.of_pairs(pairs)
-}
-
 // Whether any descendant of the innermost open node could have a winner.
 pub fn Stack.descend(self) -> Bool { @top().mode is not none }
 
 pub fn Stack.open(edit self, automaton: Automaton, name: Str, attributes: [Attribute]) {
-  claim if (old self).descend() {
+  tested claim if (old self).descend() {
     @has_one_frame_more_than(old self)
   } else {
     identical(self, Stack { ..old self, skipped: old @skipped + 1 })
@@ -120,16 +102,16 @@ pub fn Stack.open(edit self, automaton: Automaton, name: Str, attributes: [Attri
   }
 
   first_active = @active.size
-  first_captured = @captured.size
   @follow_child_moves(automaton, parent, name)
   winner = @follow_pending(automaton, mode, name, attributes)
   @inherit(automaton, parent.first_active, first_active)
   next_mode = if winner is some(best) { best.candidate.next_mode } else { mode }
+  sheet = @captures.show(winner?.chain else empty_chain, @frames.size)
   @frames.push(Frame {
     first_active,
     first_count: @counts.size,
-    first_captured,
     winner,
+    sheet,
     mode: if_reachable(automaton, @active[first_active..], next_mode),
   })
 }
@@ -146,7 +128,7 @@ fn if_reachable(automaton: Automaton, active: [Reached], mode: ModeId?) -> ModeI
 }
 
 fn Stack.follow_child_moves(edit self, automaton: Automaton, parent: Frame, name: Str) {
-  claim @only_adds_to(old self)
+  tested claim @only_adds_to(old self)
 
   name_id = automaton.names.get(name)
   for reached in @active[parent.first_active..] {
@@ -171,7 +153,7 @@ fn Stack.follow_pending(
   name: Str,
   attributes: [Attribute],
 ) -> Winner? {
-  claim @only_adds_to(old self)
+  tested claim @only_adds_to(old self)
 
   var winner: Winner? = none
   while @pending.pop() is some(reached) {
@@ -199,23 +181,22 @@ fn Stack.follow_pending(
     }
 
     for capture, next in state.captures {
-      value: Text? = match capture.source {
-        :attribute(key) => value_of(attributes, key)
-        :node_name => name
-        :position => "{position}"
+      sheet = @captures.sheet_for(automaton.states[next].shape, capture.name)
+      chain = match capture.source {
+        :attribute(key) => if value_of(attributes, key) is some(value) {
+          @captures.extend(reached.chain, @frames.size, sheet, value)
+        } else {
+          reached.chain
+        }
+        :node_name => @captures.extend(reached.chain, @frames.size, sheet, name)
+        :position => @captures.extend(reached.chain, @frames.size, sheet, "{position}")
       }
 
-      @pending.push(Reached { state: next, chain: @extend(reached.chain, capture.name, value) })
+      @pending.push(Reached { state: next, chain })
     }
   }
 
   winner
-}
-
-fn Stack.extend(edit self, chain: Chain, name: Str, take value: Text?) -> Chain {
-  text = value else return chain
-  @captured.push(Captured { name, value: text, previous: chain })
-  @captured.size - 1
 }
 
 // Returns the new node's position among those of its parent's children that have reached a state.
@@ -229,7 +210,7 @@ fn Stack.count_sibling(edit self, id: StateId) -> Int {
 // those that it already has is what keeps `//a//a//a` from taking exponential time, and it
 // makes captures come from the nearest ancestor.
 fn Stack.inherit(edit self, automaton: Automaton, parent_start: Size, own_start: Size) {
-  claim @only_adds_to(old self)
+  tested claim @only_adds_to(old self)
 
   own_end = @active.size
   for own in @active[own_start..] { @is_renewed[own.state] = true }
@@ -244,13 +225,13 @@ fn Stack.inherit(edit self, automaton: Automaton, parent_start: Size, own_start:
 
 pub fn Stack.close(edit self) {
   require @depth() > 0
-  claim if old @skipped > 0 {
+  tested claim if old @skipped > 0 {
     identical(self, Stack { ..old self, skipped: old @skipped - 1 })
   } else {
     @skipped == 0
       and @frames == (old @frames)[..old @frames.size - 1]
       and @active == (old @active).first_items((old self).top().first_active)
-      and @captured == (old @captured).first_items((old self).top().first_captured)
+      and @captures.values == (old @captures.values).filter(value => value.depth < @frames.size)
   }
 
   if @skipped > 0 {
@@ -260,7 +241,7 @@ pub fn Stack.close(edit self) {
 
   frame = @top()
   @active.truncate(frame.first_active)
-  @captured.truncate(frame.first_captured)
+  @captures.release(@frames.size - 1)
   truncate(edit @counts, frame.first_count)
   _ = @frames.pop()
 }
@@ -279,7 +260,7 @@ spec fn Stack.only_adds_to(self, before: Stack) -> Bool {
   @frames == before.frames
     and @skipped == before.skipped
     and before.active.is_prefix_of(@active)
-    and before.captured.is_prefix_of(@captured)
+    and before.captures.values.is_prefix_of(@captures.values)
 }
 
 spec fn Stack.has_one_frame_more_than(self, before: Stack) -> Bool {
@@ -287,9 +268,8 @@ spec fn Stack.has_one_frame_more_than(self, before: Stack) -> Bool {
     and @frames.size == before.frames.size + 1
     and before.frames.is_prefix_of(@frames)
     and before.active.is_prefix_of(@active)
-    and before.captured.is_prefix_of(@captured)
+    and before.captures.values.is_prefix_of(@captures.values)
     and @top().first_active == before.active.size
-    and @top().first_captured == before.captured.size
 }
 
 pub spec fn Stack.only_skips_more_than(self, before: Stack) -> Bool {

@@ -1,0 +1,164 @@
+// The values that have been captured from the open nodes, and the Maps in which callers get them.
+//
+// Building a Map for each winner would cost several times as much as finding the winner. So there's
+// one Map for each list of names, which is kept from node to node, and only has its changed values
+// overwritten.
+
+// Stands for a list of captures' names, which is the same for all the patterns that begin with
+// them.
+pub type Shape = u32
+
+pub const empty_shape: Shape = 0
+
+// The captures of one way through a pattern form a chain, from the last to the first, so that ways
+// with the same beginning share it. This is the position of the last one in `Captures.values`.
+pub type Chain = Size
+
+pub const empty_chain: Chain = 0
+
+pub data Value {
+  // That of the node that it was taken from.
+  depth: Size,
+
+  // Where its text ends. It starts where that of the value before it in the list ends.
+  end: Size,
+  previous: Chain,
+  chain_size: Size,
+  sheet: SheetId,
+
+  // No two values ever have the same one, though they may have the same position in turn.
+  serial: Int,
+}
+
+// A position in `Captures.sheets`.
+pub type SheetId = u32
+
+// Shows one chain of a shape at a time.
+type Sheet {
+  // The last of the shape's names.
+  name: Text,
+  map: Map<Text, Text> = Map(),
+
+  // The value that each of the Map's entries came from.
+  sources: List<Source> = [],
+
+  // The chain that it shows, which may be gone, and that chain's serial.
+  chain: Chain = empty_chain,
+  serial: Int = 0,
+}
+
+data Source { sheet: SheetId, serial: Int }
+
+// A chain that was being shown when a node at this depth needed its sheet.
+data Covered { depth: Size, chain: Chain }
+
+pub type Captures {
+  // The first is the empty chain, and the rest are in order of depth.
+  pub readonly values: List<Value> = [
+    Value { depth: 0, end: 0, previous: empty_chain, chain_size: 0, sheet: 0, serial: 0 },
+  ],
+  pub readonly text: Text = "",
+  sheets: Map<Shape, Sheet> = Map.of_pairs([(empty_shape, Sheet { name: "" })]),
+  covered: List<Covered> = [],
+  last_serial: Int = 0,
+}
+
+pub fn Captures.new() -> Captures { Captures {} }
+
+// The name is the shape's last.
+pub fn Captures.sheet_for(edit self, shape: Shape, name: Str) -> SheetId {
+  SheetId(@sheets.position(shape) else @sheets.position_or_insert(shape, Sheet { name }))
+}
+
+// Returns a chain that has one more value, from the node at this depth.
+pub fn Captures.extend(edit self, chain: Chain, depth: Size, sheet: SheetId, value: Str) -> Chain {
+  @text.add(value)
+  @last_serial += 1
+  @values.push(Value {
+    depth,
+    end: @text.size,
+    previous: chain,
+    chain_size: @values[chain].chain_size + 1,
+    sheet,
+    serial: @last_serial,
+  })
+
+  @values.size - 1
+}
+
+// Returns a sheet that shows the chain whenever the node at this depth is the innermost.
+pub fn Captures.show(edit self, chain: Chain, depth: Size) -> SheetId {
+  value = @values[chain]
+  sheet = @sheets.value_at(value.sheet)
+  if sheet.serial != value.serial {
+    if sheet.chain != empty_chain and @values.get(sheet.chain)?.serial == sheet.serial {
+      @covered.push(Covered { depth, chain: sheet.chain })
+    }
+
+    @fill(chain)
+  }
+
+  value.sheet
+}
+
+pub inline fn Captures.shown_by(self, sheet: SheetId) -> read Map<Text, Text> {
+  @sheets.value_at(sheet).map
+}
+
+// Forgets the innermost node, which is at this depth.
+pub fn Captures.release(edit self, depth: Size) {
+  require depth > 0
+
+  if @covered.last() is some(Covered { depth: owner, chain }) and owner == depth {
+    _ = @covered.pop()
+    @fill(chain)
+  }
+
+  while @values[@values.size - 1].depth == depth { _ = @values.pop() }
+  @text.truncate(@values[@values.size - 1].end)
+}
+
+fn Captures.text_of(self, chain: Chain) -> Str { @text[@values[chain - 1].end..@values[chain].end] }
+
+// Makes a chain's sheet show it.
+fn Captures.fill(edit self, chain: Chain) {
+  last = @values[chain]
+  edit sheet = @sheets.value_at(last.sheet)
+  (sheet.chain, sheet.serial) = (chain, last.serial)
+  if sheet.sources.size != last.chain_size { return @rebuild(chain) }
+
+  var link = chain
+  for at in reverse 0..last.chain_size {
+    value = @values[link]
+    edit source = sheet.sources[at]
+
+    // The same value has the same chain behind it.
+    if source.serial == value.serial { return }
+    if source.sheet != value.sheet { return @rebuild(chain) }
+
+    source.serial = value.serial
+    edit text = sheet.map.value_at(at)
+    text.clear()
+    text.add(@text[@values[link - 1].end..value.end])
+    link = value.previous
+  }
+}
+
+// Replaces the names too. They only change with which attributes are missing.
+fn Captures.rebuild(edit self, chain: Chain) {
+  var links = List<Chain>(), link = chain
+  while link != empty_chain {
+    links.push(link)
+    link = @values[link].previous
+  }
+
+  var map = Map<Text, Text>(), sources = List<Source>()
+  for at in reverse links {
+    value = @values[at]
+    map[@sheets.value_at(value.sheet).name] = @text_of(at)
+    sources.push(Source { sheet: value.sheet, serial: value.serial })
+  }
+
+  edit sheet = @sheets.value_at(@values[chain].sheet)
+  (sheet.map, sheet.sources) = (map, sources)
+}

@@ -1,5 +1,7 @@
 // A node's attributes, and the tests that a pattern can make of them.
 
+import ./dictionary { Needle }
+
 // A name and a value.
 pub type Attribute = (Str, Str)
 
@@ -8,20 +10,32 @@ pub type Comparison = exists | equals(Text) | differs(Text) | starts_with(Text) 
 pub data AttributeTest { name: Text, comparison: Comparison, is_negated: Bool = false }
 
 // If a name is given twice, the first one counts.
-pub fn value_of(attributes: [Attribute], name: Str) -> Str? {
+pub inline fn value_of(attributes: [Attribute], name: Needle) -> Str? {
   from attributes
 
   for (key, value) in attributes {
-    if key == name { return value }
+    if name.equals(key) { return value }
   }
 
   none
 }
 
 // As in XPath, every comparison is false of a missing attribute, even `differs`.
-pub fn AttributeTest.passes(self, attributes: [Attribute]) -> Bool {
-  holds = value_of(attributes, @name) is some(value) and @comparison.holds(value)
+pub fn AttributeTest.passes(self, value: Str?) -> Bool {
+  holds = value is some(text) and @comparison.holds(text)
   holds != @is_negated
+}
+
+// The operand, if the test asks for a value that has it, and not for one that lacks it.
+pub fn AttributeTest.wanted(self) -> Str? {
+  if @is_negated or @comparison is :differs(_) { none } else { @comparison.operand() }
+}
+
+pub fn Comparison.operand(self) -> Str? {
+  match self {
+    :exists => none
+    :equals(text) | :differs(text) | :starts_with(text) | :has_word(text) => text
+  }
 }
 
 fn Comparison.holds(self, value: Str) -> Bool {

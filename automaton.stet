@@ -2,129 +2,233 @@
 // share the states for them. A node *reaches* a state if its ancestry matches the moves that lead
 // there from the start.
 
-import ./attribute { AttributeTest }
 import ./captures { Shape, empty_shape }
-import ./pattern { Capture, Move, Positions }
+import ./dictionary { Dictionary, Needle, Number }
+import ./pattern { Capture, Move }
+import ./switch { Branch, Family, PositionBranch, Switch }
 
 pub type StateId = index of Automaton.states
+pub type ModeId = u32
 
-// A number for each name that some pattern mentions, so that a node's name is hashed only once.
-pub type NameId = Size
-
-pub type ModeId = Size
+// These are positions in an automaton's lists. A RuleId is also the rule's position in its table.
+pub type RuleId = u32
+pub type SwitchId = u32
+pub type CaptureId = u32
 
 // What matching needs to know of a rule.
 pub data Candidate {
-  // Its position in its table.
-  rule: Size,
   rank: Int,
 
   // The mode of the children of a node that it wins, or none if no rule applies to them.
   next_mode: ModeId?,
 }
 
+pub type Source = attribute(Needle) | node_name | position
+
+// A capture, as it's made in all the patterns that have the same names before it.
+pub data SharedCapture { name: Text, shape: Shape, source: Source }
+
 pub data State {
-  // The moves to a child of the node that reached this state.
-  children: Map<NameId, StateId> = Map(),
+  // The moves to a child of the node that reached this state. Those to a named child are in
+  // `Automaton.children`, and each sets its name's bit here.
+  name_bits: u64 = 0,
   any_child: StateId? = none,
 
-  // The moves that stay on that node. Plain tests for equality are kept apart, by attribute and
-  // then by value, so that a thousand rules for different ids take one lookup.
-  equalities: Map<Text, Map<Text, StateId>> = Map(),
-  attribute_tests: Map<AttributeTest, StateId> = Map(),
-  positions: Map<Positions, StateId> = Map(),
-  captures: Map<Capture, StateId> = Map(),
+  // The moves that stay on that node.
+  switches: List<SwitchId> = [],
+  captures: List<(CaptureId, StateId)> = [],
   any_depth: StateId? = none,
-
-  // The names that are captured on the way here.
-  shape: Shape = empty_shape,
 
   // Whether an any-depth move leads here, so that a node's descendants reach this state if it does.
   is_inherited: Bool = false,
 
   // Whether one of its moves tests or captures a position.
   counts_siblings: Bool = false,
+  ends_a_rule: Bool = false,
 
-  // For each mode, the best of its rules whose patterns end here.
-  best: Map<ModeId, Candidate> = Map(),
+  // Whether reaching it can affect other nodes, since a pattern goes on to a child or a position.
+  is_lasting: Bool = false,
 
-  // The modes of the rules whose patterns go on from here by a move to a child.
-  modes_below: Set<ModeId> = Set(),
+  // The best of the rules that end here or go on from here, and their mode if they all have one.
+  ceiling: RuleId,
+  only_mode: ModeId?,
 }
+
+pub fn State.has_child_moves(self) -> Bool { @name_bits != 0 or @any_child is not none }
 
 pub type Automaton {
-  pub readonly states: List<State> = [State {}],
-  pub readonly names: Map<Text, NameId> = Map(),
+  pub readonly states: List<State> = [State { is_lasting: true, ceiling: 0, only_mode: none }],
+  pub readonly rules: List<Candidate> = [],
+  pub readonly switches: List<Switch> = [],
+  pub readonly captures: List<SharedCapture> = [],
 
-  // The shape that a name makes of a shorter one.
-  shapes: Map<(Shape, Text), Shape> = Map(),
+  // A number for each name that some pattern mentions, so that a node's name is hashed only once.
+  pub readonly names: Dictionary = Dictionary.new([]),
+  children: Map<(StateId, Number), StateId> = Map(),
+
+  // For each state and mode, the best of the mode's rules whose patterns end there.
+  pub readonly best: Map<(StateId, ModeId), RuleId> = Map(),
+
+  // Each state, with the modes of the rules whose patterns go on from it by a move to a child.
+  pub readonly modes_below: Set<(StateId, ModeId)> = Set(),
 }
-
-pub fn Automaton.new() -> Automaton { Automaton {} }
 
 // The state that the document reaches, above its root.
 pub fn Automaton.start(self) -> StateId { StateId.at(@states, 0) }
 
-pub fn Automaton.add(edit self, moves: [Move], mode: ModeId, candidate: Candidate) {
-  var at = @start()
-  for move in moves {
-    if move is :child(_) | :any_child { @states[at].modes_below.add(mode) }
-    at = @target(at, move) else { @add_state(at, move) }
-  }
+fn bit_of(name: Number) -> u64 { 1 << (name % 64) }
 
-  edit state = @states[at]
-  if candidate.beats(state.best.get(mode)) { state.best[mode] = candidate }
-}
-
-// Returns where a move leads, if an earlier pattern has made it from the same state.
-fn Automaton.target(self, source: StateId, move: Move) -> StateId? {
-  state = @states[source]
-  match move {
-    :any_depth => state.any_depth
-    :child(name) => state.children.get(try @names.get(name))
-    :any_child => state.any_child
-    :attribute(AttributeTest { name, comparison: :equals(value), is_negated: false }) => {
-      (try state.equalities.get(name)).get(value)
-    }
-    :attribute(test) => state.attribute_tests.get(test)
-    :position(positions) => state.positions.get(positions)
-    :capture(capture) => state.captures.get(capture)
-  }
-}
-
-fn Automaton.add_state(edit self, source: StateId, move: Move) -> StateId {
-  var shape = @states[source].shape
-  if move is :capture(capture) {
-    shape = @shapes.get_or_insert((shape, copy capture.name), Shape(@shapes.size + 1))
-  }
-
-  @states.push(State { shape, is_inherited: move is :any_depth })
-  added = StateId.at(@states, @states.size - 1)
-
-  edit state = @states[source]
-  if move is :position(_) | :capture(Capture { source: :position, .. }) {
-    state.counts_siblings = true
-  }
-
-  match move {
-    :any_depth => state.any_depth = added
-    :child(name) => state.children[@names.get_or_insert(name, @names.size)] = added
-    :any_child => state.any_child = added
-    :attribute(AttributeTest { name, comparison: :equals(value), is_negated: false }) => {
-      state.equalities.get_or_insert(name, Map()).set(value, added)
-    }
-    :attribute(test) => state.attribute_tests[test] = added
-    :position(positions) => state.positions[positions] = added
-    :capture(capture) => state.captures[capture] = added
-  }
-
-  added
+pub fn Automaton.child(self, source: StateId, name: Number) -> StateId? {
+  if @states[source].name_bits & bit_of(name) == 0 { return none }
+  @children.get((source, name))
 }
 
 // The higher rank wins, and then the rule that was registered first.
-pub fn Candidate.beats(self, rival: Candidate?) -> Bool {
+pub fn Automaton.beats(self, rule: RuleId, rival: RuleId?) -> Bool {
   other = rival else return true
-  @rank > other.rank or (@rank == other.rank and @rule < other.rule)
+  (rank, other_rank) = (@rules[rule].rank, @rules[other].rank)
+  rank > other_rank or (rank == other_rank and rule < other)
 }
 
-pub fn State.has_child_moves(self) -> Bool { not @modes_below.is_empty() }
+// Whether a node's reaching a state can make a difference, once it's known to match `best`.
+pub fn Automaton.matters(self, id: StateId, best: RuleId?) -> Bool {
+  @states[id].is_lasting or @beats(@states[id].ceiling, best)
+}
+
+// Holds what's only needed while rules are being added.
+pub type Builder {
+  automaton: Automaton = Automaton {},
+  targets: Map<(StateId, Move), StateId> = Map(),
+  names: Map<Text, Number> = Map(),
+
+  // What a capture, or just its name, makes of the shape before it.
+  captures: Map<(Shape, Capture), CaptureId> = Map(),
+  shapes: Map<(Shape, Text), Shape> = Map(),
+}
+
+pub fn Builder.new() -> Builder { Builder {} }
+
+// Adds the table's next rule.
+pub fn Builder.add(edit self, take moves: List<Move>, mode: ModeId, candidate: Candidate) {
+  rule = RuleId(@automaton.rules.size)
+  @automaton.rules.push(candidate)
+
+  last_lasting = moves.find_last_where(move => move is :child(_) | :any_child or is_counted(move))
+  var at = @automaton.start(), shape = empty_shape
+  for index, move in take moves {
+    source = at
+    step = (source, move)
+    is_new = not @targets.has(step)
+    at = @targets.get_or_insert(step, StateId(@automaton.states.size))
+    if is_new {
+      @automaton.states.push(State { ceiling: rule, only_mode: mode })
+      @link(source, step.1, at, shape)
+    }
+
+    if step.1 is :child(_) | :any_child { @automaton.modes_below.add((source, mode)) }
+    if step.1 is :capture(capture) { shape = @shape_after(shape, capture.name) }
+
+    is_better = @automaton.beats(rule, @automaton.states[at].ceiling)
+    edit state = @automaton.states[at]
+    if is_better { state.ceiling = rule }
+    if state.only_mode != mode { state.only_mode = none }
+    if last_lasting is some(last) and index < last { state.is_lasting = true }
+  }
+
+  @automaton.states[at].ends_a_rule = true
+  if @automaton.beats(rule, @automaton.best.get((at, mode))) { @automaton.best[(at, mode)] = rule }
+}
+
+fn is_counted(move: Move) -> Bool {
+  move is :position(_) | :capture(Capture { source: :position, .. })
+}
+
+// Records a new move, unless it's a test. Those are left for `finish`.
+fn Builder.link(edit self, source: StateId, move: Move, target: StateId, shape: Shape) {
+  if is_counted(move) { @automaton.states[source].counts_siblings = true }
+
+  match move {
+    :any_depth => {
+      @automaton.states[source].any_depth = target
+      @automaton.states[target].is_inherited = true
+    }
+    :child(name) => {
+      number = @names.get_or_insert(name, Number(@names.size + 1))
+      @automaton.states[source].name_bits |= bit_of(number)
+      @automaton.children[(source, number)] = target
+    }
+    :any_child => @automaton.states[source].any_child = target
+    :capture(capture) => {
+      id = @shared_capture(shape, capture)
+      @automaton.states[source].captures.push((id, target))
+    }
+    :attribute(_) | :position(_) => {}
+  }
+}
+
+fn Builder.shape_after(edit self, shape: Shape, name: Str) -> Shape {
+  @shapes.get_or_insert((shape, copy name), Shape(@shapes.size + 1))
+}
+
+fn Builder.shared_capture(edit self, before: Shape, capture: Capture) -> CaptureId {
+  id = @captures.get_or_insert((before, capture), CaptureId(@captures.size))
+  if id == @automaton.captures.size {
+    shape = @shape_after(before, capture.name)
+    source: Source = match capture.source {
+      :attribute(name) => :attribute(Needle.new(name))
+      :node_name => :node_name
+      :position => :position
+    }
+
+    @automaton.captures.push(SharedCapture { name: capture.name, shape, source })
+  }
+
+  id
+}
+
+// Gathers each state's tests into switches.
+pub fn Builder.finish(take self) -> Automaton {
+  var automaton = take @automaton
+  automaton.names = Dictionary.new(@names.keys())
+
+  var by_attribute = Map<(StateId, Text, Family), List<Branch>>()
+  var by_position = Map<StateId, List<PositionBranch>>()
+  for ((source, move), target) in take @targets.into_list() {
+    match take move {
+      :attribute(test) => {
+        group = (source, copy test.name, switch.family_of(test))
+        by_attribute.get_or_insert(group, []).push(Branch { test, target })
+      }
+      :position(positions) => {
+        by_position.get_or_insert(source, []).push(PositionBranch { positions, target })
+      }
+      :any_depth | :child(_) | :any_child | :capture(_) => {}
+    }
+  }
+
+  automaton.switches.reserve_exact(by_attribute.size + by_position.size)
+  for group, edit branches in by_attribute {
+    if group.2 is :word {
+      branches.sort_with((a, b) => automaton.is_tried_before(a.target, b.target))
+    }
+
+    automaton.add_switch(group.0, Switch.of_attribute(branches))
+  }
+
+  for source, branches in by_position {
+    automaton.add_switch(source, Switch.of_positions(branches))
+  }
+
+  automaton.states.shrink_to_fit()
+  automaton
+}
+
+// In this order, once one word's target doesn't matter, nor do those of the words after it.
+fn Automaton.is_tried_before(self, one: StateId, other: StateId) -> Bool {
+  not @states[other].is_lasting and @matters(one, @states[other].ceiling)
+}
+
+fn Automaton.add_switch(edit self, source: StateId, take added: Switch) {
+  @states[source].switches.push(SwitchId(@switches.size))
+  @switches.push(added)
+}

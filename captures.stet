@@ -62,6 +62,10 @@ pub type Captures {
   covered: List<Covered> = [],
   last_serial: Int = 0,
 }
+  claim @values.size >= 1 and @values[0].depth == 0
+  claim every at in 0..@values.size {
+    every later in at..@values.size { @values[at].depth <= @values[later].depth }
+  }
 
 pub fn Captures.new() -> Captures { Captures {} }
 
@@ -72,6 +76,8 @@ pub fn Captures.sheet_for(edit self, shape: Shape, name: Str) -> SheetId {
 
 // Returns a chain that has one more value, from the node at this depth.
 pub fn Captures.extend(edit self, chain: Chain, depth: Size, sheet: SheetId, value: Str) -> Chain {
+  require @values[@values.size - 1].depth <= depth
+
   @text.add(value)
   @last_serial += 1
   @values.push(Value {

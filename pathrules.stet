@@ -5,7 +5,7 @@
 
 pub module
 
-import ./automaton { Automaton, Candidate, ModeId }
+import ./automaton { Automaton, Builder, Candidate, ModeId }
 import ./pattern
 import ./stack { Stack }
 
@@ -51,16 +51,17 @@ RuleError is Shown {
 // A list of rules, ready for matching. It never changes, and its copies share their memory.
 pub type RuleTable<Outcome: Owned + Copy> {
   automaton: Frozen<Automaton>,
-  rules: Frozen<List<Rule<Outcome>>>,
+  outcomes: Frozen<List<Outcome>>,
 }
 
 pub fn RuleTable.new(take rules: List<Rule<Outcome>>) -> RuleTable<Outcome> fails RuleError {
   var modes = Map<Text, ModeId>()
   modes[default_mode] = default_mode_id
-  for rule in rules { _ = modes.get_or_insert(rule.mode, modes.size) }
+  for rule in rules { _ = modes.get_or_insert(rule.mode, ModeId(modes.size)) }
 
-  var automaton = Automaton.new()
-  for index, rule in rules {
+  var builder = Builder.new(), outcomes = List<Outcome>()
+  outcomes.reserve_exact(rules.size)
+  for index, rule in take rules {
     moves = pattern.parse(rule.pattern) catch e { fail :bad_pattern(index, e.offset, e.message) }
     mode = modes[rule.mode]
     next_mode: ModeId? = match rule.descendants {
@@ -70,10 +71,11 @@ pub fn RuleTable.new(take rules: List<Rule<Outcome>>) -> RuleTable<Outcome> fail
       :skip => none
     }
 
-    automaton.add(moves, mode, Candidate { rule: index, rank: rule.rank, next_mode })
+    builder.add(moves, mode, Candidate { rank: rule.rank, next_mode })
+    outcomes.push(rule.outcome)
   }
 
-  RuleTable { automaton: Frozen.of(automaton), rules: Frozen.of(rules) }
+  RuleTable { automaton: Frozen.of(builder.finish()), outcomes: Frozen.of(outcomes) }
 }
 
 // Returns a matcher that's at the start of a document.
@@ -149,7 +151,7 @@ pub fn Matcher.close(edit self) fails NothingOpen {
 // Returns the rule that the innermost open node got, for handling its text or its end.
 pub inline fn Matcher.winner(self) -> Match<Outcome>? {
   winner = try @stack.winner()
-  rule = winner.candidate.rule
+  rule = winner.rule
   captures = @stack.captures.shown_by(@stack.top().sheet)
-  Match { rule, outcome: @rule_table.rules[rule].outcome, captures }
+  Match { rule, outcome: @rule_table.outcomes[rule], captures }
 }

@@ -1,13 +1,16 @@
 // Runs an automaton down a tree, and keeps the active states of each node that's open.
 
 import ./attribute { Attribute, value_of }
-import ./automaton { Automaton, Candidate, ModeId, StateId }
+import ./automaton { Automaton, ModeId, RuleId, StateId, SwitchId }
+import ./switch { Symbol }
 import ./captures { Captures, Chain, SheetId, empty_chain }
 
 // A state that a node has reached, and what was captured on the way.
 pub data Reached { state: StateId, chain: Chain }
 
-pub data Winner { candidate: Candidate, chain: Chain }
+data Question { switch: SwitchId, after: Symbol, position: Int, chain: Chain }
+
+pub data Winner { rule: RuleId, chain: Chain }
 
 // What's kept for an open node, or for the document above the root.
 pub data Frame {
@@ -44,6 +47,9 @@ pub type Stack {
   // The rest is scratch space for the node that's being opened. These are the states that it has
   // reached, and whose moves haven't been followed yet.
   pending: List<Reached> = [],
+
+  // The switches of states that it has reached, whose symbols are still to be found.
+  questions: List<Question> = [],
 
   // Marks the inherited states that it has reached by itself, and so doesn't take from its parent.
   is_renewed: SideTable<StateId, Bool>,
@@ -105,7 +111,7 @@ pub fn Stack.open(edit self, automaton: Automaton, name: Str, attributes: [Attri
   @follow_child_moves(automaton, parent, name)
   winner = @follow_pending(automaton, mode, name, attributes)
   @inherit(automaton, parent.first_active, first_active)
-  next_mode = if winner is some(best) { best.candidate.next_mode } else { mode }
+  next_mode = if winner is some(best) { automaton.rules[best.rule].next_mode } else { mode }
   sheet = @captures.show(winner?.chain else empty_chain, @frames.size)
   @frames.push(Frame {
     first_active,
@@ -120,20 +126,16 @@ pub fn Stack.open(edit self, automaton: Automaton, name: Str, attributes: [Attri
 // looked at, since only a rule of this one could switch to them.
 fn if_reachable(automaton: Automaton, active: [Reached], mode: ModeId?) -> ModeId? {
   wanted = try mode
-  if active.any(each => automaton.states[each.state].modes_below.has(wanted)) {
-    wanted
-  } else {
-    none
-  }
+  if active.any(each => automaton.modes_below.has((each.state, wanted))) { wanted } else { none }
 }
 
 fn Stack.follow_child_moves(edit self, automaton: Automaton, parent: Frame, name: Str) {
   tested claim @only_adds_to(old self)
 
-  name_id = automaton.names.get(name)
+  name_id = automaton.names.number_of(name)
   for reached in @active[parent.first_active..] {
     state = automaton.states[reached.state]
-    if name_id is some(known) and state.children.get(known) is some(next) {
+    if automaton.child(reached.state, name_id) is some(next) {
       @pending.push(reached.moved_to(next))
     }
 
@@ -156,47 +158,58 @@ fn Stack.follow_pending(
   tested claim @only_adds_to(old self)
 
   var winner: Winner? = none
-  while @pending.pop() is some(reached) {
-    state = automaton.states[reached.state]
-    if state.best.get(mode) is some(candidate) and candidate.beats(winner?.candidate) {
-      winner = Winner { candidate, chain: reached.chain }
-    }
-
-    if state.has_child_moves() { @active.push(reached) }
-    if state.any_depth is some(next) { @pending.push(reached.moved_to(next)) }
-    for key, by_value in state.equalities {
-      if value_of(attributes, key) is some(value) and by_value.get(value) is some(next) {
-        @pending.push(reached.moved_to(next))
+  loop {
+    while @pending.pop() is some(reached) {
+      state = automaton.states[reached.state]
+      if not automaton.matters(reached.state, winner?.rule) { continue }
+      if state.ends_a_rule
+          and automaton.best.get((reached.state, mode)) is some(rule)
+          and automaton.beats(rule, winner?.rule) {
+        winner = Winner { rule, chain: reached.chain }
       }
-    }
 
-    for test, next in state.attribute_tests {
-      if test.passes(attributes) { @pending.push(reached.moved_to(next)) }
-    }
+      if state.has_child_moves() { @active.push(reached) }
+      if state.any_depth is some(next) { @pending.push(reached.moved_to(next)) }
 
-    // No move reads the position of a state that doesn't count.
-    position = if state.counts_siblings { @count_sibling(reached.state) } else { 0 }
-    for positions, next in state.positions {
-      if positions.has(position) { @pending.push(reached.moved_to(next)) }
-    }
+      // No move reads the position of a state that doesn't count.
+      position = if state.counts_siblings { @count_sibling(reached.state) } else { 0 }
+      for id in state.switches {
+        @questions.push(Question { switch: id, after: 0, position, chain: reached.chain })
+      }
 
-    for capture, next in state.captures {
-      sheet = @captures.sheet_for(automaton.states[next].shape, capture.name)
-      chain = match capture.source {
-        :attribute(key) => if value_of(attributes, key) is some(value) {
-          @captures.extend(reached.chain, @frames.size, sheet, value)
-        } else {
-          reached.chain
+      for (id, next) in state.captures {
+        capture = automaton.captures[id]
+        sheet = @captures.sheet_for(capture.shape, capture.name)
+        chain = match capture.source {
+          :attribute(key) => if value_of(attributes, key) is some(value) {
+            @captures.extend(reached.chain, @frames.size, sheet, value)
+          } else {
+            reached.chain
+          }
+          :node_name => @captures.extend(reached.chain, @frames.size, sheet, name)
+          :position => @captures.extend(reached.chain, @frames.size, sheet, "{position}")
         }
-        :node_name => @captures.extend(reached.chain, @frames.size, sheet, name)
-        :position => @captures.extend(reached.chain, @frames.size, sheet, "{position}")
-      }
 
-      @pending.push(Reached { state: next, chain })
+        @pending.push(Reached { state: next, chain })
+      }
+    }
+
+    question = @questions.pop() else return winner
+    asked = automaton.switches[question.switch]
+    if asked.next_word_target(question.after) is some(next)
+        and not automaton.matters(next, winner?.rule) {
+      continue
+    }
+
+    symbol = asked.symbol_of(attributes, question.after, () => question.position)
+    asked.each_target(symbol, attributes, state => {
+      @pending.push(Reached { state, chain: question.chain })
+    })
+
+    if asked.next_word_target(symbol) is not none {
+      @questions.push(Question { ..question, after: symbol })
     }
   }
-
-  winner
 }
 
 // Returns the new node's position among those of its parent's children that have reached a state.
@@ -231,7 +244,9 @@ pub fn Stack.close(edit self) {
     @skipped == 0
       and @frames == (old @frames)[..old @frames.size - 1]
       and @active == (old @active).first_items((old self).top().first_active)
-      and @captures.values == (old @captures.values).filter(value => value.depth < @frames.size)
+      and if (old @captures.values).all(value => value.depth <= @frames.size) {
+        @captures.values == (old @captures.values).filter(value => value.depth < @frames.size)
+      }
   }
 
   if @skipped > 0 {

@@ -8,7 +8,7 @@ import ./model { Filter, ModelRule, Node, Step, Walk }
 const names: List<Text> = ["a", "b", "c", "other"]
 const modes: List<Text> = ["default", "m", "n"]
 const attribute_names: List<Text> = ["x", "y"]
-const values: List<Text> = ["", "1", "12", "2 1"]
+const values: List<Text> = ["", "1", "12", "2 1", "1 12 2 1", "12 is longer than 16 bytes"]
 const words: List<Text> = ["1", "2", "12"]
 const sources: List<Text> = ["@x", "@y", "name()", "position()"]
 const operators: List<Text> = ["", "=", "=", "!=", "^=", "~="]
@@ -172,6 +172,36 @@ test "no two filters on the same step are mistaken for each other" {
 
       expect_agreement(rules, random_events(edit rng))
     }
+  }
+}
+
+// Every pattern starts with `//*` and a test, most often the same kind of test of one attribute.
+fn crowded_rules(edit rng: Rng) -> List<ModelRule> {
+  operator = pick(edit rng, operators)
+  List.filled_by(rng.between(2, 12), _ => {
+    operand = pick(edit rng, if operator == "~=" { words } else { values })
+    filter: Filter = if rng.chance(0.7) {
+      :attribute("x", operator, operand, rng.chance(0.1))
+    } else {
+      random_filter(edit rng)
+    }
+
+    var steps: List<Step> = [Step { is_any_depth: true, name: none, filters: [filter] }]
+    if rng.chance(0.3) { steps[0].filters.push(random_filter(edit rng)) }
+    if rng.chance(0.2) { steps.push(random_step(edit rng, 1)) }
+    ModelRule {
+      steps,
+      rank: rng.between(-1, 1),
+      mode: pick(edit rng, modes[..2]),
+      switches_to: none,
+    }
+  })
+}
+
+test "many tests of one step each get their own answer" (seed: u64) {
+  var rng = random.new(seed)
+  for _ in 0..10 {
+    expect_agreement(crowded_rules(edit rng), random_events(edit rng))
   }
 }
 

@@ -4,6 +4,8 @@
 // one Map for each list of names, which is kept from node to node, and only has its changed values
 // overwritten.
 
+import hint
+
 // Stands for a list of captures' names, which is the same for all the patterns that begin with
 // them.
 pub type Shape = u32
@@ -74,11 +76,31 @@ pub fn Captures.sheet_for(edit self, shape: Shape, name: Str) -> SheetId {
   SheetId(@sheets.position(shape) else @sheets.position_or_insert(shape, Sheet { name }))
 }
 
+// The depth of the innermost node that has anything to release.
+pub fn Captures.deepest(self) -> Size {
+  max(@values[@values.size - 1].depth, @covered.last()?.depth else 0)
+}
+
 // Returns a chain that has one more value, from the node at this depth.
 pub fn Captures.extend(edit self, chain: Chain, depth: Size, sheet: SheetId, value: Str) -> Chain {
+  @text.add(value)
+  @end_value(chain, depth, sheet)
+}
+
+pub fn Captures.extend_by_number(
+  edit self,
+  chain: Chain,
+  depth: Size,
+  sheet: SheetId,
+  value: Int,
+) -> Chain {
+  @text.add_int(value)
+  @end_value(chain, depth, sheet)
+}
+
+inline fn Captures.end_value(edit self, chain: Chain, depth: Size, sheet: SheetId) -> Chain {
   require @values[@values.size - 1].depth <= depth
 
-  @text.add(value)
   @last_serial += 1
   @values.push(Value {
     depth,
@@ -92,19 +114,22 @@ pub fn Captures.extend(edit self, chain: Chain, depth: Size, sheet: SheetId, val
   @values.size - 1
 }
 
-// Returns a sheet that shows the chain whenever the node at this depth is the innermost.
-pub fn Captures.show(edit self, chain: Chain, depth: Size) -> SheetId {
-  value = @values[chain]
-  sheet = @sheets.value_at(value.sheet)
-  if sheet.serial != value.serial {
-    if sheet.chain != empty_chain and @values.get(sheet.chain)?.serial == sheet.serial {
-      @covered.push(Covered { depth, chain: sheet.chain })
-    }
+pub inline fn Captures.sheet_of(self, chain: Chain) -> SheetId { @values[chain].sheet }
 
-    @fill(chain)
+pub inline fn Captures.is_shown(self, chain: Chain) -> Bool {
+  @sheets.value_at(@sheet_of(chain)).serial == @values[chain].serial
+}
+
+// Has a chain's sheet show it whenever the node at this depth is the innermost.
+pub fn Captures.show(edit self, chain: Chain, depth: Size) {
+  hint.no_inline()
+
+  sheet = @sheets.value_at(@sheet_of(chain))
+  if sheet.chain != empty_chain and @values.get(sheet.chain)?.serial == sheet.serial {
+    @covered.push(Covered { depth, chain: sheet.chain })
   }
 
-  value.sheet
+  @fill(chain)
 }
 
 pub inline fn Captures.shown_by(self, sheet: SheetId) -> read Map<Text, Text> {

@@ -82,7 +82,11 @@ pub fn RuleTable.new(take rules: List<Rule<Outcome>>) -> RuleTable<Outcome> fail
 pub fn RuleTable.matcher(self) -> Matcher<Outcome> {
   claim result.depth() == 0
 
-  Matcher { rule_table: self, stack: Stack.new(@automaton, default_mode_id) }
+  @matcher_with(stack.default_cache_allowance(@automaton))
+}
+
+internal fn RuleTable.matcher_with(self, cache_allowance: Int) -> Matcher<Outcome> {
+  Matcher { rule_table: self, stack: Stack.new(@automaton, default_mode_id, cache_allowance) }
 }
 
 // The rule that a node gets.
@@ -150,8 +154,7 @@ pub fn Matcher.close(edit self) fails NothingOpen {
 
 // Returns the rule that the innermost open node got, for handling its text or its end.
 pub inline fn Matcher.winner(self) -> Match<Outcome>? {
-  winner = try @stack.winner()
-  rule = winner.rule
+  rule = try @stack.rule()
   captures = @stack.captures.shown_by(@stack.top().sheet)
   Match { rule, outcome: @rule_table.outcomes[rule], captures }
 }

@@ -1,4 +1,5 @@
 import tasks
+import ./automaton { StateId }
 
 // Makes a rule whose outcome is its own pattern.
 fn rule(pattern: Str, rank: Int = 0) -> Rule<Text> { Rule { pattern, outcome: pattern, rank } }
@@ -76,13 +77,17 @@ test "a close with nothing open fails, and the matcher can go on" {
   expect matcher.open("a").winner?.rule == 0
 }
 
+fn active_states(matcher: Matcher<Text>) -> List<StateId> {
+  matcher.stack.cache.context(matcher.stack.top().row).active.map(reached => reached.state)
+}
+
 test "a state that's reached in many ways is active only once" {
   var matcher = RuleTable.new([rule("//a".repeat(20))]).matcher()
   for depth in 1..=100 {
     expect (matcher.open("a").winner is not none) == (depth >= 20)
   }
 
-  expect matcher.stack.active.size <= 100 * 21
+  expect active_states(matcher).size <= 21
 }
 
 // Opens each node of a path such as "a b" inside the one before, and returns the last decision.
@@ -163,7 +168,7 @@ test "siblings take no memory, however many names they have" {
     for _ in 0..2 { matcher.close() }
   }
 
-  expect matcher.stack.counts.size == 2
+  expect matcher.stack.counts.all[1..].size == 2
 }
 
 fn in_mode(mode: Str, pattern: Str, descendants: Descendants = :same_mode) -> Rule<Text> {
@@ -299,10 +304,11 @@ test "a node keeps at most one of each thing for each state" (one: Pieces, other
   for _ in 0..30 {
     before = copy matcher.stack
     _ = matcher.open("a", [("x", "")])
-    added = matcher.stack.active[before.active.size..].map(reached => reached.state)
+    added = active_states(matcher)
     expect Set.of(added).size == added.size
     expect matcher.stack.captures.values.size - before.captures.values.size <= states
-    expect matcher.stack.counts.size - before.counts.size <= states
+    expect matcher.stack.registers.size - before.registers.size <= states
+    expect matcher.stack.counts.all.size - before.counts.all.size <= states
   }
 }
 

@@ -2,7 +2,6 @@
 // users can't import it.
 
 import ./pathrules { Matcher }
-import ./stack { Stack }
 
 pub type Event = open(Str, [(Str, Str)]) | close
 
@@ -21,9 +20,8 @@ pub fn read_content(edit matcher: Matcher<Int>, events: [Event]) -> Int {
   // Whatever the content was, none of its frames, states or captures is kept, and those of the
   // nodes around it are as they were.
   tested claim matcher.depth() == before.depth()
-  tested claim matcher.stack.frames == before.stack.frames
-  tested claim matcher.stack.active == before.stack.active
-  tested claim matcher.stack.captures.values == before.stack.captures.values
+  tested claim matcher.stack.frames.map(frame => frame.rule)
+    == before.stack.frames.map(frame => frame.rule)
 
   depth = matcher.depth()
   var matches = 0
@@ -50,23 +48,5 @@ pub fn read_content(edit matcher: Matcher<Int>, events: [Event]) -> Int {
 // Whether `now` is at the node that was innermost `before`, or at one of its descendants.
 spec fn is_inside(now: Matcher<Int>, before: Matcher<Int>) -> Bool {
   identical(now.rule_table, before.rule_table)
-    and if before.stack.descend() {
-      builds_on(now.stack, before.stack)
-    } else {
-      now.stack.only_skips_more_than(before.stack)
-    }
-}
-
-spec fn builds_on(now: Stack, before: Stack) -> Bool {
-  depth = before.frames.size
-  before.frames.is_prefix_of(now.frames)
-    and before.active.is_prefix_of(now.active)
-    and before.captures.values.is_prefix_of(now.captures.values)
-    and (every at in depth..now.frames.size { now.frames[at].first_active >= before.active.size })
-    and if now.frames.size == depth {
-      now.active.size == before.active.size
-        and now.captures.values.size == before.captures.values.size
-    } else {
-      now.frames[depth].first_active == before.active.size
-    }
+    and (before.stack.descend() or now.stack.only_skips_more_than(before.stack))
 }

@@ -2,6 +2,7 @@
 // its size, and prints how long each took.
 
 import pathrules { Matcher, Rule, RuleTable }
+import random
 import tasks
 
 const megabyte = 1 << 20
@@ -37,6 +38,22 @@ fn chain(take rules: List<Rule<Int>>, depth: Int) -> Int {
   }
 
   for _ in 0..depth { matcher.close() }
+  matches
+}
+
+// Each chain of 16 nodes has its own mixture of 40 names, and only its last node matches.
+fn mixtures(chains: Int) -> Int {
+  rules = List.filled_by(40, n => rule("//{n}//end"))
+  var matcher = RuleTable.new(rules).matcher(), matches = 0, rng = random.new(1)
+  for _ in 0..chains {
+    for _ in 0..15 {
+      matches += Int(matcher.open("{rng.below(40)}").winner is not none)
+    }
+
+    matches += leaf(edit matcher, "end")
+    for _ in 0..15 { matcher.close() }
+  }
+
   matches
 }
 
@@ -78,6 +95,13 @@ fn main() {
   measure("10 million nodes, with 10,000 rules for ids", 32 * megabyte, 10_000, () => {
     catalog(List.filled_by(10_000, n => rule("//item[@id='{n}']/title")), 2_000_000)
   })
+
+  measure(
+    "2 million nodes whose ancestries don't repeat",
+    2 * megabyte,
+    125_000,
+    () => mixtures(125_000),
+  )
 
   measure("1 million levels", 1024 * megabyte, 999_998, () => {
     chain([rule("//a(id=@id)//a[1]//a")], 1_000_000)

@@ -1,7 +1,7 @@
 // Compares the package with the model, on random tables and trees.
 
-import pathrules { Decision, Matcher, Rule, RuleTable }
 import random { Rng }
+import ../pathrules { Decision, Matcher, Rule, RuleTable }
 import ./model { Filter, ModelRule, Node, Step, Walk }
 
 // There are few names, so that patterns often match and overlap. No pattern mentions the last one.
@@ -90,7 +90,7 @@ fn random_events(edit rng: Rng) -> List<Event> {
   events + List.filled(depth, Event.close)
 }
 
-fn matcher_for(rules: [ModelRule]) -> Matcher<Int> {
+fn table_for(rules: [ModelRule]) -> RuleTable<Int> {
   RuleTable.new(List.filled_by(rules.size, index => Rule {
     pattern: model.pattern_text(rules[index].steps),
     outcome: index,
@@ -100,7 +100,7 @@ fn matcher_for(rules: [ModelRule]) -> Matcher<Int> {
       none => :same_mode
       some(mode) => if mode == model.no_mode { :skip } else { :mode(mode) }
     },
-  })).matcher()
+  }))
 }
 
 fn open(edit matcher: Matcher<Int>, node: Node) -> Decision<Int> {
@@ -108,7 +108,11 @@ fn open(edit matcher: Matcher<Int>, node: Node) -> Decision<Int> {
 }
 
 fn expect_agreement(rules: [ModelRule], events: [Event]) {
-  var matcher = matcher_for(rules), walk = Walk {}
+  expect_agreement_of(table_for(rules).matcher(), rules, events)
+}
+
+fn expect_agreement_of(take matcher: Matcher<Int>, rules: [ModelRule], events: [Event]) {
+  var walk = Walk {}
   for event in events {
     match event {
       :open(node) => {
@@ -139,6 +143,39 @@ test "each node gets the rule and the captures that its full ancestry gives" (se
   for _ in 0..10 {
     expect_agreement(random_rules(edit rng), random_events(edit rng))
   }
+}
+
+test "a cache that keeps starting again changes no answer" (seed: u64) {
+  var rng = random.new(seed)
+  for _ in 0..10 {
+    rules = random_rules(edit rng)
+    expect_agreement_of(table_for(rules).matcher_with(0), rules, random_events(edit rng))
+  }
+}
+
+test "a table may have more names and values than a row has cells" {
+  rules = List.filled_by(600, n => ModelRule {
+    steps: [
+      Step {
+        is_any_depth: true,
+        name: if n < 300 { "{n}" } else { none },
+        filters: if n < 300 { [] } else { [:attribute("x", "=", "{n - 300}", false)] },
+      },
+    ],
+    rank: n % 2,
+    mode: "default",
+    switches_to: none,
+  })
+
+  // Each pair comes twice, so that the second is answered from the cache.
+  var events = List<Event>()
+  for name in [0, 254, 255, 256, 299, 300].repeat(2) {
+    for value in [0, 253, 254, 255, 299, 300] {
+      events += [:open(Node { name: "{name}", attributes: [("x", "{value}")] }), :close]
+    }
+  }
+
+  expect_agreement(rules, events)
 }
 
 fn similar_filters() -> List<Filter> {
@@ -207,7 +244,7 @@ test "many tests of one step each get their own answer" (seed: u64) {
 
 // Gives one matcher every event, and another only those outside the subtrees that it says to skip.
 fn expect_skipping_loses_nothing(rules: [ModelRule], events: [Event]) {
-  var reader = matcher_for(rules), skipper = matcher_for(rules), walk = Walk {}
+  var reader = table_for(rules).matcher(), skipper = table_for(rules).matcher(), walk = Walk {}
   var is_skipping = false
   for event in events {
     match event {

@@ -34,7 +34,7 @@ pub data State {
   name_bits: u64 = 0,
   any_child: StateId? = none,
 
-  // The moves that stay on that node.
+  // The moves that stay on that node. The most promising switch is first.
   switches: List<SwitchId> = [],
   captures: List<(CaptureId, StateId)> = [],
   any_depth: StateId? = none,
@@ -208,24 +208,30 @@ pub fn Builder.finish(take self) -> Automaton {
 
   automaton.switches.reserve_exact(by_attribute.size + by_position.size)
   for group, edit branches in by_attribute {
-    if group.2 is :word {
-      branches.sort_with((a, b) => automaton.is_tried_before(a.target, b.target))
-    }
-
+    branches.sort_with((a, b) => automaton.is_more_promising(a.target, b.target))
     automaton.add_switch(group.0, Switch.of_attribute(branches))
   }
 
-  for source, branches in by_position {
+  for source, edit branches in by_position {
+    branches.sort_with((a, b) => automaton.is_more_promising(a.target, b.target))
     automaton.add_switch(source, Switch.of_positions(branches))
   }
+
+  for at in 0..automaton.states.size { automaton.sort_switches(StateId(at)) }
 
   automaton.states.shrink_to_fit()
   automaton
 }
 
-// In this order, once one word's target doesn't matter, nor do those of the words after it.
-fn Automaton.is_tried_before(self, one: StateId, other: StateId) -> Bool {
+// If a state doesn't matter, then nor does any that's less promising.
+fn Automaton.is_more_promising(self, one: StateId, other: StateId) -> Bool {
   not @states[other].is_lasting and @matters(one, @states[other].ceiling)
+}
+
+fn Automaton.sort_switches(edit self, id: StateId) {
+  var ids = @states[id].switches.take()
+  ids.sort_with((a, b) => @is_more_promising(@switches[a].first_target, @switches[b].first_target))
+  @states[id].switches = ids
 }
 
 fn Automaton.add_switch(edit self, source: StateId, take added: Switch) {

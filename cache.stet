@@ -5,9 +5,11 @@
 // one for each switch that its plan used.
 
 import hint
+import ./attribute { Attribute }
 import ./automaton { Automaton, RuleId }
-import ./planner { Context, Plan, Question, Register, Script }
-import ./switch { Symbol }
+import ./counts { Counter, Counts }
+import ./dictionary { Number }
+import ./planner { Context, Node, Plan, Question, Register, Script }
 
 // The position in `Cache.cells` of a row's first link. The two cells before it have its question,
 // or else the last of them has its context's position.
@@ -16,25 +18,33 @@ pub type Row = u32
 // The row of a node whose descendants can't have a winner.
 pub const no_row: Row = 0
 
-// Twice a row, or one more than twice an action's position.
-type Link = u32
+// Four times the position of a row or an action, plus one of the kinds below.
+pub type Link = u32
 
-const no_link: Link = 0
+const action_kind: Link = 0
+const value_question_kind: Link = 1
+const other_question_kind: Link = 2
+
+// What a cell has until a node takes it.
+pub const no_link: Link = 3
+
+pub fn is_action(link: Link) -> Bool { link % 4 == action_kind }
+pub fn is_value_question(link: Link) -> Bool { link % 4 == value_question_kind }
 
 // A row only has cells for this many symbols, so that a table of many names doesn't need huge ones.
-const max_row_size = 256
+const max_row_size = 512
 
-// A position in `Cache.scripts`, counting from 1. It's 0 for a script with no effects.
+// A position in `Cache.scripts`, counting from 1. It's 0 for a script that does nothing.
 pub type ScriptId = u32
 
 // What's left of a plan once its questions are answered. The register is the winner's.
-pub data Action { row: Row, rule: RuleId?, register: Register, script: ScriptId }
+pub data Action { row: Row, rule: RuleId?, register: Register, counter: Counter?, script: ScriptId }
 
 pub type Cache {
   cells: List<u32> = [],
 
   // The links that rows have no cells for.
-  far_links: Map<(Row, Symbol), Link> = Map(),
+  far_links: Map<(Row, Size), Link> = Map(),
   contexts: Map<Context, Row> = Map(),
   actions: Map<Action, ()> = Map(),
   scripts: Map<Script, ()> = Map(),
@@ -49,35 +59,62 @@ const item_bytes = 16
 
 pub fn Cache.new() -> Cache { Cache {} }
 
-// Returns the action for a child of a node that has this row, if there has been one like it.
-pub inline fn Cache.find(self, row: Row, name: Symbol, ask: fn(Question) -> Symbol) -> Int? {
-  var link = @link(row, name)
-  while link % 2 == 0 {
-    if link == no_link { return none }
-
-    next = link / 2
-    link = @link(next, ask(Question { switch: @cells[next - 2], argument: @cells[next - 1] }))
-  }
-
-  link / 2
+// Returns the link for a child of a node that has this row.
+pub inline fn Cache.follow_name(self, row: Row, name: Number, attributes: [Attribute]) -> Link {
+  @link(row, first_symbol(name, attributes))
 }
 
-pub inline fn Cache.action(self, at: Int) -> Action { @actions.key_at(at) }
+// A node with no attributes has a link of its own, which leads past all the questions about them.
+fn first_symbol(name: Number, attributes: [Attribute]) -> Size {
+  2 * Int(name) + Int(attributes.is_empty())
+}
+
+pub inline fn Cache.follow_value(
+  self,
+  automaton: Automaton,
+  link: Link,
+  attributes: [Attribute],
+) -> Link {
+  row = link / 4
+  symbol = automaton.switches[@cells[Int(row) - 1]].value_symbol(attributes)
+  @link(row, symbol)
+}
+
+// Answers any question.
+pub inline fn Cache.follow(
+  self,
+  automaton: Automaton,
+  link: Link,
+  attributes: [Attribute],
+  counts: Counts,
+  depth: Size,
+) -> Link {
+  row = link / 4
+  question = Question { switch: @cells[Int(row) - 1], argument: @cells[Int(row) - 2] }
+  @link(row, question.symbol(automaton, counts, attributes, depth))
+}
+
+pub inline fn Cache.action(self, link: Link) -> read Action { @actions.key_at(link / 4) }
 
 pub fn Cache.script(self, id: ScriptId) -> read Script { @scripts.key_at(id - 1) }
 
 pub fn Cache.context(self, row: Row) -> read Context { @contexts.key_at(@cells[row - 1]) }
 
-inline fn Cache.link(self, row: Row, symbol: Symbol) -> Link {
-  if symbol < max_row_size { @cells[Int(row) + symbol] } else { @far_link(row, symbol) }
+inline fn Cache.link(self, row: Row, symbol: Size) -> Link {
+  if symbol >= max_row_size {
+    hint.cold_path()
+    return @far_link(row, symbol)
+  }
+
+  @cells[Int(row) + symbol]
 }
 
-fn Cache.far_link(self, row: Row, symbol: Symbol) -> Link {
+fn Cache.far_link(self, row: Row, symbol: Size) -> Link {
   hint.no_inline()
   @far_links.get((row, symbol)) else no_link
 }
 
-fn Cache.set_link(edit self, row: Row, symbol: Symbol, link: Link) {
+fn Cache.set_link(edit self, row: Row, symbol: Size, link: Link) {
   if symbol < max_row_size {
     @cells[Int(row) + symbol] = link
   } else {
@@ -99,7 +136,7 @@ pub fn Cache.row_for(edit self, automaton: Automaton, context: Context) -> Row {
 
   at = @contexts.position_or_insert(context, no_row)
   if @contexts.value_at(at) == no_row {
-    row = @add_row([u32(at)], automaton.names.size() + 1)
+    row = @add_row([u32(at)], 2 * (automaton.names.size() + 1))
     @contexts.value_at(at) = row
     @bytes += entry_bytes + item_bytes * context.active.size
   }
@@ -107,39 +144,46 @@ pub fn Cache.row_for(edit self, automaton: Automaton, context: Context) -> Row {
   @contexts.value_at(at)
 }
 
-// Keeps the plan for a child of a node that has this row, and returns what `find` now would.
-pub fn Cache.add(edit self, automaton: Automaton, parent: Row, name: Symbol, plan: Plan) -> Int {
-  var row = parent, symbol = name
+// Keeps the plan for a child of a node that has this row, and returns its action's link.
+pub fn Cache.add(edit self, automaton: Automaton, parent: Row, node: Node, plan: Plan) -> Link {
+  var row = parent, symbol = first_symbol(node.name, node.attributes)
   for answer in plan.answers {
     var link = @link(row, symbol)
     if link == no_link {
       Question { switch, argument } = answer.question
-      link = 2 * @add_row([switch, argument], automaton.switches[switch].symbol_count())
+      asked = automaton.switches[switch]
+      kind = if asked.tests_values() { value_question_kind } else { other_question_kind }
+      link = 4 * @add_row([argument, switch], asked.symbol_count()) + kind
       @set_link(row, symbol, link)
     }
 
-    (row, symbol) = (link / 2, answer.symbol)
+    (row, symbol) = (link / 4, answer.symbol)
   }
 
   action = Action {
     row: @row_for(automaton, plan.next),
     rule: plan.winner?.rule,
     register: plan.winner?.register else -1,
+    counter: plan.counter,
     script: @add_script(plan.script),
   }
 
   known = @actions.size
   at = @actions.position_or_insert(action, ())
   if at == known { @bytes += entry_bytes }
-  @set_link(row, symbol, Link(2 * at + 1))
-  at
+  link = Link(4 * at) + action_kind
+  @set_link(row, symbol, link)
+  link
 }
 
 fn Cache.add_script(edit self, script: Script) -> ScriptId {
-  if script.effects.is_empty() { return 0 }
+  if script.loads.is_empty() and script.counters.is_empty() { return 0 }
 
   known = @scripts.size
   at = @scripts.position_or_insert(script, ())
-  if at == known { @bytes += entry_bytes + item_bytes * script.effects.size }
+  if at == known {
+    @bytes += entry_bytes + item_bytes * (script.loads.size + script.counters.size)
+  }
+
   ScriptId(at + 1)
 }

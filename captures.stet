@@ -13,10 +13,17 @@ pub type Shape = u32
 pub const empty_shape: Shape = 0
 
 // The captures of one way through a pattern form a chain, from the last to the first, so that ways
-// with the same beginning share it. This is the position of the last one in `Captures.values`.
-pub type Chain = Size
+// with the same beginning share it.
+pub data Chain {
+  // The position of the last one in `Captures.values`.
+  at: Size,
+  sheet: SheetId,
 
-pub const empty_chain: Chain = 0
+  // No two values ever have the same one, though they may have the same position in turn.
+  serial: Int,
+}
+
+pub const empty_chain = Chain { at: 0, sheet: 0, serial: 0 }
 
 pub data Value {
   // That of the node that it was taken from.
@@ -24,11 +31,9 @@ pub data Value {
 
   // Where its text ends. It starts where that of the value before it in the list ends.
   end: Size,
-  previous: Chain,
+  previous: Size,
   chain_size: Size,
   sheet: SheetId,
-
-  // No two values ever have the same one, though they may have the same position in turn.
   serial: Int,
 }
 
@@ -44,9 +49,8 @@ type Sheet {
   // The value that each of the Map's entries came from.
   sources: List<Source> = [],
 
-  // The chain that it shows, which may be gone, and that chain's serial.
+  // What it shows, which may be gone.
   chain: Chain = empty_chain,
-  serial: Int = 0,
 }
 
 data Source { sheet: SheetId, serial: Int }
@@ -57,7 +61,7 @@ data Covered { depth: Size, chain: Chain }
 pub type Captures {
   // The first is the empty chain, and the rest are in order of depth.
   pub readonly values: List<Value> = [
-    Value { depth: 0, end: 0, previous: empty_chain, chain_size: 0, sheet: 0, serial: 0 },
+    Value { depth: 0, end: 0, previous: 0, chain_size: 0, sheet: 0, serial: 0 },
   ],
   pub readonly text: Text = "",
   sheets: Map<Shape, Sheet> = Map.of_pairs([(empty_shape, Sheet { name: "" })]),
@@ -105,28 +109,26 @@ inline fn Captures.end_value(edit self, chain: Chain, depth: Size, sheet: SheetI
   @values.push(Value {
     depth,
     end: @text.size,
-    previous: chain,
-    chain_size: @values[chain].chain_size + 1,
+    previous: chain.at,
+    chain_size: @values[chain.at].chain_size + 1,
     sheet,
     serial: @last_serial,
   })
 
-  @values.size - 1
+  Chain { at: @values.size - 1, sheet, serial: @last_serial }
 }
 
-pub inline fn Captures.sheet_of(self, chain: Chain) -> SheetId { @values[chain].sheet }
-
 pub inline fn Captures.is_shown(self, chain: Chain) -> Bool {
-  @sheets.value_at(@sheet_of(chain)).serial == @values[chain].serial
+  @sheets.value_at(chain.sheet).chain.serial == chain.serial
 }
 
 // Has a chain's sheet show it whenever the node at this depth is the innermost.
 pub fn Captures.show(edit self, chain: Chain, depth: Size) {
   hint.no_inline()
 
-  sheet = @sheets.value_at(@sheet_of(chain))
-  if sheet.chain != empty_chain and @values.get(sheet.chain)?.serial == sheet.serial {
-    @covered.push(Covered { depth, chain: sheet.chain })
+  shown = @sheets.value_at(chain.sheet).chain
+  if shown.at != 0 and @values.get(shown.at)?.serial == shown.serial {
+    @covered.push(Covered { depth, chain: shown })
   }
 
   @fill(chain)
@@ -149,17 +151,16 @@ pub fn Captures.release(edit self, depth: Size) {
   @text.truncate(@values[@values.size - 1].end)
 }
 
-fn Captures.text_of(self, chain: Chain) -> Str { @text[@values[chain - 1].end..@values[chain].end] }
+fn Captures.text_of(self, at: Size) -> Str { @text[@values[at - 1].end..@values[at].end] }
 
 // Makes a chain's sheet show it.
 fn Captures.fill(edit self, chain: Chain) {
-  last = @values[chain]
-  edit sheet = @sheets.value_at(last.sheet)
-  (sheet.chain, sheet.serial) = (chain, last.serial)
-  if sheet.sources.size != last.chain_size { return @rebuild(chain) }
+  edit sheet = @sheets.value_at(chain.sheet)
+  sheet.chain = chain
+  if sheet.sources.size != @values[chain.at].chain_size { return @rebuild(chain) }
 
-  var link = chain
-  for at in reverse 0..last.chain_size {
+  var link = chain.at
+  for at in reverse 0..sheet.sources.size {
     value = @values[link]
     edit source = sheet.sources[at]
 
@@ -177,8 +178,10 @@ fn Captures.fill(edit self, chain: Chain) {
 
 // Replaces the names too. They only change with which attributes are missing.
 fn Captures.rebuild(edit self, chain: Chain) {
-  var links = List<Chain>(), link = chain
-  while link != empty_chain {
+  hint.no_inline()
+
+  var links = List<Size>(), link = chain.at
+  while link != 0 {
     links.push(link)
     link = @values[link].previous
   }
@@ -190,6 +193,6 @@ fn Captures.rebuild(edit self, chain: Chain) {
     sources.push(Source { sheet: value.sheet, serial: value.serial })
   }
 
-  edit sheet = @sheets.value_at(@values[chain].sheet)
+  edit sheet = @sheets.value_at(chain.sheet)
   (sheet.map, sheet.sources) = (map, sources)
 }

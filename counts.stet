@@ -43,9 +43,10 @@ pub fn Counts.next_position(self, counter: Counter, depth: Size) -> Int {
   if count.depth == depth { count.siblings + 1 } else { 1 }
 }
 
-pub fn Counts.add(edit self, counter: Counter, depth: Size) {
-  require depth >= @deepest()
+// The position of the node that was counted last.
+pub fn Counts.position(self, counter: Counter) -> Int { @all[@latest.value_at(counter)].siblings }
 
+pub inline fn Counts.add(edit self, counter: Counter, depth: Size) {
   edit latest = @latest.value_at(counter)
   if @all[latest].depth == depth {
     @all[latest].siblings += 1

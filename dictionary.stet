@@ -35,6 +35,7 @@ pub type Number = u32
 
 data Entry { packed: Packed, next_in_bucket: Number }
 
+// Entries are by number. The first is only there so that a search can begin without a test.
 pub type Dictionary { buckets: List<Number>, entries: List<Entry>, long_texts: Map<Text, Number> }
 
 // With this many, few texts share a bucket, and so a search seldom takes a second pass.
@@ -43,7 +44,7 @@ const buckets_per_text = 8
 // No text may be listed twice.
 pub fn Dictionary.new(texts: [Str]) -> Dictionary {
   var buckets = List.filled(texts.size * buckets_per_text + 1, Number(0))
-  var entries = List.filled(texts.size, Entry { packed: pack(""), next_in_bucket: 0 })
+  var entries = List.filled(texts.size + 1, Entry { packed: pack(""), next_in_bucket: 0 })
   var long_texts = Map<Text, Number>()
   for at, text in texts {
     if text.size > max_packed_size {
@@ -53,27 +54,22 @@ pub fn Dictionary.new(texts: [Str]) -> Dictionary {
 
     packed = pack(text)
     edit first = buckets[packed.bucket(buckets.size)]
-    entries[at] = Entry { packed, next_in_bucket: first }
+    entries[at + 1] = Entry { packed, next_in_bucket: first }
     first = Number(at + 1)
   }
 
   Dictionary { buckets, entries, long_texts }
 }
 
-pub fn Dictionary.size(self) -> Size { @entries.size }
+pub fn Dictionary.size(self) -> Size { @entries.size - 1 }
+
+pub fn is_short(text: Str) -> Bool { text.size <= max_packed_size }
 
 pub inline fn Dictionary.number_of(self, text: Str) -> Number {
-  if text.size > max_packed_size { return @number_of_long(text) }
+  if is_short(text) { return @number_of_short(text) }
 
-  packed = pack(text)
-  var number = @buckets[packed.bucket(@buckets.size)]
-  while number != 0 {
-    entry = @entries[number - 1]
-    if entry.packed == packed { break }
-    number = entry.next_in_bucket
-  }
-
-  number
+  hint.cold_path()
+  @number_of_long(text)
 }
 
 fn Dictionary.number_of_long(self, text: Str) -> Number {
@@ -81,14 +77,41 @@ fn Dictionary.number_of_long(self, text: Str) -> Number {
   @long_texts.get(text) else 0
 }
 
-// One text, in a form that's quick to compare with others.
-pub type Needle { text: Text, packed: Packed }
+pub inline fn Dictionary.number_of_short(self, text: Str) -> Number {
+  require is_short(text)
 
-pub fn Needle.new(text: Str) -> Needle {
-  Needle { text, packed: pack(text.bytes.first_items(max_packed_size)) }
+  packed = pack(text)
+  var number = @buckets[packed.bucket(@buckets.size)]
+  loop {
+    entry = @entries[number]
+    if entry.packed == packed or number == 0 { return number }
+    number = entry.next_in_bucket
+  }
 }
 
+// One text, in a form that's quick to compare with others.
+pub type Needle { text: Text, ends: (u64, u64) }
+
+// A text's first and last bytes, which between them are all of a short one.
+inline fn ends_of(bytes: [u8]) -> (u64, u64) {
+  size = bytes.size
+  if size >= 8 {
+    (bytes.load_le64(0), bytes.load_le64(size - 8))
+  } else if size >= 4 {
+    (bytes.load_le32(0), bytes.load_le32(size - 4))
+  } else if size >= 2 {
+    (bytes.load_le16(0), bytes[size - 1])
+  } else {
+    (bytes.first() else 0, 0)
+  }
+}
+
+pub fn Needle.new(text: Str) -> Needle { Needle { text, ends: ends_of(text) } }
+
 pub inline fn Needle.equals(self, other: Str) -> Bool {
-  other.size == @text.size
-    and if other.size <= max_packed_size { pack(other) == @packed } else { other == @text }
+  if other.size != @text.size or ends_of(other) != @ends { return false }
+  if is_short(other) { return true }
+
+  hint.cold_path()
+  other == @text
 }

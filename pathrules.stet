@@ -7,7 +7,7 @@ pub module
 
 import ./automaton { Automaton, Builder, Candidate, ModeId }
 import ./pattern
-import ./stack { Stack }
+import ./stack { Frame, Stack }
 
 // The mode of a document's root, and of a rule that names no other.
 pub const default_mode = "default"
@@ -139,8 +139,8 @@ pub inline fn Matcher.open(
   tested claim @depth() == (old self).depth() + 1
   claim result.descend == @stack.descend()
 
-  @stack.open(@rule_table.automaton, name, attributes)
-  Decision { winner: @winner(), descend: @stack.descend() }
+  frame = @stack.open(@rule_table.automaton, name, attributes)
+  Decision { winner: @winner_of(frame), descend: frame.descend() }
 }
 
 // Ends the innermost open node.
@@ -153,8 +153,10 @@ pub fn Matcher.close(edit self) fails NothingOpen {
 }
 
 // Returns the rule that the innermost open node got, for handling its text or its end.
-pub inline fn Matcher.winner(self) -> Match<Outcome>? {
-  rule = try @stack.rule()
-  captures = @stack.captures.shown_by(@stack.top().sheet)
+pub inline fn Matcher.winner(self) -> Match<Outcome>? { @winner_of(@stack.innermost()) }
+
+inline fn Matcher.winner_of(self, frame: Frame) -> Match<Outcome>? {
+  rule = try frame.rule
+  captures = @stack.captures.shown_by(frame.sheet)
   Match { rule, outcome: @rule_table.outcomes[rule], captures }
 }

@@ -1,6 +1,6 @@
 // Works out what to do with a node, by following the automaton's moves from its parent's states.
-// It only looks at the node through its name's number and the symbols of switches, so the plan
-// holds for any node that has the same ones.
+// The plan holds for any node that has the same number for its name, that has attributes if this
+// one does, and that gives the same answers to the plan's questions.
 
 import ./attribute { Attribute }
 import ./automaton { Automaton, CaptureId, ModeId, RuleId, StateId, SwitchId }
@@ -29,20 +29,23 @@ pub data Context {
 pub data Question { switch: SwitchId, argument: u32 }
 pub data Answer { question: Question, symbol: Symbol }
 
-// The first two each add a register.
-pub type Effect =
+// How to fill a new register.
+pub type Load =
   | repeat(Register)
   | capture(onto: Register, id: CaptureId, sheet: SheetId, counter: Counter)
-  | count(Counter)
 
-// The first `kept` of the registers that it adds are for the node's children.
-pub data Script { effects: List<Effect>, kept: u32 }
+// What a node changes. The first `kept` of the registers that it adds are for its children.
+pub data Script { counters: List<Counter>, loads: List<Load>, kept: u32 }
 
 pub data Winner { rule: RuleId, register: Register }
 
 pub data Plan {
   answers: List<Answer> = [],
-  script: Script = Script { effects: [], kept: 0 },
+
+  // The first counter that counts the node. It's apart from the script, since it's often all there
+  // is.
+  counter: Counter? = none,
+  script: Script = Script { counters: [], loads: [], kept: 0 },
   winner: Winner? = none,
 
   // It has no states if none of the node's descendants could have a winner.
@@ -63,7 +66,6 @@ pub type Planner {
   pending: List<Reached> = [],
   questions: List<OpenQuestion> = [],
   own: List<Reached> = [],
-  counters: List<Counter> = [],
 
   // Each with the register that the script puts it in, if it does.
   offers: Map<Offer, Register?> = Map(),
@@ -107,8 +109,9 @@ pub fn Planner.make_plan(
 ) {
   @plan.answers.clear()
   @plan.winner = none
+  @plan.counter = none
   @own.clear()
-  @counters.clear()
+  @plan.script.counters.clear()
   @offers.clear()
 
   for reached in parent.active {
@@ -156,9 +159,15 @@ fn Planner.visit(
 
   // No move reads the counter of a state that doesn't count.
   counter = if state.counts_siblings { counts.counter_for(reached.state) } else { 0 }
-  if state.counts_siblings { @counters.push(counter) }
+  if state.counts_siblings {
+    if @plan.counter is none {
+      @plan.counter = counter
+    } else {
+      @plan.script.counters.push(counter)
+    }
+  }
 
-  for id in state.switches {
+  for id in reverse state.switches {
     argument = if automaton.switches[id].tests_positions() { counter } else { 0 }
     @questions.push(OpenQuestion {
       question: Question { switch: id, argument },
@@ -179,13 +188,14 @@ fn Planner.visit(
 fn Planner.ask(edit self, automaton: Automaton, open: OpenQuestion, node: Node, counts: Counts) {
   OpenQuestion { question, register } = open
   asked = automaton.switches[question.switch]
-  if asked.next_word_target(question.argument) is some(next)
-      and not automaton.matters(next, @plan.winner?.rule) {
-    return
-  }
+  hoped_for = asked.next_word_target(question.argument) else asked.first_target
+  if not automaton.matters(hoped_for, @plan.winner?.rule) { return }
 
   symbol = question.symbol(automaton, counts, node.attributes, node.depth)
-  @plan.answers.push(Answer { question, symbol })
+  if asked.tests_positions() or not node.attributes.is_empty() {
+    @plan.answers.push(Answer { question, symbol })
+  }
+
   asked.each_target(symbol, node.attributes, state => @pending.push(Reached { state, register }))
   if asked.next_word_target(symbol) is not none {
     @questions.push(OpenQuestion { question: Question { ..question, argument: symbol }, register })
@@ -224,7 +234,7 @@ fn Planner.find_next_context(edit self, automaton: Automaton, parent: Context) {
 }
 
 fn Planner.write_script(edit self, automaton: Automaton, edit captures: Captures) {
-  @plan.script.effects.clear()
+  @plan.script.loads.clear()
 
   // Children that need a new capture get all of their registers anew. Otherwise the old ones would
   // get further from the end with each level, and no two levels would have the same context.
@@ -240,23 +250,20 @@ fn Planner.write_script(edit self, automaton: Automaton, edit captures: Captures
     }
   }
 
-  kept = @plan.script.effects.size
+  kept = @plan.script.loads.size
   @plan.script.kept = u32(kept)
   for edit reached in @plan.next.active { reached.register -= Register(kept) }
 
   if @plan.winner is some(Winner { rule, register }) {
     @plan.winner = Winner { rule, register: @accept(automaton, register, edit captures) }
   }
-
-  // These come last, since a position is captured before its node is counted.
-  for counter in @counters { @plan.script.effects.push(:count(counter)) }
 }
 
 // Has the script add a copy of an old register, if it doesn't yet, and returns the copy.
 fn Planner.repeat(edit self, register: Register) -> Register {
-  added = Register(@plan.script.effects.size)
+  added = Register(@plan.script.loads.size)
   repeated = @repeated.get_or_insert(register, added)
-  if repeated == added { @plan.script.effects.push(:repeat(register)) }
+  if repeated == added { @plan.script.loads.push(:repeat(register)) }
   repeated
 }
 
@@ -281,8 +288,8 @@ fn Planner.accept(
   while @unmade.pop() is some(at) {
     Offer { id, counter, .. } = @offers.key_at(at)
     sheet = captures.sheet_for(automaton.captures[id].shape, automaton.captures[id].name)
-    @plan.script.effects.push(:capture(register, id, sheet, counter))
-    register = Register(@plan.script.effects.size - 1)
+    @plan.script.loads.push(:capture(register, id, sheet, counter))
+    register = Register(@plan.script.loads.size - 1)
     @offers.value_at(at) = register
   }
 

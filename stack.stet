@@ -4,15 +4,19 @@
 import hint
 import ./attribute { Attribute, value_of }
 import ./automaton { Automaton, ModeId, RuleId }
-import ./cache { Action, Cache, Row, no_row }
+import ./cache { Action, Cache, Link, Row, no_link, no_row }
 import ./captures { Captures, Chain, SheetId, empty_chain }
 import ./counts { Counts }
-import ./dictionary { Number }
 import ./planner { Node, Planner }
 
 // What's kept for an open node, or for the document above the root. The sheet has its winner's
 // captures whenever it's the last frame.
 pub data Frame { row: Row, rule: RuleId?, sheet: SheetId }
+
+const skipped_frame = Frame { row: no_row, rule: none, sheet: 0 }
+
+// Whether any descendant of its node could have a winner.
+pub fn Frame.descend(self) -> Bool { @row != no_row }
 
 // What a register holds, and the depth of the node that added it.
 pub data Held { chain: Chain, depth: Size }
@@ -61,52 +65,78 @@ pub fn Stack.depth(self) -> Int { @frames.size - 1 + @skipped }
 
 pub inline fn Stack.top(self) -> Frame { @frames[@frames.size - 1] }
 
-// The rule that the innermost open node got.
-pub inline fn Stack.rule(self) -> RuleId? {
-  if @skipped > 0 { none } else { @top().rule }
+// The frame of the innermost open node, even if it isn't kept.
+pub inline fn Stack.innermost(self) -> Frame {
+  if @skipped > 0 { skipped_frame } else { @top() }
 }
 
-// Whether any descendant of the innermost open node could have a winner.
-pub fn Stack.descend(self) -> Bool { @top().row != no_row }
+pub fn Stack.descend(self) -> Bool { @top().descend() }
 
-pub fn Stack.open(edit self, automaton: Automaton, name: Str, attributes: [Attribute]) {
+// Returns the new node's frame, even if it needn't be kept.
+pub fn Stack.open(edit self, automaton: Automaton, name: Str, attributes: [Attribute]) -> Frame {
   hint.no_inline()
 
   parent = @top().row
   if parent == no_row {
     @skipped += 1
-    return
+    return skipped_frame
   }
+
+  var link = @cache.follow_name(parent, automaton.names.number_of(name), attributes)
+  if cache.is_value_question(link) { link = @cache.follow_value(automaton, link, attributes) }
+  if not cache.is_action(link) { link = @find_action(automaton, link, name, attributes) }
 
   depth = @frames.size
-  number = automaton.names.number_of(name)
-  found =
-    @cache.find(parent, number, question => question.symbol(automaton, @counts, attributes, depth))
-  action = @cache.action(found else @learn(automaton, number, attributes))
-  chain = if action.script == 0 {
-    @registers[@registers.size + action.register].chain
-  } else {
-    @run_script(automaton, action, name, attributes)
+  Action { row, rule, register, counter, script } = @cache.action(link)
+  if counter is some(first) {
+    @counts.add(first, depth)
+    @keeping_depth = depth - 1
   }
 
-  sheet = @captures.sheet_of(chain)
-  if action.rule is not none and not @captures.is_shown(chain) {
+  chain = if script == 0 {
+    @registers[@registers.size + register].chain
+  } else {
+    @run_script(automaton, link, name, attributes)
+  }
+
+  if not @captures.is_shown(chain) and rule is not none {
     @captures.show(chain, depth)
     @keeping_depth = depth
   }
 
-  @frames.push(Frame { row: action.row, rule: action.rule, sheet })
+  frame = Frame { row, rule, sheet: chain.sheet }
+  @frames.push(frame)
+  frame
 }
 
-// Adds the plan for a node that's being opened to the cache, and returns its action's position.
-fn Stack.learn(edit self, automaton: Automaton, name: Number, attributes: [Attribute]) -> Int {
+// Goes on from a link, through any questions, to an action.
+fn Stack.find_action(
+  edit self,
+  automaton: Automaton,
+  start: Link,
+  name: Str,
+  attributes: [Attribute],
+) -> Link {
+  hint.no_inline()
+
+  var link = start
+  while link != no_link {
+    link = @cache.follow(automaton, link, attributes, @counts, @frames.size)
+    if cache.is_action(link) { return link }
+  }
+
+  @learn(automaton, name, attributes)
+}
+
+// Adds the plan for a node that's being opened to the cache, and returns its action's link.
+fn Stack.learn(edit self, automaton: Automaton, name: Str, attributes: [Attribute]) -> Link {
   hint.no_inline()
 
   if @cache.bytes > @cache_limit { @restart_cache(automaton) }
   parent = @top().row
-  node = Node { name, attributes, depth: @frames.size }
+  node = Node { name: automaton.names.number_of(name), attributes, depth: @frames.size }
   @planner.make_plan(automaton, @cache.context(parent), node, edit @counts, edit @captures)
-  @cache.add(automaton, parent, name, @planner.plan)
+  @cache.add(automaton, parent, node, @planner.plan)
 }
 
 // Keeps only the contexts of the open nodes.
@@ -122,11 +152,11 @@ fn Stack.restart_cache(edit self, automaton: Automaton) {
   @cache_limit = @cache_allowance + 2 * @cache.bytes + @frames.size
 }
 
-// Makes the captures of a node that's being opened, counts it, and returns its winner's chain.
+// Does what a node's script says, and returns its winner's chain.
 fn Stack.run_script(
   edit self,
   automaton: Automaton,
-  action: Action,
+  link: Link,
   name: Str,
   attributes: [Attribute],
 ) -> Chain {
@@ -134,27 +164,29 @@ fn Stack.run_script(
 
   depth = @frames.size
   base = @registers.size
+  action = @cache.action(link)
   script = @cache.script(action.script)
-  for effect in script.effects {
-    match effect {
-      :repeat(register) => @registers.push(Held { chain: @registers[base + register].chain, depth })
+  for counter in script.counters { @counts.add(counter, depth) }
+
+  for load in script.loads {
+    chain = match load {
+      :repeat(register) => @registers[base + register].chain
       :capture(onto, id, sheet, counter) => {
         before = @registers[base + onto].chain
-        chain = match automaton.captures[id].source {
+        match automaton.captures[id].source {
           :attribute(key) => match value_of(attributes, key) {
             some(value) => @captures.extend(before, depth, sheet, value)
             none => before
           }
           :node_name => @captures.extend(before, depth, sheet, name)
           :position => {
-            @captures.extend_by_number(before, depth, sheet, @counts.next_position(counter, depth))
+            @captures.extend_by_number(before, depth, sheet, @counts.position(counter))
           }
         }
-
-        @registers.push(Held { chain, depth })
       }
-      :count(counter) => @counts.add(counter, depth)
     }
+
+    @registers.push(Held { chain, depth })
   }
 
   chain = @registers[base + action.register].chain

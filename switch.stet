@@ -35,6 +35,9 @@ pub type Switch {
   attribute: Needle,
   lookup: Lookup,
 
+  // Where its most promising test leads.
+  pub readonly first_target: StateId,
+
   // For each symbol, where the test of its own operand leads.
   targets: List<StateId?>,
 
@@ -42,7 +45,8 @@ pub type Switch {
   others: List<Branch> = [],
 }
 
-// The tests have to be of one attribute and family. Words are numbered in the order they're given.
+// The tests have to be of one attribute and family, with the most promising first. Words are
+// numbered in that order.
 pub fn Switch.of_attribute(branches: [Branch]) -> Switch {
   require branches.size > 0
 
@@ -68,25 +72,40 @@ pub fn Switch.of_attribute(branches: [Branch]) -> Switch {
   }
 
   others.shrink_to_fit()
-  Switch { attribute: Needle.new(branches[0].test.name), lookup, targets, others }
+  Switch {
+    attribute: Needle.new(branches[0].test.name),
+    lookup,
+    first_target: branches[0].target,
+    targets,
+    others,
+  }
 }
 
+// The most promising test has to be first.
 pub fn Switch.of_positions(take branches: List<PositionBranch>) -> Switch {
+  first_target = branches[0].target
   var ends = List<Int>()
   for branch in branches {
-    ends.push(branch.positions.first - 1)
+    if branch.positions.first > 1 { ends.push(branch.positions.first - 1) }
     if branch.positions.last is some(last) { ends.push(last) }
   }
 
   ends.sort()
   ends.dedup()
   targets = List<StateId?>.filled(ends.size + 1, none)
-  Switch { attribute: Needle.new(""), lookup: :position(ends, branches), targets }
+  Switch { attribute: Needle.new(""), lookup: :position(ends, branches), first_target, targets }
 }
 
 pub fn Switch.symbol_count(self) -> Size { @targets.size }
 
 pub fn Switch.tests_positions(self) -> Bool { @lookup is :position(_, _) }
+
+pub fn Switch.tests_values(self) -> Bool { @lookup is :value(_) }
+
+pub inline fn Switch.value_symbol(self, attributes: [Attribute]) -> Symbol {
+  :value(values) = @lookup else panic("this switch tests something else")
+  values.number_of(value_of(attributes, @attribute) else return 0) + 1
+}
 
 // A value can have several of a switch's words. To find the next, pass the last symbol as `after`.
 pub inline fn Switch.symbol_of(
@@ -95,25 +114,28 @@ pub inline fn Switch.symbol_of(
   after: Symbol,
   position: fn() -> Int,
 ) -> Symbol {
+  if @lookup is :position(ends, _) {
+    own = position()
+    return Symbol(ends.partition_point(end => end < own))
+  }
+
+  value = value_of(attributes, @attribute) else return 0
   match @lookup {
-    :value(values) => values.number_of(value_of(attributes, @attribute) else return 0) + 1
-    :prefix(prefixes) => prefixes.longest_of(value_of(attributes, @attribute) else return 0)
-    :word(words) => next_word(words, value_of(attributes, @attribute) else return 0, after)
-    :position(ends, _) => {
-      own = position()
-      Symbol(ends.partition_point(end => end < own))
-    }
+    :value(values) => values.number_of(value) + 1
+    :prefix(prefixes) => prefixes.longest_of(value)
+    :word(words) => next_word(words, value, after)
+    :position(_, _) => never
   }
 }
 
 fn next_word(words: Dictionary, value: Str, after: Symbol) -> Symbol {
-  var lowest: Symbol = 0
+  // Numbers up to `after` wrap to the top of the range, so that the least needs no branch.
+  var least_gap = Symbol.max_value()
   for word in value.words() {
-    number = words.number_of(word)
-    if number > after and (lowest == 0 or number < lowest) { lowest = number }
+    least_gap = min(least_gap, words.number_of(word) -% after -% 1)
   }
 
-  lowest
+  if least_gap < words.size() - after { after + least_gap + 1 } else { 0 }
 }
 
 // If a node with this symbol could have a later word too, returns where the first of those leads.
@@ -138,7 +160,7 @@ pub fn Switch.each_target(self, symbol: Symbol, attributes: [Attribute], visit: 
       }
     }
     :position(ends, branches) => {
-      // Positions start at 1, and no end is below 0, so this is the symbol's first position.
+      // This is the first of the positions that have the symbol.
       position = if symbol == 0 { 1 } else { ends[symbol - 1] + 1 }
       for branch in branches {
         if branch.positions.has(position) { visit(branch.target) }

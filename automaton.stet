@@ -5,7 +5,8 @@
 import ./captures { Shape, empty_shape }
 import ./dictionary { Dictionary, Needle, Number }
 import ./pattern { Capture, Move }
-import ./switch { Branch, Family, PositionBranch, Switch }
+import ./sorting
+import ./switch { Family, Switch, Test }
 
 pub type StateId = index of Automaton.states
 pub type ModeId = u32
@@ -38,6 +39,9 @@ pub data State {
   switches: List<SwitchId> = [],
   captures: List<(CaptureId, StateId)> = [],
   any_depth: StateId? = none,
+
+  // The names that are captured on the way here.
+  shape: Shape = empty_shape,
 
   // Whether an any-depth move leads here, so that a node's descendants reach this state if it does.
   is_inherited: Bool = false,
@@ -98,8 +102,10 @@ pub fn Automaton.matters(self, id: StateId, best: RuleId?) -> Bool {
 // Holds what's only needed while rules are being added.
 pub type Builder {
   automaton: Automaton = Automaton {},
-  targets: Map<(StateId, Move), StateId> = Map(),
   names: Map<Text, Number> = Map(),
+
+  // Where tests and captures lead.
+  targets: Map<(StateId, Move), StateId> = Map(),
 
   // What a capture, or just its name, makes of the shape before it.
   captures: Map<(Shape, Capture), CaptureId> = Map(),
@@ -114,19 +120,10 @@ pub fn Builder.add(edit self, take moves: List<Move>, mode: ModeId, candidate: C
   @automaton.rules.push(candidate)
 
   last_lasting = moves.find_last_where(move => move is :child(_) | :any_child or is_counted(move))
-  var at = @automaton.start(), shape = empty_shape
+  var at = @automaton.start()
   for index, move in take moves {
-    source = at
-    step = (source, move)
-    is_new = not @targets.has(step)
-    at = @targets.get_or_insert(step, StateId(@automaton.states.size))
-    if is_new {
-      @automaton.states.push(State { ceiling: rule, only_mode: mode })
-      @link(source, step.1, at, shape)
-    }
-
-    if step.1 is :child(_) | :any_child { @automaton.modes_below.add((source, mode)) }
-    if step.1 is :capture(capture) { shape = @shape_after(shape, capture.name) }
+    if move is :child(_) | :any_child { @automaton.modes_below.add((at, mode)) }
+    at = @target(at, move, rule, mode)
 
     is_better = @automaton.beats(rule, @automaton.states[at].ceiling)
     edit state = @automaton.states[at]
@@ -143,37 +140,60 @@ fn is_counted(move: Move) -> Bool {
   move is :position(_) | :capture(Capture { source: :position, .. })
 }
 
-// Records a new move, unless it's a test. Those are left for `finish`.
-fn Builder.link(edit self, source: StateId, move: Move, target: StateId, shape: Shape) {
-  if is_counted(move) { @automaton.states[source].counts_siblings = true }
+// Returns where a rule's move leads, which is a new state unless an earlier rule has made it.
+fn Builder.target(
+  edit self,
+  source: StateId,
+  take move: Move,
+  rule: RuleId,
+  mode: ModeId,
+) -> StateId {
+  fresh = StateId(@automaton.states.size)
+  var added = State {
+    shape: @automaton.states[source].shape,
+    is_inherited: move is :any_depth,
+    ceiling: rule,
+    only_mode: mode,
+  }
 
+  edit state = @automaton.states[source]
+  if is_counted(move) { state.counts_siblings = true }
   match move {
     :any_depth => {
-      @automaton.states[source].any_depth = target
-      @automaton.states[target].is_inherited = true
+      if state.any_depth is some(known) { return known }
+      state.any_depth = fresh
+    }
+    :any_child => {
+      if state.any_child is some(known) { return known }
+      state.any_child = fresh
     }
     :child(name) => {
       number = @names.get_or_insert(name, Number(@names.size + 1))
-      @automaton.states[source].name_bits |= bit_of(number)
-      @automaton.children[(source, number)] = target
+      state.name_bits |= bit_of(number)
+      known = @automaton.children.get_or_insert((source, number), fresh)
+      if known != fresh { return known }
     }
-    :any_child => @automaton.states[source].any_child = target
-    :capture(capture) => {
-      id = @shared_capture(shape, capture)
-      @automaton.states[source].captures.push((id, target))
-    }
-    :attribute(_) | :position(_) => {}
-  }
-}
+    :attribute(_) | :position(_) | :capture(_) => {
+      step = (source, take move)
+      known = @targets.get_or_insert(step, fresh)
+      if known != fresh { return known }
 
-fn Builder.shape_after(edit self, shape: Shape, name: Str) -> Shape {
-  @shapes.get_or_insert((shape, copy name), Shape(@shapes.size + 1))
+      if step.1 is :capture(capture) {
+        id = @shared_capture(added.shape, capture)
+        @automaton.states[source].captures.push((id, fresh))
+        added.shape = @automaton.captures[id].shape
+      }
+    }
+  }
+
+  @automaton.states.push(added)
+  fresh
 }
 
 fn Builder.shared_capture(edit self, before: Shape, capture: Capture) -> CaptureId {
   id = @captures.get_or_insert((before, capture), CaptureId(@captures.size))
   if id == @automaton.captures.size {
-    shape = @shape_after(before, capture.name)
+    shape = @shapes.get_or_insert((before, copy capture.name), Shape(@shapes.size + 1))
     source: Source = match capture.source {
       :attribute(name) => :attribute(Needle.new(name))
       :node_name => :node_name
@@ -189,52 +209,40 @@ fn Builder.shared_capture(edit self, before: Shape, capture: Capture) -> Capture
 // Gathers each state's tests into switches.
 pub fn Builder.finish(take self) -> Automaton {
   var automaton = take @automaton
+  automaton.states.shrink_to_fit()
   automaton.names = Dictionary.new(@names.keys())
 
-  var by_attribute = Map<(StateId, Text, Family), List<Branch>>()
-  var by_position = Map<StateId, List<PositionBranch>>()
-  for ((source, move), target) in take @targets.into_list() {
-    match take move {
-      :attribute(test) => {
-        group = (source, copy test.name, switch.family_of(test))
-        by_attribute.get_or_insert(group, []).push(Branch { test, target })
-      }
-      :position(positions) => {
-        by_position.get_or_insert(source, []).push(PositionBranch { positions, target })
-      }
-      :any_depth | :child(_) | :any_child | :capture(_) => {}
+  var tests = List<Test>()
+  for step, target in @targets {
+    if step.1 is not :capture(_) { tests.push(Test { source: step.0, move: step.1, target }) }
+  }
+
+  // This order carries over to a switch's tests, and to a state's switches.
+  tests = sorting.sorted(tests, (a, b) => {
+    if a.source == b.source {
+      automaton.is_more_promising(a.target, b.target)
+    } else {
+      a.source < b.source
     }
+  })
+
+  var groups = Map<Family, List<Test>>()
+  for at, test in tests {
+    groups.get_or_insert(switch.family_of(test.move), []).push(test)
+    if tests.get(at + 1)?.source == test.source { continue }
+
+    for _, group in groups {
+      automaton.states[test.source].switches.push(SwitchId(automaton.switches.size))
+      automaton.switches.push(Switch.new(group))
+    }
+
+    groups.clear()
   }
 
-  automaton.switches.reserve_exact(by_attribute.size + by_position.size)
-  for group, edit branches in by_attribute {
-    branches.sort_with((a, b) => automaton.is_more_promising(a.target, b.target))
-    automaton.add_switch(group.0, Switch.of_attribute(branches))
-  }
-
-  for source, edit branches in by_position {
-    branches.sort_with((a, b) => automaton.is_more_promising(a.target, b.target))
-    automaton.add_switch(source, Switch.of_positions(branches))
-  }
-
-  for at in 0..automaton.states.size { automaton.sort_switches(StateId(at)) }
-
-  automaton.states.shrink_to_fit()
   automaton
 }
 
 // If a state doesn't matter, then nor does any that's less promising.
 fn Automaton.is_more_promising(self, one: StateId, other: StateId) -> Bool {
   not @states[other].is_lasting and @matters(one, @states[other].ceiling)
-}
-
-fn Automaton.sort_switches(edit self, id: StateId) {
-  var ids = @states[id].switches.take()
-  ids.sort_with((a, b) => @is_more_promising(@switches[a].first_target, @switches[b].first_target))
-  @states[id].switches = ids
-}
-
-fn Automaton.add_switch(edit self, source: StateId, take added: Switch) {
-  @states[source].switches.push(SwitchId(@switches.size))
-  @switches.push(added)
 }

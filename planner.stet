@@ -65,7 +65,7 @@ pub type Planner {
   pub readonly plan: Plan = Plan {},
   pending: List<Reached> = [],
   questions: List<OpenQuestion> = [],
-  own: List<Reached> = [],
+  own: Heap<Reached> = Heap(),
 
   // Each with the register that the script puts it in, if it does.
   offers: Map<Offer, Register?> = Map(),
@@ -84,6 +84,8 @@ pub fn root_context(automaton: Automaton, mode: ModeId) -> Context {
   if automaton.states[start].any_depth is some(below) { active.push(active[0].moved_to(below)) }
   Context { mode, active }
 }
+
+fn is_before(one: Reached, other: Reached) -> Bool { one.state < other.state }
 
 fn Reached.moved_to(self, state: StateId) -> Reached { Reached { state, register: @register } }
 
@@ -154,7 +156,7 @@ fn Planner.visit(
     @plan.winner = Winner { rule, register: reached.register }
   }
 
-  if state.has_child_moves() { @own.push(reached) }
+  if state.has_child_moves() { @own.push(reached, is_before) }
   if state.any_depth is some(next) { @pending.push(reached.moved_to(next)) }
 
   // No move reads the counter of a state that doesn't count.
@@ -213,19 +215,17 @@ fn Planner.find_next_context(edit self, automaton: Automaton, parent: Context) {
     none => parent.mode
   }
 
-  @own.sort_by(reached => reached.state)
-  var at = 0
   for reached in parent.active {
     if not automaton.states[reached.state].is_inherited { continue }
-    while @own.get(at) is some(own) and own.state <= reached.state {
+    while @own.peek() is some(own) and own.state <= reached.state {
       next.active.push(own)
-      at += 1
+      _ = @own.pop(is_before)
     }
 
     if next.active.last()?.state != reached.state { next.active.push(reached) }
   }
 
-  next.active.extend(@own[at..])
+  while @own.pop(is_before) is some(own) { next.active.push(own) }
 
   // The other modes needn't be looked at, since only a rule of this one could switch to them.
   if not next.active.any(reached => automaton.modes_below.has((reached.state, next.mode))) {

@@ -4,23 +4,31 @@
 import ./attribute { Attribute, AttributeTest, value_of }
 import ./automaton { StateId }
 import ./dictionary { Dictionary, Needle }
-import ./pattern { Positions }
+import ./pattern { Move, Positions }
 import ./prefixes { Prefixes }
+import ./sorting
 
 pub type Symbol = u32
 
-// A test, and the state that a node reaches by passing it.
-pub data Branch { test: AttributeTest, target: StateId }
-pub data PositionBranch { positions: Positions, target: StateId }
+// A move that tests an attribute or a position.
+pub data Test { source: StateId, move: read Move, target: StateId }
 
-// Tests of an attribute can share a switch if they're in the same family.
-pub type Family = value | prefix | word | absent_word(Text)
+data Branch { test: AttributeTest, target: StateId }
+data PositionBranch { positions: Positions, target: StateId }
 
-pub fn family_of(test: AttributeTest) -> Family {
+// A state's tests share a switch if they're in the same family. The text is an attribute's name.
+pub type Family = value(Str) | prefix(Str) | word(Str) | absent_word(Str, word: Str) | position
+
+pub fn family_of(move: Move) -> Family {
+  :attribute(test) = move else return :position
   match test.comparison {
-    :exists | :equals(_) | :differs(_) => :value
-    :starts_with(_) => :prefix
-    :has_word(word) => if test.is_negated { :absent_word(word) } else { :word }
+    :exists | :equals(_) | :differs(_) => :value(test.name)
+    :starts_with(_) => :prefix(test.name)
+    :has_word(word) => if test.is_negated {
+      :absent_word(test.name, word)
+    } else {
+      :word(test.name)
+    }
   }
 }
 
@@ -45,55 +53,60 @@ pub type Switch {
   others: List<Branch> = [],
 }
 
-// The tests have to be of one attribute and family, with the most promising first. Words are
-// numbered in that order.
-pub fn Switch.of_attribute(branches: [Branch]) -> Switch {
-  require branches.size > 0
+// The tests have to be of one family, with the most promising first. Words are numbered in that
+// order.
+pub fn Switch.new(tests: [Test]) -> Switch {
+  require tests.size > 0
 
-  family = family_of(branches[0].test)
-  var listed = branches.filter_map(branch => branch.test.comparison.operand())
-  if family is :prefix { listed.sort() }
-  operands = Set.of(listed)
-  texts = operands.keys()
-  lookup: Lookup = match family {
-    :value => :value(Dictionary.new(texts))
-    :prefix => :prefix(Prefixes.new(texts))
-    :word | :absent_word(_) => :word(Dictionary.new(texts))
-  }
-
-  first_symbol = if family is :value { 2 } else { 1 }
-  var targets = List<StateId?>.filled(first_symbol + texts.size, none), others = List<Branch>()
-  for branch in branches {
-    if branch.test.wanted() is some(operand) and operands.position(operand) is some(at) {
-      targets[first_symbol + at] = branch.target
-    } else {
-      others.push(branch)
+  first_target = tests[0].target
+  :attribute(first) = tests[0].move else return of_positions(tests)
+  var listed = List<Str>()
+  for test in tests {
+    if test.move is :attribute(each) and each.comparison.operand() is some(operand) {
+      listed.push(operand)
     }
   }
 
-  others.shrink_to_fit()
-  Switch {
-    attribute: Needle.new(branches[0].test.name),
-    lookup,
-    first_target: branches[0].target,
-    targets,
-    others,
+  if first.comparison is :starts_with(_) { listed = sorting.sorted(listed, (a, b) => a < b) }
+  operands = Set.of(listed)
+  texts = operands.keys()
+  lookup: Lookup = match first.comparison {
+    :exists | :equals(_) | :differs(_) => :value(Dictionary.new(texts))
+    :starts_with(_) => :prefix(Prefixes.new(texts))
+    :has_word(_) => :word(Dictionary.new(texts))
   }
+
+  first_symbol = if lookup is :value(_) { 2 } else { 1 }
+  var targets = List<StateId?>.filled(first_symbol + texts.size, none), others = List<Branch>()
+  for Test { move, target, .. } in tests {
+    :attribute(test) = move else continue
+    if test.wanted() is some(operand) and operands.position(operand) is some(at) {
+      targets[first_symbol + at] = target
+    } else {
+      others.push(Branch { test, target })
+    }
+  }
+
+  Switch { attribute: Needle.new(first.name), lookup, first_target, targets, others }
 }
 
-// The most promising test has to be first.
-pub fn Switch.of_positions(take branches: List<PositionBranch>) -> Switch {
-  first_target = branches[0].target
-  var ends = List<Int>()
-  for branch in branches {
-    if branch.positions.first > 1 { ends.push(branch.positions.first - 1) }
-    if branch.positions.last is some(last) { ends.push(last) }
+fn of_positions(tests: [Test]) -> Switch {
+  var branches = List<PositionBranch>(), ends = List<Int>()
+  for Test { move, target, .. } in tests {
+    :position(positions) = move else continue
+    branches.push(PositionBranch { positions, target })
+    if positions.first > 1 { ends.push(positions.first - 1) }
+    if positions.last is some(last) { ends.push(last) }
   }
 
-  ends.sort()
+  ends = sorting.sorted(ends, (a, b) => a < b)
   ends.dedup()
-  targets = List<StateId?>.filled(ends.size + 1, none)
-  Switch { attribute: Needle.new(""), lookup: :position(ends, branches), first_target, targets }
+  Switch {
+    attribute: Needle.new(""),
+    first_target: tests[0].target,
+    targets: List<StateId?>.filled(ends.size + 1, none),
+    lookup: :position(ends, branches),
+  }
 }
 
 pub fn Switch.symbol_count(self) -> Size { @targets.size }

@@ -65,6 +65,8 @@ pub type Captures {
   ],
   pub readonly text: Text = "",
   sheets: Map<Shape, Sheet> = Map.of_pairs([(empty_shape, Sheet { name: "" })]),
+
+  // These are in order of depth too.
   covered: List<Covered> = [],
   last_serial: Int = 0,
 }
@@ -87,6 +89,8 @@ pub fn Captures.deepest(self) -> Size {
 
 // Returns a chain that has one more value, from the node at this depth.
 pub fn Captures.extend(edit self, chain: Chain, depth: Size, sheet: SheetId, value: Str) -> Chain {
+  proved require @values[@values.size - 1].depth <= depth
+
   @text.add(value)
   @end_value(chain, depth, sheet)
 }
@@ -98,12 +102,14 @@ pub fn Captures.extend_by_number(
   sheet: SheetId,
   value: Int,
 ) -> Chain {
+  proved require @values[@values.size - 1].depth <= depth
+
   @text.add_int(value)
   @end_value(chain, depth, sheet)
 }
 
 inline fn Captures.end_value(edit self, chain: Chain, depth: Size, sheet: SheetId) -> Chain {
-  require @values[@values.size - 1].depth <= depth
+  proved require @values[@values.size - 1].depth <= depth
 
   @last_serial += 1
   @values.push(Value {
@@ -140,9 +146,13 @@ pub inline fn Captures.shown_by(self, sheet: SheetId) -> read Map<Text, Text> {
 
 // Forgets the innermost node, which is at this depth.
 pub fn Captures.release(edit self, depth: Size) {
-  require depth > 0
+  proved require depth > 0
+  proved require @values[@values.size - 1].depth <= depth
+  claim @deepest() < depth
+  claim @values.is_prefix_of(old @values)
+  claim every at in @values.size..old @values.size { (old @values)[at].depth == depth }
 
-  if @covered.last() is some(Covered { depth: owner, chain }) and owner == depth {
+  while @covered.last() is some(Covered { depth: owner, chain }) and owner >= depth {
     _ = @covered.pop()
     @fill(chain)
   }

@@ -47,6 +47,8 @@ pub fn Counts.next_position(self, counter: Counter, depth: Size) -> Int {
 pub fn Counts.position(self, counter: Counter) -> Int { @all[@latest.value_at(counter)].siblings }
 
 pub inline fn Counts.add(edit self, counter: Counter, depth: Size) {
+  proved require depth >= @deepest()
+
   edit latest = @latest.value_at(counter)
   if @all[latest].depth == depth {
     @all[latest].siblings += 1
@@ -58,6 +60,8 @@ pub inline fn Counts.add(edit self, counter: Counter, depth: Size) {
 
 // Forgets the children of a node at this depth.
 pub fn Counts.release(edit self, depth: Size) {
+  claim @deepest() <= depth
+
   while @deepest() > depth {
     count = @all[@all.size - 1]
     @latest.value_at(count.counter) = count.outer

@@ -136,7 +136,7 @@ pub inline fn Matcher.open(
   name: Str,
   attributes: [(Str, Str)] = [],
 ) -> Decision<Outcome> {
-  tested claim @depth() == (old self).depth() + 1
+  claim @depth() == (old self).depth() + 1
   claim result.descend == @stack.descend()
 
   frame = @stack.open(@rule_table.automaton, name, attributes)
@@ -146,7 +146,7 @@ pub inline fn Matcher.open(
 // Ends the innermost open node.
 pub fn Matcher.close(edit self) fails NothingOpen {
   claim fails == ((old self).depth() == 0)
-  tested claim if fails { identical(self, old self) } else { @depth() == (old self).depth() - 1 }
+  claim if fails { identical(self, old self) } else { @depth() == (old self).depth() - 1 }
 
   if @depth() == 0 { fail NothingOpen {} }
   @stack.close()
@@ -157,6 +157,6 @@ pub inline fn Matcher.winner(self) -> Match<Outcome>? { @winner_of(@stack.innerm
 
 inline fn Matcher.winner_of(self, frame: Frame) -> Match<Outcome>? {
   rule = try frame.rule
-  captures = @stack.captures.shown_by(frame.sheet)
+  captures = @stack.kept.captures.shown_by(frame.sheet)
   Match { rule, outcome: @rule_table.outcomes[rule], captures }
 }

@@ -168,7 +168,7 @@ test "siblings take no memory, however many names they have" {
     for _ in 0..2 { matcher.close() }
   }
 
-  expect matcher.stack.counts.all[1..].size == 2
+  expect matcher.stack.kept.counts.all[1..].size == 2
 }
 
 fn in_mode(mode: Str, pattern: Str, descendants: Descendants = :same_mode) -> Rule<Text> {
@@ -306,10 +306,28 @@ test "a node keeps at most one of each thing for each state" (one: Pieces, other
     _ = matcher.open("a", [("x", "")])
     added = active_states(matcher)
     expect Set.of(added).size == added.size
-    expect matcher.stack.captures.values.size - before.captures.values.size <= states
-    expect matcher.stack.registers.size - before.registers.size <= states
-    expect matcher.stack.counts.all.size - before.counts.all.size <= states
+    expect matcher.stack.kept.captures.values.size - before.kept.captures.values.size <= states
+    expect matcher.stack.kept.registers.size - before.kept.registers.size <= states
+    expect matcher.stack.kept.counts.all.size - before.kept.counts.all.size <= states
   }
+}
+
+test "a node's content leaves its states and its captured text as they were" (
+  one: Pieces,
+  other: Pieces,
+) {
+  rules = [rule(pattern_of(one)), rule(pattern_of(other)), rule("//a(x=@x)")]
+  var matcher = RuleTable.new(rules.list()).matcher_with(0)
+  _ = matcher.open("a", [("x", "outer")])
+  before = copy matcher
+  for depth in 0..12 {
+    _ = matcher.open(if depth % 3 == 0 { "b" } else { "a" }, [("x", "inner")])
+  }
+
+  for _ in 0..12 { matcher.close() }
+  expect active_states(matcher) == active_states(before)
+  expect matcher.stack.kept.captures.text == before.stack.kept.captures.text
+  expect matcher.winner() == before.winner()
 }
 
 test "tasks that share a table don't see each other's documents" {

@@ -4,9 +4,10 @@
 
 import ./attribute { Attribute }
 import ./automaton { Automaton, CaptureId, ModeId, RuleId, StateId, SwitchId }
-import ./captures { Captures, SheetId }
+import ./captures { SheetId }
 import ./counts { Counter, Counts }
 import ./dictionary { Number }
+import ./kept { Kept }
 import ./switch { Symbol }
 
 // Chains of captures are held in a stack of registers, so that a plan can refer to them without
@@ -106,8 +107,7 @@ pub fn Planner.make_plan(
   automaton: Automaton,
   parent: Context,
   node: Node,
-  edit counts: Counts,
-  edit captures: Captures,
+  edit kept: Kept,
 ) {
   @plan.answers.clear()
   @plan.winner = none
@@ -129,22 +129,16 @@ pub fn Planner.make_plan(
   // Questions wait until nothing else is left, since a rule that's found may make them needless.
   // Only one move leads to each state, so none is visited twice, and no sibling is counted twice.
   loop {
-    while @pending.pop() is some(reached) { @visit(automaton, parent.mode, reached, edit counts) }
-    @ask(automaton, @questions.pop() else break, node, counts)
+    while @pending.pop() is some(reached) { @visit(automaton, parent.mode, reached, edit kept) }
+    @ask(automaton, @questions.pop() else break, node, kept.counts)
   }
 
   @find_next_context(automaton, parent)
-  @write_script(automaton, edit captures)
+  @write_script(automaton, edit kept)
 }
 
 // Follows a state's moves that stay on the node.
-fn Planner.visit(
-  edit self,
-  automaton: Automaton,
-  mode: ModeId,
-  reached: Reached,
-  edit counts: Counts,
-) {
+fn Planner.visit(edit self, automaton: Automaton, mode: ModeId, reached: Reached, edit kept: Kept) {
   state = automaton.states[reached.state]
   best = @plan.winner?.rule
   if not automaton.matters(reached.state, best) { return }
@@ -160,7 +154,7 @@ fn Planner.visit(
   if state.any_depth is some(next) { @pending.push(reached.moved_to(next)) }
 
   // No move reads the counter of a state that doesn't count.
-  counter = if state.counts_siblings { counts.counter_for(reached.state) } else { 0 }
+  counter = if state.counts_siblings { kept.counter_for(reached.state) } else { 0 }
   if state.counts_siblings {
     if @plan.counter is none {
       @plan.counter = counter
@@ -233,7 +227,7 @@ fn Planner.find_next_context(edit self, automaton: Automaton, parent: Context) {
   }
 }
 
-fn Planner.write_script(edit self, automaton: Automaton, edit captures: Captures) {
+fn Planner.write_script(edit self, automaton: Automaton, edit kept: Kept) {
   @plan.script.loads.clear()
 
   // Children that need a new capture get all of their registers anew. Otherwise the old ones would
@@ -245,17 +239,17 @@ fn Planner.write_script(edit self, automaton: Automaton, edit captures: Captures
       @plan.next.active[at].register = if register < 0 {
         @repeat(register)
       } else {
-        @accept(automaton, register, edit captures)
+        @accept(automaton, register, edit kept)
       }
     }
   }
 
-  kept = @plan.script.loads.size
-  @plan.script.kept = u32(kept)
-  for edit reached in @plan.next.active { reached.register -= Register(kept) }
+  lasting = @plan.script.loads.size
+  @plan.script.kept = u32(lasting)
+  for edit reached in @plan.next.active { reached.register -= Register(lasting) }
 
   if @plan.winner is some(Winner { rule, register }) {
-    @plan.winner = Winner { rule, register: @accept(automaton, register, edit captures) }
+    @plan.winner = Winner { rule, register: @accept(automaton, register, edit kept) }
   }
 }
 
@@ -268,12 +262,7 @@ fn Planner.repeat(edit self, register: Register) -> Register {
 }
 
 // Has the script make those of a chain's captures that it doesn't yet, and returns its register.
-fn Planner.accept(
-  edit self,
-  automaton: Automaton,
-  last: Register,
-  edit captures: Captures,
-) -> Register {
+fn Planner.accept(edit self, automaton: Automaton, last: Register, edit kept: Kept) -> Register {
   var register = last
   while register >= 0 {
     if @offers.value_at(register) is some(made) {
@@ -287,7 +276,7 @@ fn Planner.accept(
 
   while @unmade.pop() is some(at) {
     Offer { id, counter, .. } = @offers.key_at(at)
-    sheet = captures.sheet_for(automaton.captures[id].shape, automaton.captures[id].name)
+    sheet = kept.sheet_for(automaton.captures[id])
     @plan.script.loads.push(:capture(register, id, sheet, counter))
     register = Register(@plan.script.loads.size - 1)
     @offers.value_at(at) = register

@@ -10,18 +10,18 @@ pub type Event = open(Str, [(Str, Str)]) | close
 pub fn read_content(edit matcher: Matcher<Int>, events: [Event]) -> Int {
   spec before = old matcher
 
-  tested claim succeeds
+  claim succeeds
 
   // Reading what could have been skipped finds nothing, and leaves no trace.
-  tested claim if not before.stack.descend() {
-    succeeds and result == 0 and identical(matcher, before)
-  }
+  claim if not before.stack.descend() { succeeds and result == 0 and identical(matcher, before) }
 
-  // Whatever the content was, none of its frames, states or captures is kept, and those of the
-  // nodes around it are as they were.
-  tested claim matcher.depth() == before.depth()
-  tested claim matcher.stack.frames.map(frame => frame.rule)
-    == before.stack.frames.map(frame => frame.rule)
+  // Whatever the content was, none of its frames, registers or captured values is kept, and those
+  // of the nodes around it are as they were.
+  claim matcher.depth() == before.depth()
+  claim matcher.stack.frames.size == before.stack.frames.size
+  claim matcher.stack.builds_on(before.stack)
+  claim matcher.stack.kept.registers == before.stack.kept.registers
+  claim matcher.stack.kept.captures.values == before.stack.kept.captures.values
 
   depth = matcher.depth()
   var matches = 0
@@ -48,5 +48,9 @@ pub fn read_content(edit matcher: Matcher<Int>, events: [Event]) -> Int {
 // Whether `now` is at the node that was innermost `before`, or at one of its descendants.
 spec fn is_inside(now: Matcher<Int>, before: Matcher<Int>) -> Bool {
   identical(now.rule_table, before.rule_table)
-    and (before.stack.descend() or now.stack.only_skips_more_than(before.stack))
+    and if before.stack.descend() {
+      now.stack.builds_on(before.stack)
+    } else {
+      now.stack.only_skips_more_than(before.stack)
+    }
 }

@@ -2,11 +2,11 @@
 // those as a row of the cache, so the nodes that have the same ones share them.
 
 import hint
-import ./attribute { Attribute, value_of }
+import ./attribute { Attribute }
 import ./automaton { Automaton, ModeId, RuleId }
 import ./cache { Action, Cache, Link, Row, no_link, no_row }
-import ./captures { Captures, Chain, SheetId, empty_chain }
-import ./counts { Counts }
+import ./captures { SheetId }
+import ./kept { Kept }
 import ./planner { Node, Planner }
 
 // What's kept for an open node, or for the document above the root. The sheet has its winner's
@@ -18,9 +18,6 @@ const skipped_frame = Frame { row: no_row, rule: none, sheet: 0 }
 // Whether any descendant of its node could have a winner.
 pub fn Frame.descend(self) -> Bool { @row != no_row }
 
-// What a register holds, and the depth of the node that added it.
-pub data Held { chain: Chain, depth: Size }
-
 pub type Stack {
   // The first frame is the document's, and is never closed.
   pub readonly frames: List<Frame>,
@@ -28,13 +25,7 @@ pub type Stack {
   // The number of open nodes below a frame that has no row. They need no frames.
   pub readonly skipped: Size = 0,
 
-  pub readonly registers: List<Held> = [Held { chain: empty_chain, depth: 0 }],
-  pub readonly captures: Captures = Captures.new(),
-  pub readonly counts: Counts = Counts.new(),
-
-  // No node that's deeper than this has anything in those three, so most closes can leave them be.
-  keeping_depth: Size = 0,
-
+  pub readonly kept: Kept = Kept.new(),
   pub readonly cache: Cache,
   planner: Planner = Planner.new(),
 
@@ -42,7 +33,8 @@ pub type Stack {
   cache_allowance: Int,
   cache_limit: Int,
 }
-  claim @frames.size >= 1
+  // Nothing is kept for a node that has closed.
+  claim @kept.depth < @frames.size
   claim if @skipped > 0 { @frames[@frames.size - 1].row == no_row }
 
 // Enough for the plans that a regular document needs. One that needs more is only slower.
@@ -74,6 +66,13 @@ pub fn Stack.descend(self) -> Bool { @top().descend() }
 
 // Returns the new node's frame, even if it needn't be kept.
 pub fn Stack.open(edit self, automaton: Automaton, name: Str, attributes: [Attribute]) -> Frame {
+  claim result == @innermost()
+  claim if (old self).descend() {
+    @skipped == 0 and @frames.size == old @frames.size + 1 and @builds_on(old self)
+  } else {
+    identical(self, Stack { ..old self, skipped: old @skipped + 1 })
+  }
+
   hint.no_inline()
 
   parent = @top().row
@@ -88,21 +87,15 @@ pub fn Stack.open(edit self, automaton: Automaton, name: Str, attributes: [Attri
 
   depth = @frames.size
   Action { row, rule, register, counter, script } = @cache.action(link)
-  if counter is some(first) {
-    @counts.add(first, depth)
-    @keeping_depth = depth - 1
-  }
+  if counter is some(first) { @kept.count(first, depth) }
 
   chain = if script == 0 {
-    @registers[@registers.size + register].chain
+    @kept.chain_in(register)
   } else {
-    @run_script(automaton, link, name, attributes)
+    @kept.run(automaton, @cache.script(script), register, name, attributes, depth)
   }
 
-  if not @captures.is_shown(chain) and rule is not none {
-    @captures.show(chain, depth)
-    @keeping_depth = depth
-  }
+  if not @kept.is_shown(chain) and rule is not none { @kept.show(chain, depth) }
 
   frame = Frame { row, rule, sheet: chain.sheet }
   @frames.push(frame)
@@ -117,11 +110,13 @@ fn Stack.find_action(
   name: Str,
   attributes: [Attribute],
 ) -> Link {
+  claim @only_learns_more_than(old self)
+
   hint.no_inline()
 
   var link = start
   while link != no_link {
-    link = @cache.follow(automaton, link, attributes, @counts, @frames.size)
+    link = @cache.follow(automaton, link, attributes, @kept.counts, @frames.size)
     if cache.is_action(link) { return link }
   }
 
@@ -130,21 +125,26 @@ fn Stack.find_action(
 
 // Adds the plan for a node that's being opened to the cache, and returns its action's link.
 fn Stack.learn(edit self, automaton: Automaton, name: Str, attributes: [Attribute]) -> Link {
+  claim @only_learns_more_than(old self)
+
   hint.no_inline()
 
   if @cache.bytes > @cache_limit { @restart_cache(automaton) }
   parent = @top().row
   node = Node { name: automaton.names.number_of(name), attributes, depth: @frames.size }
-  @planner.make_plan(automaton, @cache.context(parent), node, edit @counts, edit @captures)
+  @planner.make_plan(automaton, @cache.context(parent), node, edit @kept)
   @cache.add(automaton, parent, node, @planner.plan)
 }
 
 // Keeps only the contexts of the open nodes.
 fn Stack.restart_cache(edit self, automaton: Automaton) {
+  claim @only_learns_more_than(old self)
+
   full = replace(edit @cache, Cache.new())
-  var rows = Map.of_pairs([(no_row, no_row)])
+  var rows = Map<Row, Row>()
   for edit frame in @frames {
     row = frame.row
+    if row == no_row { continue }
     frame.row = rows.get_or_insert_by(row, () => @cache.row_for(automaton, full.context(row)))
   }
 
@@ -152,51 +152,13 @@ fn Stack.restart_cache(edit self, automaton: Automaton) {
   @cache_limit = @cache_allowance + 2 * @cache.bytes + @frames.size
 }
 
-// Does what a node's script says, and returns its winner's chain.
-fn Stack.run_script(
-  edit self,
-  automaton: Automaton,
-  link: Link,
-  name: Str,
-  attributes: [Attribute],
-) -> Chain {
-  hint.no_inline()
-
-  depth = @frames.size
-  base = @registers.size
-  action = @cache.action(link)
-  script = @cache.script(action.script)
-  for counter in script.counters { @counts.add(counter, depth) }
-
-  for load in script.loads {
-    chain = match load {
-      :repeat(register) => @registers[base + register].chain
-      :capture(onto, id, sheet, counter) => {
-        before = @registers[base + onto].chain
-        match automaton.captures[id].source {
-          :attribute(key) => match value_of(attributes, key) {
-            some(value) => @captures.extend(before, depth, sheet, value)
-            none => before
-          }
-          :node_name => @captures.extend(before, depth, sheet, name)
-          :position => {
-            @captures.extend_by_number(before, depth, sheet, @counts.position(counter))
-          }
-        }
-      }
-    }
-
-    @registers.push(Held { chain, depth })
-  }
-
-  chain = @registers[base + action.register].chain
-  @registers.truncate(base + script.kept)
-  @keeping_depth = depth
-  chain
-}
-
 pub inline fn Stack.close(edit self) {
   require @depth() > 0
+  claim if old @skipped > 0 {
+    identical(self, Stack { ..old self, skipped: old @skipped - 1 })
+  } else {
+    @skipped == 0 and @frames.size == old @frames.size - 1 and (old self).builds_on(self)
+  }
 
   if @skipped > 0 {
     @skipped -= 1
@@ -204,22 +166,27 @@ pub inline fn Stack.close(edit self) {
   }
 
   _ = @frames.pop()
-  if @keeping_depth == @frames.size { @release() }
-}
-
-// Drops what was kept for the node whose frame has just gone.
-fn Stack.release(edit self) {
-  hint.no_inline()
-
-  depth = @frames.size
-  while @registers[@registers.size - 1].depth == depth { _ = @registers.pop() }
-  @captures.release(depth)
-  @counts.release(depth)
-  @keeping_depth =
-    max(max(@registers[@registers.size - 1].depth, @captures.deepest()), @counts.deepest() - 1)
+  if @kept.depth == @frames.size { @kept.release() }
 }
 
 // The rest is only for claims.
+
+// Whether it has the other's frames, registers and values, and any more belong to deeper nodes.
+// Rows aren't compared, since they get new numbers when the cache starts again.
+pub spec fn Stack.builds_on(self, other: Stack) -> Bool {
+  @frames.size >= other.frames.size
+    and (every at in 0..other.frames.size {
+      @frames[at].rule == other.frames[at].rule and @frames[at].sheet == other.frames[at].sheet
+    })
+    and @kept.adds_to(other.kept, other.frames.size)
+}
+
+spec fn Stack.only_learns_more_than(self, before: Stack) -> Bool {
+  @skipped == before.skipped
+    and @frames.size == before.frames.size
+    and @kept.depth == before.kept.depth
+    and @builds_on(before)
+}
 
 pub spec fn Stack.only_skips_more_than(self, before: Stack) -> Bool {
   @skipped >= before.skipped and identical(self, Stack { ..before, skipped: @skipped })

@@ -1,0 +1,127 @@
+// What the open nodes keep apart from their frames. Most nodes keep nothing, so each item says
+// which depth it belongs to, and frames don't have to say where their items start.
+
+import hint
+import ./attribute { Attribute, value_of }
+import ./automaton { Automaton, SharedCapture, StateId }
+import ./captures { Captures, Chain, SheetId, empty_chain }
+import ./counts { Counter, Counts }
+import ./planner { Register, Script }
+
+// What a register holds, and the depth of the node that added it.
+pub data Held { chain: Chain, depth: Size }
+
+pub type Kept {
+  pub readonly registers: List<Held> = [Held { chain: empty_chain, depth: 0 }],
+  pub readonly captures: Captures = Captures.new(),
+  pub readonly counts: Counts = Counts.new(),
+
+  // No deeper node has anything to release.
+  pub readonly depth: Size = 0,
+}
+  claim @registers.size >= 1 and @registers[0].depth == 0
+  claim every at in 0..@registers.size {
+    every later in at..@registers.size { @registers[at].depth <= @registers[later].depth }
+  }
+  claim every held in @registers { held.depth <= @depth }
+  claim every value in @captures.values { value.depth <= @depth }
+  // A node's count of its children has their depth.
+  claim every count in @counts.all { count.depth <= @depth + 1 }
+
+pub fn Kept.new() -> Kept { Kept {} }
+
+pub fn Kept.counter_for(edit self, state: StateId) -> Counter { @counts.counter_for(state) }
+
+pub fn Kept.sheet_for(edit self, capture: SharedCapture) -> SheetId {
+  @captures.sheet_for(capture.shape, capture.name)
+}
+
+pub inline fn Kept.chain_in(self, register: Register) -> Chain {
+  @registers[@registers.size + register].chain
+}
+
+// In these, the depth is that of a node that's being opened.
+
+pub inline fn Kept.count(edit self, counter: Counter, depth: Size) {
+  proved require @depth < depth
+
+  @counts.add(counter, depth)
+  @depth = depth - 1
+}
+
+pub inline fn Kept.is_shown(self, chain: Chain) -> Bool { @captures.is_shown(chain) }
+
+pub inline fn Kept.show(edit self, chain: Chain, depth: Size) {
+  proved require @depth <= depth
+
+  @captures.show(chain, depth)
+  @depth = depth
+}
+
+// Does what a script says, and returns the chain that's then in a register.
+pub fn Kept.run(
+  edit self,
+  automaton: Automaton,
+  script: Script,
+  wanted: Register,
+  name: Str,
+  attributes: [Attribute],
+  depth: Size,
+) -> Chain {
+  proved require @depth < depth
+  claim @depth == depth and @adds_to(old self, depth)
+
+  hint.no_inline()
+
+  base = @registers.size
+  @depth = depth
+  for counter in script.counters { @counts.add(counter, depth) }
+
+  for load in script.loads {
+    chain = match load {
+      :repeat(register) => @registers[base + register].chain
+      :capture(onto, id, sheet, counter) => {
+        before = @registers[base + onto].chain
+        match automaton.captures[id].source {
+          :attribute(key) => match value_of(attributes, key) {
+            some(value) => @captures.extend(before, depth, sheet, value)
+            none => before
+          }
+          :node_name => @captures.extend(before, depth, sheet, name)
+          :position => @captures.extend_by_number(before, depth, sheet, @counts.position(counter))
+        }
+      }
+    }
+
+    @registers.push(Held { chain, depth })
+  }
+
+  chain = @registers[base + wanted].chain
+  @registers.truncate(base + script.kept)
+  chain
+}
+
+// Forgets the deepest node, which has closed.
+pub fn Kept.release(edit self) {
+  require @depth > 0
+  claim @depth < old @depth and (old self).adds_to(self, old @depth)
+
+  hint.no_inline()
+
+  depth = @depth
+  while @registers[@registers.size - 1].depth == depth { _ = @registers.pop() }
+  @captures.release(depth)
+  @counts.release(depth)
+  @depth =
+    max(max(@registers[@registers.size - 1].depth, @captures.deepest()), @counts.deepest() - 1)
+}
+
+// Whether it has all of the other's registers and values, and any more are at this depth or deeper.
+pub spec fn Kept.adds_to(self, other: Kept, depth: Int) -> Bool {
+  other.registers.is_prefix_of(@registers)
+    and other.captures.values.is_prefix_of(@captures.values)
+    and (every at in other.registers.size..@registers.size { @registers[at].depth >= depth })
+    and (every at in other.captures.values.size..@captures.values.size {
+      @captures.values[at].depth >= depth
+    })
+}

@@ -29,7 +29,8 @@ pub type Stack {
   pub readonly cache: Cache,
   planner: Planner = Planner.new(),
 
-  // The cache starts again once it has grown by this many bytes, and is then larger than the limit.
+  // In bytes. The cache starts again when it passes the limit, which leaves it the allowance to
+  // grow.
   cache_allowance: Int,
   cache_limit: Int,
 }
@@ -37,8 +38,11 @@ pub type Stack {
   claim @kept.depth < @frames.size
   claim if @skipped > 0 { @frames[@frames.size - 1].row == no_row }
 
-// Enough for the plans that a regular document needs. One that needs more is only slower.
-pub fn default_cache_allowance(automaton: Automaton) -> Int { 512 * (1024 + automaton.states.size) }
+// Enough for the plans that a regular document needs. One that needs more is only slower. The most
+// is well within what a Link can address.
+pub fn default_cache_allowance(automaton: Automaton) -> Int {
+  min(512 * (1024 + automaton.states.size), 1 << 30)
+}
 
 pub fn Stack.new(automaton: Automaton, mode: ModeId, cache_allowance: Int) -> Stack {
   claim result.depth() == 0

@@ -41,7 +41,7 @@ pub type Stack {
 // Enough for the plans that a regular document needs. One that needs more is only slower. The most
 // is well within what a Link can address.
 pub fn default_cache_allowance(automaton: Automaton) -> Int {
-  min(512 * (1024 + automaton.states.size), 1 << 30)
+  min(512 * (4096 + automaton.states.size), 1 << 30)
 }
 
 pub fn Stack.new(automaton: Automaton, mode: ModeId, cache_allowance: Int) -> Stack {

@@ -98,7 +98,7 @@ fn main() {
 
   measure(
     "2 million nodes whose ancestries don't repeat",
-    2 * megabyte,
+    8 * megabyte,
     125_000,
     () => mixtures(125_000),
   )

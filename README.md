@@ -87,30 +87,47 @@ Nothing can depend on what comes after a node opens, so there's no `last()`, and
 text or children.
 
 ## Time and memory
-A node costs a lookup for each active state, and each of those states' tests in turn. Names and `=`
-tests are found by hashing, so ten thousand of them cost about the same as one. In test/large.stet, a
-node takes about 35 ns, or 90 ns with positions and captures.
+A matcher works out what to do with each kind of node once, and caches that. A later node of the
+same kind costs one lookup for its name, and one for each group of tests that applies to it, such as
+all of a step's `=` tests of one attribute. So ten thousand names, values, prefixes or words cost
+about the same as one.
+
+**Read a winner's captures before your next `open` or `close`.** A build then doesn't copy them. If
+you keep them for longer, or pass them to a call that can edit the matcher, they're still right, but
+the copy takes up to about 90 ns for two captures.
+
+These are from one noisy machine, and include the time to make the events.
+
+| Load | Time for a node |
+|-|-|
+| bench/main.stet: a catalog of 30 million nodes and 280 rules, in 0.7 MB | 50 to 75 ns |
+| test/large.stet: one rule, or three with positions and captures | 20 ns, or 75 ns |
+| bench/unusual.stet: a new matcher for every few nodes, or ancestries that never repeat | 270 to 400 ns |
 
 Each open node keeps at most one entry, one sibling count and one captured value for each state of
-the automaton. The demo imports 70 million nodes in half a megabyte.
+the automaton. The cache starts again when it has grown by about 2 MB, or more for a large table or
+a deep document. Room that a long captured value has needed is kept for reuse, until the matcher is
+dropped. The demo imports 70 million nodes in half a megabyte.
 
 ## What's proved, and what's tested
 These are proved. The first three are checked for a table whose outcomes are Ints.
 - After `descend` is false, any content that you send anyway gets no winner, and leaves the matcher
   exactly as skipping it would.
-- Once a node's content has been read, whatever it was, none of the content's frames, states or
-  captures is kept, and those of the open nodes are as they were. Sibling counts are kept only for
-  parents that are still open.
+- Once a node's content has been read, whatever it was, none of the content's frames or records of
+  captures is kept, and the open nodes have the same rules and records as before. No sibling count
+  is kept for a parent that's deeper than the open nodes.
 - `open` and `close` change the depth by one. `close` fails only if nothing is open, and then
   changes nothing.
 - No text makes the pattern parser panic or hang.
 
 These are only tested:
 - **Each node gets the right rule and captures, and a skippable subtree has nothing that a rule would
-  match.** Random tables and trees are compared with tests/model.tests, which shares no code with the
-  package, and tries every pattern on each node's full ancestry.
-- The limit on what one open node keeps. test/large.stet also streams 10 million nodes under a limit
-  of one megabyte, and goes a million levels deep.
+  match.** Random tables and trees, and the benchmark's catalog, are compared with tests/model.tests,
+  which shares no code with the package, and tries every pattern on each node's full ancestry.
+- The cache changes no answer, even when it starts again.
+- A node's content leaves the open nodes' active states and captured text as they were.
+- The limits on what one open node keeps, and on the cache. test/large.stet also streams 10 million
+  nodes under a limit of one megabyte, and goes a million levels deep.
 - What patterns mean, and which are refused.
 
 The matcher's indexes and counts are checked at run time, and its loops aren't all proved to end.

@@ -4,7 +4,6 @@
 // question's row, which has a link for each symbol. So a node takes one lookup for its name, and
 // one for each switch that its plan used.
 
-import hint
 import ./attribute { Attribute }
 import ./automaton { Automaton, RuleId }
 import ./counts { Counter, Counts }
@@ -101,17 +100,8 @@ pub fn Cache.script(self, id: ScriptId) -> read Script { @scripts.key_at(id - 1)
 pub fn Cache.context(self, row: Row) -> read Context { @contexts.key_at(@cells[row - 1]) }
 
 inline fn Cache.link(self, row: Row, symbol: Size) -> Link {
-  if symbol >= max_row_size {
-    hint.cold_path()
-    return @far_link(row, symbol)
-  }
-
+  if symbol >= max_row_size { return @far_links.get((row, symbol)) else no_link }
   @cells[Int(row) + symbol]
-}
-
-fn Cache.far_link(self, row: Row, symbol: Size) -> Link {
-  hint.no_inline()
-  @far_links.get((row, symbol)) else no_link
 }
 
 fn Cache.set_link(edit self, row: Row, symbol: Size, link: Link) {

@@ -4,8 +4,6 @@
 // one Map for each list of names, which is kept from node to node, and only has its changed values
 // overwritten.
 
-import hint
-
 // Stands for a list of captures' names, which is the same for all the patterns that begin with
 // them.
 pub type Shape = u32
@@ -130,8 +128,6 @@ pub inline fn Captures.is_shown(self, chain: Chain) -> Bool {
 
 // Has a chain's sheet show it whenever the node at this depth is the innermost.
 pub fn Captures.show(edit self, chain: Chain, depth: Size) {
-  hint.no_inline()
-
   shown = @sheets.value_at(chain.sheet).chain
   if shown.at != 0 and @values.get(shown.at)?.serial == shown.serial {
     @covered.push(Covered { depth, chain: shown })
@@ -188,8 +184,6 @@ fn Captures.fill(edit self, chain: Chain) {
 
 // Replaces the names too. They only change with which attributes are missing.
 fn Captures.rebuild(edit self, chain: Chain) {
-  hint.no_inline()
-
   var links = List<Size>(), link = chain.at
   while link != 0 {
     links.push(link)

@@ -1,8 +1,6 @@
 // Numbers a fixed list of texts, and finds a text's number faster than a Map does. Most names and
 // values are short, and those are hashed and compared as two integers, with no loop or call.
 
-import hint
-
 const max_packed_size = 16
 
 // A short text, as numbers that no other text has.
@@ -63,22 +61,10 @@ pub fn Dictionary.new(texts: [Str]) -> Dictionary {
 
 pub fn Dictionary.size(self) -> Size { @entries.size - 1 }
 
-pub fn is_short(text: Str) -> Bool { text.size <= max_packed_size }
+fn is_short(text: Str) -> Bool { text.size <= max_packed_size }
 
 pub inline fn Dictionary.number_of(self, text: Str) -> Number {
-  if is_short(text) { return @number_of_short(text) }
-
-  hint.cold_path()
-  @number_of_long(text)
-}
-
-fn Dictionary.number_of_long(self, text: Str) -> Number {
-  hint.no_inline()
-  @long_texts.get(text) else 0
-}
-
-pub inline fn Dictionary.number_of_short(self, text: Str) -> Number {
-  require is_short(text)
+  if not is_short(text) { return @long_texts.get(text) else 0 }
 
   packed = pack(text)
   var number = @buckets[packed.bucket(@buckets.size)]
@@ -109,9 +95,5 @@ inline fn ends_of(bytes: [u8]) -> (u64, u64) {
 pub fn Needle.new(text: Str) -> Needle { Needle { text, ends: ends_of(text) } }
 
 pub inline fn Needle.equals(self, other: Str) -> Bool {
-  if other.size != @text.size or ends_of(other) != @ends { return false }
-  if is_short(other) { return true }
-
-  hint.cold_path()
-  other == @text
+  other.size == @text.size and ends_of(other) == @ends and (is_short(other) or other == @text)
 }

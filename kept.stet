@@ -1,7 +1,6 @@
 // What the open nodes keep apart from their frames. Most nodes keep nothing, so each item says
 // which depth it belongs to, and frames don't have to say where their items start.
 
-import hint
 import ./attribute { Attribute, value_of }
 import ./automaton { Automaton, SharedCapture, StateId }
 import ./captures { Captures, Chain, SheetId, empty_chain }
@@ -71,8 +70,6 @@ pub fn Kept.run(
   proved require @depth < depth
   claim @depth == depth and @adds_to(old self, depth)
 
-  hint.no_inline()
-
   base = @registers.size
   @depth = depth
   for counter in script.counters { @counts.add(counter, depth) }
@@ -105,8 +102,6 @@ pub fn Kept.run(
 pub fn Kept.release(edit self) {
   require @depth > 0
   claim @depth < old @depth and (old self).adds_to(self, old @depth)
-
-  hint.no_inline()
 
   depth = @depth
   while @registers[@registers.size - 1].depth == depth { _ = @registers.pop() }

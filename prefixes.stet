@@ -3,7 +3,6 @@
 // They form a tree that forks at each byte where they differ. A search only looks at those bytes on
 // its way down, and then compares the whole of the prefix that it came to.
 
-import hint
 import ./dictionary { Number }
 
 data Fork {
@@ -57,8 +56,6 @@ pub fn Prefixes.new(texts: [Str]) -> Prefixes {
 }
 
 pub fn Prefixes.longest_of(self, text: Str) -> Number {
-  hint.no_inline()
-
   var at = 0
   while text.get(@forks[at].size) is some(byte)
       and @forks[at].branches.get(Int(byte) - @forks[at].lowest_byte) is some(next)

@@ -1,7 +1,6 @@
 // Runs an automaton down a tree, and keeps the active states of each node that's open. A frame has
 // those as a row of the cache, so the nodes that have the same ones share them.
 
-import hint
 import ./attribute { Attribute }
 import ./automaton { Automaton, ModeId, RuleId }
 import ./cache { Action, Cache, Link, Row, no_link, no_row }
@@ -77,8 +76,6 @@ pub fn Stack.open(edit self, automaton: Automaton, name: Str, attributes: [Attri
     identical(self, Stack { ..old self, skipped: old @skipped + 1 })
   }
 
-  hint.no_inline()
-
   parent = @top().row
   if parent == no_row {
     @skipped += 1
@@ -116,8 +113,6 @@ fn Stack.find_action(
 ) -> Link {
   claim @only_learns_more_than(old self)
 
-  hint.no_inline()
-
   var link = start
   while link != no_link {
     link = @cache.follow(automaton, link, attributes, @kept.counts, @frames.size)
@@ -130,8 +125,6 @@ fn Stack.find_action(
 // Adds the plan for a node that's being opened to the cache, and returns its action's link.
 fn Stack.learn(edit self, automaton: Automaton, name: Str, attributes: [Attribute]) -> Link {
   claim @only_learns_more_than(old self)
-
-  hint.no_inline()
 
   if @cache.bytes > @cache_limit { @restart_cache(automaton) }
   parent = @top().row

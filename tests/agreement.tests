@@ -153,7 +153,7 @@ test "a cache that keeps starting again changes no answer" (seed: u64) {
   }
 }
 
-test "a table may have more names and values than a row has cells" {
+test "names and values compete in a table that has hundreds of each" {
   rules = List.filled_by(600, n => ModelRule {
     steps: [
       Step {
@@ -176,6 +176,64 @@ test "a table may have more names and values than a row has cells" {
   }
 
   expect_agreement(rules, events)
+}
+
+// A row of the cache has cells for 512 symbols, and a name takes two. These numbers lie on both
+// sides of that edge, and the last is in none of a wide table's rules.
+const wide = 520
+const near_the_edge = [0, 254, 255, 256, 257, 258, 508, 509, 510, 511, 512, 513, 514, 519, 520]
+
+fn any_depth_rule(name: Text?, filters: List<Filter>) -> ModelRule {
+  ModelRule {
+    steps: [Step { is_any_depth: true, name, filters }],
+    rank: 0,
+    mode: "default",
+    switches_to: none,
+  }
+}
+
+// Each node comes once after its neighbor below has been cached, and once more from the cache. Then
+// a new matcher gets them in the other order.
+fn expect_agreement_on_leaves(rules: [ModelRule], nodes: [Node]) {
+  for order in [copy nodes, nodes.reversed()] {
+    expect_agreement(rules, order.repeat(2).flat_map(node => [Event.open(node), :close].list()))
+  }
+}
+
+test "a name beyond a row's cells gets its own rule, with or without attributes" {
+  rules = List.filled_by(wide, n => any_depth_rule("{n}", [:attribute("x", "", "", false)]))
+  nodes = near_the_edge.flat_map(
+    n => [
+      Node { name: "{n}", attributes: [("x", "")] },
+      Node { name: "{n}", attributes: [] },
+    ].list()
+  )
+
+  expect_agreement_on_leaves(rules, nodes)
+}
+
+test "a value, a prefix or a word beyond a row's cells gets its own rule" {
+  operator = each("=", "^=", "~=")
+  rules = List.filled_by(wide, n => {
+    any_depth_rule(none, [:attribute("x", operator, n.zero_pad(3), false)])
+  })
+
+  nodes = near_the_edge.map(n => Node { name: "a", attributes: [("x", n.zero_pad(3))] })
+  expect_agreement_on_leaves(rules, nodes)
+}
+
+test "a position beyond a row's cells gets its own rule" {
+  rules = List.filled_by(wide, n => any_depth_rule(none, [:position(n + 1, n + 1)]))
+  var matcher = table_for(rules).matcher()
+  for _ in 0..2 {
+    _ = matcher.open("parent")
+    for n in 0..wide + 2 {
+      expect matcher.open("a").winner?.rule == if n < wide { n } else { none }
+      matcher.close()
+    }
+
+    matcher.close()
+  }
 }
 
 fn similar_filters() -> List<Filter> {

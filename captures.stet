@@ -54,7 +54,7 @@ type Sheet {
 data Source { sheet: SheetId, serial: Int }
 
 // A chain that was being shown when a node at this depth needed its sheet.
-data Covered { depth: Size, chain: Chain }
+pub data Covered { depth: Size, chain: Chain }
 
 pub type Captures {
   // The first is the empty chain, and the rest are in order of depth.
@@ -65,7 +65,7 @@ pub type Captures {
   sheets: Map<Shape, Sheet> = Map.of_pairs([(empty_shape, Sheet { name: "" })]),
 
   // These are in order of depth too.
-  covered: List<Covered> = [],
+  pub readonly covered: List<Covered> = [],
   last_serial: Int = 0,
 }
   claim @values.size >= 1 and @values[0].depth == 0

@@ -57,6 +57,49 @@ fn mixtures(chains: Int) -> Int {
   matches
 }
 
+// Each node has four of 1,000 words, so that few nodes take the same way through the questions'
+// rows. Only a node's `x` matches.
+fn drawn_words(nodes: Int) -> Int {
+  rules = List.filled_by(1000, n => rule("//*[@c~='w{n}']/x"))
+  var matcher = RuleTable.new(rules).matcher(), matches = 0, rng = random.new(1)
+  for _ in 0..nodes {
+    words = List.filled_by(4, _ => "w{rng.below(1000)}").join(" ")
+    matches += Int(matcher.open("a", [("c", words)]).winner is not none)
+    matches += leaf(edit matcher, "x")
+    matcher.close()
+  }
+
+  matches
+}
+
+// Each of 100 parents gets children with each of 5,000 names, so the cache fills with the links
+// that rows have no cells for.
+fn wide_rows() -> Int {
+  rules = List.filled_by(100, n => rule("/{n}/x")) + List.filled_by(5000, n => rule("/*/{n}"))
+  var matcher = RuleTable.new(rules).matcher(), matches = 0
+  for parent in 0..100 {
+    _ = matcher.open("{parent}")
+    for n in 0..5000 { matches += leaf(edit matcher, "{n}") }
+    matcher.close()
+  }
+
+  matches
+}
+
+// Each node has about half of 40 words, and so the cache fills with long contexts and scripts.
+fn drawn_captures(nodes: Int) -> Int {
+  rules = List.filled_by(40, n => rule("//*[@c~='w{n}'](v{n}=name())[1..]/x"))
+  var matcher = RuleTable.new(rules).matcher(), matches = 0, rng = random.new(1)
+  for _ in 0..nodes {
+    words = List.filled_by(30, _ => "w{rng.below(40)}").join(" ")
+    _ = matcher.open("a", [("c", words)])
+    matches += leaf(edit matcher, "x")
+    matcher.close()
+  }
+
+  matches
+}
+
 fn measure<E: Copy>(
   title: Str,
   memory: Int,
@@ -88,22 +131,26 @@ fn main() {
     )
   })
 
-  measure("10 million nodes, with 10,000 rules for names", 32 * megabyte, 10_000, () => {
+  measure("10 million nodes, with 10,000 rules for names", 6 * megabyte, 10_000, () => {
     catalog(List.filled_by(10_000, n => rule("//item/{n}")), 2_000_000)
   })
 
-  measure("10 million nodes, with 10,000 rules for ids", 32 * megabyte, 10_000, () => {
+  measure("10 million nodes, with 10,000 rules for ids", 12 * megabyte, 10_000, () => {
     catalog(List.filled_by(10_000, n => rule("//item[@id='{n}']/title")), 2_000_000)
   })
 
   measure(
     "2 million nodes whose ancestries don't repeat",
-    8 * megabyte,
+    4 * megabyte,
     125_000,
     () => mixtures(125_000),
   )
 
-  measure("1 million levels", 1024 * megabyte, 999_998, () => {
+  measure("100,000 nodes of drawn words", 5 * megabyte, 100_000, () => drawn_words(100_000))
+  measure("500,000 pairs of names", 6 * megabyte, 500_000, () => wide_rows())
+  measure("20,000 nodes of drawn captures", 4 * megabyte, 20_000, () => drawn_captures(20_000))
+
+  measure("1 million levels", 320 * megabyte, 999_998, () => {
     chain([rule("//a(id=@id)//a[1]//a")], 1_000_000)
   })
 }

@@ -335,3 +335,63 @@ test "a skippable subtree has no match, and skipping it changes no other answer"
     expect_skipping_loses_nothing(random_rules(edit rng), random_events(edit rng))
   }
 }
+
+// How many of each thing a matcher keeps, apart from its cache.
+data Holdings { registers: Int, values: Int, text: Int, covered: Int, counts: Int }
+
+fn holdings_of(matcher: Matcher<Int>) -> Holdings {
+  kept = matcher.stack.kept
+  Holdings {
+    registers: kept.registers.size,
+    values: kept.captures.values.size,
+    text: kept.captures.text.size,
+    covered: kept.captures.covered.size,
+    counts: kept.counts.all.size,
+  }
+}
+
+// The limits come from the patterns as they're written, and not from the automaton.
+fn expect_little_is_kept(rules: [ModelRule], events: [Event]) {
+  steps = rules.flat_map(rule => copy rule.steps)
+  filters = steps.flat_map(step => copy step.filters)
+  captures = filters.count(filter => filter is :capture(_, _))
+  positions = filters.count(filter => filter is :position(_, _) | :capture(_, "position()"))
+  longest = values.map(value => value.size).max() else 0
+
+  var matcher = table_for(rules).matcher(), outer = List<Holdings>()
+  for event in events {
+    :open(node) = event else {
+      matcher.close()
+      before = outer.pop() else panic("no node is open")
+      after = holdings_of(matcher)
+      expect Holdings { ..after, counts: before.counts } == before
+      expect after.counts - 1 <= positions * (outer.size + 1)
+      continue
+    }
+
+    before = holdings_of(matcher)
+    outer.push(before)
+    descend = open(edit matcher, node).descend
+    after = holdings_of(matcher)
+    active = if descend {
+      matcher.stack.cache.context(matcher.stack.top().row).active.size
+    } else {
+      0
+    }
+
+    added = after.values - before.values
+    expect active <= steps.size + 1
+    expect added <= captures
+    expect after.text - before.text <= added * longest
+    expect after.registers - before.registers <= min(captures, 1) * active + captures
+    expect after.covered - before.covered <= 1
+    expect after.counts - 1 <= positions * outer.size
+  }
+}
+
+test "an open node keeps no more than its patterns ask for, and a closed one nothing" (seed: u64) {
+  var rng = random.new(seed)
+  for _ in 0..10 {
+    expect_little_is_kept(random_rules(edit rng), random_events(edit rng))
+  }
+}

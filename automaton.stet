@@ -212,18 +212,26 @@ pub fn Builder.finish(take self) -> Automaton {
   automaton.states.shrink_to_fit()
   automaton.names = Dictionary.new(@names.keys())
 
-  var tests = List<Test>()
-  for step, target in @targets {
-    if step.1 is not :capture(_) { tests.push(Test { source: step.0, move: step.1, target }) }
+  var ranked = List<Ranked>()
+  for at in 0..@targets.size {
+    (source, move) = @targets.key_at(at)
+    if move is :capture(_) { continue }
+
+    State { is_lasting, ceiling, .. } = automaton.states[@targets.value_at(at)]
+    ranked.push(Ranked {
+      source,
+      at: u32(at),
+      is_lasting,
+      ceiling,
+      rank: automaton.rules[ceiling].rank,
+    })
   }
 
   // This order carries over to a switch's tests, and to a state's switches.
-  tests = sorting.sorted(tests, (a, b) => {
-    if a.source == b.source {
-      automaton.is_more_promising(a.target, b.target)
-    } else {
-      a.source < b.source
-    }
+  tests = sorting.sorted(ranked, comes_before).map(test => Test {
+    source: test.source,
+    move: @targets.key_at(test.at).1,
+    target: @targets.value_at(test.at),
   })
 
   var groups = Map<Family, List<Test>>()
@@ -242,7 +250,14 @@ pub fn Builder.finish(take self) -> Automaton {
   automaton
 }
 
-// If a state doesn't matter, then nor does any that's less promising.
-fn Automaton.is_more_promising(self, one: StateId, other: StateId) -> Bool {
-  not @states[other].is_lasting and @matters(one, @states[other].ceiling)
+// A test's position in `Builder.targets`, and what decides whether its target matters.
+data Ranked { source: StateId, at: u32, is_lasting: Bool, ceiling: RuleId, rank: Int }
+
+// If the target of one of a state's tests doesn't matter, then nor does that of any later one.
+fn comes_before(one: Ranked, other: Ranked) -> Bool {
+  if one.source != other.source { return one.source < other.source }
+  not other.is_lasting
+    and (one.is_lasting
+      or one.rank > other.rank
+      or (one.rank == other.rank and one.ceiling < other.ceiling))
 }

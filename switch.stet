@@ -67,9 +67,9 @@ pub fn Switch.new(tests: [Test]) -> Switch {
     }
   }
 
-  if first.comparison is :starts_with(_) { listed = sorting.sorted(listed, (a, b) => a < b) }
-  operands = Set.of(listed)
-  texts = operands.keys()
+  var texts = Set.of(listed).keys()
+  if first.comparison is :starts_with(_) { texts = sorting.sorted(texts, (a, b) => a < b) }
+  operands = Set.of(texts)
   lookup: Lookup = match first.comparison {
     :exists | :equals(_) | :differs(_) => :value(Dictionary.new(texts))
     :starts_with(_) => :prefix(Prefixes.new(texts))

@@ -1,6 +1,9 @@
 // A node's attributes, and the tests that a pattern can make of them.
 
+must only panic explicitly
+
 import ./dictionary { Needle }
+import ./meaning
 
 // A name and a value.
 pub type Attribute = (Str, Str)
@@ -12,6 +15,7 @@ pub data AttributeTest { name: Text, comparison: Comparison, is_negated: Bool = 
 // If a name is given twice, the first one counts.
 pub inline fn value_of(attributes: [Attribute], name: Needle) -> Str? {
   from attributes
+  claim result == meaning.value_of(attributes, name.text)
 
   for (key, value) in attributes {
     if name.equals(key) { return value }
@@ -22,6 +26,8 @@ pub inline fn value_of(attributes: [Attribute], name: Needle) -> Str? {
 
 // As in XPath, every comparison is false of a missing attribute, even `differs`.
 pub fn AttributeTest.passes(self, value: Str?) -> Bool {
+  claim result == meaning.value_passes(self, value)
+
   holds = value is some(text) and @comparison.holds(text)
   holds != @is_negated
 }

@@ -16,7 +16,7 @@ pub data Capture { name: Text, source: Source }
 pub type Source = attribute(Text) | node_name | position
 
 // Counts from 1, among the siblings that passed the earlier moves of the same step.
-pub data Positions { first: Int, last: Int? }
+pub data Positions { first: Int, last: Int? } where 1 <= first <= (last else first)
 
 pub fn Positions.has(self, position: Int) -> Bool {
   position >= @first and not (@last is some(last) and position > last)
@@ -123,7 +123,7 @@ fn read_filter(edit input: Scanner) -> Move {
 fn read_positions(edit input: Scanner) -> Positions {
   start = input.offset()
   first = read_number(edit input)
-  if first == 0 { fail error_at(start, "positions count from 1") }
+  if first < 1 { fail error_at(start, "positions count from 1") }
   if not input.eat_token("..") { return Positions { first, last: first } }
   if input.skip_to_token() is not some('0'..='9') { return Positions { first, last: none } }
 

@@ -66,6 +66,7 @@ pub type Planner {
   pub readonly plan: Plan = Plan {},
   pending: List<Reached> = [],
   questions: List<OpenQuestion> = [],
+  found: List<StateId> = [],
   own: Heap<Reached> = Heap(),
 
   // Each with the register that the script puts it in, if it does.
@@ -192,7 +193,14 @@ fn Planner.ask(edit self, automaton: Automaton, open: OpenQuestion, node: Node, 
     @plan.answers.push(Answer { question, symbol })
   }
 
-  asked.each_target(symbol, node.attributes, state => @pending.push(Reached { state, register }))
+  asked.find_targets(
+    symbol,
+    node.attributes,
+    proof_only(question.argument),
+    proof_only(1),
+    edit @found,
+  )
+  for state in @found { @pending.push(Reached { state, register }) }
   if asked.next_word_target(symbol) is not none {
     @questions.push(OpenQuestion { question: Question { ..question, argument: symbol }, register })
   }

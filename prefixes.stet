@@ -8,6 +8,7 @@ must only panic explicitly
 part proofs/prefixes
 
 import ./dictionary { Number }
+import ./meaning { starts_with }
 
 data Fork {
   // The size of the beginning that all the prefixes below it have in common.
@@ -55,10 +56,6 @@ pub spec fn is_longest(number: Int, text: [u8], texts: [Str], count: Int) -> Boo
   0 <= number <= count <= texts.size
     and (number == 0 or starts_with(text, texts[number - 1]))
     and every at in number..count { not starts_with(text, texts[at]) }
-}
-
-pub spec fn starts_with(text: [u8], prefix: [u8]) -> Bool {
-  prefix.size <= text.size and agree(text, prefix, prefix.size)
 }
 
 pub fn Prefixes.new(texts: [Str]) -> Prefixes {

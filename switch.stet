@@ -1,9 +1,14 @@
 // A switch answers a group of one state's tests with a single lookup. What it finds out about a
 // node is a small number, its *symbol*, and nodes that have the same symbol pass the same tests.
 
+must only panic explicitly
+
+part proofs/switch
+
 import ./attribute { Attribute, AttributeTest, value_of }
 import ./automaton { StateId }
 import ./dictionary { Dictionary, Needle }
+import ./meaning
 import ./pattern { Move, Positions }
 import ./prefixes { Prefixes }
 import ./sorting
@@ -51,61 +56,113 @@ pub type Switch {
 
   // The tests that a node passes by not having their operand, or that have none.
   others: List<Branch> = [],
+
+  // The tests that it was made from.
+  pub readonly checks: ProofOnly<List<Check>>,
 }
+  claim @checks.size > 0 and @first_target == @checks[0].target
+  claim has_one_place_for_each(@checks)
+  claim is_built_from(@checks, @attribute.text, @lookup, @targets, @others)
 
 // The tests have to be of one family, with the most promising first. Words are numbered in that
 // order.
 pub fn Switch.new(tests: [Test]) -> Switch {
-  require tests.size > 0
+  proved require tests.size > 0 and are_one_family(checks_of(tests))
+  proved require has_one_place_for_each(checks_of(tests))
+  claim result.checks == checks_of(tests)
 
-  first_target = tests[0].target
   :attribute(first) = tests[0].move else return of_positions(tests)
-  var listed = List<Str>()
-  for test in tests {
-    if test.move is :attribute(each) and each.comparison.operand() is some(operand) {
-      listed.push(operand)
-    }
-  }
-
-  var texts = Set.of(listed).keys()
-  if first.comparison is :starts_with(_) { texts = sorting.sorted(texts, (a, b) => a < b) }
-  operands = Set.of(texts)
-  lookup: Lookup = match first.comparison {
-    :exists | :equals(_) | :differs(_) => :value(Dictionary.new(texts))
-    :starts_with(_) => :prefix(Prefixes.new(texts))
-    :has_word(_) => :word(Dictionary.new(texts))
-  }
-
-  first_symbol = if lookup is :value(_) { 2 } else { 1 }
+  spec checks = checks_of(tests)
+  texts = operands_of(tests, first)
+  operands = Dictionary.new(texts)
+  first_symbol = if first.comparison is :starts_with(_) | :has_word(_) { 1 } else { 2 }
   var targets = List<StateId?>.filled(first_symbol + texts.size, none), others = List<Branch>()
-  for Test { move, target, .. } in tests {
-    :attribute(test) = move else continue
-    if test.wanted() is some(operand) and operands.position(operand) is some(at) {
-      targets[first_symbol + at] = target
+  for at, Test { move, target, .. } in tests {
+    invariant targets.size == first_symbol + texts.size
+    invariant has_targets(checks, at, texts, first_symbol, targets)
+    invariant has_others(checks, at, others)
+
+    :attribute(test) = move else never
+    prove checks[at].move == move and checks[at].target == target
+    if test.wanted() is some(operand) {
+      targets[first_symbol + operands.number_of(operand) - 1] = target
     } else {
       others.push(Branch { test, target })
     }
   }
 
-  Switch { attribute: Needle.new(first.name), lookup, first_target, targets, others }
+  lookup: Lookup = match first.comparison {
+    :exists | :equals(_) | :differs(_) => :value(operands)
+    :starts_with(_) => :prefix(Prefixes.new(texts))
+    :has_word(_) => :word(operands)
+  }
+
+  Switch {
+    attribute: Needle.new(first.name),
+    lookup,
+    first_target: tests[0].target,
+    targets,
+    others,
+    checks: proof_only(checks),
+  }
+}
+
+// Lists each of the tests' operands once, in the order that their lookup needs.
+fn operands_of(tests: [Test], first: AttributeTest) -> List<Str> {
+  from tests
+  proved require tests.size > 0 and tests[0].move == :attribute(first)
+  proved require are_one_family(checks_of(tests)) and has_one_place_for_each(checks_of(tests))
+  claim dictionary.are_distinct(result) and has_operands(checks_of(tests), result)
+  claim if first.comparison is :starts_with(_) { result.size > 0 and prefixes.are_in_order(result) }
+  claim if first.comparison is :has_word(_) { are_words_of(checks_of(tests), result) }
+
+  spec checks = checks_of(tests)
+  var operands = Set<Str>()
+  for at, test in tests {
+    invariant every done in 0..at {
+      if operand_of(checks[done].move) is some(operand) { operands.has(operand) }
+    }
+
+    invariant if first.comparison is :has_word(_) { are_words_of(checks[..at], operands.keys()) }
+
+    prove checks[at].move == test.move
+    if test.move is :attribute(each) and each.comparison.operand() is some(operand) {
+      operands.add(operand)
+    }
+  }
+
+  texts = operands.keys()
+  prove dictionary.are_distinct(texts) and has_operands(checks, texts)
+  if first.comparison is :starts_with(_) { sorting.sorted(texts, (a, b) => a < b) } else { texts }
 }
 
 fn of_positions(tests: [Test]) -> Switch {
+  proved require tests.size > 0 and has_one_place_for_each(checks_of(tests))
+  proved require every test in tests { test.move is :position(_) }
+  claim result.checks == checks_of(tests)
+
+  spec checks = checks_of(tests)
   var branches = List<PositionBranch>(), ends = List<Int>()
-  for Test { move, target, .. } in tests {
-    :position(positions) = move else continue
+  for at, Test { move, target, .. } in tests {
+    invariant branches.size == at and has_positions(checks, branches, ends)
+
+    :position(positions) = move else never
     branches.push(PositionBranch { positions, target })
     if positions.first > 1 { ends.push(positions.first - 1) }
     if positions.last is some(last) { ends.push(last) }
   }
 
   ends = sorting.sorted(ends, (a, b) => a < b)
+  prove has_positions(checks, branches, ends)
   ends.dedup()
+  if ends.size >= Symbol.max_value() { panic("a step has fewer than 2^31 positions") }
+
   Switch {
     attribute: Needle.new(""),
     first_target: tests[0].target,
     targets: List<StateId?>.filled(ends.size + 1, none),
     lookup: :position(ends, branches),
+    checks: proof_only(checks),
   }
 }
 
@@ -116,7 +173,13 @@ pub fn Switch.tests_positions(self) -> Bool { @lookup is :position(_, _) }
 pub fn Switch.tests_values(self) -> Bool { @lookup is :value(_) }
 
 pub inline fn Switch.value_symbol(self, attributes: [Attribute]) -> Symbol {
-  :value(values) = @lookup else panic("this switch tests something else")
+  proved require @tests_values()
+  claim result < @symbol_count()
+  claim every after: Symbol {
+    every position: Int { @gives(result, attributes, after, position) }
+  }
+
+  :value(values) = @lookup else never
   values.number_of(value_of(attributes, @attribute) else return 0) + 1
 }
 
@@ -127,6 +190,13 @@ pub inline fn Switch.symbol_of(
   after: Symbol,
   position: fn() -> Int,
 ) -> Symbol {
+  claim result < @symbol_count()
+  claim if @tests_positions() {
+    @gives(result, attributes, after, position())
+  } else {
+    every any_position: Int { @gives(result, attributes, after, any_position) }
+  }
+
   if @lookup is :position(ends, _) {
     own = position()
     return Symbol(ends.partition_point(end => end < own))
@@ -142,10 +212,22 @@ pub inline fn Switch.symbol_of(
 }
 
 fn next_word(words: Dictionary, value: Str, after: Symbol) -> Symbol {
+  claim is_next_word(result, words.texts, value.word_list(), after)
+
   // Numbers up to `after` wrap to the top of the range, so that the least needs no branch.
   var least_gap = Symbol.max_value()
+  spec var seen: [[u8]] = []
   for word in value.words() {
+    invariant seen + _rest.remaining() == value.word_list()
+    invariant is_next_word(
+      if least_gap < words.texts.size - after { after + least_gap + 1 } else { 0 },
+      words.texts,
+      seen,
+      after,
+    )
+
     least_gap = min(least_gap, words.number_of(word) -% after -% 1)
+    spec seen = seen + [word]
   }
 
   if least_gap < words.size() - after { after + least_gap + 1 } else { 0 }
@@ -153,31 +235,126 @@ fn next_word(words: Dictionary, value: Str, after: Symbol) -> Symbol {
 
 // If a node with this symbol could have a later word too, returns where the first of those leads.
 pub fn Switch.next_word_target(self, symbol: Symbol) -> StateId? {
-  if @lookup is :word(_) and symbol != 0 { try @targets.get(symbol + 1) } else { none }
-}
-
-// Visits the target of each test that a node with this symbol passes.
-pub fn Switch.each_target(self, symbol: Symbol, attributes: [Attribute], visit: fn(StateId)) {
-  if @targets[symbol] is some(target) { visit(target) }
-  for branch in @others {
-    if branch.test.passes(value_of(attributes, @attribute)) { visit(branch.target) }
+  claim if @asks_again(symbol) {
+    symbol < @checks.size and result == @checks[symbol].target
+  } else {
+    result is none
   }
 
+  if @lookup is :word(_) and symbol != 0 { try @targets.get(Int(symbol) + 1) } else { none }
+}
+
+// Lists the target of each test that a node with this symbol passes.
+pub fn Switch.find_targets(
+  self,
+  symbol: Symbol,
+  attributes: [Attribute],
+  after: ProofOnly<Symbol>,
+  position: ProofOnly<Int>,
+  edit found: List<StateId>,
+) {
+  proved require @gives(symbol, attributes, after, position) and @first_open(after) < @checks.size
+  claim are_targets(found, @checks)
+  claim every check in @checks { found.has(check.target) == @selects(symbol, check.move) }
+  claim terminates
+
+  found.clear()
   match @lookup {
-    :value(_) | :word(_) => {}
-    :prefix(prefixes) => {
-      var number = symbol
-      while number != 0 {
-        number = prefixes.shorter_than(number)
-        if @targets[number] is some(target) { visit(target) }
-      }
-    }
     :position(ends, branches) => {
       // This is the first of the positions that have the symbol.
-      position = if symbol == 0 { 1 } else { ends[symbol - 1] + 1 }
-      for branch in branches {
-        if branch.positions.has(position) { visit(branch.target) }
+      first = if symbol == 0 { 1 } else { ends[symbol - 1] + 1 }
+      for at, branch in branches {
+        invariant are_targets(found, @checks)
+        invariant every one, check in @checks {
+          found.has(check.target) == (one < at and @selects(symbol, check.move))
+        }
+
+        if branch.positions.has(first) { found.push(branch.target) }
+      }
+
+      return
+    }
+    :value(_) | :word(_) => if @targets[symbol] is some(target) { found.push(target) }
+    :prefix(prefixes) => @find_prefixes(prefixes, symbol, edit found)
+  }
+
+  @find_others(symbol, attributes, after, edit found)
+}
+
+fn Switch.find_prefixes(self, tree: Prefixes, symbol: Symbol, edit found: List<StateId>) {
+  proved require @lookup is :prefix(own) and own.texts == tree.texts
+  proved require symbol < @symbol_count() and found.is_empty()
+  claim @has_found_wanted(found, symbol)
+
+  prove every at in symbol..tree.texts.size {
+    symbol == 0 or not meaning.starts_with(tree.texts[symbol - 1], tree.texts[at])
+  } by {
+    if symbol > 0 {
+      prefixes.prefix_comes_first(tree.texts[symbol - 1], tree.texts[at])
+    }
+  }
+
+  var number = symbol
+  while number != 0 {
+    invariant number <= symbol and are_targets(found, @checks)
+    invariant number == 0 or meaning.starts_with(tree.texts[symbol - 1], tree.texts[number - 1])
+    invariant every at in 0..number {
+      if meaning.starts_with(tree.texts[symbol - 1], tree.texts[at]) {
+        meaning.starts_with(tree.texts[number - 1], tree.texts[at])
       }
     }
+
+    invariant every check in @checks {
+      found.has(check.target) == any at in number..symbol {
+        wanted_by(check.move) == tree.texts[at]
+          and meaning.starts_with(tree.texts[symbol - 1], tree.texts[at])
+      }
+    }
+
+    decreases number
+
+    if @targets[number] is some(target) { found.push(target) }
+    shorter = tree.shorter_than(number)
+    prove every at in 0..shorter - 1 {
+      if meaning.starts_with(tree.texts[number - 1], tree.texts[at]) {
+        meaning.starts_with(tree.texts[shorter - 1], tree.texts[at])
+      }
+    } by {
+      prefixes.prefixes_nest(tree.texts[number - 1], tree.texts[at], tree.texts[shorter - 1])
+    }
+
+    number = shorter
+  }
+}
+
+fn Switch.find_others(
+  self,
+  symbol: Symbol,
+  attributes: [Attribute],
+  after: ProofOnly<Symbol>,
+  edit found: List<StateId>,
+) {
+  proved require not @tests_positions() and @first_open(after) < @checks.size
+  proved require @gives(symbol, attributes, after, 1) and @has_found_wanted(found, symbol)
+  claim are_targets(found, @checks)
+  claim every check in @checks { found.has(check.target) == @selects(symbol, check.move) }
+
+  prove every at, check in @checks {
+    wanted_by(check.move) is not none
+      or @selects(symbol, check.move) == meaning.passes(check.move, attributes, 1)
+  } by {
+    symbol_decides(self, symbol, attributes, after, 1, at)
+  }
+
+  for at, branch in @others {
+    invariant are_targets(found, @checks)
+    invariant every check in @checks {
+      found.has(check.target)
+        == (@selects(symbol, check.move)
+          and (wanted_by(check.move) is not none
+            or any done in 0..at { @others[done].target == check.target }))
+    }
+
+    if branch.test.passes(value_of(attributes, @attribute)) { found.push(branch.target) }
   }
 }

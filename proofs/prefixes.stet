@@ -91,3 +91,10 @@ pub proof fn prefixes_nest(text: Str, one: Str, other: Str) {
 
   less_past(one, other, min(one.size, other.size))
 }
+
+pub proof fn prefix_comes_first(one: Str, other: Str) {
+  require one < other
+  claim not starts_with(one, other)
+
+  if starts_with(one, other) { less_past(one, other, other.size) }
+}

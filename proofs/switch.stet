@@ -1,0 +1,277 @@
+part of switch
+
+pub spec data Check { move: Move, target: StateId }
+
+pub spec fn checks_of(tests: [Test]) -> [Check] {
+  tests.map(test => Check { move: test.move, target: test.target })
+}
+
+// Whether a node gets this symbol, in terms of plain comparisons.
+pub spec fn Switch.gives(
+  self,
+  symbol: Int,
+  attributes: [Attribute],
+  after: Int,
+  position: Int,
+) -> Bool {
+  if @lookup is :position(ends, _) {
+    return 0 <= symbol <= ends.size
+      and (symbol == 0 or ends[symbol - 1] < position)
+      and (symbol == ends.size or position <= ends[symbol])
+  }
+
+  value = meaning.value_of(attributes, @attribute.text) else return symbol == 0
+  match @lookup {
+    :value(values) => dictionary.is_number_of(symbol - 1, value, values.texts)
+    :prefix(tree) => prefixes.is_longest(symbol, value, tree.texts, tree.texts.size)
+    :word(words) => is_next_word(symbol, words.texts, value.word_list(), after)
+    :position(_, _) => false
+  }
+}
+
+spec fn is_next_word(number: Int, listed: [[u8]], words: [[u8]], after: Int) -> Bool {
+  after >= 0
+    and (number == 0 or (after < number <= listed.size and words.has(listed[number - 1])))
+    and every at in after..(if number == 0 { listed.size } else { number - 1 }) {
+      not words.has(listed[at])
+    }
+}
+
+// Whether a symbol says that a test has passed.
+pub spec fn Switch.selects(self, symbol: Int, move: Move) -> Bool {
+  if @lookup is :position(ends, _) {
+    return meaning.passes(move, [], if 0 < symbol <= ends.size { ends[symbol - 1] + 1 } else { 1 })
+  }
+
+  :attribute(test) = move else return false
+  if symbol == 0 { return test.is_negated }
+
+  texts = texts_of(@lookup)
+  at = symbol - first_symbol_of(@lookup)
+  is_listed = 0 <= at < texts.size
+  test.is_negated != match test.comparison {
+    :exists => true
+    :equals(text) | :has_word(text) => is_listed and texts[at] == text
+    :differs(text) => not (is_listed and texts[at] == text)
+    :starts_with(prefix) => is_listed and meaning.starts_with(texts[at], prefix)
+  }
+}
+
+// The first of the tests that are left to decide, when the last symbol was `after`.
+pub spec fn Switch.first_open(self, after: Int) -> Int {
+  if @lookup is :word(_) { after } else { 0 }
+}
+
+pub spec fn Switch.asks_again(self, symbol: Int) -> Bool {
+  @lookup is :word(_) and 0 < symbol < @checks.size
+}
+
+// A symbol decides each test as a plain comparison would, apart from the words that it leaves for
+// the next question.
+pub proof fn symbol_decides(
+  asked: Switch,
+  symbol: Int,
+  attributes: [Attribute],
+  after: Int,
+  position: Int,
+  at: Int,
+) {
+  require asked.gives(symbol, attributes, after, position), position >= 1
+  require asked.first_open(after) < asked.checks.size, 0 <= at < asked.checks.size
+
+  spec move = asked.checks[at].move
+  claim if asked.asks_again(symbol) { symbol > after and asked.first_open(symbol) == symbol }
+  claim if at < asked.first_open(after) or (asked.asks_again(symbol) and at >= symbol) {
+    not asked.selects(symbol, move)
+  } else {
+    asked.selects(symbol, move) == meaning.passes(move, attributes, position)
+  }
+
+  if asked.lookup is :prefix(tree)
+      and 0 < symbol <= tree.texts.size
+      and meaning.value_of(attributes, asked.attribute.text) is some(value) {
+    prove every one in 0..symbol - 1 {
+      if meaning.starts_with(value, tree.texts[one]) {
+        meaning.starts_with(tree.texts[symbol - 1], tree.texts[one])
+      }
+    } by {
+      prefixes.prefixes_nest(value, tree.texts[one], tree.texts[symbol - 1])
+    }
+  }
+}
+
+// Whether a list only has the tests' targets, and has none twice.
+pub spec fn are_targets(found: [StateId], checks: [Check]) -> Bool {
+  (every target in found {
+    any check in checks { check.target == target }
+  })
+    and every later in 0..found.size {
+      every at in 0..later { found[at] != found[later] }
+    }
+}
+
+spec fn Switch.has_found_wanted(self, found: [StateId], symbol: Int) -> Bool {
+  are_targets(found, @checks) and every check in @checks {
+    found.has(check.target) == (wanted_by(check.move) is not none and @selects(symbol, check.move))
+  }
+}
+
+pub spec fn has_one_place_for_each(checks: [Check]) -> Bool {
+  every later in 0..checks.size {
+    every at in 0..later {
+      checks[at].target != checks[later].target and checks[at].move != checks[later].move
+    }
+  }
+}
+
+pub spec fn are_one_family(checks: [Check]) -> Bool {
+  every check in checks { are_related(check.move, checks[0].move) }
+}
+
+pub spec fn are_related(one: Move, other: Move) -> Bool {
+  :attribute(test) = one else return one is :position(_) and other is :position(_)
+  :attribute(first) = other else return false
+  test.name == first.name and match test.comparison {
+    :exists | :equals(_) | :differs(_) => first.comparison is :exists | :equals(_) | :differs(_)
+    :starts_with(_) => first.comparison is :starts_with(_)
+    :has_word(_) => {
+      first.comparison is :has_word(_)
+        and (test == first or not (test.is_negated or first.is_negated))
+    }
+  }
+}
+
+spec fn operand_of(move: Move) -> Text? {
+  :attribute(test) = move else return none
+  match test.comparison {
+    :exists => none
+    :equals(text) | :differs(text) | :starts_with(text) | :has_word(text) => text
+  }
+}
+
+spec fn wanted_by(move: Move) -> Text? {
+  if move is :attribute(test) and not test.is_negated and test.comparison is not :differs(_) {
+    operand_of(move)
+  } else {
+    none
+  }
+}
+
+spec fn texts_of(lookup: Lookup) -> [Text] {
+  match lookup {
+    :value(listed) | :word(listed) => listed.texts
+    :prefix(tree) => tree.texts
+    :position(_, _) => []
+  }
+}
+
+spec fn first_symbol_of(lookup: Lookup) -> Int {
+  if lookup is :value(_) { 2 } else { 1 }
+}
+
+spec fn is_built_from(
+  checks: [Check],
+  name: Str,
+  lookup: Lookup,
+  targets: [StateId?],
+  others: [Branch],
+) -> Bool {
+  if lookup is :position(ends, branches) {
+    return targets.size == ends.size + 1 <= Symbol.max_value()
+      and branches.size == checks.size
+      and has_positions(checks, branches, ends)
+      and every later in 0..ends.size {
+        every at in 0..later { ends[at] < ends[later] }
+      }
+  }
+
+  texts = texts_of(lookup)
+  targets.size == first_symbol_of(lookup) + texts.size
+    and (every check in checks {
+      suits(check.move, name, lookup) and (checks.size == 1 or not is_absent_word(check.move))
+    })
+    and has_operands(checks, texts)
+    and (lookup is not :word(_) or are_words_of(checks, texts))
+    and has_targets(checks, checks.size, texts, first_symbol_of(lookup), targets)
+    and has_others(checks, checks.size, others)
+}
+
+spec fn suits(move: Move, name: Str, lookup: Lookup) -> Bool {
+  :attribute(test) = move else return false
+  test.name == name and match test.comparison {
+    :exists | :equals(_) | :differs(_) => lookup is :value(_)
+    :starts_with(_) => lookup is :prefix(_)
+    :has_word(_) => lookup is :word(_)
+  }
+}
+
+spec fn is_absent_word(move: Move) -> Bool {
+  move is :attribute(test) and test.is_negated and test.comparison is :has_word(_)
+}
+
+spec fn has_operands(checks: [Check], texts: [Str]) -> Bool {
+  every check in checks {
+    if operand_of(check.move) is some(operand) { texts.has(operand) }
+  }
+}
+
+spec fn are_words_of(checks: [Check], texts: [Str]) -> Bool {
+  texts.size == checks.size
+    and every at in 0..checks.size { operand_of(checks[at].move) == texts[at] }
+}
+
+// In these two, the first `count` tests are done.
+spec fn has_targets(
+  checks: [Check],
+  count: Int,
+  texts: [Str],
+  first: Int,
+  targets: [StateId?],
+) -> Bool {
+  0 <= count <= checks.size
+    and 0 <= first
+    and targets.size == first + texts.size
+    and (every symbol in 0..targets.size {
+      if targets[symbol] is some(target) {
+        symbol >= first and any at in 0..count {
+          checks[at].target == target and wanted_by(checks[at].move) == texts[symbol - first]
+        }
+      }
+    })
+    and every at in 0..count {
+      every listed in 0..texts.size {
+        if wanted_by(checks[at].move) == texts[listed] {
+          targets[first + listed] == checks[at].target
+        }
+      }
+    }
+}
+
+spec fn has_others(checks: [Check], count: Int, others: [Branch]) -> Bool {
+  0 <= count <= checks.size
+    and (every branch in others {
+      any at in 0..count {
+        checks[at].target == branch.target
+          and checks[at].move == :attribute(branch.test)
+          and wanted_by(checks[at].move) is none
+      }
+    })
+    and (every at in 0..count {
+      wanted_by(checks[at].move) is not none
+        or any branch in others { branch.target == checks[at].target }
+    })
+    and every later in 0..others.size {
+      every at in 0..later { others[at].target != others[later].target }
+    }
+}
+
+spec fn has_positions(checks: [Check], branches: [PositionBranch], ends: [Int]) -> Bool {
+  branches.size <= checks.size
+    and (every end in ends { end >= 1 })
+    and every at, branch in branches {
+      checks[at].move == :position(branch.positions)
+        and checks[at].target == branch.target
+        and (branch.positions.first <= 1 or any end in ends { end == branch.positions.first - 1 })
+        and if branch.positions.last is some(last) { ends.has(last) }
+    }
+}

@@ -2,11 +2,13 @@
 // share the states for them. A node *reaches* a state if its ancestry matches the moves that lead
 // there from the start.
 
+part proofs/automaton
+
 import ./captures { Shape, empty_shape }
 import ./dictionary { Dictionary, Needle, Number }
-import ./pattern { Capture, Move }
+import ./pattern { Capture, Move, goes_down }
 import ./sorting
-import ./switch { Family, Switch, Test }
+import ./switch { Switch, Test }
 
 pub type StateId = index of Automaton.states
 pub type ModeId = u32
@@ -75,6 +77,20 @@ pub type Automaton {
 
   // Each state, with the modes of the rules whose patterns go on from it by a move to a child.
   pub readonly modes_below: Set<(StateId, ModeId)> = Set(),
+
+  // For each state, the move that leads to it.
+  pub readonly edges: ProofOnly<List<Edge>> = proof_only([start_edge()]),
+
+  // Each rule's mode and last state, and the states that its pattern goes through.
+  pub readonly modes: ProofOnly<List<ModeId>> = proof_only([]),
+  pub readonly ends: ProofOnly<List<StateId>> = proof_only([]),
+  pub readonly routes: ProofOnly<SpecSet<(StateId, RuleId)>> =
+    proof_only(SpecSet<(StateId, RuleId)>()),
+
+  // The state that each switch belongs to, and the switch that leads to each test's target.
+  pub readonly owners: ProofOnly<List<StateId>> = proof_only([]),
+  pub readonly deciders: ProofOnly<SpecMap<StateId, SwitchId>> =
+    proof_only(SpecMap<StateId, SwitchId>()),
 }
 
 // The state that the document reaches, above its root.
@@ -83,12 +99,23 @@ pub fn Automaton.start(self) -> StateId { StateId.at(@states, 0) }
 fn bit_of(name: Number) -> u64 { 1 << (name % 64) }
 
 pub fn Automaton.child(self, source: StateId, name: Number) -> StateId? {
+  claim if @is_valid() and Int(source) < @states.size {
+    (if result is some(found) { @is_named_child(Int(found), Int(source), name) })
+      and every other in 1..@edges.size {
+        if @is_named_child(other, Int(source), name) {
+          result is some(found) and Int(found) == other
+        }
+      }
+  }
+
   if @states[source].name_bits & bit_of(name) == 0 { return none }
   @children.get((source, name))
 }
 
 // The higher rank wins, and then the rule that was registered first.
 pub fn Automaton.beats(self, rule: RuleId, rival: RuleId?) -> Bool {
+  claim result == outranks(@rules, rule, rival)
+
   other = rival else return true
   (rank, other_rank) = (@rules[rule].rank, @rules[other].rank)
   rank > other_rank or (rank == other_rank and rule < other)
@@ -101,7 +128,7 @@ pub fn Automaton.matters(self, id: StateId, best: RuleId?) -> Bool {
 
 // Holds what's only needed while rules are being added.
 pub type Builder {
-  automaton: Automaton = Automaton {},
+  pub readonly automaton: Automaton = Automaton {},
   names: Map<Text, Number> = Map(),
 
   // Where tests and captures lead.
@@ -112,31 +139,131 @@ pub type Builder {
   shapes: Map<(Shape, Text), Shape> = Map(),
 }
 
-pub fn Builder.new() -> Builder { Builder {} }
+pub fn Builder.new() -> Builder {
+  claim result.is_valid() and result.automaton.rules.is_empty()
+
+  Builder {}
+}
 
 // Adds the table's next rule.
 pub fn Builder.add(edit self, take moves: List<Move>, mode: ModeId, candidate: Candidate) {
+  proved require @is_valid() and pattern.are_whole_steps(moves)
+  claim @is_valid()
+  claim @automaton.rules == old @automaton.rules + [candidate]
+  claim @automaton.modes == old @automaton.modes + [mode]
+  claim every rule in 0..old @automaton.rules.size {
+    @automaton.pattern_of(rule) == (old @automaton).pattern_of(rule)
+  }
+
+  claim @automaton.pattern_of(old @automaton.rules.size) == moves
+
   rule = RuleId(@automaton.rules.size)
   @automaton.rules.push(candidate)
+  @automaton.modes = proof_only(@automaton.modes + [mode])
 
   last_lasting = moves.find_last_where(move => move is :child(_) | :any_child or is_counted(move))
   var at = @automaton.start()
   for index, move in take moves {
-    if move is :child(_) | :any_child { @automaton.modes_below.add((at, mode)) }
-    at = @target(at, move, rule, mode)
+    invariant @has_tree() and @automaton.has_routes() and @automaton.has_lasting()
+    invariant @automaton.has_ends()
+    invariant (old @automaton.edges).is_prefix_of(@automaton.edges)
+    invariant Int(at) < @automaton.edges.size
+      and @automaton.edges[Int(at)].path == (old moves)[..index]
+    invariant (index == 0) == (Int(at) == 0)
+    invariant index == 0
+      or (@automaton.routes.has((at, rule))
+        and @automaton.edges[Int(at)].move == (old moves)[index - 1])
+    invariant if last_lasting is some(last) and index <= last { @automaton.states[at].is_lasting }
 
-    is_better = @automaton.beats(rule, @automaton.states[at].ceiling)
-    edit state = @automaton.states[at]
-    if is_better { state.ceiling = rule }
-    if state.only_mode != mode { state.only_mode = none }
-    if last_lasting is some(last) and index < last { state.is_lasting = true }
+    at = @follow(at, move, rule, mode, last_lasting is some(last) and index < last)
   }
 
-  @automaton.states[at].ends_a_rule = true
-  if @automaton.beats(rule, @automaton.best.get((at, mode))) { @automaton.best[(at, mode)] = rule }
+  spec before = @automaton
+  @automaton.end_rule(at, rule, mode)
+  proof keeps_tree(before, @automaton, @names, @targets)
+}
+
+// Takes a rule along one move, and returns the state that it leads to.
+fn Builder.follow(
+  edit self,
+  source: StateId,
+  take move: Move,
+  rule: RuleId,
+  mode: ModeId,
+  is_lasting: Bool,
+) -> StateId {
+  proved require @has_tree()
+    and @automaton.has_routes()
+    and @automaton.has_lasting()
+    and @automaton.has_ends()
+  proved require @automaton.may_follow(source, move)
+  proved require rule < @automaton.rules.size and @automaton.modes[rule] == mode
+  proved require Int(source) == 0 or @automaton.routes.has((source, rule))
+  proved require if is_lasting or goes_down(move) or counts(move) {
+    @automaton.states[source].is_lasting
+  }
+
+  claim @has_tree()
+    and @automaton.has_routes()
+    and @automaton.has_lasting()
+    and @automaton.has_ends()
+  claim (old @automaton.edges).is_prefix_of(@automaton.edges)
+  claim is_edge(@automaton.edges, Int(result), Int(source), move)
+  claim @automaton.routes.has((result, rule))
+  claim if is_lasting { @automaton.states[result].is_lasting }
+
+  is_downward = move is :child(_) | :any_child
+  target = @target(source, move, rule, mode)
+  prove @automaton.has_routes() and @automaton.has_lasting() and @automaton.has_ends()
+  spec before = @automaton
+  @automaton.add_to_route(source, target, rule, mode, is_downward, is_lasting)
+  proof keeps_tree(before, @automaton, @names, @targets)
+  target
+}
+
+fn Automaton.add_to_route(
+  edit self,
+  source: StateId,
+  target: StateId,
+  rule: RuleId,
+  mode: ModeId,
+  is_downward: Bool,
+  is_lasting: Bool,
+) {
+  proved require @has_edges() and @has_routes() and @has_lasting() and @has_ends()
+  proved require 0 < Int(target) < @edges.size and @edges[Int(target)].source == source
+  proved require is_downward == goes_down(@edges[Int(target)].move)
+  proved require rule < @rules.size and @modes[rule] == mode
+  proved require Int(source) == 0 or @routes.has((source, rule))
+  proved require if is_lasting { @states[source].is_lasting }
+  claim @has_routes() and @has_lasting() and @has_ends() and have_same_moves(@states, old @states)
+  claim @routes.has((target, rule))
+  claim if is_lasting { @states[target].is_lasting }
+
+  if is_downward { @modes_below.add((source, mode)) }
+  is_better = @beats(rule, @states[target].ceiling)
+  edit state = @states[target]
+  if is_better { state.ceiling = rule }
+  if state.only_mode != mode { state.only_mode = none }
+  if is_lasting { state.is_lasting = true }
+  @routes = proof_only(@routes.with_key((target, rule)))
+}
+
+fn Automaton.end_rule(edit self, at: StateId, rule: RuleId, mode: ModeId) {
+  proved require @has_edges() and @has_routes() and @has_lasting() and @has_ends()
+  proved require rule == @ends.size and rule < @rules.size and @modes[rule] == mode
+  proved require @routes.has((at, rule)) and not @states[at].is_inherited
+  claim @has_routes() and @has_lasting() and @has_ends() and have_same_moves(@states, old @states)
+  claim @ends == old @ends + [at]
+
+  @states[at].ends_a_rule = true
+  if @beats(rule, @best.get((at, mode))) { @best[(at, mode)] = rule }
+  @ends = proof_only(@ends + [at])
 }
 
 fn is_counted(move: Move) -> Bool {
+  claim result == counts(move)
+
   move is :position(_) | :capture(Capture { source: :position, .. })
 }
 
@@ -148,6 +275,12 @@ fn Builder.target(
   rule: RuleId,
   mode: ModeId,
 ) -> StateId {
+  proved require @has_tree() and @automaton.may_follow(source, move)
+  claim @has_tree()
+  claim is_edge(@automaton.edges, Int(result), Int(source), move)
+  claim @automaton.only_adds_a_move_to(old @automaton, source, move, rule)
+
+  spec var edge = Edge { source, move, name: 0, path: @automaton.edges[Int(source)].path + [move] }
   fresh = StateId(@automaton.states.size)
   var added = State {
     shape: @automaton.states[source].shape,
@@ -169,6 +302,7 @@ fn Builder.target(
     }
     :child(name) => {
       number = @names.get_or_insert(name, Number(@names.size + 1))
+      spec edge.name = number
       state.name_bits |= bit_of(number)
       known = @automaton.children.get_or_insert((source, number), fresh)
       if known != fresh { return known }
@@ -187,10 +321,13 @@ fn Builder.target(
   }
 
   @automaton.states.push(added)
+  @automaton.edges = proof_only(@automaton.edges + [edge])
   fresh
 }
 
 fn Builder.shared_capture(edit self, before: Shape, capture: Capture) -> CaptureId {
+  claim old @automaton.captures.size <= @automaton.captures.size
+
   id = @captures.get_or_insert((before, capture), CaptureId(@captures.size))
   if id == @automaton.captures.size {
     shape = @shapes.get_or_insert((before, copy capture.name), Shape(@shapes.size + 1))
@@ -208,46 +345,123 @@ fn Builder.shared_capture(edit self, before: Shape, capture: Capture) -> Capture
 
 // Gathers each state's tests into switches.
 pub fn Builder.finish(take self) -> Automaton {
+  proved require @is_valid()
+  claim result.is_valid()
+  claim result.rules == @automaton.rules and result.modes == @automaton.modes
+  claim result.edges == @automaton.edges and result.ends == @automaton.ends
+
+  spec (names, targets) = (@names, @targets)
   var automaton = take @automaton
   automaton.states.shrink_to_fit()
   automaton.names = Dictionary.new(@names.keys())
 
-  var ranked = List<Ranked>()
-  for at in 0..@targets.size {
-    (source, move) = @targets.key_at(at)
-    if move is :capture(_) { continue }
+  // This order carries over to a switch's tests, and to a state's switches.
+  tests = automaton.ranked_tests(@targets)
+  spec before = automaton
+  var start = 0
+  while start < tests.size {
+    invariant 0 <= start <= tests.size
+    invariant automaton.has_switches() and automaton.only_adds_switches_to(before)
+    invariant every at, test in tests { automaton.deciders.has(test.target) == (at < start) }
 
-    State { is_lasting, ceiling, .. } = automaton.states[@targets.value_at(at)]
-    ranked.push(Ranked {
-      source,
-      at: u32(at),
-      is_lasting,
-      ceiling,
-      rank: automaton.rules[ceiling].rank,
-    })
+    source = tests[start].source
+    end = start + (tests[start..].find_where(test => test.source != source) else tests.size - start)
+    automaton.add_switches(tests[start..end], source, proof_only(before))
+    start = end
   }
 
-  // This order carries over to a switch's tests, and to a state's switches.
-  tests = sorting.sorted(ranked, comes_before).map(test => Test {
-    source: test.source,
-    move: @targets.key_at(test.at).1,
-    target: @targets.value_at(test.at),
-  })
+  proof is_finished(automaton, before, names, targets)
+  automaton
+}
 
-  var groups = Map<Family, List<Test>>()
-  for at, test in tests {
-    groups.get_or_insert(switch.family_of(test.move), []).push(test)
-    if tests.get(at + 1)?.source == test.source { continue }
+// Lists the tests by their states, with the most promising of each state's first.
+fn Automaton.ranked_tests(self, targets: Map<(StateId, Move), StateId>) -> List<Test> {
+  from targets
+  proved require @has_edges() and @has_routes() and has_targets(@edges, targets)
+  claim @are_ranked_tests(result)
+  claim every target in 1..@edges.size {
+    if is_test(@edges[target].move) {
+      any test in result { Int(test.target) == target }
+    }
+  }
 
-    for _, group in groups {
-      automaton.states[test.source].switches.push(SwitchId(automaton.switches.size))
-      automaton.switches.push(Switch.new(group))
+  var ranked = List<Ranked>()
+  for at in 0..targets.size {
+    invariant every one in ranked { one.at < at and @is_rank_of(one, targets) }
+    invariant ranked.all_distinct(one => one.at)
+    invariant every done in 0..at {
+      if is_test(targets.key_at(done).1) {
+        any one in ranked { one.at == done }
+      }
     }
 
-    groups.clear()
+    (source, move) = targets.key_at(at)
+    if move is :capture(_) { continue }
+
+    State { is_lasting, ceiling, .. } = @states[targets.value_at(at)]
+    ranked.push(Ranked { source, at: u32(at), is_lasting, ceiling, rank: @rules[ceiling].rank })
   }
 
-  automaton
+  in_order = sorting.sorted(ranked, comes_before)
+  prove every one in in_order { @is_rank_of(one, targets) }
+  prove in_order.all_distinct(one => one.at)
+  prove every later in 0..in_order.size {
+    every at in 0..later { not comes_before(in_order[later], in_order[at]) }
+  }
+
+  in_order.map(one => Test {
+    source: one.source,
+    move: targets.key_at(one.at).1,
+    target: targets.value_at(one.at),
+  })
+}
+
+// Adds a switch for each family of one state's tests.
+fn Automaton.add_switches(edit self, tests: [Test], source: StateId, base: ProofOnly<Automaton>) {
+  proved require @has_switches() and @only_adds_switches_to(base) and base.are_ranked_tests(tests)
+  proved require every test in tests { test.source == source and not @deciders.has(test.target) }
+  claim @has_switches() and @only_adds_switches_to(base)
+  claim every target: StateId {
+    @deciders.has(target)
+      == ((old @deciders).has(target) or any test in tests { test.target == target })
+  }
+
+  groups = tests.group_by(test => switch.family_of(test.move))
+  for family, group in groups {
+    invariant @has_switches() and @only_adds_switches_to(base)
+    invariant every target: StateId {
+      @deciders.has(target)
+        == ((old @deciders).has(target) or any test in tests {
+          test.target == target and not _rest.has(switch.family_of(test.move))
+        })
+    }
+
+    prove identical(group, tests.filter(test => switch.family_of(test.move) == family))
+    prove base.are_ranked_tests(group)
+    @add_switch(group, source, base)
+  }
+}
+
+fn Automaton.add_switch(edit self, tests: [Test], source: StateId, base: ProofOnly<Automaton>) {
+  proved require @has_switches() and @only_adds_switches_to(base) and base.are_ranked_tests(tests)
+  proved require tests.size > 0
+  proved require every test in tests {
+    test.source == source
+      and not @deciders.has(test.target)
+      and switch.family_of(test.move) == switch.family_of(tests[0].move)
+  }
+
+  claim @has_switches() and @only_adds_switches_to(base)
+  claim every target: StateId {
+    @deciders.has(target)
+      == ((old @deciders).has(target) or any test in tests { test.target == target })
+  }
+
+  id = SwitchId(@switches.size)
+  @states[source].switches.push(id)
+  @switches.push(Switch.new(tests))
+  @owners = proof_only(@owners + [source])
+  @deciders = proof_only(decided_by(@deciders, tests, id))
 }
 
 // A test's position in `Builder.targets`, and what decides whether its target matters.

@@ -62,6 +62,8 @@ pub fn RuleTable.new(take rules: List<Rule<Outcome>>) -> RuleTable<Outcome> fail
   var builder = Builder.new(), outcomes = List<Outcome>()
   outcomes.reserve_exact(rules.size)
   for index, rule in take rules {
+    invariant builder.is_valid()
+
     moves = pattern.parse(rule.pattern) catch e { fail :bad_pattern(index, e.offset, e.message) }
     mode = modes[rule.mode]
     next_mode: ModeId? = match rule.descendants {

@@ -12,6 +12,15 @@ pub type Move =
   | position(Positions)
   | capture(Capture)  // Every node passes this, even one that has nothing to capture.
 
+pub spec fn goes_down(move: Move) -> Bool { move is :child(_) | :any_child }
+
+// A pattern begins with a step, and `any_depth` is only ever the beginning of one.
+pub spec fn are_whole_steps(moves: [Move]) -> Bool {
+  moves.size > 0 and (moves[0] is :any_depth or goes_down(moves[0])) and every at in 0..moves.size {
+    if moves[at] is :any_depth { at + 1 < moves.size and goes_down(moves[at + 1]) }
+  }
+}
+
 pub data Capture { name: Text, source: Source }
 pub type Source = attribute(Text) | node_name | position
 
@@ -36,6 +45,7 @@ const digits = ascii_set("0123456789")
 pub fn parse(text: Str) -> List<Move> fails SyntaxError {
   claim never panics
   claim terminates
+  claim if succeeds { are_whole_steps(result) }
 
   var input = scan.new(text.trim_end()), moves = List<Move>(), captured = Set<Text>()
   if not input.eat_token("/") {
@@ -43,6 +53,7 @@ pub fn parse(text: Str) -> List<Move> fails SyntaxError {
   }
 
   loop {
+    invariant moves.is_empty() or are_whole_steps(moves)
     decreases input.remaining()
 
     read_step(edit input, edit moves, edit captured)
@@ -53,13 +64,15 @@ pub fn parse(text: Str) -> List<Move> fails SyntaxError {
 
 // Reads what follows a step's first slash. `captured` has the names of the captures so far.
 fn read_step(edit input: Scanner, edit moves: List<Move>, edit captured: Set<Text>) {
+  proved require moves.is_empty() or are_whole_steps(moves)
   claim input.remaining() <= old input.remaining()
+  claim if succeeds { are_whole_steps(moves) }
 
   if input.eat("/") { moves.push(:any_depth) }
   moves.push(if input.eat_token("*") { :any_child } else { :child(read_name(edit input)) })
 
   loop {
-    invariant input.remaining() <= old input.remaining()
+    invariant input.remaining() <= old input.remaining() and are_whole_steps(moves)
     decreases input.remaining()
 
     if input.eat_token("[") {
@@ -75,9 +88,11 @@ fn read_step(edit input: Scanner, edit moves: List<Move>, edit captured: Set<Tex
 }
 
 fn read_captures(edit input: Scanner, edit moves: List<Move>, edit captured: Set<Text>) {
-  claim input.remaining() <= old input.remaining()
+  proved require are_whole_steps(moves)
+  claim input.remaining() <= old input.remaining() and are_whole_steps(moves)
 
   loop {
+    invariant are_whole_steps(moves)
     decreases input.remaining()
 
     moves.push(:capture(read_capture(edit input, edit captured)))
@@ -106,6 +121,7 @@ fn read_source(edit input: Scanner) -> Source {
 
 fn read_filter(edit input: Scanner) -> Move {
   claim input.remaining() <= old input.remaining()
+  claim if succeeds { result is :attribute(_) | :position(_) }
 
   next = input.skip_to_token()
   if next is some('0'..='9') { return :position(read_positions(edit input)) }

@@ -2,6 +2,8 @@
 // Counting by state and not by name keeps a node with a million differently named children from
 // taking any more room.
 
+must only panic explicitly
+
 import ./automaton { StateId }
 
 // Stands for a state. It's a position in `Counts.latest`.
@@ -11,7 +13,7 @@ pub data Count {
   // That of the children.
   depth: Size,
   counter: Counter,
-  siblings: Int,
+  siblings: Size,
 
   // The position of the counter's previous count, which is of some ancestor's children.
   outer: Size,
@@ -23,31 +25,64 @@ pub type Counts {
 
   // The position of each state's deepest count.
   latest: Map<StateId, Size> = Map(),
+
+  // The state that each counter stands for.
+  pub readonly states: ProofOnly<List<StateId>> = proof_only([]),
 }
-  claim @all.size >= 1 and @all[0].depth == 0
+  claim @all.size >= 1 and @all[0].depth == 0 and @all[0].siblings == 0
   claim every at in 0..@all.size {
     every later in at..@all.size { @all[at].depth <= @all[later].depth }
   }
+  // A node has at most one count for each state.
+  claim are_apart(@all)
+  claim are_linked(@all, @latest.entry_list(), @states)
 
-pub fn Counts.new() -> Counts { Counts {} }
+pub fn Counts.new() -> Counts {
+  claim result.all.size == 1 and result.states.is_empty()
+
+  Counts {}
+}
 
 pub fn Counts.deepest(self) -> Size { @all[@all.size - 1].depth }
 
 pub fn Counts.counter_for(edit self, state: StateId) -> Counter {
-  Counter(@latest.position_or_insert(state, 0))
+  claim @only_knows_more_than(old self) and @states.get(result) == state
+
+  counter = @latest.position_or_insert(state, 0)
+  @states = proof_only(if counter == @states.size { @states + [state] } else { @states })
+  Counter.of(counter) else panic("a Map has fewer than 2^32 entries")
 }
 
 // The position of a node that's being opened at this depth, and that hasn't been counted yet.
 pub fn Counts.next_position(self, counter: Counter, depth: Size) -> Int {
+  proved require counter < @states.size and depth >= @deepest() and depth > 0
+  claim result == @reached(@states[counter], depth) + 1
+
   count = @all[@latest.value_at(counter)]
   if count.depth == depth { count.siblings + 1 } else { 1 }
 }
 
 // The position of the node that was counted last.
-pub fn Counts.position(self, counter: Counter) -> Int { @all[@latest.value_at(counter)].siblings }
+pub fn Counts.position(self, counter: Counter) -> Int {
+  proved require counter < @states.size
+  claim every depth: Size {
+    if depth >= @deepest() and @reached(@states[counter], depth) > 0 {
+      result == @reached(@states[counter], depth)
+    }
+  }
+
+  @all[@latest.value_at(counter)].siblings
+}
 
 pub inline fn Counts.add(edit self, counter: Counter, depth: Size) {
-  proved require depth >= @deepest()
+  proved require counter < @states.size and depth >= @deepest() and depth > 0
+  claim @deepest() == depth and @states == old @states
+  claim every state: StateId {
+    every level: Size {
+      @reached(state, level)
+        == (old self).reached(state, level) + Int(state == @states[counter] and level == depth)
+    }
+  }
 
   edit latest = @latest.value_at(counter)
   if @all[latest].depth == depth {
@@ -60,11 +95,71 @@ pub inline fn Counts.add(edit self, counter: Counter, depth: Size) {
 
 // Forgets the children of a node at this depth.
 pub fn Counts.release(edit self, depth: Size) {
-  claim @deepest() <= depth
+  claim @deepest() <= depth and @states == old @states
+  claim @all.is_prefix_of(old @all)
+  claim every at in @all.size..old @all.size { (old @all)[at].depth > depth }
+  claim every state: StateId {
+    every level: Size {
+      if level <= depth { @reached(state, level) == (old self).reached(state, level) }
+    }
+  }
+
+  claim terminates
 
   while @deepest() > depth {
+    invariant @all.is_prefix_of(old @all)
+    invariant every at in @all.size..old @all.size { (old @all)[at].depth > depth }
+    decreases @all.size
+
     count = @all[@all.size - 1]
     @latest.value_at(count.counter) = count.outer
     _ = @all.pop()
   }
+}
+
+// The rest is only for claims.
+
+// How many of an open node's children, which are at this depth, have reached a state.
+pub spec fn Counts.reached(self, state: StateId, depth: Int) -> Int {
+  claim result >= 0
+  claim if depth > @deepest() { result == 0 }
+
+  at = @all.find_where(count => count.depth == depth and @states.get(count.counter) == state)
+    else return 0
+  @all[at].siblings
+}
+
+pub spec fn Counts.only_knows_more_than(self, before: Counts) -> Bool {
+  @all == before.all and before.states.is_prefix_of(@states) and every state: StateId {
+    every depth: Size { @reached(state, depth) == before.reached(state, depth) }
+  }
+}
+
+spec fn are_apart(all: [Count]) -> Bool {
+  every later in 0..all.size {
+    every at in 0..later {
+      all[at].depth < all[later].depth or all[at].counter != all[later].counter
+    }
+  }
+}
+
+spec fn are_linked(all: [Count], latest: [MapEntry<StateId, Size>], states: [StateId]) -> Bool {
+  states.size == latest.size
+    and (every counter, entry in latest {
+      entry.key == states[counter] and is_last(entry.value, counter, all, all.size)
+    })
+    and every at in 1..all.size {
+      count = all[at]
+      count.depth > 0
+        and count.siblings > 0
+        and count.counter < latest.size
+        and is_last(count.outer, count.counter, all, at)
+    }
+}
+
+// Whether this is where a counter's last count before `end` is, or 0 if it has none.
+spec fn is_last(at: Int, counter: Int, all: [Count], end: Int) -> Bool {
+  0 <= at < end <= all.size
+    and (at == 0 or all[at].counter == counter)
+    and every later in at + 1..end { all[later].counter != counter }
 }

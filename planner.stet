@@ -98,9 +98,12 @@ pub inline fn Question.symbol(
   attributes: [Attribute],
   depth: Size,
 ) -> Symbol {
-  automaton.switches[@switch].symbol_of(attributes, @argument, () => {
-    counts.next_position(@argument, depth)
-  })
+  asked = automaton.switches[@switch]
+  if asked.tests_positions() {
+    asked.position_symbol(counts.next_position(@argument, depth))
+  } else {
+    asked.attribute_symbol(attributes, @argument)
+  }
 }
 
 pub fn Planner.make_plan(

@@ -183,24 +183,22 @@ pub inline fn Switch.value_symbol(self, attributes: [Attribute]) -> Symbol {
   values.number_of(value_of(attributes, @attribute) else return 0) + 1
 }
 
-// A value can have several of a switch's words. To find the next, pass the last symbol as `after`.
-pub inline fn Switch.symbol_of(
-  self,
-  attributes: [Attribute],
-  after: Symbol,
-  position: fn() -> Int,
-) -> Symbol {
+pub inline fn Switch.position_symbol(self, position: Int) -> Symbol {
+  proved require @tests_positions()
   claim result < @symbol_count()
-  claim if @tests_positions() {
-    @gives(result, attributes, after, position())
-  } else {
-    every any_position: Int { @gives(result, attributes, after, any_position) }
+  claim every after: Symbol {
+    every attributes: List<Attribute> { @gives(result, attributes, after, position) }
   }
 
-  if @lookup is :position(ends, _) {
-    own = position()
-    return Symbol(ends.partition_point(end => end < own))
-  }
+  :position(ends, _) = @lookup else never
+  Symbol(ends.partition_point(end => end < position))
+}
+
+// A value can have several of a switch's words. To find the next, pass the last symbol as `after`.
+pub inline fn Switch.attribute_symbol(self, attributes: [Attribute], after: Symbol) -> Symbol {
+  proved require not @tests_positions()
+  claim result < @symbol_count()
+  claim every position: Int { @gives(result, attributes, after, position) }
 
   value = value_of(attributes, @attribute) else return 0
   match @lookup {

@@ -84,13 +84,12 @@ pub inline fn Cache.follow(
   self,
   automaton: Automaton,
   link: Link,
-  attributes: [Attribute],
   counts: Counts,
-  depth: Size,
+  node: Node,
 ) -> Link {
   row = link / 4
   question = Question { switch: @cells[Int(row) - 1], argument: @cells[Int(row) - 2] }
-  @link(row, question.symbol(automaton, counts, attributes, depth))
+  @link(row, question.symbol(automaton, counts, node))
 }
 
 pub inline fn Cache.action(self, link: Link) -> read Action { @actions.key_at(link / 4) }

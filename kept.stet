@@ -29,7 +29,11 @@ pub type Kept {
 
 pub fn Kept.new() -> Kept { Kept {} }
 
-pub fn Kept.counter_for(edit self, state: StateId) -> Counter { @counts.counter_for(state) }
+pub fn Kept.counter_for(edit self, state: StateId) -> Counter {
+  claim @only_knows_more_than(old self) and @counts.states.get(result) == state
+
+  @counts.counter_for(state)
+}
 
 pub fn Kept.sheet_for(edit self, capture: SharedCapture) -> SheetId {
   @captures.sheet_for(capture.shape, capture.name)
@@ -119,4 +123,13 @@ pub spec fn Kept.adds_to(self, other: Kept, depth: Int) -> Bool {
     and (every at in other.captures.values.size..@captures.values.size {
       @captures.values[at].depth >= depth
     })
+}
+
+// Whether it only differs in having more counters and sheets.
+pub spec fn Kept.only_knows_more_than(self, before: Kept) -> Bool {
+  @registers == before.registers
+    and @depth == before.depth
+    and @captures.values == before.captures.values
+    and @captures.text == before.captures.text
+    and @counts.only_knows_more_than(before.counts)
 }

@@ -2,12 +2,18 @@
 // The plan holds for any node that has the same number for its name, that has attributes if this
 // one does, and that gives the same answers to the plan's questions.
 
+part proofs/planner
+
 import ./attribute { Attribute }
-import ./automaton { Automaton, CaptureId, ModeId, RuleId, StateId, SwitchId }
+import ./automaton {
+  Automaton, CaptureId, ModeId, RuleId, StateId, SwitchId, Edge, is_edge, is_test, outranks,
+}
 import ./captures { SheetId }
 import ./counts { Counter, Counts }
 import ./dictionary { Number }
 import ./kept { Kept }
+import ./meaning
+import ./pattern { goes_down }
 import ./switch { Symbol }
 
 // Chains of captures are held in a stack of registers, so that a plan can refer to them without
@@ -51,9 +57,12 @@ pub data Plan {
 
   // It has no states if none of the node's descendants could have a winner.
   next: Context = Context { mode: 0, active: [] },
+
+  // The states that its counters stand for.
+  counted: ProofOnly<List<StateId>> = proof_only([]),
 }
 
-pub data Node { name: Number, attributes: [Attribute], depth: Size }
+pub data Node { name: Number, attributes: [Attribute], depth: Size, sight: ProofOnly<Sight> }
 
 // A capture that the node passed, which is only made if something turns out to need it.
 data Offer { onto: Register, id: CaptureId, counter: Counter }
@@ -75,12 +84,22 @@ pub type Planner {
 
   // The copy that the script makes of each old register.
   repeated: Map<Register, Register> = Map(),
+
+  // How far it has got with each state.
+  stages: ProofOnly<List<Stage>> = proof_only([]),
 }
 
 pub fn Planner.new() -> Planner { Planner {} }
 
 // The context of a document's roots, for a stack whose one register has the empty chain.
 pub fn root_context(automaton: Automaton, mode: ModeId) -> Context {
+  proved require automaton.is_valid()
+  claim result.mode == mode and is_context(automaton, result.active) and result.active.size > 0
+  claim every state in 0..automaton.states.size {
+    is_active(result.active, state)
+      == (state == 0 or is_edge(automaton.edges, state, 0, :any_depth))
+  }
+
   start = automaton.start()
   var active: List<Reached> = [Reached { state: start, register: -1 }]
   if automaton.states[start].any_depth is some(below) { active.push(active[0].moved_to(below)) }
@@ -91,18 +110,18 @@ fn is_before(one: Reached, other: Reached) -> Bool { one.state < other.state }
 
 fn Reached.moved_to(self, state: StateId) -> Reached { Reached { state, register: @register } }
 
-pub inline fn Question.symbol(
-  self,
-  automaton: Automaton,
-  counts: Counts,
-  attributes: [Attribute],
-  depth: Size,
-) -> Symbol {
+pub inline fn Question.symbol(self, automaton: Automaton, counts: Counts, node: Node) -> Symbol {
+  proved require automaton.has_switches()
+    and @is_valid(automaton, counts.states)
+    and node.is_seen_by(automaton, counts)
+  claim result < automaton.switches[@switch].symbol_count()
+  claim node.sight.gives(automaton, Answer { question: self, symbol: result })
+
   asked = automaton.switches[@switch]
   if asked.tests_positions() {
-    asked.position_symbol(counts.next_position(@argument, depth))
+    asked.position_symbol(counts.next_position(@argument, node.depth))
   } else {
-    asked.attribute_symbol(attributes, @argument)
+    asked.attribute_symbol(node.attributes, @argument)
   }
 }
 
@@ -113,14 +132,83 @@ pub fn Planner.make_plan(
   node: Node,
   edit kept: Kept,
 ) {
+  proved require automaton.is_valid() and is_context(automaton, parent.active)
+  proved require node.is_seen_by(automaton, kept.counts)
+  claim kept.only_knows_more_than(old kept)
+  claim @plan.is_well_formed(automaton, kept.counts.states)
+  claim node.sight.agrees_with(automaton, node.attributes.is_empty(), @plan.answers)
+  claim @plan.is_sound(automaton, parent, node.name, node.attributes.is_empty())
+
+  @begin(automaton, parent, node, proof_only(kept.counts.states))
+
+  // Questions wait until nothing else is left, since a rule that's found may make them needless.
+  // Only one move leads to each state, so none is visited twice, and no sibling is counted twice.
+  loop {
+    invariant kept.only_knows_more_than(old kept) and node.is_seen_by(automaton, kept.counts)
+    invariant @is_searching(automaton, parent, node, kept.counts.states)
+    decreases (
+      @stages.count(stage => stage != :visited),
+      questions_left(automaton, @questions),
+      @pending.size,
+    )
+
+    if not @pending.is_empty() {
+      @visit_next(automaton, parent, node, edit kept)
+    } else if not @questions.is_empty() {
+      @ask_next(automaton, parent, node, kept.counts)
+    } else {
+      break
+    }
+  }
+
+  spec searched = self
+  spec states = kept.counts.states
+  @find_next_context(automaton, parent)
+  proof finds_a_sound_plan(automaton, parent, node, states, searched, @plan)
+  spec found = @plan
+  @write_script(automaton, edit kept)
+  proof registers_change_nothing(
+    automaton,
+    parent,
+    node.name,
+    node.attributes.is_empty(),
+    found,
+    @plan,
+  )
+}
+
+// Follows the moves from the parent's states to a child.
+fn Planner.begin(
+  edit self,
+  automaton: Automaton,
+  parent: Context,
+  node: Node,
+  counted: ProofOnly<List<StateId>>,
+) {
+  proved require automaton.is_valid() and is_context(automaton, parent.active)
+  proved require node.sight.attributes == node.attributes
+  claim @is_searching(automaton, parent, node, counted)
+
   @plan.answers.clear()
   @plan.winner = none
   @plan.counter = none
-  @own.clear()
+  @plan.counted = proof_only([])
   @plan.script.counters.clear()
+  @pending.clear()
+  @questions.clear()
+  @own.clear()
   @offers.clear()
 
-  for reached in parent.active {
+  for at, reached in parent.active {
+    invariant are_distinct(@pending)
+    invariant every one in @pending {
+      enters(automaton, parent.active[..at], node.name, Int(one.state))
+    }
+
+    invariant every state in 0..automaton.states.size {
+      if enters(automaton, parent.active[..at], node.name, state) { is_active(@pending, state) }
+    }
+
     if automaton.child(reached.state, node.name) is some(next) {
       @pending.push(reached.moved_to(next))
     }
@@ -130,68 +218,198 @@ pub fn Planner.make_plan(
     }
   }
 
-  // Questions wait until nothing else is left, since a rule that's found may make them needless.
-  // Only one move leads to each state, so none is visited twice, and no sibling is counted twice.
-  loop {
-    while @pending.pop() is some(reached) { @visit(automaton, parent.mode, reached, edit kept) }
-    @ask(automaton, @questions.pop() else break, node, kept.counts)
-  }
-
-  @find_next_context(automaton, parent)
-  @write_script(automaton, edit kept)
+  @stages = proof_only(first_stages(automaton, parent.active, node.name))
 }
 
-// Follows a state's moves that stay on the node.
-fn Planner.visit(edit self, automaton: Automaton, mode: ModeId, reached: Reached, edit kept: Kept) {
-  state = automaton.states[reached.state]
-  best = @plan.winner?.rule
-  if not automaton.matters(reached.state, best) { return }
-  if not state.is_lasting and state.only_mode is some(only) and only != mode { return }
+// Follows the moves that stay on the node, from the last of the pending states.
+fn Planner.visit_next(
+  edit self,
+  automaton: Automaton,
+  parent: Context,
+  node: Node,
+  edit kept: Kept,
+) {
+  proved require automaton.is_valid() and @pending.size > 0
+  proved require @is_searching(automaton, parent, node, kept.counts.states)
+  claim kept.only_knows_more_than(old kept)
+  claim @is_searching(automaton, parent, node, kept.counts.states)
+  claim @stages.count(stage => stage != :visited) < old @stages.count(stage => stage != :visited)
+    or (@stages.count(stage => stage != :visited) == old @stages.count(stage => stage != :visited)
+      and @questions == old @questions
+      and @pending.size < old @pending.size)
 
-  if state.ends_a_rule
-      and automaton.best.get((reached.state, mode)) is some(rule)
-      and automaton.beats(rule, best) {
-    @plan.winner = Winner { rule, register: reached.register }
+  reached = @pending.pop() else never
+  state = automaton.states[reached.state]
+  is_for_another_mode =
+    not state.is_lasting and state.only_mode is some(only) and only != parent.mode
+  if not automaton.matters(reached.state, @plan.winner?.rule) or is_for_another_mode {
+    @stages = proof_only(@stages.with_item_at(Int(reached.state), :dropped))
+    return
   }
 
+  @stages = proof_only(after_visit(automaton, @stages, Int(reached.state)))
+  proof visited_alike((old @stages).with_item_at(Int(reached.state), :visited), @stages)
+  @plan.consider(automaton, parent.mode, reached)
   if state.has_child_moves() { @own.push(reached, is_before) }
-  if state.any_depth is some(next) { @pending.push(reached.moved_to(next)) }
 
   // No move reads the counter of a state that doesn't count.
   counter = if state.counts_siblings { kept.counter_for(reached.state) } else { 0 }
-  if state.counts_siblings {
-    if @plan.counter is none {
-      @plan.counter = counter
-    } else {
-      @plan.script.counters.push(counter)
+  if state.counts_siblings { @plan.count(counter, proof_only(reached.state)) }
+
+  open_questions(edit @questions, automaton, reached, counter)
+  proof visit_opens_questions(
+    automaton,
+    old @stages,
+    reached,
+    counter,
+    old @questions,
+    @questions,
+    kept.counts.states,
+  )
+  follow_moves(edit @pending, edit @offers, automaton, reached, counter)
+}
+
+// Makes the best of the mode's rules that end at a state the winner, if it's the best so far.
+fn Plan.consider(edit self, automaton: Automaton, mode: ModeId, reached: Reached) {
+  proved require automaton.has_ends() and Int(reached.state) < automaton.states.size
+  proved require if @winner is some(winner) { winner.rule < automaton.rules.size }
+  claim @winner == old @winner
+    or (@winner is some(Winner { rule, register })
+      and register == reached.register
+      and rule < automaton.ends.size
+      and automaton.ends[rule] == reached.state
+      and automaton.modes[rule] == mode
+      and outranks(automaton.rules, rule, old @winner?.rule))
+  claim every rule, end in automaton.ends {
+    if end == reached.state and automaton.modes[rule] == mode {
+      not outranks(automaton.rules, rule, @winner?.rule)
     }
   }
 
-  for id in reverse state.switches {
+  if automaton.states[reached.state].ends_a_rule
+      and automaton.best.get((reached.state, mode)) is some(rule)
+      and automaton.beats(rule, @winner?.rule) {
+    @winner = Winner { rule, register: reached.register }
+  }
+}
+
+fn Plan.count(edit self, counter: Counter, state: ProofOnly<StateId>) {
+  proved require @counter is not none or @script.counters.is_empty()
+  claim @counter is not none and @counters() == (old self).counters() + [counter]
+  claim @counted == old @counted + [state]
+
+  if @counter is none { @counter = counter } else { @script.counters.push(counter) }
+  @counted = proof_only(@counted + [state])
+}
+
+// Adds a question for each of a state's switches, so that the most promising is asked first.
+fn open_questions(
+  edit questions: List<OpenQuestion>,
+  automaton: Automaton,
+  reached: Reached,
+  counter: Counter,
+) {
+  proved require automaton.has_switches() and Int(reached.state) < automaton.states.size
+  spec switches = automaton.states[reached.state].switches
+  claim (old questions).is_prefix_of(questions)
+    and questions.size == old questions.size + switches.size
+  claim every at in old questions.size..questions.size {
+    questions[at]
+      == opening(automaton, switches[questions.size - 1 - at], counter, reached.register)
+  }
+
+  claim every id in switches {
+    any open in questions { open.question.switch == id }
+  }
+
+  for done, id in reverse automaton.states[reached.state].switches {
+    invariant (old questions).is_prefix_of(questions)
+    invariant questions.size == old questions.size + switches.size - done
+    invariant every at in old questions.size..questions.size {
+      questions[at] == opening(
+        automaton,
+        switches[old questions.size + switches.size - 1 - at],
+        counter,
+        reached.register,
+      )
+    }
+
+    invariant every at in done..switches.size {
+      any open in questions { open.question.switch == switches[at] }
+    }
+
     argument = if automaton.switches[id].tests_positions() { counter } else { 0 }
-    @questions.push(OpenQuestion {
+    questions.push(OpenQuestion {
       question: Question { switch: id, argument },
       register: reached.register,
     })
   }
+}
 
-  for (id, next) in state.captures {
+// Follows a state's moves that every node passes.
+fn follow_moves(
+  edit pending: List<Reached>,
+  edit offers: Map<Offer, Register?>,
+  automaton: Automaton,
+  reached: Reached,
+  counter: Counter,
+) {
+  proved require automaton.is_valid() and Int(reached.state) < automaton.states.size
+  proved require are_distinct(pending)
+  proved require every one in pending {
+    not always_follows(automaton, Int(one.state), Int(reached.state))
+  }
+
+  claim (old pending).is_prefix_of(pending) and are_distinct(pending)
+  claim every at in old pending.size..pending.size {
+    always_follows(automaton, Int(pending[at].state), Int(reached.state))
+  }
+
+  claim every state in 0..automaton.states.size {
+    if always_follows(automaton, state, Int(reached.state)) { is_active(pending, state) }
+  }
+
+  state = automaton.states[reached.state]
+  if state.any_depth is some(next) { pending.push(reached.moved_to(next)) }
+
+  spec before = pending
+  for done, (id, next) in state.captures {
+    invariant before.is_prefix_of(pending) and pending.size == before.size + done
+    invariant every at in before.size..pending.size {
+      pending[at].state == state.captures[at - before.size].1
+    }
+
+    invariant every at in 0..done { is_active(pending, Int(state.captures[at].1)) }
+
     is_position = automaton.captures[id].source is :position
     offer = Offer { onto: reached.register, id, counter: if is_position { counter } else { 0 } }
-    @pending.push(Reached {
+    pending.push(Reached {
       state: next,
-      register: Register(@offers.position_or_insert(offer, none)),
+      register: Register(offers.position_or_insert(offer, none)),
     })
   }
 }
 
-fn Planner.ask(edit self, automaton: Automaton, open: OpenQuestion, node: Node, counts: Counts) {
-  OpenQuestion { question, register } = open
+// Answers the last of the open questions, unless its answer can't matter.
+fn Planner.ask_next(edit self, automaton: Automaton, parent: Context, node: Node, counts: Counts) {
+  proved require automaton.is_valid() and node.is_seen_by(automaton, counts)
+  proved require @pending.is_empty() and @questions.size > 0
+  proved require @is_searching(automaton, parent, node, counts.states)
+  claim @is_searching(automaton, parent, node, counts.states)
+  claim @stages.count(stage => stage != :visited) == old @stages.count(stage => stage != :visited)
+  claim 0 <= questions_left(automaton, @questions) < questions_left(automaton, old @questions)
+
+  OpenQuestion { question, register } = @questions.pop() else never
   asked = automaton.switches[question.switch]
   hoped_for = asked.next_word_target(question.argument) else asked.first_target
-  if not automaton.matters(hoped_for, @plan.winner?.rule) { return }
+  if not automaton.matters(hoped_for, @plan.winner?.rule) {
+    @stages = proof_only(after_giving_up(automaton, @stages, question))
+    proof visited_alike(old @stages, @stages)
+    return
+  }
 
-  symbol = question.symbol(automaton, counts, node.attributes, node.depth)
+  symbol = question.symbol(automaton, counts, node)
+  proof answer_decides(automaton, node.sight, Answer { question, symbol })
   if asked.tests_positions() or not node.attributes.is_empty() {
     @plan.answers.push(Answer { question, symbol })
   }
@@ -200,19 +418,49 @@ fn Planner.ask(edit self, automaton: Automaton, open: OpenQuestion, node: Node, 
     symbol,
     node.attributes,
     proof_only(question.argument),
-    proof_only(1),
+    proof_only(counts.reached(automaton.owners[question.switch], node.depth) + 1),
     edit @found,
   )
-  for state in @found { @pending.push(Reached { state, register }) }
+
+  for at, state in @found {
+    invariant @pending.size == at
+      and every done in 0..at { @pending[done] == Reached { state: @found[done], register } }
+
+    @pending.push(Reached { state, register })
+  }
+
   if asked.next_word_target(symbol) is not none {
     @questions.push(OpenQuestion { question: Question { ..question, argument: symbol }, register })
   }
+
+  spec answer = Answer { question, symbol }
+  @stages = proof_only(after_answer(automaton, @stages, answer))
+  proof {
+    describes_the_answer(automaton, node.sight, answer, old @stages)
+    visited_alike(old @stages, @stages)
+    answer_keeps_in_step(automaton, parent.active, node.name, answer, old @stages, @stages)
+    answer_adds_pending(automaton, answer, old @stages, @stages, @found, @pending)
+    answer_closes_a_question(
+      automaton,
+      node.sight,
+      answer,
+      old @stages,
+      @stages,
+      old @questions,
+      @questions,
+      counts.states,
+    )
+    answer_is_fair(automaton, node, answer, old @stages, old @plan.answers, @plan.answers)
+  }
 }
 
-// Merges the node's own states with those that it inherits. Leaving out the inherited ones that it
-// already has is what keeps `//a//a//a` from taking exponential time, and it makes captures come
-// from the nearest ancestor.
 fn Planner.find_next_context(edit self, automaton: Automaton, parent: Context) {
+  proved require is_context(automaton, parent.active) and are_own(automaton, @own.items())
+  proved require if @plan.winner is some(winner) { winner.rule < automaton.rules.size }
+  claim identical(@plan, Plan { ..old @plan, next: @plan.next })
+  claim is_context(automaton, @plan.next.active)
+  claim is_next_context(automaton, parent, (old @own).items(), @plan.winner?.rule, @plan.next)
+
   edit next = @plan.next
   next.active.clear()
   next.mode = match @plan.winner {
@@ -220,17 +468,7 @@ fn Planner.find_next_context(edit self, automaton: Automaton, parent: Context) {
     none => parent.mode
   }
 
-  for reached in parent.active {
-    if not automaton.states[reached.state].is_inherited { continue }
-    while @own.peek() is some(own) and own.state <= reached.state {
-      next.active.push(own)
-      _ = @own.pop(is_before)
-    }
-
-    if next.active.last()?.state != reached.state { next.active.push(reached) }
-  }
-
-  while @own.pop(is_before) is some(own) { next.active.push(own) }
+  merge(edit next.active, edit @own, automaton, parent.active)
 
   // The other modes needn't be looked at, since only a rule of this one could switch to them.
   if not next.active.any(reached => automaton.modes_below.has((reached.state, next.mode))) {
@@ -238,7 +476,67 @@ fn Planner.find_next_context(edit self, automaton: Automaton, parent: Context) {
   }
 }
 
+// Merges the node's own states with those that it inherits. Leaving out the inherited ones that it
+// already has is what keeps `//a//a//a` from taking exponential time, and it makes captures come
+// from the nearest ancestor.
+fn merge(
+  edit active: List<Reached>,
+  edit own: Heap<Reached>,
+  automaton: Automaton,
+  above: [Reached],
+) {
+  proved require active.is_empty()
+    and is_context(automaton, above)
+    and are_own(automaton, own.items())
+  spec all = (old own).items()
+  claim is_context(automaton, active) and is_merge_of(automaton, active, all, above)
+  claim terminates
+
+  for at, reached in above {
+    invariant is_merging(automaton, active, own.items(), all, above[..at])
+    invariant every later in at..above.size {
+      every one in active { one.state < above[later].state }
+    }
+
+    if not automaton.states[reached.state].is_inherited { continue }
+    while own.peek() is some(first) and first.state <= reached.state {
+      invariant is_merging(automaton, active, own.items(), all, above[..at])
+      invariant every one in active { one.state <= reached.state }
+      decreases own.size
+
+      take_first(edit active, edit own, automaton, proof_only(all), proof_only(above[..at]))
+    }
+
+    proof if own.size > 0 { heap_root_is_minimum(own.items(), is_before) }
+    if active.last()?.state != reached.state { active.push(reached) }
+  }
+
+  while own.size > 0 {
+    invariant is_merging(automaton, active, own.items(), all, above)
+    decreases own.size
+
+    take_first(edit active, edit own, automaton, proof_only(all), proof_only(above))
+  }
+}
+
+inline fn take_first(
+  edit active: List<Reached>,
+  edit own: Heap<Reached>,
+  automaton: Automaton,
+  all: ProofOnly<List<Reached>>,
+  above: ProofOnly<List<Reached>>,
+) {
+  proved require own.size > 0 and is_merging(automaton, active, own.items(), all, above)
+  claim is_merging(automaton, active, own.items(), all, above)
+  claim own.size < old own.size and active == old active + [(old own).items()[0]]
+
+  active.push(own.pop(is_before) else never)
+}
+
 fn Planner.write_script(edit self, automaton: Automaton, edit kept: Kept) {
+  claim kept.only_knows_more_than(old kept) and identical(kept.counts, old kept.counts)
+  claim @plan.only_has_other_registers_than(old @plan)
+
   @plan.script.loads.clear()
 
   // Children that need a new capture get all of their registers anew. Otherwise the old ones would
@@ -246,6 +544,9 @@ fn Planner.write_script(edit self, automaton: Automaton, edit kept: Kept) {
   if @plan.next.active.any(reached => reached.register >= 0) {
     @repeated.clear()
     for at in 0..@plan.next.active.size {
+      invariant kept.only_knows_more_than(old kept) and identical(kept.counts, old kept.counts)
+      invariant @plan.only_has_other_registers_than(old @plan)
+
       register = @plan.next.active[at].register
       @plan.next.active[at].register = if register < 0 {
         @repeat(register)
@@ -274,6 +575,8 @@ fn Planner.repeat(edit self, register: Register) -> Register {
 
 // Has the script make those of a chain's captures that it doesn't yet, and returns its register.
 fn Planner.accept(edit self, automaton: Automaton, last: Register, edit kept: Kept) -> Register {
+  claim kept.only_knows_more_than(old kept) and identical(kept.counts, old kept.counts)
+
   var register = last
   while register >= 0 {
     if @offers.value_at(register) is some(made) {
@@ -286,6 +589,8 @@ fn Planner.accept(edit self, automaton: Automaton, last: Register, edit kept: Ke
   }
 
   while @unmade.pop() is some(at) {
+    invariant kept.only_knows_more_than(old kept) and identical(kept.counts, old kept.counts)
+
     Offer { id, counter, .. } = @offers.key_at(at)
     sheet = kept.sheet_for(automaton.captures[id])
     @plan.script.loads.push(:capture(register, id, sheet, counter))

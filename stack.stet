@@ -6,7 +6,7 @@ import ./automaton { Automaton, ModeId, RuleId }
 import ./cache { Action, Cache, Link, Row, no_link, no_row }
 import ./captures { SheetId }
 import ./kept { Kept }
-import ./planner { Node, Planner }
+import ./planner { Node, Planner, Sight }
 
 // What's kept for an open node, or for the document above the root. The sheet has its winner's
 // captures whenever it's the last frame.
@@ -82,11 +82,18 @@ pub fn Stack.open(edit self, automaton: Automaton, name: Str, attributes: [Attri
     return skipped_frame
   }
 
-  var link = @cache.follow_name(parent, automaton.names.number_of(name), attributes)
-  if cache.is_value_question(link) { link = @cache.follow_value(automaton, link, attributes) }
-  if not cache.is_action(link) { link = @find_action(automaton, link, name, attributes) }
-
   depth = @frames.size
+  node = Node {
+    name: automaton.names.number_of(name),
+    attributes,
+    depth,
+    sight: proof_only(Sight { attributes, positions: [] }),
+  }
+
+  var link = @cache.follow_name(parent, node.name, attributes)
+  if cache.is_value_question(link) { link = @cache.follow_value(automaton, link, attributes) }
+  if not cache.is_action(link) { link = @find_action(automaton, link, node) }
+
   Action { row, rule, register, counter, script } = @cache.action(link)
   if counter is some(first) { @kept.count(first, depth) }
 
@@ -104,31 +111,24 @@ pub fn Stack.open(edit self, automaton: Automaton, name: Str, attributes: [Attri
 }
 
 // Goes on from a link, through any questions, to an action.
-fn Stack.find_action(
-  edit self,
-  automaton: Automaton,
-  start: Link,
-  name: Str,
-  attributes: [Attribute],
-) -> Link {
+fn Stack.find_action(edit self, automaton: Automaton, start: Link, node: Node) -> Link {
   claim @only_learns_more_than(old self)
 
   var link = start
   while link != no_link {
-    link = @cache.follow(automaton, link, attributes, @kept.counts, @frames.size)
+    link = @cache.follow(automaton, link, @kept.counts, node)
     if cache.is_action(link) { return link }
   }
 
-  @learn(automaton, name, attributes)
+  @learn(automaton, node)
 }
 
 // Adds the plan for a node that's being opened to the cache, and returns its action's link.
-fn Stack.learn(edit self, automaton: Automaton, name: Str, attributes: [Attribute]) -> Link {
+fn Stack.learn(edit self, automaton: Automaton, node: Node) -> Link {
   claim @only_learns_more_than(old self)
 
   if @cache.bytes > @cache_limit { @restart_cache(automaton) }
   parent = @top().row
-  node = Node { name: automaton.names.number_of(name), attributes, depth: @frames.size }
   @planner.make_plan(automaton, @cache.context(parent), node, edit @kept)
   @cache.add(automaton, parent, node, @planner.plan)
 }

@@ -85,6 +85,7 @@ spec fn is_tree(
 
 pub spec fn Automaton.has_edges(self) -> Bool {
   @edges.size == @states.size > 0
+    and @edges.size <= 1 << 32
     and @edges[0].path == []
     and not @states[0].is_inherited
     and every target in 1..@edges.size {

@@ -4,34 +4,31 @@
 // question's row, which has a link for each symbol. So a node takes one lookup for its name, and
 // one for each switch that its plan used.
 
-import ./attribute { Attribute }
-import ./automaton { Automaton, RuleId }
+must only panic explicitly
+
+part proofs/cache
+
+import ./automaton { Automaton, RuleId, StateId }
 import ./counts { Counter, Counts }
 import ./dictionary { Number }
-import ./planner { Context, Node, Plan, Question, Register, Script }
-
-// The position in `Cache.cells` of a row's first link. The two cells before it have its question,
-// or else the last of them has its context's position.
-pub type Row = u32
+import ./planner { Answer, Context, Node, Plan, Question, Register, Script, Sight }
+import ./rows { Link, Row, Rows, no_link }
 
 // The row of a node whose descendants can't have a winner.
 pub const no_row: Row = 0
 
-// Four times the position of a row or an action, plus one of the kinds below.
-pub type Link = u32
-
+// The kinds of link.
 const action_kind: Link = 0
 const value_question_kind: Link = 1
 const other_question_kind: Link = 2
 
-// What a cell has until a node takes it.
-pub const no_link: Link = 3
-
 pub fn is_action(link: Link) -> Bool { link % 4 == action_kind }
-pub fn is_value_question(link: Link) -> Bool { link % 4 == value_question_kind }
 
-// A row only has cells for this many symbols, so that a table of many names doesn't need huge ones.
-const max_row_size = 512
+pub fn is_question(link: Link) -> Bool {
+  link % 4 == other_question_kind or is_value_question(link)
+}
+
+pub fn is_value_question(link: Link) -> Bool { link % 4 == value_question_kind }
 
 // A position in `Cache.scripts`, counting from 1. It's 0 for a script that does nothing.
 pub type ScriptId = u32
@@ -40,43 +37,66 @@ pub type ScriptId = u32
 pub data Action { row: Row, rule: RuleId?, register: Register, counter: Counter?, script: ScriptId }
 
 pub type Cache {
-  cells: List<u32> = [],
-
-  // The links that rows have no cells for.
-  far_links: Map<(Row, Size), Link> = Map(),
+  // A question's row is headed by its switch and argument, and a context's by its position.
+  pub readonly rows: Rows = Rows.new(),
   contexts: Map<Context, Row> = Map(),
   actions: Map<Action, ()> = Map(),
   scripts: Map<Script, ()> = Map(),
 
-  // Roughly how much memory all that takes.
-  pub readonly bytes: Int = 0,
+  // How many items the contexts' and scripts' lists have between them.
+  items: Size = 0,
+
+  // What each row is for, and the plans that the actions came from.
+  pub readonly purposes: ProofOnly<SpecMap<Row, Purpose>> = proof_only(SpecMap<Row, Purpose>()),
+  lessons: ProofOnly<List<Lesson>> = proof_only([]),
 }
 
 // About what a Map needs for an entry, and what a List needs for an item, of those above.
 const entry_bytes = 64
 const item_bytes = 16
 
-pub fn Cache.new() -> Cache { Cache {} }
+pub fn Cache.new() -> Cache {
+  claim result.is_empty()
+
+  Cache {}
+}
+
+// Roughly how much memory it takes.
+pub fn Cache.bytes(self) -> Int {
+  entries = @rows.far_links.size + @contexts.size + @actions.size + @scripts.size
+  4 * @rows.cells.size + entry_bytes * entries + item_bytes * @items
+}
+
+fn add_items(edit items: Size, count: Size) {
+  items = Size.of(items + count) else panic("a cache fits in memory")
+}
 
 // Returns the link for a child of a node that has this row.
-pub inline fn Cache.follow_name(self, row: Row, name: Number, attributes: [Attribute]) -> Link {
-  @link(row, first_symbol(name, attributes))
+pub inline fn Cache.follow_name(self, row: Row, visit: ProofOnly<Visit>, node: Node) -> Link {
+  proved require @is_ready_for(visit, node) and row != no_row and @stands_for(row, visit.parent)
+  claim @suits(result, visit)
+
+  @rows.link(row, first_symbol(node))
 }
 
 // A node with no attributes has a link of its own, which leads past all the questions about them.
-fn first_symbol(name: Number, attributes: [Attribute]) -> Size {
-  2 * Int(name) + Int(attributes.is_empty())
-}
+fn first_symbol(node: Node) -> Size { 2 * Int(node.name) + Int(node.attributes.is_empty()) }
 
 pub inline fn Cache.follow_value(
   self,
   automaton: Automaton,
   link: Link,
-  attributes: [Attribute],
+  visit: ProofOnly<Visit>,
+  node: Node,
 ) -> Link {
+  proved require @is_ready_for(visit, node) and identical(automaton, visit.automaton)
+  proved require is_value_question(link) and @suits(link, visit)
+  claim @suits(result, visit)
+
   row = link / 4
-  symbol = automaton.switches[@cells[Int(row) - 1]].value_symbol(attributes)
-  @link(row, symbol)
+  symbol = automaton.switches[@rows.id(row)].value_symbol(node.attributes)
+  proof follows_an_answer(self, row, symbol, visit)
+  @rows.link(row, symbol)
 }
 
 // Answers any question.
@@ -85,94 +105,206 @@ pub inline fn Cache.follow(
   automaton: Automaton,
   link: Link,
   counts: Counts,
+  visit: ProofOnly<Visit>,
   node: Node,
 ) -> Link {
+  proved require @is_ready_for(visit, node) and identical(automaton, visit.automaton)
+  proved require counts.states == visit.states and node.is_seen_by(automaton, counts)
+  proved require is_question(link) and @suits(link, visit)
+  claim @suits(result, visit) and (not is_question(result) or result / 4 > link / 4)
+
   row = link / 4
-  question = Question { switch: @cells[Int(row) - 1], argument: @cells[Int(row) - 2] }
-  @link(row, question.symbol(automaton, counts, node))
+  question = Question { switch: @rows.id(row), argument: @rows.argument(row) }
+  symbol = question.symbol(automaton, counts, node)
+  proof follows_an_answer(self, row, symbol, visit)
+  @rows.link(row, symbol)
 }
 
-pub inline fn Cache.action(self, link: Link) -> read Action { @actions.key_at(link / 4) }
+pub inline fn Cache.action(self, link: Link, visit: ProofOnly<Visit>) -> read Action {
+  proved require @is_valid(visit.automaton, visit.states)
+    and is_action(link)
+    and @suits(link, visit)
 
-pub fn Cache.script(self, id: ScriptId) -> read Script { @scripts.key_at(id - 1) }
+  // Whichever node it was cached for, it comes from a plan that's right for this one.
+  spec plan = @plan_at(link, visit)
+  claim @carries_out(result, plan)
+    and plan.is_well_formed(visit.automaton, visit.states)
+    and plan.is_right_for(visit.automaton, visit.parent, visit.name, visit.sight)
 
-pub fn Cache.context(self, row: Row) -> read Context { @contexts.key_at(@cells[row - 1]) }
-
-inline fn Cache.link(self, row: Row, symbol: Size) -> Link {
-  if symbol >= max_row_size { return @far_links.get((row, symbol)) else no_link }
-  @cells[Int(row) + symbol]
+  proof finds_a_plan(self, link, visit)
+  @actions.key_at(link / 4)
 }
 
-fn Cache.set_link(edit self, row: Row, symbol: Size, link: Link) {
-  if symbol < max_row_size {
-    @cells[Int(row) + symbol] = link
-  } else {
-    @far_links[(row, symbol)] = link
-    @bytes += entry_bytes
-  }
+pub fn Cache.script(self, id: ScriptId) -> read Script {
+  proved require @script_at(id) is not none
+  claim @script_at(id) == result
+
+  @scripts.key_at(id - 1)
 }
 
-fn Cache.add_row(edit self, heading: [u32], symbols: Size) -> Row {
-  size = min(symbols, max_row_size)
-  @cells.extend(heading)
-  @cells.grow_by(size, no_link)
-  @bytes += 4 * (heading.size + size)
-  Row(@cells.size - size)
+pub fn Cache.context(self, row: Row) -> read Context {
+  proved require @has_contexts() and @purposes.get(row) is some(:names(_))
+  claim @stands_for(row, result) and row != no_row
+
+  @contexts.key_at(@rows.id(row))
 }
 
-pub fn Cache.row_for(edit self, automaton: Automaton, context: Context) -> Row {
+pub fn Cache.row_for(
+  edit self,
+  automaton: Automaton,
+  context: Context,
+  states: ProofOnly<List<StateId>>,
+) -> Row {
+  proved require @is_valid(automaton, states) and planner.is_context(automaton, context.active)
+  claim @is_valid(automaton, states) and @only_adds_to(old self)
+  claim @stands_for(result, context)
+
   if context.active.is_empty() { return no_row }
 
+  known = @contexts.size
   at = @contexts.position_or_insert(context, no_row)
-  if @contexts.value_at(at) == no_row {
-    row = @add_row([u32(at)], 2 * (automaton.names.size() + 1))
+  if at == known {
+    row = @rows.add(u32(at), 0, 2 * (automaton.names.size() + 1))
     @contexts.value_at(at) = row
-    @bytes += entry_bytes + item_bytes * context.active.size
+    add_items(edit @items, context.active.size)
+    @purposes = proof_only(@purposes.with_entry(row, :names(context)))
+    proof keeps_its_links(old self, self, automaton, states)
   }
 
   @contexts.value_at(at)
 }
 
 // Keeps the plan for a child of a node that has this row, and returns its action's link.
-pub fn Cache.add(edit self, automaton: Automaton, parent: Row, node: Node, plan: Plan) -> Link {
-  var row = parent, symbol = first_symbol(node.name, node.attributes)
-  for answer in plan.answers {
-    var link = @link(row, symbol)
-    if link == no_link {
-      Question { switch, argument } = answer.question
-      asked = automaton.switches[switch]
-      kind = if asked.tests_values() { value_question_kind } else { other_question_kind }
-      link = 4 * @add_row([argument, switch], asked.symbol_count()) + kind
-      @set_link(row, symbol, link)
-    }
+pub fn Cache.add(
+  edit self,
+  automaton: Automaton,
+  parent: Row,
+  visit: ProofOnly<Visit>,
+  node: Node,
+  plan: Plan,
+) -> Link {
+  proved require @is_ready_for(visit, node) and identical(automaton, visit.automaton)
+  proved require parent != no_row and @stands_for(parent, visit.parent)
+  proved require plan.is_well_formed(automaton, visit.states)
+  proved require plan.is_sound(automaton, visit.parent, node.name, node.attributes.is_empty())
+  proved require node.sight.agrees_with(automaton, node.attributes.is_empty(), plan.answers)
+  claim @is_valid(automaton, visit.states) and @only_adds_to(old self)
+  claim is_action(result) and @suits(result, visit)
 
-    (row, symbol) = (link / 4, answer.symbol)
+  spec start = Trail {
+    parent: visit.parent,
+    name: node.name,
+    is_bare: node.attributes.is_empty(),
+    answers: [],
   }
 
+  var row = parent, symbol = first_symbol(node)
+  for at, answer in plan.answers {
+    invariant @is_valid(automaton, visit.states) and @only_adds_to(old self)
+    invariant @rows.has_slot(row, symbol)
+    invariant @trail_to(row, symbol) == Trail { ..start, answers: plan.answers[..at] }
+
+    row = @question_row(automaton, row, symbol, answer.question, proof_only(visit.states))
+    symbol = answer.symbol
+  }
+
+  spec asked = self
   action = Action {
-    row: @row_for(automaton, plan.next),
+    row: @row_for(automaton, plan.next, proof_only(visit.states)),
     rule: plan.winner?.rule,
     register: plan.winner?.register else -1,
     counter: plan.counter,
-    script: @add_script(plan.script),
+    script: @add_script(plan.script, proof_only(visit)),
   }
 
-  known = @actions.size
+  spec lesson = Lesson { trail: Trail { ..start, answers: plan.answers }, plan, action: 0 }
+  prove @only_adds_to(asked)
+    and @rows.has_slot(row, symbol)
+    and @trail_to(row, symbol) == lesson.trail
+  @add_action(row, symbol, action, proof_only(lesson), proof_only(visit))
+}
+
+// Returns the row for a question that comes after a symbol, which is added if it's new.
+fn Cache.question_row(
+  edit self,
+  automaton: Automaton,
+  row: Row,
+  symbol: Size,
+  question: Question,
+  states: ProofOnly<List<StateId>>,
+) -> Row {
+  proved require @is_valid(automaton, states) and @rows.has_slot(row, symbol)
+  proved require question.is_valid(automaton, states)
+  claim @is_valid(automaton, states) and @only_adds_to(old self)
+  claim (old self).trail_to(row, symbol) is some(trail)
+    and @purposes.get(result) == :question(trail, question)
+
+  // The planner always asks the same after the same answers, but no answer has to depend on that.
+  Question { switch, argument } = question
+  link = @rows.link(row, symbol)
+  if is_question(link) and @rows.id(link / 4) == switch and @rows.argument(link / 4) == argument {
+    return link / 4
+  }
+
+  spec trail = @trail_to(row, symbol) else never
+  asked = automaton.switches[switch]
+  added = @rows.add(switch, argument, asked.symbol_count())
+  @purposes = proof_only(@purposes.with_entry(added, :question(trail, question)))
+  proof keeps_its_links(old self, self, automaton, states)
+
+  spec unlinked = self
+  kind = if asked.tests_values() { value_question_kind } else { other_question_kind }
+  @rows.set_link(row, symbol, 4 * added + kind)
+  proof takes_a_link(unlinked, self, automaton, states, row, symbol, 4 * added + kind)
+  added
+}
+
+fn Cache.add_action(
+  edit self,
+  row: Row,
+  symbol: Size,
+  action: Action,
+  lesson: ProofOnly<Lesson>,
+  visit: ProofOnly<Visit>,
+) -> Link {
+  proved require @is_valid(visit.automaton, visit.states) and @rows.has_slot(row, symbol)
+  proved require @trail_to(row, symbol) == lesson.trail and lesson.trail.fits(visit)
+  proved require lesson.is_sound(visit.automaton, visit.states)
+    and @carries_out(action, lesson.plan)
+  claim @is_valid(visit.automaton, visit.states) and @only_adds_to(old self)
+  claim is_action(result) and @suits(result, visit)
+
   at = @actions.position_or_insert(action, ())
-  if at == known { @bytes += entry_bytes }
+  if at > rows.max_position { panic("a cache has fewer than 2^30 actions") }
+
+  proof keeps_its_links(old self, self, visit.automaton, visit.states)
+  spec unlearned = self
+  @lessons = proof_only(@lessons + [Lesson { ..lesson, action: at }])
+  proof takes_a_lesson(unlearned, self, visit.automaton, visit.states, Lesson {
+    ..lesson,
+    action: at,
+  })
+
+  spec unlinked = self
   link = Link(4 * at) + action_kind
-  @set_link(row, symbol, link)
+  @rows.set_link(row, symbol, link)
+  proof takes_a_link(unlinked, self, visit.automaton, visit.states, row, symbol, link)
   link
 }
 
-fn Cache.add_script(edit self, script: Script) -> ScriptId {
+fn Cache.add_script(edit self, script: Script, visit: ProofOnly<Visit>) -> ScriptId {
+  proved require @is_valid(visit.automaton, visit.states)
+  claim @is_valid(visit.automaton, visit.states) and @only_adds_to(old self)
+  claim @runs(result, script)
+
   if script.loads.is_empty() and script.counters.is_empty() { return 0 }
 
   known = @scripts.size
   at = @scripts.position_or_insert(script, ())
   if at == known {
-    @bytes += entry_bytes + item_bytes * (script.loads.size + script.counters.size)
+    add_items(edit @items, script.loads.size + script.counters.size)
   }
 
+  proof keeps_its_links(old self, self, visit.automaton, visit.states)
   ScriptId(at + 1)
 }

@@ -64,7 +64,7 @@ pub fn Counts.next_position(self, counter: Counter, depth: Size) -> Int {
 
 // The position of the node that was counted last.
 pub fn Counts.position(self, counter: Counter) -> Int {
-  proved require counter < @states.size
+  require counter < @latest.size
   claim every depth: Size {
     if depth >= @deepest() and @reached(@states[counter], depth) > 0 {
       result == @reached(@states[counter], depth)
@@ -98,12 +98,7 @@ pub fn Counts.release(edit self, depth: Size) {
   claim @deepest() <= depth and @states == old @states
   claim @all.is_prefix_of(old @all)
   claim every at in @all.size..old @all.size { (old @all)[at].depth > depth }
-  claim every state: StateId {
-    every level: Size {
-      if level <= depth { @reached(state, level) == (old self).reached(state, level) }
-    }
-  }
-
+  claim @has_released(old self, depth)
   claim terminates
 
   while @deepest() > depth {
@@ -162,4 +157,29 @@ spec fn is_last(at: Int, counter: Int, all: [Count], end: Int) -> Bool {
   0 <= at < end <= all.size
     and (at == 0 or all[at].counter == counter)
     and every later in at + 1..end { all[later].counter != counter }
+}
+
+// Whether a node at this depth has been counted once by each of these, and nothing else has
+// changed.
+pub spec fn Counts.has_counted(self, before: Counts, counters: [Counter], depth: Int) -> Bool {
+  @states == before.states and every state: StateId {
+    every level: Size {
+      @reached(state, level)
+        == before.reached(state, level)
+          + if level == depth {
+            counters.count(counter => before.states.get(counter) == state)
+          } else {
+            0
+          }
+    }
+  }
+}
+
+// Whether only the children of a node at this depth have been forgotten.
+pub spec fn Counts.has_released(self, before: Counts, depth: Int) -> Bool {
+  @states == before.states and every state: StateId {
+    every level: Size {
+      @reached(state, level) == if level <= depth { before.reached(state, level) } else { 0 }
+    }
+  }
 }

@@ -27,7 +27,11 @@ pub type Kept {
   // A node's count of its children has their depth.
   claim every count in @counts.all { count.depth <= @depth + 1 }
 
-pub fn Kept.new() -> Kept { Kept {} }
+pub fn Kept.new() -> Kept {
+  claim result.depth == 0 and result.counts.all.size == 1 and result.counts.states.is_empty()
+
+  Kept {}
+}
 
 pub fn Kept.counter_for(edit self, state: StateId) -> Counter {
   claim @only_knows_more_than(old self) and @counts.states.get(result) == state
@@ -46,7 +50,8 @@ pub inline fn Kept.chain_in(self, register: Register) -> Chain {
 // In these, the depth is that of a node that's being opened.
 
 pub inline fn Kept.count(edit self, counter: Counter, depth: Size) {
-  proved require @depth < depth
+  proved require @depth < depth and counter < @counts.states.size
+  claim @counts.has_counted(old @counts, [counter], depth) and @depth < depth
 
   @counts.add(counter, depth)
   @depth = depth - 1
@@ -72,11 +77,18 @@ pub fn Kept.run(
   depth: Size,
 ) -> Chain {
   proved require @depth < depth
+  proved require every counter in script.counters { counter < @counts.states.size }
   claim @depth == depth and @adds_to(old self, depth)
+  claim @counts.has_counted(old @counts, script.counters, depth)
 
   base = @registers.size
   @depth = depth
-  for counter in script.counters { @counts.add(counter, depth) }
+  for at, counter in script.counters {
+    invariant @counts.has_counted(old @counts, script.counters[..at], depth)
+      and @counts.deepest() <= depth
+
+    @counts.add(counter, depth)
+  }
 
   for load in script.loads {
     chain = match load {
@@ -106,6 +118,7 @@ pub fn Kept.run(
 pub fn Kept.release(edit self) {
   require @depth > 0
   claim @depth < old @depth and (old self).adds_to(self, old @depth)
+  claim @counts.has_released(old @counts, old @depth)
 
   depth = @depth
   while @registers[@registers.size - 1].depth == depth { _ = @registers.pop() }

@@ -50,9 +50,10 @@ RuleError is Shown {
 
 // A list of rules, ready for matching. It never changes, and its copies share their memory.
 pub type RuleTable<Outcome: Owned + Copy> {
-  automaton: Frozen<Automaton>,
-  outcomes: Frozen<List<Outcome>>,
+  internal readonly automaton: Frozen<Automaton>,
+  internal readonly outcomes: Frozen<List<Outcome>>,
 }
+  claim @automaton.is_valid() and @outcomes.size == @automaton.rules.size
 
 pub fn RuleTable.new(take rules: List<Rule<Outcome>>) -> RuleTable<Outcome> fails RuleError {
   var modes = Map<Text, ModeId>()
@@ -62,7 +63,7 @@ pub fn RuleTable.new(take rules: List<Rule<Outcome>>) -> RuleTable<Outcome> fail
   var builder = Builder.new(), outcomes = List<Outcome>()
   outcomes.reserve_exact(rules.size)
   for index, rule in take rules {
-    invariant builder.is_valid()
+    invariant builder.is_valid() and builder.automaton.rules.size == outcomes.size
 
     moves = pattern.parse(rule.pattern) catch e { fail :bad_pattern(index, e.offset, e.message) }
     mode = modes[rule.mode]
@@ -121,9 +122,10 @@ NothingOpen is Shown {
 
 // A place in one document.
 pub type Matcher<Outcome: Owned + Copy> {
-  internal rule_table: RuleTable<Outcome>,
-  internal stack: Stack,
+  internal readonly rule_table: RuleTable<Outcome>,
+  internal readonly stack: Stack,
 }
+  claim @stack.is_valid(@rule_table.automaton)
 
 // The number of nodes that are open.
 pub fn Matcher.depth(self) -> Int { @stack.depth() }
@@ -158,6 +160,8 @@ pub fn Matcher.close(edit self) fails NothingOpen {
 pub inline fn Matcher.winner(self) -> Match<Outcome>? { @winner_of(@stack.innermost()) }
 
 inline fn Matcher.winner_of(self, frame: Frame) -> Match<Outcome>? {
+  claim result?.rule == frame.rule
+
   rule = try frame.rule
   captures = @stack.kept.captures.shown_by(frame.sheet)
   Match { rule, outcome: @rule_table.outcomes[rule], captures }

@@ -166,7 +166,11 @@ fn of_positions(tests: [Test]) -> Switch {
   }
 }
 
-pub fn Switch.symbol_count(self) -> Size { @targets.size }
+pub fn Switch.symbol_count(self) -> Size {
+  claim result <= 1 << 32
+
+  @targets.size
+}
 
 pub fn Switch.tests_positions(self) -> Bool { @lookup is :position(_, _) }
 

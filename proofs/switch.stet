@@ -186,7 +186,7 @@ spec fn is_built_from(
   }
 
   texts = texts_of(lookup)
-  targets.size == first_symbol_of(lookup) + texts.size
+  targets.size == first_symbol_of(lookup) + texts.size <= 1 << 32
     and (every check in checks {
       suits(check.move, name, lookup) and (checks.size == 1 or not is_absent_word(check.move))
     })

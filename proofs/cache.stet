@@ -1,0 +1,251 @@
+part of cache
+
+// A node that's being opened, with all that its plan depends on. `states` has the state that each
+// counter stands for.
+pub spec data Visit {
+  automaton: Automaton,
+  states: List<StateId>,
+  parent: Context,
+  name: Number,
+  sight: Sight,
+}
+
+// What the nodes that come to a link have in common.
+pub spec data Trail { parent: Context, name: Int, is_bare: Bool, answers: List<Answer> }
+
+pub spec type Purpose = names(Context) | question(Trail, Question)
+
+spec data Lesson { trail: Trail, plan: Plan, action: Int }
+
+spec fn Trail.fits(self, visit: Visit) -> Bool {
+  @parent == visit.parent
+    and @name == visit.name
+    and visit.sight.agrees_with(visit.automaton, @is_bare, @answers)
+}
+
+spec fn Lesson.is_sound(self, automaton: Automaton, states: [StateId]) -> Bool {
+  @plan.answers == @trail.answers
+    and 0 <= @trail.name <= Number.max_value()
+    and @plan.is_well_formed(automaton, states)
+    and @plan.is_sound(automaton, @trail.parent, Number(@trail.name), @trail.is_bare)
+}
+
+spec fn Cache.trail_to(self, row: Row, symbol: Size) -> Trail? {
+  match try @purposes.get(row) {
+    :names(parent) => Trail { parent, name: symbol / 2, is_bare: symbol % 2 == 1, answers: [] }
+    :question(trail, question) => Trail {
+      ..trail,
+      answers: trail.answers + [Answer { question, symbol: try u32.of(symbol) }],
+    }
+  }
+}
+
+pub spec fn Cache.stands_for(self, row: Row, context: Context) -> Bool {
+  if context.active.is_empty() {
+    row == no_row
+  } else {
+    row != no_row and @purposes.get(row) == :names(context)
+  }
+}
+
+pub spec fn Cache.script_at(self, id: ScriptId) -> Script? {
+  (try @scripts.entry_list().get(id - 1)).key
+}
+
+pub spec fn Cache.runs(self, id: ScriptId, script: Script) -> Bool {
+  if id == 0 {
+    script.loads.is_empty() and script.counters.is_empty()
+  } else {
+    @script_at(id) == script
+  }
+}
+
+pub spec fn Cache.carries_out(self, action: Action, plan: Plan) -> Bool {
+  @stands_for(action.row, plan.next)
+    and action.rule == plan.winner?.rule
+    and action.register == (plan.winner?.register else -1)
+    and action.counter == plan.counter
+    and @runs(action.script, plan.script)
+}
+
+pub spec fn Cache.is_empty(self) -> Bool {
+  @rows.headings.is_empty()
+    and @rows.links.is_empty()
+    and @contexts.is_empty()
+    and @purposes.is_empty()
+    and @lessons.is_empty()
+}
+
+pub spec fn Cache.is_valid(self, automaton: Automaton, states: [StateId]) -> Bool {
+  @has_contexts()
+    and @has_rows(automaton, states)
+    and @has_links(automaton)
+    and @has_lessons(automaton, states)
+}
+
+pub spec fn Cache.is_ready_for(self, visit: Visit, node: Node) -> Bool {
+  @is_valid(visit.automaton, visit.states)
+    and visit.automaton.has_switches()
+    and node.name == visit.name
+    and node.name <= visit.automaton.names.texts.size
+    and node.sight == visit.sight
+    and node.attributes == visit.sight.attributes
+}
+
+pub spec fn Cache.has_contexts(self) -> Bool {
+  (every entry in @contexts.entry_list() {
+    not entry.key.active.is_empty() and @stands_for(entry.value, entry.key)
+  })
+    and every row, purpose in @purposes {
+      row != no_row
+        and @rows.headings.get(row) is some(heading)
+        and if purpose is :names(context) {
+          heading.id < @contexts.size and @contexts.entry_list()[heading.id].key == context
+        }
+    }
+}
+
+pub spec fn Cache.has_rows(self, automaton: Automaton, states: [StateId]) -> Bool {
+  (every row, _ in @rows.headings { @purposes.has(row) }) and every row, purpose in @purposes {
+    @rows.headings.get(row) is some(heading) and match purpose {
+      :names(context) => heading.symbols == 2 * (automaton.names.texts.size + 1)
+        and planner.is_context(automaton, context.active)
+      :question(_, question) => {
+        question.is_valid(automaton, states)
+          and heading.id == question.switch
+          and heading.argument == question.argument
+          and heading.symbols == automaton.switches[question.switch].symbol_count()
+          and heading.symbols <= 1 << 32
+      }
+    }
+  }
+}
+
+spec fn Cache.has_links(self, automaton: Automaton) -> Bool {
+  every slot, link in @rows.links { @is_link_from(automaton, slot.0, slot.1, link) }
+}
+
+// A question's row comes after the row that leads to it, so links have no cycles.
+spec fn Cache.is_link_from(self, automaton: Automaton, row: Row, symbol: Size, link: Link) -> Bool {
+  trail = @trail_to(row, symbol) else return false
+  if is_action(link) {
+    return any lesson in @lessons { lesson.action == link / 4 and lesson.trail == trail }
+  }
+
+  link / 4 > row and @asked_at(automaton, link) == trail
+}
+
+spec fn Cache.asked_at(self, automaton: Automaton, link: Link) -> Trail? {
+  :question(trail, question) = try @purposes.get(link / 4) else return none
+  asked = try automaton.switches.get(question.switch)
+  if link % 4 == (if asked.tests_values() { value_question_kind } else { other_question_kind }) {
+    trail
+  } else {
+    none
+  }
+}
+
+spec fn Cache.has_lessons(self, automaton: Automaton, states: [StateId]) -> Bool {
+  every lesson in @lessons {
+    lesson.is_sound(automaton, states)
+      and 0 <= lesson.action < @actions.size
+      and @carries_out(@actions.entry_list()[lesson.action].key, lesson.plan)
+  }
+}
+
+// Whether a node may take a link.
+pub spec fn Cache.suits(self, link: Link, visit: Visit) -> Bool {
+  if is_action(link) {
+    return any lesson in @lessons { lesson.action == link / 4 and lesson.trail.fits(visit) }
+  }
+
+  link == no_link or (@asked_at(visit.automaton, link) is some(trail) and trail.fits(visit))
+}
+
+pub spec fn Cache.plan_at(self, link: Link, visit: Visit) -> Plan {
+  opaque
+
+  at = @lessons.find_where(lesson => lesson.action == link / 4 and lesson.trail.fits(visit))
+    else return Plan {}
+  @lessons[at].plan
+}
+
+pub spec fn Cache.only_adds_to(self, before: Cache) -> Bool {
+  (every row, purpose in before.purposes { @purposes.get(row) == purpose })
+    and before.scripts.entry_list().is_prefix_of(@scripts.entry_list())
+}
+
+// Having more counters changes nothing.
+pub proof fn stays_valid(cache: Cache, automaton: Automaton, before: [StateId], states: [StateId]) {
+  require cache.is_valid(automaton, before), before.is_prefix_of(states)
+  claim cache.is_valid(automaton, states)
+}
+
+proof fn follows_an_answer(cache: Cache, row: Row, symbol: u32, visit: Visit) {
+  require cache.has_links(visit.automaton)
+  require cache.purposes.get(row) is some(:question(trail, question))
+    and trail.fits(visit)
+    and visit.sight.gives(visit.automaton, Answer { question, symbol })
+
+  spec link = cache.rows.links.get((row, symbol)) else no_link
+  claim cache.suits(link, visit) and (not is_question(link) or link / 4 > row)
+
+  prove cache.trail_to(row, symbol) is some(longer) and longer.fits(visit)
+}
+
+proof fn finds_a_plan(cache: Cache, link: Link, visit: Visit) {
+  require cache.has_lessons(visit.automaton, visit.states),
+    is_action(link),
+    cache.suits(link, visit)
+
+  spec plan = cache.plan_at(link, visit)
+  claim link / 4 < cache.actions.size
+    and cache.carries_out(cache.actions.entry_list()[link / 4].key, plan)
+  claim plan.is_well_formed(visit.automaton, visit.states)
+  claim plan.is_right_for(visit.automaton, visit.parent, visit.name, visit.sight)
+
+  unfold cache.plan_at(link, visit)
+  unfold plan.is_sound(visit.automaton, visit.parent, visit.name, visit.sight.attributes.is_empty())
+}
+
+proof fn keeps_its_links(before: Cache, cache: Cache, automaton: Automaton, states: [StateId]) {
+  require before.has_links(automaton),
+    before.has_lessons(automaton, states),
+    cache.only_adds_to(before)
+  require identical(cache.rows.links, before.rows.links), cache.lessons == before.lessons
+  require before.actions.entry_list().is_prefix_of(cache.actions.entry_list())
+  claim cache.has_links(automaton)
+  claim cache.has_lessons(automaton, states)
+}
+
+proof fn takes_a_lesson(
+  before: Cache,
+  cache: Cache,
+  automaton: Automaton,
+  states: [StateId],
+  lesson: Lesson,
+) {
+  require before.has_links(automaton), before.has_lessons(automaton, states)
+  require identical(cache, Cache { ..before, lessons: cache.lessons }),
+    cache.lessons == before.lessons + [lesson]
+  require lesson.is_sound(automaton, states), 0 <= lesson.action < before.actions.size
+  require before.carries_out(before.actions.entry_list()[lesson.action].key, lesson.plan)
+  claim cache.has_links(automaton)
+  claim cache.has_lessons(automaton, states)
+}
+
+proof fn takes_a_link(
+  before: Cache,
+  cache: Cache,
+  automaton: Automaton,
+  states: [StateId],
+  row: Row,
+  symbol: Size,
+  link: Link,
+) {
+  require before.is_valid(automaton, states), before.is_link_from(automaton, row, symbol, link)
+  require identical(cache, Cache { ..before, rows: cache.rows }),
+    identical(cache.rows.headings, before.rows.headings)
+  require identical(cache.rows.links, before.rows.links.with_entry((row, symbol), link))
+  claim cache.is_valid(automaton, states)
+}

@@ -70,8 +70,11 @@ pub type Captures {
 }
   claim @values.size >= 1 and @values[0].depth == 0
   claim every at in 0..@values.size {
-    every later in at..@values.size { @values[at].depth <= @values[later].depth }
+    every later in at..@values.size {
+      @values[at].depth <= @values[later].depth and @values[at].end <= @values[later].end
+    }
   }
+  claim @values[@values.size - 1].end <= @text.size
 
 pub fn Captures.new() -> Captures { Captures {} }
 
@@ -146,6 +149,7 @@ pub fn Captures.release(edit self, depth: Size) {
   proved require @values[@values.size - 1].depth <= depth
   claim @deepest() < depth
   claim @values.is_prefix_of(old @values)
+  claim @text.bytes == (old @text).bytes[..@values[@values.size - 1].end]
   claim every at in @values.size..old @values.size { (old @values)[at].depth == depth }
 
   while @covered.last() is some(Covered { depth: owner, chain }) and owner >= depth {

@@ -24,6 +24,8 @@ pub type Kept {
   }
   claim every held in @registers { held.depth <= @depth }
   claim every value in @captures.values { value.depth <= @depth }
+  // No text is kept apart from the values'.
+  claim @captures.text.size == @captures.values[@captures.values.size - 1].end
   // A node's count of its children has their depth.
   claim every count in @counts.all { count.depth <= @depth + 1 }
 
@@ -90,7 +92,10 @@ pub fn Kept.run(
     @counts.add(counter, depth)
   }
 
+  spec counted = @counts
   for load in script.loads {
+    invariant @adds_to(old self, depth) and identical(@counts, counted)
+
     chain = match load {
       :repeat(register) => @registers[base + register].chain
       :capture(onto, id, sheet, counter) => {
@@ -132,6 +137,7 @@ pub fn Kept.release(edit self) {
 pub spec fn Kept.adds_to(self, other: Kept, depth: Int) -> Bool {
   other.registers.is_prefix_of(@registers)
     and other.captures.values.is_prefix_of(@captures.values)
+    and other.captures.text.bytes.is_prefix_of(@captures.text.bytes)
     and (every at in other.registers.size..@registers.size { @registers[at].depth >= depth })
     and (every at in other.captures.values.size..@captures.values.size {
       @captures.values[at].depth >= depth
@@ -145,4 +151,22 @@ pub spec fn Kept.only_knows_more_than(self, before: Kept) -> Bool {
     and @captures.values == before.captures.values
     and @captures.text == before.captures.text
     and @counts.only_knows_more_than(before.counts)
+}
+
+pub proof fn adds_more(first: Kept, second: Kept, third: Kept, depth: Int, deeper: Int) {
+  require second.adds_to(first, depth), third.adds_to(second, deeper), depth <= deeper
+  claim third.adds_to(first, depth)
+}
+
+// Releasing a node leaves what its ancestors had.
+pub proof fn adds_less(first: Kept, second: Kept, third: Kept, depth: Int, deeper: Int) {
+  require second.adds_to(first, depth), second.adds_to(third, deeper), first.depth < depth <= deeper
+  claim third.adds_to(first, depth)
+
+  prove first.registers.size <= third.registers.size by {
+    cases first.registers.size <= third.registers.size
+  }
+
+  prove first.captures.values.size <= third.captures.values.size
+  prove first.captures.text.size <= third.captures.text.size
 }

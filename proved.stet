@@ -1,6 +1,7 @@
 // Laws about several calls of a matcher. This file is only here for its proofs, and the package's
 // users can't import it.
 
+import ./kept
 import ./pathrules { Matcher }
 
 pub type Event = open(Str, [(Str, Str)]) | close
@@ -22,6 +23,13 @@ pub fn read_content(edit matcher: Matcher<Int>, events: [Event]) -> Int {
   claim matcher.stack.builds_on(before.stack)
   claim matcher.stack.kept.registers == before.stack.kept.registers
   claim matcher.stack.kept.captures.values == before.stack.kept.captures.values
+  claim matcher.stack.kept.captures.text == before.stack.kept.captures.text
+
+  // Those nodes have the same active states and `descend`, even if the cache has started again.
+  claim every at in 0..before.stack.frames.size {
+    matcher.stack.active_at(at) == before.stack.active_at(at)
+      and matcher.stack.frames[at].descend() == before.stack.frames[at].descend()
+  }
 
   depth = matcher.depth()
   var matches = 0
@@ -30,8 +38,10 @@ pub fn read_content(edit matcher: Matcher<Int>, events: [Event]) -> Int {
     invariant before.stack.descend() or matches == 0
 
     match event {
-      :open(name, attributes) => matches += Int(matcher.open(name, attributes).winner is not none)
-      :close => if matcher.depth() > depth { matcher.close() }
+      :open(name, attributes) => {
+        matches += Int(open_inside(edit matcher, name, attributes, proof_only(before)))
+      }
+      :close => if matcher.depth() > depth { close_inside(edit matcher, proof_only(before)) }
     }
   }
 
@@ -39,10 +49,50 @@ pub fn read_content(edit matcher: Matcher<Int>, events: [Event]) -> Int {
     invariant is_inside(matcher, before)
     decreases matcher.depth()
 
-    matcher.close()
+    close_inside(edit matcher, proof_only(before))
   }
 
   matches
+}
+
+// Returns whether the node has a winner.
+fn open_inside(
+  edit matcher: Matcher<Int>,
+  name: Str,
+  attributes: [(Str, Str)],
+  before: ProofOnly<Matcher<Int>>,
+) -> Bool {
+  proved require is_inside(matcher, before)
+  claim is_inside(matcher, before) and (before.stack.descend() or not result)
+
+  has_winner = matcher.open(name, attributes).winner is not none
+  proof if before.stack.descend() and (old matcher).stack.descend() {
+    kept.adds_more(
+      before.stack.kept,
+      (old matcher).stack.kept,
+      matcher.stack.kept,
+      before.stack.frames.size,
+      (old matcher).stack.frames.size,
+    )
+  }
+
+  has_winner
+}
+
+fn close_inside(edit matcher: Matcher<Int>, before: ProofOnly<Matcher<Int>>) {
+  proved require is_inside(matcher, before) and matcher.depth() > before.depth()
+  claim succeeds and is_inside(matcher, before) and matcher.depth() == (old matcher).depth() - 1
+
+  matcher.close()
+  proof if before.stack.descend() and (old matcher).stack.skipped == 0 {
+    kept.adds_less(
+      before.stack.kept,
+      (old matcher).stack.kept,
+      matcher.stack.kept,
+      before.stack.frames.size,
+      matcher.stack.frames.size,
+    )
+  }
 }
 
 // Whether `now` is at the node that was innermost `before`, or at one of its descendants.

@@ -7,7 +7,7 @@ import ./cache { Action, Cache, Visit, no_row }
 import ./captures { SheetId }
 import ./counts { Counter, Counts }
 import ./kept { Kept }
-import ./planner { Node, Plan, Planner, Sight }
+import ./planner { Node, Plan, Planner, Reached, Sight }
 import ./rows { Link, Row, no_link }
 
 // What's kept for an open node, or for the document above the root. The sheet has its winner's
@@ -349,5 +349,18 @@ proof fn counts_alike(counters: [Counter], counted: [StateId], states: [StateId]
 
   if counters.size > 0 {
     counts_alike(counters[..counters.size - 1], counted[..counters.size - 1], states, state)
+  }
+}
+
+// The states that are active for the children of the node that has this frame, as the cache has
+// them.
+pub spec fn Stack.active_at(self, at: Int) -> [Reached] {
+  frame = @frames.get(at) else return []
+  if frame.descend()
+      and @cache.has_contexts()
+      and @cache.purposes.get(frame.row) is some(:names(_)) {
+    @cache.context(frame.row).active
+  } else {
+    []
   }
 }

@@ -6,6 +6,7 @@ part proofs/automaton
 
 import ./captures { Shape, empty_shape }
 import ./dictionary { Dictionary, Needle, Number }
+import ./meaning { PlainRule }
 import ./pattern { Capture, Move, goes_down }
 import ./sorting
 import ./switch { Switch, Test }

@@ -4,6 +4,75 @@
 import ./attribute { Attribute, AttributeTest }
 import ./pattern { Move }
 
+// A rule whose pattern has been parsed. `mode_below` is none if it skips its node's descendants.
+pub spec data PlainRule { moves: List<Move>, rank: Int, mode: Text, mode_below: Text? }
+
+pub spec data PlainNode { name: Text, attributes: List<Attribute> }
+
+// An ancestry has one of these for each node on the way down from a root.
+pub spec data Level { node: PlainNode, earlier_siblings: List<PlainNode> }
+
+// The position of the rule that the last node of an ancestry gets.
+pub spec fn winner(rules: [PlainRule], ancestry: [Level]) -> Int? {
+  decreases (ancestry.size, 0)
+
+  if ancestry.is_empty() { return none }
+  mode = try mode_below(rules, ancestry[..ancestry.size - 1])
+  range_list(0, rules.size).find_where(rule => is_best(rules, rule, mode, ancestry))
+}
+
+// The mode of the children of the last node of an ancestry, or none if no rule applies to them.
+pub spec fn mode_below(rules: [PlainRule], ancestry: [Level]) -> Text? {
+  decreases (ancestry.size, 1)
+
+  if ancestry.is_empty() { return "default" }
+  rule = winner(rules, ancestry) else return mode_below(rules, ancestry[..ancestry.size - 1])
+  (try rules.get(rule)).mode_below
+}
+
+// The highest rank wins, and then the earliest rule.
+pub spec fn is_best(rules: [PlainRule], rule: Int, mode: Text, ancestry: [Level]) -> Bool {
+  0 <= rule < rules.size and applies(rules[rule], mode, ancestry) and every other, rival in rules {
+    if applies(rival, mode, ancestry) {
+      rival.rank < rules[rule].rank or (rival.rank == rules[rule].rank and other >= rule)
+    }
+  }
+}
+
+pub spec fn applies(rule: PlainRule, mode: Text, ancestry: [Level]) -> Bool {
+  rule.mode == mode and matches(rule.moves, ancestry)
+}
+
+// Whether some moves lead from the document to the last node of an ancestry.
+pub spec fn matches(moves: [Move], ancestry: [Level]) -> Bool {
+  decreases (moves.size, 0, ancestry.size)
+
+  move = moves.last() else return ancestry.is_empty()
+  before = moves[..moves.size - 1]
+  level = ancestry.last() else return move is :any_depth and matches(before, ancestry)
+  above = ancestry[..ancestry.size - 1]
+  match move {
+    :any_depth => matches(before, ancestry) or matches(moves, above)
+    :child(name) => level.node.name == name and matches(before, above)
+    :any_child => matches(before, above)
+    :attribute(_) | :position(_) | :capture(_) => {
+      position = count_matches(before, above, level.earlier_siblings) + 1
+      matches(before, ancestry) and passes(move, level.node.attributes, position)
+    }
+  }
+}
+
+// How many of a node's first children some moves lead to.
+pub spec fn count_matches(moves: [Move], ancestry: [Level], children: [PlainNode]) -> Int {
+  decreases (moves.size, 1, children.size)
+  claim result >= 0
+
+  node = children.last() else return 0
+  earlier_siblings = children[..children.size - 1]
+  count_matches(moves, ancestry, earlier_siblings)
+    + Int(matches(moves, ancestry + [Level { node, earlier_siblings }]))
+}
+
 // If a name is given twice, the first one counts.
 pub spec fn value_of(attributes: [Attribute], name: [u8]) -> Str? {
   at = try attributes.find_where(attribute => attribute.0 == name)
@@ -31,5 +100,21 @@ pub spec fn passes(move: Move, attributes: [Attribute], position: Int) -> Bool {
     :attribute(test) => value_passes(test, value_of(attributes, test.name))
     :position(range) => range.first <= position <= (range.last else position)
     :any_depth | :child(_) | :any_child | :capture(_) => true
+  }
+}
+
+// A place in a document, with all that a pattern could ask about.
+pub spec data Walk { ancestry: List<Level> = [], closed_children: List<PlainNode> = [] }
+
+pub spec fn Walk.open(self, node: PlainNode) -> Walk {
+  Walk { ancestry: @ancestry + [Level { node, earlier_siblings: @closed_children }] }
+}
+
+// With nothing open, it stays where it is.
+pub spec fn Walk.close(self) -> Walk {
+  level = @ancestry.last() else return self
+  Walk {
+    ancestry: @ancestry[..@ancestry.size - 1],
+    closed_children: level.earlier_siblings + [level.node],
   }
 }

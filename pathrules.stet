@@ -6,7 +6,8 @@
 pub module
 
 import ./automaton { Automaton, Builder, Candidate, ModeId }
-import ./pattern
+import ./meaning { PlainRule }
+import ./pattern { Move }
 import ./stack { Frame, Stack }
 
 // The mode of a document's root, and of a rule that names no other.
@@ -52,18 +53,45 @@ RuleError is Shown {
 pub type RuleTable<Outcome: Owned + Copy> {
   internal readonly automaton: Frozen<Automaton>,
   internal readonly outcomes: Frozen<List<Outcome>>,
+
+  // The rules as they were registered, and the name of each of the automaton's modes.
+  internal readonly rules: ProofOnly<List<PlainRule>>,
+  internal readonly modes: ProofOnly<List<Text>>,
 }
+  claim @automaton.stands_for(@rules, @modes)
   claim @automaton.is_valid() and @outcomes.size == @automaton.rules.size
 
 pub fn RuleTable.new(take rules: List<Rule<Outcome>>) -> RuleTable<Outcome> fails RuleError {
-  var modes = Map<Text, ModeId>()
-  modes[default_mode] = default_mode_id
-  for rule in rules { _ = modes.get_or_insert(rule.mode, ModeId(modes.size)) }
+  claim if succeeds {
+    result.rules.size == rules.size and every index, rule in rules {
+      is_parsed(result.rules[index], rule) and identical(result.outcomes[index], rule.outcome)
+    }
+  }
 
+  // A table is only refused for what's wrong with the rule that the error names.
+  claim if fails :bad_pattern(index, _, _) {
+    index < rules.size and pattern.parse(rules[index].pattern) fails
+  }
+
+  claim if fails :unknown_mode(index, name) {
+    index < rules.size
+      and rules[index].descendants == :mode(name)
+      and name != default_mode
+      and every rule in rules { rule.mode != name }
+  }
+
+  modes = number_modes(rules)
+  spec names = modes.entry_list().map(entry => entry.key)
+  spec var plain: [PlainRule] = []
   var builder = Builder.new(), outcomes = List<Outcome>()
   outcomes.reserve_exact(rules.size)
   for index, rule in take rules {
-    invariant builder.is_valid() and builder.automaton.rules.size == outcomes.size
+    invariant builder.is_valid() and builder.automaton.stands_for(plain, names)
+    invariant plain.size == index and outcomes.size == index
+    invariant every done in 0..index {
+      is_parsed(plain[done], (old rules)[done])
+        and identical(outcomes[done], (old rules)[done].outcome)
+    }
 
     moves = pattern.parse(rule.pattern) catch e { fail :bad_pattern(index, e.offset, e.message) }
     mode = modes[rule.mode]
@@ -74,11 +102,56 @@ pub fn RuleTable.new(take rules: List<Rule<Outcome>>) -> RuleTable<Outcome> fail
       :skip => none
     }
 
+    spec plain = plain + [plain_rule(rule, moves)]
     builder.add(moves, mode, Candidate { rank: rule.rank, next_mode })
     outcomes.push(rule.outcome)
   }
 
-  RuleTable { automaton: Frozen.of(builder.finish()), outcomes: Frozen.of(outcomes) }
+  RuleTable {
+    automaton: Frozen.of(builder.finish()),
+    outcomes: Frozen.of(outcomes),
+    rules: proof_only(plain),
+    modes: proof_only(names),
+  }
+}
+
+fn number_modes<Outcome: Owned + Copy>(rules: [Rule<Outcome>]) -> Map<Text, ModeId> {
+  claim result.size > 0 and result.key_at(0) == default_mode
+  claim every at, entry in result.entry_list() { entry.value == at }
+  claim every name: Text {
+    result.has(name) == (name == default_mode or any rule in rules { rule.mode == name })
+  }
+
+  var modes = Map<Text, ModeId>()
+  modes[default_mode] = default_mode_id
+  for done, rule in rules {
+    invariant modes.size > 0 and modes.key_at(0) == default_mode
+    invariant every at, entry in modes.entry_list() { entry.value == at }
+    invariant every name: Text {
+      modes.has(name) == (name == default_mode or any at in 0..done { rules[at].mode == name })
+    }
+
+    _ = modes.get_or_insert(rule.mode, ModeId(modes.size))
+  }
+
+  modes
+}
+
+spec fn plain_rule<Outcome: Owned + Copy>(rule: Rule<Outcome>, moves: [Move]) -> PlainRule {
+  PlainRule {
+    moves,
+    rank: rule.rank,
+    mode: rule.mode,
+    mode_below: match rule.descendants {
+      :same_mode => rule.mode
+      :mode(name) => name
+      :skip => none
+    },
+  }
+}
+
+spec fn is_parsed<Outcome: Owned + Copy>(plain: PlainRule, rule: Rule<Outcome>) -> Bool {
+  pattern.parse(rule.pattern) returns moves and plain == plain_rule(rule, moves)
 }
 
 // Returns a matcher that's at the start of a document.
@@ -161,6 +234,7 @@ pub inline fn Matcher.winner(self) -> Match<Outcome>? { @winner_of(@stack.innerm
 
 inline fn Matcher.winner_of(self, frame: Frame) -> Match<Outcome>? {
   claim result?.rule == frame.rule
+  claim if result is some(winner) { identical(winner.outcome, @rule_table.outcomes[winner.rule]) }
 
   rule = try frame.rule
   captures = @stack.kept.captures.shown_by(frame.sheet)

@@ -1,10 +1,157 @@
 // Laws about several calls of a matcher. This file is only here for its proofs, and the package's
 // users can't import it.
 
+part proofs/agreement
+
+import ./automaton { Automaton, ModeId, RuleId, StateId, is_edge }
+import ./counts { Counts }
+import ./dictionary { Number }
 import ./kept
-import ./pathrules { Matcher }
+import ./meaning { Level, PlainNode, PlainRule, Walk, count_matches, matches }
+import ./pathrules { Decision, Match, Matcher, RuleTable }
+import ./pattern { goes_down }
+import ./planner { Context, Plan, Sight, hits, is_active }
+import ./stack { Stack }
 
 pub type Event = open(Str, [(Str, Str)]) | close
+
+// Opens a node after any events. The answer doesn't depend on the cache's allowance, and so nor on
+// when the cache starts again.
+pub fn decision_after(
+  table: RuleTable<Int>,
+  cache_allowance: Int,
+  events: [Event],
+  name: Str,
+  attributes: [(Str, Str)],
+) -> Decision<Int> {
+  spec ancestry = walk_through(events).open(PlainNode { name, attributes }).ancestry
+
+  // The node gets the rule that testing every pattern against its full ancestry gives.
+  claim is_the_winner(result.winner, table, ancestry)
+
+  // If it's marked skippable, then no descendant that it could have would get a rule.
+  claim if not result.descend {
+    every below: List<Level> {
+      below.is_empty() or meaning.winner(table.rules, ancestry + below) is none
+    }
+  }
+
+  var matcher = matcher_after(table, cache_allowance, events)
+  decision = open_node(edit matcher, name, attributes, proof_only(walk_through(events)))
+  proof if not decision.descend {
+    is_skippable(table.automaton, table.rules, table.modes, ancestry)
+  }
+
+  decision
+}
+
+// Asks again for the innermost open node's winner, after any events.
+pub fn winner_after(table: RuleTable<Int>, cache_allowance: Int, events: [Event]) -> Match<Int>? {
+  claim is_the_winner(result, table, walk_through(events).ancestry)
+
+  matcher = matcher_after(table, cache_allowance, events)
+  proof knows_its_innermost(
+    matcher.stack,
+    table.automaton,
+    table.rules,
+    table.modes,
+    walk_through(events),
+  )
+  matcher.winner()
+}
+
+spec fn is_the_winner(winner: Match<Int>?, table: RuleTable<Int>, ancestry: [Level]) -> Bool {
+  found = winner else return meaning.winner(table.rules, ancestry) is none
+  meaning.winner(table.rules, ancestry) == found.rule
+    and table.outcomes.get(found.rule) == found.outcome
+}
+
+spec fn walk_through(events: [Event]) -> Walk {
+  last = events.last() else return Walk {}
+  before = walk_through(events[..events.size - 1])
+  match last {
+    :open(name, attributes) => before.open(PlainNode { name, attributes })
+    :close => before.close()
+  }
+}
+
+// It goes on after a close with nothing open, as a caller may.
+fn matcher_after(table: RuleTable<Int>, cache_allowance: Int, events: [Event]) -> Matcher<Int> {
+  claim identical(result.rule_table, table) and is_at(result, walk_through(events))
+
+  var matcher = table.matcher_with(cache_allowance)
+  proof starts_at_the_top(matcher.stack, table.automaton, table.rules, table.modes)
+  for at, event in events {
+    invariant identical(matcher.rule_table, table) and is_at(matcher, walk_through(events[..at]))
+
+    match event {
+      :open(name, attributes) =>
+        _ = open_node(edit matcher, name, attributes, proof_only(walk_through(events[..at])))
+      :close => close_node(edit matcher, proof_only(walk_through(events[..at])))
+    }
+  }
+
+  matcher
+}
+
+fn open_node(
+  edit matcher: Matcher<Int>,
+  name: Str,
+  attributes: [(Str, Str)],
+  walk: ProofOnly<Walk>,
+) -> Decision<Int> {
+  spec table = old matcher.rule_table
+  spec next = walk.open(PlainNode { name, attributes })
+  proved require is_at(matcher, walk)
+  claim identical(matcher.rule_table, table) and is_at(matcher, next)
+  claim is_the_winner(result.winner, table, next.ancestry)
+  claim result.descend or is_dead_end(table.automaton, table.rules, table.modes, next.ancestry)
+
+  decision = matcher.open(name, attributes)
+  proof {
+    if (old matcher).stack.descend() {
+      opens_a_frame(
+        (old matcher).stack,
+        matcher.stack,
+        table.automaton,
+        table.rules,
+        table.modes,
+        walk,
+        name,
+        attributes,
+      )
+    } else {
+      opens_no_frame(
+        (old matcher).stack,
+        matcher.stack,
+        table.automaton,
+        table.rules,
+        table.modes,
+        walk,
+        PlainNode { name, attributes },
+      )
+    }
+
+    knows_its_innermost(matcher.stack, table.automaton, table.rules, table.modes, next)
+  }
+
+  decision
+}
+
+fn close_node(edit matcher: Matcher<Int>, walk: ProofOnly<Walk>) {
+  spec table = old matcher.rule_table
+  proved require is_at(matcher, walk)
+  claim identical(matcher.rule_table, table) and is_at(matcher, walk.close())
+
+  proof unfold follows(matcher.stack, table.automaton, table.rules, table.modes, walk)
+  matcher.close() catch _ { return }
+  proof closes((old matcher).stack, matcher.stack, table.automaton, table.rules, table.modes, walk)
+}
+
+spec fn is_at(matcher: Matcher<Int>, walk: Walk) -> Bool {
+  table = matcher.rule_table
+  follows(matcher.stack, table.automaton, table.rules, table.modes, walk)
+}
 
 // Reads any content inside the innermost open node, and returns the number of matches in it. It
 // ignores a close that would end that node, and closes whatever the content leaves open.
@@ -32,14 +179,14 @@ pub fn read_content(edit matcher: Matcher<Int>, events: [Event]) -> Int {
   }
 
   depth = matcher.depth()
-  var matches = 0
+  var found = 0
   for event in events {
     invariant is_inside(matcher, before)
-    invariant before.stack.descend() or matches == 0
+    invariant before.stack.descend() or found == 0
 
     match event {
       :open(name, attributes) => {
-        matches += Int(open_inside(edit matcher, name, attributes, proof_only(before)))
+        found += Int(open_inside(edit matcher, name, attributes, proof_only(before)))
       }
       :close => if matcher.depth() > depth { close_inside(edit matcher, proof_only(before)) }
     }
@@ -52,7 +199,7 @@ pub fn read_content(edit matcher: Matcher<Int>, events: [Event]) -> Int {
     close_inside(edit matcher, proof_only(before))
   }
 
-  matches
+  found
 }
 
 // Returns whether the node has a winner.

@@ -51,9 +51,7 @@ pub fn default_cache_allowance(automaton: Automaton) -> Int {
 
 pub fn Stack.new(automaton: Automaton, mode: ModeId, cache_allowance: Int) -> Stack {
   proved require automaton.is_valid()
-  claim result.depth() == 0 and result.is_valid(automaton)
-  claim result.plans[0].next == planner.root_context(automaton, mode)
-  claim result.frames[0].rule is none and result.kept.counts.all.size == 1
+  claim result.is_new(automaton, mode) and result.is_valid(automaton)
 
   var cache = Cache.new()
   context = planner.root_context(automaton, mode)
@@ -250,6 +248,15 @@ spec fn Stack.only_learns_more_than(self, before: Stack) -> Bool {
 
 pub spec fn Stack.only_skips_more_than(self, before: Stack) -> Bool {
   @skipped >= before.skipped and identical(self, Stack { ..before, skipped: @skipped })
+}
+
+pub spec fn Stack.is_new(self, automaton: Automaton, mode: ModeId) -> Bool {
+  @frames.size == 1
+    and @skipped == 0
+    and @frames[0].rule is none
+    and @kept.counts.all.size == 1
+    and automaton.is_valid()
+    and @plans[0].next == planner.root_context(automaton, mode)
 }
 
 // Each frame has the rule and the context that its node's plan gave it.

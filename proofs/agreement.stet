@@ -1,0 +1,671 @@
+part of proved
+
+// Whether a stack has what the open nodes' full ancestries give. In all of these, `modes` has the
+// name of each of the automaton's modes.
+spec fn follows(
+  stack: Stack,
+  automaton: Automaton,
+  rules: [PlainRule],
+  modes: [Text],
+  walk: Walk,
+) -> Bool {
+  opaque
+
+  stack.frames.size - 1 + stack.skipped == walk.ancestry.size
+    and (every at in 0..stack.frames.size {
+      is_plan_for(stack.plans[at], automaton, rules, modes, walk.ancestry[..at])
+    })
+    and (every at in 0..stack.frames.size {
+      stack.plans[at].next.active.is_empty()
+        or has_counts(stack.kept.counts, automaton, walk.ancestry[..at], children_of(walk, at))
+    })
+}
+
+spec fn is_plan_for(
+  plan: Plan,
+  automaton: Automaton,
+  rules: [PlainRule],
+  modes: [Text],
+  ancestry: [Level],
+) -> Bool {
+  opaque
+
+  is_rule(plan.winner?.rule, meaning.winner(rules, ancestry))
+    and if plan.next.active.is_empty() {
+      is_dead_end(automaton, rules, modes, ancestry)
+    } else {
+      plan.next.mode < modes.size
+        and meaning.mode_below(rules, ancestry) == modes[plan.next.mode]
+        and has_states(plan.next, automaton, ancestry)
+    }
+}
+
+spec fn is_rule(rule: RuleId?, expected: Int?) -> Bool {
+  if rule is some(id) { expected is some(at) and at == id } else { expected is none }
+}
+
+spec fn reaches(automaton: Automaton, state: Int, ancestry: [Level]) -> Bool {
+  0 <= state < automaton.edges.size and matches(automaton.edges[state].path, ancestry)
+}
+
+spec fn has_states(context: Context, automaton: Automaton, ancestry: [Level]) -> Bool {
+  every state in 0..automaton.states.size {
+    if is_active(context.active, state) {
+      reaches(automaton, state, ancestry)
+    } else {
+      not (automaton.states[state].has_child_moves() and reaches(automaton, state, ancestry))
+    }
+  }
+}
+
+// The children so far of the open node at this depth, with any that's open.
+spec fn children_of(walk: Walk, depth: Int) -> [PlainNode] {
+  level = walk.ancestry.get(depth) else return walk.closed_children
+  level.earlier_siblings + [level.node]
+}
+
+spec fn is_counting(automaton: Automaton, state: StateId) -> Bool {
+  Int(state) < automaton.states.size
+    and Int(state) < automaton.edges.size
+    and automaton.states[state].counts_siblings
+    and not automaton.states[state].is_inherited
+}
+
+spec fn has_counts(
+  counts: Counts,
+  automaton: Automaton,
+  ancestry: [Level],
+  children: [PlainNode],
+) -> Bool {
+  every state: StateId {
+    if is_counting(automaton, state) {
+      counts.reached(state, ancestry.size + 1)
+        == count_matches(automaton.edges[Int(state)].path, ancestry, children)
+    }
+  }
+}
+
+// Whether no rule of the children's mode has a move to a child from a state that the node reaches.
+spec fn is_dead_end(
+  automaton: Automaton,
+  rules: [PlainRule],
+  modes: [Text],
+  ancestry: [Level],
+) -> Bool {
+  opaque
+
+  mode = meaning.mode_below(rules, ancestry) else return true
+  every rule: RuleId {
+    if rule < automaton.modes.size and modes.get(automaton.modes[rule]) == mode {
+      is_stuck(automaton, rule, ancestry)
+    }
+  }
+}
+
+spec fn is_stuck(automaton: Automaton, rule: RuleId, ancestry: [Level]) -> Bool {
+  every state: StateId {
+    if automaton.routes.has((state, rule))
+        and Int(state) < automaton.edges.size
+        and goes_down(automaton.edges[Int(state)].move) {
+      not reaches(automaton, Int(automaton.edges[Int(state)].source), ancestry)
+    }
+  }
+}
+
+// What `matches` says of a state's path, in terms of the state before it.
+proof fn reaches_by_its_edge(automaton: Automaton, state: Int, above: [Level], level: Level) {
+  require automaton.has_edges(), 0 <= state < automaton.edges.size
+
+  spec edge = automaton.edges[state]
+  spec source = Int(edge.source)
+  claim reaches(automaton, state, above + [level])
+    == (state > 0 and match edge.move {
+      :any_depth => reaches(automaton, source, above + [level]) or reaches(automaton, state, above)
+      :child(name) => level.node.name == name and reaches(automaton, source, above)
+      :any_child => reaches(automaton, source, above)
+      :attribute(_) | :position(_) | :capture(_) => {
+        position = count_matches(automaton.edges[source].path, above, level.earlier_siblings) + 1
+        reaches(automaton, source, above + [level])
+          and meaning.passes(edge.move, level.node.attributes, position)
+      }
+    })
+
+  if state > 0 {
+    prove edge.path[..edge.path.size - 1] == automaton.edges[source].path
+    prove (above + [level])[..above.size] == above
+    unfold matches(edge.path, above + [level])
+  }
+}
+
+// Whether a parent's context, a name's number and a sight are those of a node.
+spec fn describe(
+  automaton: Automaton,
+  parent: Context,
+  name: Number,
+  sight: Sight,
+  above: [Level],
+  level: Level,
+) -> Bool {
+  has_states(parent, automaton, above)
+    and dictionary.is_number_of(name, level.node.name, automaton.names.texts)
+    and sight.attributes == level.node.attributes
+    and every state: StateId {
+      if is_counting(automaton, state) {
+        sight.position(Int(state))
+          == count_matches(automaton.edges[Int(state)].path, above, level.earlier_siblings) + 1
+      }
+    }
+}
+
+spec fn hits_as_it_matches(
+  automaton: Automaton,
+  parent: Context,
+  name: Number,
+  sight: Sight,
+  above: [Level],
+  level: Level,
+  state: Int,
+) -> Bool {
+  0 <= state < automaton.states.size
+    and reaches(automaton, state, above + [level])
+      == (hits(automaton, parent.active, name, sight, state)
+        or (automaton.states[state].is_inherited and reaches(automaton, state, above)))
+}
+
+proof fn hits_what_matches(
+  automaton: Automaton,
+  parent: Context,
+  name: Number,
+  sight: Sight,
+  above: [Level],
+  level: Level,
+  state: Int,
+) {
+  require automaton.is_valid(),
+    describe(automaton, parent, name, sight, above, level),
+    0 <= state < automaton.states.size
+  decreases state
+  claim hits_as_it_matches(automaton, parent, name, sight, above, level, state)
+
+  reaches_by_its_edge(automaton, state, above, level)
+  unfold hits(automaton, parent.active, name, sight, state)
+  if state > 0 {
+    hits_what_matches(
+      automaton,
+      parent,
+      name,
+      sight,
+      above,
+      level,
+      Int(automaton.edges[state].source),
+    )
+    cases automaton.edges[state].move
+  }
+}
+
+proof fn has_the_winner(
+  automaton: Automaton,
+  rules: [PlainRule],
+  modes: [Text],
+  parent: Context,
+  name: Number,
+  sight: Sight,
+  above: [Level],
+  level: Level,
+  plan: Plan,
+) {
+  require automaton.has_edges(),
+    automaton.has_ends(),
+    automaton.ends.size == automaton.rules.size,
+    automaton.stands_for(rules, modes)
+  require parent.mode < modes.size, meaning.mode_below(rules, above) == modes[parent.mode]
+  require every state in 0..automaton.states.size {
+    hits_as_it_matches(automaton, parent, name, sight, above, level, state)
+  }
+
+  require plan.has_right_winner(automaton, parent, name, sight)
+
+  spec ancestry = above + [level]
+  claim is_rule(plan.winner?.rule, meaning.winner(rules, ancestry))
+  claim match planner.mode_after(automaton, parent.mode, plan.winner?.rule) {
+    some(next) => next < modes.size and meaning.mode_below(rules, ancestry) == modes[next]
+    none => meaning.mode_below(rules, ancestry) is none
+  }
+
+  mode = modes[parent.mode]
+  prove every at, rule in rules {
+    meaning.applies(rule, mode, ancestry)
+      == (automaton.modes[at] == parent.mode
+        and hits(automaton, parent.active, name, sight, Int(automaton.ends[at])))
+  } by {
+    prove hits_as_it_matches(automaton, parent, name, sight, above, level, Int(automaton.ends[at]))
+  }
+
+  if plan.winner is some(found) {
+    prove meaning.is_best(rules, found.rule, mode, ancestry)
+    is_the_only_best(rules, found.rule, mode, above, level)
+  } else {
+    has_no_best(rules, above, level)
+  }
+
+  prove ancestry[..above.size] == above
+  unfold meaning.mode_below(rules, ancestry)
+}
+
+proof fn is_the_only_best(rules: [PlainRule], rule: Int, mode: Text, above: [Level], level: Level) {
+  require meaning.mode_below(rules, above) == mode,
+    meaning.is_best(rules, rule, mode, above + [level])
+  claim meaning.winner(rules, above + [level]) == rule
+
+  prove (above + [level])[..above.size] == above
+  prove every other in 0..rules.size {
+    meaning.is_best(rules, other, mode, above + [level]) == (other == rule)
+  }
+
+  prove range_list(0, rules.size)[rule] == rule
+
+  unfold meaning.winner(rules, above + [level])
+}
+
+proof fn has_no_best(rules: [PlainRule], above: [Level], level: Level) {
+  require if meaning.mode_below(rules, above) is some(mode) {
+    every rule in rules { not meaning.applies(rule, mode, above + [level]) }
+  }
+
+  claim meaning.winner(rules, above + [level]) is none
+  claim meaning.mode_below(rules, above + [level]) == meaning.mode_below(rules, above)
+
+  prove (above + [level])[..above.size] == above
+
+  unfold meaning.winner(rules, above + [level])
+  unfold meaning.mode_below(rules, above + [level])
+}
+
+proof fn has_the_plan(
+  automaton: Automaton,
+  rules: [PlainRule],
+  modes: [Text],
+  parent: Plan,
+  name: Number,
+  sight: Sight,
+  above: [Level],
+  level: Level,
+  plan: Plan,
+) {
+  require automaton.is_valid(), automaton.stands_for(rules, modes)
+  require is_plan_for(parent, automaton, rules, modes, above), not parent.next.active.is_empty()
+  require describe(automaton, parent.next, name, sight, above, level),
+    plan.is_right_for(automaton, parent.next, name, sight)
+
+  spec ancestry = above + [level]
+  claim is_plan_for(plan, automaton, rules, modes, ancestry)
+  claim every state: StateId {
+    if is_counting(automaton, state) {
+      plan.counted.count_of(state) == Int(reaches(automaton, Int(state), ancestry))
+    }
+  }
+
+  unfold is_plan_for(parent, automaton, rules, modes, above)
+  unfold plan.is_right_for(automaton, parent.next, name, sight)
+  prove every state in 0..automaton.states.size {
+    hits_as_it_matches(automaton, parent.next, name, sight, above, level, state)
+  } by {
+    hits_what_matches(automaton, parent.next, name, sight, above, level, state)
+  }
+
+  has_the_winner(automaton, rules, modes, parent.next, name, sight, above, level, plan)
+  if planner.mode_after(automaton, parent.next.mode, plan.winner?.rule) is some(mode) {
+    has_the_context(automaton, parent.next, name, sight, above, level, plan, mode)
+    if plan.next.active.is_empty() { finds_a_dead_end(automaton, rules, modes, ancestry, mode) }
+  } else {
+    unfold is_dead_end(automaton, rules, modes, ancestry)
+  }
+
+  unfold is_plan_for(plan, automaton, rules, modes, ancestry)
+}
+
+proof fn has_the_context(
+  automaton: Automaton,
+  parent: Context,
+  name: Number,
+  sight: Sight,
+  above: [Level],
+  level: Level,
+  plan: Plan,
+  mode: ModeId,
+) {
+  require automaton.states.size <= 1 << 32, has_states(parent, automaton, above)
+  require every state in 0..automaton.states.size {
+    hits_as_it_matches(automaton, parent, name, sight, above, level, state)
+  }
+
+  require plan.has_right_context(automaton, parent, name, sight),
+    planner.mode_after(automaton, parent.mode, plan.winner?.rule) == mode
+  claim if plan.next.active.is_empty() {
+    has_no_way_down(automaton, mode, above + [level])
+  } else {
+    plan.next.mode == mode and has_states(plan.next, automaton, above + [level])
+  }
+
+  prove every state in 0..automaton.states.size {
+    if automaton.states[state].has_child_moves() and reaches(automaton, state, above + [level]) {
+      is_active(plan.next.active, state)
+        or (plan.next.active.is_empty() and not automaton.modes_below.has((StateId(state), mode)))
+    }
+  } by {
+    prove Int(StateId(state)) == state
+  }
+}
+
+spec fn has_no_way_down(automaton: Automaton, mode: ModeId, ancestry: [Level]) -> Bool {
+  every state: StateId {
+    if Int(state) < automaton.states.size
+        and automaton.states[state].has_child_moves()
+        and reaches(automaton, Int(state), ancestry) {
+      not automaton.modes_below.has((state, mode))
+    }
+  }
+}
+
+proof fn finds_a_dead_end(
+  automaton: Automaton,
+  rules: [PlainRule],
+  modes: [Text],
+  ancestry: [Level],
+  mode: ModeId,
+) {
+  require automaton.has_edges(), automaton.has_routes(), dictionary.are_distinct(modes)
+  require mode < modes.size,
+    meaning.mode_below(rules, ancestry) == modes[mode],
+    has_no_way_down(automaton, mode, ancestry)
+  claim is_dead_end(automaton, rules, modes, ancestry)
+
+  unfold is_dead_end(automaton, rules, modes, ancestry)
+}
+
+proof fn stuck_rule_misses(
+  automaton: Automaton,
+  rule: RuleId,
+  state: StateId,
+  above: [Level],
+  level: Level,
+) {
+  require automaton.has_edges(), automaton.has_routes(), is_stuck(automaton, rule, above)
+  require Int(state) == 0 or automaton.routes.has((state, rule))
+  decreases Int(state)
+  claim if reaches(automaton, Int(state), above + [level]) {
+    automaton.states[state].is_inherited and reaches(automaton, Int(state), above)
+  }
+
+  reaches_by_its_edge(automaton, Int(state), above, level)
+  if Int(state) > 0 {
+    stuck_rule_misses(automaton, rule, automaton.edges[Int(state)].source, above, level)
+  }
+}
+
+proof fn stays_stuck(automaton: Automaton, rule: RuleId, above: [Level], level: Level) {
+  require automaton.has_edges(), automaton.has_routes(), automaton.has_ends()
+  require is_stuck(automaton, rule, above), rule < automaton.ends.size
+  claim is_stuck(automaton, rule, above + [level])
+    and not matches(automaton.pattern_of(rule), above + [level])
+
+  stuck_rule_misses(automaton, rule, automaton.ends[rule], above, level)
+  prove every state: StateId {
+    if automaton.routes.has((state, rule)) and goes_down(automaton.edges[Int(state)].move) {
+      not reaches(automaton, Int(automaton.edges[Int(state)].source), above + [level])
+    }
+  } by {
+    stuck_rule_misses(automaton, rule, automaton.edges[Int(state)].source, above, level)
+  }
+}
+
+proof fn stays_a_dead_end(
+  automaton: Automaton,
+  rules: [PlainRule],
+  modes: [Text],
+  above: [Level],
+  level: Level,
+) {
+  require automaton.is_valid(),
+    automaton.stands_for(rules, modes),
+    is_dead_end(automaton, rules, modes, above)
+  claim meaning.winner(rules, above + [level]) is none
+    and is_dead_end(automaton, rules, modes, above + [level])
+
+  unfold is_dead_end(automaton, rules, modes, above)
+  if meaning.mode_below(rules, above) is some(mode) {
+    prove every at, rule in rules {
+      if rule.mode == mode {
+        is_stuck(automaton, RuleId(at), above + [level])
+          and not matches(rule.moves, above + [level])
+      }
+    } by {
+      stays_stuck(automaton, RuleId(at), above, level)
+    }
+  }
+
+  has_no_best(rules, above, level)
+  unfold is_dead_end(automaton, rules, modes, above + [level])
+}
+
+proof fn nothing_wins_below(
+  automaton: Automaton,
+  rules: [PlainRule],
+  modes: [Text],
+  above: [Level],
+  below: [Level],
+) {
+  require automaton.is_valid(),
+    automaton.stands_for(rules, modes),
+    is_dead_end(automaton, rules, modes, above)
+  decreases below.size
+  claim is_dead_end(automaton, rules, modes, above + below)
+  claim below.is_empty() or meaning.winner(rules, above + below) is none
+
+  if below.last() is some(level) {
+    nothing_wins_below(automaton, rules, modes, above, below[..below.size - 1])
+    stays_a_dead_end(automaton, rules, modes, above + below[..below.size - 1], level)
+    prove above + below[..below.size - 1] + [level] == above + below
+  } else {
+    prove above + below == above
+  }
+}
+
+proof fn is_skippable(automaton: Automaton, rules: [PlainRule], modes: [Text], ancestry: [Level]) {
+  require automaton.is_valid(),
+    automaton.stands_for(rules, modes),
+    is_dead_end(automaton, rules, modes, ancestry)
+  claim every below: List<Level> {
+    below.is_empty() or meaning.winner(rules, ancestry + below) is none
+  } by {
+    nothing_wins_below(automaton, rules, modes, ancestry, below)
+  }
+}
+
+proof fn knows_its_innermost(
+  stack: Stack,
+  automaton: Automaton,
+  rules: [PlainRule],
+  modes: [Text],
+  walk: Walk,
+) {
+  require automaton.is_valid(), automaton.stands_for(rules, modes), stack.is_valid(automaton)
+  require follows(stack, automaton, rules, modes, walk)
+  claim is_rule(stack.innermost().rule, meaning.winner(rules, walk.ancestry))
+  claim stack.descend() or is_dead_end(automaton, rules, modes, walk.ancestry)
+
+  unfold follows(stack, automaton, rules, modes, walk)
+  top = stack.frames.size - 1
+  unfold is_plan_for(stack.plans[top], automaton, rules, modes, walk.ancestry[..top])
+  if stack.skipped > 0 {
+    nothing_wins_below(automaton, rules, modes, walk.ancestry[..top], walk.ancestry[top..])
+    prove walk.ancestry[..top] + walk.ancestry[top..] == walk.ancestry
+  } else {
+    prove walk.ancestry[..top] == walk.ancestry
+  }
+}
+
+proof fn reaches_the_top(automaton: Automaton, state: Int) {
+  require automaton.has_edges(), 0 <= state < automaton.edges.size
+  decreases state
+  claim reaches(automaton, state, [])
+    == (state == 0 or is_edge(automaton.edges, state, 0, :any_depth))
+
+  edge = automaton.edges[state]
+  unfold matches(edge.path, [])
+  if state > 0 {
+    prove edge.path[..edge.path.size - 1] == automaton.edges[Int(edge.source)].path
+    reaches_the_top(automaton, Int(edge.source))
+  }
+}
+
+proof fn starts_at_the_top(stack: Stack, automaton: Automaton, rules: [PlainRule], modes: [Text]) {
+  require automaton.is_valid(),
+    automaton.stands_for(rules, modes),
+    stack.is_valid(automaton),
+    stack.is_new(automaton, 0)
+  claim follows(stack, automaton, rules, modes, Walk {})
+
+  prove every state in 0..automaton.states.size {
+    reaches(automaton, state, []) == is_active(stack.plans[0].next.active, state)
+  } by {
+    reaches_the_top(automaton, state)
+  }
+
+  unfold is_plan_for(stack.plans[0], automaton, rules, modes, [])
+  prove is_plan_for(stack.plans[0], automaton, rules, modes, [])
+  unfold follows(stack, automaton, rules, modes, Walk {})
+}
+
+proof fn opens_no_frame(
+  before: Stack,
+  stack: Stack,
+  automaton: Automaton,
+  rules: [PlainRule],
+  modes: [Text],
+  walk: Walk,
+  node: PlainNode,
+) {
+  require before.is_valid(automaton),
+    follows(before, automaton, rules, modes, walk),
+    not before.descend()
+  require stack.only_skips_more_than(before), stack.skipped == before.skipped + 1
+  claim follows(stack, automaton, rules, modes, walk.open(node))
+
+  unfold follows(before, automaton, rules, modes, walk)
+  prove every at in 0..stack.frames.size { walk.open(node).ancestry[..at] == walk.ancestry[..at] }
+  prove every at in 0..stack.frames.size {
+    children_of(walk.open(node), at) == children_of(walk, at) or at == stack.frames.size - 1
+  }
+
+  unfold follows(stack, automaton, rules, modes, walk.open(node))
+}
+
+proof fn opens_a_frame(
+  before: Stack,
+  stack: Stack,
+  automaton: Automaton,
+  rules: [PlainRule],
+  modes: [Text],
+  walk: Walk,
+  name: Str,
+  attributes: [(Str, Str)],
+) {
+  require automaton.is_valid(), automaton.stands_for(rules, modes)
+  require before.is_valid(automaton),
+    follows(before, automaton, rules, modes, walk),
+    before.descend()
+  require stack.skipped == 0,
+    stack.frames.size == before.frames.size + 1,
+    before.plans.is_prefix_of(stack.plans)
+  require stack.follows_a_right_plan(automaton, before, name, attributes)
+
+  spec node = PlainNode { name, attributes }
+  claim follows(stack, automaton, rules, modes, walk.open(node))
+
+  unfold follows(before, automaton, rules, modes, walk)
+  top = before.frames.size - 1
+  level = Level { node, earlier_siblings: walk.closed_children }
+  next = walk.open(node)
+  number = automaton.names.number_of(name)
+  sight = before.sight_of(automaton, attributes)
+  prove walk.ancestry[..top] == walk.ancestry
+  prove has_counts(before.kept.counts, automaton, walk.ancestry, walk.closed_children)
+  prove describe(automaton, before.plans[top].next, number, sight, walk.ancestry, level) by {
+    unfold is_plan_for(before.plans[top], automaton, rules, modes, walk.ancestry)
+  }
+
+  has_the_plan(
+    automaton,
+    rules,
+    modes,
+    before.plans[top],
+    number,
+    sight,
+    walk.ancestry,
+    level,
+    stack.plans[top + 1],
+  )
+  prove every at in 0..top + 1 { next.ancestry[..at] == walk.ancestry[..at] }
+  prove next.ancestry[..top + 1] == walk.ancestry + [level]
+  prove every at in 0..top { children_of(next, at) == children_of(walk, at) }
+  prove has_counts(stack.kept.counts, automaton, walk.ancestry, walk.closed_children + [node]) by {
+    counts_a_child(before.kept.counts, stack.kept.counts, automaton, walk.ancestry, level)
+  }
+
+  prove has_counts(stack.kept.counts, automaton, walk.ancestry + [level], [])
+  prove every at in 0..top {
+    stack.plans[at].next.active.is_empty()
+      or has_counts(stack.kept.counts, automaton, walk.ancestry[..at], children_of(walk, at))
+  }
+
+  unfold follows(stack, automaton, rules, modes, next)
+}
+
+proof fn counts_a_child(
+  before: Counts,
+  counts: Counts,
+  automaton: Automaton,
+  above: [Level],
+  level: Level,
+) {
+  require has_counts(before, automaton, above, level.earlier_siblings)
+  require every state: StateId {
+    if is_counting(automaton, state) {
+      counts.reached(state, above.size + 1)
+        == before.reached(state, above.size + 1)
+          + Int(reaches(automaton, Int(state), above + [level]))
+    }
+  }
+
+  claim has_counts(counts, automaton, above, level.earlier_siblings + [level.node])
+
+  prove (level.earlier_siblings + [level.node])[..level.earlier_siblings.size]
+    == level.earlier_siblings
+}
+
+proof fn closes(
+  before: Stack,
+  stack: Stack,
+  automaton: Automaton,
+  rules: [PlainRule],
+  modes: [Text],
+  walk: Walk,
+) {
+  require before.is_valid(automaton), follows(before, automaton, rules, modes, walk)
+  require if before.skipped > 0 {
+    before.only_skips_more_than(stack) and stack.skipped == before.skipped - 1
+  } else {
+    stack.skipped == 0
+      and stack.frames.size == before.frames.size - 1
+      and stack.plans.is_prefix_of(before.plans)
+      and stack.kept.counts.has_released(before.kept.counts, stack.frames.size)
+  }
+
+  claim follows(stack, automaton, rules, modes, walk.close())
+
+  unfold follows(before, automaton, rules, modes, walk)
+  prove every at in 0..stack.frames.size { walk.close().ancestry[..at] == walk.ancestry[..at] }
+  prove every at in 0..stack.frames.size { children_of(walk.close(), at) == children_of(walk, at) }
+  unfold follows(stack, automaton, rules, modes, walk.close())
+}

@@ -4,6 +4,12 @@
 // one Map for each list of names, which is kept from node to node, and only has its changed values
 // overwritten.
 
+must only panic explicitly
+
+part proofs/captures
+
+import ./meaning { Captured, has_entries }
+
 // Stands for a list of captures' names, which is the same for all the patterns that begin with
 // them.
 pub type Shape = u32
@@ -67,6 +73,11 @@ pub type Captures {
   // These are in order of depth too.
   pub readonly covered: List<Covered> = [],
   last_serial: Int = 0,
+
+  // Every chain that there has ever been, by its serial, and each sheet's name.
+  pub readonly history: ProofOnly<List<Record>> =
+    proof_only([Record { chain: empty_chain, all: [] }]),
+  pub readonly names: ProofOnly<List<Text>> = proof_only([""]),
 }
   claim @values.size >= 1 and @values[0].depth == 0
   claim every at in 0..@values.size {
@@ -76,11 +87,35 @@ pub type Captures {
   }
   claim @values[@values.size - 1].end <= @text.size
 
-pub fn Captures.new() -> Captures { Captures {} }
+  // A node covers at most one chain.
+  claim every later in 0..@covered.size {
+    every at in 0..later { @covered[at].depth < @covered[later].depth }
+  }
+  claim every one in @covered { is_live(one.chain, @values, one.depth) }
+  claim @history.size == @last_serial + 1 and are_recorded(@values, @text, @history, @names)
+  claim are_filled(@sheets.entry_list(), @history, @names)
 
-// The name is the shape's last.
-pub fn Captures.sheet_for(edit self, shape: Shape, name: Str) -> SheetId {
-  SheetId(@sheets.position(shape) else @sheets.position_or_insert(shape, Sheet { name }))
+pub fn Captures.new() -> Captures {
+  claim result.values.size == 1 and result.text.is_empty() and result.covered.is_empty()
+  claim every names: List<Text> { names.get(0) != "" or result.has_names_from(names) }
+
+  Captures {}
+}
+
+// The name is the shape's last. `shapes` has that of every shape.
+pub fn Captures.sheet_for(
+  edit self,
+  shape: Shape,
+  name: Str,
+  shapes: ProofOnly<List<Text>>,
+) -> SheetId {
+  proved require @has_names_from(shapes) and shape != empty_shape and shapes.get(shape) == name
+  claim @has_names_from(shapes) and result > 0 and @names.get(result) == name
+  claim @only_has_more_sheets_than(old self)
+
+  at = @sheets.position(shape) else @sheets.position_or_insert(shape, Sheet { name })
+  @names = proof_only(if at == @names.size { @names + [name] } else { @names })
+  SheetId(at)
 }
 
 // The depth of the innermost node that has anything to release.
@@ -90,7 +125,8 @@ pub fn Captures.deepest(self) -> Size {
 
 // Returns a chain that has one more value, from the node at this depth.
 pub fn Captures.extend(edit self, chain: Chain, depth: Size, sheet: SheetId, value: Str) -> Chain {
-  proved require @values[@values.size - 1].depth <= depth
+  proved require @may_extend(chain, depth, sheet) and @values[@values.size - 1].end == @text.size
+  claim @has_extended(old self, chain, result, depth, Captured { name: @names[sheet], value })
 
   @text.add(value)
   @end_value(chain, depth, sheet)
@@ -103,14 +139,20 @@ pub fn Captures.extend_by_number(
   sheet: SheetId,
   value: Int,
 ) -> Chain {
-  proved require @values[@values.size - 1].depth <= depth
+  proved require @may_extend(chain, depth, sheet) and @values[@values.size - 1].end == @text.size
+  claim @has_extended(old self, chain, result, depth, Captured {
+    name: @names[sheet],
+    value: signed_decimal(value),
+  })
 
   @text.add_int(value)
   @end_value(chain, depth, sheet)
 }
 
 inline fn Captures.end_value(edit self, chain: Chain, depth: Size, sheet: SheetId) -> Chain {
-  proved require @values[@values.size - 1].depth <= depth
+  proved require @may_extend(chain, depth, sheet)
+  spec value = (old @text).bytes[(old @values)[old @values.size - 1].end..]
+  claim @has_extended(old self, chain, result, depth, Captured { name: @names[sheet], value })
 
   @last_serial += 1
   @values.push(Value {
@@ -122,15 +164,33 @@ inline fn Captures.end_value(edit self, chain: Chain, depth: Size, sheet: SheetI
     serial: @last_serial,
   })
 
-  Chain { at: @values.size - 1, sheet, serial: @last_serial }
+  longer = Chain { at: @values.size - 1, sheet, serial: @last_serial }
+  spec all = @history[chain.serial].all + [Captured { name: @names[sheet], value }]
+  @history = proof_only(@history + [Record { chain: longer, all }])
+  longer
 }
 
 pub inline fn Captures.is_shown(self, chain: Chain) -> Bool {
+  proved require chain.sheet < @names.size
+  claim result == (@shows(chain.sheet) == chain.serial)
+
   @sheets.value_at(chain.sheet).chain.serial == chain.serial
 }
 
 // Has a chain's sheet show it whenever the node at this depth is the innermost.
 pub fn Captures.show(edit self, chain: Chain, depth: Size) {
+  proved require is_live(chain, @values, depth) and @values[@values.size - 1].depth <= depth
+  proved require every one in @covered { one.depth < depth }
+  claim @shows(chain.sheet) == chain.serial and @has_shapes_of(old self)
+  claim every one in @covered { one.depth <= depth }
+  claim every other: Chain {
+    every outer: Size {
+      if outer < depth and is_live(other, @values, outer) and (old self).will_show(other, outer) {
+        @will_show(other, outer)
+      }
+    }
+  }
+
   shown = @sheets.value_at(chain.sheet).chain
   if shown.at != 0 and @values.get(shown.at)?.serial == shown.serial {
     @covered.push(Covered { depth, chain: shown })
@@ -140,6 +200,9 @@ pub fn Captures.show(edit self, chain: Chain, depth: Size) {
 }
 
 pub inline fn Captures.shown_by(self, sheet: SheetId) -> read Map<Text, Text> {
+  proved require sheet < @names.size
+  claim has_entries(result, @list_of(@shows(sheet)))
+
   @sheets.value_at(sheet).map
 }
 
@@ -147,60 +210,155 @@ pub inline fn Captures.shown_by(self, sheet: SheetId) -> read Map<Text, Text> {
 pub fn Captures.release(edit self, depth: Size) {
   proved require depth > 0
   proved require @values[@values.size - 1].depth <= depth
-  claim @deepest() < depth
+  claim @deepest() < depth and @has_shapes_of(old self)
   claim @values.is_prefix_of(old @values)
   claim @text.bytes == (old @text).bytes[..@values[@values.size - 1].end]
   claim every at in @values.size..old @values.size { (old @values)[at].depth == depth }
+  claim @restores(old self, depth)
+  claim terminates
 
   while @covered.last() is some(Covered { depth: owner, chain }) and owner >= depth {
+    invariant @restores(old self, depth) and @has_shapes_of(old self)
+    decreases @covered.size
+
+    spec before = self
     _ = @covered.pop()
     @fill(chain)
+    prove @restores(before, depth)
   }
 
-  while @values[@values.size - 1].depth == depth { _ = @values.pop() }
+  while @values[@values.size - 1].depth == depth {
+    invariant @values.size > 0 and @values.is_prefix_of(old @values)
+    invariant every at in @values.size..old @values.size { (old @values)[at].depth == depth }
+
+    _ = @values.pop()
+  }
+
   @text.truncate(@values[@values.size - 1].end)
 }
 
-fn Captures.text_of(self, at: Size) -> Str { @text[@values[at - 1].end..@values[at].end] }
-
 // Makes a chain's sheet show it.
 fn Captures.fill(edit self, chain: Chain) {
-  edit sheet = @sheets.value_at(chain.sheet)
-  sheet.chain = chain
-  if sheet.sources.size != @values[chain.at].chain_size { return @rebuild(chain) }
-
-  var link = chain.at
-  for at in reverse 0..sheet.sources.size {
-    value = @values[link]
-    edit source = sheet.sources[at]
-
-    // The same value has the same chain behind it.
-    if source.serial == value.serial { return }
-    if source.sheet != value.sheet { return @rebuild(chain) }
-
-    source.serial = value.serial
-    edit text = sheet.map.value_at(at)
-    text.clear()
-    text.add(@text[@values[link - 1].end..value.end])
-    link = value.previous
+  proved require is_live(chain, @values, @values[@values.size - 1].depth)
+  claim @has_shapes_of(old self)
+  claim every sheet: SheetId {
+    @shows(sheet) == if sheet == chain.sheet { chain.serial } else { (old self).shows(sheet) }
   }
+
+  spec known = Known { history: @history, names: @names }
+  if not @sheets.value_at(chain.sheet).overwrite(chain, @values, @text, proof_only(known)) {
+    (map, sources) = entries_for(chain, @values, @text, @sheets, proof_only(known))
+    edit sheet = @sheets.value_at(chain.sheet)
+    (sheet.map, sheet.sources) = (map, sources)
+  }
+
+  @sheets.value_at(chain.sheet).chain = chain
 }
 
-// Replaces the names too. They only change with which attributes are missing.
-fn Captures.rebuild(edit self, chain: Chain) {
+inline fn text_of(values: [Value], text: Str, at: Size) -> Str {
+  from text
+  proved require 0 < at < values.size and is_piece(text, values[at - 1].end, values[at].end)
+
+  text[values[at - 1].end..values[at].end]
+}
+
+// Replaces the values that have changed, or gives up and returns false if a name has too.
+inline fn Sheet.overwrite(
+  edit self,
+  chain: Chain,
+  values: [Value],
+  text: Str,
+  known: ProofOnly<Known>,
+) -> Bool {
+  proved require are_recorded(values, text, known.history, known.names) and has_chain(values, chain)
+  spec was = known.history[(old @chain).serial].all
+  spec all = known.history[chain.serial].all
+  proved require 0 <= @chain.serial < known.history.size
+    and shows_all(@map, @sources, was, known.history, known.names)
+  claim if result { shows_all(@map, @sources, all, known.history, known.names) }
+
+  if @sources.size != values[chain.at].chain_size { return false }
+
+  var link = chain.at
+  for at in reverse 0..@sources.size {
+    invariant @sources.size == all.size and @map.size == all.size and was.size == all.size
+    invariant link < values.size and known.history[values[link].serial].all == all[..at]
+    invariant every left in 0..at {
+      shows_one(@map, @sources, was, left, known.history, known.names)
+    }
+
+    invariant every done in at..all.size {
+      shows_one(@map, @sources, all, done, known.history, known.names)
+    }
+
+    value = values[link]
+    edit source = @sources[at]
+
+    // The same value has the same chain behind it.
+    if source.serial == value.serial {
+      prove every left in 0..at + 1 {
+        was[..left + 1] == all[..left + 1] and was[left] == all[left]
+      }
+
+      return true
+    }
+
+    if source.sheet != value.sheet { return false }
+
+    source.serial = value.serial
+    edit shown = @map.value_at(at)
+    shown.clear()
+    shown.add(text_of(values, text, link))
+    link = value.previous
+  }
+
+  true
+}
+
+// A sheet only needs these when its names change, which depends on which attributes are missing.
+fn entries_for(
+  chain: Chain,
+  values: [Value],
+  text: Str,
+  sheets: Map<Shape, Sheet>,
+  known: ProofOnly<Known>,
+) -> (Map<Text, Text>, List<Source>) {
+  proved require are_recorded(values, text, known.history, known.names) and has_chain(values, chain)
+  proved require are_named(sheets.entry_list(), known.names)
+  spec all = known.history[chain.serial].all
+  claim shows_all(result.0, result.1, all, known.history, known.names)
+
   var links = List<Size>(), link = chain.at
   while link != 0 {
+    invariant link < values.size and links.size <= all.size
+    invariant known.history[values[link].serial].all == all[..all.size - links.size]
+    invariant every at, each in links {
+      0 < each < values.size and known.history[values[each].serial].all == all[..all.size - at]
+    }
+
+    decreases link
+
     links.push(link)
-    link = @values[link].previous
+    link = values[link].previous
   }
 
   var map = Map<Text, Text>(), sources = List<Source>()
-  for at in reverse links {
-    value = @values[at]
-    map[@sheets.value_at(value.sheet).name] = @text_of(at)
+  for left, at in reverse links {
+    invariant sources.size == all.size - left and map.size == sources.size
+    invariant every done in 0..sources.size {
+      shows_one(map, sources, all, done, known.history, known.names)
+    }
+
+    value = values[at]
+    prove all[sources.size] == Captured {
+      name: known.names[value.sheet],
+      value: text.bytes[values[at - 1].end..value.end],
+    }
+
+    map[sheets.value_at(value.sheet).name] = text_of(values, text, at)
     sources.push(Source { sheet: value.sheet, serial: value.serial })
+    if map.size != sources.size { panic("a pattern's captures have different names") }
   }
 
-  edit sheet = @sheets.value_at(chain.sheet)
-  (sheet.map, sheet.sources) = (map, sources)
+  (map, sources)
 }

@@ -42,7 +42,7 @@ pub fn Kept.counter_for(edit self, state: StateId) -> Counter {
 }
 
 pub fn Kept.sheet_for(edit self, capture: SharedCapture) -> SheetId {
-  @captures.sheet_for(capture.shape, capture.name)
+  @captures.sheet_for(capture.shape, capture.name, proof_only([]))
 }
 
 pub inline fn Kept.chain_in(self, register: Register) -> Chain {

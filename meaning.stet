@@ -2,7 +2,7 @@
 // that they judge.
 
 import ./attribute { Attribute, AttributeTest }
-import ./pattern { Move }
+import ./pattern { Capture, Move }
 
 // A rule whose pattern has been parsed. `mode_below` is none if it skips its node's descendants.
 pub spec data PlainRule { moves: List<Move>, rank: Int, mode: Text, mode_below: Text? }
@@ -71,6 +71,52 @@ pub spec fn count_matches(moves: [Move], ancestry: [Level], children: [PlainNode
   earlier_siblings = children[..children.size - 1]
   count_matches(moves, ancestry, earlier_siblings)
     + Int(matches(moves, ancestry + [Level { node, earlier_siblings }]))
+}
+
+pub spec data Captured { name: Text, value: List<u8> }
+
+// What some moves capture, if they match. The nearest ancestors that fit are the ones that count.
+pub spec fn captures(moves: [Move], ancestry: [Level]) -> [Captured] {
+  decreases (moves.size, ancestry.size)
+
+  move = moves.last() else return []
+  level = ancestry.last() else return []
+  before = moves[..moves.size - 1]
+  above = ancestry[..ancestry.size - 1]
+  match move {
+    :any_depth => if matches(before, ancestry) {
+      captures(before, ancestry)
+    } else {
+      captures(moves, above)
+    }
+    :child(_) | :any_child => captures(before, above)
+    :attribute(_) | :position(_) => captures(before, ancestry)
+    :capture(capture) => {
+      position = count_matches(before, above, level.earlier_siblings) + 1
+      captures(before, ancestry) + captured_by(capture, level.node, position)
+    }
+  }
+}
+
+// A capture of an attribute that the node doesn't have is left out.
+pub spec fn captured_by(capture: Capture, node: PlainNode, position: Int) -> [Captured] {
+  name = capture.name
+  match capture.source {
+    :attribute(key) => if value_of(node.attributes, key) is some(value) {
+      [Captured { name, value }]
+    } else {
+      []
+    }
+    :node_name => [Captured { name, value: node.name }]
+    :position => [Captured { name, value: signed_decimal(position) }]
+  }
+}
+
+// Whether a Map has just these captures, in this order.
+pub spec fn has_entries(map: Map<Text, Text>, all: [Captured]) -> Bool {
+  map.size == all.size and every at, entry in map.entry_list() {
+    entry.key == all[at].name and entry.value == all[at].value
+  }
 }
 
 // If a name is given twice, the first one counts.

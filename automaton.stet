@@ -88,6 +88,9 @@ pub type Automaton {
   pub readonly routes: ProofOnly<SpecSet<(StateId, RuleId)>> =
     proof_only(SpecSet<(StateId, RuleId)>()),
 
+  // The last name of each shape.
+  pub readonly shape_names: ProofOnly<List<Text>> = proof_only([""]),
+
   // The state that each switch belongs to, and the switch that leads to each test's target.
   pub readonly owners: ProofOnly<List<StateId>> = proof_only([]),
   pub readonly deciders: ProofOnly<SpecMap<StateId, SwitchId>> =
@@ -281,7 +284,14 @@ fn Builder.target(
   claim is_edge(@automaton.edges, Int(result), Int(source), move)
   claim @automaton.only_adds_a_move_to(old @automaton, source, move, rule)
 
-  spec var edge = Edge { source, move, name: 0, path: @automaton.edges[Int(source)].path + [move] }
+  spec var edge = Edge {
+    source,
+    move,
+    name: 0,
+    capture: 0,
+    path: @automaton.edges[Int(source)].path + [move],
+  }
+
   fresh = StateId(@automaton.states.size)
   var added = State {
     shape: @automaton.states[source].shape,
@@ -315,6 +325,7 @@ fn Builder.target(
 
       if step.1 is :capture(capture) {
         id = @shared_capture(added.shape, capture)
+        spec edge.capture = id
         @automaton.states[source].captures.push((id, fresh))
         added.shape = @automaton.captures[id].shape
       }
@@ -327,11 +338,16 @@ fn Builder.target(
 }
 
 fn Builder.shared_capture(edit self, before: Shape, capture: Capture) -> CaptureId {
-  claim old @automaton.captures.size <= @automaton.captures.size
+  proved require @has_capture_tables()
+  claim @has_capture_tables() and (old @automaton.captures).is_prefix_of(@automaton.captures)
+  claim result < @automaton.captures.size and @automaton.captures[result].is_for(capture)
 
   id = @captures.get_or_insert((before, capture), CaptureId(@captures.size))
   if id == @automaton.captures.size {
     shape = @shapes.get_or_insert((before, copy capture.name), Shape(@shapes.size + 1))
+    spec names = @automaton.shape_names
+    @automaton.shape_names =
+      proof_only(if shape == names.size { names + [capture.name] } else { names })
     source: Source = match capture.source {
       :attribute(name) => :attribute(Needle.new(name))
       :node_name => :node_name

@@ -2,8 +2,8 @@
 // which depth it belongs to, and frames don't have to say where their items start.
 
 import ./attribute { Attribute, value_of }
-import ./automaton { Automaton, SharedCapture, StateId }
-import ./captures { Captures, Chain, SheetId, empty_chain }
+import ./automaton { Automaton, CaptureId, SharedCapture, StateId }
+import ./captures { Captures, Chain, SheetId, empty_chain, is_live }
 import ./counts { Counter, Counts }
 import ./planner { Register, Script }
 
@@ -41,8 +41,13 @@ pub fn Kept.counter_for(edit self, state: StateId) -> Counter {
   @counts.counter_for(state)
 }
 
-pub fn Kept.sheet_for(edit self, capture: SharedCapture) -> SheetId {
-  @captures.sheet_for(capture.shape, capture.name, proof_only([]))
+pub fn Kept.sheet_for(edit self, automaton: Automaton, id: CaptureId) -> SheetId {
+  proved require automaton.has_shapes() and @is_for(automaton) and id < automaton.captures.size
+  claim @is_for(automaton) and @only_knows_more_than(old self) and identical(@counts, old @counts)
+  claim result > 0 and @captures.names.get(result) == automaton.captures[id].name
+
+  SharedCapture { shape, name, .. } = automaton.captures[id]
+  @captures.sheet_for(shape, name, proof_only(automaton.shape_names))
 }
 
 pub inline fn Kept.chain_in(self, register: Register) -> Chain {
@@ -148,8 +153,7 @@ pub spec fn Kept.adds_to(self, other: Kept, depth: Int) -> Bool {
 pub spec fn Kept.only_knows_more_than(self, before: Kept) -> Bool {
   @registers == before.registers
     and @depth == before.depth
-    and @captures.values == before.captures.values
-    and @captures.text == before.captures.text
+    and @captures.only_has_more_sheets_than(before.captures)
     and @counts.only_knows_more_than(before.counts)
 }
 
@@ -169,4 +173,19 @@ pub proof fn adds_less(first: Kept, second: Kept, third: Kept, depth: Int, deepe
 
   prove first.captures.values.size <= third.captures.values.size
   prove first.captures.text.size <= third.captures.text.size
+}
+
+// The state that each counter stands for, and each sheet's name.
+pub spec data Legend { states: List<StateId>, names: List<Text> }
+
+pub spec fn Kept.legend(self) -> Legend {
+  Legend { states: @counts.states, names: @captures.names }
+}
+
+pub spec fn Legend.adds_to(self, before: Legend) -> Bool {
+  before.states.is_prefix_of(@states) and before.names.is_prefix_of(@names)
+}
+
+pub spec fn Kept.is_for(self, automaton: Automaton) -> Bool {
+  @captures.has_names_from(automaton.shape_names)
 }

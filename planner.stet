@@ -2,7 +2,7 @@
 // The plan holds for any node that has the same number for its name, that has attributes if this
 // one does, and that gives the same answers to the plan's questions.
 
-part proofs/planner
+part proofs/planner, proofs/script
 
 import ./attribute { Attribute }
 import ./automaton {
@@ -11,7 +11,7 @@ import ./automaton {
 import ./captures { SheetId }
 import ./counts { Counter, Counts }
 import ./dictionary { Number }
-import ./kept { Kept }
+import ./kept { Kept, Legend }
 import ./meaning
 import ./pattern { goes_down }
 import ./switch { Symbol }
@@ -60,6 +60,10 @@ pub data Plan {
 
   // The states that its counters stand for.
   counted: ProofOnly<List<StateId>> = proof_only([]),
+
+  // What each of the script's loads makes, and what each of the next states' registers has to hold.
+  recipes: ProofOnly<List<Recipe>> = proof_only([]),
+  wanted: ProofOnly<List<Recipe>> = proof_only([]),
 }
 
 pub data Node { name: Number, attributes: [Attribute], depth: Size, sight: ProofOnly<Sight> }
@@ -80,6 +84,7 @@ pub type Planner {
 
   // Each with the register that the script puts it in, if it does.
   offers: Map<Offer, Register?> = Map(),
+  offered: ProofOnly<List<Recipe>> = proof_only([]),
   unmade: List<Register> = [],
 
   // The copy that the script makes of each old register.
@@ -95,6 +100,7 @@ pub fn Planner.new() -> Planner { Planner {} }
 pub fn root_context(automaton: Automaton, mode: ModeId) -> Context {
   proved require automaton.is_valid()
   claim result.mode == mode and is_context(automaton, result.active) and result.active.size > 0
+  claim every reached in result.active { reached.register == -1 }
   claim every state in 0..automaton.states.size {
     is_active(result.active, state)
       == (state == 0 or is_edge(automaton.edges, state, 0, :any_depth))
@@ -134,8 +140,10 @@ pub fn Planner.make_plan(
 ) {
   proved require automaton.is_valid() and is_context(automaton, parent.active)
   proved require node.is_seen_by(automaton, kept.counts)
-  claim kept.only_knows_more_than(old kept)
+  proved require kept.is_for(automaton) and are_old(parent.active)
+  claim kept.only_knows_more_than(old kept) and kept.is_for(automaton)
   claim @plan.is_well_formed(automaton, kept.counts.states)
+  claim @plan.has_script(automaton, parent.active, kept.legend())
   claim node.sight.agrees_with(automaton, node.attributes.is_empty(), @plan.answers)
   claim @plan.is_sound(automaton, parent, node.name, node.attributes.is_empty())
 
@@ -146,6 +154,8 @@ pub fn Planner.make_plan(
   loop {
     invariant kept.only_knows_more_than(old kept) and node.is_seen_by(automaton, kept.counts)
     invariant @is_searching(automaton, parent, node, kept.counts.states)
+    invariant @has_registers(automaton, parent.active, kept.counts.states)
+      and identical(kept.captures, old kept.captures)
     decreases (
       @stages.count(stage => stage != :visited),
       questions_left(automaton, @questions),
@@ -164,9 +174,15 @@ pub fn Planner.make_plan(
   spec searched = self
   spec states = kept.counts.states
   @find_next_context(automaton, parent)
-  proof finds_a_sound_plan(automaton, parent, node, states, searched, @plan)
+  spec merged = @plan
+  @plan.wanted = proof_only(recipes_of(@offered, @plan.next.active))
+  proof {
+    merges_registers(automaton, parent, searched, states, merged)
+    finds_a_sound_plan(automaton, parent, node, states, searched, @plan)
+  }
+
   spec found = @plan
-  @write_script(automaton, edit kept)
+  @write_script(automaton, proof_only(parent.active), edit kept)
   proof registers_change_nothing(
     automaton,
     parent,
@@ -188,6 +204,7 @@ fn Planner.begin(
   proved require automaton.is_valid() and is_context(automaton, parent.active)
   proved require node.sight.attributes == node.attributes
   claim @is_searching(automaton, parent, node, counted)
+  claim if are_old(parent.active) { @has_registers(automaton, parent.active, counted) }
 
   @plan.answers.clear()
   @plan.winner = none
@@ -198,9 +215,14 @@ fn Planner.begin(
   @questions.clear()
   @own.clear()
   @offers.clear()
+  @offered = proof_only([])
 
   for at, reached in parent.active {
     invariant are_distinct(@pending)
+    invariant if are_old(parent.active) {
+      have_their_recipes(automaton, parent.active, [], @pending)
+    }
+
     invariant every one in @pending {
       enters(automaton, parent.active[..at], node.name, Int(one.state))
     }
@@ -209,6 +231,7 @@ fn Planner.begin(
       if enters(automaton, parent.active[..at], node.name, state) { is_active(@pending, state) }
     }
 
+    prove register_of(parent.active, Int(reached.state)) == reached.register
     if automaton.child(reached.state, node.name) is some(next) {
       @pending.push(reached.moved_to(next))
     }
@@ -231,8 +254,10 @@ fn Planner.visit_next(
 ) {
   proved require automaton.is_valid() and @pending.size > 0
   proved require @is_searching(automaton, parent, node, kept.counts.states)
-  claim kept.only_knows_more_than(old kept)
+  proved require @has_registers(automaton, parent.active, kept.counts.states)
+  claim kept.only_knows_more_than(old kept) and identical(kept.captures, old kept.captures)
   claim @is_searching(automaton, parent, node, kept.counts.states)
+  claim @has_registers(automaton, parent.active, kept.counts.states)
   claim @stages.count(stage => stage != :visited) < old @stages.count(stage => stage != :visited)
     or (@stages.count(stage => stage != :visited) == old @stages.count(stage => stage != :visited)
       and @questions == old @questions
@@ -266,7 +291,23 @@ fn Planner.visit_next(
     @questions,
     kept.counts.states,
   )
-  follow_moves(edit @pending, edit @offers, automaton, reached, counter)
+  proof visit_keeps_registers(
+    automaton,
+    parent.active,
+    old self,
+    self,
+    reached,
+    counter,
+    old kept.counts.states,
+    kept.counts.states,
+  )
+  @follow_moves(
+    automaton,
+    proof_only(parent.active),
+    reached,
+    counter,
+    proof_only(kept.counts.states),
+  )
 }
 
 // Makes the best of the mode's rules that end at a state the winner, if it's the best so far.
@@ -347,47 +388,88 @@ fn open_questions(
 }
 
 // Follows a state's moves that every node passes.
-fn follow_moves(
-  edit pending: List<Reached>,
-  edit offers: Map<Offer, Register?>,
+fn Planner.follow_moves(
+  edit self,
   automaton: Automaton,
+  above: ProofOnly<List<Reached>>,
   reached: Reached,
   counter: Counter,
+  states: ProofOnly<List<StateId>>,
 ) {
   proved require automaton.is_valid() and Int(reached.state) < automaton.states.size
-  proved require are_distinct(pending)
-  proved require every one in pending {
+  proved require are_distinct(@pending)
+  proved require every one in @pending {
     not always_follows(automaton, Int(one.state), Int(reached.state))
   }
 
-  claim (old pending).is_prefix_of(pending) and are_distinct(pending)
-  claim every at in old pending.size..pending.size {
-    always_follows(automaton, Int(pending[at].state), Int(reached.state))
+  proved require @has_registers(automaton, above, states)
+    and has_its_recipe(automaton, above, @offered, reached)
+  proved require if automaton.states[reached.state].counts_siblings {
+    states.get(counter) == reached.state and @plan.counters().has(counter)
+  }
+
+  claim (old @pending).is_prefix_of(@pending) and are_distinct(@pending)
+  claim every at in old @pending.size..@pending.size {
+    always_follows(automaton, Int(@pending[at].state), Int(reached.state))
   }
 
   claim every state in 0..automaton.states.size {
-    if always_follows(automaton, state, Int(reached.state)) { is_active(pending, state) }
+    if always_follows(automaton, state, Int(reached.state)) { is_active(@pending, state) }
   }
 
-  state = automaton.states[reached.state]
-  if state.any_depth is some(next) { pending.push(reached.moved_to(next)) }
+  claim @has_registers(automaton, above, states)
 
-  spec before = pending
+  state = automaton.states[reached.state]
+  if state.any_depth is some(next) { @pending.push(reached.moved_to(next)) }
+
+  spec before = @pending
   for done, (id, next) in state.captures {
-    invariant before.is_prefix_of(pending) and pending.size == before.size + done
-    invariant every at in before.size..pending.size {
-      pending[at].state == state.captures[at - before.size].1
+    invariant before.is_prefix_of(@pending) and @pending.size == before.size + done
+    invariant every at in before.size..@pending.size {
+      @pending[at].state == state.captures[at - before.size].1
     }
 
-    invariant every at in 0..done { is_active(pending, Int(state.captures[at].1)) }
+    invariant every at in 0..done { is_active(@pending, Int(state.captures[at].1)) }
+    invariant @has_registers(automaton, above, states)
+      and has_its_recipe(automaton, above, @offered, reached)
 
     is_position = automaton.captures[id].source is :position
     offer = Offer { onto: reached.register, id, counter: if is_position { counter } else { 0 } }
-    pending.push(Reached {
+    prove recipe_of(automaton, above, Int(next))
+      == recipe_of(automaton, above, Int(reached.state))
+        .then(take_of(automaton, states, id, offer.counter))
+    @pending.push(Reached {
       state: next,
-      register: Register(offers.position_or_insert(offer, none)),
+      register: @register_for(offer, proof_only(automaton), above, states),
     })
   }
+}
+
+// Returns an offer's position, after adding it if it's new.
+inline fn Planner.register_for(
+  edit self,
+  offer: Offer,
+  automaton: ProofOnly<Automaton>,
+  above: ProofOnly<List<Reached>>,
+  states: ProofOnly<List<StateId>>,
+) -> Register {
+  proved require @has_registers(automaton, above, states)
+  proved require is_register(above, offer.onto, @offers.size)
+    and can_take(automaton, states, @plan.counters(), offer.id, offer.counter)
+  spec recipe =
+    recipe_at(old @offered, offer.onto).then(take_of(automaton, states, offer.id, offer.counter))
+  claim @has_registers(automaton, above, states) and (old @offered).is_prefix_of(@offered)
+  claim @offered.get(result) == recipe and @offers.size <= old @offers.size + 1
+
+  at = @offers.position_or_insert(offer, none)
+  @offered = proof_only(if at == @offered.size { @offered + [recipe] } else { @offered })
+  register_at(at)
+}
+
+fn register_at(position: Size) -> Register {
+  claim result == position
+
+  Register.of(position) else panic("a table has fewer than 2^30 states")
 }
 
 // Answers the last of the open questions, unless its answer can't matter.
@@ -395,7 +477,9 @@ fn Planner.ask_next(edit self, automaton: Automaton, parent: Context, node: Node
   proved require automaton.is_valid() and node.is_seen_by(automaton, counts)
   proved require @pending.is_empty() and @questions.size > 0
   proved require @is_searching(automaton, parent, node, counts.states)
+  proved require @has_registers(automaton, parent.active, counts.states)
   claim @is_searching(automaton, parent, node, counts.states)
+  claim @has_registers(automaton, parent.active, counts.states)
   claim @stages.count(stage => stage != :visited) == old @stages.count(stage => stage != :visited)
   claim 0 <= questions_left(automaton, @questions) < questions_left(automaton, old @questions)
 
@@ -437,6 +521,7 @@ fn Planner.ask_next(edit self, automaton: Automaton, parent: Context, node: Node
   @stages = proof_only(after_answer(automaton, @stages, answer))
   proof {
     describes_the_answer(automaton, node.sight, answer, old @stages)
+    answer_keeps_registers(automaton, parent.active, old self, self, counts.states)
     visited_alike(old @stages, @stages)
     answer_keeps_in_step(automaton, parent.active, node.name, answer, old @stages, @stages)
     answer_adds_pending(automaton, answer, old @stages, @stages, @found, @pending)
@@ -533,70 +618,173 @@ inline fn take_first(
   active.push(own.pop(is_before) else never)
 }
 
-fn Planner.write_script(edit self, automaton: Automaton, edit kept: Kept) {
-  claim kept.only_knows_more_than(old kept) and identical(kept.counts, old kept.counts)
+fn Planner.write_script(
+  edit self,
+  automaton: Automaton,
+  above: ProofOnly<List<Reached>>,
+  edit kept: Kept,
+) {
+  proved require automaton.has_shapes() and kept.is_for(automaton) and are_old(above)
+  proved require @is_ready_to_write(automaton, above, kept.counts.states)
+  claim kept.only_knows_more_than(old kept)
+    and kept.is_for(automaton)
+    and identical(kept.counts, old kept.counts)
   claim @plan.only_has_other_registers_than(old @plan)
+  claim @plan.has_script(automaton, above, kept.legend())
 
   @plan.script.loads.clear()
+  @plan.recipes = proof_only([])
+  @repeated.clear()
 
   // Children that need a new capture get all of their registers anew. Otherwise the old ones would
   // get further from the end with each level, and no two levels would have the same context.
   if @plan.next.active.any(reached => reached.register >= 0) {
-    @repeated.clear()
-    for at in 0..@plan.next.active.size {
-      invariant kept.only_knows_more_than(old kept) and identical(kept.counts, old kept.counts)
-      invariant @plan.only_has_other_registers_than(old @plan)
-
-      register = @plan.next.active[at].register
-      @plan.next.active[at].register = if register < 0 {
-        @repeat(register)
-      } else {
-        @accept(automaton, register, edit kept)
-      }
-    }
+    @renew_registers(automaton, above, edit kept)
   }
 
-  lasting = @plan.script.loads.size
+  lasting = register_at(@plan.script.loads.size)
   @plan.script.kept = u32(lasting)
-  for edit reached in @plan.next.active { reached.register -= Register(lasting) }
+  spec unshifted = @plan.next.active
+  for at in 0..@plan.next.active.size {
+    invariant @plan.next.active.size == unshifted.size and every one, reached in @plan.next.active {
+      reached.state == unshifted[one].state
+        and reached.register == unshifted[one].register - if one < at { lasting } else { 0 }
+    }
 
+    @plan.next.active[at].register -= lasting
+  }
+
+  prove @plan.has_next_registers(above)
   if @plan.winner is some(Winner { rule, register }) {
-    @plan.winner = Winner { rule, register: @accept(automaton, register, edit kept) }
+    @plan.winner = Winner { rule, register: @accept(automaton, above, register, edit kept) }
+  }
+}
+
+fn Planner.renew_registers(
+  edit self,
+  automaton: Automaton,
+  above: ProofOnly<List<Reached>>,
+  edit kept: Kept,
+) {
+  proved require @is_writing(automaton, above, kept) and @plan.has_wanted(above, @offered)
+  claim @is_writing(automaton, above, kept)
+    and kept.only_knows_more_than(old kept)
+    and identical(kept.counts, old kept.counts)
+  claim @plan.only_has_other_registers_than(old @plan) and @plan.winner == old @plan.winner
+  claim every at, reached in @plan.next.active {
+    @plan.recipes.get(reached.register) == @plan.wanted[at]
+  }
+
+  for at in 0..@plan.next.active.size {
+    invariant @is_writing(automaton, above, kept)
+    invariant kept.only_knows_more_than(old kept) and identical(kept.counts, old kept.counts)
+    invariant @plan.only_has_other_registers_than(old @plan)
+    invariant every done in 0..at {
+      @plan.recipes.get(@plan.next.active[done].register) == @plan.wanted[done]
+    }
+
+    invariant every left in at..@plan.next.active.size {
+      @plan.next.active[left] == (old @plan.next.active)[left]
+    }
+
+    register = @plan.next.active[at].register
+    @plan.next.active[at].register = if register < 0 {
+      @repeat(proof_only(automaton), above, register, proof_only(kept))
+    } else {
+      @accept(automaton, above, register, edit kept)
+    }
   }
 }
 
 // Has the script add a copy of an old register, if it doesn't yet, and returns the copy.
-fn Planner.repeat(edit self, register: Register) -> Register {
-  added = Register(@plan.script.loads.size)
+fn Planner.repeat(
+  edit self,
+  automaton: ProofOnly<Automaton>,
+  above: ProofOnly<List<Reached>>,
+  register: Register,
+  kept: ProofOnly<Kept>,
+) -> Register {
+  proved require @is_writing(automaton, above, kept)
+    and register < 0
+    and is_register(above, register, 0)
+  claim @is_writing(automaton, above, kept) and (old @plan.recipes).is_prefix_of(@plan.recipes)
+  claim @plan.recipes.get(result) == Recipe { base: register, takes: [] }
+
+  added = register_at(@plan.script.loads.size)
   repeated = @repeated.get_or_insert(register, added)
-  if repeated == added { @plan.script.loads.push(:repeat(register)) }
+  if repeated == added {
+    @plan.script.loads.push(:repeat(register))
+    @plan.recipes = proof_only(@plan.recipes + [Recipe { base: register, takes: [] }])
+  }
+
   repeated
 }
 
 // Has the script make those of a chain's captures that it doesn't yet, and returns its register.
-fn Planner.accept(edit self, automaton: Automaton, last: Register, edit kept: Kept) -> Register {
+fn Planner.accept(
+  edit self,
+  automaton: Automaton,
+  above: ProofOnly<List<Reached>>,
+  last: Register,
+  edit kept: Kept,
+) -> Register {
+  proved require @is_writing(automaton, above, kept) and is_register(above, last, @offered.size)
+  claim @is_writing(automaton, above, kept) and (old @plan.recipes).is_prefix_of(@plan.recipes)
   claim kept.only_knows_more_than(old kept) and identical(kept.counts, old kept.counts)
+  claim is_made(above, @plan.recipes, result, @offered, last)
 
+  @unmade.clear()
   var register = last
-  while register >= 0 {
-    if @offers.value_at(register) is some(made) {
-      register = made
-      break
-    }
+  while register >= 0 and @offers.value_at(register) is none {
+    invariant is_register(above, register, @offered.size) and @lists_unmade(last, register)
+    decreases register
 
     @unmade.push(register)
     register = @offers.key_at(register).onto
   }
 
-  while @unmade.pop() is some(at) {
-    invariant kept.only_knows_more_than(old kept) and identical(kept.counts, old kept.counts)
+  spec var onto = register
+  if register >= 0 { register = @offers.value_at(register) else never }
 
-    Offer { id, counter, .. } = @offers.key_at(at)
-    sheet = kept.sheet_for(automaton.captures[id])
-    @plan.script.loads.push(:capture(register, id, sheet, counter))
-    register = Register(@plan.script.loads.size - 1)
-    @offers.value_at(at) = register
+  while @unmade.pop() is some(at) {
+    invariant @is_writing(automaton, above, kept)
+      and (old @plan.recipes).is_prefix_of(@plan.recipes)
+    invariant kept.only_knows_more_than(old kept) and identical(kept.counts, old kept.counts)
+    invariant @lists_unmade(last, onto) and is_made(above, @plan.recipes, register, @offered, onto)
+    decreases @unmade.size
+
+    register = @make(automaton, above, at, register, edit kept)
+    spec onto = at
   }
 
+  register
+}
+
+// Has the script make one capture, onto a register that has those before it.
+inline fn Planner.make(
+  edit self,
+  automaton: Automaton,
+  above: ProofOnly<List<Reached>>,
+  offer: Register,
+  onto: Register,
+  edit kept: Kept,
+) -> Register {
+  proved require @is_writing(automaton, above, kept)
+    and 0 <= offer < @offers.size
+    and @offers.value_at(offer) is none
+  proved require is_made(above, @plan.recipes, onto, @offered, @offers.key_at(offer).onto)
+  claim @is_writing(automaton, above, kept) and (old @plan.recipes).is_prefix_of(@plan.recipes)
+  claim kept.only_knows_more_than(old kept) and identical(kept.counts, old kept.counts)
+  claim @plan.recipes.get(result) == @offered[offer]
+  claim @offers.size == old @offers.size and every at, entry in @offers.entry_list() {
+    entry.key == (old @offers).entry_list()[at].key
+      and (at == offer or entry.value == (old @offers).entry_list()[at].value)
+  }
+
+  Offer { id, counter, .. } = @offers.key_at(offer)
+  register = register_at(@plan.script.loads.size)
+  @plan.script.loads.push(:capture(onto, id, kept.sheet_for(automaton, id), counter))
+  @plan.recipes = proof_only(@plan.recipes + [@offered[offer]])
+  @offers.value_at(offer) = register
   register
 }

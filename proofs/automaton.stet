@@ -1,11 +1,17 @@
 part of automaton
 
-// The path is all the moves from the start, and the name is the number of a named child's.
-pub spec data Edge { source: StateId, move: Move, name: Number, path: List<Move> }
+// The path is all the moves from the start, and the name and the capture are the move's numbers.
+pub spec data Edge {
+  source: StateId,
+  move: Move,
+  name: Number,
+  capture: CaptureId,
+  path: List<Move>,
+}
 
 // Only its path means anything.
 spec fn start_edge() -> Edge {
-  Edge { source: StateId(0), move: :any_child, name: 0, path: [] }
+  Edge { source: StateId(0), move: :any_child, name: 0, capture: 0, path: [] }
 }
 
 pub spec fn is_test(move: Move) -> Bool { move is :attribute(_) | :position(_) }
@@ -63,7 +69,8 @@ pub spec fn Automaton.is_valid(self) -> Bool {
   @has_edges()
     and has_plain_moves(@states, @edges)
     and has_children(@states, @edges, @children, @names.texts)
-    and has_captures(@states, @edges, @captures.size)
+    and has_captures(@states, @edges, @captures)
+    and @has_shapes()
     and @has_routes()
     and @has_lasting()
     and @has_ends()
@@ -80,7 +87,35 @@ pub spec fn Builder.is_valid(self) -> Bool {
     and @automaton.ends.size == @automaton.rules.size
 }
 
-spec fn Builder.has_tree(self) -> Bool { is_tree(@automaton, @names, @targets) }
+spec fn Builder.has_tree(self) -> Bool {
+  is_tree(@automaton, @names, @targets) and @has_capture_tables()
+}
+
+spec fn Builder.has_capture_tables(self) -> Bool {
+  @automaton.has_shapes()
+    and @captures.size == @automaton.captures.size
+    and (every at, entry in @captures.entry_list() {
+      entry.value == at and @automaton.captures[at].is_for(entry.key.1)
+    })
+    and @automaton.shape_names.size == @shapes.size + 1
+    and every at, entry in @shapes.entry_list() {
+      entry.value == at + 1 and @automaton.shape_names[at + 1] == entry.key.1
+    }
+}
+
+pub spec fn Automaton.has_shapes(self) -> Bool {
+  @shape_names.get(empty_shape) == "" and every capture in @captures {
+    capture.shape != empty_shape and @shape_names.get(capture.shape) == capture.name
+  }
+}
+
+pub spec fn SharedCapture.is_for(self, capture: Capture) -> Bool {
+  @name == capture.name and match @source {
+    :attribute(needle) => capture.source == :attribute(needle.text)
+    :node_name => capture.source is :node_name
+    :position => capture.source is :position
+  }
+}
 
 spec fn is_tree(
   automaton: Automaton,
@@ -91,7 +126,7 @@ spec fn is_tree(
   automaton.has_edges()
     and has_plain_moves(states, edges)
     and has_children(states, edges, automaton.children, names.entry_list().map(entry => entry.key))
-    and has_captures(states, edges, automaton.captures.size)
+    and has_captures(states, edges, automaton.captures)
     and has_targets(edges, targets)
     and (every at, entry in names.entry_list() { entry.value == at + 1 })
     and (every state in states { state.switches.is_empty() })
@@ -161,19 +196,21 @@ pub spec fn has_children(
     }
 }
 
-pub spec fn has_captures(states: [State], edges: [Edge], captures: Int) -> Bool {
+pub spec fn has_captures(states: [State], edges: [Edge], captures: [SharedCapture]) -> Bool {
   (every source, state in states {
     every at, entry in state.captures {
-      entry.0 < captures
-        and 0 < Int(entry.1) < edges.size
+      0 < Int(entry.1) < edges.size
+        and edges[Int(entry.1)].capture == entry.0
         and Int(edges[Int(entry.1)].source) == source
         and edges[Int(entry.1)].move is :capture(_)
         and every earlier in 0..at { state.captures[earlier].1 != entry.1 }
     }
   })
     and every target in 1..edges.size {
-      if edges[target].move is :capture(_) {
-        Int(edges[target].source) < states.size
+      if edges[target].move is :capture(capture) {
+        edges[target].capture < captures.size
+          and captures[edges[target].capture].is_for(capture)
+          and Int(edges[target].source) < states.size
           and any entry in states[Int(edges[target].source)].captures { Int(entry.1) == target }
       }
     }
@@ -389,7 +426,7 @@ proof fn keeps_tree(
 ) {
   require is_tree(before, names, targets), have_same_moves(after.states, before.states)
   require after.edges == before.edges, identical(after.children, before.children)
-  require after.captures.size == before.captures.size,
+  require identical(after.captures, before.captures),
     after.switches.is_empty(),
     after.owners.is_empty(),
     after.deciders.is_empty()
@@ -406,7 +443,8 @@ proof fn is_finished(
     before.has_routes(),
     before.has_lasting(),
     before.has_ends()
-  require before.ends.size == before.rules.size,
+  require before.has_shapes(),
+    before.ends.size == before.rules.size,
     before.names.texts == names.entry_list().map(entry => entry.key)
   require automaton.only_adds_switches_to(before),
     automaton.has_switches(),

@@ -113,6 +113,7 @@ pub spec fn Plan.is_right_for(
   @has_right_winner(automaton, parent, name, sight)
     and @has_right_counts(automaton, parent, name, sight)
     and @has_right_context(automaton, parent, name, sight)
+    and @has_right_recipes(automaton, parent, name, sight)
 }
 
 pub spec fn Plan.has_right_winner(
@@ -538,6 +539,7 @@ spec fn Plan.only_has_other_registers_than(self, before: Plan) -> Bool {
     and @counter == before.counter
     and @script.counters == before.script.counters
     and @counted == before.counted
+    and @wanted == before.wanted
     and @winner?.rule == before.winner?.rule
     and @next.mode == before.next.mode
     and @next.active.size == before.next.active.size
@@ -930,7 +932,9 @@ proof fn finds_a_sound_plan(
 ) {
   require automaton.is_valid(), searched.is_searching(automaton, parent, node, states)
   require searched.pending.is_empty(), searched.questions.is_empty()
-  require identical(plan, Plan { ..searched.plan, next: plan.next })
+  require identical(plan, Plan { ..searched.plan, next: plan.next, wanted: plan.wanted })
+  require has_merged_recipes(automaton, parent.active, searched, plan.next.active)
+  require plan.wanted == recipes_of(searched.offered, plan.next.active)
   require is_next_context(automaton, parent, searched.own.items(), plan.winner?.rule, plan.next)
   claim plan.is_sound(automaton, parent, node.name, node.attributes.is_empty())
 
@@ -957,7 +961,9 @@ proof fn finds_a_right_plan(
 ) {
   require automaton.is_valid(), searched.is_searching(automaton, parent, node, states)
   require is_settled(automaton, parent.active, node.name, sight, searched.stages)
-  require identical(plan, Plan { ..searched.plan, next: plan.next })
+  require identical(plan, Plan { ..searched.plan, next: plan.next, wanted: plan.wanted })
+  require has_merged_recipes(automaton, parent.active, searched, plan.next.active)
+  require plan.wanted == recipes_of(searched.offered, plan.next.active)
   require is_next_context(automaton, parent, searched.own.items(), plan.winner?.rule, plan.next)
   claim plan.is_right_for(automaton, parent, node.name, sight)
 
@@ -989,6 +995,7 @@ proof fn finds_a_right_plan(
   prove plan.has_right_winner(automaton, parent, node.name, sight)
   prove plan.has_right_counts(automaton, parent, node.name, sight)
   prove plan.has_right_context(automaton, parent, node.name, sight)
+  prove plan.has_right_recipes(automaton, parent, node.name, sight)
   unfold plan.is_right_for(automaton, parent, node.name, sight)
 }
 

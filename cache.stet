@@ -8,9 +8,10 @@ must only panic explicitly
 
 part proofs/cache
 
-import ./automaton { Automaton, RuleId, StateId }
+import ./automaton { Automaton, RuleId }
 import ./counts { Counter, Counts }
 import ./dictionary { Number }
+import ./kept { Legend }
 import ./planner { Answer, Context, Node, Plan, Question, Register, Script, Sight }
 import ./rows { Link, Row, Rows, no_link }
 
@@ -109,7 +110,7 @@ pub inline fn Cache.follow(
   node: Node,
 ) -> Link {
   proved require @is_ready_for(visit, node) and identical(automaton, visit.automaton)
-  proved require counts.states == visit.states and node.is_seen_by(automaton, counts)
+  proved require counts.states == visit.legend.states and node.is_seen_by(automaton, counts)
   proved require is_question(link) and @suits(link, visit)
   claim @suits(result, visit) and (not is_question(result) or result / 4 > link / 4)
 
@@ -121,14 +122,15 @@ pub inline fn Cache.follow(
 }
 
 pub inline fn Cache.action(self, link: Link, visit: ProofOnly<Visit>) -> read Action {
-  proved require @is_valid(visit.automaton, visit.states)
+  proved require @is_valid(visit.automaton, visit.legend)
     and is_action(link)
     and @suits(link, visit)
 
   // Whichever node it was cached for, it comes from a plan that's right for this one.
   spec plan = @plan_at(link, visit)
   claim @carries_out(result, plan)
-    and plan.is_well_formed(visit.automaton, visit.states)
+    and plan.is_well_formed(visit.automaton, visit.legend.states)
+    and plan.has_script(visit.automaton, visit.parent.active, visit.legend)
     and plan.is_right_for(visit.automaton, visit.parent, visit.name, visit.sight)
 
   proof finds_a_plan(self, link, visit)
@@ -153,10 +155,10 @@ pub fn Cache.row_for(
   edit self,
   automaton: Automaton,
   context: Context,
-  states: ProofOnly<List<StateId>>,
+  legend: ProofOnly<Legend>,
 ) -> Row {
-  proved require @is_valid(automaton, states) and planner.is_context(automaton, context.active)
-  claim @is_valid(automaton, states) and @only_adds_to(old self)
+  proved require @is_valid(automaton, legend) and planner.is_context(automaton, context.active)
+  claim @is_valid(automaton, legend) and @only_adds_to(old self)
   claim @stands_for(result, context)
 
   if context.active.is_empty() { return no_row }
@@ -168,7 +170,7 @@ pub fn Cache.row_for(
     @contexts.value_at(at) = row
     add_items(edit @items, context.active.size)
     @purposes = proof_only(@purposes.with_entry(row, :names(context)))
-    proof keeps_its_links(old self, self, automaton, states)
+    proof keeps_its_links(old self, self, automaton, legend)
   }
 
   @contexts.value_at(at)
@@ -185,10 +187,11 @@ pub fn Cache.add(
 ) -> Link {
   proved require @is_ready_for(visit, node) and identical(automaton, visit.automaton)
   proved require parent != no_row and @stands_for(parent, visit.parent)
-  proved require plan.is_well_formed(automaton, visit.states)
+  proved require plan.is_well_formed(automaton, visit.legend.states)
+  proved require plan.has_script(automaton, visit.parent.active, visit.legend)
   proved require plan.is_sound(automaton, visit.parent, node.name, node.attributes.is_empty())
   proved require node.sight.agrees_with(automaton, node.attributes.is_empty(), plan.answers)
-  claim @is_valid(automaton, visit.states) and @only_adds_to(old self)
+  claim @is_valid(automaton, visit.legend) and @only_adds_to(old self)
   claim is_action(result) and @suits(result, visit)
 
   spec start = Trail {
@@ -200,17 +203,17 @@ pub fn Cache.add(
 
   var row = parent, symbol = first_symbol(node)
   for at, answer in plan.answers {
-    invariant @is_valid(automaton, visit.states) and @only_adds_to(old self)
+    invariant @is_valid(automaton, visit.legend) and @only_adds_to(old self)
     invariant @rows.has_slot(row, symbol)
     invariant @trail_to(row, symbol) == Trail { ..start, answers: plan.answers[..at] }
 
-    row = @question_row(automaton, row, symbol, answer.question, proof_only(visit.states))
+    row = @question_row(automaton, row, symbol, answer.question, proof_only(visit.legend))
     symbol = answer.symbol
   }
 
   spec asked = self
   action = Action {
-    row: @row_for(automaton, plan.next, proof_only(visit.states)),
+    row: @row_for(automaton, plan.next, proof_only(visit.legend)),
     rule: plan.winner?.rule,
     register: plan.winner?.register else -1,
     counter: plan.counter,
@@ -231,11 +234,11 @@ fn Cache.question_row(
   row: Row,
   symbol: Size,
   question: Question,
-  states: ProofOnly<List<StateId>>,
+  legend: ProofOnly<Legend>,
 ) -> Row {
-  proved require @is_valid(automaton, states) and @rows.has_slot(row, symbol)
-  proved require question.is_valid(automaton, states)
-  claim @is_valid(automaton, states) and @only_adds_to(old self)
+  proved require @is_valid(automaton, legend) and @rows.has_slot(row, symbol)
+  proved require question.is_valid(automaton, legend.states)
+  claim @is_valid(automaton, legend) and @only_adds_to(old self)
   claim (old self).trail_to(row, symbol) is some(trail)
     and @purposes.get(result) == :question(trail, question)
 
@@ -250,12 +253,12 @@ fn Cache.question_row(
   asked = automaton.switches[switch]
   added = @rows.add(switch, argument, asked.symbol_count())
   @purposes = proof_only(@purposes.with_entry(added, :question(trail, question)))
-  proof keeps_its_links(old self, self, automaton, states)
+  proof keeps_its_links(old self, self, automaton, legend)
 
   spec unlinked = self
   kind = if asked.tests_values() { value_question_kind } else { other_question_kind }
   @rows.set_link(row, symbol, 4 * added + kind)
-  proof takes_a_link(unlinked, self, automaton, states, row, symbol, 4 * added + kind)
+  proof takes_a_link(unlinked, self, automaton, legend, row, symbol, 4 * added + kind)
   added
 }
 
@@ -267,20 +270,20 @@ fn Cache.add_action(
   lesson: ProofOnly<Lesson>,
   visit: ProofOnly<Visit>,
 ) -> Link {
-  proved require @is_valid(visit.automaton, visit.states) and @rows.has_slot(row, symbol)
+  proved require @is_valid(visit.automaton, visit.legend) and @rows.has_slot(row, symbol)
   proved require @trail_to(row, symbol) == lesson.trail and lesson.trail.fits(visit)
-  proved require lesson.is_sound(visit.automaton, visit.states)
+  proved require lesson.is_sound(visit.automaton, visit.legend)
     and @carries_out(action, lesson.plan)
-  claim @is_valid(visit.automaton, visit.states) and @only_adds_to(old self)
+  claim @is_valid(visit.automaton, visit.legend) and @only_adds_to(old self)
   claim is_action(result) and @suits(result, visit)
 
   at = @actions.position_or_insert(action, ())
   if at > rows.max_position { panic("a cache has fewer than 2^30 actions") }
 
-  proof keeps_its_links(old self, self, visit.automaton, visit.states)
+  proof keeps_its_links(old self, self, visit.automaton, visit.legend)
   spec unlearned = self
   @lessons = proof_only(@lessons + [Lesson { ..lesson, action: at }])
-  proof takes_a_lesson(unlearned, self, visit.automaton, visit.states, Lesson {
+  proof takes_a_lesson(unlearned, self, visit.automaton, visit.legend, Lesson {
     ..lesson,
     action: at,
   })
@@ -288,13 +291,13 @@ fn Cache.add_action(
   spec unlinked = self
   link = Link(4 * at) + action_kind
   @rows.set_link(row, symbol, link)
-  proof takes_a_link(unlinked, self, visit.automaton, visit.states, row, symbol, link)
+  proof takes_a_link(unlinked, self, visit.automaton, visit.legend, row, symbol, link)
   link
 }
 
 fn Cache.add_script(edit self, script: Script, visit: ProofOnly<Visit>) -> ScriptId {
-  proved require @is_valid(visit.automaton, visit.states)
-  claim @is_valid(visit.automaton, visit.states) and @only_adds_to(old self)
+  proved require @is_valid(visit.automaton, visit.legend)
+  claim @is_valid(visit.automaton, visit.legend) and @only_adds_to(old self)
   claim @runs(result, script)
 
   if script.loads.is_empty() and script.counters.is_empty() { return 0 }
@@ -305,6 +308,6 @@ fn Cache.add_script(edit self, script: Script, visit: ProofOnly<Visit>) -> Scrip
     add_items(edit @items, script.loads.size + script.counters.size)
   }
 
-  proof keeps_its_links(old self, self, visit.automaton, visit.states)
+  proof keeps_its_links(old self, self, visit.automaton, visit.legend)
   ScriptId(at + 1)
 }

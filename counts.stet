@@ -64,7 +64,7 @@ pub fn Counts.next_position(self, counter: Counter, depth: Size) -> Int {
 
 // The position of the node that was counted last.
 pub fn Counts.position(self, counter: Counter) -> Int {
-  require counter < @latest.size
+  proved require counter < @states.size
   claim every depth: Size {
     if depth >= @deepest() and @reached(@states[counter], depth) > 0 {
       result == @reached(@states[counter], depth)

@@ -1,11 +1,16 @@
 // What the open nodes keep apart from their frames. Most nodes keep nothing, so each item says
 // which depth it belongs to, and frames don't have to say where their items start.
 
+must only panic explicitly
+
+part proofs/kept
+
 import ./attribute { Attribute, value_of }
 import ./automaton { Automaton, CaptureId, SharedCapture, StateId }
 import ./captures { Captures, Chain, SheetId, empty_chain, is_live }
 import ./counts { Counter, Counts }
-import ./planner { Register, Script }
+import ./meaning { Captured, PlainNode }
+import ./planner { Load, Plan, Reached, Recipe, Register, Script, Take, is_register, recipe_at }
 
 // What a register holds, and the depth of the node that added it.
 pub data Held { chain: Chain, depth: Size }
@@ -22,7 +27,10 @@ pub type Kept {
   claim every at in 0..@registers.size {
     every later in at..@registers.size { @registers[at].depth <= @registers[later].depth }
   }
-  claim every held in @registers { held.depth <= @depth }
+  claim every held in @registers {
+    held.depth <= @depth and is_live(held.chain, @captures.values, held.depth)
+  }
+  claim every one in @captures.covered { one.depth <= @depth }
   claim every value in @captures.values { value.depth <= @depth }
   // No text is kept apart from the values'.
   claim @captures.text.size == @captures.values[@captures.values.size - 1].end
@@ -31,6 +39,8 @@ pub type Kept {
 
 pub fn Kept.new() -> Kept {
   claim result.depth == 0 and result.counts.all.size == 1 and result.counts.states.is_empty()
+  claim result.holds(Snapshot { contents: [[]], chain: none, shown: [] }, 0)
+  claim every automaton: Automaton { not automaton.has_shapes() or result.is_for(automaton) }
 
   Kept {}
 }
@@ -51,6 +61,8 @@ pub fn Kept.sheet_for(edit self, automaton: Automaton, id: CaptureId) -> SheetId
 }
 
 pub inline fn Kept.chain_in(self, register: Register) -> Chain {
+  proved require -@registers.size <= register < 0
+
   @registers[@registers.size + register].chain
 }
 
@@ -64,10 +76,17 @@ pub inline fn Kept.count(edit self, counter: Counter, depth: Size) {
   @depth = depth - 1
 }
 
-pub inline fn Kept.is_shown(self, chain: Chain) -> Bool { @captures.is_shown(chain) }
+pub inline fn Kept.is_shown(self, chain: Chain) -> Bool {
+  proved require chain.sheet < @captures.names.size
+
+  @captures.is_shown(chain)
+}
 
 pub inline fn Kept.show(edit self, chain: Chain, depth: Size) {
-  proved require @depth <= depth
+  proved require @depth <= depth and is_live(chain, @captures.values, depth)
+  proved require every one in @captures.covered { one.depth < depth }
+  claim @captures.shows(chain.sheet) == chain.serial and @captures.has_shapes_of(old @captures)
+  claim @depth == depth and @preserves(old self, depth)
 
   @captures.show(chain, depth)
   @depth = depth
@@ -82,11 +101,26 @@ pub fn Kept.run(
   name: Str,
   attributes: [Attribute],
   depth: Size,
+  plan: ProofOnly<Plan>,
+  above: ProofOnly<List<Reached>>,
 ) -> Chain {
-  proved require @depth < depth
-  proved require every counter in script.counters { counter < @counts.states.size }
-  claim @depth == depth and @adds_to(old self, depth)
+  proved require @depth < depth and script == plan.script and @can_run(automaton, plan, above)
+  proved require wanted == -1 or is_register(above, wanted, plan.recipes.size)
+  proved require if plan.counter is some(first) {
+    @counts.reached(@counts.states[first], depth) > 0
+  }
+
+  claim @depth == depth and @adds_to(old self, depth) and @captures.has_shapes_of(old @captures)
   claim @counts.has_counted(old @counts, script.counters, depth)
+  claim @has_made(plan, result, wanted, Making {
+    automaton,
+    node: PlainNode { name, attributes },
+    counts: @counts,
+    depth,
+    contents: (old self).contents(),
+  })
+
+  claim @preserves(old self, depth)
 
   base = @registers.size
   @depth = depth
@@ -97,31 +131,63 @@ pub fn Kept.run(
     @counts.add(counter, depth)
   }
 
-  spec counted = @counts
-  for load in script.loads {
-    invariant @adds_to(old self, depth) and identical(@counts, counted)
+  spec making = Making {
+    automaton,
+    node: PlainNode { name, attributes },
+    counts: @counts,
+    depth,
+    contents: (old self).contents(),
+  }
 
-    chain = match load {
-      :repeat(register) => @registers[base + register].chain
-      :capture(onto, id, sheet, counter) => {
-        before = @registers[base + onto].chain
-        match automaton.captures[id].source {
-          :attribute(key) => match value_of(attributes, key) {
-            some(value) => @captures.extend(before, depth, sheet, value)
-            none => before
-          }
-          :node_name => @captures.extend(before, depth, sheet, name)
-          :position => @captures.extend_by_number(before, depth, sheet, @counts.position(counter))
-        }
-      }
+  prove every counter in plan.counters() { @counts.reached(@counts.states[counter], depth) > 0 }
+  for at, load in script.loads {
+    invariant @only_loads_more_than(old self, depth) and @registers.size == base + at
+    invariant every made in base..base + at {
+      @held_in(made) == making.chain_for(plan.recipes[made - base])
     }
 
-    @registers.push(Held { chain, depth })
+    prove plan.has_load(automaton, above, @legend(), at)
+    spec before = self
+    @load(automaton, load, base, name, attributes)
+    proof loads_its_recipe(old self, before, self, plan, above, making, at)
   }
 
   chain = @registers[base + wanted].chain
   @registers.truncate(base + script.kept)
+  proof loading_preserves(old self, self, depth)
   chain
+}
+
+// Adds a register for the innermost node. `base` is how many there were before its first.
+inline fn Kept.load(
+  edit self,
+  automaton: Automaton,
+  load: Load,
+  base: Size,
+  name: Str,
+  attributes: [Attribute],
+) {
+  proved require @can_load(automaton, load, base) and @counts.deepest() <= @depth
+  claim @only_loads_more_than(old self, @depth) and @registers.size == old @registers.size + 1
+  claim @held_in(old @registers.size)
+    == (old self).loaded_by(automaton, load, base, PlainNode { name, attributes })
+
+  chain = match load {
+    :repeat(register) => @registers[base + register].chain
+    :capture(onto, id, sheet, counter) => {
+      before = @registers[base + onto].chain
+      match automaton.captures[id].source {
+        :attribute(key) => match value_of(attributes, key) {
+          some(value) => @captures.extend(before, @depth, sheet, value)
+          none => before
+        }
+        :node_name => @captures.extend(before, @depth, sheet, name)
+        :position => @captures.extend_by_number(before, @depth, sheet, @counts.position(counter))
+      }
+    }
+  }
+
+  @registers.push(Held { chain, depth: @depth })
 }
 
 // Forgets the deepest node, which has closed.
@@ -129,6 +195,8 @@ pub fn Kept.release(edit self) {
   require @depth > 0
   claim @depth < old @depth and (old self).adds_to(self, old @depth)
   claim @counts.has_released(old @counts, old @depth)
+  claim @preserves(old self, old @depth) and @captures.has_shapes_of(old @captures)
+  claim terminates
 
   depth = @depth
   while @registers[@registers.size - 1].depth == depth { _ = @registers.pop() }
@@ -136,56 +204,5 @@ pub fn Kept.release(edit self) {
   @counts.release(depth)
   @depth =
     max(max(@registers[@registers.size - 1].depth, @captures.deepest()), @counts.deepest() - 1)
-}
-
-// Whether it has all of the other's registers and values, and any more are at this depth or deeper.
-pub spec fn Kept.adds_to(self, other: Kept, depth: Int) -> Bool {
-  other.registers.is_prefix_of(@registers)
-    and other.captures.values.is_prefix_of(@captures.values)
-    and other.captures.text.bytes.is_prefix_of(@captures.text.bytes)
-    and (every at in other.registers.size..@registers.size { @registers[at].depth >= depth })
-    and (every at in other.captures.values.size..@captures.values.size {
-      @captures.values[at].depth >= depth
-    })
-}
-
-// Whether it only differs in having more counters and sheets.
-pub spec fn Kept.only_knows_more_than(self, before: Kept) -> Bool {
-  @registers == before.registers
-    and @depth == before.depth
-    and @captures.only_has_more_sheets_than(before.captures)
-    and @counts.only_knows_more_than(before.counts)
-}
-
-pub proof fn adds_more(first: Kept, second: Kept, third: Kept, depth: Int, deeper: Int) {
-  require second.adds_to(first, depth), third.adds_to(second, deeper), depth <= deeper
-  claim third.adds_to(first, depth)
-}
-
-// Releasing a node leaves what its ancestors had.
-pub proof fn adds_less(first: Kept, second: Kept, third: Kept, depth: Int, deeper: Int) {
-  require second.adds_to(first, depth), second.adds_to(third, deeper), first.depth < depth <= deeper
-  claim third.adds_to(first, depth)
-
-  prove first.registers.size <= third.registers.size by {
-    cases first.registers.size <= third.registers.size
-  }
-
-  prove first.captures.values.size <= third.captures.values.size
-  prove first.captures.text.size <= third.captures.text.size
-}
-
-// The state that each counter stands for, and each sheet's name.
-pub spec data Legend { states: List<StateId>, names: List<Text> }
-
-pub spec fn Kept.legend(self) -> Legend {
-  Legend { states: @counts.states, names: @captures.names }
-}
-
-pub spec fn Legend.adds_to(self, before: Legend) -> Bool {
-  before.states.is_prefix_of(@states) and before.names.is_prefix_of(@names)
-}
-
-pub spec fn Kept.is_for(self, automaton: Automaton) -> Bool {
-  @captures.has_names_from(automaton.shape_names)
+  proof releasing_preserves(old self, self)
 }

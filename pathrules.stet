@@ -214,7 +214,7 @@ pub inline fn Matcher.open(
   attributes: [(Str, Str)] = [],
 ) -> Decision<Outcome> {
   claim @depth() == (old self).depth() + 1
-  claim result.descend == @stack.descend()
+  claim result.descend == @stack.descend() and @is_winner(result.winner)
 
   frame = @stack.open(@rule_table.automaton, name, attributes)
   Decision { winner: @winner_of(frame), descend: frame.descend() }
@@ -226,17 +226,32 @@ pub fn Matcher.close(edit self) fails NothingOpen {
   claim if fails { identical(self, old self) } else { @depth() == (old self).depth() - 1 }
 
   if @depth() == 0 { fail NothingOpen {} }
-  @stack.close()
+  @stack.close(proof_only(@rule_table.automaton))
 }
 
 // Returns the rule that the innermost open node got, for handling its text or its end.
-pub inline fn Matcher.winner(self) -> Match<Outcome>? { @winner_of(@stack.innermost()) }
+pub inline fn Matcher.winner(self) -> Match<Outcome>? {
+  claim @is_winner(result)
+
+  @winner_of(@stack.innermost())
+}
 
 inline fn Matcher.winner_of(self, frame: Frame) -> Match<Outcome>? {
-  claim result?.rule == frame.rule
-  claim if result is some(winner) { identical(winner.outcome, @rule_table.outcomes[winner.rule]) }
+  proved require frame == @stack.innermost()
+  claim @is_winner(result)
 
+  proof stack.shows_its_winner(@stack, @rule_table.automaton)
   rule = try frame.rule
   captures = @stack.kept.captures.shown_by(frame.sheet)
   Match { rule, outcome: @rule_table.outcomes[rule], captures }
+}
+
+// Whether this has the rule and the captures that the stack has for the innermost open node.
+internal spec fn Matcher.is_winner(self, winner: Match<Outcome>?) -> Bool {
+  found = winner else return @stack.innermost().rule is none
+  @stack.innermost().rule is some(rule)
+    and rule == found.rule
+    and rule < @rule_table.outcomes.size
+    and identical(found.outcome, @rule_table.outcomes[rule])
+    and meaning.has_entries(found.captures, @stack.shown())
 }

@@ -1,12 +1,15 @@
 // Runs an automaton down a tree, and keeps the active states of each node that's open. A frame has
 // those as a row of the cache, so the nodes that have the same ones share them.
 
+part proofs/stack
+
 import ./attribute { Attribute }
 import ./automaton { Automaton, ModeId, RuleId, StateId }
 import ./cache { Action, Cache, Visit, no_row }
-import ./captures { SheetId }
+import ./captures { Chain, SheetId }
 import ./counts { Counter, Counts }
-import ./kept { Kept }
+import ./kept { Kept, Making, Snapshot }
+import ./meaning { Captured, PlainNode }
 import ./planner { Node, Plan, Planner, Reached, Sight }
 import ./rows { Link, Row, no_link }
 
@@ -26,7 +29,7 @@ pub type Stack {
   // The number of open nodes below a frame that has no row. They need no frames.
   pub readonly skipped: Size = 0,
 
-  pub readonly kept: Kept = Kept.new(),
+  pub readonly kept: Kept,
   pub readonly cache: Cache,
   planner: Planner = Planner.new(),
 
@@ -35,12 +38,13 @@ pub type Stack {
   cache_allowance: Int,
   cache_limit: Int,
 
-  // For each frame, the plan that its node followed.
+  // For each frame, the plan that its node followed, and what it had captured then.
   pub readonly plans: ProofOnly<List<Plan>>,
+  pub readonly snapshots: ProofOnly<List<Snapshot>>,
 }
   // Nothing is kept for a node that has closed.
   claim @kept.depth < @frames.size
-  claim @plans.size == @frames.size
+  claim @plans.size == @frames.size and @snapshots.size == @frames.size
   claim if @skipped > 0 { @frames[@frames.size - 1].row == no_row }
 
 // Enough for the plans that a regular document needs. One that needs more is only slower. The most
@@ -55,13 +59,16 @@ pub fn Stack.new(automaton: Automaton, mode: ModeId, cache_allowance: Int) -> St
 
   var cache = Cache.new()
   context = planner.root_context(automaton, mode)
-  row = cache.row_for(automaton, context, proof_only([]))
+  empty = Kept.new()
+  row = cache.row_for(automaton, context, proof_only(empty.legend()))
   Stack {
     frames: [Frame { row, rule: none, sheet: 0 }],
+    kept: empty,
     cache,
     cache_allowance,
     cache_limit: cache_allowance,
     plans: proof_only([Plan { next: context }]),
+    snapshots: proof_only([Snapshot { contents: [[]], chain: none, shown: [] }]),
   }
 }
 
@@ -88,8 +95,11 @@ pub fn Stack.open(edit self, automaton: Automaton, name: Str, attributes: [Attri
 
   claim if (old self).descend() { @follows_a_right_plan(automaton, old self, name, attributes) }
 
-  parent = @top().row
-  if parent == no_row {
+  claim if (old self).descend() {
+    @has_captured(automaton, old self, PlainNode { name, attributes })
+  }
+
+  if not @descend() {
     @skipped += 1
     return skipped_frame
   }
@@ -103,28 +113,111 @@ pub fn Stack.open(edit self, automaton: Automaton, name: Str, attributes: [Attri
   }
 
   link = @link_for(automaton, node)
-  spec visit = @visit_of(automaton, node)
-  spec plan = @cache.plan_at(link, visit)
-  action = @cache.action(link, proof_only(visit))
   spec found = self
-  Action { row, rule, register, counter, script } = action
-  if counter is some(first) { @kept.count(first, depth) }
+  frame = @enter(automaton, link, name, node)
+  proof opens_rightly(automaton, old self, found, self, name, node)
+  frame
+}
 
-  chain = if script == 0 {
-    @kept.chain_in(register)
-  } else {
-    @kept.run(automaton, @cache.script(script), register, name, attributes, depth)
-  }
+// Does what an action says, and adds the node's frame.
+inline fn Stack.enter(edit self, automaton: Automaton, link: Link, name: Str, node: Node) -> Frame {
+  spec visit = (old self).visit_of(automaton, node)
+  proved require @is_valid(automaton)
+    and @descend()
+    and cache.is_action(link)
+    and @cache.suits(link, visit)
+  claim @is_valid(automaton) and @has_entered(automaton, old self, name, node)
+  claim result == @top()
 
-  if not @kept.is_shown(chain) and rule is not none { @kept.show(chain, depth) }
-  prove @kept.adds_to(found.kept, depth) and @kept.counts.states == found.kept.counts.states
-  prove @kept.counts.has_counted(found.kept.counts, plan.counters(), depth)
-  proof counts_its_states(found.kept.counts, @kept.counts, plan, depth)
+  spec plan = @cache.plan_at(link, visit)
+  spec above = visit.parent.active
+  action = @cache.action(link, proof_only(visit))
+  depth = @frames.size
+  prove @kept.contents() == @snapshots[depth - 1].contents
+  chain = carry_out(
+    edit @kept,
+    automaton,
+    @cache,
+    action,
+    name,
+    node.attributes,
+    depth,
+    proof_only(plan),
+    proof_only(above),
+  )
 
-  frame = Frame { row, rule, sheet: chain.sheet }
+  frame = Frame { row: action.row, rule: action.rule, sheet: chain.sheet }
   @frames.push(frame)
   @plans = proof_only(@plans + [plan])
+  @snapshots = proof_only(@snapshots + [snapshot_of(@kept, plan, chain)])
+  proof {
+    counts_its_states(old @kept.counts, @kept.counts, plan, depth)
+    takes_a_snapshot(
+      automaton,
+      old @kept,
+      @kept,
+      plan,
+      above,
+      chain,
+      PlainNode { name, attributes: node.attributes },
+      depth,
+    )
+  }
+
   frame
+}
+
+// Counts a node and makes its captures. Returns its winner's chain, which is then shown.
+inline fn carry_out(
+  edit kept: Kept,
+  automaton: Automaton,
+  known: Cache,
+  action: Action,
+  name: Str,
+  attributes: [Attribute],
+  depth: Size,
+  plan: ProofOnly<Plan>,
+  above: ProofOnly<List<Reached>>,
+) -> Chain {
+  proved require kept.depth < depth
+    and known.carries_out(action, plan)
+    and kept.can_run(automaton, plan, above)
+  proved require action.register == -1
+    or planner.is_register(above, action.register, plan.recipes.size)
+  claim kept.depth <= depth and kept.adds_to(old kept, depth) and kept.preserves(old kept, depth)
+  claim kept.counts.has_counted(old kept.counts, plan.counters(), depth)
+    and kept.captures.has_shapes_of(old kept.captures)
+  claim kept.counts.deepest() <= depth
+  claim has_carried_out(
+    automaton,
+    old kept,
+    kept,
+    plan,
+    result,
+    PlainNode { name, attributes },
+    depth,
+  )
+
+  Action { rule, register, counter, script, .. } = action
+  if counter is some(first) { kept.count(first, depth) }
+  prove kept.contents() == (old kept).contents() and kept.preserves(old kept, depth)
+
+  chain = if script == 0 {
+    kept.chain_in(register)
+  } else {
+    kept.run(automaton, known.script(script), register, name, attributes, depth, plan, above)
+  }
+
+  prove kept.has_made(plan, chain, register, Making {
+    automaton,
+    node: PlainNode { name, attributes },
+    counts: kept.counts,
+    depth,
+    contents: (old kept).contents(),
+  })
+
+  if not kept.is_shown(chain) and rule is not none { kept.show(chain, depth) }
+  chain
 }
 
 // Returns the link to the action for a node that's being opened.
@@ -168,7 +261,11 @@ fn Stack.learn(edit self, automaton: Automaton, node: Node) -> Link {
   if @cache.bytes() > @cache_limit { @restart_cache(automaton) }
   parent = @top().row
   @planner.make_plan(automaton, @cache.context(parent), node, edit @kept)
-  proof cache.stays_valid(@cache, automaton, old @kept.counts.states, @kept.counts.states)
+  proof {
+    cache.stays_valid(@cache, automaton, (old @kept).legend(), @kept.legend())
+    kept.knowing_preserves(old @kept, @kept, @frames.size)
+  }
+
   spec visit = @visit_of(automaton, node)
   @cache.add(automaton, parent, proof_only(visit), node, @planner.plan)
 }
@@ -181,7 +278,7 @@ fn Stack.restart_cache(edit self, automaton: Automaton) {
   full = replace(edit @cache, Cache.new())
   var rows = Map<Row, Row>()
   for at in 0..@frames.size {
-    invariant @frames.size == old @frames.size and @cache.is_valid(automaton, @kept.counts.states)
+    invariant @frames.size == old @frames.size and @cache.is_valid(automaton, @kept.legend())
     invariant every done in 0..at {
       @frames[done] == Frame { ..(old @frames)[done], row: @frames[done].row }
         and @cache.stands_for(@frames[done].row, @plans[done].next)
@@ -194,8 +291,8 @@ fn Stack.restart_cache(edit self, automaton: Automaton) {
 
     row = @frames[at].row
     if row == no_row { continue }
-    renewed = rows.get(row)
-      else @cache.row_for(automaton, full.context(row), proof_only(@kept.counts.states))
+    renewed =
+      rows.get(row) else @cache.row_for(automaton, full.context(row), proof_only(@kept.legend()))
     rows[row] = renewed
     @frames[at].row = renewed
   }
@@ -204,8 +301,10 @@ fn Stack.restart_cache(edit self, automaton: Automaton) {
   @cache_limit = @cache_allowance + 2 * @cache.bytes() + @frames.size
 }
 
-pub inline fn Stack.close(edit self) {
+pub inline fn Stack.close(edit self, automaton: ProofOnly<Automaton>) {
   require @depth() > 0
+  proved require @is_valid(automaton)
+  claim @is_valid(automaton)
   claim if old @skipped > 0 {
     identical(self, Stack { ..old self, skipped: old @skipped - 1 })
   } else {
@@ -223,151 +322,6 @@ pub inline fn Stack.close(edit self) {
 
   _ = @frames.pop()
   @plans = proof_only(@plans[..@frames.size])
+  @snapshots = proof_only(@snapshots[..@frames.size])
   if @kept.depth == @frames.size { @kept.release() }
-}
-
-// The rest is only for claims.
-
-// Whether it has the other's frames, registers and values, and any more belong to deeper nodes.
-// Rows get new numbers when the cache starts again, so it compares the plans that they stand for.
-pub spec fn Stack.builds_on(self, other: Stack) -> Bool {
-  @frames.size >= other.frames.size
-    and (every at in 0..other.frames.size {
-      @frames[at].rule == other.frames[at].rule and @frames[at].sheet == other.frames[at].sheet
-    })
-    and other.plans.is_prefix_of(@plans)
-    and @kept.adds_to(other.kept, other.frames.size)
-}
-
-spec fn Stack.only_learns_more_than(self, before: Stack) -> Bool {
-  @skipped == before.skipped
-    and @frames.size == before.frames.size
-    and @kept.only_knows_more_than(before.kept)
-    and @builds_on(before)
-}
-
-pub spec fn Stack.only_skips_more_than(self, before: Stack) -> Bool {
-  @skipped >= before.skipped and identical(self, Stack { ..before, skipped: @skipped })
-}
-
-pub spec fn Stack.is_new(self, automaton: Automaton, mode: ModeId) -> Bool {
-  @frames.size == 1
-    and @skipped == 0
-    and @frames[0].rule is none
-    and @kept.counts.all.size == 1
-    and automaton.is_valid()
-    and @plans[0].next == planner.root_context(automaton, mode)
-}
-
-// Each frame has the rule and the context that its node's plan gave it.
-pub spec fn Stack.is_valid(self, automaton: Automaton) -> Bool {
-  @cache.is_valid(automaton, @kept.counts.states) and every at, frame in @frames {
-    plan = @plans[at]
-    @cache.stands_for(frame.row, plan.next)
-      and frame.rule == plan.winner?.rule
-      and if frame.rule is some(rule) { rule < automaton.rules.size }
-  }
-}
-
-// What the tests would find out about the next node to be opened.
-pub spec fn Stack.sight_of(self, automaton: Automaton, attributes: [Attribute]) -> Sight {
-  claim result.attributes == attributes
-  claim every state: StateId {
-    if Int(state) < automaton.states.size {
-      result.position(Int(state)) == @kept.counts.reached(state, @frames.size) + 1
-    }
-  }
-
-  Sight {
-    attributes,
-    positions: range_list(0, min(automaton.states.size, 1 << 32))
-      .map(state => { @kept.counts.reached(StateId(state), @frames.size) + 1 }),
-  }
-}
-
-spec fn Stack.visit_of(self, automaton: Automaton, node: Node) -> Visit {
-  Visit {
-    automaton,
-    states: @kept.counts.states,
-    parent: @plans[@plans.size - 1].next,
-    name: node.name,
-    sight: node.sight,
-  }
-}
-
-spec fn Stack.is_ready_for(self, automaton: Automaton, node: Node) -> Bool {
-  automaton.is_valid()
-    and @is_valid(automaton)
-    and @descend()
-    and node.is_seen_by(automaton, @kept.counts)
-    and node.name <= automaton.names.texts.size
-}
-
-spec fn Stack.has_found(self, link: Link, automaton: Automaton, before: Stack, node: Node) -> Bool {
-  @is_valid(automaton)
-    and @only_learns_more_than(before)
-    and cache.is_action(link)
-    and @cache.suits(link, @visit_of(automaton, node))
-}
-
-// Whether the innermost node, which has just been opened, got a plan that's right for it, and has
-// been counted as that says. The cache has no part in this.
-pub spec fn Stack.follows_a_right_plan(
-  self,
-  automaton: Automaton,
-  before: Stack,
-  name: Str,
-  attributes: [Attribute],
-) -> Bool {
-  plan = @plans[@plans.size - 1]
-  parent = before.plans[before.plans.size - 1].next
-  plan.is_right_for(
-    automaton,
-    parent,
-    automaton.names.number_of(name),
-    before.sight_of(automaton, attributes),
-  )
-    and every state: StateId {
-      every depth: Size {
-        @kept.counts.reached(state, depth)
-          == before.kept.counts.reached(state, depth)
-            + if depth == before.frames.size { plan.counted.count_of(state) } else { 0 }
-      }
-    }
-}
-
-proof fn counts_its_states(before: Counts, counts: Counts, plan: Plan, depth: Size) {
-  require counts.has_counted(before, plan.counters(), depth),
-    planner.stand_for(plan.counters(), plan.counted, before.states)
-  claim every state: StateId {
-    every level: Size {
-      counts.reached(state, level)
-        == before.reached(state, level)
-          + if level == depth { plan.counted.count_of(state) } else { 0 }
-    }
-  } by {
-    counts_alike(plan.counters(), plan.counted, before.states, state)
-  }
-}
-
-proof fn counts_alike(counters: [Counter], counted: [StateId], states: [StateId], state: StateId) {
-  require planner.stand_for(counters, counted, states)
-  claim counters.count(counter => states.get(counter) == state) == counted.count_of(state)
-
-  if counters.size > 0 {
-    counts_alike(counters[..counters.size - 1], counted[..counters.size - 1], states, state)
-  }
-}
-
-// The states that are active for the children of the node that has this frame, as the cache has
-// them.
-pub spec fn Stack.active_at(self, at: Int) -> [Reached] {
-  frame = @frames.get(at) else return []
-  if frame.descend()
-      and @cache.has_contexts()
-      and @cache.purposes.get(frame.row) is some(:names(_)) {
-    @cache.context(frame.row).active
-  } else {
-    []
-  }
 }

@@ -1,10 +1,9 @@
 part of cache
 
-// A node that's being opened, with all that its plan depends on. `states` has the state that each
-// counter stands for.
+// A node that's being opened, with all that its plan depends on.
 pub spec data Visit {
   automaton: Automaton,
-  states: List<StateId>,
+  legend: Legend,
   parent: Context,
   name: Number,
   sight: Sight,
@@ -23,10 +22,11 @@ spec fn Trail.fits(self, visit: Visit) -> Bool {
     and visit.sight.agrees_with(visit.automaton, @is_bare, @answers)
 }
 
-spec fn Lesson.is_sound(self, automaton: Automaton, states: [StateId]) -> Bool {
+spec fn Lesson.is_sound(self, automaton: Automaton, legend: Legend) -> Bool {
   @plan.answers == @trail.answers
     and 0 <= @trail.name <= Number.max_value()
-    and @plan.is_well_formed(automaton, states)
+    and @plan.is_well_formed(automaton, legend.states)
+    and @plan.has_script(automaton, @trail.parent.active, legend)
     and @plan.is_sound(automaton, @trail.parent, Number(@trail.name), @trail.is_bare)
 }
 
@@ -76,15 +76,15 @@ pub spec fn Cache.is_empty(self) -> Bool {
     and @lessons.is_empty()
 }
 
-pub spec fn Cache.is_valid(self, automaton: Automaton, states: [StateId]) -> Bool {
+pub spec fn Cache.is_valid(self, automaton: Automaton, legend: Legend) -> Bool {
   @has_contexts()
-    and @has_rows(automaton, states)
+    and @has_rows(automaton, legend)
     and @has_links(automaton)
-    and @has_lessons(automaton, states)
+    and @has_lessons(automaton, legend)
 }
 
 pub spec fn Cache.is_ready_for(self, visit: Visit, node: Node) -> Bool {
-  @is_valid(visit.automaton, visit.states)
+  @is_valid(visit.automaton, visit.legend)
     and visit.automaton.has_switches()
     and node.name == visit.name
     and node.name <= visit.automaton.names.texts.size
@@ -105,13 +105,13 @@ pub spec fn Cache.has_contexts(self) -> Bool {
     }
 }
 
-pub spec fn Cache.has_rows(self, automaton: Automaton, states: [StateId]) -> Bool {
+pub spec fn Cache.has_rows(self, automaton: Automaton, legend: Legend) -> Bool {
   (every row, _ in @rows.headings { @purposes.has(row) }) and every row, purpose in @purposes {
     @rows.headings.get(row) is some(heading) and match purpose {
       :names(context) => heading.symbols == 2 * (automaton.names.texts.size + 1)
         and planner.is_context(automaton, context.active)
       :question(_, question) => {
-        question.is_valid(automaton, states)
+        question.is_valid(automaton, legend.states)
           and heading.id == question.switch
           and heading.argument == question.argument
           and heading.symbols == automaton.switches[question.switch].symbol_count()
@@ -145,9 +145,9 @@ spec fn Cache.asked_at(self, automaton: Automaton, link: Link) -> Trail? {
   }
 }
 
-spec fn Cache.has_lessons(self, automaton: Automaton, states: [StateId]) -> Bool {
+spec fn Cache.has_lessons(self, automaton: Automaton, legend: Legend) -> Bool {
   every lesson in @lessons {
-    lesson.is_sound(automaton, states)
+    lesson.is_sound(automaton, legend)
       and 0 <= lesson.action < @actions.size
       and @carries_out(@actions.entry_list()[lesson.action].key, lesson.plan)
   }
@@ -175,10 +175,16 @@ pub spec fn Cache.only_adds_to(self, before: Cache) -> Bool {
     and before.scripts.entry_list().is_prefix_of(@scripts.entry_list())
 }
 
-// Having more counters changes nothing.
-pub proof fn stays_valid(cache: Cache, automaton: Automaton, before: [StateId], states: [StateId]) {
-  require cache.is_valid(automaton, before), before.is_prefix_of(states)
-  claim cache.is_valid(automaton, states)
+// Having more counters and sheets changes nothing.
+pub proof fn stays_valid(cache: Cache, automaton: Automaton, before: Legend, legend: Legend) {
+  require cache.is_valid(automaton, before), legend.adds_to(before)
+  claim cache.is_valid(automaton, legend)
+
+  prove every lesson in cache.lessons {
+    lesson.plan.has_script(automaton, lesson.trail.parent.active, legend)
+  } by {
+    planner.keeps_its_script(lesson.plan, automaton, lesson.trail.parent.active, before, legend)
+  }
 }
 
 proof fn follows_an_answer(cache: Cache, row: Row, symbol: u32, visit: Visit) {
@@ -194,58 +200,59 @@ proof fn follows_an_answer(cache: Cache, row: Row, symbol: u32, visit: Visit) {
 }
 
 proof fn finds_a_plan(cache: Cache, link: Link, visit: Visit) {
-  require cache.has_lessons(visit.automaton, visit.states),
+  require cache.has_lessons(visit.automaton, visit.legend),
     is_action(link),
     cache.suits(link, visit)
 
   spec plan = cache.plan_at(link, visit)
   claim link / 4 < cache.actions.size
     and cache.carries_out(cache.actions.entry_list()[link / 4].key, plan)
-  claim plan.is_well_formed(visit.automaton, visit.states)
+  claim plan.is_well_formed(visit.automaton, visit.legend.states)
+  claim plan.has_script(visit.automaton, visit.parent.active, visit.legend)
   claim plan.is_right_for(visit.automaton, visit.parent, visit.name, visit.sight)
 
   unfold cache.plan_at(link, visit)
   unfold plan.is_sound(visit.automaton, visit.parent, visit.name, visit.sight.attributes.is_empty())
 }
 
-proof fn keeps_its_links(before: Cache, cache: Cache, automaton: Automaton, states: [StateId]) {
+proof fn keeps_its_links(before: Cache, cache: Cache, automaton: Automaton, legend: Legend) {
   require before.has_links(automaton),
-    before.has_lessons(automaton, states),
+    before.has_lessons(automaton, legend),
     cache.only_adds_to(before)
   require identical(cache.rows.links, before.rows.links), cache.lessons == before.lessons
   require before.actions.entry_list().is_prefix_of(cache.actions.entry_list())
   claim cache.has_links(automaton)
-  claim cache.has_lessons(automaton, states)
+  claim cache.has_lessons(automaton, legend)
 }
 
 proof fn takes_a_lesson(
   before: Cache,
   cache: Cache,
   automaton: Automaton,
-  states: [StateId],
+  legend: Legend,
   lesson: Lesson,
 ) {
-  require before.has_links(automaton), before.has_lessons(automaton, states)
+  require before.has_links(automaton), before.has_lessons(automaton, legend)
   require identical(cache, Cache { ..before, lessons: cache.lessons }),
     cache.lessons == before.lessons + [lesson]
-  require lesson.is_sound(automaton, states), 0 <= lesson.action < before.actions.size
+  require lesson.is_sound(automaton, legend), 0 <= lesson.action < before.actions.size
   require before.carries_out(before.actions.entry_list()[lesson.action].key, lesson.plan)
   claim cache.has_links(automaton)
-  claim cache.has_lessons(automaton, states)
+  claim cache.has_lessons(automaton, legend)
 }
 
 proof fn takes_a_link(
   before: Cache,
   cache: Cache,
   automaton: Automaton,
-  states: [StateId],
+  legend: Legend,
   row: Row,
   symbol: Size,
   link: Link,
 ) {
-  require before.is_valid(automaton, states), before.is_link_from(automaton, row, symbol, link)
+  require before.is_valid(automaton, legend), before.is_link_from(automaton, row, symbol, link)
   require identical(cache, Cache { ..before, rows: cache.rows }),
     identical(cache.rows.headings, before.rows.headings)
   require identical(cache.rows.links, before.rows.links.with_entry((row, symbol), link))
-  claim cache.is_valid(automaton, states)
+  claim cache.is_valid(automaton, legend)
 }

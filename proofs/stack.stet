@@ -1,0 +1,299 @@
+part of stack
+
+// Whether it has the other's frames, registers and values, and any more belong to deeper nodes.
+// Rows get new numbers when the cache starts again, so it compares the plans that they stand for.
+pub spec fn Stack.builds_on(self, other: Stack) -> Bool {
+  @frames.size >= other.frames.size
+    and (every at in 0..other.frames.size {
+      @frames[at].rule == other.frames[at].rule and @frames[at].sheet == other.frames[at].sheet
+    })
+    and other.plans.is_prefix_of(@plans)
+    and other.snapshots.is_prefix_of(@snapshots)
+    and @kept.adds_to(other.kept, other.frames.size)
+}
+
+spec fn Stack.only_learns_more_than(self, before: Stack) -> Bool {
+  @skipped == before.skipped
+    and @frames.size == before.frames.size
+    and @kept.only_knows_more_than(before.kept)
+    and @builds_on(before)
+}
+
+pub spec fn Stack.only_skips_more_than(self, before: Stack) -> Bool {
+  @skipped >= before.skipped and identical(self, Stack { ..before, skipped: @skipped })
+}
+
+pub spec fn Stack.is_new(self, automaton: Automaton, mode: ModeId) -> Bool {
+  @frames.size == 1
+    and @skipped == 0
+    and @frames[0].rule is none
+    and @kept.counts.all.size == 1
+    and @snapshots[0].contents == [[]]
+    and automaton.is_valid()
+    and @plans[0].next == planner.root_context(automaton, mode)
+}
+
+// Each frame has the rule and the context that its node's plan gave it.
+pub spec fn Stack.is_valid(self, automaton: Automaton) -> Bool {
+  @cache.is_valid(automaton, @kept.legend())
+    and @kept.is_for(automaton)
+    and (every at, frame in @frames {
+      frame.agrees_with(automaton, @plans[at], @snapshots[at])
+        and @cache.stands_for(frame.row, @plans[at].next)
+    })
+    and every at, snapshot in @snapshots { @kept.holds(snapshot, at) }
+}
+
+spec fn Frame.agrees_with(self, automaton: Automaton, plan: Plan, snapshot: Snapshot) -> Bool {
+  @rule == plan.winner?.rule
+    and (every reached in plan.next.active { -snapshot.contents.size <= reached.register < 0 })
+    and if @rule is some(rule) {
+      rule < automaton.rules.size and snapshot.chain?.sheet == @sheet
+    }
+}
+
+// The captures of the innermost open node's winner.
+pub spec fn Stack.shown(self) -> [Captured] { @snapshots[@snapshots.size - 1].shown }
+
+pub proof fn shows_its_winner(stack: Stack, automaton: Automaton) {
+  require stack.is_valid(automaton)
+
+  spec frame = stack.innermost()
+  claim if frame.rule is some(rule) {
+    rule < automaton.rules.size
+      and frame.sheet < stack.kept.captures.names.size
+      and stack.kept.captures.list_of(stack.kept.captures.shows(frame.sheet)) == stack.shown()
+  }
+
+  prove stack.kept.holds(stack.snapshots[stack.frames.size - 1], stack.frames.size - 1)
+}
+
+// What the tests would find out about the next node to be opened.
+pub spec fn Stack.sight_of(self, automaton: Automaton, attributes: [Attribute]) -> Sight {
+  claim result.attributes == attributes
+  claim every state: StateId {
+    if Int(state) < automaton.states.size {
+      result.position(Int(state)) == @kept.counts.reached(state, @frames.size) + 1
+    }
+  }
+
+  Sight {
+    attributes,
+    positions: range_list(0, min(automaton.states.size, 1 << 32))
+      .map(state => { @kept.counts.reached(StateId(state), @frames.size) + 1 }),
+  }
+}
+
+spec fn Stack.visit_of(self, automaton: Automaton, node: Node) -> Visit {
+  Visit {
+    automaton,
+    legend: @kept.legend(),
+    parent: @plans[@plans.size - 1].next,
+    name: node.name,
+    sight: node.sight,
+  }
+}
+
+spec fn Stack.is_ready_for(self, automaton: Automaton, node: Node) -> Bool {
+  automaton.is_valid()
+    and @is_valid(automaton)
+    and @descend()
+    and node.is_seen_by(automaton, @kept.counts)
+    and node.name <= automaton.names.texts.size
+}
+
+spec fn Stack.has_found(self, link: Link, automaton: Automaton, before: Stack, node: Node) -> Bool {
+  @is_valid(automaton)
+    and @only_learns_more_than(before)
+    and cache.is_action(link)
+    and @cache.suits(link, @visit_of(automaton, node))
+}
+
+// Whether the innermost node, which has just been opened, got a plan that's right for it, and has
+// been counted as that says. The cache has no part in this.
+pub spec fn Stack.follows_a_right_plan(
+  self,
+  automaton: Automaton,
+  before: Stack,
+  name: Str,
+  attributes: [Attribute],
+) -> Bool {
+  plan = @plans[@plans.size - 1]
+  parent = before.plans[before.plans.size - 1].next
+  plan.is_right_for(
+    automaton,
+    parent,
+    automaton.names.number_of(name),
+    before.sight_of(automaton, attributes),
+  ) and @has_counted_one_more_than(before)
+}
+
+proof fn counts_its_states(before: Counts, counts: Counts, plan: Plan, depth: Size) {
+  require counts.has_counted(before, plan.counters(), depth),
+    planner.stand_for(plan.counters(), plan.counted, before.states)
+  claim every state: StateId {
+    every level: Size {
+      counts.reached(state, level)
+        == before.reached(state, level)
+          + if level == depth { plan.counted.count_of(state) } else { 0 }
+    }
+  } by {
+    counts_alike(plan.counters(), plan.counted, before.states, state)
+  }
+}
+
+proof fn counts_alike(counters: [Counter], counted: [StateId], states: [StateId], state: StateId) {
+  require planner.stand_for(counters, counted, states)
+  claim counters.count(counter => states.get(counter) == state) == counted.count_of(state)
+
+  if counters.size > 0 {
+    counts_alike(counters[..counters.size - 1], counted[..counters.size - 1], states, state)
+  }
+}
+
+// The states that are active for the children of the node that has this frame, as the cache has
+// them.
+pub spec fn Stack.active_at(self, at: Int) -> [Reached] {
+  frame = @frames.get(at) else return []
+  if frame.descend()
+      and @cache.has_contexts()
+      and @cache.purposes.get(frame.row) is some(:names(_)) {
+    @cache.context(frame.row).active
+  } else {
+    []
+  }
+}
+
+// Whether the innermost node, which has just been opened, has the captures that its plan asks for.
+pub spec fn Stack.has_captured(self, automaton: Automaton, before: Stack, node: PlainNode) -> Bool {
+  top = before.frames.size - 1
+  making = Making {
+    automaton,
+    node,
+    counts: @kept.counts,
+    depth: top + 1,
+    contents: before.snapshots[top].contents,
+  }
+
+  is_snapshot_for(
+    @snapshots[@snapshots.size - 1],
+    @plans[@plans.size - 1],
+    before.plans[top].next.active,
+    making,
+  )
+}
+
+pub spec fn is_snapshot_for(
+  snapshot: Snapshot,
+  plan: Plan,
+  above: [Reached],
+  making: Making,
+) -> Bool {
+  plan.wanted.size == plan.next.active.size
+    and (every at, reached in plan.next.active {
+      reached.register < 0
+        and snapshot.contents.get(snapshot.contents.size + reached.register)
+          == making.chain_for(plan.wanted[at])
+    })
+    and if plan.winner is some(winner) {
+      winner.rule < making.automaton.ends.size
+        and snapshot.shown == making.chain_for(
+          planner.recipe_of(making.automaton, above, Int(making.automaton.ends[winner.rule]))
+        )
+    }
+}
+
+spec fn snapshot_of(kept: Kept, plan: Plan, chain: Chain) -> Snapshot {
+  Snapshot {
+    contents: kept.contents(),
+    chain: if plan.winner is none { none } else { chain },
+    shown: kept.captures.list_of(chain.serial),
+  }
+}
+
+spec fn has_carried_out(
+  automaton: Automaton,
+  before: Kept,
+  kept: Kept,
+  plan: Plan,
+  chain: Chain,
+  node: PlainNode,
+  depth: Int,
+) -> Bool {
+  making = Making { automaton, node, counts: kept.counts, depth, contents: before.contents() }
+  kept.has_made(plan, chain, plan.winner?.register else -1, making)
+    and (plan.winner is none or kept.captures.shows(chain.sheet) == chain.serial)
+}
+
+proof fn takes_a_snapshot(
+  automaton: Automaton,
+  before: Kept,
+  kept: Kept,
+  plan: Plan,
+  above: [Reached],
+  chain: Chain,
+  node: PlainNode,
+  depth: Int,
+) {
+  require has_carried_out(automaton, before, kept, plan, chain, node, depth), kept.depth <= depth
+  require plan.has_script(automaton, above, before.legend()),
+    every reached in above { -before.registers.size <= reached.register }
+
+  spec snapshot = snapshot_of(kept, plan, chain)
+  claim kept.holds(snapshot, depth)
+  claim is_snapshot_for(snapshot, plan, above, Making {
+    automaton,
+    node,
+    counts: kept.counts,
+    depth,
+    contents: before.contents(),
+  })
+}
+
+spec fn Stack.has_entered(
+  self,
+  automaton: Automaton,
+  before: Stack,
+  name: Str,
+  node: Node,
+) -> Bool {
+  plan = @plans[@plans.size - 1]
+  @skipped == 0
+    and @frames.size == before.frames.size + 1
+    and @builds_on(before)
+    and plan.is_right_for(
+      automaton,
+      before.plans[before.plans.size - 1].next,
+      node.name,
+      node.sight,
+    )
+    and @has_counted_one_more_than(before)
+    and @has_captured(automaton, before, PlainNode { name, attributes: node.attributes })
+}
+
+pub spec fn Stack.has_counted_one_more_than(self, before: Stack) -> Bool {
+  plan = @plans[@plans.size - 1]
+  @kept.counts.deepest() <= before.frames.size and every state: StateId {
+    every depth: Size {
+      @kept.counts.reached(state, depth)
+        == before.kept.counts.reached(state, depth)
+          + if depth == before.frames.size { plan.counted.count_of(state) } else { 0 }
+    }
+  }
+}
+
+proof fn opens_rightly(
+  automaton: Automaton,
+  before: Stack,
+  found: Stack,
+  stack: Stack,
+  name: Str,
+  node: Node,
+) {
+  require found.only_learns_more_than(before), stack.has_entered(automaton, found, name, node)
+  require node.name == automaton.names.number_of(name),
+    node.sight == before.sight_of(automaton, node.attributes)
+  claim stack.builds_on(before)
+    and stack.follows_a_right_plan(automaton, before, name, node.attributes)
+  claim stack.has_captured(automaton, before, PlainNode { name, attributes: node.attributes })
+}

@@ -1,17 +1,17 @@
 // Laws about several calls of a matcher. This file is only here for its proofs, and the package's
 // users can't import it.
 
-part proofs/agreement
+part proofs/agreement, proofs/capturing
 
 import ./automaton { Automaton, ModeId, RuleId, StateId, is_edge }
 import ./counts { Counts }
 import ./dictionary { Number }
-import ./kept
+import ./kept { Making, Snapshot }
 import ./meaning { Level, PlainNode, PlainRule, Walk, count_matches, matches }
 import ./pathrules { Decision, Match, Matcher, RuleTable }
 import ./pattern { goes_down }
 import ./planner { Context, Plan, Sight, hits, is_active }
-import ./stack { Stack }
+import ./stack { Stack, is_snapshot_for }
 
 pub type Event = open(Str, [(Str, Str)]) | close
 
@@ -26,7 +26,8 @@ pub fn decision_after(
 ) -> Decision<Int> {
   spec ancestry = walk_through(events).open(PlainNode { name, attributes }).ancestry
 
-  // The node gets the rule that testing every pattern against its full ancestry gives.
+  // The node gets the rule and the captures that testing every pattern against its full ancestry
+  // gives.
   claim is_the_winner(result.winner, table, ancestry)
 
   // If it's marked skippable, then no descendant that it could have would get a rule.
@@ -50,20 +51,35 @@ pub fn winner_after(table: RuleTable<Int>, cache_allowance: Int, events: [Event]
   claim is_the_winner(result, table, walk_through(events).ancestry)
 
   matcher = matcher_after(table, cache_allowance, events)
-  proof knows_its_innermost(
-    matcher.stack,
-    table.automaton,
-    table.rules,
-    table.modes,
-    walk_through(events),
-  )
+  proof {
+    knows_its_innermost(
+      matcher.stack,
+      table.automaton,
+      table.rules,
+      table.modes,
+      walk_through(events),
+    )
+    knows_its_captures(
+      matcher.stack,
+      table.automaton,
+      table.rules,
+      table.modes,
+      walk_through(events),
+    )
+  }
+
   matcher.winner()
 }
 
 spec fn is_the_winner(winner: Match<Int>?, table: RuleTable<Int>, ancestry: [Level]) -> Bool {
   found = winner else return meaning.winner(table.rules, ancestry) is none
   meaning.winner(table.rules, ancestry) == found.rule
+    and found.rule < table.rules.size
     and table.outcomes.get(found.rule) == found.outcome
+    and meaning.has_entries(
+      found.captures,
+      meaning.captures(table.rules[found.rule].moves, ancestry),
+    )
 }
 
 spec fn walk_through(events: [Event]) -> Walk {
@@ -80,7 +96,11 @@ fn matcher_after(table: RuleTable<Int>, cache_allowance: Int, events: [Event]) -
   claim identical(result.rule_table, table) and is_at(result, walk_through(events))
 
   var matcher = table.matcher_with(cache_allowance)
-  proof starts_at_the_top(matcher.stack, table.automaton, table.rules, table.modes)
+  proof {
+    starts_at_the_top(matcher.stack, table.automaton, table.rules, table.modes)
+    starts_with_no_captures(matcher.stack, table.automaton)
+  }
+
   for at, event in events {
     invariant identical(matcher.rule_table, table) and is_at(matcher, walk_through(events[..at]))
 
@@ -107,6 +127,7 @@ fn open_node(
   claim is_the_winner(result.winner, table, next.ancestry)
   claim result.descend or is_dead_end(table.automaton, table.rules, table.modes, next.ancestry)
 
+  proof unfold follows(matcher.stack, table.automaton, table.rules, table.modes, walk)
   decision = matcher.open(name, attributes)
   proof {
     if (old matcher).stack.descend() {
@@ -120,7 +141,24 @@ fn open_node(
         name,
         attributes,
       )
+      opens_with_captures(
+        (old matcher).stack,
+        matcher.stack,
+        table.automaton,
+        table.rules,
+        table.modes,
+        walk,
+        name,
+        attributes,
+      )
     } else {
+      keeps_captures(
+        (old matcher).stack,
+        matcher.stack,
+        table.automaton,
+        walk.ancestry,
+        next.ancestry,
+      )
       opens_no_frame(
         (old matcher).stack,
         matcher.stack,
@@ -133,6 +171,7 @@ fn open_node(
     }
 
     knows_its_innermost(matcher.stack, table.automaton, table.rules, table.modes, next)
+    knows_its_captures(matcher.stack, table.automaton, table.rules, table.modes, next)
   }
 
   decision
@@ -145,12 +184,22 @@ fn close_node(edit matcher: Matcher<Int>, walk: ProofOnly<Walk>) {
 
   proof unfold follows(matcher.stack, table.automaton, table.rules, table.modes, walk)
   matcher.close() catch _ { return }
-  proof closes((old matcher).stack, matcher.stack, table.automaton, table.rules, table.modes, walk)
+  proof {
+    closes((old matcher).stack, matcher.stack, table.automaton, table.rules, table.modes, walk)
+    keeps_captures(
+      (old matcher).stack,
+      matcher.stack,
+      table.automaton,
+      walk.ancestry,
+      walk.close().ancestry,
+    )
+  }
 }
 
 spec fn is_at(matcher: Matcher<Int>, walk: Walk) -> Bool {
   table = matcher.rule_table
   follows(matcher.stack, table.automaton, table.rules, table.modes, walk)
+    and follows_captures(matcher.stack, table.automaton, walk.ancestry)
 }
 
 // Reads any content inside the innermost open node, and returns the number of matches in it. It

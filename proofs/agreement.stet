@@ -561,6 +561,41 @@ proof fn opens_no_frame(
   unfold follows(stack, automaton, rules, modes, walk.open(node))
 }
 
+proof fn describes_the_node(
+  stack: Stack,
+  automaton: Automaton,
+  rules: [PlainRule],
+  modes: [Text],
+  walk: Walk,
+  name: Str,
+  attributes: [(Str, Str)],
+) {
+  require stack.is_valid(automaton), follows(stack, automaton, rules, modes, walk), stack.descend()
+
+  spec top = stack.frames.size - 1
+  spec level = Level {
+    node: PlainNode { name, attributes },
+    earlier_siblings: walk.closed_children,
+  }
+
+  claim top == walk.ancestry.size
+    and walk.ancestry[..top] == walk.ancestry
+    and not stack.plans[top].next.active.is_empty()
+  claim has_counts(stack.kept.counts, automaton, walk.ancestry, walk.closed_children)
+  claim describe(
+    automaton,
+    stack.plans[top].next,
+    automaton.names.number_of(name),
+    stack.sight_of(automaton, attributes),
+    walk.ancestry,
+    level,
+  )
+
+  unfold follows(stack, automaton, rules, modes, walk)
+  prove walk.ancestry[..top] == walk.ancestry
+  unfold is_plan_for(stack.plans[top], automaton, rules, modes, walk.ancestry)
+}
+
 proof fn opens_a_frame(
   before: Stack,
   stack: Stack,
@@ -589,12 +624,7 @@ proof fn opens_a_frame(
   next = walk.open(node)
   number = automaton.names.number_of(name)
   sight = before.sight_of(automaton, attributes)
-  prove walk.ancestry[..top] == walk.ancestry
-  prove has_counts(before.kept.counts, automaton, walk.ancestry, walk.closed_children)
-  prove describe(automaton, before.plans[top].next, number, sight, walk.ancestry, level) by {
-    unfold is_plan_for(before.plans[top], automaton, rules, modes, walk.ancestry)
-  }
-
+  describes_the_node(before, automaton, rules, modes, walk, name, attributes)
   has_the_plan(
     automaton,
     rules,

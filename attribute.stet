@@ -1,7 +1,5 @@
 // A node's attributes, and the tests that a pattern can make of them.
 
-must only panic explicitly
-
 import ./dictionary { Needle }
 import ./meaning
 

@@ -98,18 +98,19 @@ pub type Automaton {
 }
 
 // The state that the document reaches, above its root.
-pub fn Automaton.start(self) -> StateId { StateId.at(@states, 0) }
+pub fn Automaton.start(self) -> StateId {
+  proved require @states.size > 0
+
+  StateId.at(@states, 0)
+}
 
 fn bit_of(name: Number) -> u64 { 1 << (name % 64) }
 
 pub fn Automaton.child(self, source: StateId, name: Number) -> StateId? {
-  claim if @is_valid() and Int(source) < @states.size {
-    (if result is some(found) { @is_named_child(Int(found), Int(source), name) })
-      and every other in 1..@edges.size {
-        if @is_named_child(other, Int(source), name) {
-          result is some(found) and Int(found) == other
-        }
-      }
+  proved require @is_valid() and Int(source) < @states.size
+  claim if result is some(found) { @is_named_child(Int(found), Int(source), name) }
+  claim every other in 1..@edges.size {
+    if @is_named_child(other, Int(source), name) { result is some(found) and Int(found) == other }
   }
 
   if @states[source].name_bits & bit_of(name) == 0 { return none }
@@ -118,6 +119,7 @@ pub fn Automaton.child(self, source: StateId, name: Number) -> StateId? {
 
 // The higher rank wins, and then the rule that was registered first.
 pub fn Automaton.beats(self, rule: RuleId, rival: RuleId?) -> Bool {
+  proved require rule < @rules.size and (rival else rule) < @rules.size
   claim result == outranks(@rules, rule, rival)
 
   other = rival else return true
@@ -127,6 +129,9 @@ pub fn Automaton.beats(self, rule: RuleId, rival: RuleId?) -> Bool {
 
 // Whether a node's reaching a state can make a difference, once it's known to match `best`.
 pub fn Automaton.matters(self, id: StateId, best: RuleId?) -> Bool {
+  proved require @has_routes() and 0 < Int(id) < @states.size
+  proved require if best is some(rule) { rule < @rules.size }
+
   @states[id].is_lasting or @beats(@states[id].ceiling, best)
 }
 
@@ -161,7 +166,7 @@ pub fn Builder.add(edit self, take moves: List<Move>, mode: ModeId, candidate: C
 
   claim @automaton.pattern_of(old @automaton.rules.size) == moves
 
-  rule = RuleId(@automaton.rules.size)
+  rule = id_for(@automaton.rules.size)
   @automaton.rules.push(candidate)
   @automaton.modes = proof_only(@automaton.modes + [mode])
 
@@ -265,6 +270,12 @@ fn Automaton.end_rule(edit self, at: StateId, rule: RuleId, mode: ModeId) {
   @ends = proof_only(@ends + [at])
 }
 
+fn id_for(position: Int) -> u32 {
+  claim result == position
+
+  u32.of(position) else panic("a table has fewer than 2^32 rules, shapes and switches")
+}
+
 fn is_counted(move: Move) -> Bool {
   claim result == counts(move)
 
@@ -312,7 +323,7 @@ fn Builder.target(
       state.any_child = fresh
     }
     :child(name) => {
-      number = @names.get_or_insert(name, Number(@names.size + 1))
+      number = @names.get_or_insert(name, dictionary.number_at(@names.size))
       spec edge.name = number
       state.name_bits |= bit_of(number)
       known = @automaton.children.get_or_insert((source, number), fresh)
@@ -344,7 +355,7 @@ fn Builder.shared_capture(edit self, before: Shape, capture: Capture) -> Capture
 
   id = @captures.get_or_insert((before, capture), CaptureId(@captures.size))
   if id == @automaton.captures.size {
-    shape = @shapes.get_or_insert((before, copy capture.name), Shape(@shapes.size + 1))
+    shape = @shapes.get_or_insert((before, copy capture.name), id_for(@shapes.size + 1))
     spec names = @automaton.shape_names
     @automaton.shape_names =
       proof_only(if shape == names.size { names + [capture.name] } else { names })
@@ -474,7 +485,7 @@ fn Automaton.add_switch(edit self, tests: [Test], source: StateId, base: ProofOn
       == ((old @deciders).has(target) or any test in tests { test.target == target })
   }
 
-  id = SwitchId(@switches.size)
+  id = id_for(@switches.size)
   @states[source].switches.push(id)
   @switches.push(Switch.new(tests))
   @owners = proof_only(@owners + [source])

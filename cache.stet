@@ -4,8 +4,6 @@
 // question's row, which has a link for each symbol. So a node takes one lookup for its name, and
 // one for each switch that its plan used.
 
-must only panic explicitly
-
 part proofs/cache
 
 import ./automaton { Automaton, RuleId }

@@ -4,8 +4,6 @@
 // one Map for each list of names, which is kept from node to node, and only has its changed values
 // overwritten.
 
-must only panic explicitly
-
 part proofs/captures
 
 import ./meaning { Captured, has_entries }

@@ -2,8 +2,6 @@
 // Counting by state and not by name keeps a node with a million differently named children from
 // taking any more room.
 
-must only panic explicitly
-
 import ./automaton { StateId }
 
 // Stands for a state. It's a position in `Counts.latest`.

@@ -1,8 +1,6 @@
 // Numbers a fixed list of texts, and finds a text's number faster than a Map does. Most names and
 // values are short, and those are hashed and compared as two integers, with no loop or call.
 
-must only panic explicitly
-
 part proofs/dictionary
 
 const max_packed_size = 16

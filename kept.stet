@@ -1,8 +1,6 @@
 // What the open nodes keep apart from their frames. Most nodes keep nothing, so each item says
 // which depth it belongs to, and frames don't have to say where their items start.
 
-must only panic explicitly
-
 part proofs/kept
 
 import ./attribute { Attribute, value_of }

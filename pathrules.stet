@@ -5,6 +5,9 @@
 
 pub module
 
+// This covers every module of the package, so a release has to prove each index and conversion.
+must only panic explicitly
+
 import ./automaton { Automaton, Builder, Candidate, ModeId }
 import ./meaning { PlainRule }
 import ./pattern { Move }
@@ -79,6 +82,8 @@ pub fn RuleTable.new(take rules: List<Rule<Outcome>>) -> RuleTable<Outcome> fail
       and name != default_mode
       and every rule in rules { rule.mode != name }
   }
+
+  claim terminates
 
   modes = number_modes(rules)
   spec names = modes.entry_list().map(entry => entry.key)
@@ -157,11 +162,12 @@ spec fn is_parsed<Outcome: Owned + Copy>(plain: PlainRule, rule: Rule<Outcome>) 
 // Returns a matcher that's at the start of a document.
 pub fn RuleTable.matcher(self) -> Matcher<Outcome> {
   claim result.depth() == 0
+  claim terminates
 
   @matcher_with(stack.default_cache_allowance(@automaton))
 }
 
-internal fn RuleTable.matcher_with(self, cache_allowance: Int) -> Matcher<Outcome> {
+internal fn RuleTable.matcher_with(self, cache_allowance: Size) -> Matcher<Outcome> {
   Matcher { rule_table: self, stack: Stack.new(@automaton, default_mode_id, cache_allowance) }
 }
 
@@ -215,6 +221,7 @@ pub inline fn Matcher.open(
 ) -> Decision<Outcome> {
   claim @depth() == (old self).depth() + 1
   claim result.descend == @stack.descend() and @is_winner(result.winner)
+  claim terminates
 
   frame = @stack.open(@rule_table.automaton, name, attributes)
   Decision { winner: @winner_of(frame), descend: frame.descend() }
@@ -224,6 +231,7 @@ pub inline fn Matcher.open(
 pub fn Matcher.close(edit self) fails NothingOpen {
   claim fails == ((old self).depth() == 0)
   claim if fails { identical(self, old self) } else { @depth() == (old self).depth() - 1 }
+  claim terminates
 
   if @depth() == 0 { fail NothingOpen {} }
   @stack.close(proof_only(@rule_table.automaton))
@@ -232,6 +240,7 @@ pub fn Matcher.close(edit self) fails NothingOpen {
 // Returns the rule that the innermost open node got, for handling its text or its end.
 pub inline fn Matcher.winner(self) -> Match<Outcome>? {
   claim @is_winner(result)
+  claim terminates
 
   @winner_of(@stack.innermost())
 }

@@ -3,8 +3,6 @@
 // They form a tree that forks at each byte where they differ. A search only looks at those bytes on
 // its way down, and then compares the whole of the prefix that it came to.
 
-must only panic explicitly
-
 part proofs/prefixes
 
 import ./dictionary { Number }
@@ -79,12 +77,16 @@ pub fn Prefixes.new(texts: [Str]) -> Prefixes {
           or any waiting in forks.size..groups.size { groups[waiting].has(at) })
     }
 
+    decreases work_in(groups[forks.size..])
+
     spec before = groups
     fork = fork_for(texts, forks.size, edit groups)
     prove every at in 0..forks.size { is_fork(forks[at], at, groups, texts) } by {
       stays_a_fork(forks[at], at, before, groups, texts)
     }
 
+    prove groups[forks.size + 1..] == before[forks.size + 1..] + groups[before.size..]
+    prove before[forks.size..] == [group] + before[forks.size + 1..]
     if texts[group.start].size == fork.size { prefixes[group.start].shorter = group.above }
     forks.push(fork)
   }
@@ -99,6 +101,7 @@ fn fork_for(texts: [Str], own: Size, edit groups: List<Group>) -> Fork {
   claim (old groups).is_prefix_of(groups)
   claim every group in groups { is_group(group, texts) }
   claim is_fork(result, own, groups, texts)
+  claim work_in(groups[old groups.size..]) < work_in([groups[own]])
   claim every at in groups[own].start..groups[own].end {
     if texts[at].size > result.size {
       any added in old groups.size..groups.size { groups[added].has(at) }
@@ -133,6 +136,9 @@ fn fork_for(texts: [Str], own: Size, edit groups: List<Group>) -> Fork {
       branch == 0 or (old groups.size <= branch < groups.size and groups[branch].above == longest)
     }
 
+    invariant work_in(groups[old groups.size..])
+      <= 2 * (at - first) - (groups.size - old groups.size)
+    invariant groups.size - old groups.size >= Int(at > first) + Int(at == end and not ends_here)
     invariant at == end or branches.size <= texts[at][size] - lowest_byte
     invariant every done in first..at {
       leads_to(branches, texts[done][size] - lowest_byte, groups, done)

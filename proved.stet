@@ -19,7 +19,7 @@ pub type Event = open(Str, [(Str, Str)]) | close
 // when the cache starts again.
 pub fn decision_after(
   table: RuleTable<Int>,
-  cache_allowance: Int,
+  cache_allowance: Size,
   events: [Event],
   name: Str,
   attributes: [(Str, Str)],
@@ -47,7 +47,7 @@ pub fn decision_after(
 }
 
 // Asks again for the innermost open node's winner, after any events.
-pub fn winner_after(table: RuleTable<Int>, cache_allowance: Int, events: [Event]) -> Match<Int>? {
+pub fn winner_after(table: RuleTable<Int>, cache_allowance: Size, events: [Event]) -> Match<Int>? {
   claim is_the_winner(result, table, walk_through(events).ancestry)
 
   matcher = matcher_after(table, cache_allowance, events)
@@ -92,7 +92,7 @@ spec fn walk_through(events: [Event]) -> Walk {
 }
 
 // It goes on after a close with nothing open, as a caller may.
-fn matcher_after(table: RuleTable<Int>, cache_allowance: Int, events: [Event]) -> Matcher<Int> {
+fn matcher_after(table: RuleTable<Int>, cache_allowance: Size, events: [Event]) -> Matcher<Int> {
   claim identical(result.rule_table, table) and is_at(result, walk_through(events))
 
   var matcher = table.matcher_with(cache_allowance)

@@ -1,8 +1,6 @@
 // The cache's rows, laid end to end in one list. A row has a link for each of its symbols, and a
 // heading of two numbers.
 
-must only panic explicitly
-
 // The position in `Rows.cells` of a row's first link. The two cells before it have its heading.
 pub type Row = u32
 

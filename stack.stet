@@ -35,8 +35,8 @@ pub type Stack {
 
   // In bytes. The cache starts again when it passes the limit, which leaves it the allowance to
   // grow.
-  cache_allowance: Int,
-  cache_limit: Int,
+  pub readonly cache_allowance: Size,
+  pub readonly cache_limit: Int,
 
   // For each frame, the plan that its node followed, and what it had captured then.
   pub readonly plans: ProofOnly<List<Plan>>,
@@ -49,11 +49,11 @@ pub type Stack {
 
 // Enough for the plans that a regular document needs. One that needs more is only slower. The most
 // is well within what a Link can address.
-pub fn default_cache_allowance(automaton: Automaton) -> Int {
+pub fn default_cache_allowance(automaton: Automaton) -> Size {
   min(512 * (4096 + automaton.states.size), 1 << 30)
 }
 
-pub fn Stack.new(automaton: Automaton, mode: ModeId, cache_allowance: Int) -> Stack {
+pub fn Stack.new(automaton: Automaton, mode: ModeId, cache_allowance: Size) -> Stack {
   proved require automaton.is_valid()
   claim result.is_new(automaton, mode) and result.is_valid(automaton)
 

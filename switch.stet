@@ -1,8 +1,6 @@
 // A switch answers a group of one state's tests with a single lookup. What it finds out about a
 // node is a small number, its *symbol*, and nodes that have the same symbol pass the same tests.
 
-must only panic explicitly
-
 part proofs/switch
 
 import ./attribute { Attribute, AttributeTest, value_of }

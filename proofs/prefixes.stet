@@ -98,3 +98,10 @@ pub proof fn prefix_comes_first(one: Str, other: Str) {
 
   if starts_with(one, other) { less_past(one, other, other.size) }
 }
+
+// The most forks that some groups can need.
+spec fn work_in(groups: [Group]) -> Int {
+  claim result >= 0
+
+  groups.sum(group => max(2 * (group.end - group.start) - 1, 0))
+}

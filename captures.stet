@@ -180,7 +180,7 @@ pub fn Captures.show(edit self, chain: Chain, depth: Size) {
   proved require is_live(chain, @values, depth) and @values[@values.size - 1].depth <= depth
   proved require every one in @covered { one.depth < depth }
   claim @shows(chain.sheet) == chain.serial and @has_shapes_of(old self)
-  claim every one in @covered { one.depth <= depth }
+  claim @covered.size <= old @covered.size + 1 and every one in @covered { one.depth <= depth }
   claim every other: Chain {
     every outer: Size {
       if outer < depth and is_live(other, @values, outer) and (old self).will_show(other, outer) {

@@ -119,6 +119,7 @@ pub fn Kept.run(
   })
 
   claim @preserves(old self, depth)
+  claim @captures.values.size <= old @captures.values.size + script.captures()
 
   base = @registers.size
   @depth = depth
@@ -140,6 +141,8 @@ pub fn Kept.run(
   prove every counter in plan.counters() { @counts.reached(@counts.states[counter], depth) > 0 }
   for at, load in script.loads {
     invariant @only_loads_more_than(old self, depth) and @registers.size == base + at
+    invariant @captures.values.size
+      <= old @captures.values.size + script.loads[..at].count(done => done is :capture(_, _, _, _))
     invariant every made in base..base + at {
       @held_in(made) == making.chain_for(plan.recipes[made - base])
     }
@@ -167,6 +170,7 @@ inline fn Kept.load(
 ) {
   proved require @can_load(automaton, load, base) and @counts.deepest() <= @depth
   claim @only_loads_more_than(old self, @depth) and @registers.size == old @registers.size + 1
+  claim @captures.values.size <= old @captures.values.size + Int(load is :capture(_, _, _, _))
   claim @held_in(old @registers.size)
     == (old self).loaded_by(automaton, load, base, PlainNode { name, attributes })
 

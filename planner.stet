@@ -2,7 +2,7 @@
 // The plan holds for any node that has the same number for its name, that has attributes if this
 // one does, and that gives the same answers to the plan's questions.
 
-part proofs/planner, proofs/script
+part proofs/planner, proofs/script, proofs/plan_size
 
 import ./attribute { Attribute }
 import ./automaton {
@@ -92,6 +92,9 @@ pub type Planner {
 
   // How far it has got with each state.
   stages: ProofOnly<List<Stage>> = proof_only([]),
+
+  // Each answer and each offer is charged to a different one of these states.
+  charged: ProofOnly<List<StateId>> = proof_only([]),
 }
 
 pub fn Planner.new() -> Planner { Planner {} }
@@ -153,7 +156,7 @@ pub fn Planner.make_plan(
   // Only one move leads to each state, so none is visited twice, and no sibling is counted twice.
   loop {
     invariant kept.only_knows_more_than(old kept) and node.is_seen_by(automaton, kept.counts)
-    invariant @is_searching(automaton, parent, node, kept.counts.states)
+    invariant @is_searching(automaton, parent, node, kept.counts.states) and @is_paid_for()
     invariant @has_registers(automaton, parent.active, kept.counts.states)
       and identical(kept.captures, old kept.captures)
     decreases (
@@ -171,6 +174,7 @@ pub fn Planner.make_plan(
     }
   }
 
+  proof has_little_to_pay(self)
   spec searched = self
   spec states = kept.counts.states
   @find_next_context(automaton, parent)
@@ -181,6 +185,7 @@ pub fn Planner.make_plan(
     finds_a_sound_plan(automaton, parent, node, states, searched, @plan)
   }
 
+  proof has_few_states(automaton, @plan.next.active)
   spec found = @plan
   @write_script(automaton, proof_only(parent.active), edit kept)
   proof registers_change_nothing(
@@ -203,7 +208,7 @@ fn Planner.begin(
 ) {
   proved require automaton.is_valid() and is_context(automaton, parent.active)
   proved require node.sight.attributes == node.attributes
-  claim @is_searching(automaton, parent, node, counted)
+  claim @is_searching(automaton, parent, node, counted) and @is_paid_for()
   claim if are_old(parent.active) { @has_registers(automaton, parent.active, counted) }
 
   @plan.answers.clear()
@@ -216,6 +221,7 @@ fn Planner.begin(
   @own.clear()
   @offers.clear()
   @offered = proof_only([])
+  @charged = proof_only([])
 
   for at, reached in parent.active {
     invariant are_distinct(@pending)
@@ -252,12 +258,13 @@ fn Planner.visit_next(
   node: Node,
   edit kept: Kept,
 ) {
-  proved require automaton.is_valid() and @pending.size > 0
+  proved require automaton.is_valid() and @pending.size > 0 and @is_paid_for()
   proved require @is_searching(automaton, parent, node, kept.counts.states)
   proved require @has_registers(automaton, parent.active, kept.counts.states)
   claim kept.only_knows_more_than(old kept) and identical(kept.captures, old kept.captures)
   claim @is_searching(automaton, parent, node, kept.counts.states)
   claim @has_registers(automaton, parent.active, kept.counts.states)
+  claim @is_paid_for()
   claim @stages.count(stage => stage != :visited) < old @stages.count(stage => stage != :visited)
     or (@stages.count(stage => stage != :visited) == old @stages.count(stage => stage != :visited)
       and @questions == old @questions
@@ -308,6 +315,9 @@ fn Planner.visit_next(
     counter,
     proof_only(kept.counts.states),
   )
+  spec added = @pending[old @pending.size - 1..]
+  @charged = proof_only(@charged + added.map(one => one.state))
+  proof charges_more(old @charged, added.map(one => one.state), old @stages, @stages)
 }
 
 // Makes the best of the mode's rules that end at a state the winner, if it's the best so far.
@@ -418,6 +428,7 @@ fn Planner.follow_moves(
   }
 
   claim @has_registers(automaton, above, states)
+  claim @offers.size - old @offers.size <= @pending.size - old @pending.size
 
   state = automaton.states[reached.state]
   if state.any_depth is some(next) { @pending.push(reached.moved_to(next)) }
@@ -425,6 +436,7 @@ fn Planner.follow_moves(
   spec before = @pending
   for done, (id, next) in state.captures {
     invariant before.is_prefix_of(@pending) and @pending.size == before.size + done
+    invariant @offers.size <= old @offers.size + done
     invariant every at in before.size..@pending.size {
       @pending[at].state == state.captures[at - before.size].1
     }
@@ -475,11 +487,12 @@ fn register_at(position: Size) -> Register {
 // Answers the last of the open questions, unless its answer can't matter.
 fn Planner.ask_next(edit self, automaton: Automaton, parent: Context, node: Node, counts: Counts) {
   proved require automaton.is_valid() and node.is_seen_by(automaton, counts)
-  proved require @pending.is_empty() and @questions.size > 0
+  proved require @pending.is_empty() and @questions.size > 0 and @is_paid_for()
   proved require @is_searching(automaton, parent, node, counts.states)
   proved require @has_registers(automaton, parent.active, counts.states)
   claim @is_searching(automaton, parent, node, counts.states)
   claim @has_registers(automaton, parent.active, counts.states)
+  claim @is_paid_for()
   claim @stages.count(stage => stage != :visited) == old @stages.count(stage => stage != :visited)
   claim 0 <= questions_left(automaton, @questions) < questions_left(automaton, old @questions)
 
@@ -519,8 +532,11 @@ fn Planner.ask_next(edit self, automaton: Automaton, parent: Context, node: Node
 
   spec answer = Answer { question, symbol }
   @stages = proof_only(after_answer(automaton, @stages, answer))
+  @charged = proof_only(@charged + [hoped_for])
   proof {
     describes_the_answer(automaton, node.sight, answer, old @stages)
+    prove hoped_for == asked.checks[asked.first_open(question.argument)].target
+    charges_more(old @charged, [hoped_for], old @stages, @stages)
     answer_keeps_registers(automaton, parent.active, old self, self, counts.states)
     visited_alike(old @stages, @stages)
     answer_keeps_in_step(automaton, parent.active, node.name, answer, old @stages, @stages)
@@ -631,6 +647,8 @@ fn Planner.write_script(
     and identical(kept.counts, old kept.counts)
   claim @plan.only_has_other_registers_than(old @plan)
   claim @plan.has_script(automaton, above, kept.legend())
+  claim @plan.script.captures() <= old @offers.size
+    and @plan.script.repeats() <= @plan.next.active.size
 
   @plan.script.loads.clear()
   @plan.recipes = proof_only([])
@@ -642,6 +660,7 @@ fn Planner.write_script(
     @renew_registers(automaton, above, edit kept)
   }
 
+  prove @captures_in_all() == old @offers.size
   lasting = register_at(@plan.script.loads.size)
   @plan.script.kept = u32(lasting)
   spec unshifted = @plan.next.active
@@ -671,6 +690,8 @@ fn Planner.renew_registers(
     and kept.only_knows_more_than(old kept)
     and identical(kept.counts, old kept.counts)
   claim @plan.only_has_other_registers_than(old @plan) and @plan.winner == old @plan.winner
+  claim @captures_in_all() == (old self).captures_in_all()
+  claim @plan.script.repeats() <= (old @plan.script).repeats() + @plan.next.active.size
   claim every at, reached in @plan.next.active {
     @plan.recipes.get(reached.register) == @plan.wanted[at]
   }
@@ -679,6 +700,8 @@ fn Planner.renew_registers(
     invariant @is_writing(automaton, above, kept)
     invariant kept.only_knows_more_than(old kept) and identical(kept.counts, old kept.counts)
     invariant @plan.only_has_other_registers_than(old @plan)
+    invariant @captures_in_all() == (old self).captures_in_all()
+    invariant @plan.script.repeats() <= (old @plan.script).repeats() + at
     invariant every done in 0..at {
       @plan.recipes.get(@plan.next.active[done].register) == @plan.wanted[done]
     }
@@ -709,6 +732,8 @@ fn Planner.repeat(
     and is_register(above, register, 0)
   claim @is_writing(automaton, above, kept) and (old @plan.recipes).is_prefix_of(@plan.recipes)
   claim @plan.recipes.get(result) == Recipe { base: register, takes: [] }
+  claim @captures_in_all() == (old self).captures_in_all()
+  claim @plan.script.repeats() <= (old @plan.script).repeats() + 1
 
   added = register_at(@plan.script.loads.size)
   repeated = @repeated.get_or_insert(register, added)
@@ -732,6 +757,7 @@ fn Planner.accept(
   claim @is_writing(automaton, above, kept) and (old @plan.recipes).is_prefix_of(@plan.recipes)
   claim kept.only_knows_more_than(old kept) and identical(kept.counts, old kept.counts)
   claim is_made(above, @plan.recipes, result, @offered, last)
+  claim @only_makes_offers_of(old self)
 
   @unmade.clear()
   var register = last
@@ -751,6 +777,7 @@ fn Planner.accept(
       and (old @plan.recipes).is_prefix_of(@plan.recipes)
     invariant kept.only_knows_more_than(old kept) and identical(kept.counts, old kept.counts)
     invariant @lists_unmade(last, onto) and is_made(above, @plan.recipes, register, @offered, onto)
+    invariant @only_makes_offers_of(old self)
     decreases @unmade.size
 
     register = @make(automaton, above, at, register, edit kept)
@@ -776,6 +803,7 @@ inline fn Planner.make(
   claim @is_writing(automaton, above, kept) and (old @plan.recipes).is_prefix_of(@plan.recipes)
   claim kept.only_knows_more_than(old kept) and identical(kept.counts, old kept.counts)
   claim @plan.recipes.get(result) == @offered[offer]
+  claim @only_makes_offers_of(old self)
   claim @offers.size == old @offers.size and every at, entry in @offers.entry_list() {
     entry.key == (old @offers).entry_list()[at].key
       and (at == offer or entry.value == (old @offers).entry_list()[at].value)

@@ -300,3 +300,19 @@ spec fn is_inside(now: Matcher<Int>, before: Matcher<Int>) -> Bool {
       now.stack.only_skips_more_than(before.stack)
     }
 }
+
+// Opens a node anywhere in a document. counts.stet claims the same limit of the sibling counts.
+pub fn open_any_node(edit matcher: Matcher<Int>, name: Str, attributes: [(Str, Str)]) {
+  spec states = old matcher.rule_table.automaton.states.size
+
+  // For each state of the automaton, it keeps at most one captured value and two registers, and
+  // it has at most one entry among its active states.
+  claim matcher.stack.keeps_little_more_than(old matcher.stack, states)
+  claim matcher.stack.active_at(matcher.stack.frames.size - 1).size <= states
+
+  _ = matcher.open(name, attributes)
+  proof planner.has_few_states(
+    matcher.rule_table.automaton,
+    matcher.stack.active_at(matcher.stack.frames.size - 1),
+  )
+}

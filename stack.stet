@@ -95,6 +95,7 @@ pub fn Stack.open(edit self, automaton: Automaton, name: Str, attributes: [Attri
 
   claim if (old self).descend() { @follows_a_right_plan(automaton, old self, name, attributes) }
 
+  claim @keeps_little_more_than(old self, automaton.states.size)
   claim if (old self).descend() {
     @has_captured(automaton, old self, PlainNode { name, attributes })
   }
@@ -127,7 +128,7 @@ inline fn Stack.enter(edit self, automaton: Automaton, link: Link, name: Str, no
     and cache.is_action(link)
     and @cache.suits(link, visit)
   claim @is_valid(automaton) and @has_entered(automaton, old self, name, node)
-  claim result == @top()
+  claim result == @top() and @keeps_little_more_than(old self, automaton.states.size)
 
   spec plan = @cache.plan_at(link, visit)
   spec above = visit.parent.active
@@ -188,6 +189,8 @@ inline fn carry_out(
   claim kept.counts.has_counted(old kept.counts, plan.counters(), depth)
     and kept.captures.has_shapes_of(old kept.captures)
   claim kept.counts.deepest() <= depth
+  claim kept.captures.values.size <= old kept.captures.values.size + plan.script.captures()
+  claim kept.captures.covered.size <= old kept.captures.covered.size + 1
   claim has_carried_out(
     automaton,
     old kept,

@@ -218,6 +218,7 @@ pub spec fn stand_for(counters: [Counter], counted: [StateId], states: [StateId]
 
 pub spec fn Plan.is_well_formed(self, automaton: Automaton, states: [StateId]) -> Bool {
   are_valid(@answers, automaton, states)
+    and @is_within(automaton.states.size)
     and stand_for(@counters(), @counted, states)
     and is_context(automaton, @next.active)
     and if @winner is some(winner) { winner.rule < automaton.rules.size }

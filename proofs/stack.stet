@@ -297,3 +297,11 @@ proof fn opens_rightly(
     and stack.follows_a_right_plan(automaton, before, name, node.attributes)
   claim stack.has_captured(automaton, before, PlainNode { name, attributes: node.attributes })
 }
+
+// Whether it has no more than one node may add to the other, if the automaton has this many states.
+pub spec fn Stack.keeps_little_more_than(self, before: Stack, states: Int) -> Bool {
+  @frames.size <= before.frames.size + 1
+    and @kept.captures.values.size <= before.kept.captures.values.size + states
+    and @kept.captures.covered.size <= before.kept.captures.covered.size + 1
+    and @kept.registers.size <= before.kept.registers.size + 2 * states
+}

@@ -49,24 +49,29 @@ pub type Cache {
   pub readonly purposes: ProofOnly<SpecMap<Row, Purpose>> = proof_only(SpecMap<Row, Purpose>()),
   lessons: ProofOnly<List<Lesson>> = proof_only([]),
 }
+  claim @items == items_in(@contexts, @scripts)
 
 // About what a Map needs for an entry, and what a List needs for an item, of those above.
 const entry_bytes = 64
 const item_bytes = 16
 
 pub fn Cache.new() -> Cache {
-  claim result.is_empty()
+  claim result.is_empty() and result.footprint() == 0
 
   Cache {}
 }
 
 // Roughly how much memory it takes.
 pub fn Cache.bytes(self) -> Int {
+  claim result == @footprint()
+
   entries = @rows.far_links.size + @contexts.size + @actions.size + @scripts.size
   4 * @rows.cells.size + entry_bytes * entries + item_bytes * @items
 }
 
 fn add_items(edit items: Size, count: Size) {
+  claim items == old items + count
+
   items = Size.of(items + count) else panic("a cache fits in memory")
 }
 
@@ -158,6 +163,7 @@ pub fn Cache.row_for(
   proved require @is_valid(automaton, legend) and planner.is_context(automaton, context.active)
   claim @is_valid(automaton, legend) and @only_adds_to(old self)
   claim @stands_for(result, context)
+  claim @footprint() <= (old self).footprint() + context_bytes(context.active.size)
 
   if context.active.is_empty() { return no_row }
 
@@ -191,6 +197,7 @@ pub fn Cache.add(
   proved require node.sight.agrees_with(automaton, node.attributes.is_empty(), plan.answers)
   claim @is_valid(automaton, visit.legend) and @only_adds_to(old self)
   claim is_action(result) and @suits(result, visit)
+  claim @footprint() <= (old self).footprint() + plan_bytes(automaton.states.size)
 
   spec start = Trail {
     parent: visit.parent,
@@ -203,6 +210,7 @@ pub fn Cache.add(
   for at, answer in plan.answers {
     invariant @is_valid(automaton, visit.legend) and @only_adds_to(old self)
     invariant @rows.has_slot(row, symbol)
+      and @footprint() <= (old self).footprint() + at * question_bytes
     invariant @trail_to(row, symbol) == Trail { ..start, answers: plan.answers[..at] }
 
     row = @question_row(automaton, row, symbol, answer.question, proof_only(visit.legend))
@@ -239,6 +247,7 @@ fn Cache.question_row(
   claim @is_valid(automaton, legend) and @only_adds_to(old self)
   claim (old self).trail_to(row, symbol) is some(trail)
     and @purposes.get(result) == :question(trail, question)
+  claim @footprint() <= (old self).footprint() + question_bytes
 
   // The planner always asks the same after the same answers, but no answer has to depend on that.
   Question { switch, argument } = question
@@ -274,6 +283,7 @@ fn Cache.add_action(
     and @carries_out(action, lesson.plan)
   claim @is_valid(visit.automaton, visit.legend) and @only_adds_to(old self)
   claim is_action(result) and @suits(result, visit)
+  claim @footprint() <= (old self).footprint() + 2 * entry_bytes
 
   at = @actions.position_or_insert(action, ())
   if at > rows.max_position { panic("a cache has fewer than 2^30 actions") }
@@ -297,6 +307,10 @@ fn Cache.add_script(edit self, script: Script, visit: ProofOnly<Visit>) -> Scrip
   proved require @is_valid(visit.automaton, visit.legend)
   claim @is_valid(visit.automaton, visit.legend) and @only_adds_to(old self)
   claim @runs(result, script)
+  claim @footprint()
+    <= (old self).footprint()
+      + entry_bytes
+      + item_bytes * (script.loads.size + script.counters.size)
 
   if script.loads.is_empty() and script.counters.is_empty() { return 0 }
 

@@ -316,3 +316,31 @@ pub fn open_any_node(edit matcher: Matcher<Int>, name: Str, attributes: [(Str, S
     matcher.stack.active_at(matcher.stack.frames.size - 1),
   )
 }
+
+// Reads any number of events, leaving out nodes that would be deeper than `max_depth`.
+pub fn read_document(table: RuleTable<Int>, max_depth: Size, events: [Event]) -> Matcher<Int> {
+  spec states = table.automaton.states.size
+  spec allowance = 512 * (4096 + states)
+
+  // The cache passes its allowance by at most one plan, and two contexts for each level.
+  claim succeeds
+    and result.stack.cache.footprint()
+      <= allowance + (2312 + 2184 * states) + max_depth * (4241 + 32 * states)
+
+  var matcher = table.matcher()
+  for event in events {
+    invariant identical(matcher.rule_table, table) and matcher.stack.cache_allowance <= allowance
+    invariant matcher.stack.cache_limit <= allowance + max_depth * stack.level_bytes(states)
+
+    match event {
+      :open(name, attributes) => if matcher.depth() < max_depth {
+        prove matcher.stack.frames.size * stack.level_bytes(states)
+          <= max_depth * stack.level_bytes(states)
+        _ = matcher.open(name, attributes)
+      }
+      :close => if matcher.depth() > 0 { matcher.close() }
+    }
+  }
+
+  matcher
+}

@@ -56,9 +56,11 @@ pub fn default_cache_allowance(automaton: Automaton) -> Size {
 pub fn Stack.new(automaton: Automaton, mode: ModeId, cache_allowance: Size) -> Stack {
   proved require automaton.is_valid()
   claim result.is_new(automaton, mode) and result.is_valid(automaton)
+  claim result.cache_allowance == cache_allowance and result.cache_limit == cache_allowance
 
   var cache = Cache.new()
   context = planner.root_context(automaton, mode)
+  proof planner.has_few_states(automaton, context.active)
   empty = Kept.new()
   row = cache.row_for(automaton, context, proof_only(empty.legend()))
   Stack {
@@ -96,6 +98,7 @@ pub fn Stack.open(edit self, automaton: Automaton, name: Str, attributes: [Attri
   claim if (old self).descend() { @follows_a_right_plan(automaton, old self, name, attributes) }
 
   claim @keeps_little_more_than(old self, automaton.states.size)
+  claim @limits_its_cache_like(old self, automaton.states.size)
   claim if (old self).descend() {
     @has_captured(automaton, old self, PlainNode { name, attributes })
   }
@@ -277,6 +280,8 @@ fn Stack.learn(edit self, automaton: Automaton, node: Node) -> Link {
 fn Stack.restart_cache(edit self, automaton: Automaton) {
   proved require @is_valid(automaton)
   claim @is_valid(automaton) and @only_learns_more_than(old self) and identical(@kept, old @kept)
+  claim @cache.footprint() <= @cache_limit
+    and @limits_its_cache_like(old self, automaton.states.size)
 
   full = replace(edit @cache, Cache.new())
   var rows = Map<Row, Row>()
@@ -287,6 +292,7 @@ fn Stack.restart_cache(edit self, automaton: Automaton) {
         and @cache.stands_for(@frames[done].row, @plans[done].next)
     }
 
+    invariant @cache.footprint() <= at * cache.context_bytes(automaton.states.size)
     invariant every left in at..@frames.size { @frames[left] == (old @frames)[left] }
     invariant every was, now in rows {
       full.purposes.get(was) is some(:names(context)) and @cache.stands_for(now, context)
@@ -294,6 +300,7 @@ fn Stack.restart_cache(edit self, automaton: Automaton) {
 
     row = @frames[at].row
     if row == no_row { continue }
+    proof planner.has_few_states(automaton, @plans[at].next.active)
     renewed =
       rows.get(row) else @cache.row_for(automaton, full.context(row), proof_only(@kept.legend()))
     rows[row] = renewed

@@ -175,6 +175,27 @@ pub spec fn Cache.only_adds_to(self, before: Cache) -> Bool {
     and before.scripts.entry_list().is_prefix_of(@scripts.entry_list())
 }
 
+// All that it holds, in bytes: 4 for a cell, 64 for a Map's entry and 16 for a List's item. It goes
+// by what's there, and not by what the code has counted.
+pub spec fn Cache.footprint(self) -> Int {
+  4 * @rows.cells.size
+    + 64 * (@rows.far_links.size + @contexts.size + @actions.size + @scripts.size)
+    + 16 * items_in(@contexts, @scripts)
+}
+
+spec fn items_in(contexts: Map<Context, Row>, scripts: Map<Script, ()>) -> Int {
+  contexts.entry_list().sum(entry => entry.key.active.size)
+    + scripts.entry_list().sum(entry => entry.key.loads.size + entry.key.counters.size)
+}
+
+// These are the most that a question, a context and a whole plan can add, given a number of states.
+// A full row and its entry take 2,120 bytes.
+const question_bytes = 2120
+
+pub spec fn context_bytes(states: Int) -> Int { 2120 + 16 * states }
+
+pub spec fn plan_bytes(states: Int) -> Int { 2312 + 2184 * states }
+
 // Having more counters and sheets changes nothing.
 pub proof fn stays_valid(cache: Cache, automaton: Automaton, before: Legend, legend: Legend) {
   require cache.is_valid(automaton, before), legend.adds_to(before)

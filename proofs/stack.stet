@@ -36,6 +36,7 @@ pub spec fn Stack.is_new(self, automaton: Automaton, mode: ModeId) -> Bool {
 // Each frame has the rule and the context that its node's plan gave it.
 pub spec fn Stack.is_valid(self, automaton: Automaton) -> Bool {
   @cache.is_valid(automaton, @kept.legend())
+    and @cache.footprint() <= @cache_limit + cache.plan_bytes(automaton.states.size)
     and @kept.is_for(automaton)
     and (every at, frame in @frames {
       frame.agrees_with(automaton, @plans[at], @snapshots[at])
@@ -105,6 +106,7 @@ spec fn Stack.is_ready_for(self, automaton: Automaton, node: Node) -> Bool {
 spec fn Stack.has_found(self, link: Link, automaton: Automaton, before: Stack, node: Node) -> Bool {
   @is_valid(automaton)
     and @only_learns_more_than(before)
+    and @limits_its_cache_like(before, automaton.states.size)
     and cache.is_action(link)
     and @cache.suits(link, @visit_of(automaton, node))
 }
@@ -305,3 +307,12 @@ pub spec fn Stack.keeps_little_more_than(self, before: Stack, states: Int) -> Bo
     and @kept.captures.covered.size <= before.kept.captures.covered.size + 1
     and @kept.registers.size <= before.kept.registers.size + 2 * states
 }
+
+// Whether the cache's limit is the other's, or one that a restart at the other's depth may set.
+pub spec fn Stack.limits_its_cache_like(self, before: Stack, states: Int) -> Bool {
+  @cache_allowance == before.cache_allowance
+    and (@cache_limit == before.cache_limit
+      or @cache_limit <= @cache_allowance + before.frames.size * level_bytes(states))
+}
+
+pub spec fn level_bytes(states: Int) -> Int { 2 * cache.context_bytes(states) + 1 }

@@ -454,6 +454,9 @@ fn Automaton.add_switches(edit self, tests: [Test], source: StateId, base: Proof
       == ((old @deciders).has(target) or any test in tests { test.target == target })
   }
 
+  // Most states have one test, which needs no Map.
+  if tests.size == 1 { return @add_switch(tests, source, base) }
+
   groups = tests.group_by(test => switch.family_of(test.move))
   for family, group in groups {
     invariant @has_switches() and @only_adds_switches_to(base)

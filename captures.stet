@@ -249,8 +249,6 @@ fn Captures.fill(edit self, chain: Chain) {
     edit sheet = @sheets.value_at(chain.sheet)
     (sheet.map, sheet.sources) = (map, sources)
   }
-
-  @sheets.value_at(chain.sheet).chain = chain
 }
 
 inline fn text_of(values: [Value], text: Str, at: Size) -> Str {
@@ -260,7 +258,8 @@ inline fn text_of(values: [Value], text: Str, at: Size) -> Str {
   text[values[at - 1].end..values[at].end]
 }
 
-// Replaces the values that have changed, or gives up and returns false if a name has too.
+// Takes on a chain by replacing the values that have changed. If a name has too, it gives up and
+// returns false.
 inline fn Sheet.overwrite(
   edit self,
   chain: Chain,
@@ -273,8 +272,10 @@ inline fn Sheet.overwrite(
   spec all = known.history[chain.serial].all
   proved require 0 <= @chain.serial < known.history.size
     and shows_all(@map, @sources, was, known.history, known.names)
+  claim @chain == chain
   claim if result { shows_all(@map, @sources, all, known.history, known.names) }
 
+  @chain = chain
   if @sources.size != values[chain.at].chain_size { return false }
 
   var link = chain.at

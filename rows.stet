@@ -58,8 +58,13 @@ pub inline fn Rows.link(self, row: Row, symbol: Size) -> Link {
   // It's what was last set for this very symbol, whether or not that has a cell.
   claim result == (@links.get((row, symbol)) else no_link)
 
-  if symbol >= max_row_size { return @far_links.get((row, symbol)) else no_link }
+  if symbol >= max_row_size { return @far_link(row, symbol) }
   @cells[Int(row) + symbol]
+}
+
+// This is apart from `link`, since inlining it there slows down the lookups that have a cell.
+fn Rows.far_link(self, row: Row, symbol: Size) -> Link {
+  @far_links.get((row, symbol)) else no_link
 }
 
 pub fn Rows.set_link(edit self, row: Row, symbol: Size, link: Link) {

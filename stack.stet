@@ -8,6 +8,7 @@ import ./automaton { Automaton, ModeId, RuleId, StateId }
 import ./cache { Action, Cache, Visit, no_row }
 import ./captures { Chain, SheetId }
 import ./counts { Counter, Counts }
+import ./dictionary { Number }
 import ./kept { Kept, Making, Snapshot }
 import ./meaning { Captured, PlainNode }
 import ./planner { Node, Plan, Planner, Reached, Sight }
@@ -108,19 +109,29 @@ pub fn Stack.open(edit self, automaton: Automaton, name: Str, attributes: [Attri
     return skipped_frame
   }
 
-  depth = @frames.size
-  node = Node {
-    name: automaton.names.number_of(name),
-    attributes,
-    depth,
-    sight: proof_only(@sight_of(automaton, attributes)),
-  }
-
+  node = @node_for(automaton, automaton.names.number_of(name), attributes)
   link = @link_for(automaton, node)
   spec found = self
   frame = @enter(automaton, link, name, node)
   proof opens_rightly(automaton, old self, found, self, name, node)
   frame
+}
+
+// It's made anew wherever it's needed, since passing one to a call costs several stores a node.
+inline fn Stack.node_for(
+  self,
+  automaton: Automaton,
+  name: Number,
+  attributes: [Attribute],
+) -> Node {
+  from attributes
+
+  Node {
+    name,
+    attributes,
+    depth: @frames.size,
+    sight: proof_only(@sight_of(automaton, attributes)),
+  }
 }
 
 // Does what an action says, and adds the node's frame.
@@ -136,6 +147,7 @@ inline fn Stack.enter(edit self, automaton: Automaton, link: Link, name: Str, no
   spec plan = @cache.plan_at(link, visit)
   spec above = visit.parent.active
   action = @cache.action(link, proof_only(visit))
+  Action { row, rule, .. } = action
   depth = @frames.size
   prove @kept.contents() == @snapshots[depth - 1].contents
   chain = carry_out(
@@ -150,7 +162,7 @@ inline fn Stack.enter(edit self, automaton: Automaton, link: Link, name: Str, no
     proof_only(above),
   )
 
-  frame = Frame { row: action.row, rule: action.rule, sheet: chain.sheet }
+  frame = Frame { row, rule, sheet: chain.sheet }
   @frames.push(frame)
   @plans = proof_only(@plans + [plan])
   @snapshots = proof_only(@snapshots + [snapshot_of(@kept, plan, chain)])
@@ -229,6 +241,7 @@ inline fn carry_out(
 // Returns the link to the action for a node that's being opened.
 inline fn Stack.link_for(edit self, automaton: Automaton, node: Node) -> Link {
   proved require @is_ready_for(automaton, node)
+    and node == @node_for(automaton, node.name, node.attributes)
   claim @has_found(result, automaton, old self, node)
 
   spec visit = @visit_of(automaton, node)
@@ -237,16 +250,28 @@ inline fn Stack.link_for(edit self, automaton: Automaton, node: Node) -> Link {
     link = @cache.follow_value(automaton, link, proof_only(visit), node)
   }
 
-  if cache.is_action(link) { link } else { @find_action(automaton, link, node) }
+  if cache.is_action(link) {
+    link
+  } else {
+    @find_action(automaton, link, node.name, node.attributes)
+  }
 }
 
 // Goes on from a link, through any questions, to an action.
-fn Stack.find_action(edit self, automaton: Automaton, start: Link, node: Node) -> Link {
-  proved require @is_ready_for(automaton, node)
-  proved require not cache.is_action(start) and @cache.suits(start, @visit_of(automaton, node))
-  claim @has_found(result, automaton, old self, node)
+fn Stack.find_action(
+  edit self,
+  automaton: Automaton,
+  start: Link,
+  name: Number,
+  attributes: [Attribute],
+) -> Link {
+  spec opened = (old self).node_for(automaton, name, attributes)
+  spec visit = (old self).visit_of(automaton, opened)
+  proved require @is_ready_for(automaton, opened)
+  proved require not cache.is_action(start) and @cache.suits(start, visit)
+  claim @has_found(result, automaton, old self, opened)
 
-  spec visit = @visit_of(automaton, node)
+  node = @node_for(automaton, name, attributes)
   var link = start
   while link != no_link {
     invariant not cache.is_action(link) and @cache.suits(link, visit)
@@ -256,7 +281,7 @@ fn Stack.find_action(edit self, automaton: Automaton, start: Link, node: Node) -
     if cache.is_action(link) { return link }
   }
 
-  @learn(automaton, node)
+  @learn(automaton, @node_for(automaton, name, attributes))
 }
 
 // Adds the plan for a node that's being opened to the cache, and returns its action's link.

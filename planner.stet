@@ -501,7 +501,12 @@ fn Planner.ask_next(edit self, automaton: Automaton, parent: Context, node: Node
   hoped_for = asked.next_word_target(question.argument) else asked.first_target
   if not automaton.matters(hoped_for, @plan.winner?.rule) {
     @stages = proof_only(after_giving_up(automaton, @stages, question))
-    proof visited_alike(old @stages, @stages)
+    proof {
+      visited_alike(old @stages, @stages)
+      gives_up_a_question(automaton, old @stages, old @questions, counts.states)
+      gives_up_idle_states(automaton, old @stages, question, parent.mode, @plan.winner?.rule)
+    }
+
     return
   }
 

@@ -627,6 +627,74 @@ proof fn visit_opens_questions(
   }
 }
 
+spec fn is_given_up(
+  automaton: Automaton,
+  question: Question,
+  stages: [Stage],
+  after: [Stage],
+) -> Bool {
+  asked = automaton.switches.get(question.switch) else return false
+  after.size == stages.size
+    and (every check in asked.checks { after.get(Int(check.target)) != :unseen })
+    and every state in 0..stages.size {
+      after[state] == stages[state]
+        or (stages[state] is :unseen
+          and after[state] is :dropped
+          and any check in asked.checks { Int(check.target) == state })
+    }
+}
+
+proof fn gives_up_a_question(
+  automaton: Automaton,
+  stages: [Stage],
+  questions: [OpenQuestion],
+  states: [StateId],
+) {
+  require automaton.has_switches(),
+    are_open(automaton, questions, stages, states),
+    questions.size > 0
+
+  spec last = questions.size - 1
+  spec question = questions[last].question
+  spec after = after_giving_up(automaton, stages, question)
+  claim are_open(automaton, questions[..last], after, states)
+
+  prove is_given_up(automaton, question, stages, after)
+  prove every id, other in automaton.switches {
+    every check in other.checks {
+      id == question.switch or after.get(Int(check.target)) == stages.get(Int(check.target))
+    }
+  }
+
+  prove every at in 0..last { is_open(automaton, questions[at].question, after) }
+}
+
+proof fn gives_up_idle_states(
+  automaton: Automaton,
+  stages: [Stage],
+  question: Question,
+  mode: ModeId,
+  best: RuleId?,
+) {
+  require automaton.has_switches(),
+    automaton.has_routes(),
+    is_open(automaton, question, stages),
+    are_idle(automaton, stages, mode, best)
+
+  spec asked = automaton.switches[question.switch]
+  spec first = automaton.states[asked.checks[asked.first_open(question.argument)].target]
+
+  require not first.is_lasting, not outranks(automaton.rules, first.ceiling, best)
+
+  claim are_idle(automaton, after_giving_up(automaton, stages, question), mode, best)
+
+  prove is_given_up(automaton, question, stages, after_giving_up(automaton, stages, question))
+  prove every at in asked.first_open(question.argument)..asked.checks.size {
+    state = automaton.states[asked.checks[at].target]
+    not state.is_lasting and not outranks(automaton.rules, state.ceiling, best)
+  }
+}
+
 // What an answer does to the stages, in terms of its switch's tests.
 spec fn is_answered(automaton: Automaton, answer: Answer, stages: [Stage], after: [Stage]) -> Bool {
   asked = automaton.switches.get(answer.question.switch) else return false

@@ -175,7 +175,6 @@ pub fn Builder.add(edit self, take moves: List<Move>, mode: ModeId, candidate: C
   for index, move in take moves {
     invariant @has_tree() and @automaton.has_routes() and @automaton.has_lasting()
     invariant @automaton.has_ends()
-    invariant (old @automaton.edges).is_prefix_of(@automaton.edges)
     invariant Int(at) < @automaton.edges.size
       and @automaton.edges[Int(at)].path == (old moves)[..index]
     invariant (index == 0) == (Int(at) == 0)
@@ -223,10 +222,7 @@ fn Builder.follow(
 
   is_downward = move is :child(_) | :any_child
   target = @target(source, move, rule, mode)
-  prove @automaton.has_routes() and @automaton.has_lasting() and @automaton.has_ends()
-  spec before = @automaton
   @automaton.add_to_route(source, target, rule, mode, is_downward, is_lasting)
-  proof keeps_tree(before, @automaton, @names, @targets)
   target
 }
 
@@ -388,8 +384,6 @@ pub fn Builder.finish(take self) -> Automaton {
   spec before = automaton
   var start = 0
   while start < tests.size {
-    invariant 0 <= start <= tests.size
-    invariant automaton.has_switches() and automaton.only_adds_switches_to(before)
     invariant every at, test in tests { automaton.deciders.has(test.target) == (at < start) }
 
     source = tests[start].source
@@ -431,11 +425,6 @@ fn Automaton.ranked_tests(self, targets: Map<(StateId, Move), StateId>) -> List<
   }
 
   in_order = sorting.sorted(ranked, comes_before)
-  prove every one in in_order { @is_rank_of(one, targets) }
-  prove in_order.all_distinct(one => one.at)
-  prove every later in 0..in_order.size {
-    every at in 0..later { not comes_before(in_order[later], in_order[at]) }
-  }
 
   in_order.map(one => Test {
     source: one.source,

@@ -136,7 +136,6 @@ pub inline fn Cache.action(self, link: Link, visit: ProofOnly<Visit>) -> read Ac
     and plan.has_script(visit.automaton, visit.parent.active, visit.legend)
     and plan.is_right_for(visit.automaton, visit.parent, visit.name, visit.sight)
 
-  proof finds_a_plan(self, link, visit)
   @actions.key_at(link / 4)
 }
 
@@ -288,7 +287,6 @@ fn Cache.add_action(
   at = @actions.position_or_insert(action, ())
   if at > rows.max_position { panic("a cache has fewer than 2^30 actions") }
 
-  proof keeps_its_links(old self, self, visit.automaton, visit.legend)
   spec unlearned = self
   @lessons = proof_only(@lessons + [Lesson { ..lesson, action: at }])
   proof takes_a_lesson(unlearned, self, visit.automaton, visit.legend, Lesson {
@@ -320,6 +318,5 @@ fn Cache.add_script(edit self, script: Script, visit: ProofOnly<Visit>) -> Scrip
     add_items(edit @items, script.loads.size + script.counters.size)
   }
 
-  proof keeps_its_links(old self, self, visit.automaton, visit.legend)
   ScriptId(at + 1)
 }

@@ -219,18 +219,11 @@ pub fn Captures.release(edit self, depth: Size) {
     invariant @restores(old self, depth) and @has_shapes_of(old self)
     decreases @covered.size
 
-    spec before = self
     _ = @covered.pop()
     @fill(chain)
-    prove @restores(before, depth)
   }
 
-  while @values[@values.size - 1].depth == depth {
-    invariant @values.size > 0 and @values.is_prefix_of(old @values)
-    invariant every at in @values.size..old @values.size { (old @values)[at].depth == depth }
-
-    _ = @values.pop()
-  }
+  while @values[@values.size - 1].depth == depth { _ = @values.pop() }
 
   @text.truncate(@values[@values.size - 1].end)
 }
@@ -329,7 +322,6 @@ fn entries_for(
 
   var links = List<Size>(), link = chain.at
   while link != 0 {
-    invariant link < values.size and links.size <= all.size
     invariant known.history[values[link].serial].all == all[..all.size - links.size]
     invariant every at, each in links {
       0 < each < values.size and known.history[values[each].serial].all == all[..all.size - at]

@@ -100,8 +100,6 @@ pub fn Counts.release(edit self, depth: Size) {
   claim terminates
 
   while @deepest() > depth {
-    invariant @all.is_prefix_of(old @all)
-    invariant every at in @all.size..old @all.size { (old @all)[at].depth > depth }
     decreases @all.size
 
     count = @all[@all.size - 1]

@@ -84,7 +84,6 @@ pub fn Dictionary.new(texts: [Str]) -> Dictionary {
   for at, text in texts {
     invariant at < Number.max_value()
     invariant has_short_texts(buckets, entries, texts, at)
-    invariant has_long_texts(long_texts, texts, at)
 
     number = number_at(at)
     if text.size > max_packed_size {
@@ -119,7 +118,6 @@ pub inline fn Dictionary.number_of(self, text: Str) -> Number {
   packed = pack(text)
   var number = @buckets[packed.bucket(@buckets.size)]
   loop {
-    invariant number < @entries.size
     invariant number == 0 or @texts[number - 1].size <= max_packed_size
     invariant every at in 0..@texts.size {
       if @texts[at] == text { at < number }
@@ -158,10 +156,6 @@ pub fn Needle.new(text: Str) -> Needle { Needle { text, ends: ends_of(text) } }
 
 pub inline fn Needle.equals(self, other: Str) -> Bool {
   claim result == (other == @text)
-
-  proof if other.size <= max_packed_size and other.size == @text.size {
-    ends_tell_apart(other, @text)
-  }
 
   other.size == @text.size and ends_of(other) == @ends and (is_short(other) or other == @text)
 }

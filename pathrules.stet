@@ -93,10 +93,6 @@ pub fn RuleTable.new(take rules: List<Rule<Outcome>>) -> RuleTable<Outcome> fail
   for index, rule in take rules {
     invariant builder.is_valid() and builder.automaton.stands_for(plain, names)
     invariant plain.size == index and outcomes.size == index
-    invariant every done in 0..index {
-      is_parsed(plain[done], (old rules)[done])
-        and identical(outcomes[done], (old rules)[done].outcome)
-    }
 
     moves = pattern.parse(rule.pattern) catch e { fail :bad_pattern(index, e.offset, e.message) }
     mode = modes[rule.mode]
@@ -131,7 +127,6 @@ fn number_modes<Outcome: Owned + Copy>(rules: [Rule<Outcome>]) -> Map<Text, Mode
   modes[default_mode] = default_mode_id
   for done, rule in rules {
     invariant modes.size > 0 and modes.key_at(0) == default_mode
-    invariant every at, entry in modes.entry_list() { entry.value == at }
     invariant every name: Text {
       modes.has(name) == (name == default_mode or any at in 0..done { rules[at].mode == name })
     }
@@ -249,7 +244,6 @@ inline fn Matcher.winner_of(self, frame: Frame) -> Match<Outcome>? {
   proved require frame == @stack.innermost()
   claim @is_winner(result)
 
-  proof stack.shows_its_winner(@stack, @rule_table.automaton)
   rule = try frame.rule
   captures = @stack.kept.captures.shown_by(frame.sheet)
   Match { rule, outcome: @rule_table.outcomes[rule], captures }

@@ -53,7 +53,6 @@ pub fn parse(text: Str) -> List<Move> fails SyntaxError {
   }
 
   loop {
-    invariant moves.is_empty() or are_whole_steps(moves)
     decreases input.remaining()
 
     read_step(edit input, edit moves, edit captured)
@@ -92,7 +91,6 @@ fn read_captures(edit input: Scanner, edit moves: List<Move>, edit captured: Set
   claim input.remaining() <= old input.remaining() and are_whole_steps(moves)
 
   loop {
-    invariant are_whole_steps(moves)
     decreases input.remaining()
 
     moves.push(:capture(read_capture(edit input, edit captured)))

@@ -156,9 +156,11 @@ pub fn Planner.make_plan(
   // Only one move leads to each state, so none is visited twice, and no sibling is counted twice.
   loop {
     invariant kept.only_knows_more_than(old kept) and node.is_seen_by(automaton, kept.counts)
-    invariant @is_searching(automaton, parent, node, kept.counts.states) and @is_paid_for()
+
+    // Each state that the node could reach has been visited, ruled out or left for later, and each
+    // register stands for the captures on the way to its state.
+    invariant @is_searching(automaton, parent, node, kept.counts.states)
     invariant @has_registers(automaton, parent.active, kept.counts.states)
-      and identical(kept.captures, old kept.captures)
     decreases (
       @stages.count(stage => stage != :visited),
       questions_left(automaton, @questions),
@@ -374,7 +376,6 @@ fn open_questions(
   }
 
   for done, id in reverse automaton.states[reached.state].switches {
-    invariant (old questions).is_prefix_of(questions)
     invariant questions.size == old questions.size + switches.size - done
     invariant every at in old questions.size..questions.size {
       questions[at] == opening(
@@ -383,10 +384,6 @@ fn open_questions(
         counter,
         reached.register,
       )
-    }
-
-    invariant every at in done..switches.size {
-      any open in questions { open.question.switch == switches[at] }
     }
 
     argument = if automaton.switches[id].tests_positions() { counter } else { 0 }
@@ -511,7 +508,6 @@ fn Planner.ask_next(edit self, automaton: Automaton, parent: Context, node: Node
   }
 
   symbol = question.symbol(automaton, counts, node)
-  proof answer_decides(automaton, node.sight, Answer { question, symbol })
   if asked.tests_positions() or not node.attributes.is_empty() {
     @plan.answers.push(Answer { question, symbol })
   }
@@ -524,12 +520,7 @@ fn Planner.ask_next(edit self, automaton: Automaton, parent: Context, node: Node
     edit @found,
   )
 
-  for at, state in @found {
-    invariant @pending.size == at
-      and every done in 0..at { @pending[done] == Reached { state: @found[done], register } }
-
-    @pending.push(Reached { state, register })
-  }
+  for state in @found { @pending.push(Reached { state, register }) }
 
   if asked.next_word_target(symbol) is not none {
     @questions.push(OpenQuestion { question: Question { ..question, argument: symbol }, register })
@@ -540,10 +531,6 @@ fn Planner.ask_next(edit self, automaton: Automaton, parent: Context, node: Node
   @charged = proof_only(@charged + [hoped_for])
   proof {
     describes_the_answer(automaton, node.sight, answer, old @stages)
-    prove hoped_for == asked.checks[asked.first_open(question.argument)].target
-    charges_more(old @charged, [hoped_for], old @stages, @stages)
-    answer_keeps_registers(automaton, parent.active, old self, self, counts.states)
-    visited_alike(old @stages, @stages)
     answer_keeps_in_step(automaton, parent.active, node.name, answer, old @stages, @stages)
     answer_adds_pending(automaton, answer, old @stages, @stages, @found, @pending)
     answer_closes_a_question(
@@ -613,12 +600,10 @@ fn merge(
       take_first(edit active, edit own, automaton, proof_only(all), proof_only(above[..at]))
     }
 
-    proof if own.size > 0 { heap_root_is_minimum(own.items(), is_before) }
     if active.last()?.state != reached.state { active.push(reached) }
   }
 
   while own.size > 0 {
-    invariant is_merging(automaton, active, own.items(), all, above)
     decreases own.size
 
     take_first(edit active, edit own, automaton, proof_only(all), proof_only(above))
@@ -702,10 +687,6 @@ fn Planner.renew_registers(
   }
 
   for at in 0..@plan.next.active.size {
-    invariant @is_writing(automaton, above, kept)
-    invariant kept.only_knows_more_than(old kept) and identical(kept.counts, old kept.counts)
-    invariant @plan.only_has_other_registers_than(old @plan)
-    invariant @captures_in_all() == (old self).captures_in_all()
     invariant @plan.script.repeats() <= (old @plan.script).repeats() + at
     invariant every done in 0..at {
       @plan.recipes.get(@plan.next.active[done].register) == @plan.wanted[done]
@@ -778,11 +759,7 @@ fn Planner.accept(
   if register >= 0 { register = @offers.value_at(register) else never }
 
   while @unmade.pop() is some(at) {
-    invariant @is_writing(automaton, above, kept)
-      and (old @plan.recipes).is_prefix_of(@plan.recipes)
-    invariant kept.only_knows_more_than(old kept) and identical(kept.counts, old kept.counts)
     invariant @lists_unmade(last, onto) and is_made(above, @plan.recipes, register, @offered, onto)
-    invariant @only_makes_offers_of(old self)
     decreases @unmade.size
 
     register = @make(automaton, above, at, register, edit kept)

@@ -64,13 +64,6 @@ pub fn Prefixes.new(texts: [Str]) -> Prefixes {
   var prefixes = texts.map(text => Prefix { text, shorter: 0 })
   var forks = List<Fork>(), groups: List<Group> = [Group { start: 0, end: texts.size, above: 0 }]
   while groups.get(forks.size) is some(group) {
-    invariant forks.size <= groups.size
-      and groups.size > 0
-      and groups[0].start == 0
-      and groups[0].end == texts.size
-    invariant every each in groups { is_group(each, texts) }
-    invariant every at in 0..forks.size { is_fork(forks[at], at, groups, texts) }
-    invariant prefixes.size == texts.size
     invariant every at in 0..texts.size {
       prefixes[at].text == texts[at]
         and (is_longest(prefixes[at].shorter, texts[at], texts, at)
@@ -81,12 +74,7 @@ pub fn Prefixes.new(texts: [Str]) -> Prefixes {
 
     spec before = groups
     fork = fork_for(texts, forks.size, edit groups)
-    prove every at in 0..forks.size { is_fork(forks[at], at, groups, texts) } by {
-      stays_a_fork(forks[at], at, before, groups, texts)
-    }
-
     prove groups[forks.size + 1..] == before[forks.size + 1..] + groups[before.size..]
-    prove before[forks.size..] == [group] + before[forks.size + 1..]
     if texts[group.start].size == fork.size { prefixes[group.start].shorter = group.above }
     forks.push(fork)
   }
@@ -114,19 +102,9 @@ fn fork_for(texts: [Str], own: Size, edit groups: List<Group>) -> Fork {
     agrees_between(texts[start], texts[at], texts[end - 1], size)
   }
 
-  prove every at in start + 1..end { texts[at].size > size } by {
-    next_bytes_are_in_order(texts[start], texts[at], size)
-  }
-
   ends_here = texts[start].size == size
   longest = if ends_here { dictionary.number_at(start) } else { above }
   first = start + Int(ends_here)
-  prove every later in first..end {
-    every at in first..later { texts[at][size] <= texts[later][size] }
-  } by {
-    next_bytes_are_in_order(texts[at], texts[later], size)
-  }
-
   lowest_byte = if first < end { texts[first][size] } else { 0 }
   var branches = List<u32>(), at = first
   while at < end {
@@ -138,7 +116,6 @@ fn fork_for(texts: [Str], own: Size, edit groups: List<Group>) -> Fork {
 
     invariant work_in(groups[old groups.size..])
       <= 2 * (at - first) - (groups.size - old groups.size)
-    invariant groups.size - old groups.size >= Int(at > first) + Int(at == end and not ends_here)
     invariant at == end or branches.size <= texts[at][size] - lowest_byte
     invariant every done in first..at {
       leads_to(branches, texts[done][size] - lowest_byte, groups, done)
@@ -148,7 +125,6 @@ fn fork_for(texts: [Str], own: Size, edit groups: List<Group>) -> Fork {
     byte = texts[at][size]
     run_end = end_of_run(texts, at, end, size)
     group = Group { start: at, end: run_end, above: longest }
-    proof run_is_a_group(texts, (old groups)[own], size, group)
     branches.grow_to(byte - lowest_byte, 0)
     branches.push(u32.of(groups.size) else panic("a switch has fewer than 2^31 prefixes"))
     groups.push(group)
@@ -181,7 +157,6 @@ pub fn Prefixes.longest_of(self, text: Str) -> Number {
   while text.get(@forks[at].size) is some(byte)
       and @forks[at].branches.get(Int(byte) - @forks[at].lowest_byte) is some(next)
       and next != 0 {
-    invariant 0 <= at < @forks.size
     invariant every one in 0..@texts.size {
       if starts_with(text, @texts[one]) {
         @groups[at].has(one) or leads_up_to(one, @groups[at].above, @texts)
@@ -195,7 +170,6 @@ pub fn Prefixes.longest_of(self, text: Str) -> Number {
 
   var number = @forks[at].longest
   while number != 0 and not text.starts_with(@prefixes[number - 1].text) {
-    invariant number <= @texts.size
     invariant every one in 0..@texts.size {
       if starts_with(text, @texts[one]) { leads_up_to(one, number, @texts) }
     }

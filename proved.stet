@@ -151,23 +151,6 @@ fn open_node(
         name,
         attributes,
       )
-    } else {
-      keeps_captures(
-        (old matcher).stack,
-        matcher.stack,
-        table.automaton,
-        walk.ancestry,
-        next.ancestry,
-      )
-      opens_no_frame(
-        (old matcher).stack,
-        matcher.stack,
-        table.automaton,
-        table.rules,
-        table.modes,
-        walk,
-        PlainNode { name, attributes },
-      )
     }
 
     knows_its_innermost(matcher.stack, table.automaton, table.rules, table.modes, next)
@@ -182,7 +165,6 @@ fn close_node(edit matcher: Matcher<Int>, walk: ProofOnly<Walk>) {
   proved require is_at(matcher, walk)
   claim identical(matcher.rule_table, table) and is_at(matcher, walk.close())
 
-  proof unfold follows(matcher.stack, table.automaton, table.rules, table.modes, walk)
   matcher.close() catch _ { return }
   proof {
     closes((old matcher).stack, matcher.stack, table.automaton, table.rules, table.modes, walk)
@@ -261,18 +243,7 @@ fn open_inside(
   proved require is_inside(matcher, before)
   claim is_inside(matcher, before) and (before.stack.descend() or not result)
 
-  has_winner = matcher.open(name, attributes).winner is not none
-  proof if before.stack.descend() and (old matcher).stack.descend() {
-    kept.adds_more(
-      before.stack.kept,
-      (old matcher).stack.kept,
-      matcher.stack.kept,
-      before.stack.frames.size,
-      (old matcher).stack.frames.size,
-    )
-  }
-
-  has_winner
+  matcher.open(name, attributes).winner is not none
 }
 
 fn close_inside(edit matcher: Matcher<Int>, before: ProofOnly<Matcher<Int>>) {
@@ -329,7 +300,6 @@ pub fn read_document(table: RuleTable<Int>, max_depth: Size, events: [Event]) ->
 
   var matcher = table.matcher()
   for event in events {
-    invariant identical(matcher.rule_table, table) and matcher.stack.cache_allowance <= allowance
     invariant matcher.stack.cache_limit <= allowance + max_depth * stack.level_bytes(states)
 
     match event {

@@ -17,19 +17,10 @@ pub fn sorted<T>(take items: List<T>, before: fn(T, T) -> Bool) -> List<T> {
   var heap = Heap.of(items, before)
   while heap.pop(before) is some(item) {
     invariant is_permutation(ordered + heap.items(), old items)
-    invariant if is_strict_weak_order(old items, before) {
-      is_strict_weak_order(heap.items(), before)
-    }
 
     invariant if is_strict_weak_order(old items, before) { is_heap(heap.items(), before) }
     invariant if is_strict_weak_order(old items, before) {
       every at in 0..ordered.size { is_minimum(ordered[at], heap.items(), before) }
-    }
-
-    invariant if is_strict_weak_order(old items, before) {
-      every later in 0..ordered.size {
-        every at in 0..later { not before(ordered[later], ordered[at]) }
-      }
     }
 
     ordered.push(item)

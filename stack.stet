@@ -274,6 +274,7 @@ fn Stack.find_action(
   node = @node_for(automaton, name, attributes)
   var link = start
   while link != no_link {
+    // The node gives all the answers that lead to this link.
     invariant not cache.is_action(link) and @cache.suits(link, visit)
     decreases if link == no_link { 0 } else { Link.max_value() - link / 4 }
 

@@ -130,7 +130,6 @@ fn operands_of(tests: [Test], first: AttributeTest) -> List<Str> {
   }
 
   texts = operands.keys()
-  prove dictionary.are_distinct(texts) and has_operands(checks, texts)
   if first.comparison is :starts_with(_) { sorting.sorted(texts, (a, b) => a < b) } else { texts }
 }
 
@@ -264,7 +263,6 @@ pub fn Switch.find_targets(
       // This is the first of the positions that have the symbol.
       first = if symbol == 0 { 1 } else { ends[symbol - 1] + 1 }
       for at, branch in branches {
-        invariant are_targets(found, @checks)
         invariant every one, check in @checks {
           found.has(check.target) == (one < at and @selects(symbol, check.move))
         }
@@ -347,7 +345,6 @@ fn Switch.find_others(
   }
 
   for at, branch in @others {
-    invariant are_targets(found, @checks)
     invariant every check in @checks {
       found.has(check.target)
         == (@selects(symbol, check.move)

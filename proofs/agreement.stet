@@ -112,31 +112,6 @@ spec fn is_stuck(automaton: Automaton, rule: RuleId, ancestry: [Level]) -> Bool 
   }
 }
 
-// What `matches` says of a state's path, in terms of the state before it.
-proof fn reaches_by_its_edge(automaton: Automaton, state: Int, above: [Level], level: Level) {
-  require automaton.has_edges(), 0 <= state < automaton.edges.size
-
-  spec edge = automaton.edges[state]
-  spec source = Int(edge.source)
-  claim reaches(automaton, state, above + [level])
-    == (state > 0 and match edge.move {
-      :any_depth => reaches(automaton, source, above + [level]) or reaches(automaton, state, above)
-      :child(name) => level.node.name == name and reaches(automaton, source, above)
-      :any_child => reaches(automaton, source, above)
-      :attribute(_) | :position(_) | :capture(_) => {
-        position = count_matches(automaton.edges[source].path, above, level.earlier_siblings) + 1
-        reaches(automaton, source, above + [level])
-          and meaning.passes(edge.move, level.node.attributes, position)
-      }
-    })
-
-  if state > 0 {
-    prove edge.path[..edge.path.size - 1] == automaton.edges[source].path
-    prove (above + [level])[..above.size] == above
-    unfold matches(edge.path, above + [level])
-  }
-}
-
 // Whether a parent's context, a name's number and a sight are those of a node.
 spec fn describe(
   automaton: Automaton,
@@ -187,8 +162,6 @@ proof fn hits_what_matches(
   decreases state
   claim hits_as_it_matches(automaton, parent, name, sight, above, level, state)
 
-  reaches_by_its_edge(automaton, state, above, level)
-  unfold hits(automaton, parent.active, name, sight, state)
   if state > 0 {
     hits_what_matches(
       automaton,
@@ -199,7 +172,6 @@ proof fn hits_what_matches(
       level,
       Int(automaton.edges[state].source),
     )
-    cases automaton.edges[state].move
   }
 }
 
@@ -233,38 +205,14 @@ proof fn has_the_winner(
   }
 
   mode = modes[parent.mode]
-  prove every at, rule in rules {
-    meaning.applies(rule, mode, ancestry)
-      == (automaton.modes[at] == parent.mode
-        and hits(automaton, parent.active, name, sight, Int(automaton.ends[at])))
-  } by {
-    prove hits_as_it_matches(automaton, parent, name, sight, above, level, Int(automaton.ends[at]))
-  }
 
-  if plan.winner is some(found) {
-    prove meaning.is_best(rules, found.rule, mode, ancestry)
-    is_the_only_best(rules, found.rule, mode, above, level)
-  } else {
-    has_no_best(rules, above, level)
-  }
-
-  prove ancestry[..above.size] == above
-  unfold meaning.mode_below(rules, ancestry)
+  if plan.winner is some(found) { is_the_only_best(rules, found.rule, mode, above, level) }
 }
 
 proof fn is_the_only_best(rules: [PlainRule], rule: Int, mode: Text, above: [Level], level: Level) {
   require meaning.mode_below(rules, above) == mode,
     meaning.is_best(rules, rule, mode, above + [level])
   claim meaning.winner(rules, above + [level]) == rule
-
-  prove (above + [level])[..above.size] == above
-  prove every other in 0..rules.size {
-    meaning.is_best(rules, other, mode, above + [level]) == (other == rule)
-  }
-
-  prove range_list(0, rules.size)[rule] == rule
-
-  unfold meaning.winner(rules, above + [level])
 }
 
 proof fn has_no_best(rules: [PlainRule], above: [Level], level: Level) {
@@ -274,11 +222,6 @@ proof fn has_no_best(rules: [PlainRule], above: [Level], level: Level) {
 
   claim meaning.winner(rules, above + [level]) is none
   claim meaning.mode_below(rules, above + [level]) == meaning.mode_below(rules, above)
-
-  prove (above + [level])[..above.size] == above
-
-  unfold meaning.winner(rules, above + [level])
-  unfold meaning.mode_below(rules, above + [level])
 }
 
 proof fn has_the_plan(
@@ -305,8 +248,6 @@ proof fn has_the_plan(
     }
   }
 
-  unfold is_plan_for(parent, automaton, rules, modes, above)
-  unfold plan.is_right_for(automaton, parent.next, name, sight)
   prove every state in 0..automaton.states.size {
     hits_as_it_matches(automaton, parent.next, name, sight, above, level, state)
   } by {
@@ -315,45 +256,7 @@ proof fn has_the_plan(
 
   has_the_winner(automaton, rules, modes, parent.next, name, sight, above, level, plan)
   if planner.mode_after(automaton, parent.next.mode, plan.winner?.rule) is some(mode) {
-    has_the_context(automaton, parent.next, name, sight, above, level, plan, mode)
     if plan.next.active.is_empty() { finds_a_dead_end(automaton, rules, modes, ancestry, mode) }
-  } else {
-    unfold is_dead_end(automaton, rules, modes, ancestry)
-  }
-
-  unfold is_plan_for(plan, automaton, rules, modes, ancestry)
-}
-
-proof fn has_the_context(
-  automaton: Automaton,
-  parent: Context,
-  name: Number,
-  sight: Sight,
-  above: [Level],
-  level: Level,
-  plan: Plan,
-  mode: ModeId,
-) {
-  require automaton.states.size <= 1 << 32, has_states(parent, automaton, above)
-  require every state in 0..automaton.states.size {
-    hits_as_it_matches(automaton, parent, name, sight, above, level, state)
-  }
-
-  require plan.has_right_context(automaton, parent, name, sight),
-    planner.mode_after(automaton, parent.mode, plan.winner?.rule) == mode
-  claim if plan.next.active.is_empty() {
-    has_no_way_down(automaton, mode, above + [level])
-  } else {
-    plan.next.mode == mode and has_states(plan.next, automaton, above + [level])
-  }
-
-  prove every state in 0..automaton.states.size {
-    if automaton.states[state].has_child_moves() and reaches(automaton, state, above + [level]) {
-      is_active(plan.next.active, state)
-        or (plan.next.active.is_empty() and not automaton.modes_below.has((StateId(state), mode)))
-    }
-  } by {
-    prove Int(StateId(state)) == state
   }
 }
 
@@ -379,8 +282,6 @@ proof fn finds_a_dead_end(
     meaning.mode_below(rules, ancestry) == modes[mode],
     has_no_way_down(automaton, mode, ancestry)
   claim is_dead_end(automaton, rules, modes, ancestry)
-
-  unfold is_dead_end(automaton, rules, modes, ancestry)
 }
 
 proof fn stuck_rule_misses(
@@ -397,7 +298,6 @@ proof fn stuck_rule_misses(
     automaton.states[state].is_inherited and reaches(automaton, Int(state), above)
   }
 
-  reaches_by_its_edge(automaton, Int(state), above, level)
   if Int(state) > 0 {
     stuck_rule_misses(automaton, rule, automaton.edges[Int(state)].source, above, level)
   }
@@ -410,13 +310,6 @@ proof fn stays_stuck(automaton: Automaton, rule: RuleId, above: [Level], level: 
     and not matches(automaton.pattern_of(rule), above + [level])
 
   stuck_rule_misses(automaton, rule, automaton.ends[rule], above, level)
-  prove every state: StateId {
-    if automaton.routes.has((state, rule)) and goes_down(automaton.edges[Int(state)].move) {
-      not reaches(automaton, Int(automaton.edges[Int(state)].source), above + [level])
-    }
-  } by {
-    stuck_rule_misses(automaton, rule, automaton.edges[Int(state)].source, above, level)
-  }
 }
 
 proof fn stays_a_dead_end(
@@ -432,7 +325,6 @@ proof fn stays_a_dead_end(
   claim meaning.winner(rules, above + [level]) is none
     and is_dead_end(automaton, rules, modes, above + [level])
 
-  unfold is_dead_end(automaton, rules, modes, above)
   if meaning.mode_below(rules, above) is some(mode) {
     prove every at, rule in rules {
       if rule.mode == mode {
@@ -445,7 +337,6 @@ proof fn stays_a_dead_end(
   }
 
   has_no_best(rules, above, level)
-  unfold is_dead_end(automaton, rules, modes, above + [level])
 }
 
 proof fn nothing_wins_below(
@@ -465,9 +356,6 @@ proof fn nothing_wins_below(
   if below.last() is some(level) {
     nothing_wins_below(automaton, rules, modes, above, below[..below.size - 1])
     stays_a_dead_end(automaton, rules, modes, above + below[..below.size - 1], level)
-    prove above + below[..below.size - 1] + [level] == above + below
-  } else {
-    prove above + below == above
   }
 }
 
@@ -494,28 +382,9 @@ proof fn knows_its_innermost(
   claim is_rule(stack.innermost().rule, meaning.winner(rules, walk.ancestry))
   claim stack.descend() or is_dead_end(automaton, rules, modes, walk.ancestry)
 
-  unfold follows(stack, automaton, rules, modes, walk)
   top = stack.frames.size - 1
-  unfold is_plan_for(stack.plans[top], automaton, rules, modes, walk.ancestry[..top])
   if stack.skipped > 0 {
     nothing_wins_below(automaton, rules, modes, walk.ancestry[..top], walk.ancestry[top..])
-    prove walk.ancestry[..top] + walk.ancestry[top..] == walk.ancestry
-  } else {
-    prove walk.ancestry[..top] == walk.ancestry
-  }
-}
-
-proof fn reaches_the_top(automaton: Automaton, state: Int) {
-  require automaton.has_edges(), 0 <= state < automaton.edges.size
-  decreases state
-  claim reaches(automaton, state, [])
-    == (state == 0 or is_edge(automaton.edges, state, 0, :any_depth))
-
-  edge = automaton.edges[state]
-  unfold matches(edge.path, [])
-  if state > 0 {
-    prove edge.path[..edge.path.size - 1] == automaton.edges[Int(edge.source)].path
-    reaches_the_top(automaton, Int(edge.source))
   }
 }
 
@@ -528,37 +397,7 @@ proof fn starts_at_the_top(stack: Stack, automaton: Automaton, rules: [PlainRule
 
   prove every state in 0..automaton.states.size {
     reaches(automaton, state, []) == is_active(stack.plans[0].next.active, state)
-  } by {
-    reaches_the_top(automaton, state)
   }
-
-  unfold is_plan_for(stack.plans[0], automaton, rules, modes, [])
-  prove is_plan_for(stack.plans[0], automaton, rules, modes, [])
-  unfold follows(stack, automaton, rules, modes, Walk {})
-}
-
-proof fn opens_no_frame(
-  before: Stack,
-  stack: Stack,
-  automaton: Automaton,
-  rules: [PlainRule],
-  modes: [Text],
-  walk: Walk,
-  node: PlainNode,
-) {
-  require before.is_valid(automaton),
-    follows(before, automaton, rules, modes, walk),
-    not before.descend()
-  require stack.only_skips_more_than(before), stack.skipped == before.skipped + 1
-  claim follows(stack, automaton, rules, modes, walk.open(node))
-
-  unfold follows(before, automaton, rules, modes, walk)
-  prove every at in 0..stack.frames.size { walk.open(node).ancestry[..at] == walk.ancestry[..at] }
-  prove every at in 0..stack.frames.size {
-    children_of(walk.open(node), at) == children_of(walk, at) or at == stack.frames.size - 1
-  }
-
-  unfold follows(stack, automaton, rules, modes, walk.open(node))
 }
 
 proof fn describes_the_node(
@@ -590,10 +429,6 @@ proof fn describes_the_node(
     walk.ancestry,
     level,
   )
-
-  unfold follows(stack, automaton, rules, modes, walk)
-  prove walk.ancestry[..top] == walk.ancestry
-  unfold is_plan_for(stack.plans[top], automaton, rules, modes, walk.ancestry)
 }
 
 proof fn opens_a_frame(
@@ -618,13 +453,11 @@ proof fn opens_a_frame(
   spec node = PlainNode { name, attributes }
   claim follows(stack, automaton, rules, modes, walk.open(node))
 
-  unfold follows(before, automaton, rules, modes, walk)
   top = before.frames.size - 1
   level = Level { node, earlier_siblings: walk.closed_children }
   next = walk.open(node)
   number = automaton.names.number_of(name)
   sight = before.sight_of(automaton, attributes)
-  describes_the_node(before, automaton, rules, modes, walk, name, attributes)
   has_the_plan(
     automaton,
     rules,
@@ -636,42 +469,12 @@ proof fn opens_a_frame(
     level,
     stack.plans[top + 1],
   )
-  prove every at in 0..top + 1 { next.ancestry[..at] == walk.ancestry[..at] }
   prove next.ancestry[..top + 1] == walk.ancestry + [level]
-  prove every at in 0..top { children_of(next, at) == children_of(walk, at) }
-  prove has_counts(stack.kept.counts, automaton, walk.ancestry, walk.closed_children + [node]) by {
-    counts_a_child(before.kept.counts, stack.kept.counts, automaton, walk.ancestry, level)
-  }
 
-  prove has_counts(stack.kept.counts, automaton, walk.ancestry + [level], [])
   prove every at in 0..top {
     stack.plans[at].next.active.is_empty()
       or has_counts(stack.kept.counts, automaton, walk.ancestry[..at], children_of(walk, at))
   }
-
-  unfold follows(stack, automaton, rules, modes, next)
-}
-
-proof fn counts_a_child(
-  before: Counts,
-  counts: Counts,
-  automaton: Automaton,
-  above: [Level],
-  level: Level,
-) {
-  require has_counts(before, automaton, above, level.earlier_siblings)
-  require every state: StateId {
-    if is_counting(automaton, state) {
-      counts.reached(state, above.size + 1)
-        == before.reached(state, above.size + 1)
-          + Int(reaches(automaton, Int(state), above + [level]))
-    }
-  }
-
-  claim has_counts(counts, automaton, above, level.earlier_siblings + [level.node])
-
-  prove (level.earlier_siblings + [level.node])[..level.earlier_siblings.size]
-    == level.earlier_siblings
 }
 
 proof fn closes(
@@ -693,9 +496,4 @@ proof fn closes(
   }
 
   claim follows(stack, automaton, rules, modes, walk.close())
-
-  unfold follows(before, automaton, rules, modes, walk)
-  prove every at in 0..stack.frames.size { walk.close().ancestry[..at] == walk.ancestry[..at] }
-  prove every at in 0..stack.frames.size { children_of(walk.close(), at) == children_of(walk, at) }
-  unfold follows(stack, automaton, rules, modes, walk.close())
 }

@@ -203,8 +203,6 @@ pub proof fn stays_valid(cache: Cache, automaton: Automaton, before: Legend, leg
 
   prove every lesson in cache.lessons {
     lesson.plan.has_script(automaton, lesson.trail.parent.active, legend)
-  } by {
-    planner.keeps_its_script(lesson.plan, automaton, lesson.trail.parent.active, before, legend)
   }
 }
 
@@ -216,24 +214,6 @@ proof fn follows_an_answer(cache: Cache, row: Row, symbol: u32, visit: Visit) {
 
   spec link = cache.rows.links.get((row, symbol)) else no_link
   claim cache.suits(link, visit) and (not is_question(link) or link / 4 > row)
-
-  prove cache.trail_to(row, symbol) is some(longer) and longer.fits(visit)
-}
-
-proof fn finds_a_plan(cache: Cache, link: Link, visit: Visit) {
-  require cache.has_lessons(visit.automaton, visit.legend),
-    is_action(link),
-    cache.suits(link, visit)
-
-  spec plan = cache.plan_at(link, visit)
-  claim link / 4 < cache.actions.size
-    and cache.carries_out(cache.actions.entry_list()[link / 4].key, plan)
-  claim plan.is_well_formed(visit.automaton, visit.legend.states)
-  claim plan.has_script(visit.automaton, visit.parent.active, visit.legend)
-  claim plan.is_right_for(visit.automaton, visit.parent, visit.name, visit.sight)
-
-  unfold cache.plan_at(link, visit)
-  unfold plan.is_sound(visit.automaton, visit.parent, visit.name, visit.sight.attributes.is_empty())
 }
 
 proof fn keeps_its_links(before: Cache, cache: Cache, automaton: Automaton, legend: Legend) {

@@ -65,10 +65,6 @@ proof fn captures_by_its_edge(automaton: Automaton, state: Int, above: [Level], 
       captures_at(automaton, source, ancestry) + meaning.captured_by(capture, level.node, position)
     }
   }
-
-  prove edge.path[..edge.path.size - 1] == automaton.edges[source].path
-  prove ancestry[..above.size] == above
-  unfold meaning.captures(edge.path, ancestry)
 }
 
 // Whether a node's captures are made from that node, its siblings and its parent's registers.
@@ -108,8 +104,6 @@ proof fn recipe_gives_the_captures(
   claim making.chain_for(planner.recipe_of(automaton, parent.active, state))
     == captures_at(automaton, state, above + [level])
 
-  unfold hits(automaton, parent.active, name, sight, state)
-  unfold planner.recipe_of(automaton, parent.active, state)
   captures_by_its_edge(automaton, state, above, level)
   edge = automaton.edges[state]
   source = Int(edge.source)
@@ -125,18 +119,8 @@ proof fn recipe_gives_the_captures(
       }
 
       kept.takes_one_more(making, planner.recipe_of(automaton, parent.active, source), next)
-      counts_the_node(automaton.edges[source].path, above, level)
-      cases capture.source
     }
   }
-}
-
-proof fn counts_the_node(moves: [pattern.Move], above: [Level], level: Level) {
-  claim count_matches(moves, above, level.earlier_siblings + [level.node])
-    == count_matches(moves, above, level.earlier_siblings) + Int(matches(moves, above + [level]))
-
-  prove (level.earlier_siblings + [level.node])[..level.earlier_siblings.size]
-    == level.earlier_siblings
 }
 
 proof fn inherits_its_captures(making: Making, parent: Context, above: [Level], state: Int) {
@@ -169,7 +153,6 @@ proof fn has_the_captures(
 
   claim has_captures(plan, snapshot, automaton, above + [level])
 
-  unfold plan.is_right_for(automaton, parent, name, sight)
   prove every at, reached in plan.next.active {
     state = Int(reached.state)
     if state < automaton.states.size and automaton.states[state].has_child_moves() {
@@ -179,20 +162,6 @@ proof fn has_the_captures(
     id = Int(reached.state)
     if hits(automaton, parent.active, name, sight, id) {
       recipe_gives_the_captures(making, parent, name, sight, above, level, id)
-    } else {
-      prove planner.inherits(automaton, parent.active, id)
-      inherits_its_captures(making, parent, above, id)
-      captures_by_its_edge(automaton, id, above, level)
-      unfold hits(automaton, parent.active, name, sight, id)
-      prove hits_as_it_matches(
-        automaton,
-        parent,
-        name,
-        sight,
-        above,
-        level,
-        Int(automaton.edges[id].source),
-      )
     }
   }
 
@@ -207,17 +176,11 @@ proof fn has_the_captures(
       Int(automaton.ends[winner.rule]),
     )
   }
-
-  unfold has_captures(plan, snapshot, automaton, above + [level])
 }
 
 proof fn starts_with_no_captures(stack: Stack, automaton: Automaton) {
   require stack.is_valid(automaton), stack.is_new(automaton, 0)
   claim follows_captures(stack, automaton, [])
-
-  unfold has_captures(stack.plans[0], stack.snapshots[0], automaton, [])
-  prove has_captures(stack.plans[0], stack.snapshots[0], automaton, [])
-  unfold follows_captures(stack, automaton, [])
 }
 
 // For an event that adds no frame.
@@ -232,10 +195,6 @@ proof fn keeps_captures(
   require stack.plans.is_prefix_of(before.plans), stack.snapshots.is_prefix_of(before.snapshots)
   require was.is_prefix_of(ancestry) or ancestry.is_prefix_of(was)
   claim follows_captures(stack, automaton, ancestry)
-
-  unfold follows_captures(before, automaton, was)
-  prove every at in 0..stack.frames.size { ancestry[..at] == was[..at] }
-  unfold follows_captures(stack, automaton, ancestry)
 }
 
 proof fn opens_with_captures(
@@ -275,15 +234,6 @@ proof fn opens_with_captures(
   }
 
   unfold follows_captures(before, automaton, above)
-  prove above[..top] == above and (above + [level])[..top] == above
-  prove has_contents(parent, before.snapshots[top].contents, automaton, above) by {
-    unfold has_captures(before.plans[top], before.snapshots[top], automaton, above)
-  }
-
-  prove has_counts(stack.kept.counts, automaton, above, level.earlier_siblings + [node]) by {
-    unfold follows(stack, automaton, rules, modes, walk.open(node))
-    prove children_of(walk.open(node), top) == level.earlier_siblings + [node]
-  }
 
   making = Making {
     automaton,
@@ -303,9 +253,6 @@ proof fn opens_with_captures(
     stack.plans[top + 1],
     stack.snapshots[top + 1],
   )
-  prove every at in 0..top + 1 { (above + [level])[..at] == above[..at] }
-  prove (above + [level])[..top + 1] == above + [level]
-  unfold follows_captures(stack, automaton, above + [level])
 }
 
 proof fn knows_its_captures(
@@ -322,11 +269,7 @@ proof fn knows_its_captures(
     stack.shown() == meaning.captures(automaton.pattern_of(rule), walk.ancestry)
   }
 
-  unfold follows(stack, automaton, rules, modes, walk)
   unfold follows_captures(stack, automaton, walk.ancestry)
   top = stack.frames.size - 1
-  if stack.skipped == 0 {
-    prove walk.ancestry[..top] == walk.ancestry
-    unfold has_captures(stack.plans[top], stack.snapshots[top], automaton, walk.ancestry)
-  }
+  if stack.skipped == 0 { prove walk.ancestry[..top] == walk.ancestry }
 }

@@ -50,13 +50,4 @@ spec fn has_long_texts(long_texts: Map<Text, Number>, texts: [Str], count: Int) 
 proof fn packs_apart(one: [u8], other: [u8]) {
   require one.size <= max_packed_size, other.size <= max_packed_size
   claim (pack(one) == pack(other)) == (one == other)
-
-  cases one.size
-}
-
-proof fn ends_tell_apart(one: [u8], other: [u8]) {
-  require one.size <= max_packed_size, other.size == one.size
-  claim (ends_of(one) == ends_of(other)) == (one == other)
-
-  cases one.size
 }

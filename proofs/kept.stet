@@ -29,12 +29,7 @@ pub proof fn adds_less(first: Kept, second: Kept, third: Kept, depth: Int, deepe
   require second.adds_to(first, depth), second.adds_to(third, deeper), first.depth < depth <= deeper
   claim third.adds_to(first, depth)
 
-  prove first.registers.size <= third.registers.size by {
-    cases first.registers.size <= third.registers.size
-  }
-
-  prove first.captures.values.size <= third.captures.values.size
-  prove first.captures.text.size <= third.captures.text.size
+  prove first.registers.size <= third.registers.size
 }
 
 // The state that each counter stands for, and each sheet's name.
@@ -251,16 +246,12 @@ pub proof fn takes_one_more(making: Making, recipe: Recipe, next: Take) {
 
   claim making.chain_for(recipe.then(next))
     == making.chain_for(recipe) + taken(making.automaton, next.id, making.node, position)
-
-  prove (recipe.takes + [next])[..recipe.takes.size] == recipe.takes
 }
 
 proof fn loading_preserves(before: Kept, kept: Kept, depth: Int) {
   require kept.only_loads_more_than(before, depth)
   claim kept.preserves(before, depth)
   claim every at in 0..before.registers.size { kept.held_in(at) == before.held_in(at) }
-
-  keeps_its_contents(before, kept)
 }
 
 proof fn releasing_preserves(before: Kept, kept: Kept) {

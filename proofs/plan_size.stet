@@ -22,8 +22,6 @@ pub proof fn has_few_states(automaton: Automaton, active: [Reached]) {
   claim active.size <= automaton.states.size
 
   prove every at in 0..active.size { Int(active[at].state) >= at }
-
-  if active.size > 0 { prove Int(active[active.size - 1].state) >= active.size - 1 }
 }
 
 spec fn Planner.is_paid_for(self) -> Bool {

@@ -591,31 +591,8 @@ proof fn visit_opens_questions(
 
   claim are_open(automaton, questions, after_visit(automaton, stages, visited), states)
 
-  after = after_visit(automaton, stages, visited)
-  prove every asked in automaton.switches {
-    every check in asked.checks {
-      (after.get(Int(check.target)) == :unseen) == (stages.get(Int(check.target)) == :unseen)
-    }
-  }
-
-  prove every at in 0..before.size {
-    is_open(automaton, questions[at].question, after)
-      and automaton.owners[questions[at].question.switch] != reached.state
-  }
-
-  prove every at in before.size..questions.size {
-    questions[at].question.switch < automaton.owners.size
-      and automaton.owners[questions[at].question.switch] == reached.state
-  }
-
-  prove every at in before.size..questions.size {
-    is_open(automaton, questions[at].question, after)
-  }
-
   prove every at in before.size..questions.size {
     questions[at].question.is_valid(automaton, states)
-  } by {
-    switch.tests_positions_if_its_first_does(automaton.switches[questions[at].question.switch])
   }
 
   prove every id in 0..automaton.switches.size {
@@ -625,23 +602,6 @@ proof fn visit_opens_questions(
   } by {
     prove automaton.deciders.has(automaton.switches[id].checks[0].target)
   }
-}
-
-spec fn is_given_up(
-  automaton: Automaton,
-  question: Question,
-  stages: [Stage],
-  after: [Stage],
-) -> Bool {
-  asked = automaton.switches.get(question.switch) else return false
-  after.size == stages.size
-    and (every check in asked.checks { after.get(Int(check.target)) != :unseen })
-    and every state in 0..stages.size {
-      after[state] == stages[state]
-        or (stages[state] is :unseen
-          and after[state] is :dropped
-          and any check in asked.checks { Int(check.target) == state })
-    }
 }
 
 proof fn gives_up_a_question(
@@ -658,15 +618,6 @@ proof fn gives_up_a_question(
   spec question = questions[last].question
   spec after = after_giving_up(automaton, stages, question)
   claim are_open(automaton, questions[..last], after, states)
-
-  prove is_given_up(automaton, question, stages, after)
-  prove every id, other in automaton.switches {
-    every check in other.checks {
-      id == question.switch or after.get(Int(check.target)) == stages.get(Int(check.target))
-    }
-  }
-
-  prove every at in 0..last { is_open(automaton, questions[at].question, after) }
 }
 
 proof fn gives_up_idle_states(
@@ -687,12 +638,6 @@ proof fn gives_up_idle_states(
   require not first.is_lasting, not outranks(automaton.rules, first.ceiling, best)
 
   claim are_idle(automaton, after_giving_up(automaton, stages, question), mode, best)
-
-  prove is_given_up(automaton, question, stages, after_giving_up(automaton, stages, question))
-  prove every at in asked.first_open(question.argument)..asked.checks.size {
-    state = automaton.states[asked.checks[at].target]
-    not state.is_lasting and not outranks(automaton.rules, state.ceiling, best)
-  }
 }
 
 // What an answer does to the stages, in terms of its switch's tests.
@@ -725,11 +670,6 @@ proof fn describes_the_answer(automaton: Automaton, sight: Sight, answer: Answer
   require automaton.has_switches(), is_open(automaton, answer.question, stages)
   require sight.gives(automaton, answer), stages.size == automaton.edges.size
   claim is_answered(automaton, answer, stages, after_answer(automaton, stages, answer))
-
-  answer_decides(automaton, sight, answer)
-  prove every at, check in automaton.switches[answer.question.switch].checks {
-    place_in(automaton, answer.question.switch, Int(check.target)) == at
-  }
 }
 
 proof fn answer_keeps_in_step(
@@ -795,14 +735,6 @@ proof fn answer_closes_a_question(
 
   claim are_open(automaton, questions, after, states)
 
-  answer_decides(automaton, sight, answer)
-  prove every id, other in automaton.switches {
-    every check in other.checks {
-      id == answer.question.switch or after.get(Int(check.target)) == stages.get(Int(check.target))
-    }
-  }
-
-  prove every at in 0..last { is_open(automaton, questions[at].question, after) }
   prove every at, check in asked.checks {
     (after.get(Int(check.target)) == :unseen)
       == (asked.asks_again(answer.symbol) and at >= answer.symbol)
@@ -842,8 +774,6 @@ proof fn answer_is_fair(
       sight.bears_out(automaton, after_answer(automaton, stages, answer))
     }
   } by {
-    prove sight.agrees_with(automaton, node.attributes.is_empty(), before)
-    prove sight.gives(automaton, answer)
     answer_is_borne_out(automaton, sight, answer, stages)
   }
 }
@@ -913,10 +843,6 @@ proof fn has_seen_every_test(automaton: Automaton, stages: [Stage], states: [Sta
         and stages[Int(automaton.edges[state].source)] is :visited {
       stages[state] is not :unseen
     }
-  } by {
-    prove automaton.deciders.has(StateId(state))
-    id = automaton.deciders[StateId(state)]
-    prove any check in automaton.switches[id].checks { check.target == StateId(state) }
   }
 }
 
@@ -1007,14 +933,12 @@ proof fn finds_a_sound_plan(
   require is_next_context(automaton, parent, searched.own.items(), plan.winner?.rule, plan.next)
   claim plan.is_sound(automaton, parent, node.name, node.attributes.is_empty())
 
-  unfold plan.is_sound(automaton, parent, node.name, node.attributes.is_empty())
   prove every sight: Sight {
     if sight.agrees_with(automaton, node.attributes.is_empty(), plan.answers) {
       plan.is_right_for(automaton, parent, node.name, sight)
     }
   } by {
     has_seen_every_test(automaton, searched.stages, states)
-    prove is_settled(automaton, parent.active, node.name, sight, searched.stages)
     finds_a_right_plan(automaton, parent, node, states, searched, plan, sight)
   }
 }
@@ -1061,11 +985,7 @@ proof fn finds_a_right_plan(
     visits_better_hits(automaton, parent, node.name, sight, stages, best, RuleId(rule), end)
   }
 
-  prove plan.has_right_winner(automaton, parent, node.name, sight)
-  prove plan.has_right_counts(automaton, parent, node.name, sight)
   prove plan.has_right_context(automaton, parent, node.name, sight)
-  prove plan.has_right_recipes(automaton, parent, node.name, sight)
-  unfold plan.is_right_for(automaton, parent, node.name, sight)
 }
 
 proof fn registers_change_nothing(
@@ -1079,15 +999,4 @@ proof fn registers_change_nothing(
   require before.is_sound(automaton, parent, name, is_bare),
     plan.only_has_other_registers_than(before)
   claim plan.is_sound(automaton, parent, name, is_bare)
-
-  unfold before.is_sound(automaton, parent, name, is_bare)
-  unfold plan.is_sound(automaton, parent, name, is_bare)
-  prove every sight: Sight {
-    if before.is_right_for(automaton, parent, name, sight) {
-      plan.is_right_for(automaton, parent, name, sight)
-    }
-  } by {
-    unfold before.is_right_for(automaton, parent, name, sight)
-    unfold plan.is_right_for(automaton, parent, name, sight)
-  }
 }

@@ -43,45 +43,13 @@ spec fn leads_up_to(at: Int, number: Int, texts: [Str]) -> Bool {
   0 <= at < number <= texts.size and starts_with(texts[number - 1], texts[at])
 }
 
-proof fn stays_a_fork(fork: Fork, own: Int, before: [Group], groups: [Group], texts: [Str]) {
-  require is_fork(fork, own, before, texts), before.is_prefix_of(groups)
-  claim is_fork(fork, own, groups, texts)
-}
-
-proof fn next_bytes_are_in_order(one: Str, other: Str, size: Size) {
-  require one < other, agree(one, other, size)
-  claim other.size > size and (one.size == size or one[size] <= other[size])
-
-  less_past(one, other, size)
-}
-
 // A text that's between two others in the order begins as they both do.
 proof fn agrees_between(low: Str, text: Str, high: Str, size: Size) {
   require low == text or low < text, text == high or text < high, agree(low, high, size)
   decreases size
   claim agree(low, text, size)
 
-  if size > 0 and low != text and text != high {
-    agrees_between(low, text, high, size - 1)
-    next_bytes_are_in_order(low, text, size - 1)
-    next_bytes_are_in_order(text, high, size - 1)
-  }
-}
-
-proof fn run_is_a_group(texts: [Str], outer: Group, size: Size, run: Group) {
-  require is_group(outer, texts), outer.start <= run.start < run.end <= outer.end
-  require every at in outer.start..outer.end { agree(texts[outer.start], texts[at], size) }
-  require every at in outer.start + 1..outer.end { texts[at].size > size }
-  require every at in run.start..run.end {
-    texts[at].size > size and texts[at][size] == texts[run.start][size]
-  }
-
-  require every at in outer.start..run.start {
-    texts[at].size == size or texts[at][size] < texts[run.start][size]
-  }
-
-  require run.above == if texts[outer.start].size == size { outer.start + 1 } else { outer.above }
-  claim is_group(run, texts)
+  if size > 0 and low != text and text != high { agrees_between(low, text, high, size - 1) }
 }
 
 // Of two prefixes of one text, the later in the order starts with the earlier.

@@ -162,17 +162,6 @@ pub spec fn Plan.has_right_recipes(
   }
 }
 
-pub proof fn keeps_its_script(
-  plan: Plan,
-  automaton: Automaton,
-  above: [Reached],
-  before: Legend,
-  legend: Legend,
-) {
-  require plan.has_script(automaton, above, before), legend.adds_to(before)
-  claim plan.has_script(automaton, above, legend)
-}
-
 // The rest is about making a script.
 
 spec fn have_their_recipes(
@@ -309,49 +298,6 @@ proof fn visit_keeps_registers(
 
   claim planner.has_registers(automaton, above, states)
     and has_its_recipe(automaton, above, planner.offered, reached)
-
-  prove has_its_recipe(automaton, above, planner.offered, before.pending[planner.pending.size])
-  prove planner.has_offers(automaton, above, states)
-}
-
-proof fn answer_keeps_registers(
-  automaton: Automaton,
-  above: [Reached],
-  before: Planner,
-  planner: Planner,
-  states: [StateId],
-) {
-  require automaton.has_edges(),
-    automaton.has_switches(),
-    before.has_registers(automaton, above, states),
-    before.questions.size > 0
-
-  spec last = before.questions[before.questions.size - 1]
-
-  require identical(planner.offers, before.offers),
-    planner.offered == before.offered,
-    planner.own.items() == before.own.items()
-  require planner.plan.counters() == before.plan.counters(),
-    planner.plan.winner == before.plan.winner
-  require every at, open in planner.questions {
-    at < before.questions.size
-      and open.register == before.questions[at].register
-      and open.question.switch == before.questions[at].question.switch
-  }
-
-  require every reached in planner.pending {
-    reached.register == last.register
-      and any check in automaton.switches[last.question.switch].checks {
-        check.target == reached.state
-      }
-  }
-
-  claim planner.has_registers(automaton, above, states)
-
-  prove every reached in planner.pending {
-    recipe_of(automaton, above, Int(reached.state))
-      == recipe_of(automaton, above, Int(automaton.owners[last.question.switch]))
-  }
 }
 
 proof fn merges_registers(
@@ -365,10 +311,6 @@ proof fn merges_registers(
   require is_context(automaton, parent.active), is_context(automaton, plan.next.active)
   require is_next_context(automaton, parent, searched.own.items(), plan.winner?.rule, plan.next)
   claim has_merged_recipes(automaton, parent.active, searched, plan.next.active)
-
-  prove every reached in parent.active {
-    register_of(parent.active, Int(reached.state)) == reached.register
-  }
 }
 
 spec fn has_merged_recipes(

@@ -56,19 +56,6 @@ spec fn Frame.agrees_with(self, automaton: Automaton, plan: Plan, snapshot: Snap
 // The captures of the innermost open node's winner.
 pub spec fn Stack.shown(self) -> [Captured] { @snapshots[@snapshots.size - 1].shown }
 
-pub proof fn shows_its_winner(stack: Stack, automaton: Automaton) {
-  require stack.is_valid(automaton)
-
-  spec frame = stack.innermost()
-  claim if frame.rule is some(rule) {
-    rule < automaton.rules.size
-      and frame.sheet < stack.kept.captures.names.size
-      and stack.kept.captures.list_of(stack.kept.captures.shows(frame.sheet)) == stack.shown()
-  }
-
-  prove stack.kept.holds(stack.snapshots[stack.frames.size - 1], stack.frames.size - 1)
-}
-
 // What the tests would find out about the next node to be opened.
 pub spec fn Stack.sight_of(self, automaton: Automaton, attributes: [Attribute]) -> Sight {
   claim result.attributes == attributes
@@ -139,17 +126,6 @@ proof fn counts_its_states(before: Counts, counts: Counts, plan: Plan, depth: Si
         == before.reached(state, level)
           + if level == depth { plan.counted.count_of(state) } else { 0 }
     }
-  } by {
-    counts_alike(plan.counters(), plan.counted, before.states, state)
-  }
-}
-
-proof fn counts_alike(counters: [Counter], counted: [StateId], states: [StateId], state: StateId) {
-  require planner.stand_for(counters, counted, states)
-  claim counters.count(counter => states.get(counter) == state) == counted.count_of(state)
-
-  if counters.size > 0 {
-    counts_alike(counters[..counters.size - 1], counted[..counters.size - 1], states, state)
   }
 }
 

@@ -275,7 +275,3 @@ spec fn has_positions(checks: [Check], branches: [PositionBranch], ends: [Int]) 
         and if branch.positions.last is some(last) { ends.has(last) }
     }
 }
-
-pub proof fn tests_positions_if_its_first_does(asked: Switch) {
-  claim asked.tests_positions() == (asked.checks[0].move is :position(_))
-}

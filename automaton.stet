@@ -98,7 +98,7 @@ pub type Automaton {
 }
 
 // The state that the document reaches, above its root.
-pub fn Automaton.start(self) -> StateId {
+internal fn Automaton.start(self) -> StateId {
   proved require @states.size > 0
 
   StateId.at(@states, 0)
@@ -106,7 +106,7 @@ pub fn Automaton.start(self) -> StateId {
 
 fn bit_of(name: Number) -> u64 { 1 << (name % 64) }
 
-pub fn Automaton.child(self, source: StateId, name: Number) -> StateId? {
+internal fn Automaton.child(self, source: StateId, name: Number) -> StateId? {
   proved require @is_valid() and Int(source) < @states.size
   claim if result is some(found) { @is_named_child(Int(found), Int(source), name) }
   claim every other in 1..@edges.size {
@@ -118,7 +118,7 @@ pub fn Automaton.child(self, source: StateId, name: Number) -> StateId? {
 }
 
 // The higher rank wins, and then the rule that was registered first.
-pub fn Automaton.beats(self, rule: RuleId, rival: RuleId?) -> Bool {
+internal fn Automaton.beats(self, rule: RuleId, rival: RuleId?) -> Bool {
   proved require rule < @rules.size and (rival else rule) < @rules.size
   claim result == outranks(@rules, rule, rival)
 
@@ -128,7 +128,7 @@ pub fn Automaton.beats(self, rule: RuleId, rival: RuleId?) -> Bool {
 }
 
 // Whether a node's reaching a state can make a difference, once it's known to match `best`.
-pub fn Automaton.matters(self, id: StateId, best: RuleId?) -> Bool {
+internal fn Automaton.matters(self, id: StateId, best: RuleId?) -> Bool {
   proved require @has_routes() and 0 < Int(id) < @states.size
   proved require if best is some(rule) { rule < @rules.size }
 
@@ -155,7 +155,7 @@ pub fn Builder.new() -> Builder {
 }
 
 // Adds the table's next rule.
-pub fn Builder.add(edit self, take moves: List<Move>, mode: ModeId, candidate: Candidate) {
+internal fn Builder.add(edit self, take moves: List<Move>, mode: ModeId, candidate: Candidate) {
   proved require @is_valid() and pattern.are_whole_steps(moves)
   claim @is_valid()
   claim @automaton.rules == old @automaton.rules + [candidate]
@@ -368,7 +368,7 @@ fn Builder.shared_capture(edit self, before: Shape, capture: Capture) -> Capture
 }
 
 // Gathers each state's tests into switches.
-pub fn Builder.finish(take self) -> Automaton {
+internal fn Builder.finish(take self) -> Automaton {
   proved require @is_valid()
   claim result.is_valid()
   claim result.rules == @automaton.rules and result.modes == @automaton.modes

@@ -76,7 +76,7 @@ fn add_items(edit items: Size, count: Size) {
 }
 
 // Returns the link for a child of a node that has this row.
-pub inline fn Cache.follow_name(self, row: Row, visit: ProofOnly<Visit>, node: Node) -> Link {
+internal inline fn Cache.follow_name(self, row: Row, visit: ProofOnly<Visit>, node: Node) -> Link {
   proved require @is_ready_for(visit, node) and row != no_row and @stands_for(row, visit.parent)
   claim @suits(result, visit)
 
@@ -86,7 +86,7 @@ pub inline fn Cache.follow_name(self, row: Row, visit: ProofOnly<Visit>, node: N
 // A node with no attributes has a link of its own, which leads past all the questions about them.
 fn first_symbol(node: Node) -> Size { 2 * Int(node.name) + Int(node.attributes.is_empty()) }
 
-pub inline fn Cache.follow_value(
+internal inline fn Cache.follow_value(
   self,
   automaton: Automaton,
   link: Link,
@@ -104,7 +104,7 @@ pub inline fn Cache.follow_value(
 }
 
 // Answers any question.
-pub inline fn Cache.follow(
+internal inline fn Cache.follow(
   self,
   automaton: Automaton,
   link: Link,
@@ -124,7 +124,7 @@ pub inline fn Cache.follow(
   @rows.link(row, symbol)
 }
 
-pub inline fn Cache.action(self, link: Link, visit: ProofOnly<Visit>) -> read Action {
+internal inline fn Cache.action(self, link: Link, visit: ProofOnly<Visit>) -> read Action {
   proved require @is_valid(visit.automaton, visit.legend)
     and is_action(link)
     and @suits(link, visit)
@@ -139,21 +139,21 @@ pub inline fn Cache.action(self, link: Link, visit: ProofOnly<Visit>) -> read Ac
   @actions.key_at(link / 4)
 }
 
-pub fn Cache.script(self, id: ScriptId) -> read Script {
+internal fn Cache.script(self, id: ScriptId) -> read Script {
   proved require @script_at(id) is not none
   claim @script_at(id) == result
 
   @scripts.key_at(id - 1)
 }
 
-pub fn Cache.context(self, row: Row) -> read Context {
+internal fn Cache.context(self, row: Row) -> read Context {
   proved require @has_contexts() and @purposes.get(row) is some(:names(_))
   claim @stands_for(row, result) and row != no_row
 
   @contexts.key_at(@rows.id(row))
 }
 
-pub fn Cache.row_for(
+internal fn Cache.row_for(
   edit self,
   automaton: Automaton,
   context: Context,
@@ -180,7 +180,7 @@ pub fn Cache.row_for(
 }
 
 // Keeps the plan for a child of a node that has this row, and returns its action's link.
-pub fn Cache.add(
+internal fn Cache.add(
   edit self,
   automaton: Automaton,
   parent: Row,

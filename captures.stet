@@ -101,7 +101,7 @@ pub fn Captures.new() -> Captures {
 }
 
 // The name is the shape's last. `shapes` has that of every shape.
-pub fn Captures.sheet_for(
+internal fn Captures.sheet_for(
   edit self,
   shape: Shape,
   name: Str,
@@ -122,7 +122,13 @@ pub fn Captures.deepest(self) -> Size {
 }
 
 // Returns a chain that has one more value, from the node at this depth.
-pub fn Captures.extend(edit self, chain: Chain, depth: Size, sheet: SheetId, value: Str) -> Chain {
+internal fn Captures.extend(
+  edit self,
+  chain: Chain,
+  depth: Size,
+  sheet: SheetId,
+  value: Str,
+) -> Chain {
   proved require @may_extend(chain, depth, sheet) and @values[@values.size - 1].end == @text.size
   claim @has_extended(old self, chain, result, depth, Captured { name: @names[sheet], value })
 
@@ -130,7 +136,7 @@ pub fn Captures.extend(edit self, chain: Chain, depth: Size, sheet: SheetId, val
   @end_value(chain, depth, sheet)
 }
 
-pub fn Captures.extend_by_number(
+internal fn Captures.extend_by_number(
   edit self,
   chain: Chain,
   depth: Size,
@@ -168,7 +174,7 @@ inline fn Captures.end_value(edit self, chain: Chain, depth: Size, sheet: SheetI
   longer
 }
 
-pub inline fn Captures.is_shown(self, chain: Chain) -> Bool {
+internal inline fn Captures.is_shown(self, chain: Chain) -> Bool {
   proved require chain.sheet < @names.size
   claim result == (@shows(chain.sheet) == chain.serial)
 
@@ -176,7 +182,7 @@ pub inline fn Captures.is_shown(self, chain: Chain) -> Bool {
 }
 
 // Has a chain's sheet show it whenever the node at this depth is the innermost.
-pub fn Captures.show(edit self, chain: Chain, depth: Size) {
+internal fn Captures.show(edit self, chain: Chain, depth: Size) {
   proved require is_live(chain, @values, depth) and @values[@values.size - 1].depth <= depth
   proved require every one in @covered { one.depth < depth }
   claim @shows(chain.sheet) == chain.serial and @has_shapes_of(old self)
@@ -197,7 +203,7 @@ pub fn Captures.show(edit self, chain: Chain, depth: Size) {
   @fill(chain)
 }
 
-pub inline fn Captures.shown_by(self, sheet: SheetId) -> read Map<Text, Text> {
+internal inline fn Captures.shown_by(self, sheet: SheetId) -> read Map<Text, Text> {
   proved require sheet < @names.size
   claim has_entries(result, @list_of(@shows(sheet)))
 
@@ -205,7 +211,7 @@ pub inline fn Captures.shown_by(self, sheet: SheetId) -> read Map<Text, Text> {
 }
 
 // Forgets the innermost node, which is at this depth.
-pub fn Captures.release(edit self, depth: Size) {
+internal fn Captures.release(edit self, depth: Size) {
   proved require depth > 0
   proved require @values[@values.size - 1].depth <= depth
   claim @deepest() < depth and @has_shapes_of(old self)

@@ -52,7 +52,7 @@ pub fn Counts.counter_for(edit self, state: StateId) -> Counter {
 }
 
 // The position of a node that's being opened at this depth, and that hasn't been counted yet.
-pub fn Counts.next_position(self, counter: Counter, depth: Size) -> Int {
+internal fn Counts.next_position(self, counter: Counter, depth: Size) -> Int {
   proved require counter < @states.size and depth >= @deepest() and depth > 0
   claim result == @reached(@states[counter], depth) + 1
 
@@ -61,7 +61,7 @@ pub fn Counts.next_position(self, counter: Counter, depth: Size) -> Int {
 }
 
 // The position of the node that was counted last.
-pub fn Counts.position(self, counter: Counter) -> Int {
+internal fn Counts.position(self, counter: Counter) -> Int {
   proved require counter < @states.size
   claim every depth: Size {
     if depth >= @deepest() and @reached(@states[counter], depth) > 0 {
@@ -72,7 +72,7 @@ pub fn Counts.position(self, counter: Counter) -> Int {
   @all[@latest.value_at(counter)].siblings
 }
 
-pub inline fn Counts.add(edit self, counter: Counter, depth: Size) {
+internal inline fn Counts.add(edit self, counter: Counter, depth: Size) {
   proved require counter < @states.size and depth >= @deepest() and depth > 0
   claim @deepest() == depth and @states == old @states
   claim every state: StateId {

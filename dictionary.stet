@@ -73,7 +73,7 @@ pub spec fn is_number_of(number: Int, text: [u8], texts: [[u8]]) -> Bool {
 // With this many, few texts share a bucket, and so a search seldom takes a second pass.
 const buckets_per_text = 8
 
-pub fn Dictionary.new(texts: [Str]) -> Dictionary {
+internal fn Dictionary.new(texts: [Str]) -> Dictionary {
   proved require are_distinct(texts)
   claim result.texts == texts
   claim terminates

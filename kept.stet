@@ -49,7 +49,7 @@ pub fn Kept.counter_for(edit self, state: StateId) -> Counter {
   @counts.counter_for(state)
 }
 
-pub fn Kept.sheet_for(edit self, automaton: Automaton, id: CaptureId) -> SheetId {
+internal fn Kept.sheet_for(edit self, automaton: Automaton, id: CaptureId) -> SheetId {
   proved require automaton.has_shapes() and @is_for(automaton) and id < automaton.captures.size
   claim @is_for(automaton) and @only_knows_more_than(old self) and identical(@counts, old @counts)
   claim result > 0 and @captures.names.get(result) == automaton.captures[id].name
@@ -58,7 +58,7 @@ pub fn Kept.sheet_for(edit self, automaton: Automaton, id: CaptureId) -> SheetId
   @captures.sheet_for(shape, name, proof_only(automaton.shape_names))
 }
 
-pub inline fn Kept.chain_in(self, register: Register) -> Chain {
+internal inline fn Kept.chain_in(self, register: Register) -> Chain {
   proved require -@registers.size <= register < 0
 
   @registers[@registers.size + register].chain
@@ -66,7 +66,7 @@ pub inline fn Kept.chain_in(self, register: Register) -> Chain {
 
 // In these, the depth is that of a node that's being opened.
 
-pub inline fn Kept.count(edit self, counter: Counter, depth: Size) {
+internal inline fn Kept.count(edit self, counter: Counter, depth: Size) {
   proved require @depth < depth and counter < @counts.states.size
   claim @counts.has_counted(old @counts, [counter], depth) and @depth < depth
 
@@ -74,24 +74,25 @@ pub inline fn Kept.count(edit self, counter: Counter, depth: Size) {
   @depth = depth - 1
 }
 
-pub inline fn Kept.is_shown(self, chain: Chain) -> Bool {
+internal inline fn Kept.is_shown(self, chain: Chain) -> Bool {
   proved require chain.sheet < @captures.names.size
 
   @captures.is_shown(chain)
 }
 
-pub inline fn Kept.show(edit self, chain: Chain, depth: Size) {
+internal inline fn Kept.show(edit self, chain: Chain, depth: Size) {
   proved require @depth <= depth and is_live(chain, @captures.values, depth)
   proved require every one in @captures.covered { one.depth < depth }
   claim @captures.shows(chain.sheet) == chain.serial and @captures.has_shapes_of(old @captures)
   claim @depth == depth and @preserves(old self, depth)
+  claim @captures.covered.size <= old @captures.covered.size + 1
 
   @captures.show(chain, depth)
   @depth = depth
 }
 
 // Does what a script says, and returns the chain that's then in a register.
-pub fn Kept.run(
+internal fn Kept.run(
   edit self,
   automaton: Automaton,
   script: Script,
@@ -120,6 +121,7 @@ pub fn Kept.run(
 
   claim @preserves(old self, depth)
   claim @captures.values.size <= old @captures.values.size + script.captures()
+  claim @counts.deepest() <= depth and @captures.covered == old @captures.covered
 
   base = @registers.size
   @depth = depth

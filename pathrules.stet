@@ -5,9 +5,6 @@
 
 pub module
 
-// This covers every module of the package, so a release has to prove each index and conversion.
-must only panic explicitly
-
 import ./automaton { Automaton, Builder, Candidate, ModeId }
 import ./meaning { PlainRule }
 import ./pattern { Move }

@@ -100,7 +100,7 @@ pub type Planner {
 pub fn Planner.new() -> Planner { Planner {} }
 
 // The context of a document's roots, for a stack whose one register has the empty chain.
-pub fn root_context(automaton: Automaton, mode: ModeId) -> Context {
+internal fn root_context(automaton: Automaton, mode: ModeId) -> Context {
   proved require automaton.is_valid()
   claim result.mode == mode and is_context(automaton, result.active) and result.active.size > 0
   claim every reached in result.active { reached.register == -1 }
@@ -119,7 +119,12 @@ fn is_before(one: Reached, other: Reached) -> Bool { one.state < other.state }
 
 fn Reached.moved_to(self, state: StateId) -> Reached { Reached { state, register: @register } }
 
-pub inline fn Question.symbol(self, automaton: Automaton, counts: Counts, node: Node) -> Symbol {
+internal inline fn Question.symbol(
+  self,
+  automaton: Automaton,
+  counts: Counts,
+  node: Node,
+) -> Symbol {
   proved require automaton.has_switches()
     and @is_valid(automaton, counts.states)
     and node.is_seen_by(automaton, counts)
@@ -134,7 +139,7 @@ pub inline fn Question.symbol(self, automaton: Automaton, counts: Counts, node: 
   }
 }
 
-pub fn Planner.make_plan(
+internal fn Planner.make_plan(
   edit self,
   automaton: Automaton,
   parent: Context,

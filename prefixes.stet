@@ -56,7 +56,7 @@ pub spec fn is_longest(number: Int, text: [u8], texts: [Str], count: Int) -> Boo
     and every at in number..count { not starts_with(text, texts[at]) }
 }
 
-pub fn Prefixes.new(texts: [Str]) -> Prefixes {
+internal fn Prefixes.new(texts: [Str]) -> Prefixes {
   require texts.size > 0
   proved require are_in_order(texts)
   claim result.texts == texts
@@ -192,7 +192,7 @@ pub fn Prefixes.longest_of(self, text: Str) -> Number {
 }
 
 // The longest of the other prefixes that this one starts with.
-pub fn Prefixes.shorter_than(self, number: Number) -> Number {
+internal fn Prefixes.shorter_than(self, number: Number) -> Number {
   proved require 0 < number <= @texts.size
   claim is_longest(result, @texts[number - 1], @texts, number - 1)
 

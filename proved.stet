@@ -1,6 +1,10 @@
 // Laws about several calls of a matcher. This file is only here for its proofs, and the package's
 // users can't import it.
 
+// This has every index and conversion in the package proved. It isn't in pathrules.stet, where each
+// user's release would have to prove them all again.
+must only panic explicitly
+
 part proofs/agreement, proofs/capturing
 
 import ./automaton { Automaton, ModeId, RuleId, StateId, is_edge }

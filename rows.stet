@@ -38,21 +38,21 @@ pub fn Rows.new() -> Rows {
   Rows {}
 }
 
-pub inline fn Rows.id(self, row: Row) -> u32 {
+internal inline fn Rows.id(self, row: Row) -> u32 {
   proved require @headings.has(row)
   claim result == @headings[row].id
 
   @cells[Int(row) - 1]
 }
 
-pub inline fn Rows.argument(self, row: Row) -> u32 {
+internal inline fn Rows.argument(self, row: Row) -> u32 {
   proved require @headings.has(row)
   claim result == @headings[row].argument
 
   @cells[Int(row) - 2]
 }
 
-pub inline fn Rows.link(self, row: Row, symbol: Size) -> Link {
+internal inline fn Rows.link(self, row: Row, symbol: Size) -> Link {
   proved require @has_slot(row, symbol)
 
   // It's what was last set for this very symbol, whether or not that has a cell.
@@ -67,7 +67,7 @@ fn Rows.far_link(self, row: Row, symbol: Size) -> Link {
   @far_links.get((row, symbol)) else no_link
 }
 
-pub fn Rows.set_link(edit self, row: Row, symbol: Size, link: Link) {
+internal fn Rows.set_link(edit self, row: Row, symbol: Size, link: Link) {
   proved require @has_slot(row, symbol)
   claim identical(@links, (old @links).with_entry((row, symbol), link))
   claim @cells.size == old @cells.size and @far_links.size <= old @far_links.size + 1

@@ -54,7 +54,7 @@ pub fn default_cache_allowance(automaton: Automaton) -> Size {
   min(512 * (4096 + automaton.states.size), 1 << 30)
 }
 
-pub fn Stack.new(automaton: Automaton, mode: ModeId, cache_allowance: Size) -> Stack {
+internal fn Stack.new(automaton: Automaton, mode: ModeId, cache_allowance: Size) -> Stack {
   proved require automaton.is_valid()
   claim result.is_new(automaton, mode) and result.is_valid(automaton)
   claim result.cache_allowance == cache_allowance and result.cache_limit == cache_allowance
@@ -87,7 +87,12 @@ pub inline fn Stack.innermost(self) -> Frame {
 pub fn Stack.descend(self) -> Bool { @top().descend() }
 
 // Returns the new node's frame, even if it needn't be kept.
-pub fn Stack.open(edit self, automaton: Automaton, name: Str, attributes: [Attribute]) -> Frame {
+internal fn Stack.open(
+  edit self,
+  automaton: Automaton,
+  name: Str,
+  attributes: [Attribute],
+) -> Frame {
   proved require automaton.is_valid() and @is_valid(automaton)
   claim result == @innermost() and @is_valid(automaton)
   claim if (old self).descend() {
@@ -234,6 +239,9 @@ inline fn carry_out(
     contents: (old kept).contents(),
   })
 
+  // These keep the proof of the limits short.
+  prove kept.counts.deepest() <= depth
+  prove kept.captures.covered == old kept.captures.covered
   if not kept.is_shown(chain) and rule is not none { kept.show(chain, depth) }
   chain
 }
@@ -337,7 +345,7 @@ fn Stack.restart_cache(edit self, automaton: Automaton) {
   @cache_limit = @cache_allowance + 2 * @cache.bytes() + @frames.size
 }
 
-pub inline fn Stack.close(edit self, automaton: ProofOnly<Automaton>) {
+internal inline fn Stack.close(edit self, automaton: ProofOnly<Automaton>) {
   require @depth() > 0
   proved require @is_valid(automaton)
   claim @is_valid(automaton)

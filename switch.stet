@@ -64,7 +64,7 @@ pub type Switch {
 
 // The tests have to be of one family, with the most promising first. Words are numbered in that
 // order.
-pub fn Switch.new(tests: [Test]) -> Switch {
+internal fn Switch.new(tests: [Test]) -> Switch {
   proved require tests.size > 0 and are_one_family(checks_of(tests))
   proved require has_one_place_for_each(checks_of(tests))
   claim result.checks == checks_of(tests)
@@ -173,7 +173,7 @@ pub fn Switch.tests_positions(self) -> Bool { @lookup is :position(_, _) }
 
 pub fn Switch.tests_values(self) -> Bool { @lookup is :value(_) }
 
-pub inline fn Switch.value_symbol(self, attributes: [Attribute]) -> Symbol {
+internal inline fn Switch.value_symbol(self, attributes: [Attribute]) -> Symbol {
   proved require @tests_values()
   claim result < @symbol_count()
   claim every after: Symbol {
@@ -184,7 +184,7 @@ pub inline fn Switch.value_symbol(self, attributes: [Attribute]) -> Symbol {
   values.number_of(value_of(attributes, @attribute) else return 0) + 1
 }
 
-pub inline fn Switch.position_symbol(self, position: Int) -> Symbol {
+internal inline fn Switch.position_symbol(self, position: Int) -> Symbol {
   proved require @tests_positions()
   claim result < @symbol_count()
   claim every after: Symbol {
@@ -196,7 +196,7 @@ pub inline fn Switch.position_symbol(self, position: Int) -> Symbol {
 }
 
 // A value can have several of a switch's words. To find the next, pass the last symbol as `after`.
-pub inline fn Switch.attribute_symbol(self, attributes: [Attribute], after: Symbol) -> Symbol {
+internal inline fn Switch.attribute_symbol(self, attributes: [Attribute], after: Symbol) -> Symbol {
   proved require not @tests_positions()
   claim result < @symbol_count()
   claim every position: Int { @gives(result, attributes, after, position) }
@@ -244,7 +244,7 @@ pub fn Switch.next_word_target(self, symbol: Symbol) -> StateId? {
 }
 
 // Lists the target of each test that a node with this symbol passes.
-pub fn Switch.find_targets(
+internal fn Switch.find_targets(
   self,
   symbol: Symbol,
   attributes: [Attribute],

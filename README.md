@@ -110,24 +110,44 @@ a deep document. Room that a long captured value has needed is kept for reuse, u
 dropped. The demo imports 70 million nodes in half a megabyte.
 
 ## What's proved, and what's tested
-These are proved. The first three are checked for a table whose outcomes are Ints.
-- After `descend` is false, any content that you send anyway gets no winner, and leaves the matcher
-  exactly as skipping it would.
-- Once a node's content has been read, whatever it was, none of the content's frames or records of
-  captures is kept, and the open nodes have the same rules and records as before. No sibling count
-  is kept for a parent that's deeper than the open nodes.
+[meaning.stet](meaning.stet) says what a table means, by testing each parsed pattern against a
+node's full ancestry. It calls none of the matcher's code. [proved.stet](proved.stet) has the laws
+that tie the real calls to it, for a table whose outcomes are Ints.
+
+These are proved, for any table and any events:
+- **Each node gets the rule, the outcome and the captures that its full ancestry gives,** from `open`
+  and again from `winner`. So the cache changes no answer, whatever its allowance, and nor do the
+  quick lookups of names, values, prefixes, words and positions.
+- **If `descend` is false, no descendant that the node could have would get a rule.** Any content
+  that you send anyway gets no winner, and leaves the matcher exactly as skipping it would.
+- A table has the rules that you gave it, as the parser read them. It's only refused for a pattern
+  that the parser refuses, or for a switch to a mode that has no rules.
+- Once a node's content has been read, whatever it was, none of the content's frames, registers or
+  captures is kept. The open nodes have the same rules, active states, `descend` and captured text
+  as before. No sibling count is kept for a parent that's deeper than the open nodes.
+- For each state of the automaton, an open node keeps at most one active entry, one sibling count,
+  one captured value and two registers, which point to captured values.
+- With `s` states, in a document that's never more than `d` deep, the cache holds at most
+  `512 × (4096 + s)` bytes, plus `2312 + 2184s` for its last plan and `4241 + 32s` for each of the `d`
+  levels. That reckons 4 bytes for a cell, 64 for a Map's entry and 16 for a List's item.
 - `open` and `close` change the depth by one. `close` fails only if nothing is open, and then
   changes nothing.
-- No text makes the pattern parser panic or hang.
+- Building a table, and each call of a matcher, comes to an end. No index is out of range, and no
+  number overflows, apart from the checks below. No text makes the pattern parser panic.
+
+These are checked at run time, and would panic:
+- That a table or a cache hasn't outgrown its 32-bit numbers, which takes about a billion states or
+  4 GB of cache, and that no count passes 2^56.
+- That a winner's captures have different names. The parser refuses a pattern in which they don't,
+  and that's only tested.
 
 These are only tested:
-- **Each node gets the right rule and captures, and a skippable subtree has nothing that a rule would
-  match.** Random tables and trees, and the benchmark's catalog, are compared with tests/model.tests,
-  which shares no code with the package, and tries every pattern on each node's full ancestry.
-- The cache changes no answer, even when it starts again.
-- A node's content leaves the open nodes' active states and captured text as they were.
-- The limits on what one open node keeps, and on the cache. test/large.stet also streams 10 million
-  nodes under a limit of one megabyte, and goes a million levels deep.
-- What patterns mean, and which are refused.
+- **What a pattern's text means, and which texts are refused.** The proofs start from the parser's
+  moves. Random tables and trees, and the benchmark's catalog, are compared with tests/model.tests,
+  which starts from patterns of its own and shares no code with the package or with meaning.stet.
+- That `descend` is false as early as NOTES.md says. The proofs would allow one that's always true.
+- Memory in real bytes, with the lists' spare room, the planner's scratch space and the Maps that
+  hold captures. test/large.stet streams 10 million nodes under a limit of one megabyte, fills the
+  cache in four ways under limits of 4 to 6 MB, and goes a million levels deep.
 
-The matcher's indexes and counts are checked at run time, and its loops aren't all proved to end.
+Nothing but the benchmarks checks the times above, or that the cache is ever hit.

@@ -1,7 +1,8 @@
-// A long attribute may cost time in proportion to its size, but only once. Each load here takes a
-// fraction of a second, and would take minutes if that cost came again and again.
+// A long attribute may cost time and memory in proportion to its size, but only once. Each load
+// here takes under a second, and would take minutes if that cost came again and again.
 
 import pathrules { Matcher, Rule, RuleTable }
+import random { Rng }
 import tasks
 
 const megabyte = 1 << 20
@@ -29,13 +30,63 @@ fn children_of_a_long_value() -> Int {
   size
 }
 
+// Each of 200 rules captures one long value, from a node that then closes.
+fn long_values_in_turn() -> Int {
+  var matcher = matcher_for(List.filled_by(200, n => "/n{n}(v{n}=@v)")), size = 0
+  long = "x".repeat(megabyte)
+  for n in 0..200 {
+    size += open(edit matcher, "n{n}", [("v", long)])
+    matcher.close()
+  }
+
+  size
+}
+
+fn drawn_pattern(edit rng: Rng) -> Text {
+  var pattern = ""
+  for step in 0..rng.between(1, 3) {
+    pattern.add(if rng.chance(0.7) { "//" } else { "/" })
+    pattern.add(["a", "b", "*"][rng.below(3)])
+    for letter in ["p", "q"] {
+      if rng.chance(0.6) { pattern.add("({letter}{step}=@{["x", "y"][rng.below(2)]})") }
+    }
+  }
+
+  pattern
+}
+
+fn open_drawn(edit matcher: Matcher<Int>, edit rng: Rng, value: Str) -> Int {
+  attributes = [("x", value), ("y", value)]
+  open(edit matcher, ["a", "b"][rng.below(2)], attributes[rng.below(2)..rng.between(1, 2)])
+}
+
+// Draws tables, and for each a document with a few values of this size above many short ones.
+// Returns how many winners had a value from above.
+fn drawn_captures(size: Size) -> Int {
+  var rng = random.new(1), found = 0
+  above = "x".repeat(size)
+  for _ in 0..100 {
+    var matcher = matcher_for(List.filled_by(rng.between(1, 12), _ => drawn_pattern(edit rng)))
+    outer = rng.between(1, 2)
+    for _ in 0..outer { _ = open_drawn(edit matcher, edit rng, above) }
+    for _ in 0..20_000 {
+      while matcher.depth() > outer + rng.below(4) { matcher.close() }
+      found += Int(open_drawn(edit matcher, edit rng, "") > 0)
+    }
+  }
+
+  found
+}
+
 fn measure<E: Copy>(title: Str, expected: Int, load: concurrent fn() -> Int fails E) {
   start = Clock.monotonic()
-  found = tasks.isolated(limits: tasks.Limits { cpu: :total(10s) }, load)
+  found = tasks.isolated(limits: tasks.Limits { cpu: :total(10s), memory: 40 * megabyte }, load)
   if found != expected { panic("{title}: {found}, and not {expected}") }
   Console.print("{title}: {(Clock.monotonic() - start).ms()} ms")
 }
 
 fn main() {
   measure("children of a long value", 4 * megabyte + 500_000, () => children_of_a_long_value())
+  measure("long values in turn", 200 * megabyte, () => long_values_in_turn())
+  measure("drawn captures", drawn_captures(1), () => drawn_captures(megabyte))
 }

@@ -3,6 +3,9 @@
 // Building a Map for each winner would cost several times as much as finding the winner. So there's
 // one Map for each list of names, which is kept from node to node, and only has its changed values
 // overwritten.
+//
+// Copying a long value that often would cost its size for each node below it. So all the chains
+// that have one share a Map, and the value is copied once and then moved in and out of that.
 
 part proofs/captures
 
@@ -35,12 +38,21 @@ pub data Value {
   end: Size,
   previous: Size,
   chain_size: Size,
+
+  // The sheet that has its name, and the one that shows the chain that ends with it.
+  name: SheetId,
   sheet: SheetId,
   serial: Int,
 }
 
 // A position in `Captures.sheets`.
 pub type SheetId = u32
+
+// This sheet shows each chain that has a long value, whatever its shape.
+const long_sheet: SheetId = 1
+
+// In bytes. Copying a value of this size takes about as long as building a Map.
+pub const max_short_size = 4096
 
 // Shows one chain of a shape at a time.
 type Sheet {
@@ -55,7 +67,7 @@ type Sheet {
   chain: Chain = empty_chain,
 }
 
-data Source { sheet: SheetId, serial: Int }
+data Source { name: SheetId, serial: Int }
 
 // A chain that was being shown when a node at this depth needed its sheet.
 pub data Covered { depth: Size, chain: Chain }
@@ -63,10 +75,15 @@ pub data Covered { depth: Size, chain: Chain }
 pub type Captures {
   // The first is the empty chain, and the rest are in order of depth.
   pub readonly values: List<Value> = [
-    Value { depth: 0, end: 0, previous: 0, chain_size: 0, sheet: 0, serial: 0 },
+    Value { depth: 0, end: 0, previous: 0, chain_size: 0, name: 0, sheet: 0, serial: 0 },
   ],
   pub readonly text: Text = "",
-  sheets: Map<Shape, Sheet> = Map.of_pairs([(empty_shape, Sheet { name: "" })]),
+  sheets: Map<Shape?, Sheet> =
+    Map.of_pairs([(empty_shape, Sheet { name: "" }), (none, Sheet { name: "" })]),
+
+  // For each long value, by its serial, the copy that was made for the sheet, while it's not in
+  // use.
+  spares: Map<Int, Text?> = Map(),
 
   // These are in order of depth too.
   pub readonly covered: List<Covered> = [],
@@ -75,7 +92,7 @@ pub type Captures {
   // Every chain that there has ever been, by its serial, and each sheet's name.
   pub readonly history: ProofOnly<List<Record>> =
     proof_only([Record { chain: empty_chain, all: [] }]),
-  pub readonly names: ProofOnly<List<Text>> = proof_only([""]),
+  pub readonly names: ProofOnly<List<Text>> = proof_only(["", ""]),
 }
   claim @values.size >= 1 and @values[0].depth == 0
   claim every at in 0..@values.size {
@@ -92,6 +109,12 @@ pub type Captures {
   claim every one in @covered { is_live(one.chain, @values, one.depth) }
   claim @history.size == @last_serial + 1 and are_recorded(@values, @text, @history, @names)
   claim are_filled(@sheets.entry_list(), @history, @names)
+  claim are_copies(@spares, @history)
+
+  // No spare is kept for a node that has closed.
+  claim every serial, _ in @spares {
+    has_chain(@values, Chain { at: @history[serial].chain.at, sheet: long_sheet, serial })
+  }
 
 pub fn Captures.new() -> Captures {
   claim result.values.size == 1 and result.text.is_empty() and result.covered.is_empty()
@@ -126,50 +149,55 @@ internal fn Captures.extend(
   edit self,
   chain: Chain,
   depth: Size,
-  sheet: SheetId,
+  name: SheetId,
   value: Str,
 ) -> Chain {
-  proved require @may_extend(chain, depth, sheet) and @values[@values.size - 1].end == @text.size
-  claim @has_extended(old self, chain, result, depth, Captured { name: @names[sheet], value })
+  proved require @may_extend(chain, depth, name) and @values[@values.size - 1].end == @text.size
+  claim @has_extended(old self, chain, result, depth, Captured { name: @names[name], value })
 
   @text.add(value)
-  @end_value(chain, depth, sheet)
+  @end_value(chain, depth, name)
 }
 
 internal fn Captures.extend_by_number(
   edit self,
   chain: Chain,
   depth: Size,
-  sheet: SheetId,
+  name: SheetId,
   value: Int,
 ) -> Chain {
-  proved require @may_extend(chain, depth, sheet) and @values[@values.size - 1].end == @text.size
+  proved require @may_extend(chain, depth, name) and @values[@values.size - 1].end == @text.size
   claim @has_extended(old self, chain, result, depth, Captured {
-    name: @names[sheet],
+    name: @names[name],
     value: signed_decimal(value),
   })
 
   @text.add_int(value)
-  @end_value(chain, depth, sheet)
+  @end_value(chain, depth, name)
 }
 
-inline fn Captures.end_value(edit self, chain: Chain, depth: Size, sheet: SheetId) -> Chain {
-  proved require @may_extend(chain, depth, sheet)
+inline fn Captures.end_value(edit self, chain: Chain, depth: Size, name: SheetId) -> Chain {
+  proved require @may_extend(chain, depth, name)
   spec value = (old @text).bytes[(old @values)[old @values.size - 1].end..]
-  claim @has_extended(old self, chain, result, depth, Captured { name: @names[sheet], value })
+  claim @has_extended(old self, chain, result, depth, Captured { name: @names[name], value })
 
   @last_serial += 1
+  is_long = @text.size - @values[@values.size - 1].end > max_short_size
+  if is_long { @spares[@last_serial] = none }
+
+  sheet = if is_long or chain.sheet == long_sheet { long_sheet } else { name }
   @values.push(Value {
     depth,
     end: @text.size,
     previous: chain.at,
     chain_size: @values[chain.at].chain_size + 1,
+    name,
     sheet,
     serial: @last_serial,
   })
 
   longer = Chain { at: @values.size - 1, sheet, serial: @last_serial }
-  spec all = @history[chain.serial].all + [Captured { name: @names[sheet], value }]
+  spec all = @history[chain.serial].all + [Captured { name: @names[name], value }]
   @history = proof_only(@history + [Record { chain: longer, all }])
   longer
 }
@@ -229,7 +257,10 @@ internal fn Captures.release(edit self, depth: Size) {
     @fill(chain)
   }
 
-  while @values[@values.size - 1].depth == depth { _ = @values.pop() }
+  while @values[@values.size - 1].depth == depth {
+    value = @values.pop() else never
+    if value.sheet == long_sheet { @spares.swap_remove(value.serial) }
+  }
 
   @text.truncate(@values[@values.size - 1].end)
 }
@@ -243,10 +274,32 @@ fn Captures.fill(edit self, chain: Chain) {
   }
 
   spec known = Known { history: @history, names: @names }
-  if not @sheets.value_at(chain.sheet).overwrite(chain, @values, @text, proof_only(known)) {
-    (map, sources) = entries_for(chain, @values, @text, @sheets, proof_only(known))
-    edit sheet = @sheets.value_at(chain.sheet)
-    (sheet.map, sheet.sources) = (map, sources)
+  if chain.sheet == long_sheet {
+    @sheets.value_at(long_sheet).give_up_spares(edit @spares, proof_only(known))
+  } else if @sheets.value_at(chain.sheet).overwrite(chain, @values, @text, proof_only(known)) {
+    return
+  }
+
+  (map, sources) = entries_for(chain, @values, @text, @sheets, edit @spares, proof_only(known))
+  edit sheet = @sheets.value_at(chain.sheet)
+  (sheet.map, sheet.sources, sheet.chain) = (map, sources, chain)
+}
+
+// Moves out the long values whose nodes are still open. The sheet then has to be filled anew.
+fn Sheet.give_up_spares(edit self, edit spares: Map<Int, Text?>, known: ProofOnly<Known>) {
+  spec was = known.history[(old @chain).serial].all
+  proved require 0 <= @chain.serial < known.history.size
+    and shows_all(@map, @sources, was, known.history, known.names)
+  proved require are_copies(spares, known.history)
+  claim are_copies(spares, known.history) and have_same_keys(spares, old spares)
+
+  for at, source in @sources {
+    invariant are_copies(spares, known.history) and have_same_keys(spares, old spares)
+    invariant @map.size == was.size and every left in at..was.size {
+      shows_one(@map, @sources, was, left, known.history, known.names)
+    }
+
+    if edit spares.get(source.serial) is some(spare) { spare = replace(edit @map.value_at(at), "") }
   }
 }
 
@@ -301,7 +354,7 @@ inline fn Sheet.overwrite(
       return true
     }
 
-    if source.sheet != value.sheet { return false }
+    if source.name != value.name { return false }
 
     source.serial = value.serial
     edit shown = @map.value_at(at)
@@ -313,18 +366,21 @@ inline fn Sheet.overwrite(
   true
 }
 
-// A sheet only needs these when its names change, which depends on which attributes are missing.
+// Most sheets only need these when their names change, which depends on which attributes are
+// missing.
 fn entries_for(
   chain: Chain,
   values: [Value],
   text: Str,
-  sheets: Map<Shape, Sheet>,
+  sheets: Map<Shape?, Sheet>,
+  edit spares: Map<Int, Text?>,
   known: ProofOnly<Known>,
 ) -> (Map<Text, Text>, List<Source>) {
   proved require are_recorded(values, text, known.history, known.names) and has_chain(values, chain)
-  proved require are_named(sheets.entry_list(), known.names)
+  proved require are_named(sheets.entry_list(), known.names) and are_copies(spares, known.history)
   spec all = known.history[chain.serial].all
   claim shows_all(result.0, result.1, all, known.history, known.names)
+  claim are_copies(spares, known.history) and have_same_keys(spares, old spares)
 
   var links = List<Size>(), link = chain.at
   while link != 0 {
@@ -342,18 +398,20 @@ fn entries_for(
   var map = Map<Text, Text>(), sources = List<Source>()
   for left, at in reverse links {
     invariant sources.size == all.size - left and map.size == sources.size
+    invariant are_copies(spares, known.history) and have_same_keys(spares, old spares)
     invariant every done in 0..sources.size {
       shows_one(map, sources, all, done, known.history, known.names)
     }
 
     value = values[at]
     prove all[sources.size] == Captured {
-      name: known.names[value.sheet],
+      name: known.names[value.name],
       value: text.bytes[values[at - 1].end..value.end],
     }
 
-    map[sheets.value_at(value.sheet).name] = text_of(values, text, at)
-    sources.push(Source { sheet: value.sheet, serial: value.serial })
+    spare = if edit spares.get(value.serial) is some(slot) { slot.take() } else { none }
+    map[sheets.value_at(value.name).name] = spare else text_of(values, text, at)
+    sources.push(Source { name: value.name, serial: value.serial })
     if map.size != sources.size { panic("a pattern's captures have different names") }
   }
 

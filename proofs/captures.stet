@@ -40,7 +40,9 @@ pub spec fn is_live(chain: Chain, values: [Value], depth: Int) -> Bool {
 }
 
 pub spec fn Captures.has_names_from(self, shapes: [Text]) -> Bool {
-  every entry in @sheets.entry_list() { shapes.get(entry.key) == entry.value.name }
+  every entry in @sheets.entry_list() {
+    if entry.key is some(shape) { shapes.get(shape) == entry.value.name }
+  }
 }
 
 pub spec fn Captures.has_shapes_of(self, before: Captures) -> Bool {
@@ -58,10 +60,10 @@ pub spec fn Captures.only_has_more_sheets_than(self, before: Captures) -> Bool {
     and every sheet: SheetId { @shows(sheet) == before.shows(sheet) }
 }
 
-pub spec fn Captures.may_extend(self, chain: Chain, depth: Int, sheet: SheetId) -> Bool {
+pub spec fn Captures.may_extend(self, chain: Chain, depth: Int, name: SheetId) -> Bool {
   is_live(chain, @values, depth)
     and @values[@values.size - 1].depth <= depth
-    and 0 < sheet < @names.size
+    and 0 < name < @names.size
 }
 
 pub spec fn Captures.has_extended(
@@ -90,7 +92,8 @@ spec fn are_recorded(values: [Value], text: Str, history: [Record], names: [Text
   values.size > 0
     and history.size > 0
     and names.size > 0
-    and values[0] == Value { depth: 0, end: 0, previous: 0, chain_size: 0, sheet: 0, serial: 0 }
+    and values[0]
+      == Value { depth: 0, end: 0, previous: 0, chain_size: 0, name: 0, sheet: 0, serial: 0 }
     and history[0].all == []
     and (every at, value in values {
       0 <= value.serial < history.size
@@ -101,22 +104,23 @@ spec fn are_recorded(values: [Value], text: Str, history: [Record], names: [Text
     and every at in 1..values.size {
       value = values[at]
       value.previous < at
+        and 0 < value.name < names.size
         and 0 < value.sheet < names.size
         and is_piece(text, values[at - 1].end, value.end)
         and history[value.serial].all
           == history[values[value.previous].serial].all + [
-            Captured { name: names[value.sheet], value: text.bytes[values[at - 1].end..value.end] },
+            Captured { name: names[value.name], value: text.bytes[values[at - 1].end..value.end] },
           ]
     }
 }
 
-spec fn are_named(sheets: [MapEntry<Shape, Sheet>], names: [Text]) -> Bool {
+spec fn are_named(sheets: [MapEntry<Shape?, Sheet>], names: [Text]) -> Bool {
   sheets.size == names.size and every at, entry in sheets { entry.value.name == names[at] }
 }
 
-spec fn are_filled(sheets: [MapEntry<Shape, Sheet>], history: [Record], names: [Text]) -> Bool {
+spec fn are_filled(sheets: [MapEntry<Shape?, Sheet>], history: [Record], names: [Text]) -> Bool {
   are_named(sheets, names)
-    and sheets.size > 0
+    and sheets.size > long_sheet
     and sheets[0].key == empty_shape
     and every at, entry in sheets {
       Sheet { map, sources, chain, .. } = entry.value
@@ -125,6 +129,20 @@ spec fn are_filled(sheets: [MapEntry<Shape, Sheet>], history: [Record], names: [
         and (chain == empty_chain or chain.sheet == at)
         and shows_all(map, sources, history[chain.serial].all, history, names)
     }
+}
+
+// Whether each spare has the text of the value with its serial.
+spec fn are_copies(spares: Map<Int, Text?>, history: [Record]) -> Bool {
+  every serial, spare in spares {
+    0 <= serial < history.size
+      and if spare is some(text) {
+        history[serial].all.last() is some(last) and last.value == text
+      }
+  }
+}
+
+spec fn have_same_keys(spares: Map<Int, Text?>, before: Map<Int, Text?>) -> Bool {
+  every serial: Int { spares.has(serial) == before.has(serial) }
 }
 
 spec fn shows_all(
@@ -150,7 +168,7 @@ spec fn shows_one(
   0 <= at < min(map.size, min(sources.size, all.size))
     and map.entry_list()[at].key == all[at].name
     and map.entry_list()[at].value == all[at].value
-    and names.get(sources[at].sheet) == all[at].name
+    and names.get(sources[at].name) == all[at].name
     and 0 <= sources[at].serial < history.size
     and history[sources[at].serial].all == all[..at + 1]
 }

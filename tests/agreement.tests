@@ -1,6 +1,7 @@
 // Compares the package with the model, on random tables and trees.
 
 import random { Rng }
+import ../captures { max_short_size }
 import ../pathrules { Decision, Matcher, Rule, RuleTable }
 import ./model { Filter, ModelRule, Node, Step, Walk }
 
@@ -150,6 +151,30 @@ test "a cache that keeps starting again changes no answer" (seed: u64) {
   for _ in 0..10 {
     rules = random_rules(edit rng)
     expect_agreement_of(table_for(rules).matcher_with(0), rules, random_events(edit rng))
+  }
+}
+
+// Makes some of the values long, on either side of the size at which they're no longer copied.
+fn lengthen(edit events: List<Event>, edit rng: Rng) {
+  for number, edit event in events {
+    :open(node) = event else continue
+    var longer = node
+    for edit pair in longer.attributes {
+      if rng.chance(0.5) {
+        pair.1 = "{pair.1} {number}".pad_end(max_short_size + rng.below(3), '.')
+      }
+    }
+
+    event = :open(longer)
+  }
+}
+
+test "long values are captured as short ones are" (seed: u64) {
+  var rng = random.new(seed)
+  for _ in 0..3 {
+    var events = random_events(edit rng)
+    lengthen(edit events, edit rng)
+    expect_agreement(random_rules(edit rng), events)
   }
 }
 

@@ -78,6 +78,20 @@ fn drawn_captures(size: Size) -> Int {
   found
 }
 
+// Each node's text has all of a table's 10,000 words, and so its `x` matches.
+fn many_words() -> Int {
+  words = List.filled_by(10_000, n => "w{n}")
+  var matcher = matcher_for(words.map(word => "//p[@text~='{word}']/x(n=name())")), size = 0
+  text = words.join(" ")
+  for _ in 0..100 {
+    _ = open(edit matcher, "p", [("text", text)])
+    size += open(edit matcher, "x", [])
+    for _ in 0..2 { matcher.close() }
+  }
+
+  size
+}
+
 fn measure<E: Copy>(title: Str, expected: Int, load: concurrent fn() -> Int fails E) {
   start = Clock.monotonic()
   found = tasks.isolated(limits: tasks.Limits { cpu: :total(10s), memory: 40 * megabyte }, load)
@@ -89,4 +103,5 @@ fn main() {
   measure("children of a long value", 4 * megabyte + 500_000, () => children_of_a_long_value())
   measure("long values in turn", 200 * megabyte, () => long_values_in_turn())
   measure("drawn captures", drawn_captures(1), () => drawn_captures(megabyte))
+  measure("many words", 100, () => many_words())
 }

@@ -92,6 +92,29 @@ fn many_words() -> Int {
   size
 }
 
+// Draws tables in which a long value passes hundreds of one step's tests, and none of them settles
+// the node's rule. Returns how many nodes got the one rule that can match, which is the last.
+fn drawn_tests() -> Int {
+  var rng = random.new(1), found = 0
+  for _ in 0..20 {
+    words = List.filled_by(1000, _ => "w{rng.below(2000)}")
+    text = List.filled_by(30_000, _ => "w{rng.below(4000)}").join(" ")
+    patterns = words.map(word => {
+      key = ["x", "y"][rng.below(2)]
+      test = if rng.chance(0.8) { "~='{word}'" } else { "^='{text.first_bytes(rng.below(500))}'" }
+      "//p[@{key}{test}]{["/q", "[@z]", "[9..]", "(v=@z)//q"][rng.below(4)]}"
+    })
+
+    var matcher = matcher_for(patterns + ["//p(n=name())"])
+    for _ in 0..8 {
+      found += open(edit matcher, "p", [("x", text), ("y", text)])
+      matcher.close()
+    }
+  }
+
+  found
+}
+
 fn measure<E: Copy>(title: Str, expected: Int, load: concurrent fn() -> Int fails E) {
   start = Clock.monotonic()
   found = tasks.isolated(limits: tasks.Limits { cpu: :total(10s), memory: 40 * megabyte }, load)
@@ -104,4 +127,5 @@ fn main() {
   measure("long values in turn", 200 * megabyte, () => long_values_in_turn())
   measure("drawn captures", drawn_captures(1), () => drawn_captures(megabyte))
   measure("many words", 100, () => many_words())
+  measure("drawn tests", 20 * 8, () => drawn_tests())
 }

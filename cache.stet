@@ -10,7 +10,7 @@ import ./automaton { Automaton, RuleId }
 import ./counts { Counter, Counts }
 import ./dictionary { Number }
 import ./kept { Legend }
-import ./planner { Answer, Context, Node, Plan, Question, Register, Script, Sight }
+import ./planner { Answer, Context, FoundWords, Node, Plan, Question, Register, Script, Sight }
 import ./rows { Link, Row, Rows, no_link }
 
 // The row of a node whose descendants can't have a winner.
@@ -111,15 +111,18 @@ internal inline fn Cache.follow(
   counts: Counts,
   visit: ProofOnly<Visit>,
   node: Node,
+  edit words: FoundWords,
 ) -> Link {
   proved require @is_ready_for(visit, node) and identical(automaton, visit.automaton)
   proved require counts.states == visit.legend.states and node.is_seen_by(automaton, counts)
   proved require is_question(link) and @suits(link, visit)
+  proved require words.are_for(automaton, node.attributes)
   claim @suits(result, visit) and (not is_question(result) or result / 4 > link / 4)
+  claim words.are_for(automaton, node.attributes)
 
   row = link / 4
   question = Question { switch: @rows.id(row), argument: @rows.argument(row) }
-  symbol = question.symbol(automaton, counts, node)
+  symbol = question.symbol(automaton, counts, node, edit words)
   proof follows_an_answer(self, row, symbol, visit)
   @rows.link(row, symbol)
 }

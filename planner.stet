@@ -68,6 +68,10 @@ pub data Plan {
 
 pub data Node { name: Number, attributes: [Attribute], depth: Size, sight: ProofOnly<Sight> }
 
+// A switch is asked again for each of its words that a node has. So that a long value isn't read
+// each time, this lists them. It's only good for one node.
+pub data FoundWords { by_switch: Map<SwitchId, List<Symbol>> = Map() }
+
 // A capture that the node passed, which is only made if something turns out to need it.
 data Offer { onto: Register, id: CaptureId, counter: Counter }
 
@@ -124,19 +128,43 @@ internal inline fn Question.symbol(
   automaton: Automaton,
   counts: Counts,
   node: Node,
+  edit words: FoundWords,
 ) -> Symbol {
   proved require automaton.has_switches()
     and @is_valid(automaton, counts.states)
     and node.is_seen_by(automaton, counts)
+  proved require words.are_for(automaton, node.attributes)
+  claim words.are_for(automaton, node.attributes)
   claim result < automaton.switches[@switch].symbol_count()
   claim node.sight.gives(automaton, Answer { question: self, symbol: result })
 
   asked = automaton.switches[@switch]
   if asked.tests_positions() {
     asked.position_symbol(counts.next_position(@argument, node.depth))
+  } else if @argument > 0 and asked.has_long_value(node.attributes) {
+    words.answer(automaton, self, node.attributes)
   } else {
     asked.attribute_symbol(node.attributes, @argument)
   }
+}
+
+fn FoundWords.answer(
+  edit self,
+  automaton: Automaton,
+  question: Question,
+  attributes: [Attribute],
+) -> Symbol {
+  proved require question.switch < automaton.switches.size and @are_for(automaton, attributes)
+  proved require automaton.switches[question.switch].tests_words()
+  claim @are_for(automaton, attributes)
+  claim result < automaton.switches[question.switch].symbol_count()
+  claim every position: Int {
+    automaton.switches[question.switch].gives(result, attributes, question.argument, position)
+  }
+
+  asked = automaton.switches[question.switch]
+  numbers = @by_switch.get_or_insert_by(question.switch, () => asked.words_in(attributes))
+  asked.word_after(numbers, proof_only(attributes), question.argument)
 }
 
 internal fn Planner.make_plan(
@@ -156,11 +184,13 @@ internal fn Planner.make_plan(
   claim @plan.is_sound(automaton, parent, node.name, node.attributes.is_empty())
 
   @begin(automaton, parent, node, proof_only(kept.counts.states))
+  var words = FoundWords {}
 
   // Questions wait until nothing else is left, since a rule that's found may make them needless.
   // Only one move leads to each state, so none is visited twice, and no sibling is counted twice.
   loop {
     invariant kept.only_knows_more_than(old kept) and node.is_seen_by(automaton, kept.counts)
+    invariant words.are_for(automaton, node.attributes)
 
     // Each state that the node could reach has been visited, ruled out or left for later, and each
     // register stands for the captures on the way to its state.
@@ -175,7 +205,7 @@ internal fn Planner.make_plan(
     if not @pending.is_empty() {
       @visit_next(automaton, parent, node, edit kept)
     } else if not @questions.is_empty() {
-      @ask_next(automaton, parent, node, kept.counts)
+      @ask_next(automaton, parent, node, kept.counts, edit words)
     } else {
       break
     }
@@ -487,14 +517,22 @@ fn register_at(position: Size) -> Register {
 }
 
 // Answers the last of the open questions, unless its answer can't matter.
-fn Planner.ask_next(edit self, automaton: Automaton, parent: Context, node: Node, counts: Counts) {
+fn Planner.ask_next(
+  edit self,
+  automaton: Automaton,
+  parent: Context,
+  node: Node,
+  counts: Counts,
+  edit words: FoundWords,
+) {
   proved require automaton.is_valid() and node.is_seen_by(automaton, counts)
+  proved require words.are_for(automaton, node.attributes)
   proved require @pending.is_empty() and @questions.size > 0 and @is_paid_for()
   proved require @is_searching(automaton, parent, node, counts.states)
   proved require @has_registers(automaton, parent.active, counts.states)
   claim @is_searching(automaton, parent, node, counts.states)
   claim @has_registers(automaton, parent.active, counts.states)
-  claim @is_paid_for()
+  claim @is_paid_for() and words.are_for(automaton, node.attributes)
   claim @stages.count(stage => stage != :visited) == old @stages.count(stage => stage != :visited)
   claim 0 <= questions_left(automaton, @questions) < questions_left(automaton, old @questions)
 
@@ -512,7 +550,7 @@ fn Planner.ask_next(edit self, automaton: Automaton, parent: Context, node: Node
     return
   }
 
-  symbol = question.symbol(automaton, counts, node)
+  symbol = question.symbol(automaton, counts, node, edit words)
   if asked.tests_positions() or not node.attributes.is_empty() {
     @plan.answers.push(Answer { question, symbol })
   }

@@ -11,7 +11,7 @@ import ./counts { Counter, Counts }
 import ./dictionary { Number }
 import ./kept { Kept, Making, Snapshot }
 import ./meaning { Captured, PlainNode }
-import ./planner { Node, Plan, Planner, Reached, Sight }
+import ./planner { FoundWords, Node, Plan, Planner, Reached, Sight }
 import ./rows { Link, Row, no_link }
 
 // What's kept for an open node, or for the document above the root. The sheet has its winner's
@@ -280,13 +280,14 @@ fn Stack.find_action(
   claim @has_found(result, automaton, old self, opened)
 
   node = @node_for(automaton, name, attributes)
-  var link = start
+  var link = start, words = FoundWords {}
   while link != no_link {
     // The node gives all the answers that lead to this link.
     invariant not cache.is_action(link) and @cache.suits(link, visit)
+    invariant words.are_for(automaton, attributes)
     decreases if link == no_link { 0 } else { Link.max_value() - link / 4 }
 
-    link = @cache.follow(automaton, link, @kept.counts, proof_only(visit), node)
+    link = @cache.follow(automaton, link, @kept.counts, proof_only(visit), node, edit words)
     if cache.is_action(link) { return link }
   }
 

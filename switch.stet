@@ -232,6 +232,51 @@ fn next_word(words: Dictionary, value: Str, after: Symbol) -> Symbol {
   if least_gap < words.size() - after { after + least_gap + 1 } else { 0 }
 }
 
+// In bytes. Reading a value of this size again for each word costs less than listing its words.
+pub const max_reread_size = 128
+
+// Whether it tests the words of a value that's too long to read again for each.
+pub fn Switch.has_long_value(self, attributes: [Attribute]) -> Bool {
+  claim if result { @tests_words() }
+
+  @lookup is :word(_) and (value_of(attributes, @attribute)?.size else 0) > max_reread_size
+}
+
+// Lists the numbers of the words that a node has, in order.
+internal fn Switch.words_in(self, attributes: [Attribute]) -> List<Symbol> {
+  proved require @tests_words()
+  claim @are_words_in(result, attributes)
+
+  :word(words) = @lookup else never
+  value = value_of(attributes, @attribute) else return []
+  var numbers = List<Symbol>()
+  spec var seen: [[u8]] = []
+  for word in value.words() {
+    invariant seen + _rest.remaining() == value.word_list()
+    invariant are_numbers_of(numbers, words.texts, seen)
+
+    number = words.number_of(word)
+    if number != 0 { numbers.push(number) }
+    spec seen = seen + [word]
+  }
+
+  sorting.sorted(numbers, (a, b) => a < b)
+}
+
+// Does what `attribute_symbol` does, given the list from `words_in`.
+internal fn Switch.word_after(
+  self,
+  numbers: [Symbol],
+  attributes: ProofOnly<List<Attribute>>,
+  after: Symbol,
+) -> Symbol {
+  proved require @are_words_in(numbers, attributes)
+  claim result < @symbol_count()
+  claim every position: Int { @gives(result, attributes, after, position) }
+
+  numbers.get(numbers.partition_point(number => number <= after)) else 0
+}
+
 // If a node with this symbol could have a later word too, returns where the first of those leads.
 pub fn Switch.next_word_target(self, symbol: Symbol) -> StateId? {
   claim if @asks_again(symbol) {

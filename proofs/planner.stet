@@ -17,6 +17,12 @@ pub spec fn Node.is_seen_by(self, automaton: Automaton, counts: Counts) -> Bool 
     }
 }
 
+pub spec fn FoundWords.are_for(self, automaton: Automaton, attributes: [Attribute]) -> Bool {
+  every id, numbers in @by_switch {
+    id < automaton.switches.size and automaton.switches[id].are_words_in(numbers, attributes)
+  }
+}
+
 pub spec fn Sight.gives(self, automaton: Automaton, answer: Answer) -> Bool {
   Question { switch, argument } = answer.question
   switch < automaton.switches.size

@@ -37,6 +37,26 @@ spec fn is_next_word(number: Int, listed: [[u8]], words: [[u8]], after: Int) -> 
     }
 }
 
+pub spec fn Switch.tests_words(self) -> Bool { @lookup is :word(_) }
+
+// Whether these are the numbers of the switch's words that a node has, in order.
+pub spec fn Switch.are_words_in(self, numbers: [Symbol], attributes: [Attribute]) -> Bool {
+  :word(words) = @lookup else return false
+  value = meaning.value_of(attributes, @attribute.text) else return numbers.is_empty()
+  are_numbers_of(numbers, words.texts, value.word_list()) and every later in 0..numbers.size {
+    every at in 0..later { numbers[at] <= numbers[later] }
+  }
+}
+
+spec fn are_numbers_of(numbers: [Symbol], listed: [[u8]], words: [[u8]]) -> Bool {
+  (every number in numbers { 0 < number <= listed.size and words.has(listed[number - 1]) })
+    and every at in 0..listed.size {
+      if words.has(listed[at]) {
+        any number in numbers { number == at + 1 }
+      }
+    }
+}
+
 // Whether a symbol says that a test has passed.
 pub spec fn Switch.selects(self, symbol: Int, move: Move) -> Bool {
   if @lookup is :position(ends, _) {

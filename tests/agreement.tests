@@ -3,6 +3,7 @@
 import random { Rng }
 import ../captures { max_short_size }
 import ../pathrules { Decision, Matcher, Rule, RuleTable }
+import ../switch { max_reread_size }
 import ./model { Filter, ModelRule, Node, Step, Walk }
 
 // There are few names, so that patterns often match and overlap. No pattern mentions the last one.
@@ -154,14 +155,14 @@ test "a cache that keeps starting again changes no answer" (seed: u64) {
   }
 }
 
-// Makes some of the values long, on either side of the size at which they're no longer copied.
-fn lengthen(edit events: List<Event>, edit rng: Rng) {
+// Makes some of the values this long, or a little longer.
+fn lengthen(edit events: List<Event>, edit rng: Rng, size: Size) {
   for number, edit event in events {
     :open(node) = event else continue
     var longer = node
     for edit pair in longer.attributes {
       if rng.chance(0.5) {
-        pair.1 = "{pair.1} {number}".pad_end(max_short_size + rng.below(3), '.')
+        pair.1 = "{pair.1} {number}".pad_end(size + rng.below(3), '.')
       }
     }
 
@@ -173,7 +174,7 @@ test "long values are captured as short ones are" (seed: u64) {
   var rng = random.new(seed)
   for _ in 0..3 {
     var events = random_events(edit rng)
-    lengthen(edit events, edit rng)
+    lengthen(edit events, edit rng, max_short_size)
     expect_agreement(random_rules(edit rng), events)
   }
 }
@@ -322,6 +323,15 @@ test "many tests of one step each get their own answer" (seed: u64) {
   var rng = random.new(seed)
   for _ in 0..10 {
     expect_agreement(crowded_rules(edit rng), random_events(edit rng))
+  }
+}
+
+test "the words of long values are found as those of short ones are" (seed: u64) {
+  var rng = random.new(seed)
+  for _ in 0..10 {
+    var events = random_events(edit rng)
+    lengthen(edit events, edit rng, max_reread_size)
+    expect_agreement(crowded_rules(edit rng), events)
   }
 }
 

@@ -41,6 +41,12 @@ test "XPath that means something else here is refused" {
     == "3: XPath's axes aren't supported, so put this in quotes if it's a name"
 }
 
+test "a pasted pattern's no-break spaces and curly quotes are refused" {
+  expect refusal("/shop/item\u{a0}") == "10: U+00A0 can only be in a name that's in quotes"
+  expect refusal("/shop/\u{2018}item\u{2019}") == "6: U+2018 can only be in a name that's in quotes"
+  expect refusal("//a[@x\u{2260}y]") == "6: U+2260 can only be in a name that's in quotes"
+}
+
 test "attribute tests follow their step, in order" {
   expect parse(`/a[@id] [ not ( @'b c' != "]" ) ]/*`) == [
     :child("a"),

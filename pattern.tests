@@ -1,3 +1,5 @@
+import unicode
+
 // Returns the offset and the message with which a pattern is refused.
 fn refusal(text: Str) -> Text {
   _ = parse(text) catch e { return "{e.offset}: {e.message}" }
@@ -45,6 +47,26 @@ test "a pasted pattern's no-break spaces and curly quotes are refused" {
   expect refusal("/shop/item\u{a0}") == "10: U+00A0 can only be in a name that's in quotes"
   expect refusal("/shop/\u{2018}item\u{2019}") == "6: U+2018 can only be in a name that's in quotes"
   expect refusal("//a[@x\u{2260}y]") == "6: U+2260 can only be in a name that's in quotes"
+}
+
+// The places where a pattern has a name, each with a % for it.
+const name_places: List<Text> = ["/%", "/%/b", "/a[@%]", "/a[not(@%='1')]", "/a(%=@x)", "/a(x=@%)"]
+
+// A reader would take such a character for syntax, or wouldn't see it at all.
+fn is_unlike_a_letter(c: Char) -> Bool {
+  c.is_space()
+    or unicode.is_punctuation_or_symbol(c)
+    or unicode.is_default_ignorable(c)
+    or not unicode.is_printable(c)
+}
+
+test "outside ASCII, an unquoted name has any letter, mark or number, and nothing else" {
+  for code in 0x80..=0x10ffff {
+    c = Char.of(u32(code)) else continue
+    place = name_places[code % name_places.size]
+    is_accepted = refusal(place.replace("%", "a{c}b")) == "accepted"
+    expect (c, is_accepted) == (c, not is_unlike_a_letter(c))
+  }
 }
 
 test "attribute tests follow their step, in order" {

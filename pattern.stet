@@ -1,6 +1,7 @@
 // Reads a pattern's text, such as `/shop//item`, into the moves that the automaton makes for it.
 
 import scan { Scanner }
+import unicode
 import ./attribute { AttributeTest, Comparison }
 
 // A step of a pattern is one or more moves. `//item` is `any_depth` and then `child("item")`.
@@ -183,11 +184,24 @@ fn read_name(edit input: Scanner) -> Text {
   start = input.offset()
   name = input.eat_until_one_of(name_ends)
   if name.is_empty() { fail error_at(start, "expected a name") }
+  for (at, c) in unicode.char_indices(name) {
+    if Int(c) >= 0x80 and not is_for_names(c) {
+      code = Int(c).hex(4).upper_ascii()
+      fail error_at(start + at, "U+{code} can only be in a name that's in quotes")
+    }
+  }
+
   if name == "." or name == ".." or name.contains("::") {
     fail error_at(start, "XPath's axes aren't supported, so put this in quotes if it's a name")
   }
 
   name
+}
+
+// A letter, a mark or a number that can be seen. Anything else, such as a no-break space or a curly
+// quote, has more likely been pasted in by mistake, and would make a name that never matches.
+fn is_for_names(c: Char) -> Bool {
+  unicode.category(c).label[0] is 'L' | 'M' | 'N' and not unicode.is_default_ignorable(c)
 }
 
 // Inside the quotes, the quote is written twice to stand for itself.

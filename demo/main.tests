@@ -26,3 +26,12 @@ test "the sample catalog is imported" {
 test "a bad line stops the import" {
   expect run(each("shop\n    section\n", "shop\n section\n", ": text\n")) == (1, "")
 }
+
+test "a line that's indented with a tab stops the import" {
+  expect run("shop\n\tsection\n\t\titem sku=t1\n\t\t\ttitle: Hammer\n") == (1, "")
+}
+
+test "a value may have a colon" {
+  expect run("shop\n  section\n    item sku=isbn:0451\n      title: Dune: Part 1\n")
+    == (0, "isbn:0451: Dune: Part 1\nskipped 0 of 4 lines\n")
+}

@@ -1,3 +1,4 @@
+import random { Rng }
 import system { FakeLog, FakeStdin, FakeStdout }
 
 const catalog: [u8] = embed "catalog.txt"
@@ -34,4 +35,24 @@ test "a line that's indented with a tab stops the import" {
 test "a value may have a colon" {
   expect run("shop\n  section\n    item sku=isbn:0451\n      title: Dune: Part 1\n")
     == (0, "isbn:0451: Dune: Part 1\nskipped 0 of 4 lines\n")
+}
+
+// Returns a word that has no colon at its end, where one would begin the line's text.
+fn drawn_word(edit rng: Rng) -> Text {
+  List.filled_by(rng.below(4), _ => ["a", ":", "=", "/", "é"][rng.below(5)]).join("") + "z"
+}
+
+test "an item is imported as it was written, unless its indentation is refused" (seed: u64) {
+  var rng = random.new(seed)
+  (note, sku) = (drawn_word(edit rng), drawn_word(edit rng))
+  title = "{drawn_word(edit rng)}: {drawn_word(edit rng)}"
+  var indent = " ".repeat(6)
+  is_regular = rng.chance(0.5)
+  if not is_regular {
+    indent.insert(rng.below(7), ["\t", "\r", "\u{c}"][rng.below(3)])
+  }
+
+  input = "shop:\n  section\n    item note={note} sku={sku}\n{indent}title: {title}\n"
+  expect run(input)
+    == if is_regular { (0, "{sku}: {title}\nskipped 0 of 4 lines\n") } else { (1, "") }
 }

@@ -67,15 +67,29 @@ fn Importer.read_line(edit self, bytes: [u8]) {
     return
   }
 
-  if indent % 2 != 0 or depth > @matcher.depth() { fail BadLine { number: @lines } }
+  if indent % 2 != 0 or depth > @matcher.depth() or bytes[indent].is_space() {
+    fail BadLine { number: @lines }
+  }
+
   while @matcher.depth() > depth { @matcher.close() }
 
-  (head, text) = (bytes.utf8() else fail BadLine { number: @lines }).cut(':')
+  (head, text) = cut_at_text(bytes.utf8() else fail BadLine { number: @lines })
   words = head.words().list()
   name = words.first() else fail BadLine { number: @lines }
   decision = @matcher.open(name, words[1..].map(attribute))
-  if decision.winner is some(winner) { handle(winner, (text else "").trim()) }
+  if decision.winner is some(winner) { handle(winner, text.trim()) }
   @is_skipping = not decision.descend
+}
+
+// The text follows the first colon that ends a word. Any before that is part of a name or a value.
+fn cut_at_text(line: Str) -> (Str, Str) {
+  for at, byte in line.bytes {
+    if byte == ':' and (line.get(at + 1) else ' ').is_space() {
+      return (line[..at], line[at + 1..])
+    }
+  }
+
+  (line, "")
 }
 
 fn attribute(field: Str) -> (Str, Str) {

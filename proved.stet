@@ -20,10 +20,10 @@ import ./stack { Stack, is_snapshot_for }
 pub type Event = open(Str, [(Str, Str)]) | close
 
 // Opens a node after any events. The answer doesn't depend on the cache's allowance, and so nor on
-// when the cache starts again.
+// when the cache starts again. With no allowance, it's of the matcher that users get.
 pub fn decision_after(
   table: RuleTable<Int>,
-  cache_allowance: Size,
+  cache_allowance: Size?,
   events: [Event],
   name: Str,
   attributes: [(Str, Str)],
@@ -51,7 +51,7 @@ pub fn decision_after(
 }
 
 // Asks again for the innermost open node's winner, after any events.
-pub fn winner_after(table: RuleTable<Int>, cache_allowance: Size, events: [Event]) -> Match<Int>? {
+pub fn winner_after(table: RuleTable<Int>, cache_allowance: Size?, events: [Event]) -> Match<Int>? {
   claim is_the_winner(result, table, walk_through(events).ancestry)
 
   matcher = matcher_after(table, cache_allowance, events)
@@ -96,10 +96,15 @@ spec fn walk_through(events: [Event]) -> Walk {
 }
 
 // It goes on after a close with nothing open, as a caller may.
-fn matcher_after(table: RuleTable<Int>, cache_allowance: Size, events: [Event]) -> Matcher<Int> {
+fn matcher_after(table: RuleTable<Int>, cache_allowance: Size?, events: [Event]) -> Matcher<Int> {
   claim identical(result.rule_table, table) and is_at(result, walk_through(events))
 
-  var matcher = table.matcher_with(cache_allowance)
+  var matcher = if cache_allowance is some(bytes) {
+    table.matcher_with(bytes)
+  } else {
+    table.matcher()
+  }
+
   proof {
     starts_at_the_top(matcher.stack, table.automaton, table.rules, table.modes)
     starts_with_no_captures(matcher.stack, table.automaton)

@@ -250,7 +250,6 @@ internal fn Captures.release(edit self, depth: Size) {
   claim terminates
 
   while @covered.last() is some(Covered { depth: owner, chain }) and owner >= depth {
-    invariant @restores(old self, depth) and @has_shapes_of(old self)
     decreases @covered.size
 
     _ = @covered.pop()

@@ -190,7 +190,6 @@ internal fn Planner.make_plan(
   // Only one move leads to each state, so none is visited twice, and no sibling is counted twice.
   loop {
     invariant kept.only_knows_more_than(old kept) and node.is_seen_by(automaton, kept.counts)
-    invariant words.are_for(automaton, node.attributes)
 
     // Each state that the node could reach has been visited, ruled out or left for later, and each
     // register stands for the captures on the way to its state.

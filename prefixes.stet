@@ -108,7 +108,6 @@ fn fork_for(texts: [Str], own: Size, edit groups: List<Group>) -> Fork {
   lowest_byte = if first < end { texts[first][size] } else { 0 }
   var branches = List<u32>(), at = first
   while at < end {
-    invariant first <= at <= end and (old groups).is_prefix_of(groups)
     invariant every group in groups { is_group(group, texts) }
     invariant every branch in branches {
       branch == 0 or (old groups.size <= branch < groups.size and groups[branch].above == longest)

@@ -136,7 +136,6 @@ fn open_node(
   claim is_the_winner(result.winner, table, next.ancestry)
   claim result.descend or is_dead_end(table.automaton, table.rules, table.modes, next.ancestry)
 
-  proof unfold follows(matcher.stack, table.automaton, table.rules, table.modes, walk)
   decision = matcher.open(name, attributes)
   proof {
     if (old matcher).stack.descend() {
@@ -177,13 +176,6 @@ fn close_node(edit matcher: Matcher<Int>, walk: ProofOnly<Walk>) {
   matcher.close() catch _ { return }
   proof {
     closes((old matcher).stack, matcher.stack, table.automaton, table.rules, table.modes, walk)
-    keeps_captures(
-      (old matcher).stack,
-      matcher.stack,
-      table.automaton,
-      walk.ancestry,
-      walk.close().ancestry,
-    )
   }
 }
 

@@ -284,7 +284,6 @@ fn Stack.find_action(
   while link != no_link {
     // The node gives all the answers that lead to this link.
     invariant not cache.is_action(link) and @cache.suits(link, visit)
-    invariant words.are_for(automaton, attributes)
     decreases if link == no_link { 0 } else { Link.max_value() - link / 4 }
 
     link = @cache.follow(automaton, link, @kept.counts, proof_only(visit), node, edit words)

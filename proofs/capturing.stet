@@ -183,20 +183,6 @@ proof fn starts_with_no_captures(stack: Stack, automaton: Automaton) {
   claim follows_captures(stack, automaton, [])
 }
 
-// For an event that adds no frame.
-proof fn keeps_captures(
-  before: Stack,
-  stack: Stack,
-  automaton: Automaton,
-  was: [Level],
-  ancestry: [Level],
-) {
-  require follows_captures(before, automaton, was), stack.frames.size - 1 <= ancestry.size
-  require stack.plans.is_prefix_of(before.plans), stack.snapshots.is_prefix_of(before.snapshots)
-  require was.is_prefix_of(ancestry) or ancestry.is_prefix_of(was)
-  claim follows_captures(stack, automaton, ancestry)
-}
-
 proof fn opens_with_captures(
   before: Stack,
   stack: Stack,

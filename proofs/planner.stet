@@ -740,11 +740,6 @@ proof fn answer_closes_a_question(
   }
 
   claim are_open(automaton, questions, after, states)
-
-  prove every at, check in asked.checks {
-    (after.get(Int(check.target)) == :unseen)
-      == (asked.asks_again(answer.symbol) and at >= answer.symbol)
-  }
 }
 
 proof fn answer_is_fair(

@@ -70,7 +70,7 @@ A pattern is a series of steps. Each is `/` or `//`, a name or `*`, and then any
 | `/shop/item` | An `item` that's a child of the root `shop` |
 | `//item`, `/shop//item` | An `item` at any depth, or anywhere below `shop` |
 | `/shop/*` | A child with any name |
-| `/'first name'`, `/"it's"` | A name with spaces or punctuation other than `_-.:`. Double a quote to include it |
+| `/'first name'`, `/"it's"` | A name with anything but `_-.:` and the letters, marks and numbers of any script. Double a quote to include it |
 | `//a[@id]` | It has the attribute |
 | `//a[@lang='en']`, `//a[@lang!='en']` | It has the attribute, with that value or with another |
 | `//a[@href^='https:']`, `//a[@class~='big']` | The value starts with that, or has that as one of its words |
@@ -90,11 +90,18 @@ text or children.
 A matcher works out what to do with each kind of node once, and caches that. A later node of the
 same kind costs one lookup for its name, and one for each group of tests that applies to it, such as
 all of a step's `=` tests of one attribute. So ten thousand names, values, prefixes or words cost
-about the same as one.
+about the same as one, apart from a lookup for each of those words that the node has. These cost
+more:
+- Tests of different attributes are different groups, and so is each `not(@a~='…')`. Ten thousand
+  such groups take about 0.25 ms a node.
+- A new kind of node goes through all of a step's `!=`, `not` and position tests, one by one.
+- If thousands of names each have steps below them, the kinds of node don't all fit in the cache.
+  With ten thousand rules such as `//name/x`, a node takes about 650 ns.
 
-**Read a winner's captures before your next `open` or `close`.** A build then doesn't copy them. If
-you keep them for longer, or pass them to a call that can edit the matcher, they're still right, but
-the copy takes up to about 90 ns for two captures.
+**Read a winner's captures before your next `open` or `close`.** `stet build` and a release then
+don't copy them, though `stet run` and tests always do. If you keep them for longer, or pass them to
+a call that can edit the matcher, they're still right, but they're copied in full, which takes about
+90 ns for two short ones. A winner that has a capture of over 4 KB takes about 200 ns.
 
 These are from one noisy machine, and include the time to make the events.
 
@@ -105,9 +112,11 @@ These are from one noisy machine, and include the time to make the events.
 | bench/unusual.stet: a new matcher for every few nodes, or ancestries that never repeat | 270 to 400 ns |
 
 Each open node keeps at most one entry, one sibling count and one captured value for each state of
-the automaton. The cache starts again when it has grown by about 2 MB, or more for a large table or
-a deep document. Room that a long captured value has needed is kept for reuse, until the matcher is
-dropped. The demo imports 70 million nodes in half a megabyte.
+the automaton. So rules that capture one attribute in different ways may each keep a copy of it. The
+cache starts again when it has grown by about 2 MB, or more for a large table or a deep document.
+Room that the open nodes' captures have needed is kept for reuse, until the matcher is dropped. So
+are the Maps in which winners get them, with their last values. Only one of those Maps has values of
+over 4 KB. The demo imports 70 million nodes in half a megabyte.
 
 ## What's proved, and what's tested
 [meaning.stet](meaning.stet) says what a table means, by testing each parsed pattern against a
@@ -123,8 +132,9 @@ These are proved, for any table and any events:
 - A table has the rules that you gave it, as the parser read them. It's only refused for a pattern
   that the parser refuses, or for a switch to a mode that has no rules.
 - Once a node's content has been read, whatever it was, none of the content's frames, registers or
-  captures is kept. The open nodes have the same rules, active states, `descend` and captured text
-  as before. No sibling count is kept for a parent that's deeper than the open nodes.
+  captures is kept, apart from the copies in those Maps. The open nodes have the same rules, active
+  states, `descend` and captured text as before. No sibling count is kept for a parent that's deeper
+  than the open nodes.
 - For each state of the automaton, an open node keeps at most one active entry, one sibling count,
   one captured value and two registers, which point to captured values.
 - With `s` states, in a document that's never more than `d` deep, the cache holds at most
@@ -149,5 +159,7 @@ These are only tested:
 - Memory in real bytes, with the lists' spare room, the planner's scratch space and the Maps that
   hold captures. test/large.stet streams 10 million nodes under a limit of one megabyte, fills the
   cache in four ways under limits of 4 to 6 MB, and goes a million levels deep.
+- That a long attribute isn't read again for each word, or copied again for each node below it.
+  test/long_values.sh runs such loads under limits on time and memory.
 
 Nothing but the benchmarks checks the times above, or that the cache is ever hit.

@@ -1,20 +1,7 @@
 # Notes
 
 ## Open questions
-- **What is a mode?** SPEC.md only says that a rule may have one "for the descendants". It's taken
-  to be XSLT's idea: each rule belongs to a mode, and only the rules of a node's mode compete for
-  it. A switch doesn't move the root, so patterns are still tested against the full ancestry.
-- **Which siblings does a position count?** As in XPath, those that passed the rest of the step so
-  far. `row[2]` is the second row, and `*[2]` is the second child.
-- **Which ancestor is captured when several fit?** The nearest.
-- **Should a rule that can never apply be refused?** One in a mode that nothing switches to is
-  accepted, and never wins. So a misspelled `mode` silently loses that rule's nodes, and a table
-  with no rule in the default mode skips every document. Refusing them would catch that, but would
-  also refuse a table that includes shared rules for a mode that it doesn't use.
-- **Is there a limit on memory for each level?** SPEC.md sets none, and it grows with the table. 200
-  rules that capture one 1 MB attribute under different names keep 200 MB while its node is open,
-  and 1,000 rules such as `//name(v=@v)//x` take 300 MB at a depth of 10,000. Captures could share
-  their text, and `open` could refuse a document that's too deep.
+None.
 
 ## Rules that must always hold
 1. Each node gets the rule that testing every pattern against its full ancestry would give: the
@@ -25,8 +12,18 @@
 5. For a given table, memory depends on the tree's depth, and never on its total size.
 6. A pattern that can't be understood is refused when I register it, and never taken to mean
    something else.
+7. A table is accepted exactly when every pattern is understood, every switch is to the default mode
+   or to one that has rules, and every rule's mode is reached. The default mode is reached, and so
+   is any mode that a rule in a reached mode switches to. Order, patterns and ranks play no part.
+8. A matcher works out each kind of node only once, until its cache is full and starts again.
 
 ## Other rules
+- Modes work as in XSLT: each rule belongs to a mode, and only the rules of a node's mode compete
+  for it. A switch doesn't move the root, so patterns are still tested against the full ancestry.
+- Positions count as in XPath, and the nearest ancestor is captured when several fit.
+- There's no limit on depth, or on memory for each level.
+- The error is for the first rule that has a bad pattern or a switch to a mode with no rules. Only
+  if there's none is it for the first rule whose mode isn't reached.
 - A document may have several roots, which count as siblings. A new document needs a new matcher.
 - Names and values are compared byte for byte. A prefix such as `dc:` is just part of a name.
 - If a node has two attributes of one name, the first counts.
@@ -37,4 +34,5 @@
 - Only ASCII white space separates a value's words, so a no-break space doesn't.
 - `descend` is false as soon as no rule of the children's mode has steps left that could go on below
   the node. A step whose tests contradict each other still counts as one that could.
-- A switch to the default mode is accepted even if that has no rules.
+- A switch to the default mode is never the error. If a table has rules, but none in the default
+  mode, it's refused because rule 0's mode isn't reached. A table with no rules is accepted.

@@ -194,7 +194,8 @@ test "a pattern of another mode still sees the full ancestry" {
 
 test "a rule that loses doesn't switch the mode" {
   rules = [rule("/a", 1), in_mode(default_mode, "/a", each(:skip, :mode("m"))), rule("//b")]
-  expect winners(rules.list() + [in_mode("m", "//b")], "a b") == "1:/a 2://b"
+  other_mode = [in_mode("m", "//b"), in_mode(default_mode, "/other", :mode("m"))]
+  expect winners(rules.list() + other_mode, "a b") == "1:/a 2://b"
 }
 
 test "a rule can skip a subtree that other rules would match in" {

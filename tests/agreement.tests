@@ -50,6 +50,22 @@ fn random_steps(edit rng: Rng, start: [Step]) -> List<Step> {
   steps
 }
 
+// Adds rules that switch to the modes that aren't reached, so that every drawn table can be used.
+fn with_modes_reached(edit rng: Rng, take rules: List<ModelRule>) -> List<ModelRule> {
+  while model.first_unreached(rules) is some(index) {
+    entrance = ModelRule {
+      steps: random_steps(edit rng, []),
+      rank: rng.between(-1, 1),
+      mode: pick(edit rng, model.reached_modes(rules)),
+      switches_to: rules[index].mode,
+    }
+
+    rules.insert(rng.below(rules.size + 1), entrance)
+  }
+
+  rules
+}
+
 fn random_rules(edit rng: Rng) -> List<ModelRule> {
   mode_count = rng.between(1, 3)
   rule_modes = List.filled_by(rng.between(1, 8), _ => pick(edit rng, modes[..mode_count]))
@@ -57,12 +73,14 @@ fn random_rules(edit rng: Rng) -> List<ModelRule> {
 
   // Patterns often begin alike, so that they share states.
   stem = List.filled_by(3, number => random_step(edit rng, number))
-  rule_modes.map(mode => ModelRule {
+  rules = rule_modes.map(mode => ModelRule {
     steps: random_steps(edit rng, stem[..rng.below(stem.size)]),
     rank: rng.between(-1, 1),
     mode,
     switches_to: if rng.chance(0.5) { none } else { pick(edit rng, targets) },
   })
+
+  with_modes_reached(edit rng, rules)
 }
 
 // A node may have two attributes with the same name.
@@ -299,7 +317,7 @@ test "no two filters on the same step are mistaken for each other" {
 // Every pattern starts with `//*` and a test, most often the same kind of test of one attribute.
 fn crowded_rules(edit rng: Rng) -> List<ModelRule> {
   operator = pick(edit rng, operators)
-  List.filled_by(rng.between(2, 12), _ => {
+  rules = List.filled_by(rng.between(2, 12), _ => {
     operand = pick(edit rng, if operator == "~=" { words } else { values })
     filter: Filter = if rng.chance(0.7) {
       :attribute("x", operator, operand, rng.chance(0.1))
@@ -317,6 +335,8 @@ fn crowded_rules(edit rng: Rng) -> List<ModelRule> {
       switches_to: none,
     }
   })
+
+  with_modes_reached(edit rng, rules)
 }
 
 test "many tests of one step each get their own answer" (seed: u64) {

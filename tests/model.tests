@@ -156,6 +156,27 @@ pub fn could_match_below(rules: [ModelRule], ancestry: [Level]) -> Bool {
   false
 }
 
+// The default mode is reached, and so is any that a rule in a reached mode switches to.
+pub fn reached_modes(rules: [ModelRule]) -> List<Text> {
+  var reached: List<Text> = ["default"]
+
+  // No way to a mode needs more switches than there are rules.
+  for _ in rules {
+    for rule in rules {
+      next = rule.switches_to else continue
+      if reached.has(rule.mode) and next != no_mode { reached.push_unique(next) }
+    }
+  }
+
+  reached
+}
+
+// Returns the position of the first rule whose mode isn't reached.
+pub fn first_unreached(rules: [ModelRule]) -> Int? {
+  reached = reached_modes(rules)
+  rules.find_where(rule => not reached.has(rule.mode))
+}
+
 // Follows a document's events, and forgets nothing that a pattern could ask about.
 pub data Walk { ancestry: List<Level> = [], closed_children: List<Node> = [] }
 

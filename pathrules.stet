@@ -5,6 +5,7 @@
 
 pub module
 
+import graph { Graph }
 import ./automaton { Automaton, Builder, Candidate, ModeId }
 import ./meaning { PlainRule }
 import ./pattern { Move }
@@ -39,12 +40,15 @@ pub data Rule<Outcome: Owned + Copy> {
 pub type RuleError =
   | bad_pattern(rule: Size, offset: Size, message: Text)
   | unknown_mode(rule: Size, mode: Text)
+  | unreachable_mode(rule: Size, mode: Text)
 
 RuleError is Shown {
   fn text(self) -> Text {
     match self {
       :bad_pattern(rule, offset, message) => "rule {rule}, at byte {offset}: {message}"
       :unknown_mode(rule, mode) => "rule {rule} switches to the mode \"{mode}\", which has no rules"
+      :unreachable_mode(rule, mode) =>
+        "rule {rule} is in the mode \"{mode}\", which can't be reached from the default mode"
     }
   }
 }
@@ -85,7 +89,7 @@ pub fn RuleTable.new(take rules: List<Rule<Outcome>>) -> RuleTable<Outcome> fail
   modes = number_modes(rules)
   spec names = modes.entry_list().map(entry => entry.key)
   spec var plain: [PlainRule] = []
-  var builder = Builder.new(), outcomes = List<Outcome>()
+  var builder = Builder.new(), outcomes = List<Outcome>(), mode_edges = List<(Int, Int)>()
   outcomes.reserve_exact(rules.size)
   for index, rule in take rules {
     invariant builder.is_valid() and builder.automaton.stands_for(plain, names)
@@ -103,6 +107,12 @@ pub fn RuleTable.new(take rules: List<Rule<Outcome>>) -> RuleTable<Outcome> fail
     spec plain = plain + [plain_rule(rule, moves)]
     builder.add(moves, mode, Candidate { rank: rule.rank, next_mode })
     outcomes.push(rule.outcome)
+    mode_edges.push((mode, next_mode else mode))
+  }
+
+  // A rule in a misspelled mode would otherwise never win, with no warning.
+  if first_unreached(modes.size, mode_edges) is some(index) {
+    fail :unreachable_mode(index, modes.key_at(mode_edges[index].0))
   }
 
   RuleTable {
@@ -132,6 +142,16 @@ fn number_modes<Outcome: Owned + Copy>(rules: [Rule<Outcome>]) -> Map<Text, Mode
   }
 
   modes
+}
+
+// Each rule has an edge from its mode to the one that it switches to, or else to itself. Returns
+// the position of the first rule whose mode isn't reached.
+fn first_unreached(mode_count: Size, edges: [(Int, Int)]) -> Size? {
+  proved require default_mode_id < mode_count
+
+  modes = Graph.from_edges(mode_count, edges) else panic("a table has at most 2^30 rules")
+  is_reached = modes.reached([default_mode_id])
+  edges.find_where(edge => not is_reached[edge.0])
 }
 
 spec fn plain_rule<Outcome: Owned + Copy>(rule: Rule<Outcome>, moves: [Move]) -> PlainRule {

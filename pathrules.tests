@@ -215,6 +215,59 @@ test "a switch to a mode that has no rules is refused" {
   expect "{RuleError.unknown_mode(1, "m")}" == `rule 1 switches to the mode "m", which has no rules`
 }
 
+test "a rule in a misspelled mode is refused" {
+  rules = [
+    in_mode(default_mode, "//item/reviews", :mode("reviews")),
+    in_mode("reviews", "//review/title"),
+    in_mode("reveiws", "//review/stars"),
+  ]
+
+  expect RuleTable.new(rules.list()) fails :unreachable_mode(2, "reveiws")
+  expect "{RuleError.unreachable_mode(2, "reveiws")}"
+    == `rule 2 is in the mode "reveiws", which can't be reached from the default mode`
+}
+
+test "a table with no rule in the default mode is refused, unless it has no rules at all" {
+  only = in_mode("Default", "/shop/item", each(:same_mode, :skip, :mode(default_mode)))
+  expect RuleTable.new([only]) fails :unreachable_mode(0, "Default")
+  expect decision_at([], "shop") == Decision { winner: none, descend: false }
+}
+
+test "modes that only switch to each other aren't reached" {
+  rules = [rule("/shop"), in_mode("x", "//a", :mode("y")), in_mode("y", "//b", :mode("x"))]
+  expect RuleTable.new(rules.list()) fails :unreachable_mode(1, "x")
+}
+
+test "a mode is reached through others, whatever order their rules are in" {
+  rules = [
+    in_mode("y", "//c"),
+    in_mode("x", "//b", :mode("y")),
+    in_mode(default_mode, "/a", :mode("x")),
+  ]
+
+  var matcher = RuleTable.new(rules.list()).matcher()
+  expect ["a", "b", "c"].filter_map(name => matcher.open(name).winner?.rule) == [2, 1, 0]
+}
+
+test "a mode is reached even by a switch that never wins" {
+  rules = [rule("/a", 1), in_mode(default_mode, "/a", :mode("x")), in_mode("x", "//b")]
+  decision = decision_at(rules.list(), "a")
+  expect decision.winner?.rule == 0 and not decision.descend
+}
+
+test "a later rule's bad switch or bad pattern is reported before a mode that isn't reached" {
+  unreached = in_mode("reviews", "//review")
+  expect RuleTable.new([
+    unreached,
+    in_mode(default_mode, "//reviews", :mode("reveiws")),
+  ]) fails :unknown_mode(1, "reveiws")
+  expect RuleTable.new([unreached, rule("item")]) fails :bad_pattern(
+    1,
+    0,
+    "a pattern starts with / or //",
+  )
+}
+
 // Opens a node, and lists its winner's captures.
 fn captured(edit matcher: Matcher<Text>, name: Str, attributes: [(Str, Str)] = []) -> Text {
   winner = matcher.open(name, attributes).winner else return "no match"

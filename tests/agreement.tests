@@ -173,6 +173,31 @@ test "a cache that keeps starting again changes no answer" (seed: u64) {
   }
 }
 
+// Each rule is in one of five modes, and may switch to any that has rules, or to the default.
+fn rules_in_any_modes(edit rng: Rng) -> List<ModelRule> {
+  rule_modes = List.filled_by(rng.below(10), _ => pick(edit rng, modes + ["Default", ""]))
+  targets = rule_modes + ["default", model.no_mode]
+  rule_modes.map(mode => ModelRule {
+    steps: random_steps(edit rng, []),
+    rank: rng.between(-1, 1),
+    mode,
+    switches_to: if rng.chance(0.1) { none } else { pick(edit rng, targets) },
+  })
+}
+
+test "a table is refused for its first rule whose mode isn't reached, if it has one" (seed: u64) {
+  var rng = random.new(seed)
+  for _ in 0..20 {
+    rules = rules_in_any_modes(edit rng)
+    if model.first_unreached(rules) is some(first) {
+      expect table_for(rules) fails :unreachable_mode(index, mode)
+        and (index, mode) == (first, rules[first].mode)
+    } else {
+      expect table_for(rules) succeeds
+    }
+  }
+}
+
 // Makes some of the values this long, or a little longer.
 fn lengthen(edit events: List<Event>, edit rng: Rng, size: Size) {
   for number, edit event in events {

@@ -81,6 +81,10 @@ data OpenQuestion { question: Question, register: Register }
 // negative is a position in `offers`.
 pub type Planner {
   pub readonly plan: Plan = Plan {},
+
+  // The cache changes no answer, so this is how a test can tell that it's working.
+  pub readonly plans_made: Size = 0,
+
   pending: List<Reached> = [],
   questions: List<OpenQuestion> = [],
   found: List<StateId> = [],
@@ -183,6 +187,7 @@ internal fn Planner.make_plan(
   claim node.sight.agrees_with(automaton, node.attributes.is_empty(), @plan.answers)
   claim @plan.is_sound(automaton, parent, node.name, node.attributes.is_empty())
 
+  @plans_made += 1
   @begin(automaton, parent, node, proof_only(kept.counts.states))
   var words = FoundWords {}
 

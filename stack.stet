@@ -32,7 +32,7 @@ pub type Stack {
 
   pub readonly kept: Kept,
   pub readonly cache: Cache,
-  planner: Planner = Planner.new(),
+  pub readonly planner: Planner = Planner.new(),
 
   // In bytes. The cache starts again when it passes the limit, which leaves it the allowance to
   // grow.

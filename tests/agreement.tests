@@ -173,6 +173,36 @@ test "a cache that keeps starting again changes no answer" (seed: u64) {
   }
 }
 
+test "no node is worked out afresh when the same content is read again" (seed: u64) {
+  var rng = random.new(seed)
+  for round in 0..10 {
+    var rules = if round % 2 == 0 { random_rules(edit rng) } else { crowded_rules(edit rng) }
+
+    // Each reading is under a root of its own, so that its positions start again.
+    root = Step { is_any_depth: false, name: "root", filters: [] }
+    for edit rule in rules { rule.steps.insert(0, root) }
+    events = random_events(edit rng)
+    var matcher = table_for(rules).matcher()
+    expect plans_to_read(edit matcher, events) > 0
+    expect plans_to_read(edit matcher, events) == 0
+  }
+}
+
+// Reads a root that has this content, and returns the number of nodes that were worked out afresh.
+fn plans_to_read(edit matcher: Matcher<Int>, content: [Event]) -> Int {
+  before = matcher.stack.planner.plans_made
+  _ = matcher.open("root")
+  for event in content {
+    match event {
+      :open(node) => _ = open(edit matcher, node)
+      :close => matcher.close()
+    }
+  }
+
+  matcher.close()
+  matcher.stack.planner.plans_made - before
+}
+
 // Each rule is in one of five modes, and may switch to any that has rules, or to the default.
 fn rules_in_any_modes(edit rng: Rng) -> List<ModelRule> {
   rule_modes = List.filled_by(rng.below(10), _ => pick(edit rng, modes + ["Default", ""]))

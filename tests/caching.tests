@@ -1,0 +1,58 @@
+// Checks that the matcher that users get works out each kind of node only once. These count the
+// plans that it makes, and so don't depend on the machine's speed.
+
+import ../pathrules { Matcher, Rule, RuleTable }
+
+fn plans_made(matcher: Matcher<Int>) -> Int { matcher.stack.planner.plans_made }
+
+// Makes a rule for each of the children f0 to f99 of a path.
+fn field_rules(path: Str) -> List<Rule<Int>> {
+  List.filled_by(100, n => Rule { pattern: "{path}/f{n}", outcome: n })
+}
+
+const fields = List.filled_by(100, n => "f{n}")
+
+// Reads a node that has the children f0 to f99, and returns how many got the rule of their number.
+fn read_item(edit matcher: Matcher<Int>, name: Str) -> Int {
+  var winners = 0
+  _ = matcher.open(name)
+  for number, field in fields {
+    winners += Int(matcher.open(field).winner?.rule == number)
+    matcher.close()
+  }
+
+  matcher.close()
+  winners
+}
+
+test "no node after a shop's first item is worked out afresh" {
+  var matcher = RuleTable.new(field_rules("/shop/item")).matcher(), winners = 0
+  _ = matcher.open("shop")
+  for _ in 0..10_000 {
+    winners += read_item(edit matcher, "item")
+    expect plans_made(matcher) == 102  // The shop, the first item and its children.
+  }
+
+  expect winners == 1_000_000
+}
+
+test "a cache holds 2 MB before it starts again, and then works as it did" {
+  // Each kind of item has a rule of its own below it, so its children need plans of their own.
+  kinds = List.filled_by(2000, n => "item{n}")
+  rules = field_rules("/*") + kinds.map(kind => Rule { pattern: "/{kind}/other", outcome: -1 })
+  var matcher = RuleTable.new(rules).matcher(), restarts = 0
+  for kind in kinds {
+    bytes = matcher.stack.cache.bytes()
+    expect read_item(edit matcher, kind) == 100
+    if matcher.stack.cache.bytes() < bytes {
+      expect bytes >= 2_000_000
+      restarts += 1
+    } else {
+      before = plans_made(matcher)
+      expect read_item(edit matcher, kind) == 100
+      expect plans_made(matcher) == before
+    }
+  }
+
+  expect restarts > 0
+}

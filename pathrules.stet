@@ -5,8 +5,11 @@
 
 pub module
 
+part proofs/modes
+
 import graph { Graph }
 import ./automaton { Automaton, Builder, Candidate, ModeId }
+import ./dictionary
 import ./meaning { PlainRule }
 import ./pattern { Move }
 import ./stack { Frame, Stack }
@@ -84,6 +87,21 @@ pub fn RuleTable.new(take rules: List<Rule<Outcome>>) -> RuleTable<Outcome> fail
       and every rule in rules { rule.mode != name }
   }
 
+  claim if fails :unreachable_mode(index, name) {
+    index < rules.size
+      and rules[index].mode == name
+      and not is_reached(rules, name)
+      and every earlier in 0..index { is_reached(rules, rules[earlier].mode) }
+  }
+
+  claim if succeeds {
+    every rule in rules { is_reached(rules, rule.mode) }
+  }
+
+  // The other two errors come first, and are about the first rule that has one.
+  claim if succeeds or fails :unreachable_mode(_, _) { are_well_formed(rules, rules.size) }
+  claim if fails :bad_pattern(index, _, _) { are_well_formed(rules, index) }
+  claim if fails :unknown_mode(index, _) { are_well_formed(rules, index) }
   claim terminates
 
   modes = number_modes(rules)
@@ -94,6 +112,8 @@ pub fn RuleTable.new(take rules: List<Rule<Outcome>>) -> RuleTable<Outcome> fail
   for index, rule in take rules {
     invariant builder.is_valid() and builder.automaton.stands_for(plain, names)
     invariant plain.size == index and outcomes.size == index
+    invariant mode_edges.size == index and are_mode_edges(mode_edges, old rules, names)
+    invariant are_well_formed(old rules, index)
 
     moves = pattern.parse(rule.pattern) catch e { fail :bad_pattern(index, e.offset, e.message) }
     mode = modes[rule.mode]
@@ -109,6 +129,8 @@ pub fn RuleTable.new(take rules: List<Rule<Outcome>>) -> RuleTable<Outcome> fail
     outcomes.push(rule.outcome)
     mode_edges.push((mode, next_mode else mode))
   }
+
+  proof edges_reach_the_same_modes(mode_edges, old rules, names)
 
   // A rule in a misspelled mode would otherwise never win, with no warning.
   if first_unreached(modes.size, mode_edges) is some(index) {
@@ -147,11 +169,57 @@ fn number_modes<Outcome: Owned + Copy>(rules: [Rule<Outcome>]) -> Map<Text, Mode
 // Each rule has an edge from its mode to the one that it switches to, or else to itself. Returns
 // the position of the first rule whose mode isn't reached.
 fn first_unreached(mode_count: Size, edges: [(Int, Int)]) -> Size? {
-  proved require default_mode_id < mode_count
+  require default_mode_id < mode_count
+  claim if result is some(at) { at < edges.size and not has_path(edges, edges[at].0) }
+  claim every at in 0..(result else edges.size) { has_path(edges, edges[at].0) }
 
   modes = Graph.from_edges(mode_count, edges) else panic("a table has at most 2^30 rules")
-  is_reached = modes.reached([default_mode_id])
-  edges.find_where(edge => not is_reached[edge.0])
+  reached = modes.reachable([default_mode_id])
+  proof search_finds_the_paths(edges, reached)
+  var is_found = List.filled(mode_count, false)
+  for done, mode in reached {
+    invariant is_found.size == mode_count
+    invariant every at in 0..done { is_found[reached[at]] }
+    invariant every other in 0..mode_count {
+      if is_found[other] { is_among(reached, other) }
+    }
+
+    is_found[mode] = true
+  }
+
+  prove every edge in edges { is_found[edge.0] == is_among(reached, edge.0) }
+  prove every edge in edges { is_found[edge.0] == has_path(edges, edge.0) }
+  edges.find_where(edge => not is_found[edge.0])
+}
+
+// The default mode is reached, and so is any that a rule in a reached mode switches to.
+spec fn is_reached<Outcome: Owned + Copy>(rules: [Rule<Outcome>], mode: Text) -> Bool {
+  any switches: Size { is_reached_within(rules, mode, switches) }
+}
+
+spec fn is_reached_within<Outcome: Owned + Copy>(
+  rules: [Rule<Outcome>],
+  mode: Text,
+  switches: Int,
+) -> Bool {
+  decreases switches
+
+  mode == default_mode
+    or (switches > 0 and any rule in rules {
+      rule.descendants is :mode(name)
+        and name == mode
+        and is_reached_within(rules, rule.mode, switches - 1)
+    })
+}
+
+// Whether each of the first rules has a pattern that parses, and no switch to an unknown mode.
+spec fn are_well_formed<Outcome: Owned + Copy>(rules: [Rule<Outcome>], count: Int) -> Bool {
+  count <= rules.size and every at in 0..count {
+    pattern.parse(rules[at].pattern) succeeds
+      and if rules[at].descendants is :mode(name) {
+        name == default_mode or any rule in rules { rule.mode == name }
+      }
+  }
 }
 
 spec fn plain_rule<Outcome: Owned + Copy>(rule: Rule<Outcome>, moves: [Move]) -> PlainRule {

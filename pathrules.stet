@@ -110,10 +110,10 @@ pub fn RuleTable.new(take rules: List<Rule<Outcome>>) -> RuleTable<Outcome> fail
   var builder = Builder.new(), outcomes = List<Outcome>(), mode_edges = List<(Int, Int)>()
   outcomes.reserve_exact(rules.size)
   for index, rule in take rules {
+    // The automaton has just the rules that have been read so far.
     invariant builder.is_valid() and builder.automaton.stands_for(plain, names)
     invariant plain.size == index and outcomes.size == index
     invariant mode_edges.size == index and are_mode_edges(mode_edges, old rules, names)
-    invariant are_well_formed(old rules, index)
 
     moves = pattern.parse(rule.pattern) catch e { fail :bad_pattern(index, e.offset, e.message) }
     mode = modes[rule.mode]

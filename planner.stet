@@ -196,9 +196,10 @@ internal fn Planner.make_plan(
   loop {
     invariant kept.only_knows_more_than(old kept) and node.is_seen_by(automaton, kept.counts)
 
-    // Each state that the node could reach has been visited, ruled out or left for later, and each
-    // register stands for the captures on the way to its state.
+    // Each state that the node could reach has been visited, ruled out or left for later.
     invariant @is_searching(automaton, parent, node, kept.counts.states)
+
+    // Each register stands for the captures on the way to its state.
     invariant @has_registers(automaton, parent.active, kept.counts.states)
     decreases (
       @stages.count(stage => stage != :visited),

@@ -126,7 +126,6 @@ proof fn paths_are_switches<Outcome: Owned + Copy>(
     } by {
       if edges.find_where(last => last.1 == edge.0 and has_path_within(edges, last.0, length - 1))
           is some(last) {
-        prove is_reached_within(rules, rules[last].mode, length - 1)
         more_switches_reach_more(rules, length - 1)
       }
     }

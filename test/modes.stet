@@ -1,7 +1,7 @@
 // Builds tables that have 100,000 modes. Each takes well under a second, and the limit on CPU time
 // is only there to catch a search that goes through all the rules again for each mode.
 
-import pathrules { Rule, RuleError, RuleTable, default_mode }
+import pathrules { Rule, RuleTable, default_mode }
 import tasks
 
 const last = 99_999

@@ -62,6 +62,11 @@ A winner has the rule's `outcome`, its position in the list as `rule`, and a Map
 Modes only choose which rules compete. A pattern always starts at the top of the document, in any
 mode. Switching to a mode that has no rules is refused, since it's probably misspelled.
 
+So is a rule in a mode that's never reached, with `:unreachable_mode(rule, mode)`. The default mode
+is reached, and so is any mode that a rule in a reached mode switches to, even if that rule never
+wins. There's no option to turn this off. If you share rules between tables, leave out those for the
+modes that a table doesn't use.
+
 ## Patterns
 A pattern is a series of steps. Each is `/` or `//`, a name or `*`, and then any tests and captures.
 
@@ -118,6 +123,9 @@ Room that the open nodes' captures have needed is kept for reuse, until the matc
 are the Maps in which winners get them, with their last values. Only one of those Maps has values of
 over 4 KB. The demo imports 70 million nodes in half a megabyte.
 
+There's no limit on depth, or on the memory for each level. If you read untrusted documents, you can
+set your own limit by checking `matcher.depth()` before you open a node.
+
 ## What's proved, and what's tested
 [meaning.stet](meaning.stet) says what a table means, by testing each parsed pattern against a
 node's full ancestry. It calls none of the matcher's code. [proved.stet](proved.stet) has the laws
@@ -129,8 +137,10 @@ These are proved, for any table and any events:
   quick lookups of names, values, prefixes, words and positions.
 - **If `descend` is false, no descendant that the node could have would get a rule.** Any content
   that you send anyway gets no winner, and leaves the matcher exactly as skipping it would.
-- A table has the rules that you gave it, as the parser read them. It's only refused for a pattern
-  that the parser refuses, or for a switch to a mode that has no rules.
+- A table has the rules that you gave it, as the parser read them.
+- A table is accepted exactly when the parser accepts each pattern, each switch is to the default
+  mode or to one that has rules, and each rule's mode is reached. The error names the first rule
+  with a bad pattern or switch, or if there's none, the first whose mode isn't reached.
 - Once a node's content has been read, whatever it was, none of the content's frames, registers or
   captures is kept, apart from the copies in those Maps. The open nodes have the same rules, active
   states, `descend` and captured text as before. No sibling count is kept for a parent that's deeper
@@ -147,7 +157,7 @@ These are proved, for any table and any events:
 
 These are checked at run time, and would panic:
 - That a table or a cache hasn't outgrown its 32-bit numbers, which takes about a billion states or
-  4 GB of cache, and that no count passes 2^56.
+  rules, or 4 GB of cache, and that no count passes 2^56.
 - That a winner's captures have different names. The parser refuses a pattern in which they don't,
   and that's only tested.
 
@@ -156,10 +166,14 @@ These are only tested:
   moves. Random tables and trees, and the benchmark's catalog, are compared with tests/model.tests,
   which starts from patterns of its own and shares no code with the package or with meaning.stet.
 - That `descend` is false as early as NOTES.md says. The proofs would allow one that's always true.
+- That a matcher works out each kind of node only once, and that its cache holds 2 MB before it
+  starts again. tests/caching.tests and tests/agreement.tests count the nodes that a matcher from
+  `rules.matcher()` works out, so they don't depend on the machine's speed.
+- That a table with 100,000 modes is quick to build, which test/modes.stet tries.
 - Memory in real bytes, with the lists' spare room, the planner's scratch space and the Maps that
   hold captures. test/large.stet streams 10 million nodes under a limit of one megabyte, fills the
   cache in four ways under limits of 4 to 6 MB, and goes a million levels deep.
 - That a long attribute isn't read again for each word, or copied again for each node below it.
   test/long_values.sh runs such loads under limits on time and memory.
 
-Nothing but the benchmarks checks the times above, or that the cache is ever hit.
+Nothing but the benchmarks checks the times above.

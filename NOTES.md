@@ -4,12 +4,17 @@
 None.
 
 ## Rules that must always hold
-1. Each node gets the rule that testing every pattern against its full ancestry would give: the
-   highest rank among the rules of its mode that match, and the first registered if ranks tie.
-2. A subtree that's marked skippable contains no match.
-3. Whether I skip such a subtree or read it, every other node gets the same answer.
-4. A node's captures come from that node and its ancestors, and never from a node that has closed.
-5. For a given table, memory depends on the tree's depth, and never on its total size.
+1. Each node gets the rule and the captures that testing every pattern against its full ancestry
+   would give, with the values of its own and its ancestors' earlier siblings: the highest rank
+   among the rules of its mode that match, and the first registered if ranks tie.
+2. A subtree that's marked skippable contains no match, and no text that could change an answer.
+3. Whether I skip such a subtree or read it, every other node gets the same answer. So it does
+   however the text is cut into pieces.
+4. A node's captures come from that node, its ancestors and their earlier siblings' values. No other
+   node's text ever reaches it, and its own text and later siblings change nothing.
+5. For a given table, memory depends on the tree's depth and on the length of the values that
+   patterns read, and never on its total size. Text is kept only for a node whose value a step
+   could read, and only until that node has a child.
 6. A pattern that can't be understood is refused when I register it, and never taken to mean
    something else.
 7. A table is accepted exactly when every pattern is understood, every switch is to the default mode
@@ -33,6 +38,11 @@ None.
   character.
 - Only ASCII white space separates a value's words, so a no-break space doesn't.
 - `descend` is false as soon as no rule of the children's mode has steps left that could go on below
-  the node. A step whose tests contradict each other still counts as one that could.
+  the node, unless a step could read the node's value. A step whose tests contradict each other
+  still counts as one that could.
+- A step could read a node's value if it has the node's name in a `before`, the pattern's earlier
+  steps let it be tried on the node's siblings, and a rule of the siblings' mode has steps left that
+  could go on below their parent. The step's own name and tests, and its rule's mode, play no part.
+- A piece of text is a Str, like a name or an attribute, so it can't end inside a character.
 - A switch to the default mode is never the error. If a table has rules, but none in the default
   mode, it's refused because rule 0's mode isn't reached. A table with no rules is accepted.

@@ -6,6 +6,7 @@
 
 part proofs/cache
 
+import ./attribute { value_of }
 import ./automaton { Automaton, RuleId }
 import ./counts { Counter, Counts }
 import ./dictionary { Number }
@@ -98,7 +99,8 @@ internal inline fn Cache.follow_value(
   claim @suits(result, visit)
 
   row = link / 4
-  symbol = automaton.switches[@rows.id(row)].value_symbol(node.attributes)
+  asked = automaton.switches[@rows.id(row)]
+  symbol = asked.value_symbol(value_of(node.attributes, asked.attribute))
   proof follows_an_answer(self, row, symbol, visit)
   @rows.link(row, symbol)
 }
@@ -116,9 +118,9 @@ internal inline fn Cache.follow(
   proved require @is_ready_for(visit, node) and identical(automaton, visit.automaton)
   proved require counts.states == visit.legend.states and node.is_seen_by(automaton, counts)
   proved require is_question(link) and @suits(link, visit)
-  proved require words.are_for(automaton, node.attributes)
+  proved require words.are_for(automaton, node.sight)
   claim @suits(result, visit) and (not is_question(result) or result / 4 > link / 4)
-  claim words.are_for(automaton, node.attributes)
+  claim words.are_for(automaton, node.sight)
 
   row = link / 4
   question = Question { switch: @rows.id(row), argument: @rows.argument(row) }

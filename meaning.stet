@@ -57,7 +57,7 @@ pub spec fn matches(moves: [Move], ancestry: [Level]) -> Bool {
     :any_child => matches(before, above)
     :attribute(_) | :position(_) | :capture(_) => {
       position = count_matches(before, above, level.earlier_siblings) + 1
-      matches(before, ancestry) and passes(move, level.node.attributes, position)
+      matches(before, ancestry) and passes(move, tested_by(move, level.node.attributes), position)
     }
   }
 }
@@ -129,7 +129,7 @@ pub spec fn starts_with(text: [u8], prefix: [u8]) -> Bool {
   prefix.size <= text.size and every at in 0..prefix.size { text[at] == prefix[at] }
 }
 
-pub spec fn value_passes(test: AttributeTest, value: Str?) -> Bool {
+pub spec fn value_passes(test: AttributeTest, value: [u8]?) -> Bool {
   text = value else return test.is_negated
   test.is_negated != match test.comparison {
     :exists => true
@@ -140,10 +140,16 @@ pub spec fn value_passes(test: AttributeTest, value: Str?) -> Bool {
   }
 }
 
-// Whether a node gets past a move's test, if it has one.
-pub spec fn passes(move: Move, attributes: [Attribute], position: Int) -> Bool {
+// The value that a move tests, if it tests one.
+pub spec fn tested_by(move: Move, attributes: [Attribute]) -> [u8]? {
+  :attribute(test) = move else return none
+  value_of(attributes, test.name)
+}
+
+// Whether a node with this value and position gets past a move's test, if it has one.
+pub spec fn passes(move: Move, value: [u8]?, position: Int) -> Bool {
   match move {
-    :attribute(test) => value_passes(test, value_of(attributes, test.name))
+    :attribute(test) => value_passes(test, value)
     :position(range) => range.first <= position <= (range.last else position)
     :any_depth | :child(_) | :any_child | :capture(_) => true
   }

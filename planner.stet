@@ -4,7 +4,7 @@
 
 part proofs/planner, proofs/script, proofs/plan_size
 
-import ./attribute { Attribute }
+import ./attribute { Attribute, value_of }
 import ./automaton {
   Automaton, CaptureId, ModeId, RuleId, StateId, SwitchId, Edge, is_edge, is_test, outranks,
 }
@@ -137,18 +137,21 @@ internal inline fn Question.symbol(
   proved require automaton.has_switches()
     and @is_valid(automaton, counts.states)
     and node.is_seen_by(automaton, counts)
-  proved require words.are_for(automaton, node.attributes)
-  claim words.are_for(automaton, node.attributes)
+  proved require words.are_for(automaton, node.sight)
+  claim words.are_for(automaton, node.sight)
   claim result < automaton.switches[@switch].symbol_count()
   claim node.sight.gives(automaton, Answer { question: self, symbol: result })
 
   asked = automaton.switches[@switch]
   if asked.tests_positions() {
-    asked.position_symbol(counts.next_position(@argument, node.depth))
-  } else if @argument > 0 and asked.has_long_value(node.attributes) {
-    words.answer(automaton, self, node.attributes)
+    return asked.position_symbol(counts.next_position(@argument, node.depth))
+  }
+
+  value = value_of(node.attributes, asked.attribute)
+  if @argument > 0 and asked.has_long_value(value) {
+    words.answer(automaton, self, value, node.sight)
   } else {
-    asked.attribute_symbol(node.attributes, @argument)
+    asked.symbol_for(value, @argument)
   }
 }
 
@@ -156,19 +159,21 @@ fn FoundWords.answer(
   edit self,
   automaton: Automaton,
   question: Question,
-  attributes: [Attribute],
+  value: Str?,
+  sight: ProofOnly<Sight>,
 ) -> Symbol {
-  proved require question.switch < automaton.switches.size and @are_for(automaton, attributes)
+  proved require question.switch < automaton.switches.size and @are_for(automaton, sight)
   proved require automaton.switches[question.switch].tests_words()
-  claim @are_for(automaton, attributes)
+  proved require value == sight.value_for(automaton, question.switch)
+  claim @are_for(automaton, sight)
   claim result < automaton.switches[question.switch].symbol_count()
   claim every position: Int {
-    automaton.switches[question.switch].gives(result, attributes, question.argument, position)
+    automaton.switches[question.switch].gives(result, value, question.argument, position)
   }
 
   asked = automaton.switches[question.switch]
-  numbers = @by_switch.get_or_insert_by(question.switch, () => asked.words_in(attributes))
-  asked.word_after(numbers, proof_only(attributes), question.argument)
+  numbers = @by_switch.get_or_insert_by(question.switch, () => asked.words_in(value))
+  asked.word_after(numbers, proof_only(value), question.argument)
 }
 
 internal fn Planner.make_plan(
@@ -531,13 +536,13 @@ fn Planner.ask_next(
   edit words: FoundWords,
 ) {
   proved require automaton.is_valid() and node.is_seen_by(automaton, counts)
-  proved require words.are_for(automaton, node.attributes)
+  proved require words.are_for(automaton, node.sight)
   proved require @pending.is_empty() and @questions.size > 0 and @is_paid_for()
   proved require @is_searching(automaton, parent, node, counts.states)
   proved require @has_registers(automaton, parent.active, counts.states)
   claim @is_searching(automaton, parent, node, counts.states)
   claim @has_registers(automaton, parent.active, counts.states)
-  claim @is_paid_for() and words.are_for(automaton, node.attributes)
+  claim @is_paid_for() and words.are_for(automaton, node.sight)
   claim @stages.count(stage => stage != :visited) == old @stages.count(stage => stage != :visited)
   claim 0 <= questions_left(automaton, @questions) < questions_left(automaton, old @questions)
 
@@ -562,7 +567,7 @@ fn Planner.ask_next(
 
   asked.find_targets(
     symbol,
-    node.attributes,
+    value_of(node.attributes, asked.attribute),
     proof_only(question.argument),
     proof_only(counts.reached(automaton.owners[question.switch], node.depth) + 1),
     edit @found,

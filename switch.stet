@@ -3,7 +3,7 @@
 
 part proofs/switch
 
-import ./attribute { Attribute, AttributeTest, value_of }
+import ./attribute { AttributeTest }
 import ./automaton { StateId }
 import ./dictionary { Dictionary, Needle }
 import ./meaning
@@ -43,7 +43,8 @@ type Lookup =
   | position(ends: List<Int>, branches: List<PositionBranch>)  // How many ends it's beyond.
 
 pub type Switch {
-  attribute: Needle,
+  // It's given this attribute's value, unless it tests positions.
+  pub readonly attribute: Needle,
   lookup: Lookup,
 
   // Where its most promising test leads.
@@ -173,39 +174,37 @@ pub fn Switch.tests_positions(self) -> Bool { @lookup is :position(_, _) }
 
 pub fn Switch.tests_values(self) -> Bool { @lookup is :value(_) }
 
-internal inline fn Switch.value_symbol(self, attributes: [Attribute]) -> Symbol {
+internal inline fn Switch.value_symbol(self, value: Str?) -> Symbol {
   proved require @tests_values()
   claim result < @symbol_count()
   claim every after: Symbol {
-    every position: Int { @gives(result, attributes, after, position) }
+    every position: Int { @gives(result, value, after, position) }
   }
 
   :value(values) = @lookup else never
-  values.number_of(value_of(attributes, @attribute) else return 0) + 1
+  values.number_of(value else return 0) + 1
 }
 
 internal inline fn Switch.position_symbol(self, position: Int) -> Symbol {
   proved require @tests_positions()
   claim result < @symbol_count()
-  claim every after: Symbol {
-    every attributes: List<Attribute> { @gives(result, attributes, after, position) }
-  }
+  claim every after: Symbol { @gives(result, none, after, position) }
 
   :position(ends, _) = @lookup else never
   Symbol(ends.partition_point(end => end < position))
 }
 
 // A value can have several of a switch's words. To find the next, pass the last symbol as `after`.
-internal inline fn Switch.attribute_symbol(self, attributes: [Attribute], after: Symbol) -> Symbol {
+internal inline fn Switch.symbol_for(self, value: Str?, after: Symbol) -> Symbol {
   proved require not @tests_positions()
   claim result < @symbol_count()
-  claim every position: Int { @gives(result, attributes, after, position) }
+  claim every position: Int { @gives(result, value, after, position) }
 
-  value = value_of(attributes, @attribute) else return 0
+  text = value else return 0
   match @lookup {
-    :value(values) => values.number_of(value) + 1
-    :prefix(prefixes) => prefixes.longest_of(value)
-    :word(words) => next_word(words, value, after)
+    :value(values) => values.number_of(text) + 1
+    :prefix(prefixes) => prefixes.longest_of(text)
+    :word(words) => next_word(words, text, after)
     :position(_, _) => never
   }
 }
@@ -236,23 +235,23 @@ fn next_word(words: Dictionary, value: Str, after: Symbol) -> Symbol {
 pub const max_reread_size = 128
 
 // Whether it tests the words of a value that's too long to read again for each.
-pub fn Switch.has_long_value(self, attributes: [Attribute]) -> Bool {
+pub fn Switch.has_long_value(self, value: Str?) -> Bool {
   claim if result { @tests_words() }
 
-  @lookup is :word(_) and (value_of(attributes, @attribute)?.size else 0) > max_reread_size
+  @lookup is :word(_) and (value?.size else 0) > max_reread_size
 }
 
-// Lists the numbers of the words that a node has, in order.
-internal fn Switch.words_in(self, attributes: [Attribute]) -> List<Symbol> {
+// Lists the numbers of the words that a value has, in order.
+internal fn Switch.words_in(self, value: Str?) -> List<Symbol> {
   proved require @tests_words()
-  claim @are_words_in(result, attributes)
+  claim @are_words_in(result, value)
 
   :word(words) = @lookup else never
-  value = value_of(attributes, @attribute) else return []
+  text = value else return []
   var numbers = List<Symbol>()
   spec var seen: [[u8]] = []
-  for word in value.words() {
-    invariant seen + _rest.remaining() == value.word_list()
+  for word in text.words() {
+    invariant seen + _rest.remaining() == text.word_list()
     invariant are_numbers_of(numbers, words.texts, seen)
 
     number = words.number_of(word)
@@ -263,16 +262,16 @@ internal fn Switch.words_in(self, attributes: [Attribute]) -> List<Symbol> {
   sorting.sorted(numbers, (a, b) => a < b)
 }
 
-// Does what `attribute_symbol` does, given the list from `words_in`.
+// Does what `symbol_for` does, given the list from `words_in`.
 internal fn Switch.word_after(
   self,
   numbers: [Symbol],
-  attributes: ProofOnly<List<Attribute>>,
+  value: ProofOnly<List<u8>?>,
   after: Symbol,
 ) -> Symbol {
-  proved require @are_words_in(numbers, attributes)
+  proved require @are_words_in(numbers, value)
   claim result < @symbol_count()
-  claim every position: Int { @gives(result, attributes, after, position) }
+  claim every position: Int { @gives(result, value, after, position) }
 
   numbers.get(numbers.partition_point(number => number <= after)) else 0
 }
@@ -292,12 +291,12 @@ pub fn Switch.next_word_target(self, symbol: Symbol) -> StateId? {
 internal fn Switch.find_targets(
   self,
   symbol: Symbol,
-  attributes: [Attribute],
+  value: Str?,
   after: ProofOnly<Symbol>,
   position: ProofOnly<Int>,
   edit found: List<StateId>,
 ) {
-  proved require @gives(symbol, attributes, after, position) and @first_open(after) < @checks.size
+  proved require @gives(symbol, value, after, position) and @first_open(after) < @checks.size
   claim are_targets(found, @checks)
   claim every check in @checks { found.has(check.target) == @selects(symbol, check.move) }
   claim terminates
@@ -321,7 +320,7 @@ internal fn Switch.find_targets(
     :prefix(prefixes) => @find_prefixes(prefixes, symbol, edit found)
   }
 
-  @find_others(symbol, attributes, after, edit found)
+  @find_others(symbol, value, after, edit found)
 }
 
 fn Switch.find_prefixes(self, tree: Prefixes, symbol: Symbol, edit found: List<StateId>) {
@@ -373,20 +372,20 @@ fn Switch.find_prefixes(self, tree: Prefixes, symbol: Symbol, edit found: List<S
 fn Switch.find_others(
   self,
   symbol: Symbol,
-  attributes: [Attribute],
+  value: Str?,
   after: ProofOnly<Symbol>,
   edit found: List<StateId>,
 ) {
   proved require not @tests_positions() and @first_open(after) < @checks.size
-  proved require @gives(symbol, attributes, after, 1) and @has_found_wanted(found, symbol)
+  proved require @gives(symbol, value, after, 1) and @has_found_wanted(found, symbol)
   claim are_targets(found, @checks)
   claim every check in @checks { found.has(check.target) == @selects(symbol, check.move) }
 
   prove every at, check in @checks {
     wanted_by(check.move) is not none
-      or @selects(symbol, check.move) == meaning.passes(check.move, attributes, 1)
+      or @selects(symbol, check.move) == meaning.passes(check.move, value, 1)
   } by {
-    symbol_decides(self, symbol, attributes, after, 1, at)
+    symbol_decides(self, symbol, value, after, 1, at)
   }
 
   for at, branch in @others {
@@ -397,6 +396,6 @@ fn Switch.find_others(
             or any done in 0..at { @others[done].target == check.target }))
     }
 
-    if branch.test.passes(value_of(attributes, @attribute)) { found.push(branch.target) }
+    if branch.test.passes(value) { found.push(branch.target) }
   }
 }

@@ -6,6 +6,11 @@ pub spec data Sight { attributes: List<Attribute>, positions: List<Int> }
 
 pub spec fn Sight.position(self, state: Int) -> Int { max(@positions.get(state) else 1, 1) }
 
+// The value that a switch tests.
+pub spec fn Sight.value_for(self, automaton: Automaton, switch: SwitchId) -> [u8]? {
+  meaning.value_of(@attributes, (try automaton.switches.get(switch)).attribute.text)
+}
+
 pub spec fn Node.is_seen_by(self, automaton: Automaton, counts: Counts) -> Bool {
   @sight.attributes == @attributes
     and @depth > 0
@@ -17,9 +22,10 @@ pub spec fn Node.is_seen_by(self, automaton: Automaton, counts: Counts) -> Bool 
     }
 }
 
-pub spec fn FoundWords.are_for(self, automaton: Automaton, attributes: [Attribute]) -> Bool {
+pub spec fn FoundWords.are_for(self, automaton: Automaton, sight: Sight) -> Bool {
   every id, numbers in @by_switch {
-    id < automaton.switches.size and automaton.switches[id].are_words_in(numbers, attributes)
+    id < automaton.switches.size
+      and automaton.switches[id].are_words_in(numbers, sight.value_for(automaton, id))
   }
 }
 
@@ -29,7 +35,7 @@ pub spec fn Sight.gives(self, automaton: Automaton, answer: Answer) -> Bool {
     and switch < automaton.owners.size
     and automaton.switches[switch].gives(
       answer.symbol,
-      @attributes,
+      @value_for(automaton, switch),
       argument,
       @position(Int(automaton.owners[switch])),
     )
@@ -49,7 +55,7 @@ pub spec fn Sight.passes(self, automaton: Automaton, target: Int) -> Bool {
   0 <= target < automaton.edges.size
     and meaning.passes(
       automaton.edges[target].move,
-      @attributes,
+      meaning.tested_by(automaton.edges[target].move, @attributes),
       @position(Int(automaton.edges[target].source)),
     )
 }
@@ -809,7 +815,7 @@ proof fn answer_decides(automaton: Automaton, sight: Sight, answer: Answer) {
     switch.symbol_decides(
       asked,
       answer.symbol,
-      sight.attributes,
+      sight.value_for(automaton, answer.question.switch),
       after,
       sight.position(Int(automaton.owners[answer.question.switch])),
       at,

@@ -6,25 +6,19 @@ pub spec fn checks_of(tests: [Test]) -> [Check] {
   tests.map(test => Check { move: test.move, target: test.target })
 }
 
-// Whether a node gets this symbol, in terms of plain comparisons.
-pub spec fn Switch.gives(
-  self,
-  symbol: Int,
-  attributes: [Attribute],
-  after: Int,
-  position: Int,
-) -> Bool {
+// Whether a node with this value and position gets this symbol, in terms of plain comparisons.
+pub spec fn Switch.gives(self, symbol: Int, value: [u8]?, after: Int, position: Int) -> Bool {
   if @lookup is :position(ends, _) {
     return 0 <= symbol <= ends.size
       and (symbol == 0 or ends[symbol - 1] < position)
       and (symbol == ends.size or position <= ends[symbol])
   }
 
-  value = meaning.value_of(attributes, @attribute.text) else return symbol == 0
+  text = value else return symbol == 0
   match @lookup {
-    :value(values) => dictionary.is_number_of(symbol - 1, value, values.texts)
-    :prefix(tree) => prefixes.is_longest(symbol, value, tree.texts, tree.texts.size)
-    :word(words) => is_next_word(symbol, words.texts, value.word_list(), after)
+    :value(values) => dictionary.is_number_of(symbol - 1, text, values.texts)
+    :prefix(tree) => prefixes.is_longest(symbol, text, tree.texts, tree.texts.size)
+    :word(words) => is_next_word(symbol, words.texts, text.word_list(), after)
     :position(_, _) => false
   }
 }
@@ -39,11 +33,11 @@ spec fn is_next_word(number: Int, listed: [[u8]], words: [[u8]], after: Int) -> 
 
 pub spec fn Switch.tests_words(self) -> Bool { @lookup is :word(_) }
 
-// Whether these are the numbers of the switch's words that a node has, in order.
-pub spec fn Switch.are_words_in(self, numbers: [Symbol], attributes: [Attribute]) -> Bool {
+// Whether these are the numbers of the switch's words that a value has, in order.
+pub spec fn Switch.are_words_in(self, numbers: [Symbol], value: [u8]?) -> Bool {
   :word(words) = @lookup else return false
-  value = meaning.value_of(attributes, @attribute.text) else return numbers.is_empty()
-  are_numbers_of(numbers, words.texts, value.word_list()) and every later in 0..numbers.size {
+  text = value else return numbers.is_empty()
+  are_numbers_of(numbers, words.texts, text.word_list()) and every later in 0..numbers.size {
     every at in 0..later { numbers[at] <= numbers[later] }
   }
 }
@@ -60,7 +54,11 @@ spec fn are_numbers_of(numbers: [Symbol], listed: [[u8]], words: [[u8]]) -> Bool
 // Whether a symbol says that a test has passed.
 pub spec fn Switch.selects(self, symbol: Int, move: Move) -> Bool {
   if @lookup is :position(ends, _) {
-    return meaning.passes(move, [], if 0 < symbol <= ends.size { ends[symbol - 1] + 1 } else { 1 })
+    return meaning.passes(
+      move,
+      none,
+      if 0 < symbol <= ends.size { ends[symbol - 1] + 1 } else { 1 },
+    )
   }
 
   :attribute(test) = move else return false
@@ -91,12 +89,12 @@ pub spec fn Switch.asks_again(self, symbol: Int) -> Bool {
 pub proof fn symbol_decides(
   asked: Switch,
   symbol: Int,
-  attributes: [Attribute],
+  value: [u8]?,
   after: Int,
   position: Int,
   at: Int,
 ) {
-  require asked.gives(symbol, attributes, after, position), position >= 1
+  require asked.gives(symbol, value, after, position), position >= 1
   require asked.first_open(after) < asked.checks.size, 0 <= at < asked.checks.size
 
   spec move = asked.checks[at].move
@@ -104,18 +102,16 @@ pub proof fn symbol_decides(
   claim if at < asked.first_open(after) or (asked.asks_again(symbol) and at >= symbol) {
     not asked.selects(symbol, move)
   } else {
-    asked.selects(symbol, move) == meaning.passes(move, attributes, position)
+    asked.selects(symbol, move) == meaning.passes(move, value, position)
   }
 
-  if asked.lookup is :prefix(tree)
-      and 0 < symbol <= tree.texts.size
-      and meaning.value_of(attributes, asked.attribute.text) is some(value) {
+  if asked.lookup is :prefix(tree) and 0 < symbol <= tree.texts.size and value is some(text) {
     prove every one in 0..symbol - 1 {
-      if meaning.starts_with(value, tree.texts[one]) {
+      if meaning.starts_with(text, tree.texts[one]) {
         meaning.starts_with(tree.texts[symbol - 1], tree.texts[one])
       }
     } by {
-      prefixes.prefixes_nest(value, tree.texts[one], tree.texts[symbol - 1])
+      prefixes.prefixes_nest(text, tree.texts[one], tree.texts[symbol - 1])
     }
   }
 }

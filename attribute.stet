@@ -6,6 +6,9 @@ import ./meaning
 // A name and a value.
 pub type Attribute = (Str, Str)
 
+// What has a value: one of the node's attributes, or its nearest earlier sibling with a name.
+pub type Subject = attribute(Text) | before(Text)
+
 pub type Comparison = exists | equals(Text) | differs(Text) | starts_with(Text) | has_word(Text)
 
 pub data AttributeTest { name: Text, comparison: Comparison, is_negated: Bool = false }

@@ -5,9 +5,10 @@
 part proofs/automaton
 
 import ./captures { Shape, empty_shape }
-import ./dictionary { Dictionary, Needle, Number }
+import ./dictionary { Dictionary, Number }
 import ./meaning { PlainRule }
 import ./pattern { Capture, Move, goes_down }
+import ./siblings { Locator }
 import ./sorting
 import ./switch { Switch, Test }
 
@@ -27,7 +28,7 @@ pub data Candidate {
   next_mode: ModeId?,
 }
 
-pub type Source = attribute(Needle) | node_name | position
+pub type Source = value(Locator) | node_name | position
 
 // A capture, as it's made in all the patterns that have the same names before it.
 pub data SharedCapture { name: Text, shape: Shape, source: Source }
@@ -42,6 +43,9 @@ pub data State {
   switches: List<SwitchId> = [],
   captures: List<(CaptureId, StateId)> = [],
   any_depth: StateId? = none,
+
+  // The state that the node's parent reached on the way here, from which the last step went down.
+  above: StateId = StateId(0),
 
   // The names that are captured on the way here.
   shape: Shape = empty_shape,
@@ -78,6 +82,9 @@ pub type Automaton {
 
   // Each state, with the modes of the rules whose patterns go on from it by a move to a child.
   pub readonly modes_below: Set<(StateId, ModeId)> = Set(),
+
+  // Each state, with the names that the steps which go down from it have in a `before`.
+  pub readonly reads: Set<(StateId, Number)> = Set(),
 
   // For each state, the move that leads to it.
   pub readonly edges: ProofOnly<List<Edge>> = proof_only([start_edge()]),
@@ -301,6 +308,7 @@ fn Builder.target(
 
   fresh = StateId(@automaton.states.size)
   var added = State {
+    above: if move is :child(_) | :any_child { source } else { @automaton.states[source].above },
     shape: @automaton.states[source].shape,
     is_inherited: move is :any_depth,
     ceiling: rule,
@@ -330,6 +338,12 @@ fn Builder.target(
       known = @targets.get_or_insert(step, fresh)
       if known != fresh { return known }
 
+      if pattern.sibling_read_by(step.1) is some(name) {
+        number = @names.get_or_insert(name, dictionary.number_at(@names.size))
+        spec edge.name = number
+        @automaton.reads.add((added.above, number))
+      }
+
       if step.1 is :capture(capture) {
         id = @shared_capture(added.shape, capture)
         spec edge.capture = id
@@ -356,7 +370,7 @@ fn Builder.shared_capture(edit self, before: Shape, capture: Capture) -> Capture
     @automaton.shape_names =
       proof_only(if shape == names.size { names + [capture.name] } else { names })
     source: Source = match capture.source {
-      :attribute(name) => :attribute(Needle.new(name))
+      :value(subject) => :value(siblings.locator_for(subject))
       :node_name => :node_name
       :position => :position
     }

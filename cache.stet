@@ -34,7 +34,14 @@ pub fn is_value_question(link: Link) -> Bool { link % 4 == value_question_kind }
 pub type ScriptId = u32
 
 // What's left of a plan once its questions are answered. The register is the winner's.
-pub data Action { row: Row, rule: RuleId?, register: Register, counter: Counter?, script: ScriptId }
+pub data Action {
+  row: Row,
+  rule: RuleId?,
+  register: Register,
+  counter: Counter?,
+  script: ScriptId,
+  is_read: Bool,
+}
 
 pub type Cache {
   // A question's row is headed by its switch and argument, and a context's by its position.
@@ -228,6 +235,7 @@ internal fn Cache.add(
     register: plan.winner?.register else -1,
     counter: plan.counter,
     script: @add_script(plan.script, proof_only(visit)),
+    is_read: plan.is_read,
   }
 
   spec lesson = Lesson { trail: Trail { ..start, answers: plan.answers }, plan, action: 0 }

@@ -3,12 +3,13 @@
 
 part proofs/kept
 
-import ./attribute { Attribute, value_of }
+import ./attribute { Attribute }
 import ./automaton { Automaton, CaptureId, SharedCapture, StateId }
 import ./captures { Captures, Chain, SheetId, empty_chain, is_live }
 import ./counts { Counter, Counts }
 import ./meaning { Captured, PlainNode }
 import ./planner { Load, Plan, Reached, Recipe, Register, Script, Take, is_register, recipe_at }
+import ./siblings { Siblings, subject_of }
 
 // What a register holds, and the depth of the node that added it.
 pub data Held { chain: Chain, depth: Size }
@@ -99,6 +100,7 @@ internal fn Kept.run(
   wanted: Register,
   name: Str,
   attributes: [Attribute],
+  siblings: Siblings,
   depth: Size,
   plan: ProofOnly<Plan>,
   above: ProofOnly<List<Reached>>,
@@ -114,6 +116,7 @@ internal fn Kept.run(
   claim @has_made(plan, result, wanted, Making {
     automaton,
     node: PlainNode { name, attributes },
+    siblings,
     counts: @counts,
     depth,
     contents: (old self).contents(),
@@ -135,6 +138,7 @@ internal fn Kept.run(
   spec making = Making {
     automaton,
     node: PlainNode { name, attributes },
+    siblings,
     counts: @counts,
     depth,
     contents: (old self).contents(),
@@ -151,7 +155,7 @@ internal fn Kept.run(
 
     prove plan.has_load(automaton, above, @legend(), at)
     spec before = self
-    @load(automaton, load, base, name, attributes)
+    @load(automaton, load, base, name, attributes, siblings)
     proof loads_its_recipe(old self, before, self, plan, above, making, at)
   }
 
@@ -169,19 +173,20 @@ inline fn Kept.load(
   base: Size,
   name: Str,
   attributes: [Attribute],
+  siblings: Siblings,
 ) {
   proved require @can_load(automaton, load, base) and @counts.deepest() <= @depth
   claim @only_loads_more_than(old self, @depth) and @registers.size == old @registers.size + 1
   claim @captures.values.size <= old @captures.values.size + Int(load is :capture(_, _, _, _))
   claim @held_in(old @registers.size)
-    == (old self).loaded_by(automaton, load, base, PlainNode { name, attributes })
+    == (old self).loaded_by(automaton, load, base, PlainNode { name, attributes }, siblings)
 
   chain = match load {
     :repeat(register) => @registers[base + register].chain
     :capture(onto, id, sheet, counter) => {
       before = @registers[base + onto].chain
       match automaton.captures[id].source {
-        :attribute(key) => match value_of(attributes, key) {
+        :value(locator) => match siblings.find(automaton.names, locator, attributes, @depth) {
           some(value) => @captures.extend(before, @depth, sheet, value)
           none => before
         }

@@ -1,7 +1,7 @@
 // What a table means, in the plainest terms. This is only for claims, and calls none of the code
 // that they judge.
 
-import ./attribute { Attribute, AttributeTest }
+import ./attribute { Attribute, AttributeTest, Subject }
 import ./pattern { Capture, Move }
 
 // A rule whose pattern has been parsed. `mode_below` is none if it skips its node's descendants.
@@ -9,8 +9,11 @@ pub spec data PlainRule { moves: List<Move>, rank: Int, mode: Text, mode_below: 
 
 pub spec data PlainNode { name: Text, attributes: List<Attribute> }
 
+// A node that has closed. It has no value if it had a child.
+pub spec data Sibling { node: PlainNode, value: List<u8>? }
+
 // An ancestry has one of these for each node on the way down from a root.
-pub spec data Level { node: PlainNode, earlier_siblings: List<PlainNode> }
+pub spec data Level { node: PlainNode, earlier_siblings: List<Sibling> }
 
 // The position of the rule that the last node of an ancestry gets.
 pub spec fn winner(rules: [PlainRule], ancestry: [Level]) -> Int? {
@@ -63,11 +66,11 @@ pub spec fn matches(moves: [Move], ancestry: [Level]) -> Bool {
 }
 
 // How many of a node's first children some moves lead to.
-pub spec fn count_matches(moves: [Move], ancestry: [Level], children: [PlainNode]) -> Int {
+pub spec fn count_matches(moves: [Move], ancestry: [Level], children: [Sibling]) -> Int {
   decreases (moves.size, 1, children.size)
   claim result >= 0
 
-  node = children.last() else return 0
+  node = children.last()?.node else return 0
   earlier_siblings = children[..children.size - 1]
   count_matches(moves, ancestry, earlier_siblings)
     + Int(matches(moves, ancestry + [Level { node, earlier_siblings }]))
@@ -93,21 +96,21 @@ pub spec fn captures(moves: [Move], ancestry: [Level]) -> [Captured] {
     :attribute(_) | :position(_) => captures(before, ancestry)
     :capture(capture) => {
       position = count_matches(before, above, level.earlier_siblings) + 1
-      captures(before, ancestry) + captured_by(capture, level.node, position)
+      captures(before, ancestry) + captured_by(capture, level, position)
     }
   }
 }
 
-// A capture of an attribute that the node doesn't have is left out.
-pub spec fn captured_by(capture: Capture, node: PlainNode, position: Int) -> [Captured] {
+// A capture of a missing value is left out.
+pub spec fn captured_by(capture: Capture, level: Level, position: Int) -> [Captured] {
   name = capture.name
   match capture.source {
-    :attribute(key) => if value_of(node.attributes, key) is some(value) {
+    :value(subject) => if value_for(subject, level) is some(value) {
       [Captured { name, value }]
     } else {
       []
     }
-    :node_name => [Captured { name, value: node.name }]
+    :node_name => [Captured { name, value: level.node.name }]
     :position => [Captured { name, value: signed_decimal(position) }]
   }
 }
@@ -116,6 +119,23 @@ pub spec fn captured_by(capture: Capture, node: PlainNode, position: Int) -> [Ca
 pub spec fn has_entries(map: Map<Text, Text>, all: [Captured]) -> Bool {
   map.size == all.size and every at, entry in map.entry_list() {
     entry.key == all[at].name and entry.value == all[at].value
+  }
+}
+
+pub spec fn value_for(subject: Subject, level: Level) -> [u8]? {
+  match subject {
+    :attribute(name) => value_of(level.node.attributes, name)
+    :before(name) => value_before(level.earlier_siblings, name)
+  }
+}
+
+// Only the nearest sibling with the name counts, even if it has no value.
+pub spec fn value_before(siblings: [Sibling], name: [u8]) -> [u8]? {
+  last = try siblings.last()
+  if last.node.name == name {
+    last.value
+  } else {
+    value_before(siblings[..siblings.size - 1], name)
   }
 }
 
@@ -155,18 +175,26 @@ pub spec fn passes(move: Move, value: [u8]?, position: Int) -> Bool {
   }
 }
 
-// A place in a document, with all that a pattern could ask about.
-pub spec data Walk { ancestry: List<Level> = [], closed_children: List<PlainNode> = [] }
+// A place in a document, with all that a pattern could ask about. The text is what has arrived
+// since a node last opened or closed.
+pub spec data Walk {
+  ancestry: List<Level> = [],
+  closed_children: List<Sibling> = [],
+  text: List<u8> = [],
+}
 
 pub spec fn Walk.open(self, node: PlainNode) -> Walk {
   Walk { ancestry: @ancestry + [Level { node, earlier_siblings: @closed_children }] }
 }
 
+pub spec fn Walk.add_text(self, piece: [u8]) -> Walk { Walk { ..self, text: @text + piece } }
+
 // With nothing open, it stays where it is.
 pub spec fn Walk.close(self) -> Walk {
   level = @ancestry.last() else return self
+  value: [u8]? = if @closed_children.is_empty() { @text } else { none }
   Walk {
     ancestry: @ancestry[..@ancestry.size - 1],
-    closed_children: level.earlier_siblings + [level.node],
+    closed_children: level.earlier_siblings + [Sibling { node: level.node, value }],
   }
 }

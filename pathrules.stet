@@ -1,7 +1,7 @@
-// Matches many path patterns at once against a tree that arrives as open and close events.
+// Matches many path patterns at once against a tree that arrives as open, text and close events.
 //
 // Build a `RuleTable` once, and make a `Matcher` from it for each document. Call `open` as each
-// node begins, which says what to do with it, and `close` as it ends.
+// node begins, which says what to do with it, `text` with its text, and `close` as it ends.
 
 pub module
 
@@ -257,8 +257,8 @@ pub data Match<Outcome: Owned + Copy> {
   rule: Size,
   outcome: Outcome,
 
-  // What its pattern captured, by name, in the pattern's order. A capture of an attribute that the
-  // node didn't have is left out.
+  // What its pattern captured, by name, in the pattern's order. A capture of a missing attribute
+  // or value is left out.
   captures: Map<Text, Text>,
 }
 
@@ -267,8 +267,8 @@ pub data Decision<Outcome: Owned + Copy> {
   // This is none if no rule matches the node.
   winner: Match<Outcome>?,
 
-  // If this is false, nothing inside the node can match, so its descendants' events can be left
-  // out. The node itself still has to be closed.
+  // If this is false, nothing inside the node can match and no pattern reads its value, so its text
+  // and its descendants' events can be left out. The node itself still has to be closed.
   descend: Bool,
 }
 
@@ -300,11 +300,20 @@ pub inline fn Matcher.open(
   attributes: [(Str, Str)] = [],
 ) -> Decision<Outcome> {
   claim @depth() == (old self).depth() + 1
-  claim result.descend == @stack.descend() and @is_winner(result.winner)
+  claim result.descend == (@stack.descend() or @stack.is_reading()) and @is_winner(result.winner)
   claim terminates
 
   frame = @stack.open(@rule_table.automaton, name, attributes)
-  Decision { winner: @winner_of(frame), descend: frame.descend() }
+  Decision { winner: @winner_of(frame), descend: frame.descend() or @stack.is_reading() }
+}
+
+// Adds a piece of text to the innermost open node, or does nothing if none is open. The piece is
+// only borrowed for the call, and is copied if a pattern could read the node's value.
+pub fn Matcher.text(edit self, piece: Str) {
+  claim @depth() == (old self).depth()
+  claim terminates
+
+  @stack.add_text(piece)
 }
 
 // Ends the innermost open node.

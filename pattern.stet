@@ -2,7 +2,7 @@
 
 import scan { Scanner }
 import unicode
-import ./attribute { AttributeTest, Comparison }
+import ./attribute { AttributeTest, Comparison, Subject }
 
 // A step of a pattern is one or more moves. `//item` is `any_depth` and then `child("item")`.
 pub type Move =
@@ -23,7 +23,15 @@ pub spec fn are_whole_steps(moves: [Move]) -> Bool {
 }
 
 pub data Capture { name: Text, source: Source }
-pub type Source = attribute(Text) | node_name | position
+pub type Source = value(Subject) | node_name | position
+
+// The name of the sibling whose value a move reads, if it reads one.
+pub fn sibling_read_by(move: Move) -> Str? {
+  match move {
+    :capture(Capture { source: :value(:before(name)), .. }) => name
+    else => none
+  }
+}
 
 // Counts from 1, among the siblings that passed the earlier moves of the same step.
 pub data Positions { first: Int, last: Int? } where 1 <= first <= (last else first)
@@ -112,10 +120,20 @@ fn read_capture(edit input: Scanner, edit captured: Set<Text>) -> Capture {
 }
 
 fn read_source(edit input: Scanner) -> Source {
-  if input.eat_token("@") { return :attribute(read_name(edit input)) }
+  if read_subject(edit input) is some(subject) { return :value(subject) }
   if input.eat_token("name()") { return :node_name }
   if input.eat_token("position()") { return :position }
-  fail error_at(input.offset(), "expected @attribute, name() or position()")
+  fail error_at(input.offset(), "expected @attribute, before(name), name() or position()")
+}
+
+fn read_subject(edit input: Scanner) -> Subject? {
+  if input.eat_token("@") { return :attribute(read_name(edit input)) }
+  if not input.eat_token("before") { return none }
+
+  expect_token(edit input, "(")
+  name = read_name(edit input)
+  expect_token(edit input, ")")
+  :before(name)
 }
 
 fn read_filter(edit input: Scanner) -> Move {

@@ -116,7 +116,7 @@ test "captures go among a step's tests" {
   expect parse("/*(tag=name(), id = @xml:id)[1](n=position())") == [
     :any_child,
     :capture(Capture { name: "tag", source: :node_name }),
-    :capture(Capture { name: "id", source: :attribute("xml:id") }),
+    :capture(Capture { name: "id", source: :value(:attribute("xml:id")) }),
     :position(Positions { first: 1, last: 1 }),
     :capture(Capture { name: "n", source: :position }),
   ]
@@ -124,8 +124,23 @@ test "captures go among a step's tests" {
 
 test "a broken capture is refused" {
   expect refusal("/a(x)") == "4: expected ="
-  expect refusal("/a(x=id)") == "5: expected @attribute, name() or position()"
+  expect refusal("/a(x=id)") == "5: expected @attribute, before(name), name() or position()"
   expect refusal("/a(x=@id,)") == "9: expected a name"
   expect refusal("/a(x=@id") == "8: expected )"
   expect refusal("/a(x=@id)/b( x=@id)") == "13: two captures have this name"
+}
+
+test "a capture can be of an earlier sibling" {
+  expect parse("/before(x=before(b), y = before ( 'c d' ))") == [
+    :child("before"),
+    :capture(Capture { name: "x", source: :value(:before("b")) }),
+    :capture(Capture { name: "y", source: :value(:before("c d")) }),
+  ]
+}
+
+test "a capture's before takes one name" {
+  expect refusal("/a(x=before({each("", "*", "@b")}))") == "12: expected a name"
+  expect refusal("/a(x=before(b{each("/c", ",c", "[1]")}))") == "13: expected )"
+  expect refusal("/a(x=before)") == "11: expected ("
+  expect refusal("//a(x=@x, x=before(b))") == "10: two captures have this name"
 }

@@ -55,6 +55,9 @@ pub data Plan {
   script: Script = Script { counters: [], loads: [], kept: 0 },
   winner: Winner? = none,
 
+  // Whether a step could read the node's value, from a later sibling.
+  is_read: Bool = false,
+
   // It has no states if none of the node's descendants could have a winner.
   next: Context = Context { mode: 0, active: [] },
 
@@ -225,6 +228,7 @@ internal fn Planner.make_plan(
   spec searched = self
   spec states = kept.counts.states
   @find_next_context(automaton, parent)
+  @plan.is_read = parent.active.any(reached => automaton.reads.has((reached.state, node.name)))
   spec merged = @plan
   @plan.wanted = proof_only(recipes_of(@offered, @plan.next.active))
   proof {

@@ -11,7 +11,7 @@ import ./automaton { Automaton, ModeId, RuleId, StateId, is_edge }
 import ./counts { Counts }
 import ./dictionary { Number }
 import ./kept { Making, Snapshot }
-import ./meaning { Level, PlainNode, PlainRule, Walk, count_matches, matches }
+import ./meaning { Level, PlainNode, PlainRule, Sibling, Walk, count_matches, matches }
 import ./pathrules { Decision, Match, Matcher, RuleTable }
 import ./pattern { goes_down }
 import ./planner { Context, Plan, Sight, hits, is_active }

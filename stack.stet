@@ -13,6 +13,7 @@ import ./kept { Kept, Making, Snapshot }
 import ./meaning { Captured, PlainNode }
 import ./planner { FoundWords, Node, Plan, Planner, Reached, Sight }
 import ./rows { Link, Row, no_link }
+import ./siblings { Place, Siblings }
 
 // What's kept for an open node, or for the document above the root. The sheet has its winner's
 // captures whenever it's the last frame.
@@ -31,6 +32,7 @@ pub type Stack {
   pub readonly skipped: Size = 0,
 
   pub readonly kept: Kept,
+  pub readonly siblings: Siblings = Siblings.new(),
   pub readonly cache: Cache,
   pub readonly planner: Planner = Planner.new(),
 
@@ -86,6 +88,9 @@ pub inline fn Stack.innermost(self) -> Frame {
 
 pub fn Stack.descend(self) -> Bool { @top().descend() }
 
+// Whether the innermost open node's text is being kept.
+pub inline fn Stack.is_reading(self) -> Bool { @siblings.reading is not none }
+
 // Returns the new node's frame, even if it needn't be kept.
 internal fn Stack.open(
   edit self,
@@ -110,6 +115,7 @@ internal fn Stack.open(
   }
 
   if not @descend() {
+    @siblings.stop_reading()
     @skipped += 1
     return skipped_frame
   }
@@ -152,7 +158,7 @@ inline fn Stack.enter(edit self, automaton: Automaton, link: Link, name: Str, no
   spec plan = @cache.plan_at(link, visit)
   spec above = visit.parent.active
   action = @cache.action(link, proof_only(visit))
-  Action { row, rule, .. } = action
+  Action { row, rule, is_read, .. } = action
   depth = @frames.size
   prove @kept.contents() == @snapshots[depth - 1].contents
   chain = carry_out(
@@ -162,10 +168,15 @@ inline fn Stack.enter(edit self, automaton: Automaton, link: Link, name: Str, no
     action,
     name,
     node.attributes,
+    @siblings,
     depth,
     proof_only(plan),
     proof_only(above),
   )
+
+  // This comes after the captures, since one may be of the last sibling with the node's own name.
+  @siblings.stop_reading()
+  if is_read { @siblings.start_reading(Place { depth, name: node.name }) }
 
   frame = Frame { row, rule, sheet: chain.sheet }
   @frames.push(frame)
@@ -181,6 +192,7 @@ inline fn Stack.enter(edit self, automaton: Automaton, link: Link, name: Str, no
       above,
       chain,
       PlainNode { name, attributes: node.attributes },
+      old @siblings,
       depth,
     )
   }
@@ -196,6 +208,7 @@ inline fn carry_out(
   action: Action,
   name: Str,
   attributes: [Attribute],
+  siblings: Siblings,
   depth: Size,
   plan: ProofOnly<Plan>,
   above: ProofOnly<List<Reached>>,
@@ -218,6 +231,7 @@ inline fn carry_out(
     plan,
     result,
     PlainNode { name, attributes },
+    siblings,
     depth,
   )
 
@@ -228,12 +242,23 @@ inline fn carry_out(
   chain = if script == 0 {
     kept.chain_in(register)
   } else {
-    kept.run(automaton, known.script(script), register, name, attributes, depth, plan, above)
+    kept.run(
+      automaton,
+      known.script(script),
+      register,
+      name,
+      attributes,
+      siblings,
+      depth,
+      plan,
+      above,
+    )
   }
 
   prove kept.has_made(plan, chain, register, Making {
     automaton,
     node: PlainNode { name, attributes },
+    siblings,
     counts: kept.counts,
     depth,
     contents: (old kept).contents(),
@@ -345,6 +370,8 @@ fn Stack.restart_cache(edit self, automaton: Automaton) {
   @cache_limit = @cache_allowance + 2 * @cache.bytes() + @frames.size
 }
 
+internal fn Stack.add_text(edit self, piece: Str) { @siblings.add_text(piece) }
+
 internal inline fn Stack.close(edit self, automaton: ProofOnly<Automaton>) {
   require @depth() > 0
   proved require @is_valid(automaton)
@@ -368,4 +395,5 @@ internal inline fn Stack.close(edit self, automaton: ProofOnly<Automaton>) {
   @plans = proof_only(@plans[..@frames.size])
   @snapshots = proof_only(@snapshots[..@frames.size])
   if @kept.depth == @frames.size { @kept.release() }
+  @siblings.close(@frames.size)
 }

@@ -58,10 +58,14 @@ spec fn has_states(context: Context, automaton: Automaton, ancestry: [Level]) ->
   }
 }
 
-// The children so far of the open node at this depth, with any that's open.
-spec fn children_of(walk: Walk, depth: Int) -> [PlainNode] {
+// The children so far of the open node at this depth, with any that's open, which has no value yet.
+spec fn children_of(walk: Walk, depth: Int) -> [Sibling] {
   level = walk.ancestry.get(depth) else return walk.closed_children
-  level.earlier_siblings + [level.node]
+  with_its_siblings(level)
+}
+
+spec fn with_its_siblings(level: Level) -> [Sibling] {
+  level.earlier_siblings + [Sibling { node: level.node, value: none }]
 }
 
 spec fn is_counting(automaton: Automaton, state: StateId) -> Bool {
@@ -75,7 +79,7 @@ spec fn has_counts(
   counts: Counts,
   automaton: Automaton,
   ancestry: [Level],
-  children: [PlainNode],
+  children: [Sibling],
 ) -> Bool {
   every state: StateId {
     if is_counting(automaton, state) {

@@ -111,7 +111,7 @@ pub spec fn Automaton.has_shapes(self) -> Bool {
 
 pub spec fn SharedCapture.is_for(self, capture: Capture) -> Bool {
   @name == capture.name and match @source {
-    :attribute(needle) => capture.source == :attribute(needle.text)
+    :value(locator) => capture.source == :value(siblings.subject_of(locator))
     :node_name => capture.source is :node_name
     :position => capture.source is :position
   }

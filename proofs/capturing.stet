@@ -62,7 +62,7 @@ proof fn captures_by_its_edge(automaton: Automaton, state: Int, above: [Level], 
     :attribute(_) | :position(_) => captures_at(automaton, source, ancestry)
     :capture(capture) => {
       position = count_matches(automaton.edges[source].path, above, level.earlier_siblings) + 1
-      captures_at(automaton, source, ancestry) + meaning.captured_by(capture, level.node, position)
+      captures_at(automaton, source, ancestry) + meaning.captured_by(capture, level, position)
     }
   }
 }
@@ -80,7 +80,7 @@ spec fn is_making(
   making.node == level.node
     and making.depth == above.size + 1
     and has_contents(parent, making.contents, automaton, above)
-    and has_counts(making.counts, automaton, above, level.earlier_siblings + [level.node])
+    and has_counts(making.counts, automaton, above, with_its_siblings(level))
     and every state in 0..automaton.states.size {
       hits_as_it_matches(automaton, parent, name, sight, above, level, state)
     }
@@ -224,6 +224,7 @@ proof fn opens_with_captures(
   making = Making {
     automaton,
     node,
+    siblings: before.siblings,
     counts: stack.kept.counts,
     depth: top + 1,
     contents: before.snapshots[top].contents,

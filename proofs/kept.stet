@@ -86,6 +86,7 @@ pub spec fn Kept.preserves(self, before: Kept, depth: Int) -> Bool {
 pub spec data Making {
   automaton: Automaton,
   node: PlainNode,
+  siblings: Siblings,
   counts: Counts,
   depth: Int,
   contents: List<List<Captured>>,
@@ -98,21 +99,23 @@ pub spec fn Making.chain_for(self, recipe: Recipe) -> [Captured] {
 pub spec fn Making.taken_by(self, takes: [Take]) -> [Captured] {
   last = takes.last() else return []
   position = if last.state is some(state) { @counts.reached(state, @depth) } else { 0 }
-  @taken_by(takes[..takes.size - 1]) + taken(@automaton, last.id, @node, position)
+  @taken_by(takes[..takes.size - 1])
+    + taken(@automaton, last.id, @node, @siblings, @depth, position)
 }
 
 pub spec fn taken(
   automaton: Automaton,
   id: CaptureId,
   node: PlainNode,
+  siblings: Siblings,
+  depth: Int,
   position: Int,
 ) -> [Captured] {
   SharedCapture { name, source, .. } = automaton.captures.get(id) else return []
   match source {
-    :attribute(key) => if meaning.value_of(node.attributes, key.text) is some(value) {
-      [Captured { name, value }]
-    } else {
-      []
+    :value(locator) => {
+      found = siblings.value_for(automaton.names, subject_of(locator), node.attributes, depth)
+      if found is some(value) { [Captured { name, value }] } else { [] }
     }
     :node_name => [Captured { name, value: node.name }]
     :position => [Captured { name, value: signed_decimal(position) }]
@@ -165,6 +168,7 @@ spec fn Kept.loaded_by(
   load: Load,
   base: Int,
   node: PlainNode,
+  siblings: Siblings,
 ) -> [Captured] {
   match load {
     :repeat(register) => @held_in(base + register)
@@ -175,7 +179,7 @@ spec fn Kept.loaded_by(
         0
       }
 
-      @held_in(base + onto) + taken(automaton, id, node, position)
+      @held_in(base + onto) + taken(automaton, id, node, siblings, @depth, position)
     }
   }
 }
@@ -216,7 +220,7 @@ proof fn loads_its_recipe(
   }
 
   require kept.held_in(base + at)
-    == before.loaded_by(making.automaton, plan.script.loads[at], base, making.node)
+    == before.loaded_by(making.automaton, plan.script.loads[at], base, making.node, making.siblings)
 
   claim kept.only_loads_more_than(start, making.depth)
   claim every made in base..base + at + 1 {
@@ -245,7 +249,8 @@ pub proof fn takes_one_more(making: Making, recipe: Recipe, next: Take) {
   }
 
   claim making.chain_for(recipe.then(next))
-    == making.chain_for(recipe) + taken(making.automaton, next.id, making.node, position)
+    == making.chain_for(recipe)
+      + taken(making.automaton, next.id, making.node, making.siblings, making.depth, position)
 }
 
 proof fn loading_preserves(before: Kept, kept: Kept, depth: Int) {

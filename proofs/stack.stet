@@ -148,6 +148,7 @@ pub spec fn Stack.has_captured(self, automaton: Automaton, before: Stack, node: 
   making = Making {
     automaton,
     node,
+    siblings: before.siblings,
     counts: @kept.counts,
     depth: top + 1,
     contents: before.snapshots[top].contents,
@@ -196,9 +197,18 @@ spec fn has_carried_out(
   plan: Plan,
   chain: Chain,
   node: PlainNode,
+  siblings: Siblings,
   depth: Int,
 ) -> Bool {
-  making = Making { automaton, node, counts: kept.counts, depth, contents: before.contents() }
+  making = Making {
+    automaton,
+    node,
+    siblings,
+    counts: kept.counts,
+    depth,
+    contents: before.contents(),
+  }
+
   kept.has_made(plan, chain, plan.winner?.register else -1, making)
     and (plan.winner is none or kept.captures.shows(chain.sheet) == chain.serial)
 }
@@ -211,9 +221,11 @@ proof fn takes_a_snapshot(
   above: [Reached],
   chain: Chain,
   node: PlainNode,
+  siblings: Siblings,
   depth: Int,
 ) {
-  require has_carried_out(automaton, before, kept, plan, chain, node, depth), kept.depth <= depth
+  require has_carried_out(automaton, before, kept, plan, chain, node, siblings, depth),
+    kept.depth <= depth
   require plan.has_script(automaton, above, before.legend()),
     every reached in above { -before.registers.size <= reached.register }
 
@@ -222,6 +234,7 @@ proof fn takes_a_snapshot(
   claim is_snapshot_for(snapshot, plan, above, Making {
     automaton,
     node,
+    siblings,
     counts: kept.counts,
     depth,
     contents: before.contents(),

@@ -4,15 +4,16 @@ import random { Rng }
 import ../captures { max_short_size }
 import ../pathrules { Decision, Matcher, Rule, RuleTable }
 import ../switch { max_reread_size }
-import ./model { Filter, ModelRule, Node, Step, Walk }
+import ./model { Filter, Level, ModelRule, Node, Step, Walk }
 
-// There are few names, so that patterns often match and overlap. No pattern mentions the last one.
-const names: List<Text> = ["a", "b", "c", "other"]
+// There are few names, so that patterns often match and overlap. Only a `before` mentions
+// the fourth, and no pattern mentions the last.
+const names: List<Text> = ["a", "b", "c", "key", "other"]
 const modes: List<Text> = ["default", "m", "n"]
 const attribute_names: List<Text> = ["x", "y"]
 const values: List<Text> = ["", "1", "12", "2 1", "1 12 2 1", "12 is longer than 16 bytes"]
 const words: List<Text> = ["1", "2", "12"]
-const sources: List<Text> = ["@x", "@y", "name()", "position()"]
+const sources: List<Text> = ["@x", "@y", "name()", "position()", "before(a)", "before(key)"]
 const operators: List<Text> = ["", "=", "=", "!=", "^=", "~="]
 
 fn pick(edit rng: Rng, choices: [Text]) -> Text { choices[rng.below(choices.size)] }
@@ -91,7 +92,16 @@ fn random_node(edit rng: Rng) -> Node {
   Node { name: pick(edit rng, names), attributes }
 }
 
-type Event = open(Node) | close
+type Event = open(Node) | text(Text) | close
+
+// Returns one of the values in two pieces, or no pieces at all.
+fn random_text(edit rng: Rng) -> List<Event> {
+  if rng.chance(0.2) { return [] }
+
+  value = pick(edit rng, values)
+  cut = rng.below(value.size + 1)
+  [:text(value[..cut]), :text(value[cut..])]
+}
 
 // Returns a document with one or more roots, which may be flat or deep.
 fn random_events(edit rng: Rng) -> List<Event> {
@@ -105,6 +115,8 @@ fn random_events(edit rng: Rng) -> List<Event> {
       events.push(:close)
       depth -= 1
     }
+
+    events += random_text(edit rng)
   }
 
   events + List.filled(depth, Event.close)
@@ -139,8 +151,14 @@ fn expect_agreement_of(take matcher: Matcher<Int>, rules: [ModelRule], events: [
         walk.open(node)
         decision = open(edit matcher, node)
         expect decision.winner?.rule == model.winner(rules, walk.ancestry)
-        expect decision.descend == model.could_match_below(rules, walk.ancestry)
+        expect decision.descend
+          == (model.could_match_below(rules, walk.ancestry)
+            or model.could_be_read(rules, walk.ancestry))
         expect decision.winner == matcher.winner()
+      }
+      :text(piece) => {
+        walk.add_text(piece)
+        matcher.text(piece)
       }
       :close => {
         walk.close()
@@ -195,6 +213,7 @@ fn plans_to_read(edit matcher: Matcher<Int>, content: [Event]) -> Int {
   for event in content {
     match event {
       :open(node) => _ = open(edit matcher, node)
+      :text(piece) => matcher.text(piece)
       :close => matcher.close()
     }
   }
@@ -231,6 +250,10 @@ test "a table is refused for its first rule whose mode isn't reached, if it has 
 // Makes some of the values this long, or a little longer.
 fn lengthen(edit events: List<Event>, edit rng: Rng, size: Size) {
   for number, edit event in events {
+    if event is :text(piece) and rng.chance(0.3) {
+      event = :text("{piece} {number}".pad_end(size + rng.below(3), '.'))
+    }
+
     :open(node) = event else continue
     var longer = node
     for edit pair in longer.attributes {
@@ -411,6 +434,7 @@ test "the words of long values are found as those of short ones are" (seed: u64)
 }
 
 // Gives one matcher every event, and another only those outside the subtrees that it says to skip.
+// That one gets its text a character at a time.
 fn expect_skipping_loses_nothing(rules: [ModelRule], events: [Event]) {
   var reader = table_for(rules).matcher(), skipper = table_for(rules).matcher(), walk = Walk {}
   var is_skipping = false
@@ -424,6 +448,12 @@ fn expect_skipping_loses_nothing(rules: [ModelRule], events: [Event]) {
         } else {
           expect open(edit skipper, node) == decision
           is_skipping = not decision.descend
+        }
+      }
+      :text(piece) => {
+        reader.text(piece)
+        if not is_skipping {
+          for c in piece.chars { skipper.text("{c}") }
         }
       }
       :close => {
@@ -470,6 +500,13 @@ fn expect_little_is_kept(rules: [ModelRule], events: [Event]) {
 
   var matcher = table_for(rules).matcher(), outer = List<Holdings>()
   for event in events {
+    if event is :text(piece) {
+      before = holdings_of(matcher)
+      matcher.text(piece)
+      expect holdings_of(matcher) == before
+      continue
+    }
+
     :open(node) = event else {
       matcher.close()
       before = outer.pop() else panic("no node is open")
@@ -481,9 +518,9 @@ fn expect_little_is_kept(rules: [ModelRule], events: [Event]) {
 
     before = holdings_of(matcher)
     outer.push(before)
-    descend = open(edit matcher, node).descend
+    _ = open(edit matcher, node)
     after = holdings_of(matcher)
-    active = if descend {
+    active = if matcher.stack.descend() {
       matcher.stack.cache.context(matcher.stack.top().row).active.size
     } else {
       0
@@ -503,5 +540,52 @@ test "an open node keeps no more than its patterns ask for, and a closed one not
   var rng = random.new(seed)
   for _ in 0..10 {
     expect_little_is_kept(random_rules(edit rng), random_events(edit rng))
+  }
+}
+
+// Lists the values that a step could still read: for each open node and the document, those of its
+// latest children with each name.
+fn readable_values(rules: [ModelRule], walk: Walk) -> List<Text> {
+  var found = List<Text>()
+  for depth in 0..=walk.ancestry.size {
+    level = walk.ancestry.get(depth)
+    children = level?.earlier_siblings else walk.closed_children
+    for name in names {
+      latest = children.last_where(child => child.node.name == name) else continue
+      value = latest.value else continue
+      ancestry = walk.ancestry[..depth] + [Level { node: latest.node, earlier_siblings: [] }]
+      if level?.node.name != name and model.could_be_read(rules, ancestry) { found.push(value) }
+    }
+  }
+
+  found
+}
+
+test "text is kept only while a step could read it" (seed: u64) {
+  var rng = random.new(seed)
+  for _ in 0..3 {
+    rules = random_rules(edit rng)
+    var matcher = table_for(rules).matcher(), walk = Walk {}
+    for event in random_events(edit rng) {
+      match event {
+        :open(node) => {
+          walk.open(node)
+          _ = open(edit matcher, node)
+        }
+        :text(piece) => {
+          walk.add_text(piece)
+          matcher.text(piece)
+        }
+        :close => {
+          walk.close()
+          matcher.close()
+        }
+      }
+
+      kept = matcher.stack.siblings
+      is_read = walk.closed_children.is_empty() and model.could_be_read(rules, walk.ancestry)
+      expect kept.text == if is_read { walk.texts[walk.texts.size - 1] } else { "" }
+      expect kept.values.values().sorted() == readable_values(rules, walk).sorted()
+    }
   }
 }

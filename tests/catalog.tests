@@ -21,7 +21,8 @@ fn filter_of(move: Move) -> Filter? {
     }
     :position(positions) => :position(positions.first, positions.last)
     :capture(capture) => :capture(capture.name, match capture.source {
-      :attribute(name) => "@{name}"
+      :value(:attribute(name)) => "@{name}"
+      :value(:before(name)) => "before({name})"
       :node_name => "name()"
       :position => "position()"
     })

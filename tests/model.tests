@@ -13,8 +13,11 @@ pub data Node { name: Text, attributes: List<(Text, Text)> }
 // A mode that no rule is in, which is what skipping amounts to.
 pub const no_mode = "nothing"
 
+// A node that has closed. It has no value if it had a child.
+pub data Sibling { node: Node, value: Text? }
+
 // An ancestry has one of these for each node on the way down from a root.
-pub data Level { node: Node, earlier_siblings: List<Node> }
+pub data Level { node: Node, earlier_siblings: List<Sibling> }
 
 pub fn pattern_text(steps: [Step]) -> Text {
   var text = ""
@@ -43,6 +46,16 @@ fn Node.attribute(self, name: Str) -> Text? {
   (try @attributes.first_where(pair => pair.0 == name)).1
 }
 
+fn value_before(earlier: [Sibling], name: Str) -> Text? {
+  (try earlier.last_where(sibling => sibling.node.name == name)).value
+}
+
+// The name that a filter has in a `before`.
+pub fn name_before(filter: Filter) -> Text? {
+  :capture(_, source) = filter else return none
+  (try source.strip_prefix("before(")).trim_suffix(")")
+}
+
 fn compares(value: Text?, operator: Str, operand: Str) -> Bool {
   text = value else return false
   match operator {
@@ -63,14 +76,19 @@ fn fit(step: Step, level: Level) -> Captures? {
   if step.name is some(name) and name != level.node.name { return none }
 
   var found: Captures = []
-  var siblings = level.earlier_siblings.filter(node => step.name is none or step.name == node.name)
+  var siblings = level.earlier_siblings
+    .map(sibling => sibling.node)
+    .filter(node => step.name is none or step.name == node.name)
   for filter in step.filters {
     if not passes(filter, level.node, siblings.size + 1) { return none }
     if filter is :capture(name, source) {
       value: Text? = match source {
         "name()" => level.node.name
         "position()" => "{siblings.size + 1}"
-        else => level.node.attribute(source.trim_prefix("@"))
+        else => match name_before(filter) {
+          some(key) => value_before(level.earlier_siblings, key)
+          none => level.node.attribute(source.trim_prefix("@"))
+        }
       }
 
       if value is some(text) { found.push((name, text)) }
@@ -145,10 +163,33 @@ pub fn could_match_below(rules: [ModelRule], ancestry: [Level]) -> Bool {
   mode = mode_below(rules, ancestry)
   for rule in rules {
     if rule.mode != mode { continue }
-    for done, next in rule.steps {
-      highest = if next.is_any_depth { 0 } else { ancestry.size }
-      for depth in highest..=ancestry.size {
-        if matches(rule.steps[..done], ancestry[..depth]) { return true }
+    for at in 0..rule.steps.size {
+      if is_tried_below(rule.steps, at, ancestry) { return true }
+    }
+  }
+
+  false
+}
+
+// Whether a pattern's earlier steps let one be tried on the children of the last node.
+fn is_tried_below(steps: [Step], at: Int, ancestry: [Level]) -> Bool {
+  highest = if steps[at].is_any_depth { 0 } else { ancestry.size }
+  for depth in highest..=ancestry.size {
+    if matches(steps[..at], ancestry[..depth]) { return true }
+  }
+
+  false
+}
+
+// Whether a step of a rule in any mode could read the last node's value, from a later sibling.
+pub fn could_be_read(rules: [ModelRule], ancestry: [Level]) -> Bool {
+  level = ancestry.last() else return false
+  above = ancestry[..ancestry.size - 1]
+  for rule in rules {
+    for at, step in rule.steps {
+      if step.filters.any(filter => name_before(filter) == level.node.name)
+          and is_tried_below(rule.steps, at, above) {
+        return could_match_below(rules, above)
       }
     }
   }
@@ -178,13 +219,26 @@ pub fn first_unreached(rules: [ModelRule]) -> Int? {
 }
 
 // Follows a document's events, and forgets nothing that a pattern could ask about.
-pub data Walk { ancestry: List<Level> = [], closed_children: List<Node> = [] }
+pub data Walk {
+  ancestry: List<Level> = [],
+  closed_children: List<Sibling> = [],
+
+  // That of each open node.
+  texts: List<Text> = [],
+}
 
 pub fn Walk.open(edit self, node: Node) {
   @ancestry.push(Level { node, earlier_siblings: replace(edit @closed_children, []) })
+  @texts.push("")
+}
+
+pub fn Walk.add_text(edit self, piece: Str) {
+  if not @texts.is_empty() { @texts[@texts.size - 1].add(piece) }
 }
 
 pub fn Walk.close(edit self) {
   level = @ancestry.pop() else panic("no node is open")
-  @closed_children = level.earlier_siblings + [level.node]
+  text = @texts.pop()
+  value = if @closed_children.is_empty() { text } else { none }
+  @closed_children = level.earlier_siblings + [Sibling { node: level.node, value }]
 }

@@ -1,0 +1,136 @@
+// Examples of `before`, on documents that are written as XML.
+
+import ../pathrules { Match, Rule, RuleTable }
+
+fn rule(pattern: Str) -> Rule<Int> { Rule { pattern, outcome: 0 } }
+
+// What a node got as it opened. The winner is written as "rule name=value …", or as "-".
+data Answer { name: Text, winner: Text, descend: Bool }
+
+fn describe(winner: Match<Int>?) -> Text {
+  found = winner else return "-"
+  "{found.rule}" + found.captures.map((name, value) => " {name}={value}").join("")
+}
+
+// A tag has at most one attribute, and a | cuts text into pieces.
+fn answers_to(rules: [Rule<Int>], xml: Str, is_skipping: Bool) -> List<Answer> {
+  var matcher = RuleTable.new(copy rules).matcher(), answers = List<Answer>()
+
+  // The open nodes, apart from those that are left out, and how many of those there are.
+  var open = List<Answer>(), left_out = 0
+  for part in xml.split('<').list()[1..] {
+    (tag, text) = part.cut('>')
+    if not tag.starts_with("/") {
+      (name, attribute) = tag.trim_suffix("/").cut(' ')
+      var attributes = List<(Str, Str)>()
+      if attribute?.cut('=') is some((key, some(value))) {
+        attributes.push((key, value.trim_chars("\"")))
+      }
+
+      if is_skipping and open.last()?.descend == false {
+        left_out += 1
+      } else {
+        decision = matcher.open(name, attributes)
+        open.push(Answer { name, winner: describe(decision.winner), descend: decision.descend })
+        answers.push(open[open.size - 1])
+      }
+    }
+
+    if tag.starts_with("/") or tag.ends_with("/") {
+      if left_out > 0 {
+        left_out -= 1
+      } else {
+        // Nothing inside a node changes its winner.
+        expect open.pop()?.winner == describe(matcher.winner())
+        matcher.close()
+      }
+    }
+
+    if text is some(pieces)
+        and pieces != ""
+        and not (is_skipping and open.last()?.descend == false) {
+      for piece in pieces.split('|') { matcher.text(piece) }
+    }
+  }
+
+  answers
+}
+
+// Reads all of a document, and checks that leaving out what's skippable finds the same winners.
+fn read(rules: [Rule<Int>], xml: Str) -> List<Answer> {
+  answers = answers_to(rules, xml, false)
+  expect answers_to(rules, xml, true).filter(answer => answer.winner != "-")
+    == answers.filter(answer => answer.winner != "-")
+  answers
+}
+
+fn winners_of(name: Str, answers: [Answer]) -> List<Text> {
+  answers.filter(answer => answer.name == name).map(answer => answer.winner)
+}
+
+fn descends_of(name: Str, answers: [Answer]) -> List<Bool> {
+  answers.filter(answer => answer.name == name).map(answer => answer.descend)
+}
+
+test "the nearest earlier sibling with the name counts, even if it has no value" {
+  answers = read(
+    [rule("/dict/string(k=before(key))")],
+    "<dict><string/><key>A</key><string/><string/><key>B</key><x><key>C</key></x><string/>"
+      + "<key/><string/><key>D<b/>E</key><string/></dict>",
+  )
+
+  expect winners_of("string", answers) == ["0", "0 k=A", "0 k=A", "0 k=B", "0 k=", "0"]
+  expect descends_of("x", answers) == [false]
+  expect descends_of("key", answers) == [true, true, false, true, true]
+}
+
+test "roots are siblings, and text between them is ignored" {
+  answers = read([rule("/n(prev=before(n))")], "<n>1</n>x<n>2</n><n>3</n>")
+  expect winners_of("n", answers) == ["0", "0 prev=1", "0 prev=2"]
+}
+
+test "a value is its pieces joined, with nothing trimmed" {
+  answers = read([rule("/v(k=before(k))")], "<k> é||\n|b </k>x<v/>")
+  expect winners_of("v", answers) == ["0 k= é\nb "]
+}
+
+test "a value is read though its node's rule skips, and whichever mode reads it" {
+  answers = read(
+    [
+      Rule { ..rule("/p/sku"), descendants: :skip },
+      Rule { ..rule("/p/offers"), descendants: :mode("m") },
+      Rule { ..rule("/p/*(sku=before(sku))//price"), mode: "m" },
+    ],
+    "<p><sku>t1</sku><offers><o><price/></o></offers><sku><price/></sku>"
+      + "<offers><price/></offers></p>",
+  )
+
+  expect winners_of("sku", answers) == ["0", "0"]
+  expect descends_of("sku", answers) == [true, true]
+  expect winners_of("price", answers) == ["2 sku=t1", "-", "2"]
+}
+
+test "inside a skippable node, no value is worth descending for" {
+  answers = read(
+    [Rule { ..rule("/a"), descendants: :skip }, rule("//v(k=before(k))")],
+    "<a><k>1</k><v/></a><b><k>2</k><v/></b>",
+  )
+
+  expect descends_of("k", answers) == [false, true]
+  expect winners_of("v", answers) == ["-", "1 k=2"]
+}
+
+test "each ancestor has its own earlier siblings, and a later one isn't seen" {
+  answers = read(
+    [rule("//item/parts(id=before(id))//price")],
+    "<item><id>A</id><parts><item><id>B</id><parts><price/></parts></item>"
+      + "<item><parts><price/></parts><id>C</id></item><price/></parts></item>",
+  )
+
+  expect winners_of("price", answers) == ["0 id=B", "0", "0 id=A"]
+}
+
+test "a node can still be named before" {
+  expect winners_of("before", read([rule("/a/before(x=@y)")], `<a><before y="1"/></a>`))
+    == ["0 x=1"]
+}

@@ -1,4 +1,4 @@
-// A node's attributes, and the tests that a pattern can make of them.
+// A node's attributes, and the tests that a pattern can make of them or of a sibling's value.
 
 import ./dictionary { Needle }
 import ./meaning
@@ -11,7 +11,7 @@ pub type Subject = attribute(Text) | before(Text)
 
 pub type Comparison = exists | equals(Text) | differs(Text) | starts_with(Text) | has_word(Text)
 
-pub data AttributeTest { name: Text, comparison: Comparison, is_negated: Bool = false }
+pub data ValueTest { subject: Subject, comparison: Comparison, is_negated: Bool = false }
 
 // If a name is given twice, the first one counts.
 pub inline fn value_of(attributes: [Attribute], name: Needle) -> Str? {
@@ -25,8 +25,8 @@ pub inline fn value_of(attributes: [Attribute], name: Needle) -> Str? {
   none
 }
 
-// As in XPath, every comparison is false of a missing attribute, even `differs`.
-pub fn AttributeTest.passes(self, value: Str?) -> Bool {
+// As in XPath, every comparison is false of a missing value, even `differs`.
+pub fn ValueTest.passes(self, value: Str?) -> Bool {
   claim result == meaning.value_passes(self, value)
 
   holds = value is some(text) and @comparison.holds(text)
@@ -34,7 +34,7 @@ pub fn AttributeTest.passes(self, value: Str?) -> Bool {
 }
 
 // The operand, if the test asks for a value that has it, and not for one that lacks it.
-pub fn AttributeTest.wanted(self) -> Str? {
+pub fn ValueTest.wanted(self) -> Str? {
   if @is_negated or @comparison is :differs(_) { none } else { @comparison.operand() }
 }
 

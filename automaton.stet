@@ -333,7 +333,7 @@ fn Builder.target(
       known = @automaton.children.get_or_insert((source, number), fresh)
       if known != fresh { return known }
     }
-    :attribute(_) | :position(_) | :capture(_) => {
+    :value(_) | :position(_) | :capture(_) => {
       step = (source, take move)
       known = @targets.get_or_insert(step, fresh)
       if known != fresh { return known }

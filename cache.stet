@@ -6,13 +6,13 @@
 
 part proofs/cache
 
-import ./attribute { value_of }
 import ./automaton { Automaton, RuleId }
 import ./counts { Counter, Counts }
 import ./dictionary { Number }
 import ./kept { Legend }
 import ./planner { Answer, Context, FoundWords, Node, Plan, Question, Register, Script, Sight }
 import ./rows { Link, Row, Rows, no_link }
+import ./siblings { Siblings }
 
 // The row of a node whose descendants can't have a winner.
 pub const no_row: Row = 0
@@ -106,8 +106,7 @@ internal inline fn Cache.follow_value(
   claim @suits(result, visit)
 
   row = link / 4
-  asked = automaton.switches[@rows.id(row)]
-  symbol = asked.value_symbol(value_of(node.attributes, asked.attribute))
+  symbol = automaton.switches[@rows.id(row)].value_symbol(node.attributes)
   proof follows_an_answer(self, row, symbol, visit)
   @rows.link(row, symbol)
 }
@@ -118,12 +117,14 @@ internal inline fn Cache.follow(
   automaton: Automaton,
   link: Link,
   counts: Counts,
+  siblings: Siblings,
   visit: ProofOnly<Visit>,
   node: Node,
   edit words: FoundWords,
 ) -> Link {
   proved require @is_ready_for(visit, node) and identical(automaton, visit.automaton)
-  proved require counts.states == visit.legend.states and node.is_seen_by(automaton, counts)
+  proved require counts.states == visit.legend.states
+    and node.is_seen_by(automaton, counts, siblings)
   proved require is_question(link) and @suits(link, visit)
   proved require words.are_for(automaton, node.sight)
   claim @suits(result, visit) and (not is_question(result) or result / 4 > link / 4)
@@ -131,7 +132,7 @@ internal inline fn Cache.follow(
 
   row = link / 4
   question = Question { switch: @rows.id(row), argument: @rows.argument(row) }
-  symbol = question.symbol(automaton, counts, node, edit words)
+  symbol = question.symbol(automaton, counts, siblings, node, edit words)
   proof follows_an_answer(self, row, symbol, visit)
   @rows.link(row, symbol)
 }

@@ -1,7 +1,7 @@
 // What a table means, in the plainest terms. This is only for claims, and calls none of the code
 // that they judge.
 
-import ./attribute { Attribute, AttributeTest, Subject }
+import ./attribute { Attribute, ValueTest, Subject }
 import ./pattern { Capture, Move }
 
 // A rule whose pattern has been parsed. `mode_below` is none if it skips its node's descendants.
@@ -58,9 +58,9 @@ pub spec fn matches(moves: [Move], ancestry: [Level]) -> Bool {
     :any_depth => matches(before, ancestry) or matches(moves, above)
     :child(name) => level.node.name == name and matches(before, above)
     :any_child => matches(before, above)
-    :attribute(_) | :position(_) | :capture(_) => {
+    :value(_) | :position(_) | :capture(_) => {
       position = count_matches(before, above, level.earlier_siblings) + 1
-      matches(before, ancestry) and passes(move, tested_by(move, level.node.attributes), position)
+      matches(before, ancestry) and passes(move, tested_by(move, level), position)
     }
   }
 }
@@ -93,7 +93,7 @@ pub spec fn captures(moves: [Move], ancestry: [Level]) -> [Captured] {
       captures(moves, above)
     }
     :child(_) | :any_child => captures(before, above)
-    :attribute(_) | :position(_) => captures(before, ancestry)
+    :value(_) | :position(_) => captures(before, ancestry)
     :capture(capture) => {
       position = count_matches(before, above, level.earlier_siblings) + 1
       captures(before, ancestry) + captured_by(capture, level, position)
@@ -149,7 +149,7 @@ pub spec fn starts_with(text: [u8], prefix: [u8]) -> Bool {
   prefix.size <= text.size and every at in 0..prefix.size { text[at] == prefix[at] }
 }
 
-pub spec fn value_passes(test: AttributeTest, value: [u8]?) -> Bool {
+pub spec fn value_passes(test: ValueTest, value: [u8]?) -> Bool {
   text = value else return test.is_negated
   test.is_negated != match test.comparison {
     :exists => true
@@ -161,15 +161,15 @@ pub spec fn value_passes(test: AttributeTest, value: [u8]?) -> Bool {
 }
 
 // The value that a move tests, if it tests one.
-pub spec fn tested_by(move: Move, attributes: [Attribute]) -> [u8]? {
-  :attribute(test) = move else return none
-  value_of(attributes, test.name)
+pub spec fn tested_by(move: Move, level: Level) -> [u8]? {
+  :value(test) = move else return none
+  value_for(test.subject, level)
 }
 
 // Whether a node with this value and position gets past a move's test, if it has one.
 pub spec fn passes(move: Move, value: [u8]?, position: Int) -> Bool {
   match move {
-    :attribute(test) => value_passes(test, value)
+    :value(test) => value_passes(test, value)
     :position(range) => range.first <= position <= (range.last else position)
     :any_depth | :child(_) | :any_child | :capture(_) => true
   }

@@ -2,14 +2,14 @@
 
 import scan { Scanner }
 import unicode
-import ./attribute { AttributeTest, Comparison, Subject }
+import ./attribute { ValueTest, Comparison, Subject }
 
 // A step of a pattern is one or more moves. `//item` is `any_depth` and then `child("item")`.
 pub type Move =
   | any_depth  // Passes over any number of levels, including none.
   | child(Text)
   | any_child
-  | attribute(AttributeTest)
+  | value(ValueTest)
   | position(Positions)
   | capture(Capture)  // Every node passes this, even one that has nothing to capture.
 
@@ -28,6 +28,7 @@ pub type Source = value(Subject) | node_name | position
 // The name of the sibling whose value a move reads, if it reads one.
 pub fn sibling_read_by(move: Move) -> Str? {
   match move {
+    :value(ValueTest { subject: :before(name), .. }) => name
     :capture(Capture { source: :value(:before(name)), .. }) => name
     else => none
   }
@@ -138,19 +139,19 @@ fn read_subject(edit input: Scanner) -> Subject? {
 
 fn read_filter(edit input: Scanner) -> Move {
   claim input.remaining() <= old input.remaining()
-  claim if succeeds { result is :attribute(_) | :position(_) }
+  claim if succeeds { result is :value(_) | :position(_) }
 
   next = input.skip_to_token()
   if next is some('0'..='9') { return :position(read_positions(edit input)) }
-  if next == '@' or input.rest.starts_with("not") {
-    return :attribute(read_attribute_test(edit input))
+  if next == '@' or input.rest.starts_with("not") or input.rest.starts_with("before") {
+    return :value(read_value_test(edit input))
   }
 
   if input.rest.starts_with("last()") {
     fail error_at(input.offset(), "last() isn't known yet when a node opens")
   }
 
-  fail error_at(input.offset(), "expected an attribute test or a position")
+  fail error_at(input.offset(), "expected @attribute, before(name) or a position")
 }
 
 fn read_positions(edit input: Scanner) -> Positions {
@@ -170,14 +171,14 @@ fn read_number(edit input: Scanner) -> Int {
   input.eat_while(digits).to_int() else fail error_at(start, "this position is too large")
 }
 
-fn read_attribute_test(edit input: Scanner) -> AttributeTest {
+fn read_value_test(edit input: Scanner) -> ValueTest {
   is_negated = input.eat_token("not")
   if is_negated { expect_token(edit input, "(") }
-  expect_token(edit input, "@")
-  name = read_name(edit input)
+  subject = read_subject(edit input)
+    else fail error_at(input.offset(), "expected @attribute or before(name)")
   comparison = read_comparison(edit input)
   if is_negated { expect_token(edit input, ")") }
-  AttributeTest { name, comparison, is_negated }
+  ValueTest { subject, comparison, is_negated }
 }
 
 fn read_comparison(edit input: Scanner) -> Comparison {

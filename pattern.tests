@@ -72,14 +72,14 @@ test "outside ASCII, an unquoted name has any letter, mark or number, and nothin
 test "attribute tests follow their step, in order" {
   expect parse(`/a[@id] [ not ( @'b c' != "]" ) ]/*`) == [
     :child("a"),
-    :attribute(AttributeTest { name: "id", comparison: :exists }),
-    :attribute(AttributeTest { name: "b c", comparison: :differs("]"), is_negated: true }),
+    :value(ValueTest { subject: :attribute("id"), comparison: :exists }),
+    :value(ValueTest { subject: :attribute("b c"), comparison: :differs("]"), is_negated: true }),
     :any_child,
   ]
 }
 
 test "a broken attribute test is refused" {
-  expect refusal("/a[b]") == "3: expected an attribute test or a position"
+  expect refusal("/a[b]") == "3: expected @attribute, before(name) or a position"
   expect refusal("/a[@]") == "4: expected a name"
   expect refusal("/a[@b") == "5: expected ]"
   expect refusal("/a[@b=1]") == "6: expected a value in quotes"
@@ -106,7 +106,7 @@ test "a position is a number or a range" {
 test "a position that no node could be known to have is refused" {
   expect refusal(each("/a[0]", "/a[0..2]")) == "3: positions count from 1"
   expect refusal("/a[3..2]") == "3: this range has no positions"
-  expect refusal("/a[-1]") == "3: expected an attribute test or a position"
+  expect refusal("/a[-1]") == "3: expected @attribute, before(name) or a position"
   expect refusal("/a[last()]") == "3: last() isn't known yet when a node opens"
   expect refusal("/a[1..9223372036854775808]") == "6: this position is too large"
   expect refusal("/a[1.5]") == "4: expected ]"
@@ -143,4 +143,21 @@ test "a capture's before takes one name" {
   expect refusal("/a(x=before(b{each("/c", ",c", "[1]")}))") == "13: expected )"
   expect refusal("/a(x=before)") == "11: expected ("
   expect refusal("//a(x=@x, x=before(b))") == "10: two captures have this name"
+}
+
+test "a test can be of an earlier sibling" {
+  expect parse("/a[before('first name')][not(before(b)^='x')]") == [
+    :child("a"),
+    :value(ValueTest { subject: :before("first name"), comparison: :exists }),
+    :value(ValueTest { subject: :before("b"), comparison: :starts_with("x"), is_negated: true }),
+  ]
+}
+
+test "a test's before takes one name, and a child can't be tested" {
+  expect refusal("//a[before({each("", "*", "@b")})]") == "11: expected a name"
+  expect refusal("//a[before(b/c)]") == "12: expected )"
+  expect refusal("//a[before(b)~='x y']") == "15: ~= takes exactly one word"
+  expect refusal("//a[b='1']") == "4: expected @attribute, before(name) or a position"
+  expect refusal("//a[before='1']") == "10: expected ("
+  expect refusal("//a[not(b)]") == "8: expected @attribute or before(name)"
 }

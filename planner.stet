@@ -4,7 +4,7 @@
 
 part proofs/planner, proofs/script, proofs/plan_size
 
-import ./attribute { Attribute, value_of }
+import ./attribute { Attribute, Subject }
 import ./automaton {
   Automaton, CaptureId, ModeId, RuleId, StateId, SwitchId, Edge, is_edge, is_test, outranks,
 }
@@ -14,6 +14,7 @@ import ./dictionary { Number }
 import ./kept { Kept, Legend }
 import ./meaning
 import ./pattern { goes_down }
+import ./siblings { Siblings, subject_of }
 import ./switch { Symbol }
 
 // Chains of captures are held in a stack of registers, so that a plan can refer to them without
@@ -134,12 +135,13 @@ internal inline fn Question.symbol(
   self,
   automaton: Automaton,
   counts: Counts,
+  siblings: Siblings,
   node: Node,
   edit words: FoundWords,
 ) -> Symbol {
   proved require automaton.has_switches()
     and @is_valid(automaton, counts.states)
-    and node.is_seen_by(automaton, counts)
+    and node.is_seen_by(automaton, counts, siblings)
   proved require words.are_for(automaton, node.sight)
   claim words.are_for(automaton, node.sight)
   claim result < automaton.switches[@switch].symbol_count()
@@ -150,7 +152,7 @@ internal inline fn Question.symbol(
     return asked.position_symbol(counts.next_position(@argument, node.depth))
   }
 
-  value = value_of(node.attributes, asked.attribute)
+  value = siblings.find(automaton.names, asked.locator, node.attributes, node.depth)
   if @argument > 0 and asked.has_long_value(value) {
     words.answer(automaton, self, value, node.sight)
   } else {
@@ -184,10 +186,11 @@ internal fn Planner.make_plan(
   automaton: Automaton,
   parent: Context,
   node: Node,
+  siblings: Siblings,
   edit kept: Kept,
 ) {
   proved require automaton.is_valid() and is_context(automaton, parent.active)
-  proved require node.is_seen_by(automaton, kept.counts)
+  proved require node.is_seen_by(automaton, kept.counts, siblings)
   proved require kept.is_for(automaton) and are_old(parent.active)
   claim kept.only_knows_more_than(old kept) and kept.is_for(automaton)
   claim @plan.is_well_formed(automaton, kept.counts.states)
@@ -202,7 +205,8 @@ internal fn Planner.make_plan(
   // Questions wait until nothing else is left, since a rule that's found may make them needless.
   // Only one move leads to each state, so none is visited twice, and no sibling is counted twice.
   loop {
-    invariant kept.only_knows_more_than(old kept) and node.is_seen_by(automaton, kept.counts)
+    invariant kept.only_knows_more_than(old kept)
+      and node.is_seen_by(automaton, kept.counts, siblings)
 
     // Each state that the node could reach has been visited, ruled out or left for later.
     invariant @is_searching(automaton, parent, node, kept.counts.states)
@@ -218,7 +222,7 @@ internal fn Planner.make_plan(
     if not @pending.is_empty() {
       @visit_next(automaton, parent, node, edit kept)
     } else if not @questions.is_empty() {
-      @ask_next(automaton, parent, node, kept.counts, edit words)
+      @ask_next(automaton, parent, node, kept.counts, siblings, edit words)
     } else {
       break
     }
@@ -537,9 +541,10 @@ fn Planner.ask_next(
   parent: Context,
   node: Node,
   counts: Counts,
+  siblings: Siblings,
   edit words: FoundWords,
 ) {
-  proved require automaton.is_valid() and node.is_seen_by(automaton, counts)
+  proved require automaton.is_valid() and node.is_seen_by(automaton, counts, siblings)
   proved require words.are_for(automaton, node.sight)
   proved require @pending.is_empty() and @questions.size > 0 and @is_paid_for()
   proved require @is_searching(automaton, parent, node, counts.states)
@@ -564,14 +569,14 @@ fn Planner.ask_next(
     return
   }
 
-  symbol = question.symbol(automaton, counts, node, edit words)
-  if asked.tests_positions() or not node.attributes.is_empty() {
+  symbol = question.symbol(automaton, counts, siblings, node, edit words)
+  if not (asked.tests_attributes() and node.attributes.is_empty()) {
     @plan.answers.push(Answer { question, symbol })
   }
 
   asked.find_targets(
     symbol,
-    value_of(node.attributes, asked.attribute),
+    siblings.find(automaton.names, asked.locator, node.attributes, node.depth),
     proof_only(question.argument),
     proof_only(counts.reached(automaton.owners[question.switch], node.depth) + 1),
     edit @found,

@@ -311,7 +311,8 @@ fn Stack.find_action(
     invariant not cache.is_action(link) and @cache.suits(link, visit)
     decreases if link == no_link { 0 } else { Link.max_value() - link / 4 }
 
-    link = @cache.follow(automaton, link, @kept.counts, proof_only(visit), node, edit words)
+    link =
+      @cache.follow(automaton, link, @kept.counts, @siblings, proof_only(visit), node, edit words)
     if cache.is_action(link) { return link }
   }
 
@@ -325,7 +326,7 @@ fn Stack.learn(edit self, automaton: Automaton, node: Node) -> Link {
 
   if @cache.bytes() > @cache_limit { @restart_cache(automaton) }
   parent = @top().row
-  @planner.make_plan(automaton, @cache.context(parent), node, edit @kept)
+  @planner.make_plan(automaton, @cache.context(parent), node, @siblings, edit @kept)
   proof {
     cache.stays_valid(@cache, automaton, (old @kept).legend(), @kept.legend())
     kept.knowing_preserves(old @kept, @kept, @frames.size)

@@ -3,39 +3,45 @@
 
 part proofs/switch
 
-import ./attribute { AttributeTest }
+import ./attribute { Attribute, Subject, ValueTest, value_of }
 import ./automaton { StateId }
-import ./dictionary { Dictionary, Needle }
+import ./dictionary { Dictionary }
 import ./meaning
 import ./pattern { Move, Positions }
 import ./prefixes { Prefixes }
+import ./siblings { Locator, subject_of }
 import ./sorting
 
 pub type Symbol = u32
 
-// A move that tests an attribute or a position.
+// A move that tests a value or a position.
 pub data Test { source: StateId, move: read Move, target: StateId }
 
-data Branch { test: AttributeTest, target: StateId }
+data Branch { test: ValueTest, target: StateId }
 data PositionBranch { positions: Positions, target: StateId }
 
-// A state's tests share a switch if they're in the same family. The text is an attribute's name.
-pub type Family = value(Str) | prefix(Str) | word(Str) | absent_word(Str, word: Str) | position
+// A state's tests share a switch if they're in the same family.
+pub type Family =
+  | value(Subject)
+  | prefix(Subject)
+  | word(Subject)
+  | absent_word(Subject, word: Str)
+  | position
 
 pub fn family_of(move: Move) -> Family {
-  :attribute(test) = move else return :position
+  :value(test) = move else return :position
   match test.comparison {
-    :exists | :equals(_) | :differs(_) => :value(test.name)
-    :starts_with(_) => :prefix(test.name)
+    :exists | :equals(_) | :differs(_) => :value(test.subject)
+    :starts_with(_) => :prefix(test.subject)
     :has_word(word) => if test.is_negated {
-      :absent_word(test.name, word)
+      :absent_word(test.subject, word)
     } else {
-      :word(test.name)
+      :word(test.subject)
     }
   }
 }
 
-// The symbol is 0 if the attribute is missing, and otherwise as below. Operands count from 1.
+// The symbol is 0 if the value is missing, and otherwise as below. Operands count from 1.
 type Lookup =
   | value(Dictionary)  // One more than the number of the operand that it equals.
   | prefix(Prefixes)  // The number of the longest operand that it starts with.
@@ -43,8 +49,8 @@ type Lookup =
   | position(ends: List<Int>, branches: List<PositionBranch>)  // How many ends it's beyond.
 
 pub type Switch {
-  // It's given this attribute's value, unless it tests positions.
-  pub readonly attribute: Needle,
+  // Where to find the value that it tests, unless it tests positions.
+  pub readonly locator: Locator,
   lookup: Lookup,
 
   // Where its most promising test leads.
@@ -61,7 +67,7 @@ pub type Switch {
 }
   claim @checks.size > 0 and @first_target == @checks[0].target
   claim has_one_place_for_each(@checks)
-  claim is_built_from(@checks, @attribute.text, @lookup, @targets, @others)
+  claim is_built_from(@checks, subject_of(@locator), @lookup, @targets, @others)
 
 // The tests have to be of one family, with the most promising first. Words are numbered in that
 // order.
@@ -70,7 +76,7 @@ internal fn Switch.new(tests: [Test]) -> Switch {
   proved require has_one_place_for_each(checks_of(tests))
   claim result.checks == checks_of(tests)
 
-  :attribute(first) = tests[0].move else return of_positions(tests)
+  :value(first) = tests[0].move else return of_positions(tests)
   spec checks = checks_of(tests)
   texts = operands_of(tests, first)
   operands = Dictionary.new(texts)
@@ -81,7 +87,7 @@ internal fn Switch.new(tests: [Test]) -> Switch {
     invariant has_targets(checks, at, texts, first_symbol, targets)
     invariant has_others(checks, at, others)
 
-    :attribute(test) = move else never
+    :value(test) = move else never
     prove checks[at].move == move and checks[at].target == target
     if test.wanted() is some(operand) {
       targets[first_symbol + operands.number_of(operand) - 1] = target
@@ -97,7 +103,7 @@ internal fn Switch.new(tests: [Test]) -> Switch {
   }
 
   Switch {
-    attribute: Needle.new(first.name),
+    locator: siblings.locator_for(first.subject),
     lookup,
     first_target: tests[0].target,
     targets,
@@ -107,9 +113,9 @@ internal fn Switch.new(tests: [Test]) -> Switch {
 }
 
 // Lists each of the tests' operands once, in the order that their lookup needs.
-fn operands_of(tests: [Test], first: AttributeTest) -> List<Str> {
+fn operands_of(tests: [Test], first: ValueTest) -> List<Str> {
   from tests
-  proved require tests.size > 0 and tests[0].move == :attribute(first)
+  proved require tests.size > 0 and tests[0].move == :value(first)
   proved require are_one_family(checks_of(tests)) and has_one_place_for_each(checks_of(tests))
   claim dictionary.are_distinct(result) and has_operands(checks_of(tests), result)
   claim if first.comparison is :starts_with(_) { result.size > 0 and prefixes.are_in_order(result) }
@@ -125,7 +131,7 @@ fn operands_of(tests: [Test], first: AttributeTest) -> List<Str> {
     invariant if first.comparison is :has_word(_) { are_words_of(checks[..at], operands.keys()) }
 
     prove checks[at].move == test.move
-    if test.move is :attribute(each) and each.comparison.operand() is some(operand) {
+    if test.move is :value(each) and each.comparison.operand() is some(operand) {
       operands.add(operand)
     }
   }
@@ -156,7 +162,7 @@ fn of_positions(tests: [Test]) -> Switch {
   if ends.size >= Symbol.max_value() { panic("a step has fewer than 2^31 positions") }
 
   Switch {
-    attribute: Needle.new(""),
+    locator: siblings.locator_for(:attribute("")),
     first_target: tests[0].target,
     targets: List<StateId?>.filled(ends.size + 1, none),
     lookup: :position(ends, branches),
@@ -172,17 +178,29 @@ pub fn Switch.symbol_count(self) -> Size {
 
 pub fn Switch.tests_positions(self) -> Bool { @lookup is :position(_, _) }
 
-pub fn Switch.tests_values(self) -> Bool { @lookup is :value(_) }
+pub fn Switch.tests_attributes(self) -> Bool {
+  not @tests_positions() and @locator is :attribute(_)
+}
 
-internal inline fn Switch.value_symbol(self, value: Str?) -> Symbol {
+// Whether it looks up an attribute's whole value, which is what most switches do.
+pub fn Switch.tests_values(self) -> Bool { @lookup is :value(_) and @locator is :attribute(_) }
+
+internal inline fn Switch.value_symbol(self, attributes: [Attribute]) -> Symbol {
   proved require @tests_values()
+  spec value = if @locator is :attribute(key) {
+    meaning.value_of(attributes, key.text)
+  } else {
+    none
+  }
+
   claim result < @symbol_count()
   claim every after: Symbol {
     every position: Int { @gives(result, value, after, position) }
   }
 
   :value(values) = @lookup else never
-  values.number_of(value else return 0) + 1
+  :attribute(name) = @locator else never
+  values.number_of(value_of(attributes, name) else return 0) + 1
 }
 
 internal inline fn Switch.position_symbol(self, position: Int) -> Symbol {

@@ -14,7 +14,7 @@ spec fn start_edge() -> Edge {
   Edge { source: StateId(0), move: :any_child, name: 0, capture: 0, path: [] }
 }
 
-pub spec fn is_test(move: Move) -> Bool { move is :attribute(_) | :position(_) }
+pub spec fn is_test(move: Move) -> Bool { move is :value(_) | :position(_) }
 
 pub spec fn counts(move: Move) -> Bool {
   move is :position(_) | :capture(Capture { source: :position, .. })

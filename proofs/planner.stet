@@ -2,17 +2,33 @@ part of planner
 
 // All that a test can find out about a node. For each state, it has the position that the node
 // would have among the siblings that reach it.
-pub spec data Sight { attributes: List<Attribute>, positions: List<Int> }
+pub spec data Sight {
+  attributes: List<Attribute>,
+  positions: List<Int>,
+  siblings: Siblings,
+  depth: Int,
+}
 
 pub spec fn Sight.position(self, state: Int) -> Int { max(@positions.get(state) else 1, 1) }
 
-// The value that a switch tests.
-pub spec fn Sight.value_for(self, automaton: Automaton, switch: SwitchId) -> [u8]? {
-  meaning.value_of(@attributes, (try automaton.switches.get(switch)).attribute.text)
+pub spec fn Sight.value_of(self, automaton: Automaton, subject: Subject) -> [u8]? {
+  @siblings.value_for(automaton.names, subject, @attributes, @depth)
 }
 
-pub spec fn Node.is_seen_by(self, automaton: Automaton, counts: Counts) -> Bool {
+// The value that a switch tests.
+pub spec fn Sight.value_for(self, automaton: Automaton, switch: SwitchId) -> [u8]? {
+  @value_of(automaton, subject_of((try automaton.switches.get(switch)).locator))
+}
+
+pub spec fn Node.is_seen_by(
+  self,
+  automaton: Automaton,
+  counts: Counts,
+  siblings: Siblings,
+) -> Bool {
   @sight.attributes == @attributes
+    and identical(@sight.siblings, siblings)
+    and @sight.depth == @depth
     and @depth > 0
     and @depth >= counts.deepest()
     and every state: StateId {
@@ -55,7 +71,11 @@ pub spec fn Sight.passes(self, automaton: Automaton, target: Int) -> Bool {
   0 <= target < automaton.edges.size
     and meaning.passes(
       automaton.edges[target].move,
-      meaning.tested_by(automaton.edges[target].move, @attributes),
+      if automaton.edges[target].move is :value(test) {
+        @value_of(automaton, test.subject)
+      } else {
+        none
+      },
       @position(Int(automaton.edges[target].source)),
     )
 }
@@ -763,7 +783,7 @@ proof fn answer_is_fair(
   spec asked = automaton.switches[answer.question.switch]
 
   require answers
-    == if asked.tests_positions() or not node.attributes.is_empty() {
+    == if not (asked.tests_attributes() and node.attributes.is_empty()) {
       before + [answer]
     } else {
       before

@@ -67,6 +67,8 @@ pub spec fn Stack.sight_of(self, automaton: Automaton, attributes: [Attribute]) 
 
   Sight {
     attributes,
+    siblings: @siblings,
+    depth: @frames.size,
     positions: range_list(0, min(automaton.states.size, 1 << 32))
       .map(state => { @kept.counts.reached(StateId(state), @frames.size) + 1 }),
   }
@@ -86,7 +88,7 @@ spec fn Stack.is_ready_for(self, automaton: Automaton, node: Node) -> Bool {
   automaton.is_valid()
     and @is_valid(automaton)
     and @descend()
-    and node.is_seen_by(automaton, @kept.counts)
+    and node.is_seen_by(automaton, @kept.counts, @siblings)
     and node.name <= automaton.names.texts.size
 }
 

@@ -61,7 +61,7 @@ pub spec fn Switch.selects(self, symbol: Int, move: Move) -> Bool {
     )
   }
 
-  :attribute(test) = move else return false
+  :value(test) = move else return false
   if symbol == 0 { return test.is_negated }
 
   texts = texts_of(@lookup)
@@ -145,9 +145,9 @@ pub spec fn are_one_family(checks: [Check]) -> Bool {
 }
 
 pub spec fn are_related(one: Move, other: Move) -> Bool {
-  :attribute(test) = one else return one is :position(_) and other is :position(_)
-  :attribute(first) = other else return false
-  test.name == first.name and match test.comparison {
+  :value(test) = one else return one is :position(_) and other is :position(_)
+  :value(first) = other else return false
+  test.subject == first.subject and match test.comparison {
     :exists | :equals(_) | :differs(_) => first.comparison is :exists | :equals(_) | :differs(_)
     :starts_with(_) => first.comparison is :starts_with(_)
     :has_word(_) => {
@@ -158,7 +158,7 @@ pub spec fn are_related(one: Move, other: Move) -> Bool {
 }
 
 spec fn operand_of(move: Move) -> Text? {
-  :attribute(test) = move else return none
+  :value(test) = move else return none
   match test.comparison {
     :exists => none
     :equals(text) | :differs(text) | :starts_with(text) | :has_word(text) => text
@@ -166,7 +166,7 @@ spec fn operand_of(move: Move) -> Text? {
 }
 
 spec fn wanted_by(move: Move) -> Text? {
-  if move is :attribute(test) and not test.is_negated and test.comparison is not :differs(_) {
+  if move is :value(test) and not test.is_negated and test.comparison is not :differs(_) {
     operand_of(move)
   } else {
     none
@@ -187,7 +187,7 @@ spec fn first_symbol_of(lookup: Lookup) -> Int {
 
 spec fn is_built_from(
   checks: [Check],
-  name: Str,
+  subject: Subject,
   lookup: Lookup,
   targets: [StateId?],
   others: [Branch],
@@ -204,7 +204,7 @@ spec fn is_built_from(
   texts = texts_of(lookup)
   targets.size == first_symbol_of(lookup) + texts.size <= 1 << 32
     and (every check in checks {
-      suits(check.move, name, lookup) and (checks.size == 1 or not is_absent_word(check.move))
+      suits(check.move, subject, lookup) and (checks.size == 1 or not is_absent_word(check.move))
     })
     and has_operands(checks, texts)
     and (lookup is not :word(_) or are_words_of(checks, texts))
@@ -212,9 +212,9 @@ spec fn is_built_from(
     and has_others(checks, checks.size, others)
 }
 
-spec fn suits(move: Move, name: Str, lookup: Lookup) -> Bool {
-  :attribute(test) = move else return false
-  test.name == name and match test.comparison {
+spec fn suits(move: Move, subject: Subject, lookup: Lookup) -> Bool {
+  :value(test) = move else return false
+  test.subject == subject and match test.comparison {
     :exists | :equals(_) | :differs(_) => lookup is :value(_)
     :starts_with(_) => lookup is :prefix(_)
     :has_word(_) => lookup is :word(_)
@@ -222,7 +222,7 @@ spec fn suits(move: Move, name: Str, lookup: Lookup) -> Bool {
 }
 
 spec fn is_absent_word(move: Move) -> Bool {
-  move is :attribute(test) and test.is_negated and test.comparison is :has_word(_)
+  move is :value(test) and test.is_negated and test.comparison is :has_word(_)
 }
 
 spec fn has_operands(checks: [Check], texts: [Str]) -> Bool {
@@ -268,7 +268,7 @@ spec fn has_others(checks: [Check], count: Int, others: [Branch]) -> Bool {
     and (every branch in others {
       any at in 0..count {
         checks[at].target == branch.target
-          and checks[at].move == :attribute(branch.test)
+          and checks[at].move == :value(branch.test)
           and wanted_by(checks[at].move) is none
       }
     })

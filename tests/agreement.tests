@@ -19,14 +19,19 @@ const operators: List<Text> = ["", "=", "=", "!=", "^=", "~="]
 fn pick(edit rng: Rng, choices: [Text]) -> Text { choices[rng.below(choices.size)] }
 
 fn random_filter(edit rng: Rng) -> Filter {
-  if rng.chance(0.5) {
+  if rng.chance(0.4) {
     first = rng.between(1, 3)
     return :position(first, if rng.chance(0.3) { none } else { first + rng.below(3) })
   }
 
   operator = pick(edit rng, operators)
   operand = pick(edit rng, if operator == "~=" { words } else { values })
-  :attribute(pick(edit rng, attribute_names), operator, operand, rng.chance(0.3))
+  is_negated = rng.chance(0.3)
+  if rng.chance(0.4) {
+    :before(pick(edit rng, ["a", "key"]), operator, operand, is_negated)
+  } else {
+    :attribute(pick(edit rng, attribute_names), operator, operand, is_negated)
+  }
 }
 
 // The step's number keeps the names of a pattern's captures apart.
@@ -371,6 +376,8 @@ fn similar_filters() -> List<Filter> {
         filters.push(:attribute(name, operator, operand, is_negated))
       }
     }
+
+    filters += [:before("a", operator, "1", false), :before("key", operator, "1", false)]
   }
 
   filters + sources.map(source => Filter.capture("p", source))
@@ -392,15 +399,18 @@ test "no two filters on the same step are mistaken for each other" {
   }
 }
 
-// Every pattern starts with `//*` and a test, most often the same kind of test of one attribute.
+// Every pattern starts with `//*` and a test, most often the same kind of test of one value.
 fn crowded_rules(edit rng: Rng) -> List<ModelRule> {
+  is_of_a_sibling = rng.chance(0.4)
   operator = pick(edit rng, operators)
   rules = List.filled_by(rng.between(2, 12), _ => {
     operand = pick(edit rng, if operator == "~=" { words } else { values })
-    filter: Filter = if rng.chance(0.7) {
-      :attribute("x", operator, operand, rng.chance(0.1))
-    } else {
+    filter: Filter = if rng.chance(0.3) {
       random_filter(edit rng)
+    } else if is_of_a_sibling {
+      :before("a", operator, operand, rng.chance(0.1))
+    } else {
+      :attribute("x", operator, operand, rng.chance(0.1))
     }
 
     var steps: List<Step> = [Step { is_any_depth: true, name: none, filters: [filter] }]

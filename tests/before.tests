@@ -134,3 +134,51 @@ test "a node can still be named before" {
   expect winners_of("before", read([rule("/a/before(x=@y)")], `<a><before y="1"/></a>`))
     == ["0 x=1"]
 }
+
+test "a page's revisions are skipped or read by its earlier fields" {
+  answers = read(
+    [rule("/wiki/page/revision[before(ns)='0'](title=before(title))/text")],
+    "<wiki><page><title>{each("Ant", "A||nt")}</title><ns>0</ns><id>7</id>"
+      + "<revision><text/></revision></page>"
+      + "<page><title>Talk:Ant</title><ns>1</ns><revision><text/></revision></page>"
+      + "<page><revision><text/></revision></page></wiki>",
+  )
+
+  expect winners_of("text", answers) == ["0 title=Ant", "-", "-"]
+  expect answers.count(answer => answer.winner != "-") == 1
+  expect descends_of("revision", answers) == [true, false, false]
+  for answer in answers.filter(answer => answer.name != "revision") {
+    expect answer.descend == ["wiki", "page", "title", "ns"].has(answer.name)
+  }
+}
+
+// Lists the `v`s that match a step, from 1.
+fn matching(tests: Str) -> List<Int> {
+  answers = read([rule("/r/v{tests}")], `<r><v k="a b"/><k>a b</k><v/><k> a b</k><v/></r>`)
+  [1, 2, 3].filter(number => winners_of("v", answers)[number - 1] == "0")
+}
+
+test "each kind of test can be of a sibling's value" {
+  expect matching("[before(k)]") == [2, 3]
+  expect matching("[before(k)='a b']") == [2]
+  expect matching("[before(k)!='a b']") == [3]
+  expect matching("[before(k)^='a']") == [2]
+  expect matching("[before(k)~='b']") == [2, 3]
+  expect matching("[not(before(k)='a b')]") == [1, 3]
+}
+
+test "a position counts the siblings that passed the tests of values before it" {
+  expect matching("[before(k)][2]") == [3]
+  expect matching("[2][before(k)]") == [2]
+}
+
+test "an attribute and a sibling of one name aren't mistaken for each other" {
+  expect matching("[@k='a b'][not(before(k))]") == [1]
+
+  answers = read(
+    [rule("/v[@k='1']"), rule("/v[before(k)='1']"), rule("/v[before(k)='2']"), rule("/v[@k='2']")],
+    `<v k="2"/><k>1</k><v k="2"/><k>2</k><v/><v k="1"/>`,
+  )
+
+  expect winners_of("v", answers) == ["3", "1", "2", "0"]
+}

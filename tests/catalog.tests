@@ -8,7 +8,7 @@ import ./model { Filter, ModelRule, Node, Step, Walk }
 fn filter_of(move: Move) -> Filter? {
   match move {
     :any_depth | :child(_) | :any_child => none
-    :attribute(test) => {
+    :value(test) => {
       operator: Str = match test.comparison {
         :exists => ""
         :equals(_) => "="
@@ -17,7 +17,11 @@ fn filter_of(move: Move) -> Filter? {
         :has_word(_) => "~="
       }
 
-      :attribute(test.name, operator, test.comparison.operand() else "", test.is_negated)
+      operand = test.comparison.operand() else ""
+      match test.subject {
+        :attribute(name) => :attribute(name, operator, operand, test.is_negated)
+        :before(name) => :before(name, operator, operand, test.is_negated)
+      }
     }
     :position(positions) => :position(positions.first, positions.last)
     :capture(capture) => :capture(capture.name, match capture.source {

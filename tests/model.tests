@@ -3,6 +3,7 @@
 
 pub type Filter =
   | attribute(name: Text, operator: Text, operand: Text, is_negated: Bool)
+  | before(name: Text, operator: Text, operand: Text, is_negated: Bool)
   | position(first: Int, last: Int?)
   | capture(name: Text, source: Text)
 
@@ -32,8 +33,10 @@ pub fn pattern_text(steps: [Step]) -> Text {
 
 fn filter_text(filter: Filter) -> Text {
   match filter {
-    :attribute(name, operator, operand, is_negated) => {
-      test = if operator == "" { "@{name}" } else { "@{name}{operator}'{operand}'" }
+    :attribute(name, operator, operand, is_negated)
+        | :before(name, operator, operand, is_negated) => {
+      subject = if filter is :before(_, _, _, _) { "before({name})" } else { "@{name}" }
+      test = if operator == "" { subject } else { "{subject}{operator}'{operand}'" }
       if is_negated { "[not({test})]" } else { "[{test}]" }
     }
     :position(first, none) => "[{first}..]"
@@ -52,8 +55,11 @@ fn value_before(earlier: [Sibling], name: Str) -> Text? {
 
 // The name that a filter has in a `before`.
 pub fn name_before(filter: Filter) -> Text? {
-  :capture(_, source) = filter else return none
-  (try source.strip_prefix("before(")).trim_suffix(")")
+  match filter {
+    :before(name, _, _, _) => name
+    :capture(_, source) => (try source.strip_prefix("before(")).trim_suffix(")")
+    :attribute(_, _, _, _) | :position(_, _) => none
+  }
 }
 
 fn compares(value: Text?, operator: Str, operand: Str) -> Bool {
@@ -76,17 +82,20 @@ fn fit(step: Step, level: Level) -> Captures? {
   if step.name is some(name) and name != level.node.name { return none }
 
   var found: Captures = []
-  var siblings = level.earlier_siblings
-    .map(sibling => sibling.node)
-    .filter(node => step.name is none or step.name == node.name)
+
+  // These are positions among the earlier siblings.
+  earlier = level.earlier_siblings
+  var siblings = List
+    .filled_by(earlier.size, at => at)
+    .filter(at => step.name is none or step.name == earlier[at].node.name)
   for filter in step.filters {
-    if not passes(filter, level.node, siblings.size + 1) { return none }
+    if not passes(filter, level.node, earlier, siblings.size + 1) { return none }
     if filter is :capture(name, source) {
       value: Text? = match source {
         "name()" => level.node.name
         "position()" => "{siblings.size + 1}"
         else => match name_before(filter) {
-          some(key) => value_before(level.earlier_siblings, key)
+          some(key) => value_before(earlier, key)
           none => level.node.attribute(source.trim_prefix("@"))
         }
       }
@@ -94,9 +103,9 @@ fn fit(step: Step, level: Level) -> Captures? {
       if value is some(text) { found.push((name, text)) }
     }
 
-    var kept = List<Node>()
-    for index, node in siblings {
-      if passes(filter, node, index + 1) { kept.push(node) }
+    var kept = List<Int>()
+    for index, at in siblings {
+      if passes(filter, earlier[at].node, earlier[..at], index + 1) { kept.push(at) }
     }
 
     siblings = kept
@@ -105,10 +114,13 @@ fn fit(step: Step, level: Level) -> Captures? {
   found
 }
 
-fn passes(filter: Filter, node: Node, position: Int) -> Bool {
+fn passes(filter: Filter, node: Node, earlier: [Sibling], position: Int) -> Bool {
   match filter {
     :attribute(name, operator, operand, is_negated) => {
       compares(node.attribute(name), operator, operand) != is_negated
+    }
+    :before(name, operator, operand, is_negated) => {
+      compares(value_before(earlier, name), operator, operand) != is_negated
     }
     :position(first, last) => first <= position <= (last else position)
     :capture(_, _) => true

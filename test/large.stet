@@ -6,6 +6,7 @@ import random
 import tasks
 
 const megabyte = 1 << 20
+const shop_memory = megabyte / 8
 
 fn rule(pattern: Str) -> Rule<Int> { Rule { pattern, outcome: 0 } }
 
@@ -100,6 +101,61 @@ fn drawn_captures(nodes: Int) -> Int {
   matches
 }
 
+// Opens and closes a node that has only this text.
+fn field(edit matcher: Matcher<Int>, name: Str, text: Str) {
+  _ = matcher.open(name)
+  matcher.text(text)
+  matcher.close()
+}
+
+// 100 MB of text that no pattern reads, or that isn't a value since its node has children.
+type Bulk = nothing | long_note | sku_with_children
+
+// Every other item is live, and the one in the middle begins with the bulk. Returns the number of
+// prices that won with their own item's SKU.
+fn shop(items: Int, bulk: Bulk) -> Int {
+  rules = [rule("/shop/item/price[before(status)='live'](sku=before(sku))")].list()
+  var matcher = RuleTable.new(rules).matcher(), matches = 0, sku = ""
+  _ = matcher.open("shop")
+  for number in 0..items {
+    _ = matcher.open("item")
+    if number == items / 2 { read_bulk(edit matcher, bulk) }
+
+    sku.clear()
+    sku.add_int(number)
+    field(edit matcher, "sku", sku)
+    field(edit matcher, "status", if number % 2 == 0 { "live" } else { "gone" })
+    if matcher.open("price").winner is some(winner) {
+      if winner.captures.get("sku") != sku or number % 2 != 0 { panic("item {number} is wrong") }
+      matches += 1
+    }
+
+    for _ in 0..2 { matcher.close() }
+  }
+
+  matches
+}
+
+fn read_bulk(edit matcher: Matcher<Int>, bulk: Bulk) {
+  piece = "x".repeat(1000)
+  match bulk {
+    :nothing => return
+    :long_note => {
+      _ = matcher.open("note")
+      for _ in 0..100_000 { matcher.text(piece) }
+    }
+    :sku_with_children => {
+      _ = matcher.open("sku")
+      for _ in 0..1_000_000 {
+        _ = leaf(edit matcher, "b")
+        matcher.text(piece[..100])
+      }
+    }
+  }
+
+  matcher.close()
+}
+
 fn measure<E: Copy>(
   title: Str,
   memory: Int,
@@ -149,6 +205,17 @@ fn main() {
   measure("100,000 nodes of drawn words", 5 * megabyte, 100_000, () => drawn_words(100_000))
   measure("500,000 pairs of names", 6 * megabyte, 500_000, () => wide_rows())
   measure("20,000 nodes of drawn captures", 4 * megabyte, 20_000, () => drawn_captures(20_000))
+
+  // A thousand items and a million get the same limit.
+  measure("1,000 items that have fields", shop_memory, 500, () => shop(1000, :nothing))
+  for bulk in Bulk.all {
+    measure(
+      "1 million items that have fields, and {bulk.name}",
+      shop_memory,
+      500_000,
+      () => shop(1_000_000, bulk),
+    )
+  }
 
   measure("1 million levels", 320 * megabyte, 999_998, () => {
     chain([rule("//a(id=@id)//a[1]//a")], 1_000_000)

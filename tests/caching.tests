@@ -56,3 +56,25 @@ test "a cache holds 2 MB before it starts again, and then works as it did" {
 
   expect restarts > 0
 }
+
+test "items that differ in the values that a pattern reads aren't worked out afresh" {
+  pattern = "/shop/item/price[before(status)='live'](sku=before(sku))"
+  var matcher = RuleTable.new([Rule { pattern, outcome: 0 }]).matcher()
+  _ = matcher.open("shop")
+  for number in 0..10_000 {
+    is_live = number % 2 == 0
+    _ = matcher.open("item")
+    for (name, text) in [("sku", "s{number}"), ("status", if is_live { "live" } else { "gone" })] {
+      _ = matcher.open(name)
+      matcher.text(text)
+      matcher.close()
+    }
+
+    winner = matcher.open("price").winner
+    expect winner?.captures.get("sku") == if is_live { "s{number}" } else { none }
+    for _ in 0..2 { matcher.close() }
+
+    // The shop, the first item and its children, and the first price that isn't live.
+    expect plans_made(matcher) == if number == 0 { 5 } else { 6 }
+  }
+}

@@ -4,7 +4,7 @@
 
 part proofs/planner, proofs/script, proofs/plan_size
 
-import ./attribute { Attribute, Subject }
+import ./attribute { Attribute, Subject, value_of }
 import ./automaton {
   Automaton, CaptureId, ModeId, RuleId, StateId, SwitchId, Edge, is_edge, is_test, outranks,
 }
@@ -149,36 +149,44 @@ internal inline fn Question.symbol(
 
   asked = automaton.switches[@switch]
   if asked.tests_positions() {
-    return asked.position_symbol(counts.next_position(@argument, node.depth))
-  }
-
-  value = siblings.find(automaton.names, asked.locator, node.attributes, node.depth)
-  if @argument > 0 and asked.has_long_value(value) {
-    words.answer(automaton, self, value, node.sight)
+    asked.position_symbol(counts.next_position(@argument, node.depth))
+  } else if asked.locator is :attribute(name) and @argument == 0 {
+    asked.symbol_for(value_of(node.attributes, name), 0)
   } else {
-    asked.symbol_for(value, @argument)
+    @other_symbol(automaton, siblings, node.attributes, node.depth, node.sight, edit words)
   }
 }
 
-fn FoundWords.answer(
-  edit self,
+// Answers a question about a sibling, or about a later word. Inlining this would slow the others.
+fn Question.other_symbol(
+  self,
   automaton: Automaton,
-  question: Question,
-  value: Str?,
+  siblings: Siblings,
+  attributes: [Attribute],
+  depth: Size,
   sight: ProofOnly<Sight>,
+  edit words: FoundWords,
 ) -> Symbol {
-  proved require question.switch < automaton.switches.size and @are_for(automaton, sight)
-  proved require automaton.switches[question.switch].tests_words()
-  proved require value == sight.value_for(automaton, question.switch)
-  claim @are_for(automaton, sight)
-  claim result < automaton.switches[question.switch].symbol_count()
+  proved require @switch < automaton.switches.size and words.are_for(automaton, sight)
+  proved require not automaton.switches[@switch].tests_positions()
+  proved require sight.is_of(attributes, siblings, depth)
+  claim words.are_for(automaton, sight)
+  claim result < automaton.switches[@switch].symbol_count()
   claim every position: Int {
-    automaton.switches[question.switch].gives(result, value, question.argument, position)
+    automaton.switches[@switch].gives(
+      result,
+      sight.value_for(automaton, @switch),
+      @argument,
+      position,
+    )
   }
 
-  asked = automaton.switches[question.switch]
-  numbers = @by_switch.get_or_insert_by(question.switch, () => asked.words_in(value))
-  asked.word_after(numbers, proof_only(value), question.argument)
+  asked = automaton.switches[@switch]
+  value = siblings.find(automaton.names, asked.locator, attributes, depth)
+  if @argument == 0 or not asked.has_long_value(value) { return asked.symbol_for(value, @argument) }
+
+  numbers = words.by_switch.get_or_insert_by(@switch, () => asked.words_in(value))
+  asked.word_after(numbers, proof_only(value), @argument)
 }
 
 internal fn Planner.make_plan(
@@ -232,7 +240,8 @@ internal fn Planner.make_plan(
   spec searched = self
   spec states = kept.counts.states
   @find_next_context(automaton, parent)
-  @plan.is_read = parent.active.any(reached => automaton.reads.has((reached.state, node.name)))
+  @plan.is_read = not automaton.reads.is_empty()
+    and parent.active.any(reached => automaton.reads.has((reached.state, node.name)))
   spec merged = @plan
   @plan.wanted = proof_only(recipes_of(@offered, @plan.next.active))
   proof {

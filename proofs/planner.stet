@@ -11,6 +11,10 @@ pub spec data Sight {
 
 pub spec fn Sight.position(self, state: Int) -> Int { max(@positions.get(state) else 1, 1) }
 
+pub spec fn Sight.is_of(self, attributes: [Attribute], siblings: Siblings, depth: Int) -> Bool {
+  @attributes == attributes and identical(@siblings, siblings) and @depth == depth
+}
+
 pub spec fn Sight.value_of(self, automaton: Automaton, subject: Subject) -> [u8]? {
   @siblings.value_for(automaton.names, subject, @attributes, @depth)
 }
@@ -26,9 +30,7 @@ pub spec fn Node.is_seen_by(
   counts: Counts,
   siblings: Siblings,
 ) -> Bool {
-  @sight.attributes == @attributes
-    and identical(@sight.siblings, siblings)
-    and @sight.depth == @depth
+  @sight.is_of(@attributes, siblings, @depth)
     and @depth > 0
     and @depth >= counts.deepest()
     and every state: StateId {

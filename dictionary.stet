@@ -50,6 +50,7 @@ pub type Dictionary {
   buckets: List<Number>,
   entries: List<Entry>,
   long_texts: Map<Text, Number>,
+  longest: Size,
   pub readonly texts: ProofOnly<List<Text>>,
 }
   claim @texts.size < Number.max_value()
@@ -57,6 +58,7 @@ pub type Dictionary {
   claim are_distinct(@texts)
   claim has_short_texts(@buckets, @entries, @texts, @texts.size)
   claim has_long_texts(@long_texts, @texts, @texts.size)
+  claim every text in @texts { text.size <= @longest }
 
 pub spec fn are_distinct(texts: [[u8]]) -> Bool {
   every later in 0..texts.size {
@@ -80,11 +82,13 @@ internal fn Dictionary.new(texts: [Str]) -> Dictionary {
 
   var buckets = List.filled(texts.size * buckets_per_text + 1, Number(0))
   var entries = List.filled(texts.size + 1, Entry { packed: pack(""), next_in_bucket: 0 })
-  var long_texts = Map<Text, Number>()
+  var long_texts = Map<Text, Number>(), longest: Size = 0
   for at, text in texts {
     invariant at < Number.max_value()
     invariant has_short_texts(buckets, entries, texts, at)
+    invariant every done in 0..at { texts[done].size <= longest }
 
+    longest = max(longest, text.size)
     number = number_at(at)
     if text.size > max_packed_size {
       long_texts[text] = number
@@ -97,7 +101,7 @@ internal fn Dictionary.new(texts: [Str]) -> Dictionary {
     first = number
   }
 
-  Dictionary { buckets, entries, long_texts, texts: proof_only(texts) }
+  Dictionary { buckets, entries, long_texts, longest, texts: proof_only(texts) }
 }
 
 pub fn Dictionary.size(self) -> Size {
@@ -113,7 +117,10 @@ pub inline fn Dictionary.number_of(self, text: Str) -> Number {
   claim never panics
   claim terminates
 
-  if not is_short(text) { return @long_texts.get(text) else 0 }
+  // A sibling's value is looked up again for each later sibling, so a huge one mustn't be hashed.
+  if not is_short(text) {
+    return if text.size > @longest { 0 } else { @long_texts.get(text) else 0 }
+  }
 
   packed = pack(text)
   var number = @buckets[packed.bucket(@buckets.size)]

@@ -115,6 +115,28 @@ fn drawn_tests() -> Int {
   found
 }
 
+// Sends a long value in pieces, and then opens this many later siblings, each with this many
+// children. Returns the size of all their captures.
+fn after_a_long_sibling(patterns: [Text], siblings: Int, children: Int) -> Int {
+  var matcher = matcher_for(patterns), size = 0
+  _ = matcher.open("k")
+  piece = "word ".repeat(200)
+  for _ in 0..4000 { matcher.text(piece) }
+  matcher.close()
+
+  for _ in 0..siblings {
+    size += open(edit matcher, "v", [])
+    for _ in 0..children {
+      size += open(edit matcher, "x", [])
+      matcher.close()
+    }
+
+    matcher.close()
+  }
+
+  size
+}
+
 fn measure<E: Copy>(title: Str, expected: Int, load: concurrent fn() -> Int fails E) {
   start = Clock.monotonic()
   found = tasks.isolated(limits: tasks.Limits { cpu: :total(10s), memory: 40 * megabyte }, load)
@@ -128,4 +150,27 @@ fn main() {
   measure("drawn captures", drawn_captures(1), () => drawn_captures(megabyte))
   measure("many words", 100, () => many_words())
   measure("drawn tests", 20 * 8, () => drawn_tests())
+  measure("tests of a long sibling", 1_000_000, () => {
+    after_a_long_sibling(
+      ["/v[before(k)][before(k)!='a'][before(k)^='word'](n=name())"],
+      1_000_000,
+      0,
+    )
+  })
+
+  measure("children below a long sibling's capture", 500_000 * 4_000_000, () => {
+    after_a_long_sibling(["/v(k=before(k))/x"], 1, 500_000)
+  })
+
+  // These two do cost the value's size for each sibling, as README.md says.
+  measure(
+    "100 captures of a long sibling",
+    100 * 4_000_000,
+    () => after_a_long_sibling(["/v(k=before(k))"], 100, 0),
+  )
+  measure(
+    "100 searches of a long sibling's words",
+    100,
+    () => after_a_long_sibling(["/v[before(k)~='word'](n=name())"], 100, 0),
+  )
 }

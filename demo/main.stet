@@ -78,6 +78,9 @@ fn Importer.read_line(edit self, bytes: [u8]) {
   name = words.first() else fail BadLine { number: @lines }
   decision = @matcher.open(name, words[1..].map(attribute))
   if decision.winner is some(winner) { handle(winner, text.trim()) }
+
+  // This lets a pattern test or capture the text from a later sibling, as `before(title)` would.
+  @matcher.text(text.trim())
   @is_skipping = not decision.descend
 }
 

@@ -56,3 +56,32 @@ test "an item is imported as it was written, unless its indentation is refused" 
   expect run(input)
     == if is_regular { (0, "{sku}: {title}\nskipped 0 of 4 lines\n") } else { (1, "") }
 }
+
+test "a rule can test and capture the text of earlier lines" {
+  rules = RuleTable<Handler>.new([
+    Rule { pattern: "/item/title[before(status)='live'](sku=before(sku))", outcome: :product },
+  ])
+
+  input = """
+    item
+      sku: t1
+      status: live
+      title: Hammer
+    item
+      sku: t2
+      status: gone
+      title: Saw
+    item
+      sku: t3
+        note: This leaves the SKU with no value.
+      status: live
+      title: Drill
+    """
+
+  var importer = Importer { matcher: rules.matcher() }, stdout = FakeStdout.new()
+  with Console = edit stdout {
+    for line in input.lines() { importer.read_line(line) }
+  }
+
+  expect stdout.out.utf8_lossy().lines() == ["t1: Hammer", "(no SKU): Drill"]
+}

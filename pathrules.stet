@@ -310,7 +310,7 @@ pub inline fn Matcher.open(
 // Adds a piece of text to the innermost open node, or does nothing if none is open. The piece is
 // only borrowed for the call, and is copied if a pattern could read the node's value.
 pub fn Matcher.text(edit self, piece: Str) {
-  claim @depth() == (old self).depth()
+  claim @depth() == (old self).depth() and @stack.has_added_text(old @stack, piece)
   claim terminates
 
   @stack.add_text(piece)

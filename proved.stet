@@ -5,8 +5,9 @@
 // user's release would have to prove them all again.
 must only panic explicitly
 
-part proofs/agreement, proofs/capturing
+part proofs/agreement, proofs/capturing, proofs/reading
 
+import ./attribute { Subject }
 import ./automaton { Automaton, ModeId, RuleId, StateId, is_edge }
 import ./counts { Counts }
 import ./dictionary { Number }
@@ -14,10 +15,11 @@ import ./kept { Making, Snapshot }
 import ./meaning { Level, PlainNode, PlainRule, Sibling, Walk, count_matches, matches }
 import ./pathrules { Decision, Match, Matcher, RuleTable }
 import ./pattern { goes_down }
-import ./planner { Context, Plan, Sight, hits, is_active }
+import ./planner { Context, Plan, Reached, Sight, hits, is_active, is_read }
+import ./siblings { Place, Siblings }
 import ./stack { Stack, is_snapshot_for }
 
-pub type Event = open(Str, [(Str, Str)]) | close
+pub type Event = open(Str, [(Str, Str)]) | text(Str) | close
 
 // Opens a node after any events. The answer doesn't depend on the cache's allowance, and so nor on
 // when the cache starts again. With no allowance, it's of the matcher that users get.
@@ -31,7 +33,7 @@ pub fn decision_after(
   spec ancestry = walk_through(events).open(PlainNode { name, attributes }).ancestry
 
   // The node gets the rule and the captures that testing every pattern against its full ancestry
-  // gives.
+  // gives, with the values of its own and its ancestors' earlier siblings.
   claim is_the_winner(result.winner, table, ancestry)
 
   // If it's marked skippable, then no descendant that it could have would get a rule.
@@ -91,8 +93,15 @@ spec fn walk_through(events: [Event]) -> Walk {
   before = walk_through(events[..events.size - 1])
   match last {
     :open(name, attributes) => before.open(PlainNode { name, attributes })
+    :text(piece) => before.add_text(piece)
     :close => before.close()
   }
+}
+
+// The answers above only depend on the walk, and that doesn't depend on how text is cut.
+pub proof fn pieces_are_joined(walk: Walk, one: [u8], other: [u8]) {
+  claim walk.add_text(one).add_text(other) == walk.add_text(one + other)
+  claim walk.add_text([]) == walk
 }
 
 // It goes on after a close with nothing open, as a caller may.
@@ -108,6 +117,7 @@ fn matcher_after(table: RuleTable<Int>, cache_allowance: Size?, events: [Event])
   proof {
     starts_at_the_top(matcher.stack, table.automaton, table.rules, table.modes)
     starts_with_no_captures(matcher.stack, table.automaton)
+    starts_with_no_values(matcher.stack, table.automaton)
   }
 
   for at, event in events {
@@ -116,6 +126,7 @@ fn matcher_after(table: RuleTable<Int>, cache_allowance: Size?, events: [Event])
     match event {
       :open(name, attributes) =>
         _ = open_node(edit matcher, name, attributes, proof_only(walk_through(events[..at])))
+      :text(piece) => add_text(edit matcher, piece, proof_only(walk_through(events[..at])))
       :close => close_node(edit matcher, proof_only(walk_through(events[..at])))
     }
   }
@@ -159,6 +170,12 @@ fn open_node(
         name,
         attributes,
       )
+      opens_with_values((old matcher).stack, matcher.stack, table.automaton, walk, name, attributes)
+    } else {
+      skips_with_values((old matcher).stack, matcher.stack, table.automaton, walk, PlainNode {
+        name,
+        attributes,
+      })
     }
 
     knows_its_innermost(matcher.stack, table.automaton, table.rules, table.modes, next)
@@ -166,6 +183,15 @@ fn open_node(
   }
 
   decision
+}
+
+fn add_text(edit matcher: Matcher<Int>, piece: Str, walk: ProofOnly<Walk>) {
+  spec table = old matcher.rule_table
+  proved require is_at(matcher, walk)
+  claim identical(matcher.rule_table, table) and is_at(matcher, walk.add_text(piece))
+
+  matcher.text(piece)
+  proof takes_text((old matcher).stack, matcher.stack, table.automaton, walk, piece)
 }
 
 fn close_node(edit matcher: Matcher<Int>, walk: ProofOnly<Walk>) {
@@ -176,6 +202,7 @@ fn close_node(edit matcher: Matcher<Int>, walk: ProofOnly<Walk>) {
   matcher.close() catch _ { return }
   proof {
     closes((old matcher).stack, matcher.stack, table.automaton, table.rules, table.modes, walk)
+    closes_with_values((old matcher).stack, matcher.stack, table.automaton, walk)
   }
 }
 
@@ -183,6 +210,7 @@ spec fn is_at(matcher: Matcher<Int>, walk: Walk) -> Bool {
   table = matcher.rule_table
   follows(matcher.stack, table.automaton, table.rules, table.modes, walk)
     and follows_captures(matcher.stack, table.automaton, walk.ancestry)
+    and follows_values(matcher.stack, table.automaton, walk)
 }
 
 // Reads any content inside the innermost open node, and returns the number of matches in it. It
@@ -193,7 +221,12 @@ pub fn read_content(edit matcher: Matcher<Int>, events: [Event]) -> Int {
   claim succeeds
 
   // Reading what could have been skipped finds nothing, and leaves no trace.
-  claim if not before.stack.descend() { succeeds and result == 0 and identical(matcher, before) }
+  claim if not (before.stack.descend() or before.stack.is_reading()) {
+    succeeds and result == 0 and identical(matcher, before)
+  }
+
+  // Nor is anything found in a node that's only read for the sake of its value.
+  claim if not before.stack.descend() { succeeds and result == 0 }
 
   // Whatever the content was, none of its frames, registers or captured values is kept, and those
   // of the nodes around it are as they were.
@@ -220,6 +253,7 @@ pub fn read_content(edit matcher: Matcher<Int>, events: [Event]) -> Int {
       :open(name, attributes) => {
         found += Int(open_inside(edit matcher, name, attributes, proof_only(before)))
       }
+      :text(piece) => add_text_inside(edit matcher, piece, proof_only(before))
       :close => if matcher.depth() > depth { close_inside(edit matcher, proof_only(before)) }
     }
   }
@@ -245,6 +279,13 @@ fn open_inside(
   claim is_inside(matcher, before) and (before.stack.descend() or not result)
 
   matcher.open(name, attributes).winner is not none
+}
+
+fn add_text_inside(edit matcher: Matcher<Int>, piece: Str, before: ProofOnly<Matcher<Int>>) {
+  proved require is_inside(matcher, before)
+  claim is_inside(matcher, before)
+
+  matcher.text(piece)
 }
 
 fn close_inside(edit matcher: Matcher<Int>, before: ProofOnly<Matcher<Int>>) {
@@ -309,6 +350,7 @@ pub fn read_document(table: RuleTable<Int>, max_depth: Size, events: [Event]) ->
           <= max_depth * stack.level_bytes(states)
         _ = matcher.open(name, attributes)
       }
+      :text(piece) => matcher.text(piece)
       :close => if matcher.depth() > 0 { matcher.close() }
     }
   }

@@ -13,7 +13,7 @@ import ./kept { Kept, Making, Snapshot }
 import ./meaning { Captured, PlainNode }
 import ./planner { FoundWords, Node, Plan, Planner, Reached, Sight }
 import ./rows { Link, Row, no_link }
-import ./siblings { Place, Siblings }
+import ./siblings { Place, Siblings, are_within }
 
 // What's kept for an open node, or for the document above the root. The sheet has its winner's
 // captures whenever it's the last frame.
@@ -49,6 +49,11 @@ pub type Stack {
   claim @kept.depth < @frames.size
   claim @plans.size == @frames.size and @snapshots.size == @frames.size
   claim if @skipped > 0 { @frames[@frames.size - 1].row == no_row }
+  // Only the children of open nodes have their values kept, and only the innermost node its text.
+  claim are_within(@siblings.values, @frames.size)
+  claim if @siblings.reading is some(place) {
+    @skipped == 0 and place.depth == @frames.size - 1 > 0
+  }
 
 // Enough for the plans that a regular document needs. One that needs more is only slower. The most
 // is well within what a Link can address.
@@ -103,7 +108,9 @@ internal fn Stack.open(
   claim if (old self).descend() {
     @skipped == 0 and @frames.size == old @frames.size + 1 and @builds_on(old self)
   } else {
-    identical(self, Stack { ..old self, skipped: old @skipped + 1 })
+    @only_skips_more_than(old self)
+      and @skipped == old @skipped + 1
+      and identical(@siblings.values, old @siblings.values)
   }
 
   claim if (old self).descend() { @follows_a_right_plan(automaton, old self, name, attributes) }
@@ -274,7 +281,7 @@ inline fn carry_out(
 // Returns the link to the action for a node that's being opened.
 inline fn Stack.link_for(edit self, automaton: Automaton, node: Node) -> Link {
   proved require @is_ready_for(automaton, node)
-    and node == @node_for(automaton, node.name, node.attributes)
+    and identical(node, @node_for(automaton, node.name, node.attributes))
   claim @has_found(result, automaton, old self, node)
 
   spec visit = @visit_of(automaton, node)
@@ -371,7 +378,11 @@ fn Stack.restart_cache(edit self, automaton: Automaton) {
   @cache_limit = @cache_allowance + 2 * @cache.bytes() + @frames.size
 }
 
-internal fn Stack.add_text(edit self, piece: Str) { @siblings.add_text(piece) }
+internal fn Stack.add_text(edit self, piece: Str) {
+  claim @has_added_text(old self, piece)
+
+  @siblings.add_text(piece)
+}
 
 internal inline fn Stack.close(edit self, automaton: ProofOnly<Automaton>) {
   require @depth() > 0
@@ -385,6 +396,7 @@ internal inline fn Stack.close(edit self, automaton: ProofOnly<Automaton>) {
       and (old self).builds_on(self)
       and identical(@cache, old @cache)
       and @kept.counts.has_released(old @kept.counts, @frames.size)
+      and @siblings.has_closed(old @siblings, @frames.size)
   }
 
   if @skipped > 0 {

@@ -128,6 +128,8 @@ spec fn describe(
   has_states(parent, automaton, above)
     and dictionary.is_number_of(name, level.node.name, automaton.names.texts)
     and sight.attributes == level.node.attributes
+    and sight.depth == above.size + 1
+    and has_values(sight.siblings, automaton, parent, sight.depth, level.earlier_siblings)
     and every state: StateId {
       if is_counting(automaton, state) {
         sight.position(Int(state))
@@ -176,6 +178,13 @@ proof fn hits_what_matches(
       level,
       Int(automaton.edges[state].source),
     )
+
+    edge = automaton.edges[state]
+    if edge.move is :value(test) and hits(automaton, parent.active, name, sight, Int(edge.source)) {
+      finds_the_value(
+        automaton, parent, name, sight, sight.siblings, sight.depth, level, state, test.subject,
+      )
+    }
   }
 }
 
@@ -414,6 +423,7 @@ proof fn describes_the_node(
   attributes: [(Str, Str)],
 ) {
   require stack.is_valid(automaton), follows(stack, automaton, rules, modes, walk), stack.descend()
+  require follows_values(stack, automaton, walk)
 
   spec top = stack.frames.size - 1
   spec level = Level {
@@ -448,6 +458,7 @@ proof fn opens_a_frame(
   require automaton.is_valid(), automaton.stands_for(rules, modes)
   require before.is_valid(automaton),
     follows(before, automaton, rules, modes, walk),
+    follows_values(before, automaton, walk),
     before.descend()
   require stack.skipped == 0,
     stack.frames.size == before.frames.size + 1,
@@ -462,6 +473,7 @@ proof fn opens_a_frame(
   next = walk.open(node)
   number = automaton.names.number_of(name)
   sight = before.sight_of(automaton, attributes)
+  describes_the_node(before, automaton, rules, modes, walk, name, attributes)
   has_the_plan(
     automaton,
     rules,

@@ -70,6 +70,7 @@ pub spec fn Automaton.is_valid(self) -> Bool {
     and has_plain_moves(@states, @edges)
     and has_children(@states, @edges, @children, @names.texts)
     and has_captures(@states, @edges, @captures)
+    and has_reads(@states, @edges, @reads, @names.texts)
     and @has_shapes()
     and @has_routes()
     and @has_lasting()
@@ -127,6 +128,7 @@ spec fn is_tree(
     and has_plain_moves(states, edges)
     and has_children(states, edges, automaton.children, names.entry_list().map(entry => entry.key))
     and has_captures(states, edges, automaton.captures)
+    and has_reads(states, edges, automaton.reads, names.entry_list().map(entry => entry.key))
     and has_targets(edges, targets)
     and (every at, entry in names.entry_list() { entry.value == at + 1 })
     and (every state in states { state.switches.is_empty() })
@@ -214,6 +216,25 @@ pub spec fn has_captures(states: [State], edges: [Edge], captures: [SharedCaptur
           and any entry in states[Int(edges[target].source)].captures { Int(entry.1) == target }
       }
     }
+}
+
+pub spec fn has_reads(
+  states: [State],
+  edges: [Edge],
+  reads: Set<(StateId, Number)>,
+  names: [Text],
+) -> Bool {
+  states.size == edges.size and every target in 1..edges.size {
+    edge = edges[target]
+    Int(edge.source) < target
+      and states[target].above
+        == (if goes_down(edge.move) { edge.source } else { states[Int(edge.source)].above })
+      and if pattern.sibling_read_by(edge.move) is some(name) {
+        0 < edge.name <= names.size
+          and names[edge.name - 1] == name
+          and reads.has((states[target].above, edge.name))
+      }
+  }
 }
 
 spec fn has_targets(edges: [Edge], targets: Map<(StateId, Move), StateId>) -> Bool {
@@ -425,7 +446,9 @@ proof fn keeps_tree(
   targets: Map<(StateId, Move), StateId>,
 ) {
   require is_tree(before, names, targets), have_same_moves(after.states, before.states)
-  require after.edges == before.edges, identical(after.children, before.children)
+  require after.edges == before.edges,
+    identical(after.children, before.children),
+    identical(after.reads, before.reads)
   require identical(after.captures, before.captures),
     after.switches.is_empty(),
     after.owners.is_empty(),

@@ -65,6 +65,7 @@ pub spec fn Cache.carries_out(self, action: Action, plan: Plan) -> Bool {
     and action.rule == plan.winner?.rule
     and action.register == (plan.winner?.register else -1)
     and action.counter == plan.counter
+    and action.is_read == plan.is_read
     and @runs(action.script, plan.script)
 }
 
@@ -88,7 +89,7 @@ pub spec fn Cache.is_ready_for(self, visit: Visit, node: Node) -> Bool {
     and visit.automaton.has_switches()
     and node.name == visit.name
     and node.name <= visit.automaton.names.texts.size
-    and node.sight == visit.sight
+    and identical(node.sight, visit.sight)
     and node.attributes == visit.sight.attributes
 }
 

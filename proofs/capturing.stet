@@ -80,6 +80,7 @@ spec fn is_making(
   making.node == level.node
     and making.depth == above.size + 1
     and has_contents(parent, making.contents, automaton, above)
+    and has_values(making.siblings, automaton, parent, making.depth, level.earlier_siblings)
     and has_counts(making.counts, automaton, above, with_its_siblings(level))
     and every state in 0..automaton.states.size {
       hits_as_it_matches(automaton, parent, name, sight, above, level, state)
@@ -116,6 +117,12 @@ proof fn recipe_gives_the_captures(
       next = planner.Take {
         id: edge.capture,
         state: if capture.source is :position { edge.source } else { none },
+      }
+
+      if capture.source is :value(subject) {
+        finds_the_value(
+          automaton, parent, name, sight, making.siblings, making.depth, level, state, subject,
+        )
       }
 
       kept.takes_one_more(making, planner.recipe_of(automaton, parent.active, source), next)
@@ -197,7 +204,8 @@ proof fn opens_with_captures(
 
   require automaton.is_valid(), before.is_valid(automaton), before.descend()
   require follows(before, automaton, rules, modes, walk),
-    follows_captures(before, automaton, walk.ancestry)
+    follows_captures(before, automaton, walk.ancestry),
+    follows_values(before, automaton, walk)
   require follows(stack, automaton, rules, modes, walk.open(node)),
     stack.frames.size == before.frames.size + 1
   require before.plans.is_prefix_of(stack.plans), before.snapshots.is_prefix_of(stack.snapshots)

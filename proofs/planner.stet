@@ -129,6 +129,11 @@ pub spec fn inherits(automaton: Automaton, above: [Reached], state: Int) -> Bool
     and is_active(above, state)
 }
 
+// Whether a step that goes down from one of these states has this name in a `before`.
+pub spec fn is_read(automaton: Automaton, above: [Reached], name: Number) -> Bool {
+  any reached in above { automaton.reads.has((reached.state, name)) }
+}
+
 pub spec fn mode_after(automaton: Automaton, mode: ModeId, rule: RuleId?) -> ModeId? {
   winner = rule else return mode
   (try automaton.rules.get(winner)).next_mode
@@ -148,6 +153,7 @@ pub spec fn Plan.is_right_for(
     and @has_right_counts(automaton, parent, name, sight)
     and @has_right_context(automaton, parent, name, sight)
     and @has_right_recipes(automaton, parent, name, sight)
+    and @is_read == is_read(automaton, parent.active, name)
 }
 
 pub spec fn Plan.has_right_winner(
@@ -575,6 +581,7 @@ spec fn Plan.only_has_other_registers_than(self, before: Plan) -> Bool {
     and @script.counters == before.script.counters
     and @counted == before.counted
     and @wanted == before.wanted
+    and @is_read == before.is_read
     and @winner?.rule == before.winner?.rule
     and @next.mode == before.next.mode
     and @next.active.size == before.next.active.size
@@ -956,7 +963,13 @@ proof fn finds_a_sound_plan(
 ) {
   require automaton.is_valid(), searched.is_searching(automaton, parent, node, states)
   require searched.pending.is_empty(), searched.questions.is_empty()
-  require identical(plan, Plan { ..searched.plan, next: plan.next, wanted: plan.wanted })
+  require identical(plan, Plan {
+    ..searched.plan,
+    next: plan.next,
+    wanted: plan.wanted,
+    is_read: is_read(automaton, parent.active, node.name),
+  })
+
   require has_merged_recipes(automaton, parent.active, searched, plan.next.active)
   require plan.wanted == recipes_of(searched.offered, plan.next.active)
   require is_next_context(automaton, parent, searched.own.items(), plan.winner?.rule, plan.next)
@@ -983,7 +996,13 @@ proof fn finds_a_right_plan(
 ) {
   require automaton.is_valid(), searched.is_searching(automaton, parent, node, states)
   require is_settled(automaton, parent.active, node.name, sight, searched.stages)
-  require identical(plan, Plan { ..searched.plan, next: plan.next, wanted: plan.wanted })
+  require identical(plan, Plan {
+    ..searched.plan,
+    next: plan.next,
+    wanted: plan.wanted,
+    is_read: is_read(automaton, parent.active, node.name),
+  })
+
   require has_merged_recipes(automaton, parent.active, searched, plan.next.active)
   require plan.wanted == recipes_of(searched.offered, plan.next.active)
   require is_next_context(automaton, parent, searched.own.items(), plan.winner?.rule, plan.next)

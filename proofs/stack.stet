@@ -16,11 +16,20 @@ spec fn Stack.only_learns_more_than(self, before: Stack) -> Bool {
   @skipped == before.skipped
     and @frames.size == before.frames.size
     and @kept.only_knows_more_than(before.kept)
+    and identical(@siblings, before.siblings)
     and @builds_on(before)
 }
 
+// Apart from the text of a node that was being read, nothing else may have changed.
 pub spec fn Stack.only_skips_more_than(self, before: Stack) -> Bool {
-  @skipped >= before.skipped and identical(self, Stack { ..before, skipped: @skipped })
+  @skipped >= before.skipped
+    and identical(self, Stack { ..before, skipped: @skipped, siblings: @siblings })
+    and (before.is_reading() or identical(@siblings, before.siblings))
+}
+
+pub spec fn Stack.has_added_text(self, before: Stack, piece: Str) -> Bool {
+  identical(self, Stack { ..before, siblings: @siblings })
+    and @siblings.has_added(before.siblings, piece)
 }
 
 pub spec fn Stack.is_new(self, automaton: Automaton, mode: ModeId) -> Bool {
@@ -28,6 +37,7 @@ pub spec fn Stack.is_new(self, automaton: Automaton, mode: ModeId) -> Bool {
     and @skipped == 0
     and @frames[0].rule is none
     and @kept.counts.all.size == 1
+    and @siblings.values.is_empty()
     and @snapshots[0].contents == [[]]
     and automaton.is_valid()
     and @plans[0].next == planner.root_context(automaton, mode)
@@ -58,7 +68,7 @@ pub spec fn Stack.shown(self) -> [Captured] { @snapshots[@snapshots.size - 1].sh
 
 // What the tests would find out about the next node to be opened.
 pub spec fn Stack.sight_of(self, automaton: Automaton, attributes: [Attribute]) -> Sight {
-  claim result.attributes == attributes
+  claim result.is_of(attributes, @siblings, @frames.size)
   claim every state: StateId {
     if Int(state) < automaton.states.size {
       result.position(Int(state)) == @kept.counts.reached(state, @frames.size) + 1
@@ -101,7 +111,7 @@ spec fn Stack.has_found(self, link: Link, automaton: Automaton, before: Stack, n
 }
 
 // Whether the innermost node, which has just been opened, got a plan that's right for it, and has
-// been counted as that says. The cache has no part in this.
+// been counted and is being read as that says. The cache has no part in this.
 pub spec fn Stack.follows_a_right_plan(
   self,
   automaton: Automaton,
@@ -116,7 +126,14 @@ pub spec fn Stack.follows_a_right_plan(
     parent,
     automaton.names.number_of(name),
     before.sight_of(automaton, attributes),
-  ) and @has_counted_one_more_than(before)
+  )
+    and @has_counted_one_more_than(before)
+    and @reads_as_planned(before, automaton.names.number_of(name))
+}
+
+pub spec fn Stack.reads_as_planned(self, before: Stack, name: Number) -> Bool {
+  place = Place { depth: before.frames.size, name }
+  @siblings.has_opened(before.siblings, if @plans[@plans.size - 1].is_read { place } else { none })
 }
 
 proof fn counts_its_states(before: Counts, counts: Counts, plan: Plan, depth: Size) {
@@ -261,6 +278,7 @@ spec fn Stack.has_entered(
       node.sight,
     )
     and @has_counted_one_more_than(before)
+    and @reads_as_planned(before, node.name)
     and @has_captured(automaton, before, PlainNode { name, attributes: node.attributes })
 }
 
@@ -285,7 +303,7 @@ proof fn opens_rightly(
 ) {
   require found.only_learns_more_than(before), stack.has_entered(automaton, found, name, node)
   require node.name == automaton.names.number_of(name),
-    node.sight == before.sight_of(automaton, node.attributes)
+    identical(node.sight, before.sight_of(automaton, node.attributes))
   claim stack.builds_on(before)
     and stack.follows_a_right_plan(automaton, before, name, node.attributes)
   claim stack.has_captured(automaton, before, PlainNode { name, attributes: node.attributes })

@@ -86,7 +86,6 @@ internal fn Dictionary.new(texts: [Str]) -> Dictionary {
   for at, text in texts {
     invariant at < Number.max_value()
     invariant has_short_texts(buckets, entries, texts, at)
-    invariant every done in 0..at { texts[done].size <= longest }
 
     longest = max(longest, text.size)
     number = number_at(at)

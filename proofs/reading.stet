@@ -86,10 +86,6 @@ proof fn finds_the_value(
     == meaning.value_for(subject, level)
 
   comes_from_above(automaton, parent.active, name, sight, Int(edge.source))
-  if subject is :before(key) {
-    prove automaton.names.number_of(key) == edge.name
-    prove is_read(automaton, parent.active, edge.name)
-  }
 }
 
 proof fn starts_with_no_values(stack: Stack, automaton: Automaton) {
@@ -144,10 +140,6 @@ proof fn opens_with_values(
   prove stack.plans[top + 1].is_read
     == is_read(automaton, parent.active, automaton.names.number_of(name))
   prove has_values(before.siblings, automaton, parent, top + 1, walk.closed_children)
-  takes_its_place(stack.siblings, automaton, parent, top + 1, walk.closed_children, Sibling {
-    node,
-    value: none,
-  })
 
   prove has_values(stack.siblings, automaton, stack.plans[top + 1].next, top + 2, [])
   prove every at in 0..top {
@@ -222,7 +214,5 @@ proof fn closes_with_values(before: Stack, stack: Stack, automaton: Automaton, w
       level.earlier_siblings,
       Sibling { node: level.node, value },
     )
-  } else {
-    prove stack.plans[top].next.active.is_empty()
   }
 }

@@ -1,8 +1,8 @@
 # pathrules
 
-Matches many path patterns at once against a tree that arrives as open and close events, such as a
-huge XML or JSON document. As each node opens, you get the winning rule, its captures, and whether
-anything inside the node could match. The tree is never held, and the parser is yours to choose.
+Matches many path patterns at once against a tree that arrives as open, text and close events, such
+as a huge XML or JSON document. As each node opens, you get the winning rule, its captures, and
+whether you need to read inside the node. The tree is never held, and the parser is yours to choose.
 
 Add it to a Stet program with `stet add PATH/TO/THIS/FOLDER local/pathrules`.
 
@@ -43,12 +43,14 @@ fn main() {
 | `RuleTable.new(rules)` | Builds a table, or fails with a `RuleError` that says which rule is wrong, and where. |
 | `rules.matcher()` | Starts a document. Any number of matchers can share one table. |
 | `matcher.open(name, attributes)` | Begins a node, and returns its `winner`, if it has one, and whether to `descend`. |
+| `matcher.text(piece)` | Adds a piece of text to the innermost open node, for `before` to read. It never fails, and is ignored if nothing is open. |
 | `matcher.close()` | Ends the innermost open node, or fails with `NothingOpen`. |
 | `matcher.winner()` | Returns the innermost open node's winner again, for handling its text or its end. |
 | `matcher.depth()` | Returns the number of open nodes. |
 
 A winner has the rule's `outcome`, its position in the list as `rule`, and a Map of `captures`. If
-`descend` is false, you may leave out the events inside that node, or send them anyway.
+`descend` is false, you may leave out the events inside that node, its text included, or send them
+anyway.
 
 ## Rules
 | Field | Meaning |
@@ -83,13 +85,80 @@ A pattern is a series of steps. Each is `/` or `//`, a name or `*`, and then any
 | `//row[2]`, `//row[2..5]`, `//row[2..]` | Its position among its siblings, from 1. A range includes both ends |
 | `//item(sku=@sku)/title` | Captures an attribute. If it's missing, the pattern still matches, without that capture |
 | `//*(tag=name(), n=position())` | Captures the node's name and position |
+| `//price[before(status)='live'](sku=before(sku))` | The text of an earlier sibling, wherever `@name` can stand |
 
 As in XPath, a position counts the siblings that passed the step so far. So `*[2]` is the second
 child, `row[2]` is the second row, and `row[@x][2]` is the second row that has an `x`. If a pattern
 fits in several ways, captures come from the nearest ancestors, settled from the last step back.
 
 Nothing can depend on what comes after a node opens, so there's no `last()`, and no test of a node's
-text or children.
+own text or children, such as XPath's `[ns='0']`.
+
+## The text of earlier siblings
+`before(name)` is the value of the nearest earlier sibling with that name, of the node that the step
+is tried on. A closed node's value is its pieces of text joined, with nothing trimmed, and is empty
+if it had none. A node that had a child has no value. If there's no such sibling, or the nearest has
+no value, `before` acts as a missing attribute does. The sibling's own rule and mode play no part.
+
+```stet
+import local/pathrules { Matcher, Rule, RuleTable }
+
+type Handler = article
+
+fn read_field(edit matcher: Matcher<Handler>, name: Str, text: Str) {
+  if matcher.open(name).descend { matcher.text(text) }
+  matcher.close()
+}
+
+fn main() {
+  pattern = "/wiki/page/revision[before(ns)='0'](title=before(title))/text"
+  var matcher = RuleTable<Handler>.new([Rule { pattern, outcome: :article }]).matcher()
+  _ = matcher.open("wiki")
+  for (title, ns) in [("Ant", "0"), ("Talk:Ant", "1")] {
+    _ = matcher.open("page")
+    read_field(edit matcher, "title", title)
+    read_field(edit matcher, "ns", ns)
+    if matcher.open("revision").descend {
+      if matcher.open("text").winner is some(winner) {
+        Console.print("the text of {winner.captures.get("title") else "?"}")  // the text of Ant
+      }
+
+      matcher.close()  // text
+    } else {
+      Console.print("skipped a revision of {title}")  // skipped a revision of Talk:Ant
+    }
+
+    matcher.close()  // revision
+    matcher.close()  // page
+  }
+
+  matcher.close()  // wiki
+}
+```
+
+**A field that comes after the node isn't seen.** This matters for JSON, whose keys may come in any
+order. `/price(sku=before(sku))` captures the `sku` of `{"sku": "t1", "price": 5}`, and matches with
+no capture in `{"price": 5, "sku": "t1"}`. A test such as `[before(sku)]` just fails there, with no
+warning. So only use `before` where you know the order of the fields.
+
+`descend` is true for a node whose value a step could read, even if its rule has `:skip`. Its
+descendants then still get no rule. If you leave out such a node's text, its value is empty, and if
+you leave out its children, it has a value that it shouldn't.
+
+**A long value costs its whole size in memory,** from when you send it until its parent closes or
+another sibling with its name opens. That's so even if a test only needs its first bytes, and
+there's no limit, so set your own if you read untrusted documents. Other text is never kept, and a
+node's text is dropped as soon as it has a child. In time, a value is copied once as you send it,
+and then:
+
+| Use | What it costs for each later sibling |
+|-|-|
+| A test with `=`, `!=`, `^=` or no operator | No more than the longest operand does |
+| A capture | One or two copies, at about 0.02 ms a megabyte each. They're kept as a captured attribute's are, and the nodes below share them |
+| A test with `~=` | A reading of all its words, at about 1 ms a megabyte, or two readings if it has one of the words. Each `not(…~=…)` reads it again |
+
+So the last two grow as the value's size times the number of siblings. A megabyte that's followed by
+100,000 siblings takes seconds to capture for them all, and minutes to test with `~=`.
 
 ## Time and memory
 A matcher works out what to do with each kind of node once, and caches that. A later node of the
@@ -97,16 +166,17 @@ same kind costs one lookup for its name, and one for each group of tests that ap
 all of a step's `=` tests of one attribute. So ten thousand names, values, prefixes or words cost
 about the same as one, apart from a lookup for each of those words that the node has. These cost
 more:
-- Tests of different attributes are different groups, and so is each `not(@a~='…')`. Ten thousand
-  such groups take about 0.25 ms a node.
+- Tests of different attributes or siblings are different groups, and so is each `not(@a~='…')`. Ten
+  thousand such groups take about 0.25 ms a node.
+- Keeping a short value for `before`, and reading it once, adds about 30 ns.
 - A new kind of node goes through all of a step's `!=`, `not` and position tests, one by one.
 - If thousands of names each have steps below them, the kinds of node don't all fit in the cache.
   With ten thousand rules such as `//name/x`, a node takes about 650 ns.
 
-**Read a winner's captures before your next `open` or `close`.** `stet build` and a release then
-don't copy them, though `stet run` and tests always do. If you keep them for longer, or pass them to
-a call that can edit the matcher, they're still right, but they're copied in full, which takes about
-90 ns for two short ones. A winner that has a capture of over 4 KB takes about 200 ns.
+**Read a winner's captures before your next `open`, `text` or `close`.** `stet build` and a release
+then don't copy them, though `stet run` and tests always do. If you keep them for longer, or pass
+them to a call that can edit the matcher, they're still right, but they're copied in full, which
+takes about 90 ns for two short ones. A winner that has a capture of over 4 KB takes about 200 ns.
 
 These are from one noisy machine, and include the time to make the events.
 
@@ -117,26 +187,31 @@ These are from one noisy machine, and include the time to make the events.
 | bench/unusual.stet: a new matcher for every few nodes, or ancestries that never repeat | 270 to 400 ns |
 
 Each open node keeps at most one entry, one sibling count and one captured value for each state of
-the automaton. So rules that capture one attribute in different ways may each keep a copy of it. The
-cache starts again when it has grown by about 2 MB, or more for a large table or a deep document.
-Room that the open nodes' captures have needed is kept for reuse, until the matcher is dropped. So
-are the Maps in which winners get them, with their last values. Only one of those Maps has values of
-over 4 KB. The demo imports 70 million nodes in half a megabyte.
+the automaton. So rules that capture one attribute in different ways may each keep a copy of it. It
+also keeps at most one child's value for each name that's in a `before`. The cache starts again when
+it has grown by about 2 MB, or more for a large table or a deep document. Room that the open nodes'
+captures have needed is kept for reuse, until the matcher is dropped. So are the Maps in which
+winners get them, with their last values. Only one of those Maps has values of over 4 KB. The demo
+imports 70 million nodes in half a megabyte.
 
 There's no limit on depth, or on the memory for each level. If you read untrusted documents, you can
 set your own limit by checking `matcher.depth()` before you open a node.
 
 ## What's proved, and what's tested
 [meaning.stet](meaning.stet) says what a table means, by testing each parsed pattern against a
-node's full ancestry. It calls none of the matcher's code. [proved.stet](proved.stet) has the laws
-that tie the real calls to it, for a table whose outcomes are Ints.
+node's full ancestry, with all of its own and its ancestors' earlier siblings and their values. It
+calls none of the matcher's code. [proved.stet](proved.stet) has the laws that tie the real calls to
+it, for a table whose outcomes are Ints.
 
 These are proved, for any table and any events:
-- **Each node gets the rule, the outcome and the captures that its full ancestry gives,** from `open`
-  and again from `winner`. So the cache changes no answer, whatever its allowance, and nor do the
-  quick lookups of names, values, prefixes, words and positions.
+- **Each node gets the rule, the outcome and the captures that its full ancestry gives,** from
+  `open` and again from `winner`. So the cache changes no answer, whatever its allowance, and nor do
+  the quick lookups of names, values, prefixes, words and positions. That includes each test and
+  capture of a `before`, so no other node's text reaches a node, and how you cut text into pieces
+  changes no winner or capture.
 - **If `descend` is false, no descendant that the node could have would get a rule.** Any content
-  that you send anyway gets no winner, and leaves the matcher exactly as skipping it would.
+  or text that you send anyway gets no winner, and leaves the matcher exactly as skipping it would.
+  So `descend` is true for any node whose value could change a later answer.
 - A table has the rules that you gave it, as the parser read them.
 - A table is accepted exactly when the parser accepts each pattern, each switch is to the default
   mode or to one that has rules, and each rule's mode is reached. The error names the first rule
@@ -145,13 +220,15 @@ These are proved, for any table and any events:
   captures is kept, apart from the copies in those Maps. The open nodes have the same rules, active
   states, `descend` and captured text as before. No sibling count is kept for a parent that's deeper
   than the open nodes.
+- For `before`, values are only kept for roots and the children of open nodes, and at most one for
+  each depth and name. So is the text of the innermost open node, but only until it has a child.
 - For each state of the automaton, an open node keeps at most one active entry, one sibling count,
   one captured value and two registers, which point to captured values.
 - With `s` states, in a document that's never more than `d` deep, the cache holds at most
   `512 × (4096 + s)` bytes, plus `2312 + 2184s` for its last plan and `4241 + 32s` for each of the `d`
   levels. That reckons 4 bytes for a cell, 64 for a Map's entry and 16 for a List's item.
-- `open` and `close` change the depth by one. `close` fails only if nothing is open, and then
-  changes nothing.
+- `open` and `close` change the depth by one, and `text` leaves it. `close` fails only if nothing is
+  open, and then changes nothing.
 - Building a table, and each call of a matcher, comes to an end. No index is out of range, and no
   number overflows, apart from the checks below. No text makes the pattern parser panic.
 
@@ -165,15 +242,19 @@ These are only tested:
 - **What a pattern's text means, and which texts are refused.** The proofs start from the parser's
   moves. Random tables and trees, and the benchmark's catalog, are compared with tests/model.tests,
   which starts from patterns of its own and shares no code with the package or with meaning.stet.
-- That `descend` is false as early as NOTES.md says. The proofs would allow one that's always true.
+- That `descend` is false as early as NOTES.md says, and that text is kept only for the nodes whose
+  value a step could read. The proofs would allow a `descend` that's always true, and a value for
+  every name in the table.
 - That a matcher works out each kind of node only once, and that its cache holds 2 MB before it
   starts again. tests/caching.tests and tests/agreement.tests count the nodes that a matcher from
   `rules.matcher()` works out, so they don't depend on the machine's speed.
 - That a table with 100,000 modes is quick to build, which test/modes.stet tries.
 - Memory in real bytes, with the lists' spare room, the planner's scratch space and the Maps that
   hold captures. test/large.stet streams 10 million nodes under a limit of one megabyte, fills the
-  cache in four ways under limits of 4 to 6 MB, and goes a million levels deep.
-- That a long attribute isn't read again for each word, or copied again for each node below it.
-  test/long_values.sh runs such loads under limits on time and memory.
+  cache in four ways under limits of 4 to 6 MB, and goes a million levels deep. It reads a million
+  items by their earlier fields in 128 KB, even past 100 MB of text that no pattern reads.
+- That a long attribute isn't read again for each word, or copied again for each node below it. Nor
+  is a sibling's long value read in full by `=`, `!=` or `^=`, or copied for the nodes below the one
+  that captures it. test/long_values.sh runs such loads under limits on time and memory.
 
 Nothing but the benchmarks checks the times above.

@@ -148,7 +148,9 @@ internal inline fn Question.symbol(
   claim node.sight.gives(automaton, Answer { question: self, symbol: result })
 
   asked = automaton.switches[@switch]
-  if asked.tests_positions() {
+  if asked.tests_values() {
+    asked.value_symbol(node.attributes)
+  } else if asked.tests_positions() {
     asked.position_symbol(counts.next_position(@argument, node.depth))
   } else if asked.locator is :attribute(name) and @argument == 0 {
     asked.symbol_for(value_of(node.attributes, name), 0)

@@ -1,7 +1,9 @@
 # Notes
 
 ## Open questions
-None.
+- Is 128 KB for each open node the right room for a location's names? To give every step by name, a
+  matcher would have to remember each name that a parent's children have had, and a million
+  different ones would break rule 5. So rule 5 wins, and a name that has no room gets a `*` step.
 
 ## Rules that must always hold
 1. Each node gets the rule and the captures that testing every pattern against its full ancestry
@@ -14,13 +16,17 @@ None.
    node's text ever reaches it, and its own text and later siblings change nothing.
 5. For a given table, memory depends on the tree's depth and on the length of the values that
    patterns read, and never on its total size. Text is kept only for a node whose value a step
-   could read, and only until that node has a child.
+   could read, and only until that node has a child. This holds with locations too.
 6. A pattern that can't be understood is refused when I register it, and never taken to mean
    something else.
 7. A table is accepted exactly when every pattern is understood, every switch is to the default mode
    or to one that has rules, and every rule's mode is reached. The default mode is reached, and so
    is any mode that a rule in a reached mode switches to. Order, patterns and ranks play no part.
 8. A matcher works out each kind of node only once, until its cache is full and starts again.
+9. A node's location is a pattern that's accepted, and has no ASCII control character. As a table's
+   only rule, on the same document, it matches that node and no other.
+10. Winners, captures and `descend` are the same with or without locations, and asking for one
+    changes nothing. A matcher without locations doesn't pay for them.
 
 ## Other rules
 - Modes work as in XSLT: each rule belongs to a mode, and only the rules of a node's mode compete
@@ -46,3 +52,8 @@ None.
 - A piece of text is a Str, like a name or an attribute, so it can't end inside a character.
 - A switch to the default mode is never the error. If a table has rules, but none in the default
   mode, it's refused because rule 0's mode isn't reached. A table with no rules is accepted.
+- A location's step has the node's name unless that has an ASCII control character (DEL is one), or
+  its parent had no room to count it. A name that a step or a `before` of the table has is always
+  counted. Each parent has 128 KB for its children's other names, in the order that they first come,
+  and each takes its size plus 64 bytes. One that doesn't fit leaves the room for a shorter one.
+- Asking a matcher for a location is a mistake, and panics, if it wasn't started with locations.

@@ -210,12 +210,23 @@ fn read_name(edit input: Scanner) -> Text {
     }
   }
 
-  if name == "." or name == ".." or name.contains("::") {
+  if is_axis(name) {
     fail error_at(start, "XPath's axes aren't supported, so put this in quotes if it's a name")
   }
 
   name
 }
+
+// Writes a name as a pattern has it, which is in quotes only if `read_name` needs them.
+pub fn name_text(name: Str) -> Text {
+  needs_quotes = name.is_empty()
+    or name.find_in(name_ends) is not none
+    or name.chars.any(c => Int(c) >= 0x80 and not is_for_names(c))
+    or is_axis(name)
+  if needs_quotes { "'{name.replace("'", "''")}'" } else { name }
+}
+
+fn is_axis(name: Str) -> Bool { name == "." or name == ".." or name.contains("::") }
 
 // A letter, a mark or a number that can be seen. Anything else, such as a no-break space or a curly
 // quote, has more likely been pasted in by mistake, and would make a name that never matches.

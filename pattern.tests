@@ -24,6 +24,25 @@ test "any name can be written in quotes" (name: Text) {
 
 test "a star in quotes is a name" { expect parse("/'*'/''") == [:child("*"), :child("")] }
 
+fn expect_written_plainly(name: Str) {
+  expect parse("/{name_text(name)}") == [:child(name)]
+  can_be_bare = (parse("/{name}") == [:child(name)]) catch _ { false }
+  expect (name_text(name) == name) == can_be_bare
+}
+
+test "a name is read back as it was written, and has quotes only if it needs them" (name: Text) {
+  expect_written_plainly(name)
+}
+
+test "so is each name of one or two ASCII characters" {
+  for first in 0..0x80 {
+    expect_written_plainly("{Char(u8(first))}")
+    for second in 0..0x80 {
+      expect_written_plainly("{Char(u8(first))}{Char(u8(second))}")
+    }
+  }
+}
+
 test "a broken step is refused, with its place" {
   expect refusal("") == "0: a pattern starts with / or //"
   expect refusal("item") == "0: a pattern starts with / or //"
@@ -66,6 +85,7 @@ test "outside ASCII, an unquoted name has any letter, mark or number, and nothin
     place = name_places[code % name_places.size]
     is_accepted = refusal(place.replace("%", "a{c}b")) == "accepted"
     expect (c, is_accepted) == (c, not is_unlike_a_letter(c))
+    expect (c, name_text("a{c}b").starts_with("'")) == (c, not is_accepted)
   }
 }
 

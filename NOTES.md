@@ -56,4 +56,3 @@
   its parent had no room to count it. A name that a step or a `before` of the table has is always
   counted. Each parent has 128 KB for its children's other names, in the order that they first come,
   and each takes its size plus 64 bytes. One that doesn't fit leaves the room for a shorter one.
-- Asking a matcher for a location is a mistake, and panics, if it wasn't started with locations.

@@ -2,6 +2,7 @@
 //
 // Build a `RuleTable` once, and make a `Matcher` from it for each document. Call `open` as each
 // node begins, which says what to do with it, `text` with its text, and `close` as it ends.
+// A `LocatingMatcher` can also say where in the document a node is.
 
 pub module
 
@@ -13,6 +14,7 @@ import ./dictionary
 import ./meaning { PlainRule }
 import ./pattern { Move }
 import ./stack { Frame, Stack }
+import ./trail { Trail }
 
 // The mode of a document's root, and of a rule that names no other.
 pub const default_mode = "default"
@@ -352,3 +354,43 @@ internal spec fn Matcher.is_winner(self, winner: Match<Outcome>?) -> Bool {
     and identical(found.outcome, @rule_table.outcomes[rule])
     and meaning.has_entries(found.captures, @stack.shown())
 }
+
+// A matcher that can also say where it is. Its other calls are a Matcher's.
+//
+// It's a type of its own, since a Matcher that tested for a trail at each event was up to 12%
+// slower even when it had none.
+pub type LocatingMatcher<Outcome: Owned + Copy> {
+  internal readonly matcher: Matcher<Outcome>,
+  internal readonly trail: Trail,
+}
+  claim @trail.depth() == @matcher.depth()
+
+// Returns a matcher that's at the start of a document, and that keeps track of locations.
+pub fn RuleTable.locating_matcher(self) -> LocatingMatcher<Outcome> {
+  LocatingMatcher { matcher: @matcher(), trail: Trail.new() }
+}
+
+// Returns a pattern that matches the innermost open node and no other, such as `/shop[1]/item[4]`,
+// or none if nothing is open.
+pub fn LocatingMatcher.location(self) -> Text? { @trail.location() }
+
+pub fn LocatingMatcher.depth(self) -> Int { @matcher.depth() }
+
+pub inline fn LocatingMatcher.open(
+  edit self,
+  name: Str,
+  attributes: [(Str, Str)] = [],
+) -> Decision<Outcome> {
+  // This comes first, since an edit after the decision would have its captures copied.
+  @trail.open(name, @matcher.rule_table.automaton.names)
+  @matcher.open(name, attributes)
+}
+
+pub fn LocatingMatcher.text(edit self, piece: Str) { @matcher.text(piece) }
+
+pub fn LocatingMatcher.close(edit self) fails NothingOpen {
+  @matcher.close()
+  @trail.close()
+}
+
+pub inline fn LocatingMatcher.winner(self) -> Match<Outcome>? { @matcher.winner() }

@@ -1,0 +1,180 @@
+// Examples of locations.
+
+import ../pathrules { LocatingMatcher, NothingOpen, Rule, RuleTable }
+
+fn rule(pattern: Str) -> Rule<Int> { Rule { pattern, outcome: 0 } }
+
+fn start(rules: [Rule<Int>]) -> LocatingMatcher<Int> {
+  RuleTable.new(copy rules).locating_matcher()
+}
+
+// What a node got as it opened.
+data Answer { location: Text, has_winner: Bool, descend: Bool }
+
+// The XML has only tags, with no attributes.
+fn answers_to(rules: [Rule<Int>], xml: Str) -> List<Answer> {
+  var matcher = start(rules), answers = List<Answer>()
+  for tag in xml.split('<').list()[1..] {
+    if not tag.starts_with("/") {
+      decision = matcher.open(tag.trim_suffix(">").trim_suffix("/"))
+      answers.push(Answer {
+        location: matcher.location() else "none",
+        has_winner: decision.winner is not none,
+        descend: decision.descend,
+      })
+    }
+
+    if tag.starts_with("/") or tag.ends_with("/>") { matcher.close() }
+  }
+
+  answers
+}
+
+// Also checks that each location, as the only rule, matches just its own node.
+fn locations_in(rules: [Rule<Int>], xml: Str) -> List<Text> {
+  locations = answers_to(rules, xml).map(answer => answer.location)
+  for at, location in locations {
+    for other, answer in answers_to([rule(location)], xml) {
+      expect answer.has_winner == (other == at)
+    }
+  }
+
+  locations
+}
+
+// Opens and closes a node, and returns its location.
+fn leaf(edit matcher: LocatingMatcher<Int>, name: Str) -> Text? {
+  _ = matcher.open(name)
+  location = matcher.location()
+  matcher.close()
+  location
+}
+
+test "each step has its node's position among the siblings with that name" {
+  xml = "<shop><item><price/></item><note/><item><title/><price/><price/></item></shop>"
+  expect locations_in([rule("//price")], xml) == [
+    "/shop[1]",
+    "/shop[1]/item[1]",
+    "/shop[1]/item[1]/price[1]",
+    "/shop[1]/note[1]",
+    "/shop[1]/item[2]",
+    "/shop[1]/item[2]/title[1]",
+    "/shop[1]/item[2]/price[1]",
+    "/shop[1]/item[2]/price[2]",
+  ]
+}
+
+test "each parent counts its own children, and roots are siblings" {
+  expect locations_in([rule("//a")], "<a><a/><a><a/></a><a/></a><b/><a/>")
+    == ["/a[1]", "/a[1]/a[1]", "/a[1]/a[2]", "/a[1]/a[2]/a[1]", "/a[1]/a[3]", "/b[1]", "/a[2]"]
+}
+
+test "a new matcher from the same table starts again" {
+  rules = RuleTable.new([rule("//a")])
+  for _ in 0..2 {
+    var matcher = rules.locating_matcher()
+    expect leaf(edit matcher, "a") == "/a[1]"
+    expect leaf(edit matcher, "a") == "/a[2]"
+  }
+}
+
+test "text doesn't move the location, and a close goes back to the parent's" {
+  var matcher = start([rule("/r/v[@x](n=position(), k=before(k))")])
+  expect matcher.location() is none
+  _ = matcher.open("r")
+  _ = leaf(edit matcher, "v")
+  _ = matcher.open("k")
+  matcher.text("K")
+  matcher.close()
+  matcher.text("text")
+
+  expect matcher.open("v", [("x", "1")]).winner?.captures
+    == Map<Text, Text>.of_pairs([("n", "1"), ("k", "K")])
+  expect matcher.location() == "/r[1]/v[2]"
+  matcher.text("more")
+  expect matcher.location() == "/r[1]/v[2]"
+  matcher.close()
+  expect matcher.location() == "/r[1]"
+  matcher.close()
+  expect matcher.location() is none
+  expect matcher.close() fails NothingOpen {}
+  expect matcher.location() is none
+  expect leaf(edit matcher, "r") == "/r[2]"
+}
+
+test "a skippable node has a location, and so does each node that's sent inside it" {
+  rules = [Rule { ..rule("/r/old"), descendants: :skip }, rule("/r/v")].list()
+  xml = "<r><old><v/><v><v/></v></old><v/><old/></r>"
+  expect locations_in(rules, xml) == [
+    "/r[1]",
+    "/r[1]/old[1]",
+    "/r[1]/old[1]/v[1]",
+    "/r[1]/old[1]/v[2]",
+    "/r[1]/old[1]/v[2]/v[1]",
+    "/r[1]/v[1]",
+    "/r[1]/old[2]",
+  ]
+  for answer in answers_to(rules, xml) { expect answer.descend == (answer.location == "/r[1]") }
+}
+
+test "a name is in quotes only if a pattern needs them" {
+  (name, location) = each(
+    ("dc:title", "/dc:title[1]"),
+    ("größe", "/größe[1]"),
+    ("first name", "/'first name'[1]"),
+    ("it's", "/'it''s'[1]"),
+    ("*", "/'*'[1]"),
+    ("..", "/'..'[1]"),
+    ("a::b", "/'a::b'[1]"),
+    ("a/b[2]", "/'a/b[2]'[1]"),
+    ("€", "/'€'[1]"),
+    ("", "/''[1]"),
+  )
+
+  var matcher = start([rule("/*")]), finder = start([rule(location)])
+  expect leaf(edit matcher, name) == location
+  expect finder.open(name).winner is not none
+}
+
+test "a name with a line break is a star, with its position among all of its siblings" {
+  expect locations_in([rule("//v")], "<r><v/><x\ny><v/></x\ny><v/></r>")
+    == ["/r[1]", "/r[1]/v[1]", "/r[1]/*[2]", "/r[1]/*[2]/v[1]", "/r[1]/v[2]"]
+}
+
+test "so is a name with any other ASCII control character, even if the table has it" {
+  for code in 0..0x100 {
+    name = "a{Char(u8(code))}"
+    var matcher = start([rule("/'{name.replace("'", "''")}'")])
+    expect (code, leaf(edit matcher, name) == "/*[1]") == (code, code < 32 or code == 127)
+  }
+}
+
+test "once a parent's room is used up, only the names that are new to it are stars" {
+  var matcher = start([rule("//price[before(sku)]")])
+  names = List.filled_by(1024, n => n.zero_pad(64))
+  _ = matcher.open("r")
+  for name in names { expect leaf(edit matcher, name) == "/r[1]/{name}[1]" }
+
+  expect leaf(edit matcher, "late") == "/r[1]/*[1025]"
+  expect leaf(edit matcher, names[0]) == "/r[1]/{names[0]}[2]"
+  expect leaf(edit matcher, "price") == "/r[1]/price[1]"
+  expect leaf(edit matcher, "sku") == "/r[1]/sku[1]"
+  expect leaf(edit matcher, "price") == "/r[1]/price[2]"
+
+  // A child has its own room, and so does the next parent.
+  _ = matcher.open("late")
+  expect leaf(edit matcher, "late") == "/r[1]/*[1030]/late[1]"
+  for _ in 0..2 { matcher.close() }
+  _ = matcher.open("r")
+  expect leaf(edit matcher, "late") == "/r[2]/late[1]"
+}
+
+test "a name that's too long, has a control character or is in the table takes no room" {
+  longest = "x".repeat(128 * 1024 - 64)
+  var matcher = start([rule("/{longest}y")])
+  expect leaf(edit matcher, "{longest}x") == "/*[1]"
+  expect leaf(edit matcher, "\t") == "/*[2]"
+  expect leaf(edit matcher, "{longest}y") == "/{longest}y[1]"
+  expect leaf(edit matcher, longest) == "/{longest}[1]"
+  expect leaf(edit matcher, "") == "/*[5]"
+}

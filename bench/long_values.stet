@@ -30,6 +30,26 @@ fn children_of_a_long_value() -> Int {
   size
 }
 
+// Each child's winner has the long value, from `open` and again from `winner`.
+fn located_children_of_a_long_value() -> Int {
+  rules = RuleTable.new([Rule { pattern: "/g(style=@style)/path", outcome: 0 }])
+  var matcher = rules.locating_matcher(), size = 0
+  _ = matcher.open("g", [("style", "x".repeat(4 * megabyte))])
+  for _ in 0..250_000 {
+    if matcher.open("path").winner is some(winner) {
+      for _, value in winner.captures { size += value.size }
+    }
+
+    if matcher.winner() is some(winner) {
+      for _, value in winner.captures { size += value.size }
+    }
+
+    matcher.close()
+  }
+
+  size
+}
+
 // Each of 200 rules captures one long value, from a node that then closes.
 fn long_values_in_turn() -> Int {
   var matcher = matcher_for(List.filled_by(200, n => "/n{n}(v{n}=@v)")), size = 0
@@ -146,6 +166,10 @@ fn measure<E: Copy>(title: Str, expected: Int, load: concurrent fn() -> Int fail
 
 fn main() {
   measure("children of a long value", 4 * megabyte + 500_000, () => children_of_a_long_value())
+  measure("located children of a long value", 500_000 * 4 * megabyte, () => {
+    located_children_of_a_long_value()
+  })
+
   measure("long values in turn", 200 * megabyte, () => long_values_in_turn())
   measure("drawn captures", drawn_captures(1), () => drawn_captures(megabyte))
   measure("many words", 100, () => many_words())

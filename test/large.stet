@@ -156,6 +156,57 @@ fn read_bulk(edit matcher: Matcher<Int>, bulk: Bulk) {
   matcher.close()
 }
 
+// Reads a root whose children all have different names of this size, with a `price` after every
+// thousandth. Returns how many of those names were given in their locations.
+fn located_keys(keys: Int, size: Size) -> Int {
+  var matcher = RuleTable.new([rule("//price")]).locating_matcher(), named = 0
+  _ = matcher.open("r")
+  for number in 1..=keys {
+    name = number.zero_pad(size)
+    _ = matcher.open(name)
+    if matcher.location() != "/r[1]/*[{number + (number - 1) / 1000}]" {
+      if matcher.location() != "/r[1]/{name}[1]" { panic("key {number} is wrong") }
+      named += 1
+    }
+
+    matcher.close()
+    if number % 1000 != 0 { continue }
+
+    _ = matcher.open("price")
+    if matcher.location() != "/r[1]/price[{number / 1000}]" { panic("a price is wrong") }
+    matcher.close()
+  }
+
+  named
+}
+
+// Reads the same nodes as `catalog`, and only asks for the location of the last item.
+fn located_catalog(items: Int) -> Int {
+  var matcher = RuleTable.new([rule("/shop/item/title")]).locating_matcher(), matches = 0, id = ""
+  _ = matcher.open("shop")
+  for number in 1..=items {
+    id.clear()
+    id.add_int(number)
+    _ = matcher.open("item", [("id", id)])
+    for name in ["title", "price", "price", id[..]] {
+      matches += Int(matcher.open(name).winner is not none)
+      matcher.close()
+    }
+
+    if number < items { matcher.close() }
+  }
+
+  if matcher.location() != "/shop[1]/item[{items}]" { panic("the last item is wrong") }
+  matches
+}
+
+// Returns how many nodes of a chain are matched by the location of its last.
+fn located_chain(depth: Int) -> Int {
+  var matcher = RuleTable.new([rule("/a")]).locating_matcher()
+  for _ in 0..depth { _ = matcher.open("a") }
+  chain([rule(matcher.location() else panic("nothing is open"))], depth)
+}
+
 fn measure<E: Copy>(
   title: Str,
   memory: Int,
@@ -216,6 +267,18 @@ fn main() {
       () => shop(1_000_000, bulk),
     )
   }
+
+  measure(
+    "10 million nodes, with locations",
+    shop_memory,
+    2_000_000,
+    () => located_catalog(2_000_000),
+  )
+
+  // A parent's 128 KB has room for 1,820 names of 8 bytes, or 13 of 10,000.
+  measure("locations of 1 million names", megabyte / 2, 1820, () => located_keys(1_000_000, 8))
+  measure("locations of 10,000 long names", megabyte / 2, 13, () => located_keys(10_000, 10_000))
+  measure("a location of 100,000 levels", 128 * megabyte, 1, () => located_chain(100_000))
 
   measure("1 million levels", 320 * megabyte, 999_998, () => {
     chain([rule("//a(id=@id)//a[1]//a")], 1_000_000)

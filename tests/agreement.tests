@@ -599,3 +599,73 @@ test "text is kept only while a step could read it" (seed: u64) {
     }
   }
 }
+
+const spellings = Map<Text, Text>.of_pairs([("", "''"), ("*", "'*'"), ("'a'", "'''a'''")])
+
+// Gives about half of the nodes one of these names.
+fn renamed(take events: List<Event>, edit rng: Rng, new_names: [Text]) -> List<Event> {
+  for edit event in events {
+    if event is :open(node) and rng.chance(0.5) {
+      event = :open(Node { ..node, name: pick(edit rng, new_names) })
+    }
+  }
+
+  events
+}
+
+// Returns the positions of the events whose nodes a pattern matches, as a table's only rule.
+fn events_matched_by(pattern: Str, events: [Event]) -> List<Int> {
+  var matcher = RuleTable.new([Rule { pattern, outcome: 0 }]).matcher(), found = List<Int>()
+  for at, event in events {
+    match event {
+      :open(node) => if open(edit matcher, node).winner is not none { found.push(at) }
+      :text(piece) => matcher.text(piece)
+      :close => matcher.close()
+    }
+  }
+
+  found
+}
+
+fn expect_right_locations(rules: [ModelRule], events: [Event]) {
+  table = table_for(rules)
+  var locating = table.locating_matcher(), plain = table.matcher(), walk = Walk {}
+  for at, event in events {
+    match event {
+      :open(node) => {
+        walk.open(node)
+        expect locating.open(node.name, node.attributes.map(pair => (pair.0[..], pair.1[..])))
+          == open(edit plain, node)
+        expect locating.location() is some(location) and events_matched_by(location, events) == [at]
+      }
+      :text(piece) => {
+        walk.add_text(piece)
+        locating.text(piece)
+        plain.text(piece)
+      }
+      :close => {
+        walk.close()
+        locating.close()
+        plain.close()
+      }
+    }
+
+    expect locating.location() == model.location(rules, walk.ancestry, spellings)
+    expect locating.winner() == plain.winner() and locating.depth() == plain.depth()
+  }
+}
+
+test "a location matches just its node, and changes no other answer" (seed: u64) {
+  var rng = random.new(seed)
+  for _ in 0..3 {
+    events = renamed(random_events(edit rng), edit rng, spellings.keys() + ["a\n", "\u{7f}"])
+    expect_right_locations(random_rules(edit rng), events)
+  }
+}
+
+test "so it is when the names don't all fit in their parent's room" {
+  var rng = random.new(u64(each(0..5)))
+  long_names = [20_000, 60_000, 70_000, 130_900].list().map(size => "x".repeat(size))
+  events = renamed(random_events(edit rng), edit rng, long_names)
+  expect_right_locations(random_rules(edit rng), events.filter(event => event is not :text(_)))
+}

@@ -230,6 +230,45 @@ pub fn first_unreached(rules: [ModelRule]) -> Int? {
   rules.find_where(rule => not reached.has(rule.mode))
 }
 
+// The location of the last node. `spellings` has the names that a pattern has to quote.
+pub fn location(rules: [ModelRule], ancestry: [Level], spellings: Map<Text, Text>) -> Text? {
+  if ancestry.is_empty() { return none }
+
+  var text = ""
+  for level in ancestry {
+    name = level.node.name
+    names = level.earlier_siblings.map(sibling => sibling.node.name) + [name]
+    text.add(
+      if counted_names(rules, names).has(name) {
+        "/{spellings.get(name) else name}[{names.count(other => other == name)}]"
+      } else {
+        "/*[{names.size}]"
+      }
+    )
+  }
+
+  text
+}
+
+// Which of the names of a node's children a location can have, as NOTES.md says.
+fn counted_names(rules: [ModelRule], names: [Text]) -> List<Text> {
+  var mentioned = List<Text>(), others = List<Text>()
+  for name in names {
+    if name.bytes.any(byte => byte is 0..=31 | 127) { continue }
+    if rules.any(rule => rule.steps.any(step => mentions(step, name))) {
+      mentioned.push(name)
+    } else if (others + [name]).sum(other => other.size + 64) <= 131_072 {
+      others.push_unique(name)
+    }
+  }
+
+  mentioned + others
+}
+
+fn mentions(step: Step, name: Str) -> Bool {
+  step.name == name or step.filters.any(filter => name_before(filter) == name)
+}
+
 // Follows a document's events, and forgets nothing that a pattern could ask about.
 pub data Walk {
   ancestry: List<Level> = [],

@@ -2,7 +2,8 @@
 // that they judge.
 
 import ./attribute { Attribute, ValueTest, Subject }
-import ./pattern { Capture, Move }
+import ./pattern { Capture, Move, Positions }
+import ./trail { Step }
 
 // A rule whose pattern has been parsed. `mode_below` is none if it skips its node's descendants.
 pub spec data PlainRule { moves: List<Move>, rank: Int, mode: Text, mode_below: Text? }
@@ -174,6 +175,52 @@ pub spec fn passes(move: Move, value: [u8]?, position: Int) -> Bool {
     :any_depth | :child(_) | :any_child | :capture(_) => true
   }
 }
+
+// The pattern that a location's steps stand for.
+pub spec fn moves_of(steps: [Step]) -> [Move] {
+  step = steps.last() else return []
+  only = Positions { first: step.position, last: step.position }
+  moves_of(steps[..steps.size - 1]) + [move_down(step)] + [:position(only)]
+}
+
+pub spec fn move_down(step: Step) -> Move {
+  if step.name is some(name) { :child(name) } else { :any_child }
+}
+
+// Whether there's a step for each node of an ancestry, with its position and its own name or none.
+pub spec fn are_steps_to(steps: [Step], ancestry: [Level]) -> Bool {
+  steps.size == ancestry.size and every at in 0..steps.size { is_step_to(steps[at], ancestry[at]) }
+}
+
+pub spec fn is_step_to(step: Step, level: Level) -> Bool {
+  (step.name is none or step.name == level.node.name)
+    and step.position == counted_by(step, level.earlier_siblings) + 1
+}
+
+// No step has a control character, and any other name that's in the table is given.
+pub spec fn have_right_names(steps: [Step], ancestry: [Level], table_names: [Text]) -> Bool {
+  steps.size == ancestry.size and every at, step in steps {
+    name = ancestry[at].node.name
+    if has_control(name) {
+      step.name is none
+    } else {
+      step.name == name or not table_names.has(name)
+    }
+  }
+}
+
+pub spec fn has_control(name: [u8]) -> Bool {
+  any byte in name { byte < 32 or byte == 127 }
+}
+
+pub spec fn counted_by(step: Step, siblings: [Sibling]) -> Int {
+  name = step.name else return siblings.size
+  occurrences(names_of(siblings), name)
+}
+
+pub spec fn names_of(siblings: [Sibling]) -> [Text] { siblings.map(sibling => sibling.node.name) }
+
+pub spec fn occurrences(names: [Text], name: [u8]) -> Int { names.count(other => other == name) }
 
 // A place in a document, with all that a pattern could ask about. The text is what has arrived
 // since a node last opened or closed.

@@ -367,12 +367,20 @@ pub type LocatingMatcher<Outcome: Owned + Copy> {
 
 // Returns a matcher that's at the start of a document, and that keeps track of locations.
 pub fn RuleTable.locating_matcher(self) -> LocatingMatcher<Outcome> {
+  claim identical(result.matcher, @matcher())
+  claim terminates
+
   LocatingMatcher { matcher: @matcher(), trail: Trail.new() }
 }
 
 // Returns a pattern that matches the innermost open node and no other, such as `/shop[1]/item[4]`,
 // or none if nothing is open.
-pub fn LocatingMatcher.location(self) -> Text? { @trail.location() }
+pub fn LocatingMatcher.location(self) -> Text? {
+  claim (result is none) == (@depth() == 0)
+  claim terminates
+
+  @trail.location()
+}
 
 pub fn LocatingMatcher.depth(self) -> Int { @matcher.depth() }
 
@@ -381,16 +389,32 @@ pub inline fn LocatingMatcher.open(
   name: Str,
   attributes: [(Str, Str)] = [],
 ) -> Decision<Outcome> {
+  claim @depth() == (old self).depth() + 1
+  claim terminates
+
   // This comes first, since an edit after the decision would have its captures copied.
   @trail.open(name, @matcher.rule_table.automaton.names)
   @matcher.open(name, attributes)
 }
 
-pub fn LocatingMatcher.text(edit self, piece: Str) { @matcher.text(piece) }
+pub fn LocatingMatcher.text(edit self, piece: Str) {
+  claim @depth() == (old self).depth()
+  claim terminates
+
+  @matcher.text(piece)
+}
 
 pub fn LocatingMatcher.close(edit self) fails NothingOpen {
+  claim fails == ((old self).depth() == 0)
+  claim if fails { identical(self, old self) } else { @depth() == (old self).depth() - 1 }
+  claim terminates
+
   @matcher.close()
   @trail.close()
 }
 
-pub inline fn LocatingMatcher.winner(self) -> Match<Outcome>? { @matcher.winner() }
+pub inline fn LocatingMatcher.winner(self) -> Match<Outcome>? {
+  claim terminates
+
+  @matcher.winner()
+}

@@ -5,7 +5,7 @@
 // user's release would have to prove them all again.
 must only panic explicitly
 
-part proofs/agreement, proofs/capturing, proofs/reading
+part proofs/agreement, proofs/capturing, proofs/locating, proofs/reading
 
 import ./attribute { Subject }
 import ./automaton { Automaton, ModeId, RuleId, StateId, is_edge }
@@ -13,11 +13,12 @@ import ./counts { Counts }
 import ./dictionary { Number }
 import ./kept { Making, Snapshot }
 import ./meaning { Level, PlainNode, PlainRule, Sibling, Walk, count_matches, matches }
-import ./pathrules { Decision, Match, Matcher, RuleTable }
-import ./pattern { goes_down }
+import ./pathrules { Decision, LocatingMatcher, Match, Matcher, RuleTable }
+import ./pattern { Move, goes_down }
 import ./planner { Context, Plan, Reached, Sight, hits, is_active, is_read }
 import ./siblings { Place, Siblings }
 import ./stack { Stack, is_snapshot_for }
+import ./trail { Step }
 
 pub type Event = open(Str, [(Str, Str)]) | text(Str) | close
 
@@ -90,8 +91,11 @@ spec fn is_the_winner(winner: Match<Int>?, table: RuleTable<Int>, ancestry: [Lev
 
 spec fn walk_through(events: [Event]) -> Walk {
   last = events.last() else return Walk {}
-  before = walk_through(events[..events.size - 1])
-  match last {
+  walk_past(walk_through(events[..events.size - 1]), last)
+}
+
+spec fn walk_past(before: Walk, event: Event) -> Walk {
+  match event {
     :open(name, attributes) => before.open(PlainNode { name, attributes })
     :text(piece) => before.add_text(piece)
     :close => before.close()
@@ -356,4 +360,89 @@ pub fn read_document(table: RuleTable<Int>, max_depth: Size, events: [Event]) ->
   }
 
   matcher
+}
+
+// Reads any events with a matcher that has locations.
+pub fn locating_after(table: RuleTable<Int>, events: [Event]) -> LocatingMatcher<Int> {
+  spec table_names = table.automaton.names.texts
+  spec ancestry = walk_through(events).ancestry
+
+  // The location's steps lead to the innermost open node.
+  claim meaning.are_steps_to(result.trail.steps(), ancestry)
+  claim meaning.have_right_names(result.trail.steps(), ancestry, table_names)
+
+  // It only counts the roots and the open nodes' children, and each parent's names fit its room.
+  claim result.trail.follows(walk_through(events), table_names)
+
+  var matcher = table.locating_matcher()
+  for at, event in events {
+    invariant is_located_at(matcher, walk_through(events[..at]), table_names)
+
+    send_event(edit matcher, event, proof_only(walk_through(events[..at])))
+  }
+
+  proof trail.gives_right_steps(matcher.trail, walk_through(events), table_names)
+  matcher
+}
+
+fn send_event(edit matcher: LocatingMatcher<Int>, event: Event, walk: ProofOnly<Walk>) {
+  spec table_names = old matcher.matcher.rule_table.automaton.names.texts
+  proved require is_located_at(matcher, walk, table_names)
+  claim is_located_at(matcher, walk_past(walk, event), table_names)
+
+  match event {
+    :open(name, attributes) => _ = matcher.open(name, attributes)
+    :text(piece) => matcher.text(piece)
+    :close => matcher.close() catch _ {}
+  }
+}
+
+spec fn is_located_at(matcher: LocatingMatcher<Int>, walk: Walk, table_names: [Text]) -> Bool {
+  matcher.matcher.rule_table.automaton.names.texts == table_names
+    and matcher.trail.follows(walk, table_names)
+}
+
+// Of all the nodes that open in a document, the steps to one match that node and no other.
+pub proof fn steps_match_one_node(steps: [Step], events: [Event], own: Size, other: Size) {
+  spec ancestry = walk_through(events[..other + 1]).ancestry
+
+  require events.get(own) is some(:open(_, _)), events.get(other) is some(:open(_, _))
+  require meaning.are_steps_to(steps, walk_through(events[..own + 1]).ancestry)
+
+  claim matches(meaning.moves_of(steps), ancestry) == (other == own)
+
+  matches_by_steps(steps, ancestry)
+  if other != own and meaning.are_steps_to(steps, ancestry) {
+    misses_later_nodes(steps, events, min(own, other), max(own, other))
+  }
+}
+
+// Two matchers that are in the same state give the same answers to an event, and stay in the same
+// state, though only one has locations.
+pub fn answer_alike(
+  edit locating: LocatingMatcher<Int>,
+  edit plain: Matcher<Int>,
+  event: Event,
+) -> ProofOnly<Bool> {
+  proved require identical(locating.matcher, plain)
+  claim result
+    and identical(locating.matcher, plain)
+    and identical(locating.winner(), plain.winner())
+
+  match event {
+    :open(name, attributes) => {
+      (one, other) = (locating.open(name, attributes), plain.open(name, attributes))
+      return proof_only(identical(one, other))
+    }
+    :text(piece) => {
+      locating.text(piece)
+      plain.text(piece)
+    }
+    :close => {
+      locating.close() catch _ {}
+      plain.close() catch _ {}
+    }
+  }
+
+  proof_only(true)
 }

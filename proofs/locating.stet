@@ -53,28 +53,10 @@ proof fn stays_reached(steps: [Step], events: [Event], own: Size) {
   if events.size > own + 1 { stays_reached(steps, events[..events.size - 1], own) }
 }
 
-proof fn misses_the_next_node(walk: Walk, steps: [Step], depth: Int, node: PlainNode) {
-  require has_reached(walk, steps, depth)
-  claim not meaning.are_steps_to(steps, walk.open(node).ancestry)
-
-  prove if depth < steps.size {
-    not meaning.is_step_to(steps[depth], walk.open(node).ancestry[depth])
-  }
-}
-
 proof fn misses_later_nodes(steps: [Step], events: [Event], own: Size, later: Size) {
   require own < later, events.get(later) is some(:open(_, _))
   require meaning.are_steps_to(steps, walk_through(events[..own + 1]).ancestry)
   claim not meaning.are_steps_to(steps, walk_through(events[..later + 1]).ancestry)
 
   stays_reached(steps, events[..later], own)
-  prove events[..later + 1][..later] == events[..later]
-  if events[later] is :open(name, attributes) {
-    misses_the_next_node(
-      walk_through(events[..later]),
-      steps,
-      least_depth(events[..later], own),
-      PlainNode { name, attributes },
-    )
-  }
 }

@@ -42,11 +42,13 @@ fn main() {
 |-|-|
 | `RuleTable.new(rules)` | Builds a table, or fails with a `RuleError` that says which rule is wrong, and where. |
 | `rules.matcher()` | Starts a document. Any number of matchers can share one table. |
+| `rules.locating_matcher()` | Starts a document with [locations](#locations). |
 | `matcher.open(name, attributes)` | Begins a node, and returns its `winner`, if it has one, and whether to `descend`. |
 | `matcher.text(piece)` | Adds a piece of text to the innermost open node, for `before` to read. It never fails, and is ignored if nothing is open. |
 | `matcher.close()` | Ends the innermost open node, or fails with `NothingOpen`. |
 | `matcher.winner()` | Returns the innermost open node's winner again, for handling its text or its end. |
 | `matcher.depth()` | Returns the number of open nodes. |
+| `matcher.location()` | Returns where the innermost open node is, or none if nothing is open. Only a `LocatingMatcher` has this. |
 
 A winner has the rule's `outcome`, its position in the list as `rule`, and a Map of `captures`. If
 `descend` is false, you may leave out the events inside that node, its text included, or send them
@@ -160,6 +162,51 @@ and then:
 So the last two grow as the value's size times the number of siblings. A megabyte that's followed by
 100,000 siblings takes seconds to capture for them all, and minutes to test with `~=`.
 
+## Locations
+To ask where in the document you are, start it with `rules.locating_matcher()`. That returns a
+`LocatingMatcher`, which has all of a `Matcher`'s calls, with the same answers, and `location()` too.
+
+```stet
+import local/pathrules { Rule, RuleTable }
+
+type Handler = price
+
+fn main() {
+  rules = RuleTable<Handler>.new([Rule { pattern: "//price", outcome: :price }])
+  var matcher = rules.locating_matcher()
+  _ = matcher.open("shop")
+  for price in ["5", "five"] {
+    _ = matcher.open("item")
+    if matcher.open("price").winner is not none and price.to_int() is none {
+      location = matcher.location() else "?"
+      Console.print("bad price at {location}")  // bad price at /shop[1]/item[2]/price[1]
+    }
+
+    matcher.close()  // price
+    matcher.close()  // item
+  }
+
+  matcher.close()  // shop
+}
+```
+
+A location has a step for each open node, with its name and its position among the siblings with
+that name, from 1. Roots are siblings, and text doesn't count. A name is in quotes only if a pattern
+needs them, as in `/'it''s'[1]`. Every node has a location, even with no winner or inside a skippable
+node. It's also a pattern: as a table's only rule, on the same document, it matches just that node.
+
+A step has `*` for its name, and the node's position among all of its siblings, in two cases:
+- The name has an ASCII control character, such as a line break.
+- **The parent has run out of room for different names.** Counting them all would take memory that
+  grows with the document, as in a JSON object whose keys are ids. So each parent has 128 KB, of
+  which each new name takes its size plus 64 bytes, if it fits. That's 1,820 names of 8 bytes. A name
+  that fitted is given for as long as the parent is open. A name that one of your patterns has in a
+  step or a `before` takes no room, and so always fits.
+
+Locations add about 25 ns to a node, and asking for one takes time in proportion to its length. Each
+open node keeps about 200 bytes for them, rising to under half a megabyte as its room fills, plus the
+table's names that its children have had. A plain `Matcher` pays nothing.
+
 ## Time and memory
 A matcher works out what to do with each kind of node once, and caches that. A later node of the
 same kind costs one lookup for its name, and one for each group of tests that applies to it, such as
@@ -212,6 +259,13 @@ These are proved, for any table and any events:
 - **If `descend` is false, no descendant that the node could have would get a rule.** Any content
   or text that you send anyway gets no winner, and leaves the matcher exactly as skipping it would.
   So `descend` is true for any node whose value could change a later answer.
+- **A location's steps, taken as a parsed pattern, match its node and no other in the document.**
+  There's one for each open node, with that node's position and its own name or `*`. No step has a
+  name with an ASCII control character, and any other name that's in the table is given. There's no
+  location exactly when nothing is open. Writing the steps as text is only tested.
+- A `LocatingMatcher` gives the same winners, captures and `descend` as a `Matcher`. The other points
+  here are about the `Matcher` that it holds. Beside that, it only counts the roots and the children
+  of open nodes, skippable or not, and each parent's names fit its 128 KB, reckoned as above.
 - A table has the rules that you gave it, as the parser read them.
 - A table is accepted exactly when the parser accepts each pattern, each switch is to the default
   mode or to one that has rules, and each rule's mode is reached. The error names the first rule
@@ -242,6 +296,9 @@ These are only tested:
 - **What a pattern's text means, and which texts are refused.** The proofs start from the parser's
   moves. Random tables and trees, and the benchmark's catalog, are compared with tests/model.tests,
   which starts from patterns of its own and shares no code with the package or with meaning.stet.
+- **That a location's text is a pattern for its steps,** with quotes only where they're needed, and
+  that a name outside the table is given whenever it fits. Each location in random trees is compared
+  with the model's, and then run as a table's only rule.
 - That `descend` is false as early as NOTES.md says, and that text is kept only for the nodes whose
   value a step could read. The proofs would allow a `descend` that's always true, and a value for
   every name in the table.
@@ -252,7 +309,8 @@ These are only tested:
 - Memory in real bytes, with the lists' spare room, the planner's scratch space and the Maps that
   hold captures. test/large.stet streams 10 million nodes under a limit of one megabyte, fills the
   cache in four ways under limits of 4 to 6 MB, and goes a million levels deep. It reads a million
-  items by their earlier fields in 128 KB, even past 100 MB of text that no pattern reads.
+  items by their earlier fields in 128 KB, even past 100 MB of text that no pattern reads. It locates
+  a million differently named siblings in half a megabyte.
 - That a long attribute isn't read again for each word, or copied again for each node below it. Nor
   is a sibling's long value read in full by `=`, `!=` or `^=`, or copied for the nodes below the one
   that captures it. test/long_values.sh runs such loads under limits on time and memory.

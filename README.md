@@ -245,46 +245,52 @@ There's no limit on depth, or on the memory for each level. If you read untruste
 set your own limit by checking `matcher.depth()` before you open a node.
 
 ## What's proved, and what's tested
-[meaning.stet](meaning.stet) says what a table means, by testing each parsed pattern against a
-node's full ancestry, with all of its own and its ancestors' earlier siblings and their values. It
-calls none of the matcher's code. [proved.stet](proved.stet) has the laws that tie the real calls to
-it, for a table whose outcomes are Ints.
+[meaning.stet](meaning.stet) says what a table means, by testing each pattern against a node's full
+ancestry, with all of its own and its ancestors' earlier siblings and their values. It calls none of
+the matcher's code. [proved.stet](proved.stet) has the laws that tie the real calls to it.
 
-These are proved, for any table and any events:
+The proofs take each pattern as the parser read it, and each location as a list of steps. Reading a
+pattern's text and writing a location's are only tested. The laws are stated for outcomes that are
+Ints, though the package does nothing with an outcome but hand it back.
+
+These answers are proved, for any rules and any events:
 - **Each node gets the rule, the outcome and the captures that its full ancestry gives,** from
-  `open` and again from `winner`. So the cache changes no answer, whatever its allowance, and nor do
-  the quick lookups of names, values, prefixes, words and positions. That includes each test and
-  capture of a `before`, so no other node's text reaches a node, and how you cut text into pieces
-  changes no winner or capture.
-- **If `descend` is false, no descendant that the node could have would get a rule.** Any content
-  or text that you send anyway gets no winner, and leaves the matcher exactly as skipping it would.
-  So `descend` is true for any node whose value could change a later answer.
-- **A location's steps, taken as a parsed pattern, match its node and no other in the document.**
-  There's one for each open node, with that node's position and its own name or `*`. No step has a
-  name with an ASCII control character, and any other name that's in the table is given. There's no
-  location exactly when nothing is open. Writing the steps as text is only tested.
-- A `LocatingMatcher` gives the same winners, captures and `descend` as a `Matcher`. The other points
-  here are about the `Matcher` that it holds. Beside that, it only counts the roots and the children
-  of open nodes, skippable or not, and each parent's names fit its 128 KB, reckoned as above.
-- A table has the rules that you gave it, as the parser read them.
+  `open` and again from `winner`. The cache changes no answer. A node only sees the text that
+  `before` asks for, and it doesn't matter how you cut that into pieces.
+- **If `descend` is false, it's safe to skip the node's content.** Nothing in it could get a rule,
+  and sending it anyway, text included, changes no later winner, capture or `descend`.
+- **A location's steps match its node, and no other in the document.** There's a step for each open
+  node, with its position, and its own name or `*`. A name with an ASCII control character is never
+  given, and any other name that's in the table always is. There's a location exactly when a node
+  is open.
+- A `LocatingMatcher` gives the same winners, captures and `descend` as a `Matcher`.
 - A table is accepted exactly when the parser accepts each pattern, each switch is to the default
-  mode or to one that has rules, and each rule's mode is reached. The error names the first rule
-  with a bad pattern or switch, or if there's none, the first whose mode isn't reached.
-- Once a node's content has been read, whatever it was, none of the content's frames, registers or
-  captures is kept, apart from the copies in those Maps. The open nodes have the same rules, active
-  states, `descend` and captured text as before. No sibling count is kept for a parent that's deeper
-  than the open nodes.
-- For `before`, values are only kept for roots and the children of open nodes, and at most one for
-  each depth and name. So is the text of the innermost open node, but only until it has a child.
-- For each state of the automaton, an open node keeps at most one active entry, one sibling count,
-  one captured value and two registers, which point to captured values.
-- With `s` states, in a document that's never more than `d` deep, the cache holds at most
-  `512 × (4096 + s)` bytes, plus `2312 + 2184s` for its last plan and `4241 + 32s` for each of the `d`
-  levels. That reckons 4 bytes for a cell, 64 for a Map's entry and 16 for a List's item.
-- `open` and `close` change the depth by one, and `text` leaves it. `close` fails only if nothing is
-  open, and then changes nothing.
-- Building a table, and each call of a matcher, comes to an end. No index is out of range, and no
-  number overflows, apart from the checks below. No text makes the pattern parser panic.
+  mode or to one that has rules, and each rule's mode is reached. It then has the rules that you
+  gave it. Otherwise the error names the first rule with a bad pattern or switch, or if there's
+  none, the first whose mode isn't reached.
+- `open` and `close` change the depth by one, and `text` leaves it. `close` fails exactly when
+  nothing is open, and then changes nothing.
+- Building a table, and each call of a matcher, comes to an end. How soon isn't proved, and
+  [REVIEWS.md](REVIEWS.md) has loads that take minutes.
+- No text makes the pattern parser panic. In the package's own code, no index is out of range and no
+  number overflows, apart from the checks at run time below.
+
+**For a given table, memory depends on the depth and on the values that patterns read, and never on
+the document's total size.** Of that rule, the limits below are proved. Memory in real bytes is only
+tested, and so is keeping no text that a pattern can't read. Here `s` is the table's number of
+states, which is roughly the number of steps, tests and captures in its patterns.
+- An open node keeps at most `s` captured values, `s` sibling counts, and `3s` small entries that say
+  how far the patterns have got.
+- When a node closes, all of those are dropped, apart from copies in the cache and in the Maps in
+  which winners get their captures.
+- For `before`, each open node keeps at most one child's value for each name, and the document does
+  the same for its roots. Text is only collected for the innermost open node, until it has a child.
+- For locations, only the roots and the children of open nodes are counted, and each parent's names
+  fit its 128 KB, reckoned as under [Locations](#locations). That counting goes on inside a skippable
+  node, where a plain `Matcher` keeps only the depth.
+- In a document that's never more than `d` deep, the cache holds at most `512 × (4096 + s)` bytes,
+  plus `2312 + 2184s` for the last kind of node that it added, and `4241 + 32s` for each of the `d`
+  levels. That reckons 4 bytes for a number, 64 for a Map's entry and 16 for another list item.
 
 These are checked at run time, and would panic:
 - That a table or a cache hasn't outgrown its 32-bit numbers, which takes about a billion states or
@@ -293,9 +299,9 @@ These are checked at run time, and would panic:
   and that's only tested.
 
 These are only tested:
-- **What a pattern's text means, and which texts are refused.** The proofs start from the parser's
-  moves. Random tables and trees, and the benchmark's catalog, are compared with tests/model.tests,
-  which starts from patterns of its own and shares no code with the package or with meaning.stet.
+- **What a pattern's text means, and which texts are refused.** Random tables and trees, and the
+  benchmark's catalog, are compared with tests/model.tests, which starts from patterns of its own
+  and shares no code with the package or with meaning.stet.
 - **That a location's text is a pattern for its steps,** with quotes only where they're needed, and
   that a name outside the table is given whenever it fits. Each location in random trees is compared
   with the model's, and then run as a table's only rule.

@@ -59,3 +59,60 @@ README.md or NOTES.md names each of these gaps. I tried them, and they could hur
 - A capture of 1 MB that's read after `location()`, and an outcome of 10,000 texts. Neither is copied
   for each node.
 - README.md's three examples, and the demo with CR LF, a byte order mark and the same catalog twice.
+
+## 2027-01-07, a second review, at c62d67a
+I looked where the review above didn't. I found no wrong answer and no panic in the package, and two
+more loads that take minutes. The code hasn't changed, so the two bugs above are still open. Times
+are from `stet build`, in a project that added the package, on a noisy machine.
+
+### Bugs
+1. **A node is slowed by the rules of modes that it isn't in.**
+   - Input: there are 500 types of record, each with a mode and ten attributes of its own. For type
+     7, `/rec[@type='t7']` switches to the mode `t7`, which has ten rules, from `//field[@a7_0]` to
+     `//field[@a7_9]`. The document has 100,000 `rec` roots, of each type in turn. Each has ten
+     `field`s, one with each of its type's attributes.
+   - Right: a million `field`s get their rules in about a second at most. README.md says that a rule
+     only applies to nodes in its mode, and that a node pays for the tests that apply to it, which
+     is ten here. With no modes, and rules such as `/rec[@type='t7']//field[@a7_0]`, it takes 0.05 s.
+   - Seen: they all get a rule, after **74 s**. With 100 types it takes 3.6 s. Even if every record
+     is of the last type, so that 499 modes are never entered, a `field` takes 35,000 ns.
+
+2. **A block list in one pattern costs its whole length for every node, even identical ones.**
+   - Input: the only rule leaves out 10,000 sellers, as `/shop/item[@seller!='s0'][@seller!='s1']`
+     and so on. A `shop` has a million `item`s, which all have `seller="good"`.
+   - Right: a million winners in about a second at most. These are one step's tests of one
+     attribute, and README.md only says that a *new* kind of node goes through `!=` tests one by one.
+     The same list as 10,000 `=` rules ahead of `/shop/item` takes 0.04 s.
+   - Seen: a million winners after **158 s**, or 13 s with 1,000 sellers. A list of
+     `[not(@seller^='s0')]` tests is about as slow.
+
+### For the owner to decide
+- **Should the Maps that are kept for winners have a limit?** README.md says that they're kept, but
+  not that they can grow as the square of a rule's captures. `/row(c1=@c1, …, c5000=@c5000)` takes
+  5 MB if every row is full, with `12.50` for each value. If 5,000 rows each have one attribute
+  fewer than the last, as when trailing blanks are left out, it peaks at **1.8 GB**, at a depth of
+  one. With 2,000 captures it's 54 MB after 200 such rows, and levels off at 300 MB after 2,000. So
+  the table does bound it, but an importer sees its memory grow with the document.
+- **Should `position()` after a position test be refused, or explained?** `/row[3](n=position())`
+  captures `1`. `/row[2..](n=position())`, which skips a heading, numbers the second row `1`, where
+  `/row(n=position())[2..]` numbers it `2`. That follows from README.md, but is easy to miss.
+- **Should the demo refuse quotes?** Its format has none, yet it's the importer that users start
+  from. It takes `item sku=t1 name="Cold draft beer"` for a draft, and drops its title and price. It
+  silently leaves out `price currency="EUR": 3`, and `title:Saw` too. It exits with 0 each time.
+
+### What else I tried
+- 4.2 million pattern texts, against a grammar written in Python: every series of up to four of 29
+  tokens in five places, and 500,000 mutations of good patterns. Both accepted the same 90,138. No
+  error's offset was past the end or inside a character. Positions of 2^63 - 1 work.
+- 2,000 random tables with captures on each side of 4 KB, and Texts as outcomes. Answers were the
+  same when read at once, when kept to the document's end, after going back to a copy of the
+  matcher, and from four matchers that shared a table through `cores.map`.
+- Passing a winner's captures back to its own matcher, as a name, an attribute and text.
+- 23 ways for a caller to read a decision, such as by a helper, a `match` or `?.`. None copied a
+  capture of 1 MB.
+- 60,000 operands of `=`, `^=` and `~=`, as padded ids, addresses and URLs. A million small documents
+  from a table of 100,000 rules. 10,000 CSS-like rules on random classes. Twenty `//` steps with
+  captures, 300,000 levels deep, which took 700 MB. Each took two seconds or less.
+- `stet release` of a program that added the package.
+- The demo with its catalog cut short at each byte, with tabs, with no input, and with one shop
+  inside another.

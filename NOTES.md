@@ -1,9 +1,7 @@
 # Notes
 
 ## Open questions
-- Is 128 KB for each open node the right room for a location's names? To give every step by name, a
-  matcher would have to remember each name that a parent's children have had, and a million
-  different ones would break rule 5. So rule 5 wins, and a name that has no room gets a `*` step.
+None.
 
 ## Rules that must always hold
 1. Each node gets the rule and the captures that testing every pattern against its full ancestry

@@ -90,8 +90,10 @@ A pattern is a series of steps. Each is `/` or `//`, a name or `*`, and then any
 | `//price[before(status)='live'](sku=before(sku))` | The text of an earlier sibling, wherever `@name` can stand |
 
 As in XPath, a position counts the siblings that passed the step so far. So `*[2]` is the second
-child, `row[2]` is the second row, and `row[@x][2]` is the second row that has an `x`. If a pattern
-fits in several ways, captures come from the nearest ancestors, settled from the last step back.
+child, `row[2]` is the second row, and `row[@x][2]` is the second row that has an `x`. After a position
+test, `position()` counts only the siblings that passed it, so `row[3](n=position())` captures 1. If
+a pattern fits in several ways, captures come from the nearest ancestors, settled from the last step
+back.
 
 Nothing can depend on what comes after a node opens, so there's no `last()`, and no test of a node's
 own text or children, such as XPath's `[ns='0']`.
@@ -141,7 +143,8 @@ fn main() {
 **A field that comes after the node isn't seen.** This matters for JSON, whose keys may come in any
 order. `/price(sku=before(sku))` captures the `sku` of `{"sku": "t1", "price": 5}`, and matches with
 no capture in `{"price": 5, "sku": "t1"}`. A test such as `[before(sku)]` just fails there, with no
-warning. So only use `before` where you know the order of the fields.
+warning. Inside `not`, a `before` test passes if the field comes later. So only use `before` where
+you know the order of the fields.
 
 `descend` is true for a node whose value a step could read, even if its rule has `:skip`. Its
 descendants then still get no rule. If you leave out such a node's text, its value is empty, and if
@@ -238,8 +241,9 @@ the automaton. So rules that capture one attribute in different ways may each ke
 also keeps at most one child's value for each name that's in a `before`. The cache starts again when
 it has grown by about 2 MB, or more for a large table or a deep document. Room that the open nodes'
 captures have needed is kept for reuse, until the matcher is dropped. So are the Maps in which
-winners get them, with their last values. Only one of those Maps has values of over 4 KB. The demo
-imports 70 million nodes in half a megabyte.
+winners get them, with their last values. Only one of those Maps has values of over 4 KB. What's
+kept for winners can grow as the square of one rule's captures, if nodes lack different ones. The
+demo imports 70 million nodes in half a megabyte.
 
 There's no limit on depth, or on the memory for each level. If you read untrusted documents, you can
 set your own limit by checking `matcher.depth()` before you open a node.

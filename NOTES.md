@@ -25,6 +25,8 @@ None.
    only rule, on the same document, it matches that node and no other.
 10. Winners, captures and `descend` are the same with or without locations, and asking for one
     changes nothing. A matcher without locations doesn't pay for them.
+11. An import's time grows with the table plus the document, and not with their product, apart from
+    the costs that README.md lists.
 
 ## Other rules
 - Modes work as in XSLT: each rule belongs to a mode, and only the rules of a node's mode compete

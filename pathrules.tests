@@ -146,6 +146,12 @@ test "a position counts the siblings that have the step's name" {
   expect winners([rule("/a[3..]")], "a / a / a / a /") == "3:/a[3..] 4:/a[3..]"
 }
 
+test "of the ranges that a position is in, the best wins" {
+  rules = [rule("/r[2..4]"), rule("/r[3]", 1), rule("/r[4..]"), rule("/r[1..]", -1)]
+  expect winners(rules.list(), "r / r / r / x / r / r / r /")
+    == "1:/r[1..] 2:/r[2..4] 3:/r[3] 5:/r[2..4] 6:/r[4..] 7:/r[4..]"
+}
+
 test "each parent counts its own children, even under an any-depth step" {
   expect winners([rule("//b[2]")], "r b b / / b b / b / / / r b") == "4://b[2] 6://b[2]"
 }

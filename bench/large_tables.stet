@@ -4,6 +4,7 @@
 //   stet build bench/large_tables.stet -o tmp/large_tables && tmp/large_tables [PART OF A TITLE]
 
 import pathrules { Matcher, Rule, RuleTable }
+import random
 import tasks
 
 fn rule(pattern: Str, rank: Int = 0) -> Rule<Int> { Rule { pattern, outcome: 0, rank } }
@@ -19,6 +20,11 @@ fn open(edit matcher: Matcher<Int>, name: Str, attributes: [(Str, Str)], expecte
   }
 
   decision.descend
+}
+
+fn leaf(edit matcher: Matcher<Int>, name: Str, attributes: [(Str, Str)], expected: Int?) {
+  _ = open(edit matcher, name, attributes, expected)
+  matcher.close()
 }
 
 // The rules are the locations of every tenth item's price.
@@ -37,6 +43,35 @@ fn logged_locations() {
   }
 }
 
+// Draws 200,000 ranges of one step's positions, in no order. Most are short, and a few are long or
+// have no end. Each row gets the best of those that it's in.
+fn drawn_positions(seed: u64) {
+  var rng = random.new(seed), rules = List<Rule<Int>>()
+  (rows, is_of_a_child) = (1_000_000, rng.chance(0.5))
+  var best = List<Int?>.filled(rows + 1, none)
+  for number in 0..200_000 {
+    first = rng.between(1, rows)
+    last: Int? = match rng.below(40_000) {
+      0 => none
+      1 => first + rng.below(rows)
+      else => first + rng.below(1 << rng.below(4))
+    }
+
+    range = if last is some(end) { "{first}..{end}" } else { "{first}.." }
+    rules.push(rule("//row[{range}]{if is_of_a_child { "/v" } else { "" }}", rng.between(-2, 2)))
+    for edit rival in best[first..min(last else rows, rows) + 1] {
+      if rival is not some(other) or rules[other].rank < rules[number].rank { rival = number }
+    }
+  }
+
+  var matcher = matcher_for(rules)
+  for expected in best[1..] {
+    _ = open(edit matcher, "row", [], if is_of_a_child { none } else { expected })
+    leaf(edit matcher, "v", [], if is_of_a_child { expected } else { none })
+    matcher.close()
+  }
+}
+
 fn measure<E: Copy>(title: Str, load: concurrent fn() fails E) {
   if Env.args().first() is some(part) and not title.bytes.contains(part) { return }
 
@@ -45,4 +80,9 @@ fn measure<E: Copy>(title: Str, load: concurrent fn() fails E) {
   Console.print("{title}: {(Clock.monotonic() - start).ms()} ms")
 }
 
-fn main() { measure("logged locations", () => logged_locations()) }
+fn main() {
+  measure("logged locations", () => logged_locations())
+  for seed in 0..4 {
+    measure("drawn positions {seed}", () => drawn_positions(u64(seed)))
+  }
+}

@@ -9,6 +9,7 @@ import ./dictionary { Dictionary }
 import ./meaning
 import ./pattern { Move, Positions }
 import ./prefixes { Prefixes }
+import ./ranges { Ranges }
 import ./siblings { Locator, subject_of }
 import ./sorting
 
@@ -18,7 +19,9 @@ pub type Symbol = u32
 pub data Test { source: StateId, move: read Move, target: StateId }
 
 data Branch { test: ValueTest, target: StateId }
-data PositionBranch { positions: Positions, target: StateId }
+
+// There's a target for each of the ranges.
+data PositionBranches { ranges: Ranges, targets: List<StateId> }
 
 // A state's tests share a switch if they're in the same family.
 pub type Family =
@@ -46,7 +49,7 @@ type Lookup =
   | value(Dictionary)  // One more than the number of the operand that it equals.
   | prefix(Prefixes)  // The number of the longest operand that it starts with.
   | word(Dictionary)  // The lowest number of an operand that's one of its words.
-  | position(ends: List<Int>, branches: List<PositionBranch>)  // How many ends it's beyond.
+  | position(ends: List<Int>, branches: PositionBranches)  // How many ends it's beyond.
 
 pub type Switch {
   // Where to find the value that it tests, unless it tests positions.
@@ -146,21 +149,22 @@ fn of_positions(tests: [Test]) -> Switch {
   claim result.checks == checks_of(tests)
 
   spec checks = checks_of(tests)
-  var branches = List<PositionBranch>(), ends = List<Int>()
-  for at, Test { move, target, .. } in tests {
-    invariant branches.size == at and has_positions(checks, branches, ends)
+  var all = List<Positions>(), ends = List<Int>()
+  for at, Test { move, .. } in tests {
+    invariant all.size == at and has_positions(checks, all, ends)
 
     :position(positions) = move else never
-    branches.push(PositionBranch { positions, target })
+    all.push(positions)
     if positions.first > 1 { ends.push(positions.first - 1) }
     if positions.last is some(last) { ends.push(last) }
   }
 
   ends = sorting.sorted(ends, (a, b) => a < b)
-  prove has_positions(checks, branches, ends)
+  prove has_positions(checks, all, ends)
   ends.dedup()
   if ends.size >= Symbol.max_value() { panic("a step has fewer than 2^31 positions") }
 
+  branches = PositionBranches { ranges: Ranges.new(all), targets: tests.map(test => test.target) }
   Switch {
     locator: siblings.locator_for(:attribute("")),
     first_target: tests[0].target,
@@ -324,14 +328,7 @@ internal fn Switch.find_targets(
     :position(ends, branches) => {
       // This is the first of the positions that have the symbol.
       first = if symbol == 0 { 1 } else { ends[symbol - 1] + 1 }
-      for at, branch in branches {
-        invariant every one, check in @checks {
-          found.has(check.target) == (one < at and @selects(symbol, check.move))
-        }
-
-        if branch.positions.has(first) { found.push(branch.target) }
-      }
-
+      found = branches.ranges.having(first).map(at => branches.targets[at])
       return
     }
     :value(_) | :word(_) => if @targets[symbol] is some(target) { found.push(target) }

@@ -194,8 +194,10 @@ spec fn is_built_from(
 ) -> Bool {
   if lookup is :position(ends, branches) {
     return targets.size == ends.size + 1 <= Symbol.max_value()
-      and branches.size == checks.size
-      and has_positions(checks, branches, ends)
+      and branches.ranges.all.size == checks.size
+      and branches.targets.size == checks.size
+      and (every at, check in checks { branches.targets[at] == check.target })
+      and has_positions(checks, branches.ranges.all, ends)
       and every later in 0..ends.size {
         every at in 0..later { ends[at] < ends[later] }
       }
@@ -281,13 +283,10 @@ spec fn has_others(checks: [Check], count: Int, others: [Branch]) -> Bool {
     }
 }
 
-spec fn has_positions(checks: [Check], branches: [PositionBranch], ends: [Int]) -> Bool {
-  branches.size <= checks.size
-    and (every end in ends { end >= 1 })
-    and every at, branch in branches {
-      checks[at].move == :position(branch.positions)
-        and checks[at].target == branch.target
-        and (branch.positions.first <= 1 or any end in ends { end == branch.positions.first - 1 })
-        and if branch.positions.last is some(last) { ends.has(last) }
-    }
+spec fn has_positions(checks: [Check], all: [Positions], ends: [Int]) -> Bool {
+  all.size <= checks.size and (every end in ends { end >= 1 }) and every at, range in all {
+    checks[at].move == :position(range)
+      and (range.first <= 1 or any end in ends { end == range.first - 1 })
+      and if range.last is some(last) { ends.has(last) }
+  }
 }

@@ -1,0 +1,11 @@
+test "it finds the ranges that a search of the whole list would" (drawn: List<(u8, u8?)>) {
+  all = drawn.map(((start, size)) => {
+    Positions { first: Int(start) + 1, last: size.map(more => Int(start) + 1 + more / 8) }
+  })
+
+  ranges = Ranges.new(all)
+  for position in List.filled_by(300, at => at + 1) + [Int.max_value()] {
+    expected = List<Size>.filled_by(all.size, at => at).filter(at => all[at].has(position))
+    expect ranges.having(position) == expected
+  }
+}

@@ -72,6 +72,23 @@ fn drawn_positions(seed: u64) {
   }
 }
 
+// There's a rule for each column, and 200 more that match nothing.
+fn wide_sheet() {
+  columns = List.filled_by(30_000, n => rule("/t/row/c[{n + 1}]/v"))
+  var matcher = matcher_for(columns + List.filled_by(200, n => rule("/t/head/f{n}")))
+  _ = open(edit matcher, "t", [], none)
+  for _ in 0..300 {
+    _ = open(edit matcher, "row", [], none)
+    for column in 0..30_000 {
+      _ = open(edit matcher, "c", [], none)
+      leaf(edit matcher, "v", [], column)
+      matcher.close()
+    }
+
+    matcher.close()
+  }
+}
+
 fn measure<E: Copy>(title: Str, load: concurrent fn() fails E) {
   if Env.args().first() is some(part) and not title.bytes.contains(part) { return }
 
@@ -85,4 +102,6 @@ fn main() {
   for seed in 0..4 {
     measure("drawn positions {seed}", () => drawn_positions(u64(seed)))
   }
+
+  measure("a wide sheet", () => wide_sheet())
 }

@@ -57,6 +57,24 @@ test "a cache holds 2 MB before it starts again, and then works as it did" {
   expect restarts > 0
 }
 
+test "no cell after a wide sheet's first row is worked out afresh" {
+  columns = List.filled_by(5000, n => Rule { pattern: "/t/row/c[{n + 1}]/v", outcome: n })
+  unused = List.filled_by(200, n => Rule { pattern: "/t/head/f{n}", outcome: -1 })
+  var matcher = RuleTable.new(columns + unused).matcher()
+  _ = matcher.open("t")
+  for _ in 0..3 {
+    _ = matcher.open("row")
+    for column in 0..5000 {
+      _ = matcher.open("c")
+      expect matcher.open("v").winner?.rule == column
+      for _ in 0..2 { matcher.close() }
+    }
+
+    matcher.close()
+    expect plans_made(matcher) == 10_002  // The root, the first row and its descendants.
+  }
+}
+
 test "items that differ in the values that a pattern reads aren't worked out afresh" {
   pattern = "/shop/item/price[before(status)='live'](sku=before(sku))"
   var matcher = RuleTable.new([Rule { pattern, outcome: 0 }]).matcher()

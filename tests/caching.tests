@@ -1,6 +1,7 @@
 // Checks that the matcher that users get works out each kind of node only once. These count the
 // plans that it makes, and so don't depend on the machine's speed.
 
+import random
 import ../pathrules { Matcher, Rule, RuleTable }
 
 fn plans_made(matcher: Matcher<Int>) -> Int { matcher.stack.planner.plans_made }
@@ -72,6 +73,33 @@ test "no cell after a wide sheet's first row is worked out afresh" {
 
     matcher.close()
     expect plans_made(matcher) == 10_002  // The root, the first row and its descendants.
+  }
+}
+
+// Each of thousands of children has a rule of its own, which picks it by its position, an attribute
+// or its name, and may go on below it. Other rules only add names.
+test "a document fits in the cache if each of its kinds of node has a step of its own" {
+  var rng = random.new(u64(each(0..12)))
+  (count, picker, levels) = (rng.between(3000, 6000), rng.below(3), rng.between(1, 4))
+  rules = List.filled_by(count, n => {
+    step = ["c[{n + 1}]", "c[@id='{n}']", "c{n}"][picker]
+    Rule { pattern: "/t/{step}{"/v".repeat(levels)}", outcome: n }
+  })
+
+  unused = List.filled_by(1 << rng.below(11), n => Rule { pattern: "/u/f{n}", outcome: -1 })
+  var matcher =
+    RuleTable.new(if rng.chance(0.5) { rules + unused } else { unused + rules }).matcher()
+  for _ in 0..2 {
+    _ = matcher.open("t")
+    for n in 0..count {
+      _ = matcher.open(if picker == 2 { "c{n}" } else { "c" }, [("id", "{n}"[..])])
+      for _ in 0..levels { _ = matcher.open("v") }
+      expect matcher.winner()?.outcome == n
+      for _ in 0..=levels { matcher.close() }
+    }
+
+    matcher.close()
+    expect plans_made(matcher) == 1 + count * (1 + levels)
   }
 }
 

@@ -16,6 +16,15 @@ pub const max_position = (1 << 30) - 1
 // A row only has cells for this many symbols, so that a table of many names doesn't need huge ones.
 pub const max_row_size = 512
 
+// The rows after the first megabyte have fewer. A document that needs so many rows uses few of each
+// one's links, and their empty cells would fill the cache.
+const wide_cells = 1 << 18
+const max_narrow_size = 32
+
+inline fn width_of(row: Row) -> Size {
+  if row < wide_cells { max_row_size } else { max_narrow_size }
+}
+
 pub spec data Heading { argument: u32, id: u32, symbols: Int }
 
 pub type Rows {
@@ -58,12 +67,15 @@ internal inline fn Rows.link(self, row: Row, symbol: Size) -> Link {
   // It's what was last set for this very symbol, whether or not that has a cell.
   claim result == (@links.get((row, symbol)) else no_link)
 
-  if symbol >= max_row_size { return @far_link(row, symbol) }
+  if symbol >= max_row_size or row >= wide_cells { return @rare_link(row, symbol) }
   @cells[Int(row) + symbol]
 }
 
-// This is apart from `link`, since inlining it there slows down the lookups that have a cell.
-fn Rows.far_link(self, row: Row, symbol: Size) -> Link {
+// This is apart from `link`, since inlining it there slows down the lookups in a wide row's cells.
+fn Rows.rare_link(self, row: Row, symbol: Size) -> Link {
+  proved require @has_slot(row, symbol)
+
+  if symbol < width_of(row) { return @cells[Int(row) + symbol] }
   @far_links.get((row, symbol)) else no_link
 }
 
@@ -72,7 +84,7 @@ internal fn Rows.set_link(edit self, row: Row, symbol: Size, link: Link) {
   claim identical(@links, (old @links).with_entry((row, symbol), link))
   claim @cells.size == old @cells.size and @far_links.size <= old @far_links.size + 1
 
-  if symbol < max_row_size {
+  if symbol < width_of(row) {
     @cells[Int(row) + symbol] = link
   } else {
     @far_links[(row, symbol)] = link
@@ -92,7 +104,7 @@ pub fn Rows.add(edit self, id: u32, argument: u32, symbols: Size) -> Row {
 
   row = Row(@cells.size + 2)
   @cells.extend([argument, id])
-  @cells.grow_by(min(symbols, max_row_size), no_link)
+  @cells.grow_by(min(symbols, width_of(row)), no_link)
   @headings = proof_only(@headings.with_entry(row, Heading { argument, id, symbols }))
   row
 }
@@ -110,7 +122,7 @@ spec fn are_laid_out(
   links: SpecMap<(Row, Size), Link>,
 ) -> Bool {
   (every row, heading in headings {
-    end = row + min(heading.symbols, max_row_size)
+    end = row + min(heading.symbols, width_of(row))
     2 <= row <= end <= cells.size
       and cells[row - 2] == heading.argument
       and cells[row - 1] == heading.id
@@ -121,6 +133,6 @@ spec fn are_laid_out(
   })
     and (every slot, _ in links { headings.has(slot.0) })
     and every slot: (Row, Size) {
-      slot.1 < max_row_size or far_links.get(slot) == links.get(slot)
+      slot.1 < width_of(slot.0) or far_links.get(slot) == links.get(slot)
     }
 }

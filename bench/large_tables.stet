@@ -89,6 +89,30 @@ fn wide_sheet() {
   }
 }
 
+// Opens and closes a node that has only this text.
+fn field(edit matcher: Matcher<Int>, name: Str, text: Str) {
+  _ = matcher.open(name)
+  matcher.text(text)
+  matcher.close()
+}
+
+// The answers are those of the siblings after a long value that has no x, after one that has, and
+// after a node that has no value.
+fn words_of_a_sibling(patterns: [Text], answers: [Int?; 3]) {
+  var matcher = matcher_for(patterns.map(pattern => rule(pattern)))
+  long = "word ".repeat(200_000)
+  for at, end in ["", "x"] {
+    field(edit matcher, "k", long + end)
+    for _ in 0..100_000 { leaf(edit matcher, "v", [], answers[at]) }
+  }
+
+  _ = matcher.open("k")
+  matcher.text("x")
+  leaf(edit matcher, "b", [], none)
+  matcher.close()
+  leaf(edit matcher, "v", [], answers[2])
+}
+
 fn measure<E: Copy>(title: Str, load: concurrent fn() fails E) {
   if Env.args().first() is some(part) and not title.bytes.contains(part) { return }
 
@@ -104,4 +128,9 @@ fn main() {
   }
 
   measure("a wide sheet", () => wide_sheet())
+  measure("words of a sibling", () => {
+    words_of_a_sibling(["/v[before(k)~='x']"], [none, 0, none])
+    words_of_a_sibling(["/v[not(before(k)~='x')]"], [0, none, 0])
+    words_of_a_sibling(["/v[before(k)~='x']", "/v[before(k)~='word']"], [1, 0, none])
+  })
 }

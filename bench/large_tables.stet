@@ -113,6 +113,41 @@ fn words_of_a_sibling(patterns: [Text], answers: [Int?; 3]) {
   leaf(edit matcher, "v", [], answers[2])
 }
 
+// Draws 20,000 rules for the words of a long sibling, with a name for each or with a few between
+// them. Its later siblings have long values of their own below them, with other words.
+fn drawn_words(seed: u64) {
+  var rng = random.new(seed), rules = List<Rule<Int>>()
+  names = List.filled_by([1, 100, 20_000][rng.below(3)], n => "v{n}")
+  outer = Set.of(List.filled_by(rng.below(20_000), _ => "w{rng.below(40_000)}"))
+  inner = Set.of(List.filled_by(20, _ => "w{rng.below(40_000)}"))
+
+  // For each name, the first rule that passes after each of the two values.
+  var best = List<[Int?; 2]>.filled(names.size, [none, none])
+  for number in 0..20_000 {
+    (name, word) = (rng.below(names.size), "w{rng.below(40_000)}")
+    is_negated = names.size > 1 and rng.chance(0.1)
+    test = if is_negated { "not(before(k)~='{word}')" } else { "before(k)~='{word}'" }
+    rules.push(rule("//{names[name]}[{test}]"))
+    for at, has_word in [outer.has(word), inner.has(word)] {
+      if has_word != is_negated and best[name][at] is none { best[name][at] = number }
+    }
+  }
+
+  var matcher = matcher_for(rules)
+  field(edit matcher, "k", "word ".repeat(400_000) + outer.keys().join(" "))
+  inner_text = inner.keys().join(" ") + " word".repeat(1000)
+  for _ in 0..300_000 {
+    name = rng.below(names.size)
+    _ = open(edit matcher, names[name], [], best[name][0])
+    if rng.chance(0.1) {
+      field(edit matcher, "k", inner_text)
+      leaf(edit matcher, names[name], [], best[name][1])
+    }
+
+    matcher.close()
+  }
+}
+
 fn measure<E: Copy>(title: Str, load: concurrent fn() fails E) {
   if Env.args().first() is some(part) and not title.bytes.contains(part) { return }
 
@@ -133,4 +168,6 @@ fn main() {
     words_of_a_sibling(["/v[not(before(k)~='x')]"], [0, none, 0])
     words_of_a_sibling(["/v[before(k)~='x']", "/v[before(k)~='word']"], [1, 0, none])
   })
+
+  for seed in 0..6 { measure("drawn words {seed}", () => drawn_words(u64(seed))) }
 }

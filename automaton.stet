@@ -77,6 +77,9 @@ pub type Automaton {
   pub readonly names: Dictionary = Dictionary.new([]),
   children: Map<(StateId, Number), StateId> = Map(),
 
+  // The words that are looked for in siblings' values.
+  pub readonly words: Dictionary = Dictionary.new([]),
+
   // For each state and mode, the best of the mode's rules whose patterns end there.
   pub readonly best: Map<(StateId, ModeId), RuleId> = Map(),
 
@@ -406,8 +409,22 @@ internal fn Builder.finish(take self) -> Automaton {
     start = end
   }
 
+  automaton.words = words_of_siblings(automaton.switches)
   proof is_finished(automaton, before, names, targets)
   automaton
+}
+
+fn words_of_siblings(switches: [Switch]) -> Dictionary {
+  claim have_words_in(switches, result.texts)
+
+  var words = Set<Text>()
+  for at, asked in switches {
+    invariant have_words_in(switches[..at], words.keys())
+
+    if asked.locator is :before(_) { words.extend(asked.words) }
+  }
+
+  Dictionary.new(words.keys())
 }
 
 // Lists the tests by their states, with the most promising of each state's first.

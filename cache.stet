@@ -11,6 +11,7 @@ import ./counts { Counter, Counts }
 import ./dictionary { Number }
 import ./kept { Legend }
 import ./planner { Answer, Context, FoundWords, Node, Plan, Question, Register, Script, Sight }
+import ./readings { Readings }
 import ./rows { Link, Row, Rows, no_link }
 import ./siblings { Siblings }
 
@@ -121,18 +122,20 @@ internal inline fn Cache.follow(
   visit: ProofOnly<Visit>,
   node: Node,
   edit words: FoundWords,
+  edit readings: Readings,
 ) -> Link {
   proved require @is_ready_for(visit, node) and identical(automaton, visit.automaton)
   proved require counts.states == visit.legend.states
     and node.is_seen_by(automaton, counts, siblings)
   proved require is_question(link) and @suits(link, visit)
   proved require words.are_for(automaton, node.sight)
+  proved require automaton.has_words() and readings.are_for(automaton, siblings)
   claim @suits(result, visit) and (not is_question(result) or result / 4 > link / 4)
-  claim words.are_for(automaton, node.sight)
+  claim words.are_for(automaton, node.sight) and readings.are_for(automaton, siblings)
 
   row = link / 4
   question = Question { switch: @rows.id(row), argument: @rows.argument(row) }
-  symbol = question.symbol(automaton, counts, siblings, node, edit words)
+  symbol = question.symbol(automaton, counts, siblings, node, edit words, edit readings)
   proof follows_an_answer(self, row, symbol, visit)
   @rows.link(row, symbol)
 }

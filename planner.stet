@@ -14,7 +14,8 @@ import ./dictionary { Number }
 import ./kept { Kept, Legend }
 import ./meaning
 import ./pattern { goes_down }
-import ./siblings { Siblings, subject_of }
+import ./readings { Readings, max_unremembered_size }
+import ./siblings { Place, Siblings, subject_of }
 import ./switch { Symbol }
 
 // Chains of captures are held in a stack of registers, so that a plan can refer to them without
@@ -138,12 +139,14 @@ internal inline fn Question.symbol(
   siblings: Siblings,
   node: Node,
   edit words: FoundWords,
+  edit readings: Readings,
 ) -> Symbol {
   proved require automaton.has_switches()
     and @is_valid(automaton, counts.states)
     and node.is_seen_by(automaton, counts, siblings)
   proved require words.are_for(automaton, node.sight)
-  claim words.are_for(automaton, node.sight)
+  proved require automaton.has_words() and readings.are_for(automaton, siblings)
+  claim words.are_for(automaton, node.sight) and readings.are_for(automaton, siblings)
   claim result < automaton.switches[@switch].symbol_count()
   claim node.sight.gives(automaton, Answer { question: self, symbol: result })
 
@@ -155,7 +158,15 @@ internal inline fn Question.symbol(
   } else if asked.locator is :attribute(name) and @argument == 0 {
     asked.symbol_for(value_of(node.attributes, name), 0)
   } else {
-    @other_symbol(automaton, siblings, node.attributes, node.depth, node.sight, edit words)
+    @other_symbol(
+      automaton,
+      siblings,
+      node.attributes,
+      node.depth,
+      node.sight,
+      edit words,
+      edit readings,
+    )
   }
 }
 
@@ -168,11 +179,13 @@ fn Question.other_symbol(
   depth: Size,
   sight: ProofOnly<Sight>,
   edit words: FoundWords,
+  edit readings: Readings,
 ) -> Symbol {
   proved require @switch < automaton.switches.size and words.are_for(automaton, sight)
   proved require not automaton.switches[@switch].tests_positions()
   proved require sight.is_of(attributes, siblings, depth)
-  claim words.are_for(automaton, sight)
+  proved require automaton.has_words() and readings.are_for(automaton, siblings)
+  claim words.are_for(automaton, sight) and readings.are_for(automaton, siblings)
   claim result < automaton.switches[@switch].symbol_count()
   claim every position: Int {
     automaton.switches[@switch].gives(
@@ -185,7 +198,14 @@ fn Question.other_symbol(
 
   asked = automaton.switches[@switch]
   value = siblings.find(automaton.names, asked.locator, attributes, depth)
-  if @argument == 0 or not asked.has_long_value(value) { return asked.symbol_for(value, @argument) }
+  if not asked.has_long_value(value) { return asked.symbol_for(value, @argument) }
+
+  if asked.locator is :before(name) and value is some(text) and text.size > max_unremembered_size {
+    place = Place { depth, name: automaton.names.number_of(name) }
+    return readings.word_after(automaton, @switch, place, text, @argument, proof_only(siblings))
+  }
+
+  if @argument == 0 { return asked.symbol_for(value, 0) }
 
   numbers = words.by_switch.get_or_insert_by(@switch, () => asked.words_in(value))
   asked.word_after(numbers, proof_only(value), @argument)
@@ -197,11 +217,14 @@ internal fn Planner.make_plan(
   parent: Context,
   node: Node,
   siblings: Siblings,
+  edit readings: Readings,
   edit kept: Kept,
 ) {
   proved require automaton.is_valid() and is_context(automaton, parent.active)
   proved require node.is_seen_by(automaton, kept.counts, siblings)
   proved require kept.is_for(automaton) and are_old(parent.active)
+  proved require readings.are_for(automaton, siblings)
+  claim readings.are_for(automaton, siblings)
   claim kept.only_knows_more_than(old kept) and kept.is_for(automaton)
   claim @plan.is_well_formed(automaton, kept.counts.states)
   claim @plan.has_script(automaton, parent.active, kept.legend())
@@ -232,7 +255,7 @@ internal fn Planner.make_plan(
     if not @pending.is_empty() {
       @visit_next(automaton, parent, node, edit kept)
     } else if not @questions.is_empty() {
-      @ask_next(automaton, parent, node, kept.counts, siblings, edit words)
+      @ask_next(automaton, parent, node, kept.counts, siblings, edit words, edit readings)
     } else {
       break
     }
@@ -554,15 +577,17 @@ fn Planner.ask_next(
   counts: Counts,
   siblings: Siblings,
   edit words: FoundWords,
+  edit readings: Readings,
 ) {
   proved require automaton.is_valid() and node.is_seen_by(automaton, counts, siblings)
-  proved require words.are_for(automaton, node.sight)
+  proved require words.are_for(automaton, node.sight) and readings.are_for(automaton, siblings)
   proved require @pending.is_empty() and @questions.size > 0 and @is_paid_for()
   proved require @is_searching(automaton, parent, node, counts.states)
   proved require @has_registers(automaton, parent.active, counts.states)
   claim @is_searching(automaton, parent, node, counts.states)
   claim @has_registers(automaton, parent.active, counts.states)
-  claim @is_paid_for() and words.are_for(automaton, node.sight)
+  claim @is_paid_for()
+  claim words.are_for(automaton, node.sight) and readings.are_for(automaton, siblings)
   claim @stages.count(stage => stage != :visited) == old @stages.count(stage => stage != :visited)
   claim 0 <= questions_left(automaton, @questions) < questions_left(automaton, old @questions)
 
@@ -580,7 +605,7 @@ fn Planner.ask_next(
     return
   }
 
-  symbol = question.symbol(automaton, counts, siblings, node, edit words)
+  symbol = question.symbol(automaton, counts, siblings, node, edit words, edit readings)
   if not (asked.tests_attributes() and node.attributes.is_empty()) {
     @plan.answers.push(Answer { question, symbol })
   }

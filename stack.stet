@@ -12,6 +12,7 @@ import ./dictionary { Number }
 import ./kept { Kept, Making, Snapshot }
 import ./meaning { Captured, PlainNode }
 import ./planner { FoundWords, Node, Plan, Planner, Reached, Sight }
+import ./readings { Readings }
 import ./rows { Link, Row, no_link }
 import ./siblings { Place, Siblings, are_within }
 
@@ -33,6 +34,7 @@ pub type Stack {
 
   pub readonly kept: Kept,
   pub readonly siblings: Siblings = Siblings.new(),
+  pub readonly readings: Readings = Readings.new(),
   pub readonly cache: Cache,
   pub readonly planner: Planner = Planner.new(),
 
@@ -183,7 +185,11 @@ inline fn Stack.enter(edit self, automaton: Automaton, link: Link, name: Str, no
 
   // This comes after the captures, since one may be of the last sibling with the node's own name.
   @siblings.stop_reading()
-  if is_read { @siblings.start_reading(Place { depth, name: node.name }) }
+  if is_read {
+    place = Place { depth, name: node.name }
+    @readings.forget(place)
+    @siblings.start_reading(place)
+  }
 
   frame = Frame { row, rule, sheet: chain.sheet }
   @frames.push(frame)
@@ -316,10 +322,20 @@ fn Stack.find_action(
   while link != no_link {
     // The node gives all the answers that lead to this link.
     invariant not cache.is_action(link) and @cache.suits(link, visit)
+    invariant identical(self, Stack { ..old self, readings: @readings })
+      and @readings.are_for(automaton, @siblings)
     decreases if link == no_link { 0 } else { Link.max_value() - link / 4 }
 
-    link =
-      @cache.follow(automaton, link, @kept.counts, @siblings, proof_only(visit), node, edit words)
+    link = @cache.follow(
+      automaton,
+      link,
+      @kept.counts,
+      @siblings,
+      proof_only(visit),
+      node,
+      edit words,
+      edit @readings,
+    )
     if cache.is_action(link) { return link }
   }
 
@@ -333,7 +349,7 @@ fn Stack.learn(edit self, automaton: Automaton, node: Node) -> Link {
 
   if @cache.bytes() > @cache_limit { @restart_cache(automaton) }
   parent = @top().row
-  @planner.make_plan(automaton, @cache.context(parent), node, @siblings, edit @kept)
+  @planner.make_plan(automaton, @cache.context(parent), node, @siblings, edit @readings, edit @kept)
   proof {
     cache.stays_valid(@cache, automaton, (old @kept).legend(), @kept.legend())
     kept.knowing_preserves(old @kept, @kept, @frames.size)

@@ -65,12 +65,16 @@ pub type Switch {
   // The tests that a node passes by not having their operand, or that have none.
   others: List<Branch> = [],
 
+  // The operands by their numbers, if it tests words.
+  pub readonly words: List<Text> = [],
+
   // The tests that it was made from.
   pub readonly checks: ProofOnly<List<Check>>,
 }
   claim @checks.size > 0 and @first_target == @checks[0].target
   claim has_one_place_for_each(@checks)
   claim is_built_from(@checks, subject_of(@locator), @lookup, @targets, @others)
+  claim if @lookup is :word(listed) { @words == listed.texts }
 
 // The tests have to be of one family, with the most promising first. Words are numbered in that
 // order.
@@ -111,6 +115,7 @@ internal fn Switch.new(tests: [Test]) -> Switch {
     first_target: tests[0].target,
     targets,
     others,
+    words: if first.comparison is :has_word(_) { texts.map(text => copy text) } else { [] },
     checks: proof_only(checks),
   }
 }
@@ -281,8 +286,34 @@ internal fn Switch.words_in(self, value: Str?) -> List<Symbol> {
     spec seen = seen + [word]
   }
 
-  sorting.sorted(numbers, (a, b) => a < b)
+  in_order(numbers)
 }
+
+// Does what `words_in` does, given a set that has those of the value's words which it tests. It
+// goes through that or its own words, whichever are fewer.
+internal fn Switch.words_among(self, found: Set<Text>, value: ProofOnly<List<u8>>) -> List<Symbol> {
+  proved require @tests_words() and are_words_among(found, @words, value.word_list())
+  claim @are_words_in(result, value)
+
+  :word(listed) = @lookup else never
+  common = if found.size < @words.size {
+    found.keys().filter(word => listed.number_of(word) != 0)
+  } else {
+    @words.filter(word => found.has(word))
+  }
+
+  prove every word in @words {
+    if value.word_list().has(word) { common.has(word) }
+  }
+
+  prove every word in common { value.word_list().has(word) and listed.number_of(word) != 0 }
+  numbers = common.map(word => listed.number_of(word))
+  prove every at, word in common { numbers[at] > 0 and listed.texts[numbers[at] - 1] == word }
+  prove are_numbers_of(numbers, listed.texts, value.word_list())
+  in_order(numbers)
+}
+
+fn in_order(take numbers: List<Symbol>) -> List<Symbol> { sorting.sorted(numbers, (a, b) => a < b) }
 
 // Does what `symbol_for` does, given the list from `words_in`.
 internal fn Switch.word_after(
@@ -411,6 +442,8 @@ fn Switch.find_others(
             or any done in 0..at { @others[done].target == check.target }))
     }
 
-    if branch.test.passes(value) { found.push(branch.target) }
+    // The value isn't read again for a word that it mustn't have.
+    passes = if @lookup is :word(_) { symbol == 0 } else { branch.test.passes(value) }
+    if passes { found.push(branch.target) }
   }
 }

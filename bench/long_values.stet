@@ -186,12 +186,13 @@ fn main() {
     after_a_long_sibling(["/v(k=before(k))/x"], 1, 500_000)
   })
 
-  // These two do cost the value's size for each sibling, as README.md says.
+  // This does cost the value's size for each sibling, as README.md says.
   measure(
     "100 captures of a long sibling",
     100 * 4_000_000,
     () => after_a_long_sibling(["/v(k=before(k))"], 100, 0),
   )
+
   measure(
     "100 searches of a long sibling's words",
     100,

@@ -78,6 +78,7 @@ pub spec fn Automaton.is_valid(self) -> Bool {
     and @ends.size == @rules.size
     and @has_switches()
     and @decides_every_test()
+    and @has_words()
 }
 
 pub spec fn Builder.is_valid(self) -> Bool {
@@ -331,6 +332,14 @@ pub spec fn Automaton.decides_every_test(self) -> Bool {
   }
 }
 
+pub spec fn Automaton.has_words(self) -> Bool { have_words_in(@switches, @words.texts) }
+
+spec fn have_words_in(switches: [Switch], words: [Text]) -> Bool {
+  every asked in switches {
+    asked.locator is :attribute(_) or every word in asked.words { words.has(word) }
+  }
+}
+
 // If the one doesn't matter, then nor does the other.
 pub spec fn Automaton.is_as_promising(self, one: StateId, other: StateId) -> Bool {
   Int(one) < @states.size
@@ -430,6 +439,7 @@ spec fn Automaton.only_adds_switches_to(self, before: Automaton) -> Bool {
     ..before,
     states: @states,
     switches: @switches,
+    words: @words,
     owners: @owners,
     deciders: @deciders,
   })
@@ -471,6 +481,7 @@ proof fn is_finished(
     before.names.texts == names.entry_list().map(entry => entry.key)
   require automaton.only_adds_switches_to(before),
     automaton.has_switches(),
-    automaton.decides_every_test()
+    automaton.decides_every_test(),
+    automaton.has_words()
   claim automaton.is_valid()
 }

@@ -42,6 +42,15 @@ pub spec fn Switch.are_words_in(self, numbers: [Symbol], value: [u8]?) -> Bool {
   }
 }
 
+// Whether a set only has some of a value's words, and has all those that are wanted.
+pub spec fn are_words_among(found: Set<Text>, wanted: [[u8]], words: [[u8]]) -> Bool {
+  (every word in found { words.has(word) }) and every word in wanted {
+    if words.has(word) {
+      any one in found { one == word }
+    }
+  }
+}
+
 spec fn are_numbers_of(numbers: [Symbol], listed: [[u8]], words: [[u8]]) -> Bool {
   (every number in numbers { 0 < number <= listed.size and words.has(listed[number - 1]) })
     and every at in 0..listed.size {

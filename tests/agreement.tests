@@ -3,6 +3,7 @@
 import random { Rng }
 import ../captures { max_short_size }
 import ../pathrules { Decision, Matcher, Rule, RuleTable }
+import ../readings { max_unremembered_size }
 import ../switch { max_reread_size }
 import ./model { Filter, Level, ModelRule, Node, Step, Walk }
 
@@ -439,6 +440,15 @@ test "the words of long values are found as those of short ones are" (seed: u64)
   for _ in 0..10 {
     var events = random_events(edit rng)
     lengthen(edit events, edit rng, max_reread_size)
+    expect_agreement(crowded_rules(edit rng), events)
+  }
+}
+
+test "so are those of values that are long enough to have their words remembered" (seed: u64) {
+  var rng = random.new(seed)
+  for _ in 0..10 {
+    var events = random_events(edit rng)
+    lengthen(edit events, edit rng, max_unremembered_size)
     expect_agreement(crowded_rules(edit rng), events)
   }
 }

@@ -1,0 +1,104 @@
+// Remembers which words the siblings' long values have, so that each is read only once, however
+// many later siblings and switches ask about it.
+
+import ./automaton { Automaton, SwitchId }
+import ./dictionary { Dictionary }
+import ./siblings { Place, Siblings }
+import ./switch { Symbol }
+
+// In bytes. Reading a value of this size again costs little more than remembering its words would.
+pub const max_unremembered_size = 1024
+
+data Reading {
+  // Only those that the table asks siblings for, so that the table limits their number.
+  words: Set<Text>,
+
+  // What `Switch.words_in` gives, for each switch that has asked.
+  by_switch: Map<SwitchId, List<Symbol>> = Map(),
+  value: ProofOnly<List<u8>>,
+}
+
+// A reading is kept until another node is read at its place.
+pub type Readings { by_place: Map<Place, Reading> = Map() }
+
+pub fn Readings.new() -> Readings {
+  claim every automaton: Automaton {
+    every siblings: Siblings { result.are_for(automaton, siblings) }
+  }
+
+  Readings {}
+}
+
+// Does what `Switch.symbol_for` does, for a switch that tests the words of the value at a place.
+internal fn Readings.word_after(
+  edit self,
+  automaton: Automaton,
+  id: SwitchId,
+  place: Place,
+  value: Str,
+  after: Symbol,
+  siblings: ProofOnly<Siblings>,
+) -> Symbol {
+  proved require automaton.has_words() and @are_for(automaton, siblings)
+  proved require id < automaton.switches.size and automaton.switches[id].tests_words()
+  proved require automaton.switches[id].locator is :before(_)
+    and siblings.values.get(place) == value
+  claim @are_for(automaton, siblings) and result < automaton.switches[id].symbol_count()
+  claim every position: Int { automaton.switches[id].gives(result, value, after, position) }
+
+  asked = automaton.switches[id]
+  edit reading = @by_place.get_or_insert_by(place, () => reading_of(value, automaton.words))
+  if not reading.by_switch.has(id) {
+    reading.by_switch[id] = asked.words_among(reading.words, proof_only(value))
+  }
+
+  asked.word_after(reading.by_switch[id], proof_only(value), after)
+}
+
+fn reading_of(value: Str, wanted: Dictionary) -> Reading {
+  claim result.value == value and result.by_switch.is_empty()
+  claim switch.are_words_among(result.words, wanted.texts, value.word_list())
+
+  var words = Set<Text>()
+  spec var seen: [[u8]] = []
+  for word in value.words() {
+    invariant seen + _rest.remaining() == value.word_list()
+    invariant switch.are_words_among(words, wanted.texts, seen)
+
+    if wanted.number_of(word) != 0 and not words.has(word) { words.add(word) }
+    spec seen = seen + [word]
+  }
+
+  Reading { words, value: proof_only(value) }
+}
+
+// Call this when a node takes over a place.
+pub inline fn Readings.forget(edit self, place: Place) {
+  claim @has_forgotten(old self, place)
+
+  if not @by_place.is_empty() { @by_place.swap_remove(place) }
+}
+
+// The rest is only for claims.
+
+// Whether each reading is of the value that its place has, if that has one or is about to.
+pub spec fn Readings.are_for(self, automaton: Automaton, siblings: Siblings) -> Bool {
+  every place, reading in @by_place {
+    reading.is_right(automaton)
+      and siblings.reading != place
+      and if siblings.values.get(place) is some(value) { value == reading.value }
+  }
+}
+
+spec fn Reading.is_right(self, automaton: Automaton) -> Bool {
+  switch.are_words_among(@words, automaton.words.texts, @value.word_list())
+    and every id, numbers in @by_switch {
+      id < automaton.switches.size and automaton.switches[id].are_words_in(numbers, @value)
+    }
+}
+
+pub spec fn Readings.has_forgotten(self, before: Readings, place: Place) -> Bool {
+  every other, reading in @by_place {
+    other != place and before.by_place.get(other) is some(was) and identical(reading, was)
+  }
+}

@@ -167,6 +167,18 @@ test "a position counts only the siblings that passed the tests before it" {
   expect outcomes == ["none", "/a[2][@x]", "/a[@x][2]"]
 }
 
+test "a position between two tests that leave values out only counts by the first" {
+  pattern = "/item[@seller!='a'][2..](n=position())[@seller!='b']"
+  var matcher = RuleTable.new([rule(pattern)]).matcher()
+  sellers: List<Str?> = ["c", "a", "b", none, "d"]
+  for seller in sellers {
+    winner = matcher.open("item", if seller is some(name) { [("seller", name)] } else { [] }).winner
+    expect winner?.captures
+      == if seller == "d" { Map<Text, Text>.of_pairs([("n", "2")]) } else { none }
+    matcher.close()
+  }
+}
+
 test "siblings take no memory, however many names they have" {
   var matcher = RuleTable.new([rule("//*[2]"), rule("//n7[1]")]).matcher()
   for n in 0..1000 {

@@ -148,6 +148,18 @@ fn drawn_words(seed: u64) {
   }
 }
 
+// The only rule leaves out 10,000 sellers, by tests that have S for the seller. The answers are
+// those for the seller s10000, and for an item that has none.
+fn block_list(test: Str, longer: Int?, missing: Int?) {
+  tests = List.filled_by(10_000, n => "[{test.replace("S", "s{n}")}]")
+  var matcher = matcher_for([rule("/shop/item{tests.join("")}")])
+  _ = open(edit matcher, "shop", [], none)
+  for _ in 0..1_000_000 { leaf(edit matcher, "item", [("seller", "good")], 0) }
+  for seller in ["s0", "s9999"] { leaf(edit matcher, "item", [("seller", seller)], none) }
+  leaf(edit matcher, "item", [("seller", "s10000")], longer)
+  leaf(edit matcher, "item", [], missing)
+}
+
 fn measure<E: Copy>(title: Str, load: concurrent fn() fails E) {
   if Env.args().first() is some(part) and not title.bytes.contains(part) { return }
 
@@ -170,4 +182,10 @@ fn main() {
   })
 
   for seed in 0..6 { measure("drawn words {seed}", () => drawn_words(u64(seed))) }
+
+  measure("block lists", () => {
+    block_list("@seller!='S'", 0, none)
+    block_list("not(@seller='S')", 0, 0)
+    block_list("not(@seller^='S')", none, 0)
+  })
 }

@@ -160,6 +160,38 @@ fn block_list(test: Str, longer: Int?, missing: Int?) {
   leaf(edit matcher, "item", [], missing)
 }
 
+// Draws a rule that leaves out 100,000 sellers and brands, by every kind of test and in any order.
+// Nearly half of the items have a seller or a brand that's listed.
+fn drawn_block_list(seed: u64) {
+  var rng = random.new(seed), pattern = "/item"
+  subjects = ["@seller", "before(brand)"]
+  for n in 0..100_000 {
+    (subject, operand) = (subjects[n % 2], n.zero_pad(6))
+    operator = ["!=", "=", "^=", "~="][rng.below(4)]
+    test = "{subject}{operator}'{operand}'"
+    pattern.add(if operator == "!=" { "[{test}]" } else { "[not({test})]" })
+  }
+
+  is_of_a_child = rng.chance(0.5)
+  var matcher = matcher_for([
+    rule(
+      pattern
+        + ["", "[1..]", "(s=@seller)"][rng.below(3)]
+        + if is_of_a_child { "/price" } else { "" }
+    ),
+  ])
+  for _ in 0..500_000 {
+    (seller, brand) = (rng.below(200_000), rng.below(200_000))
+    is_listed = (seller < 100_000 and seller % 2 == 0) or (brand < 100_000 and brand % 2 == 1)
+    expected: Int? = if is_listed { none } else { 0 }
+    field(edit matcher, "brand", brand.zero_pad(6))
+    name = seller.zero_pad(6)
+    _ = open(edit matcher, "item", [("seller", name)], if is_of_a_child { none } else { expected })
+    leaf(edit matcher, "price", [], if is_of_a_child { expected } else { none })
+    matcher.close()
+  }
+}
+
 fn measure<E: Copy>(title: Str, load: concurrent fn() fails E) {
   if Env.args().first() is some(part) and not title.bytes.contains(part) { return }
 
@@ -188,4 +220,8 @@ fn main() {
     block_list("not(@seller='S')", 0, 0)
     block_list("not(@seller^='S')", none, 0)
   })
+
+  for seed in 0..3 {
+    measure("drawn block list {seed}", () => drawn_block_list(u64(seed)))
+  }
 }

@@ -453,6 +453,32 @@ test "so are those of values that are long enough to have their words remembered
   }
 }
 
+fn random_exclusion(edit rng: Rng) -> Filter {
+  operator = pick(edit rng, ["=", "!=", "^=", "~="])
+  operand = pick(edit rng, if operator == "~=" { words } else { values[1..] })
+  if rng.chance(0.3) {
+    :before("a", operator, operand, operator != "!=")
+  } else {
+    :attribute(pick(edit rng, ["x", "x", "y"]), operator, operand, operator != "!=")
+  }
+}
+
+test "tests that leave values out each count, however many come in a row" (seed: u64) {
+  var rng = random.new(seed)
+  for round in 0..10 {
+    var rules = if round % 2 == 0 { random_rules(edit rng) } else { crowded_rules(edit rng) }
+    for edit rule in rules {
+      edit filters = rule.steps[rng.below(rule.steps.size)].filters
+      at = rng.below(filters.size + 1)
+      for _ in 0..rng.below(8) { filters.insert(at, random_exclusion(edit rng)) }
+    }
+
+    var events = random_events(edit rng)
+    if round < 2 { lengthen(edit events, edit rng, max_unremembered_size) }
+    expect_agreement(rules, events)
+  }
+}
+
 // Gives one matcher every event, and another only those outside the subtrees that it says to skip.
 // That one gets its text a character at a time.
 fn expect_skipping_loses_nothing(rules: [ModelRule], events: [Event]) {

@@ -9,7 +9,22 @@ pub type Attribute = (Str, Str)
 // What has a value: one of the node's attributes, or its nearest earlier sibling with a name.
 pub type Subject = attribute(Text) | before(Text)
 
-pub type Comparison = exists | equals(Text) | differs(Text) | starts_with(Text) | has_word(Text)
+pub type Operands = List<Text> where it.size > 0
+
+pub type Comparison =
+  | exists
+  | equals(Text)
+  | differs(Text)
+  | starts_with(Text)
+  | has_word(Text)
+  // No pattern's text has these. Each stands for the tests of a block list (rewriting.stet).
+  | equals_any(Operands)
+  | differs_from_all(Operands)
+  | starts_with_any(Operands)
+  | has_any_word(Operands)
+
+// What of a value a comparison looks at.
+pub type Part = whole | prefix | word
 
 pub data ValueTest { subject: Subject, comparison: Comparison, is_negated: Bool = false }
 
@@ -26,7 +41,9 @@ pub inline fn value_of(attributes: [Attribute], name: Needle) -> Str? {
 }
 
 // As in XPath, every comparison is false of a missing value, even `differs`.
-pub fn ValueTest.passes(self, value: Str?) -> Bool {
+internal fn ValueTest.passes(self, value: Str?) -> Bool {
+  // Words are left to a switch, since a long value mustn't be read again.
+  proved require @comparison.part() != :word
   claim result == meaning.value_passes(self, value)
 
   holds = value is some(text) and @comparison.holds(text)
@@ -40,17 +57,38 @@ pub fn ValueTest.wanted(self) -> Str? {
 
 pub fn Comparison.operand(self) -> Str? {
   match self {
-    :exists => none
     :equals(text) | :differs(text) | :starts_with(text) | :has_word(text) => text
+    else => none
+  }
+}
+
+// Its operands, if it's for a block list.
+pub fn Comparison.list(self) -> [Text] {
+  match self {
+    :equals_any(all) | :differs_from_all(all) | :starts_with_any(all) | :has_any_word(all) => all
+    else => []
+  }
+}
+
+pub fn Comparison.part(self) -> Part {
+  match self {
+    :exists | :equals(_) | :differs(_) | :equals_any(_) | :differs_from_all(_) => :whole
+    :starts_with(_) | :starts_with_any(_) => :prefix
+    :has_word(_) | :has_any_word(_) => :word
   }
 }
 
 fn Comparison.holds(self, value: Str) -> Bool {
+  proved require @part() != :word
+
   match self {
     :exists => true
     :equals(other) => value == other
     :differs(other) => value != other
     :starts_with(prefix) => value.starts_with(prefix)
-    :has_word(word) => value.words().has(word)
+    :equals_any(others) => others.any(other => value == other)
+    :differs_from_all(others) => others.all(other => value != other)
+    :starts_with_any(prefixes) => prefixes.any(prefix => value.starts_with(prefix))
+    :has_word(_) | :has_any_word(_) => never
   }
 }

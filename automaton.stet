@@ -8,6 +8,7 @@ import ./captures { Shape, empty_shape }
 import ./dictionary { Dictionary, Number }
 import ./meaning { PlainRule }
 import ./pattern { Capture, Move, goes_down }
+import ./rewriting
 import ./siblings { Locator }
 import ./sorting
 import ./switch { Switch, Test }

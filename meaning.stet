@@ -158,6 +158,10 @@ pub spec fn value_passes(test: ValueTest, value: [u8]?) -> Bool {
     :differs(other) => text != other
     :starts_with(prefix) => starts_with(text, prefix)
     :has_word(word) => text.word_list().has(word)
+    :equals_any(others) => any other in others { text == other }
+    :differs_from_all(others) => every other in others { text != other }
+    :starts_with_any(prefixes) => any prefix in prefixes { starts_with(text, prefix) }
+    :has_any_word(words) => any word in words { text.word_list().has(word) }
   }
 }
 

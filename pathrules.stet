@@ -13,6 +13,7 @@ import ./automaton { Automaton, Builder, Candidate, ModeId }
 import ./dictionary
 import ./meaning { PlainRule }
 import ./pattern { Move }
+import ./rewriting
 import ./stack { Frame, Stack }
 import ./trail { Trail }
 
@@ -127,7 +128,7 @@ pub fn RuleTable.new(take rules: List<Rule<Outcome>>) -> RuleTable<Outcome> fail
     }
 
     spec plain = plain + [plain_rule(rule, moves)]
-    builder.add(moves, mode, Candidate { rank: rule.rank, next_mode })
+    builder.add(rewriting.with_lists(moves), mode, Candidate { rank: rule.rank, next_mode })
     outcomes.push(rule.outcome)
     mode_edges.push((mode, next_mode else mode))
   }

@@ -16,6 +16,7 @@ import ./meaning { Level, PlainNode, PlainRule, Sibling, Walk, count_matches, ma
 import ./pathrules { Decision, LocatingMatcher, Match, Matcher, RuleTable }
 import ./pattern { Move, goes_down }
 import ./planner { Context, Plan, Reached, Sight, hits, is_active, is_read }
+import ./rewriting
 import ./siblings { Place, Siblings }
 import ./stack { Stack, is_snapshot_for }
 import ./trail { Step }

@@ -3,7 +3,7 @@
 
 part proofs/switch
 
-import ./attribute { Attribute, Subject, ValueTest, value_of }
+import ./attribute { Attribute, Part, Subject, ValueTest, value_of }
 import ./automaton { StateId }
 import ./dictionary { Dictionary }
 import ./meaning
@@ -18,30 +18,26 @@ pub type Symbol = u32
 // A move that tests a value or a position.
 pub data Test { source: StateId, move: read Move, target: StateId }
 
-data Branch { test: ValueTest, target: StateId }
+// A long block list has a lookup of its own operands.
+data Branch { test: ValueTest, target: StateId, list: Lookup? }
+
+// A list of this many operands is as quick to go through.
+const max_scanned_size = 8
 
 // There's a target for each of the ranges.
 data PositionBranches { ranges: Ranges, targets: List<StateId> }
 
 // A state's tests share a switch if they're in the same family.
-pub type Family =
-  | value(Subject)
-  | prefix(Subject)
-  | word(Subject)
-  | absent_word(Subject, word: Str)
-  | position
+pub type Family = value(Subject, Part) | alone(ValueTest) | position
 
 pub fn family_of(move: Move) -> Family {
   :value(test) = move else return :position
-  match test.comparison {
-    :exists | :equals(_) | :differs(_) => :value(test.subject)
-    :starts_with(_) => :prefix(test.subject)
-    :has_word(word) => if test.is_negated {
-      :absent_word(test.subject, word)
-    } else {
-      :word(test.subject)
-    }
-  }
+  if stands_alone(test) { :alone(test) } else { :value(test.subject, test.comparison.part()) }
+}
+
+// A switch finds one word at a time, which can't settle these tests if it has other words too.
+fn stands_alone(test: ValueTest) -> Bool {
+  test.comparison is :has_any_word(_) or (test.comparison is :has_word(_) and test.is_negated)
 }
 
 // The symbol is 0 if the value is missing, and otherwise as below. Operands count from 1.
@@ -85,9 +81,10 @@ internal fn Switch.new(tests: [Test]) -> Switch {
 
   :value(first) = tests[0].move else return of_positions(tests)
   spec checks = checks_of(tests)
+  kind = first.comparison.part()
   texts = operands_of(tests, first)
   operands = Dictionary.new(texts)
-  first_symbol = if first.comparison is :starts_with(_) | :has_word(_) { 1 } else { 2 }
+  first_symbol = if kind == :whole { 2 } else { 1 }
   var targets = List<StateId?>.filled(first_symbol + texts.size, none), others = List<Branch>()
   for at, Test { move, target, .. } in tests {
     invariant targets.size == first_symbol + texts.size
@@ -99,14 +96,14 @@ internal fn Switch.new(tests: [Test]) -> Switch {
     if test.wanted() is some(operand) {
       targets[first_symbol + operands.number_of(operand) - 1] = target
     } else {
-      others.push(Branch { test, target })
+      others.push(Branch { test, target, list: lookup_of_list(test) })
     }
   }
 
-  lookup: Lookup = match first.comparison {
-    :exists | :equals(_) | :differs(_) => :value(operands)
-    :starts_with(_) => :prefix(Prefixes.new(texts))
-    :has_word(_) => :word(operands)
+  lookup: Lookup = match kind {
+    :whole => :value(operands)
+    :prefix => :prefix(Prefixes.new(texts))
+    :word => :word(operands)
   }
 
   Switch {
@@ -115,7 +112,7 @@ internal fn Switch.new(tests: [Test]) -> Switch {
     first_target: tests[0].target,
     targets,
     others,
-    words: if first.comparison is :has_word(_) { texts.map(text => copy text) } else { [] },
+    words: if kind == :word { texts.map(text => copy text) } else { [] },
     checks: proof_only(checks),
   }
 }
@@ -126,26 +123,58 @@ fn operands_of(tests: [Test], first: ValueTest) -> List<Str> {
   proved require tests.size > 0 and tests[0].move == :value(first)
   proved require are_one_family(checks_of(tests)) and has_one_place_for_each(checks_of(tests))
   claim dictionary.are_distinct(result) and has_operands(checks_of(tests), result)
-  claim if first.comparison is :starts_with(_) { result.size > 0 and prefixes.are_in_order(result) }
-  claim if first.comparison is :has_word(_) { are_words_of(checks_of(tests), result) }
+  claim if first.comparison.part() == :prefix { result.size > 0 and prefixes.are_in_order(result) }
+  claim if first.comparison.part() == :word { are_words_for(checks_of(tests), result) }
 
   spec checks = checks_of(tests)
   var operands = Set<Str>()
   for at, test in tests {
     invariant every done in 0..at {
-      if operand_of(checks[done].move) is some(operand) { operands.has(operand) }
+      (if operand_of(checks[done].move) is some(operand) { operands.has(operand) })
+        and every operand in list_in(checks[done].move) { operands.has(operand) }
     }
 
-    invariant if first.comparison is :has_word(_) { are_words_of(checks[..at], operands.keys()) }
+    invariant if first.comparison.part() == :word { are_words_for(checks[..at], operands.keys()) }
 
     prove checks[at].move == test.move
-    if test.move is :value(each) and each.comparison.operand() is some(operand) {
-      operands.add(operand)
-    }
+    :value(each) = test.move else never
+    if each.comparison.operand() is some(operand) { operands.add(operand) }
+    operands.extend(each.comparison.list().map(operand => operand[..]))
   }
 
-  texts = operands.keys()
-  if first.comparison is :starts_with(_) { sorting.sorted(texts, (a, b) => a < b) } else { texts }
+  if first.comparison.part() == :prefix { sorted_texts(operands.keys()) } else { operands.keys() }
+}
+
+fn sorted_texts(take texts: List<Str>) -> List<Str> { sorting.sorted(texts, (a, b) => a < b) }
+
+// A list of words needs none, since it has a switch to itself.
+fn lookup_of_list(test: ValueTest) -> Lookup? {
+  claim if result is some(lookup) { is_lookup_of_list(lookup, test) }
+
+  list = test.comparison.list()
+  if list.size <= max_scanned_size { return none }
+
+  texts = Set.of(list.map(operand => operand[..])).keys()
+  match test.comparison.part() {
+    :whole => :value(Dictionary.new(texts))
+    :prefix => :prefix(Prefixes.new(sorted_texts(texts)))
+    :word => none
+  }
+}
+
+fn Branch.passes(self, value: Str?) -> Bool {
+  proved require if @list is some(lookup) { is_lookup_of_list(lookup, @test) }
+  proved require @test.comparison.part() != :word
+  claim result == meaning.value_passes(@test, value)
+
+  text = value else return @test.is_negated
+  is_listed = match @list {
+    some(:value(values)) => values.number_of(text) != 0
+    some(:prefix(prefixes)) => prefixes.longest_of(text) != 0
+    else => return @test.passes(value)
+  }
+
+  (is_listed != (@test.comparison is :differs_from_all(_))) != @test.is_negated
 }
 
 fn of_positions(tests: [Test]) -> Switch {
@@ -443,7 +472,12 @@ fn Switch.find_others(
     }
 
     // The value isn't read again for a word that it mustn't have.
-    passes = if @lookup is :word(_) { symbol == 0 } else { branch.test.passes(value) }
+    passes = if @lookup is :word(_) {
+      (symbol == 0) == branch.test.is_negated
+    } else {
+      branch.passes(value)
+    }
+
     if passes { found.push(branch.target) }
   }
 }

@@ -47,14 +47,15 @@ pub spec fn Automaton.is_named_child(self, target: Int, source: Int, name: Numbe
     and @edges[target].name == name
 }
 
-// Whether it has these rules. `names` has the name of each of its modes.
+// Whether it has these rules, with patterns that mean the same. `names` has the name of each of its
+// modes.
 pub spec fn Automaton.stands_for(self, plain: [PlainRule], names: [Text]) -> Bool {
   names.get(0) == "default"
     and dictionary.are_distinct(names)
     and plain.size == @rules.size
     and plain.size == @modes.size
     and every at, rule in plain {
-      rule.moves == @pattern_of(at)
+      rewriting.are_alike(rule.moves, @pattern_of(at))
         and rule.rank == @rules[at].rank
         and names.get(@modes[at]) == rule.mode
         and match @rules[at].next_mode {

@@ -258,13 +258,17 @@ proof fn knows_its_captures(
   walk: Walk,
 ) {
   require stack.is_valid(automaton),
+    automaton.stands_for(rules, modes),
     follows(stack, automaton, rules, modes, walk),
     follows_captures(stack, automaton, walk.ancestry)
   claim if stack.innermost().rule is some(rule) {
-    stack.shown() == meaning.captures(automaton.pattern_of(rule), walk.ancestry)
+    rule < rules.size and stack.shown() == meaning.captures(rules[rule].moves, walk.ancestry)
   }
 
   unfold follows_captures(stack, automaton, walk.ancestry)
   top = stack.frames.size - 1
   if stack.skipped == 0 { prove walk.ancestry[..top] == walk.ancestry }
+  if stack.innermost().rule is some(rule) {
+    rewriting.alike_at(rules[rule].moves, automaton.pattern_of(rule), walk.ancestry)
+  }
 }

@@ -81,6 +81,10 @@ pub spec fn Switch.selects(self, symbol: Int, move: Move) -> Bool {
     :equals(text) | :has_word(text) => is_listed and texts[at] == text
     :differs(text) => not (is_listed and texts[at] == text)
     :starts_with(prefix) => is_listed and meaning.starts_with(texts[at], prefix)
+    :equals_any(list) | :has_any_word(list) => is_listed and list.has(texts[at])
+    :differs_from_all(list) => not (is_listed and list.has(texts[at]))
+    :starts_with_any(list) => is_listed
+      and any prefix in list { meaning.starts_with(texts[at], prefix) }
   }
 }
 
@@ -156,21 +160,24 @@ pub spec fn are_one_family(checks: [Check]) -> Bool {
 pub spec fn are_related(one: Move, other: Move) -> Bool {
   :value(test) = one else return one is :position(_) and other is :position(_)
   :value(first) = other else return false
-  test.subject == first.subject and match test.comparison {
-    :exists | :equals(_) | :differs(_) => first.comparison is :exists | :equals(_) | :differs(_)
-    :starts_with(_) => first.comparison is :starts_with(_)
-    :has_word(_) => {
-      first.comparison is :has_word(_)
-        and (test == first or not (test.is_negated or first.is_negated))
-    }
-  }
+  test.subject == first.subject
+    and test.comparison.part() == first.comparison.part()
+    and (test == first or not (stands_alone(test) or stands_alone(first)))
 }
 
 spec fn operand_of(move: Move) -> Text? {
   :value(test) = move else return none
   match test.comparison {
-    :exists => none
     :equals(text) | :differs(text) | :starts_with(text) | :has_word(text) => text
+    else => none
+  }
+}
+
+spec fn list_in(move: Move) -> [Text] {
+  :value(test) = move else return []
+  match test.comparison {
+    :equals_any(all) | :differs_from_all(all) | :starts_with_any(all) | :has_any_word(all) => all
+    else => []
   }
 }
 
@@ -215,34 +222,47 @@ spec fn is_built_from(
   texts = texts_of(lookup)
   targets.size == first_symbol_of(lookup) + texts.size <= 1 << 32
     and (every check in checks {
-      suits(check.move, subject, lookup) and (checks.size == 1 or not is_absent_word(check.move))
+      suits(check.move, subject, lookup) and (checks.size == 1 or not is_alone(check.move))
     })
     and has_operands(checks, texts)
-    and (lookup is not :word(_) or are_words_of(checks, texts))
+    and (lookup is not :word(_) or are_words_for(checks, texts))
     and has_targets(checks, checks.size, texts, first_symbol_of(lookup), targets)
     and has_others(checks, checks.size, others)
 }
 
 spec fn suits(move: Move, subject: Subject, lookup: Lookup) -> Bool {
   :value(test) = move else return false
-  test.subject == subject and match test.comparison {
-    :exists | :equals(_) | :differs(_) => lookup is :value(_)
-    :starts_with(_) => lookup is :prefix(_)
-    :has_word(_) => lookup is :word(_)
+  test.subject == subject and match test.comparison.part() {
+    :whole => lookup is :value(_)
+    :prefix => lookup is :prefix(_)
+    :word => lookup is :word(_)
   }
 }
 
-spec fn is_absent_word(move: Move) -> Bool {
-  move is :value(test) and test.is_negated and test.comparison is :has_word(_)
-}
+spec fn is_alone(move: Move) -> Bool { move is :value(test) and stands_alone(test) }
 
 spec fn has_operands(checks: [Check], texts: [Str]) -> Bool {
   every check in checks {
-    if operand_of(check.move) is some(operand) { texts.has(operand) }
+    (if operand_of(check.move) is some(operand) { texts.has(operand) })
+      and every operand in list_in(check.move) { texts.has(operand) }
   }
 }
 
-spec fn are_words_of(checks: [Check], texts: [Str]) -> Bool {
+spec fn is_lookup_of_list(lookup: Lookup, test: ValueTest) -> Bool {
+  (list, texts) = (list_in(:value(test)), texts_of(lookup))
+  list.size > 0
+    and lookup is :value(_) | :prefix(_)
+    and suits(:value(test), test.subject, lookup)
+    and (every operand in list { texts.has(operand) })
+    and every text in texts { list.has(text) }
+}
+
+// The words are those of the one test's list, or else there's one for each test.
+spec fn are_words_for(checks: [Check], texts: [Str]) -> Bool {
+  if checks.size == 1 and list_in(checks[0].move).size > 0 {
+    return every text in texts { list_in(checks[0].move).has(text) }
+  }
+
   texts.size == checks.size
     and every at in 0..checks.size { operand_of(checks[at].move) == texts[at] }
 }
@@ -282,6 +302,9 @@ spec fn has_others(checks: [Check], count: Int, others: [Branch]) -> Bool {
           and checks[at].move == :value(branch.test)
           and wanted_by(checks[at].move) is none
       }
+    })
+    and (every branch in others {
+      if branch.list is some(lookup) { is_lookup_of_list(lookup, branch.test) }
     })
     and (every at in 0..count {
       wanted_by(checks[at].move) is not none

@@ -1,0 +1,118 @@
+// Rewrites a pattern's moves into others that match the same nodes and capture the same values, and
+// that a matcher gets through with fewer questions.
+
+part proofs/rewriting
+
+import ./attribute { Comparison, Subject, ValueTest }
+import ./meaning { Level, Sibling, captures, count_matches, matches }
+import ./pattern { Move, are_whole_steps, goes_down }
+
+// The ways for a test to leave out the values that are like its operand.
+type Exclusion = differs | not_equal | not_prefix | not_word
+
+fn exclusion_of(move: Move) -> Exclusion? {
+  :value(test) = move else return none
+  match (test.comparison, test.is_negated) {
+    (:differs(_), false) => :differs
+    (:equals(_), true) => :not_equal
+    (:starts_with(_), true) => :not_prefix
+    (:has_word(_), true) => :not_word
+    else => none
+  }
+}
+
+fn is_exclusion(move: Move) -> Bool { exclusion_of(move) is not none }
+
+// Turns the tests of a block list into one. Nearly every node passes them all, and so would be
+// asked a question for each.
+internal fn with_lists(take moves: List<Move>) -> List<Move> {
+  proved require are_whole_steps(moves)
+  claim are_whole_steps(result) and are_alike(moves, result)
+
+  if moves.count(is_exclusion) < 2 { return moves }
+
+  var rewritten = List<Move>(), at = 0
+  while at < moves.size {
+    invariant 0 <= at <= moves.size and are_alike(moves[..at], rewritten)
+    invariant begins_like(rewritten, moves, at)
+    decreases moves.size - at
+
+    run = moves[at..][..moves[at..].find_where(move => not is_exclusion(move)) else moves.size - at]
+    if run.is_empty() {
+      proof take_the_same_move(moves[..at], rewritten, moves[at])
+      rewritten.push(moves[at])
+      at += 1
+    } else {
+      lists = lists_for(run)
+      proof take_alike_tests(moves[..at], rewritten, run, lists)
+      rewritten.append(lists)
+      at += run.size
+    }
+  }
+
+  rewritten
+}
+
+// Gives one test for each subject and kind of exclusion. It takes the place of the last that it
+// stands for, so that rules which only differ in their last test still share the others.
+fn lists_for(run: [Move]) -> List<Move> {
+  proved require run.size > 0 and every move in run { is_exclusion(move) }
+  claim are_alike_tests(run, result)
+
+  backward = run.reversed()
+  groups = backward.group_by(list_of)
+  prove every list, tests in groups {
+    every move in tests { backward.has(move) and list_of(move) == list }
+  }
+
+  prove every move in backward { groups.get(list_of(move)) is some(tests) and tests.has(move) }
+  var lists = List<Move>()
+  for at in 0..groups.size {
+    invariant lists.size == at and every test in lists { test is :value(_) }
+    invariant every done in 0..at {
+      every level: Level {
+        passes(lists[done], level) == passes_all(groups.value_at(done), level)
+      }
+    }
+
+    lists.push(test_for(groups.key_at(at), groups.value_at(at)))
+  }
+
+  prove are_alike_tests(backward, lists)
+  lists.reversed()
+}
+
+data BlockList { subject: Subject, exclusion: Exclusion }
+
+fn list_of(move: Move) -> BlockList? {
+  :value(test) = move else return none
+  BlockList { subject: test.subject, exclusion: try exclusion_of(move) }
+}
+
+fn test_for(list: BlockList?, tests: [Move]) -> Move {
+  proved require list is not none
+    and tests.size > 0
+    and every move in tests { list_of(move) == list }
+  claim result is :value(_)
+  claim every level: Level { passes(result, level) == passes_all(tests, level) }
+
+  if tests.size == 1 { return tests[0] }
+
+  BlockList { subject, exclusion } = list else never
+  operands = tests.map(operand_of)
+  comparison: Comparison = match exclusion {
+    :differs => :differs_from_all(operands)
+    :not_equal => :equals_any(operands)
+    :not_prefix => :starts_with_any(operands)
+    :not_word => :has_any_word(operands)
+  }
+
+  :value(ValueTest { subject, comparison, is_negated: exclusion != :differs })
+}
+
+fn operand_of(move: Move) -> Text {
+  proved require is_exclusion(move)
+
+  :value(test) = move else never
+  test.comparison.operand() else never
+}

@@ -210,6 +210,32 @@ test "a pattern of another mode still sees the full ancestry" {
   expect winners(rules.list(), "a b c") == "2:default/a/b 3:m/a/b/c"
 }
 
+test "a node only gets the tests of its own mode, which still see its ancestors" {
+  var matcher = RuleTable.new([
+    in_mode(default_mode, "/rec[@type='a']", :mode("a")),
+    in_mode(default_mode, "/rec[@type='b']", :mode("b")),
+    in_mode("a", "//field[@x]"),
+    in_mode("b", "//field[@y]"),
+    in_mode("a", "/rec[@lang='en'](l=@lang)/field[@y]"),
+  ]).matcher()
+
+  var found = List<Text>()
+  for (kind, has_lang, fields) in [("a", true, "xy y"), ("b", true, "x xy"), ("a", false, "y")] {
+    attributes: List<(Str, Str)> = [("type", kind), ("lang", "en")]
+    found.push("{matcher.open("rec", attributes[..1 + Int(has_lang)]).winner?.rule else -1}")
+    for keys in fields.words() {
+      winner =
+        matcher.open("field", List.filled_by(keys.size, at => (keys[at..at + 1], "1"[..]))).winner
+      found.push("{winner?.rule else -1}{winner?.captures.get("l") else ""}")
+      matcher.close()
+    }
+
+    matcher.close()
+  }
+
+  expect found.join(" ") == "0 2 4en 1 -1 3 0 -1"
+}
+
 test "a rule that loses doesn't switch the mode" {
   rules = [rule("/a", 1), in_mode(default_mode, "/a", each(:skip, :mode("m"))), rule("//b")]
   other_mode = [in_mode("m", "//b"), in_mode(default_mode, "/other", :mode("m"))]

@@ -192,6 +192,28 @@ fn drawn_block_list(seed: u64) {
   }
 }
 
+// Each of 500 types of record has a mode, with rules for ten attributes of its own. The records are
+// of each type in turn, from this one on.
+fn many_modes(first_type: Int) {
+  var rules =
+    List.filled_by(500, n => Rule { ..rule("/rec[@type='t{n}']"), descendants: :mode("t{n}") })
+  keys = List.filled_by(5000, n => "a{n / 10}_{n % 10}")
+  for n, key in keys {
+    rules.push(Rule { ..rule("//field[@{key}]"), mode: "t{n / 10}" })
+  }
+
+  var matcher = matcher_for(rules)
+  for record in 0..100_000 {
+    kind = first_type + record % (500 - first_type)
+    _ = open(edit matcher, "rec", [("type", "t{kind}")], kind)
+    for n in 10 * kind..10 * kind + 10 {
+      leaf(edit matcher, "field", [(keys[n][..], "1")], 500 + n)
+    }
+
+    matcher.close()
+  }
+}
+
 fn measure<E: Copy>(title: Str, load: concurrent fn() fails E) {
   if Env.args().first() is some(part) and not title.bytes.contains(part) { return }
 
@@ -224,4 +246,7 @@ fn main() {
   for seed in 0..3 {
     measure("drawn block list {seed}", () => drawn_block_list(u64(seed)))
   }
+
+  measure("many modes", () => many_modes(0))
+  measure("the last of many modes", () => many_modes(499))
 }

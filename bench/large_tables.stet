@@ -3,7 +3,7 @@
 //
 //   stet build bench/large_tables.stet -o tmp/large_tables && tmp/large_tables [PART OF A TITLE]
 
-import pathrules { Matcher, Rule, RuleTable }
+import pathrules { Matcher, Rule, RuleTable, default_mode }
 import random
 import tasks
 
@@ -214,6 +214,42 @@ fn many_modes(first_type: Int) {
   }
 }
 
+// In these, K stands for an attribute. A field gets past each just if it has that one.
+const last_steps: List<Text> = [
+  "[@K]", "[@K='1']", "[@K!='2']", "[@K^='1']", "[@K~='1']", "(v=@K)[@K]", "[not(@zK)][@K]",
+  "[not(before(K))][@K]", "[not(@id~='K')][@K]", "[@id!='K'][@K]",
+]
+
+// Draws ten rules for each of 10,000 modes, with these endings. Neighboring modes have half of
+// their attributes in common, and each can switch back to the default.
+fn drawn_modes(seed: u64, endings: [Text]) {
+  var rng = random.new(seed), rules = List<Rule<Int>>()
+  keys = List.filled_by(50_005, n => "a{n}")
+  for kind in 0..10_000 {
+    mode = "t{kind}"
+    for key in keys[5 * kind..][..10] {
+      ending = endings[rng.below(endings.size)].replace("K", key)
+      rules.push(Rule { ..rule("//field{ending}", rng.between(-1, 1)), mode })
+    }
+
+    rules.push(Rule { ..rule("/rec[@type='{mode}']"), descendants: :mode(mode) })
+    rules.push(Rule { ..rule("//other"), mode, descendants: :mode(default_mode) })
+  }
+
+  var matcher = matcher_for(rules)
+  for _ in 0..50_000 {
+    kind = rng.below(10_000)
+    _ = open(edit matcher, "rec", [("type", "t{kind}")], 12 * kind + 10)
+    for n, key in keys[5 * kind..][..10] {
+      leaf(edit matcher, "field", [("id", "1"), (key[..], "1")], 12 * kind + n)
+    }
+
+    // Only other modes have rules for this one.
+    leaf(edit matcher, "field", [("id", "1"), (keys[(5 * kind + 20) % keys.size][..], "1")], none)
+    matcher.close()
+  }
+}
+
 fn measure<E: Copy>(title: Str, load: concurrent fn() fails E) {
   if Env.args().first() is some(part) and not title.bytes.contains(part) { return }
 
@@ -249,4 +285,5 @@ fn main() {
 
   measure("many modes", () => many_modes(0))
   measure("the last of many modes", () => many_modes(499))
+  measure("drawn modes", () => drawn_modes(1, last_steps))
 }

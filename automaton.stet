@@ -78,6 +78,9 @@ pub type Automaton {
   pub readonly names: Dictionary = Dictionary.new([]),
   children: Map<(StateId, Number), StateId> = Map(),
 
+  // Where each gate leads. A state's gates don't cost the nodes of other modes anything.
+  pub readonly gates: Map<(StateId, ModeId), StateId> = Map(),
+
   // The words that are looked for in siblings' values.
   pub readonly words: Dictionary = Dictionary.new([]),
 
@@ -167,7 +170,7 @@ pub fn Builder.new() -> Builder {
 
 // Adds the table's next rule.
 internal fn Builder.add(edit self, take moves: List<Move>, mode: ModeId, candidate: Candidate) {
-  proved require @is_valid() and pattern.are_whole_steps(moves)
+  proved require @is_valid() and pattern.are_whole_steps(moves) and are_gated_for(moves, mode)
   claim @is_valid()
   claim @automaton.rules == old @automaton.rules + [candidate]
   claim @automaton.modes == old @automaton.modes + [mode]
@@ -181,7 +184,7 @@ internal fn Builder.add(edit self, take moves: List<Move>, mode: ModeId, candida
   @automaton.rules.push(candidate)
   @automaton.modes = proof_only(@automaton.modes + [mode])
 
-  last_lasting = moves.find_last_where(move => move is :child(_) | :any_child or is_counted(move))
+  last_lasting = moves.find_last_where(lasts)
   var at = @automaton.start()
   for index, move in take moves {
     invariant @has_tree() and @automaton.has_routes() and @automaton.has_lasting()
@@ -216,6 +219,7 @@ fn Builder.follow(
     and @automaton.has_lasting()
     and @automaton.has_ends()
   proved require @automaton.may_follow(source, move)
+  proved require if move is :gate(own) { own == mode and not is_lasting }
   proved require rule < @automaton.rules.size and @automaton.modes[rule] == mode
   proved require Int(source) == 0 or @automaton.routes.has((source, rule))
   proved require if is_lasting or goes_down(move) or counts(move) {
@@ -249,6 +253,7 @@ fn Automaton.add_to_route(
   proved require @has_edges() and @has_routes() and @has_lasting() and @has_ends()
   proved require 0 < Int(target) < @edges.size and @edges[Int(target)].source == source
   proved require is_downward == goes_down(@edges[Int(target)].move)
+  proved require if @edges[Int(target)].move is :gate(own) { own == mode and not is_lasting }
   proved require rule < @rules.size and @modes[rule] == mode
   proved require Int(source) == 0 or @routes.has((source, rule))
   proved require if is_lasting { @states[source].is_lasting }
@@ -283,6 +288,9 @@ fn id_for(position: Int) -> u32 {
   u32.of(position) else panic("a table has fewer than 2^32 rules, shapes and switches")
 }
 
+// Whether the state before a move can affect other nodes.
+pub fn lasts(move: Move) -> Bool { move is :child(_) | :any_child or is_counted(move) }
+
 fn is_counted(move: Move) -> Bool {
   claim result == counts(move)
 
@@ -300,7 +308,7 @@ fn Builder.target(
   proved require @has_tree() and @automaton.may_follow(source, move)
   claim @has_tree()
   claim is_edge(@automaton.edges, Int(result), Int(source), move)
-  claim @automaton.only_adds_a_move_to(old @automaton, source, move, rule)
+  claim @automaton.only_adds_a_move_to(old @automaton, source, move, rule, mode)
 
   spec var edge = Edge {
     source,
@@ -335,6 +343,10 @@ fn Builder.target(
       spec edge.name = number
       state.name_bits |= bit_of(number)
       known = @automaton.children.get_or_insert((source, number), fresh)
+      if known != fresh { return known }
+    }
+    :gate(own) => {
+      known = @automaton.gates.get_or_insert((source, own), fresh)
       if known != fresh { return known }
     }
     :value(_) | :position(_) | :capture(_) => {

@@ -13,7 +13,7 @@ import ./automaton { Automaton, Builder, Candidate, ModeId }
 import ./dictionary
 import ./meaning { PlainRule }
 import ./pattern { Move }
-import ./rewriting
+import ./rewriting { Rewriter }
 import ./stack { Frame, Stack }
 import ./trail { Trail }
 
@@ -111,6 +111,7 @@ pub fn RuleTable.new(take rules: List<Rule<Outcome>>) -> RuleTable<Outcome> fail
   spec names = modes.entry_list().map(entry => entry.key)
   spec var plain: [PlainRule] = []
   var builder = Builder.new(), outcomes = List<Outcome>(), mode_edges = List<(Int, Int)>()
+  rewriter = Rewriter.new(modes.size)
   outcomes.reserve_exact(rules.size)
   for index, rule in take rules {
     // The automaton has just the rules that have been read so far.
@@ -128,7 +129,7 @@ pub fn RuleTable.new(take rules: List<Rule<Outcome>>) -> RuleTable<Outcome> fail
     }
 
     spec plain = plain + [plain_rule(rule, moves)]
-    builder.add(rewriting.with_lists(moves), mode, Candidate { rank: rule.rank, next_mode })
+    builder.add(rewriter.rewrite(moves, mode), mode, Candidate { rank: rule.rank, next_mode })
     outcomes.push(rule.outcome)
     mode_edges.push((mode, next_mode else mode))
   }

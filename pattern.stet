@@ -12,6 +12,8 @@ pub type Move =
   | value(ValueTest)
   | position(Positions)
   | capture(Capture)  // Every node passes this, even one that has nothing to capture.
+  // Every node passes this too, but it's only followed in this mode (rewriting.stet).
+  | gate(mode: u32)
 
 pub spec fn goes_down(move: Move) -> Bool { move is :child(_) | :any_child }
 
@@ -20,6 +22,10 @@ pub spec fn are_whole_steps(moves: [Move]) -> Bool {
   moves.size > 0 and (moves[0] is :any_depth or goes_down(moves[0])) and every at in 0..moves.size {
     if moves[at] is :any_depth { at + 1 < moves.size and goes_down(moves[at + 1]) }
   }
+}
+
+pub spec fn has_no_gate(moves: [Move]) -> Bool {
+  every move in moves { move is not :gate(_) }
 }
 
 pub data Capture { name: Text, source: Source }
@@ -55,7 +61,7 @@ const digits = ascii_set("0123456789")
 pub fn parse(text: Str) -> List<Move> fails SyntaxError {
   claim never panics
   claim terminates
-  claim if succeeds { are_whole_steps(result) }
+  claim if succeeds { are_whole_steps(result) and has_no_gate(result) }
 
   var input = scan.new(text.trim_end()), moves = List<Move>(), captured = Set<Text>()
   if not input.eat_token("/") {
@@ -76,6 +82,7 @@ fn read_step(edit input: Scanner, edit moves: List<Move>, edit captured: Set<Tex
   proved require moves.is_empty() or are_whole_steps(moves)
   claim input.remaining() <= old input.remaining()
   claim if succeeds { are_whole_steps(moves) }
+  claim if has_no_gate(old moves) { has_no_gate(moves) }
 
   if input.eat("/") { moves.push(:any_depth) }
   moves.push(if input.eat_token("*") { :any_child } else { :child(read_name(edit input)) })
@@ -99,6 +106,7 @@ fn read_step(edit input: Scanner, edit moves: List<Move>, edit captured: Set<Tex
 fn read_captures(edit input: Scanner, edit moves: List<Move>, edit captured: Set<Text>) {
   proved require are_whole_steps(moves)
   claim input.remaining() <= old input.remaining() and are_whole_steps(moves)
+  claim if has_no_gate(old moves) { has_no_gate(moves) }
 
   loop {
     decreases input.remaining()

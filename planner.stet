@@ -368,7 +368,7 @@ fn Planner.visit_next(
     return
   }
 
-  @stages = proof_only(after_visit(automaton, @stages, Int(reached.state)))
+  @stages = proof_only(after_visit(automaton, @stages, Int(reached.state), parent.mode))
   proof visited_alike((old @stages).with_item_at(Int(reached.state), :visited), @stages)
   @plan.consider(automaton, parent.mode, reached)
   if state.has_child_moves() { @own.push(reached, is_before) }
@@ -382,6 +382,7 @@ fn Planner.visit_next(
     automaton,
     old @stages,
     reached,
+    parent.mode,
     counter,
     old @questions,
     @questions,
@@ -401,6 +402,7 @@ fn Planner.visit_next(
     automaton,
     proof_only(parent.active),
     reached,
+    parent.mode,
     counter,
     proof_only(kept.counts.states),
   )
@@ -481,19 +483,20 @@ fn open_questions(
   }
 }
 
-// Follows a state's moves that every node passes.
+// Follows a state's moves that every node passes, apart from the gates of other modes.
 fn Planner.follow_moves(
   edit self,
   automaton: Automaton,
   above: ProofOnly<List<Reached>>,
   reached: Reached,
+  mode: ModeId,
   counter: Counter,
   states: ProofOnly<List<StateId>>,
 ) {
   proved require automaton.is_valid() and Int(reached.state) < automaton.states.size
   proved require are_distinct(@pending)
   proved require every one in @pending {
-    not always_follows(automaton, Int(one.state), Int(reached.state))
+    not always_follows(automaton, Int(one.state), Int(reached.state), mode)
   }
 
   proved require @has_registers(automaton, above, states)
@@ -504,11 +507,11 @@ fn Planner.follow_moves(
 
   claim (old @pending).is_prefix_of(@pending) and are_distinct(@pending)
   claim every at in old @pending.size..@pending.size {
-    always_follows(automaton, Int(@pending[at].state), Int(reached.state))
+    always_follows(automaton, Int(@pending[at].state), Int(reached.state), mode)
   }
 
   claim every state in 0..automaton.states.size {
-    if always_follows(automaton, state, Int(reached.state)) { is_active(@pending, state) }
+    if always_follows(automaton, state, Int(reached.state), mode) { is_active(@pending, state) }
   }
 
   claim @has_registers(automaton, above, states)
@@ -516,6 +519,9 @@ fn Planner.follow_moves(
 
   state = automaton.states[reached.state]
   if state.any_depth is some(next) { @pending.push(reached.moved_to(next)) }
+  if not automaton.gates.is_empty() and automaton.gates.get((reached.state, mode)) is some(next) {
+    @pending.push(reached.moved_to(next))
+  }
 
   spec before = @pending
   for done, (id, next) in state.captures {

@@ -4,8 +4,43 @@
 part proofs/rewriting
 
 import ./attribute { Comparison, Subject, ValueTest }
+import ./automaton { ModeId, are_gated_for, lasts }
 import ./meaning { Level, Sibling, captures, count_matches, matches }
-import ./pattern { Move, are_whole_steps, goes_down }
+import ./pattern { Move, are_whole_steps, goes_down, has_no_gate }
+
+// Rewrites the patterns of one table.
+pub type Rewriter { has_modes: Bool }
+
+pub fn Rewriter.new(mode_count: Size) -> Rewriter { Rewriter { has_modes: mode_count > 1 } }
+
+internal fn Rewriter.rewrite(self, take moves: List<Move>, mode: ModeId) -> List<Move> {
+  proved require are_whole_steps(moves) and has_no_gate(moves)
+  claim are_whole_steps(result) and are_gated_for(result, mode) and are_alike(moves, result)
+
+  var rewritten = with_lists(moves)
+  if @has_modes {
+    spec listed = rewritten
+    rewritten = with_gate(rewritten, mode)
+    proof are_all_alike(old moves, listed, rewritten)
+  }
+
+  rewritten
+}
+
+// Puts a gate before the tests and captures that end a pattern. They only bear on the node's own
+// winner, so a node in another mode needn't come to them.
+fn with_gate(take moves: List<Move>, mode: ModeId) -> List<Move> {
+  proved require are_whole_steps(moves) and has_no_gate(moves)
+  claim are_whole_steps(result) and are_gated_for(result, mode) and are_alike(old moves, result)
+
+  at = (moves.find_last_where(lasts) else never) + 1
+  if at < moves.size {
+    proof takes_a_gate(moves[..at], mode, moves[at..])
+    moves.insert(at, :gate(mode))
+  }
+
+  moves
+}
 
 // The ways for a test to leave out the values that are like its operand.
 type Exclusion = differs | not_equal | not_prefix | not_word
@@ -25,16 +60,16 @@ fn is_exclusion(move: Move) -> Bool { exclusion_of(move) is not none }
 
 // Turns the tests of a block list into one. Nearly every node passes them all, and so would be
 // asked a question for each.
-internal fn with_lists(take moves: List<Move>) -> List<Move> {
-  proved require are_whole_steps(moves)
-  claim are_whole_steps(result) and are_alike(moves, result)
+fn with_lists(take moves: List<Move>) -> List<Move> {
+  proved require are_whole_steps(moves) and has_no_gate(moves)
+  claim are_whole_steps(result) and has_no_gate(result) and are_alike(moves, result)
 
   if moves.count(is_exclusion) < 2 { return moves }
 
   var rewritten = List<Move>(), at = 0
   while at < moves.size {
     invariant 0 <= at <= moves.size and are_alike(moves[..at], rewritten)
-    invariant begins_like(rewritten, moves, at)
+    invariant begins_like(rewritten, moves, at) and has_no_gate(rewritten)
     decreases moves.size - at
 
     run = moves[at..][..moves[at..].find_where(move => not is_exclusion(move)) else moves.size - at]

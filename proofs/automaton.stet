@@ -20,6 +20,15 @@ pub spec fn counts(move: Move) -> Bool {
   move is :position(_) | :capture(Capture { source: :position, .. })
 }
 
+// Whether any gate is for this mode, and has nothing after it that could affect other nodes.
+pub spec fn are_gated_for(moves: [Move], mode: ModeId) -> Bool {
+  every at, move in moves {
+    if move is :gate(own) {
+      own == mode and every later in at..moves.size { not lasts(moves[later]) }
+    }
+  }
+}
+
 pub spec fn is_edge(edges: [Edge], target: Int, source: Int, move: Move) -> Bool {
   0 < target < edges.size and Int(edges[target].source) == source and edges[target].move == move
 }
@@ -70,6 +79,7 @@ pub spec fn Automaton.is_valid(self) -> Bool {
   @has_edges()
     and has_plain_moves(@states, @edges)
     and has_children(@states, @edges, @children, @names.texts)
+    and has_gates(@edges, @gates)
     and has_captures(@states, @edges, @captures)
     and has_reads(@states, @edges, @reads, @names.texts)
     and @has_shapes()
@@ -129,6 +139,7 @@ spec fn is_tree(
   automaton.has_edges()
     and has_plain_moves(states, edges)
     and has_children(states, edges, automaton.children, names.entry_list().map(entry => entry.key))
+    and has_gates(edges, automaton.gates)
     and has_captures(states, edges, automaton.captures)
     and has_reads(states, edges, automaton.reads, names.entry_list().map(entry => entry.key))
     and has_targets(edges, targets)
@@ -196,6 +207,15 @@ pub spec fn has_children(
           and Int(id) == target
           and Int(edge.source) < states.size
           and states[Int(edge.source)].name_bits & bit_of(edge.name) != 0
+      }
+    }
+}
+
+pub spec fn has_gates(edges: [Edge], gates: Map<(StateId, ModeId), StateId>) -> Bool {
+  (every key, target in gates { is_edge(edges, Int(target), Int(key.0), :gate(key.1)) })
+    and every target in 1..edges.size {
+      if edges[target].move is :gate(mode) {
+        gates.get((edges[target].source, mode)) is some(id) and Int(id) == target
       }
     }
 }
@@ -279,6 +299,9 @@ pub spec fn Automaton.has_lasting(self) -> Bool {
     and every target in 1..@states.size {
       Int(@edges[target].source) < @states.size
         and (not @states[target].is_lasting or @states[@edges[target].source].is_lasting)
+        and if @edges[target].move is :gate(mode) {
+          not @states[target].is_lasting and @states[target].only_mode == mode
+        }
     }
 }
 
@@ -414,6 +437,7 @@ spec fn Automaton.only_adds_a_move_to(
   source: StateId,
   move: Move,
   rule: RuleId,
+  mode: ModeId,
 ) -> Bool {
   before.edges.is_prefix_of(@edges)
     and before.states.size <= @states.size <= before.states.size + 1
@@ -431,6 +455,7 @@ spec fn Automaton.only_adds_a_move_to(
     and every at in before.states.size..@states.size {
       state = @states[at]
       state.ceiling == rule
+        and state.only_mode == mode
         and not (state.is_lasting or state.counts_siblings or state.has_child_moves())
     }
 }
@@ -459,6 +484,7 @@ proof fn keeps_tree(
   require is_tree(before, names, targets), have_same_moves(after.states, before.states)
   require after.edges == before.edges,
     identical(after.children, before.children),
+    identical(after.gates, before.gates),
     identical(after.reads, before.reads)
   require identical(after.captures, before.captures),
     after.switches.is_empty(),

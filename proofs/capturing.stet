@@ -59,7 +59,7 @@ proof fn captures_by_its_edge(automaton: Automaton, state: Int, above: [Level], 
       captures_at(automaton, state, above)
     }
     :child(_) | :any_child => captures_at(automaton, source, above)
-    :value(_) | :position(_) => captures_at(automaton, source, ancestry)
+    :value(_) | :position(_) | :gate(_) => captures_at(automaton, source, ancestry)
     :capture(capture) => {
       position = count_matches(automaton.edges[source].path, above, level.earlier_siblings) + 1
       captures_at(automaton, source, ancestry) + meaning.captured_by(capture, level, position)

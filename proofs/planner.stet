@@ -441,34 +441,36 @@ spec fn first_stages(automaton: Automaton, above: [Reached], name: Number) -> [S
     .map(state => if enters(automaton, above, name, state) { Stage.pending } else { :unseen })
 }
 
-spec fn always_follows(automaton: Automaton, state: Int, source: Int) -> Bool {
+spec fn always_follows(automaton: Automaton, state: Int, source: Int, mode: ModeId) -> Bool {
   0 < state < automaton.edges.size
     and Int(automaton.edges[state].source) == source
-    and automaton.edges[state].move is :any_depth | :capture(_)
+    and (automaton.edges[state].move is :any_depth | :capture(_)
+      or automaton.edges[state].move == :gate(mode))
 }
 
-spec fn after_visit(automaton: Automaton, stages: [Stage], visited: Int) -> [Stage] {
+spec fn after_visit(automaton: Automaton, stages: [Stage], visited: Int, mode: ModeId) -> [Stage] {
   claim result.size == stages.size
   claim every state in 0..stages.size {
-    result[state]
-      == if state == visited {
-        :visited
-      } else if always_follows(automaton, state, visited) {
-        :pending
-      } else {
-        stages[state]
-      }
+    result[state] == stage_after_visit(automaton, visited, mode, state, stages[state])
   }
 
-  range_list(0, stages.size).map(state => {
-    if state == visited {
-      Stage.visited
-    } else if always_follows(automaton, state, visited) {
-      :pending
-    } else {
-      stages[state]
-    }
-  })
+  range_list(0, stages.size)
+    .map(state => stage_after_visit(automaton, visited, mode, state, stages[state]))
+}
+
+// The gates of other modes are dropped without being looked at.
+spec fn stage_after_visit(
+  automaton: Automaton,
+  visited: Int,
+  mode: ModeId,
+  state: Int,
+  stage: Stage,
+) -> Stage {
+  if state == visited { return :visited }
+  if always_follows(automaton, state, visited, mode) { return :pending }
+
+  edge = automaton.edges.get(state) else return stage
+  if state > 0 and Int(edge.source) == visited and edge.move is :gate(_) { :dropped } else { stage }
 }
 
 // The position of a state's test in a switch, if it's there.
@@ -598,6 +600,7 @@ proof fn visit_opens_questions(
   automaton: Automaton,
   stages: [Stage],
   reached: Reached,
+  mode: ModeId,
   counter: Counter,
   before: [OpenQuestion],
   questions: [OpenQuestion],
@@ -630,7 +633,7 @@ proof fn visit_opens_questions(
     any open in questions { open.question.switch == id }
   }
 
-  claim are_open(automaton, questions, after_visit(automaton, stages, visited), states)
+  claim are_open(automaton, questions, after_visit(automaton, stages, visited, mode), states)
 
   prove every at in before.size..questions.size {
     questions[at].question.is_valid(automaton, states)

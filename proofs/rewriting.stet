@@ -119,3 +119,25 @@ proof fn take_alike_tests(one: [Move], other: [Move], tests: [Move], other_tests
     tests_only_narrow(other, other_tests, ancestry.levels)
   }
 }
+
+proof fn are_all_alike(first: [Move], second: [Move], third: [Move]) {
+  require are_alike(first, second), are_alike(second, third)
+  claim are_alike(first, third)
+}
+
+proof fn takes_a_gate(start: [Move], mode: ModeId, rest: [Move]) {
+  require start.size > 0, start[start.size - 1] is not :any_depth
+  decreases rest.size
+  claim are_alike(start + rest, start + [:gate(mode)] + rest)
+
+  if rest.last() is some(last) {
+    earlier = rest[..rest.size - 1]
+    takes_a_gate(start, mode, earlier)
+    take_the_same_move(start + earlier, start + [:gate(mode)] + earlier, last)
+    prove start + earlier + [last] == start + rest
+    prove start + [:gate(mode)] + earlier + [last] == start + [:gate(mode)] + rest
+  } else {
+    prove (start + [:gate(mode)])[..start.size] == start
+    prove every ancestry: Ancestry { are_alike_at(start, start + [:gate(mode)], ancestry.levels) }
+  }
+}

@@ -27,6 +27,19 @@ fn leaf(edit matcher: Matcher<Int>, name: Str, attributes: [(Str, Str)], expecte
   matcher.close()
 }
 
+// Reads a node that has the child `v`. One of the two has to get this rule, and the other none.
+fn read_with_child(
+  edit matcher: Matcher<Int>,
+  name: Str,
+  attributes: [(Str, Str)],
+  expected: Int?,
+  is_of_the_child: Bool,
+) {
+  _ = open(edit matcher, name, attributes, if is_of_the_child { none } else { expected })
+  leaf(edit matcher, "v", [], if is_of_the_child { expected } else { none })
+  matcher.close()
+}
+
 // The rules are the locations of every tenth item's price.
 fn logged_locations() {
   var matcher =
@@ -66,9 +79,7 @@ fn drawn_positions(seed: u64) {
 
   var matcher = matcher_for(rules)
   for expected in best[1..] {
-    _ = open(edit matcher, "row", [], if is_of_a_child { none } else { expected })
-    leaf(edit matcher, "v", [], if is_of_a_child { expected } else { none })
-    matcher.close()
+    read_with_child(edit matcher, "row", [], expected, is_of_a_child)
   }
 }
 
@@ -175,9 +186,7 @@ fn drawn_block_list(seed: u64) {
   is_of_a_child = rng.chance(0.5)
   var matcher = matcher_for([
     rule(
-      pattern
-        + ["", "[1..]", "(s=@seller)"][rng.below(3)]
-        + if is_of_a_child { "/price" } else { "" }
+      pattern + ["", "[1..]", "(s=@seller)"][rng.below(3)] + if is_of_a_child { "/v" } else { "" }
     ),
   ])
   for _ in 0..500_000 {
@@ -186,9 +195,7 @@ fn drawn_block_list(seed: u64) {
     expected: Int? = if is_listed { none } else { 0 }
     field(edit matcher, "brand", brand.zero_pad(6))
     name = seller.zero_pad(6)
-    _ = open(edit matcher, "item", [("seller", name)], if is_of_a_child { none } else { expected })
-    leaf(edit matcher, "price", [], if is_of_a_child { expected } else { none })
-    matcher.close()
+    read_with_child(edit matcher, "item", [("seller", name)], expected, is_of_a_child)
   }
 }
 
@@ -220,10 +227,15 @@ const last_steps: List<Text> = [
   "[not(before(K))][@K]", "[not(@id~='K')][@K]", "[@id!='K'][@K]",
 ]
 
+// These tests are needed in every mode, since a field's own rule could switch to any of them.
+const earlier_steps: List<Text> = [
+  "[@K]/v", "[@K='1']//v", "[@K!='2']/v", "[@K^='1'](c=@K)/v", "[@K~='1'][1]/v", "[@id][@K]/v[1]",
+]
+
 // Draws ten rules for each of 10,000 modes, with these endings. Neighboring modes have half of
 // their attributes in common, and each can switch back to the default.
-fn drawn_modes(seed: u64, endings: [Text]) {
-  var rng = random.new(seed), rules = List<Rule<Int>>()
+fn drawn_modes(endings: [Text], is_of_a_child: Bool) {
+  var rng = random.new(1), rules = List<Rule<Int>>()
   keys = List.filled_by(50_005, n => "a{n}")
   for kind in 0..10_000 {
     mode = "t{kind}"
@@ -241,11 +253,13 @@ fn drawn_modes(seed: u64, endings: [Text]) {
     kind = rng.below(10_000)
     _ = open(edit matcher, "rec", [("type", "t{kind}")], 12 * kind + 10)
     for n, key in keys[5 * kind..][..10] {
-      leaf(edit matcher, "field", [("id", "1"), (key[..], "1")], 12 * kind + n)
+      attributes = [("id", "1"), (key[..], "1")]
+      read_with_child(edit matcher, "field", attributes, 12 * kind + n, is_of_a_child)
     }
 
     // Only other modes have rules for this one.
-    leaf(edit matcher, "field", [("id", "1"), (keys[(5 * kind + 20) % keys.size][..], "1")], none)
+    attributes = [("id", "1"), (keys[(5 * kind + 20) % keys.size][..], "1")]
+    read_with_child(edit matcher, "field", attributes, none, is_of_a_child)
     matcher.close()
   }
 }
@@ -285,5 +299,6 @@ fn main() {
 
   measure("many modes", () => many_modes(0))
   measure("the last of many modes", () => many_modes(499))
-  measure("drawn modes", () => drawn_modes(1, last_steps))
+  measure("drawn modes", () => drawn_modes(last_steps, false))
+  measure("drawn modes whose rules go on", () => drawn_modes(earlier_steps, true))
 }

@@ -479,6 +479,39 @@ test "tests that leave values out each count, however many come in a row" (seed:
   }
 }
 
+test "so do tests of more attributes than a step asks for one by one" (seed: u64) {
+  var rng = random.new(seed)
+  keys = List.filled_by(24, n => "k{n}")
+  for _ in 0..2 {
+    rules = List.filled_by(30, _ => {
+      var steps = [random_step(edit rng, 0), random_step(edit rng, 1)].list()
+      steps[0].name = none
+      for _ in 0..rng.between(1, 2) {
+        test: Filter =
+          :attribute(pick(edit rng, keys), pick(edit rng, operators), "1", rng.chance(0.1))
+        steps[0].filters.insert(rng.below(steps[0].filters.size + 1), test)
+      }
+
+      mode = pick(edit rng, modes)
+      ModelRule {
+        steps,
+        rank: rng.between(-1, 1),
+        mode,
+        switches_to: pick(edit rng, modes[..1] + [mode]),
+      }
+    })
+
+    var events = random_events(edit rng)
+    for edit event in events {
+      :open(node) = event else continue
+      more = List.filled_by(rng.below(24), _ => (pick(edit rng, keys), pick(edit rng, words)))
+      event = :open(Node { ..node, attributes: node.attributes + more })
+    }
+
+    expect_agreement(with_modes_reached(edit rng, rules), events)
+  }
+}
+
 // Gives one matcher every event, and another only those outside the subtrees that it says to skip.
 // That one gets its text a character at a time.
 fn expect_skipping_loses_nothing(rules: [ModelRule], events: [Event]) {

@@ -17,14 +17,16 @@ pub type Comparison =
   | differs(Text)
   | starts_with(Text)
   | has_word(Text)
-  // No pattern's text has these. Each stands for the tests of a block list (rewriting.stet).
+  // Only rewriting.stet makes the rest. This one means `exists`, but is answered by a lookup of
+  // each of the node's attributes. Each of the others stands for the tests of a block list.
+  | present
   | equals_any(Operands)
   | differs_from_all(Operands)
   | starts_with_any(Operands)
   | has_any_word(Operands)
 
-// What of a value a comparison looks at.
-pub type Part = whole | prefix | word
+// What a test looks at: some of a value, or an attribute's name.
+pub type Part = whole | prefix | word | name
 
 pub data ValueTest { subject: Subject, comparison: Comparison, is_negated: Bool = false }
 
@@ -43,7 +45,7 @@ pub inline fn value_of(attributes: [Attribute], name: Needle) -> Str? {
 // As in XPath, every comparison is false of a missing value, even `differs`.
 internal fn ValueTest.passes(self, value: Str?) -> Bool {
   // Words are left to a switch, since a long value mustn't be read again.
-  proved require @comparison.part() != :word
+  proved require @part() != :word
   claim result == meaning.value_passes(self, value)
 
   holds = value is some(text) and @comparison.holds(text)
@@ -52,7 +54,20 @@ internal fn ValueTest.passes(self, value: Str?) -> Bool {
 
 // The operand, if the test asks for a value that has it, and not for one that lacks it.
 pub fn ValueTest.wanted(self) -> Str? {
-  if @is_negated or @comparison is :differs(_) { none } else { @comparison.operand() }
+  if @is_negated or @comparison is :differs(_) { none } else { @operand() }
+}
+
+pub fn ValueTest.operand(self) -> Str? {
+  if @part() == :name and @subject is :attribute(name) { name } else { @comparison.operand() }
+}
+
+pub fn ValueTest.part(self) -> Part {
+  match @comparison {
+    :exists | :equals(_) | :differs(_) | :equals_any(_) | :differs_from_all(_) => :whole
+    :starts_with(_) | :starts_with_any(_) => :prefix
+    :has_word(_) | :has_any_word(_) => :word
+    :present => if @subject is :attribute(_) and not @is_negated { :name } else { :whole }
+  }
 }
 
 pub fn Comparison.operand(self) -> Str? {
@@ -70,19 +85,11 @@ pub fn Comparison.list(self) -> [Text] {
   }
 }
 
-pub fn Comparison.part(self) -> Part {
-  match self {
-    :exists | :equals(_) | :differs(_) | :equals_any(_) | :differs_from_all(_) => :whole
-    :starts_with(_) | :starts_with_any(_) => :prefix
-    :has_word(_) | :has_any_word(_) => :word
-  }
-}
-
 fn Comparison.holds(self, value: Str) -> Bool {
-  proved require @part() != :word
+  proved require self is not :has_word(_) | :has_any_word(_)
 
   match self {
-    :exists => true
+    :exists | :present => true
     :equals(other) => value == other
     :differs(other) => value != other
     :starts_with(prefix) => value.starts_with(prefix)

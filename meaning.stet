@@ -153,7 +153,7 @@ pub spec fn starts_with(text: [u8], prefix: [u8]) -> Bool {
 pub spec fn value_passes(test: ValueTest, value: [u8]?) -> Bool {
   text = value else return test.is_negated
   test.is_negated != match test.comparison {
-    :exists => true
+    :exists | :present => true
     :equals(other) => text == other
     :differs(other) => text != other
     :starts_with(prefix) => starts_with(text, prefix)

@@ -111,7 +111,7 @@ pub fn RuleTable.new(take rules: List<Rule<Outcome>>) -> RuleTable<Outcome> fail
   spec names = modes.entry_list().map(entry => entry.key)
   spec var plain: [PlainRule] = []
   var builder = Builder.new(), outcomes = List<Outcome>(), mode_edges = List<(Int, Int)>()
-  rewriter = Rewriter.new(modes.size)
+  var rewriter = Rewriter.new(modes.size)
   outcomes.reserve_exact(rules.size)
   for index, rule in take rules {
     // The automaton has just the rules that have been read so far.

@@ -16,7 +16,7 @@ import ./meaning
 import ./pattern { goes_down }
 import ./readings { Readings, max_unremembered_size }
 import ./siblings { Place, Siblings, subject_of }
-import ./switch { Symbol }
+import ./switch { Symbol, max_reread_attributes }
 
 // Chains of captures are held in a stack of registers, so that a plan can refer to them without
 // knowing their values. This counts from the stack's end as it is before the node: -1 is the last
@@ -34,7 +34,8 @@ pub data Context {
   active: List<Reached>,
 }
 
-// A use of a switch. The argument is the counter for positions, and the last symbol for words.
+// A use of a switch. The argument is the counter for positions, and the last symbol for words
+// and names.
 pub data Question { switch: SwitchId, argument: u32 }
 pub data Answer { question: Question, symbol: Symbol }
 
@@ -73,8 +74,8 @@ pub data Plan {
 
 pub data Node { name: Number, attributes: [Attribute], depth: Size, sight: ProofOnly<Sight> }
 
-// A switch is asked again for each of its words that a node has. So that a long value isn't read
-// each time, this lists them. It's only good for one node.
+// A switch is asked again for each of its words or names that a node has. So that a long value or
+// many attributes aren't read each time, this lists them. It's only good for one node.
 pub data FoundWords { by_switch: Map<SwitchId, List<Symbol>> = Map() }
 
 // A capture that the node passed, which is only made if something turns out to need it.
@@ -155,6 +156,8 @@ internal inline fn Question.symbol(
     asked.value_symbol(node.attributes)
   } else if asked.tests_positions() {
     asked.position_symbol(counts.next_position(@argument, node.depth))
+  } else if asked.tests_names() {
+    @name_symbol(automaton, node.attributes, node.sight, edit words)
   } else if asked.locator is :attribute(name) and @argument == 0 {
     asked.symbol_for(value_of(node.attributes, name), 0)
   } else {
@@ -170,6 +173,27 @@ internal inline fn Question.symbol(
   }
 }
 
+fn Question.name_symbol(
+  self,
+  automaton: Automaton,
+  attributes: [Attribute],
+  sight: ProofOnly<Sight>,
+  edit words: FoundWords,
+) -> Symbol {
+  proved require @switch < automaton.switches.size and automaton.switches[@switch].tests_names()
+  proved require words.are_for(automaton, sight) and sight.attributes == attributes
+  claim words.are_for(automaton, sight) and result < automaton.switches[@switch].symbol_count()
+  claim automaton.switches[@switch].gives_name(result, attributes, @argument)
+
+  asked = automaton.switches[@switch]
+  if @argument == 0 or attributes.size <= max_reread_attributes {
+    return asked.name_symbol(attributes, @argument)
+  }
+
+  numbers = words.by_switch.get_or_insert_by(@switch, () => asked.names_in(attributes))
+  asked.name_after(numbers, proof_only(attributes), @argument)
+}
+
 // Answers a question about a sibling, or about a later word. Inlining this would slow the others.
 fn Question.other_symbol(
   self,
@@ -183,6 +207,7 @@ fn Question.other_symbol(
 ) -> Symbol {
   proved require @switch < automaton.switches.size and words.are_for(automaton, sight)
   proved require not automaton.switches[@switch].tests_positions()
+  proved require not automaton.switches[@switch].tests_names()
   proved require sight.is_of(attributes, siblings, depth)
   proved require automaton.has_words() and readings.are_for(automaton, siblings)
   claim words.are_for(automaton, sight) and readings.are_for(automaton, siblings)

@@ -9,22 +9,80 @@ import ./meaning { Level, Sibling, captures, count_matches, matches }
 import ./pattern { Move, are_whole_steps, goes_down, has_no_gate }
 
 // Rewrites the patterns of one table.
-pub type Rewriter { has_modes: Bool }
+pub type Rewriter {
+  has_modes: Bool,
+
+  // For each name of a step, the first few attributes that it has tested on the way to other nodes.
+  common: Map<Text, List<Text>> = Map(),
+}
+
+// Asking for this many attributes one by one is about as quick as looking up those that a node has.
+const max_common_attributes = 8
 
 pub fn Rewriter.new(mode_count: Size) -> Rewriter { Rewriter { has_modes: mode_count > 1 } }
 
-internal fn Rewriter.rewrite(self, take moves: List<Move>, mode: ModeId) -> List<Move> {
+internal fn Rewriter.rewrite(edit self, take moves: List<Move>, mode: ModeId) -> List<Move> {
   proved require are_whole_steps(moves) and has_no_gate(moves)
   claim are_whole_steps(result) and are_gated_for(result, mode) and are_alike(moves, result)
 
   var rewritten = with_lists(moves)
   if @has_modes {
     spec listed = rewritten
+    rewritten = @with_presence(rewritten)
+    spec ungated = rewritten
     rewritten = with_gate(rewritten, mode)
-    proof are_all_alike(old moves, listed, rewritten)
+    proof {
+      are_all_alike(old moves, listed, ungated)
+      are_all_alike(old moves, ungated, rewritten)
+    }
   }
 
   rewritten
+}
+
+// The tests on the way to other nodes are made in every mode, since a rule may switch to theirs. So
+// one that needs an uncommon attribute first asks whether that's present, which one switch answers
+// for all of a state's attributes.
+fn Rewriter.with_presence(edit self, take moves: List<Move>) -> List<Move> {
+  proved require are_whole_steps(moves) and has_no_gate(moves)
+  claim are_whole_steps(result) and has_no_gate(result) and are_alike(moves, result)
+
+  last_lasting = moves.find_last_where(lasts) else never
+  var rewritten = List<Move>(), step = ""
+  for at, move in take moves {
+    invariant are_alike((old moves)[..at], rewritten)
+    invariant begins_like(rewritten, old moves, at) and has_no_gate(rewritten)
+
+    if move is :child(name) { step = name } else if move is :any_child { step = "*" }
+    if at < last_lasting
+        and move is :value(test)
+        and not test.is_negated
+        and test.subject is :attribute(name)
+        and not @is_common(step, name) {
+      tests = after_presence(test)
+      proof take_alike_tests((old moves)[..at], rewritten, [move], tests)
+      rewritten.append(tests)
+    } else {
+      proof take_the_same_move((old moves)[..at], rewritten, move)
+      rewritten.push(move)
+    }
+  }
+
+  rewritten
+}
+
+fn Rewriter.is_common(edit self, step: Str, attribute: Str) -> Bool {
+  edit common = @common.get_or_insert(step, [])
+  if common.size < max_common_attributes { common.push_unique(attribute) }
+  common.has(attribute)
+}
+
+fn after_presence(test: ValueTest) -> List<Move> {
+  proved require not test.is_negated
+  claim are_alike_tests([:value(test)], result)
+
+  presence: Move = :value(ValueTest { subject: test.subject, comparison: :present })
+  if test.comparison is :exists { [presence] } else { [presence, :value(test)] }
 }
 
 // Puts a gate before the tests and captures that end a pattern. They only bear on the node's own

@@ -28,11 +28,12 @@ const max_scanned_size = 8
 data PositionBranches { ranges: Ranges, targets: List<StateId> }
 
 // A state's tests share a switch if they're in the same family.
-pub type Family = value(Subject, Part) | alone(ValueTest) | position
+pub type Family = value(Subject, Part) | alone(ValueTest) | name | position
 
 pub fn family_of(move: Move) -> Family {
   :value(test) = move else return :position
-  if stands_alone(test) { :alone(test) } else { :value(test.subject, test.comparison.part()) }
+  if test.part() == :name { return :name }
+  if stands_alone(test) { :alone(test) } else { :value(test.subject, test.part()) }
 }
 
 // A switch finds one word at a time, which can't settle these tests if it has other words too.
@@ -45,6 +46,7 @@ type Lookup =
   | value(Dictionary)  // One more than the number of the operand that it equals.
   | prefix(Prefixes)  // The number of the longest operand that it starts with.
   | word(Dictionary)  // The lowest number of an operand that's one of its words.
+  | name(Dictionary)  // The same, of the names of the node's attributes. It has no one value.
   | position(ends: List<Int>, branches: PositionBranches)  // How many ends it's beyond.
 
 pub type Switch {
@@ -81,7 +83,7 @@ internal fn Switch.new(tests: [Test]) -> Switch {
 
   :value(first) = tests[0].move else return of_positions(tests)
   spec checks = checks_of(tests)
-  kind = first.comparison.part()
+  kind = first.part()
   texts = operands_of(tests, first)
   operands = Dictionary.new(texts)
   first_symbol = if kind == :whole { 2 } else { 1 }
@@ -104,6 +106,7 @@ internal fn Switch.new(tests: [Test]) -> Switch {
     :whole => :value(operands)
     :prefix => :prefix(Prefixes.new(texts))
     :word => :word(operands)
+    :name => :name(operands)
   }
 
   Switch {
@@ -123,8 +126,8 @@ fn operands_of(tests: [Test], first: ValueTest) -> List<Str> {
   proved require tests.size > 0 and tests[0].move == :value(first)
   proved require are_one_family(checks_of(tests)) and has_one_place_for_each(checks_of(tests))
   claim dictionary.are_distinct(result) and has_operands(checks_of(tests), result)
-  claim if first.comparison.part() == :prefix { result.size > 0 and prefixes.are_in_order(result) }
-  claim if first.comparison.part() == :word { are_words_for(checks_of(tests), result) }
+  claim if first.part() == :prefix { result.size > 0 and prefixes.are_in_order(result) }
+  claim if first.part() is :word | :name { are_words_for(checks_of(tests), result) }
 
   spec checks = checks_of(tests)
   var operands = Set<Str>()
@@ -134,15 +137,15 @@ fn operands_of(tests: [Test], first: ValueTest) -> List<Str> {
         and every operand in list_in(checks[done].move) { operands.has(operand) }
     }
 
-    invariant if first.comparison.part() == :word { are_words_for(checks[..at], operands.keys()) }
+    invariant if first.part() is :word | :name { are_words_for(checks[..at], operands.keys()) }
 
     prove checks[at].move == test.move
     :value(each) = test.move else never
-    if each.comparison.operand() is some(operand) { operands.add(operand) }
+    if each.operand() is some(operand) { operands.add(operand) }
     operands.extend(each.comparison.list().map(operand => operand[..]))
   }
 
-  if first.comparison.part() == :prefix { sorted_texts(operands.keys()) } else { operands.keys() }
+  if first.part() == :prefix { sorted_texts(operands.keys()) } else { operands.keys() }
 }
 
 fn sorted_texts(take texts: List<Str>) -> List<Str> { sorting.sorted(texts, (a, b) => a < b) }
@@ -155,16 +158,16 @@ fn lookup_of_list(test: ValueTest) -> Lookup? {
   if list.size <= max_scanned_size { return none }
 
   texts = Set.of(list.map(operand => operand[..])).keys()
-  match test.comparison.part() {
+  match test.part() {
     :whole => :value(Dictionary.new(texts))
     :prefix => :prefix(Prefixes.new(sorted_texts(texts)))
-    :word => none
+    :word | :name => none
   }
 }
 
 fn Branch.passes(self, value: Str?) -> Bool {
   proved require if @list is some(lookup) { is_lookup_of_list(lookup, @test) }
-  proved require @test.comparison.part() != :word
+  proved require @test.part() != :word
   claim result == meaning.value_passes(@test, value)
 
   text = value else return @test.is_negated
@@ -220,6 +223,8 @@ pub fn Switch.tests_attributes(self) -> Bool {
   not @tests_positions() and @locator is :attribute(_)
 }
 
+pub fn Switch.tests_names(self) -> Bool { @lookup is :name(_) }
+
 // Whether it looks up an attribute's whole value, which is what most switches do.
 pub fn Switch.tests_values(self) -> Bool { @lookup is :value(_) and @locator is :attribute(_) }
 
@@ -252,7 +257,7 @@ internal inline fn Switch.position_symbol(self, position: Int) -> Symbol {
 
 // A value can have several of a switch's words. To find the next, pass the last symbol as `after`.
 internal inline fn Switch.symbol_for(self, value: Str?, after: Symbol) -> Symbol {
-  proved require not @tests_positions()
+  proved require not @tests_positions() and not @tests_names()
   claim result < @symbol_count()
   claim every position: Int { @gives(result, value, after, position) }
 
@@ -261,7 +266,7 @@ internal inline fn Switch.symbol_for(self, value: Str?, after: Symbol) -> Symbol
     :value(values) => values.number_of(text) + 1
     :prefix(prefixes) => prefixes.longest_of(text)
     :word(words) => next_word(words, text, after)
-    :position(_, _) => never
+    :name(_) | :position(_, _) => never
   }
 }
 
@@ -285,6 +290,56 @@ fn next_word(words: Dictionary, value: Str, after: Symbol) -> Symbol {
   }
 
   if least_gap < words.size() - after { after + least_gap + 1 } else { 0 }
+}
+
+// As with words, pass the last symbol as `after` to find the next name.
+internal fn Switch.name_symbol(self, attributes: [Attribute], after: Symbol) -> Symbol {
+  proved require @tests_names()
+  claim result < @symbol_count() and @gives_name(result, attributes, after)
+
+  :name(names) = @lookup else never
+  var least: Symbol = 0
+  for at, (name, _) in attributes {
+    invariant is_next_word(least, names.texts, names_of(attributes[..at]), after)
+
+    number = names.number_of(name)
+    if number > after and (least == 0 or number < least) { least = number }
+  }
+
+  least
+}
+
+// Looking up this many attributes again for each name costs less than listing their numbers.
+pub const max_reread_attributes = 8
+
+// Lists the numbers of the names that a node's attributes have, in order.
+internal fn Switch.names_in(self, attributes: [Attribute]) -> List<Symbol> {
+  proved require @tests_names()
+  claim @are_names_in(result, attributes)
+
+  :name(names) = @lookup else never
+  var numbers = List<Symbol>()
+  for at, (name, _) in attributes {
+    invariant are_numbers_of(numbers, names.texts, names_of(attributes[..at]))
+
+    number = names.number_of(name)
+    if number != 0 { numbers.push(number) }
+  }
+
+  in_order(numbers)
+}
+
+// Does what `name_symbol` does, given the list from `names_in`.
+internal fn Switch.name_after(
+  self,
+  numbers: [Symbol],
+  attributes: ProofOnly<List<Attribute>>,
+  after: Symbol,
+) -> Symbol {
+  proved require @are_names_in(numbers, attributes)
+  claim result < @symbol_count() and @gives_name(result, attributes, after)
+
+  number_after(numbers, after)
 }
 
 // In bytes. Reading a value of this size again for each word costs less than listing its words.
@@ -355,10 +410,14 @@ internal fn Switch.word_after(
   claim result < @symbol_count()
   claim every position: Int { @gives(result, value, after, position) }
 
+  number_after(numbers, after)
+}
+
+inline fn number_after(numbers: [Symbol], after: Symbol) -> Symbol {
   numbers.get(numbers.partition_point(number => number <= after)) else 0
 }
 
-// If a node with this symbol could have a later word too, returns where the first of those leads.
+// If a node with this symbol could have a later word or name too, returns where the first leads.
 pub fn Switch.next_word_target(self, symbol: Symbol) -> StateId? {
   claim if @asks_again(symbol) {
     symbol < @checks.size and result == @checks[symbol].target
@@ -366,7 +425,11 @@ pub fn Switch.next_word_target(self, symbol: Symbol) -> StateId? {
     result is none
   }
 
-  if @lookup is :word(_) and symbol != 0 { try @targets.get(Int(symbol) + 1) } else { none }
+  if @lookup is :word(_) | :name(_) and symbol != 0 {
+    try @targets.get(Int(symbol) + 1)
+  } else {
+    none
+  }
 }
 
 // Lists the target of each test that a node with this symbol passes.
@@ -389,6 +452,10 @@ internal fn Switch.find_targets(
       // This is the first of the positions that have the symbol.
       first = if symbol == 0 { 1 } else { ends[symbol - 1] + 1 }
       found = branches.ranges.having(first).map(at => branches.targets[at])
+      return
+    }
+    :name(_) => {
+      if @targets[symbol] is some(target) { found.push(target) }
       return
     }
     :value(_) | :word(_) => if @targets[symbol] is some(target) { found.push(target) }
@@ -451,7 +518,7 @@ fn Switch.find_others(
   after: ProofOnly<Symbol>,
   edit found: List<StateId>,
 ) {
-  proved require not @tests_positions() and @first_open(after) < @checks.size
+  proved require not @tests_positions() and not @tests_names() and @first_open(after) < @checks.size
   proved require @gives(symbol, value, after, 1) and @has_found_wanted(found, symbol)
   claim are_targets(found, @checks)
   claim every check in @checks { found.has(check.target) == @selects(symbol, check.move) }

@@ -43,7 +43,11 @@ pub spec fn Node.is_seen_by(
 pub spec fn FoundWords.are_for(self, automaton: Automaton, sight: Sight) -> Bool {
   every id, numbers in @by_switch {
     id < automaton.switches.size
-      and automaton.switches[id].are_words_in(numbers, sight.value_for(automaton, id))
+      and if automaton.switches[id].tests_names() {
+        automaton.switches[id].are_names_in(numbers, sight.attributes)
+      } else {
+        automaton.switches[id].are_words_in(numbers, sight.value_for(automaton, id))
+      }
   }
 }
 
@@ -57,6 +61,9 @@ pub spec fn Sight.gives(self, automaton: Automaton, answer: Answer) -> Bool {
       argument,
       @position(Int(automaton.owners[switch])),
     )
+    and if automaton.switches[switch].tests_names() {
+      automaton.switches[switch].gives_name(answer.symbol, @attributes, argument)
+    }
 }
 
 // A bare node has no attributes.
@@ -844,14 +851,18 @@ proof fn answer_decides(automaton: Automaton, sight: Sight, answer: Answer) {
       asked.selects(answer.symbol, check.move) == sight.passes(automaton, Int(check.target))
     }
   } by {
-    switch.symbol_decides(
-      asked,
-      answer.symbol,
-      sight.value_for(automaton, answer.question.switch),
-      after,
-      sight.position(Int(automaton.owners[answer.question.switch])),
-      at,
-    )
+    if asked.tests_names() {
+      switch.name_decides(asked, answer.symbol, sight.attributes, after, at)
+    } else {
+      switch.symbol_decides(
+        asked,
+        answer.symbol,
+        sight.value_for(automaton, answer.question.switch),
+        after,
+        sight.position(Int(automaton.owners[answer.question.switch])),
+        at,
+      )
+    }
   }
 }
 

@@ -14,12 +14,36 @@ pub spec fn Switch.gives(self, symbol: Int, value: [u8]?, after: Int, position: 
       and (symbol == ends.size or position <= ends[symbol])
   }
 
+  // `gives_name` has the rest, since it doesn't depend on one value.
+  if @lookup is :name(names) {
+    return symbol == 0 or 0 <= after < symbol <= names.texts.size
+  }
+
   text = value else return symbol == 0
   match @lookup {
     :value(values) => dictionary.is_number_of(symbol - 1, text, values.texts)
     :prefix(tree) => prefixes.is_longest(symbol, text, tree.texts, tree.texts.size)
     :word(words) => is_next_word(symbol, words.texts, text.word_list(), after)
-    :position(_, _) => false
+    :name(_) | :position(_, _) => false
+  }
+}
+
+pub spec fn Switch.gives_name(self, symbol: Int, attributes: [Attribute], after: Int) -> Bool {
+  @lookup is :name(names) and is_next_word(symbol, names.texts, names_of(attributes), after)
+}
+
+spec fn names_of(attributes: [Attribute]) -> [[u8]] {
+  claim result.size == attributes.size
+  claim every at in 0..attributes.size { result[at] == attributes[at].0 }
+
+  attributes.map(attribute => attribute.0.bytes)
+}
+
+// Whether these are the numbers of the switch's names that some attributes have, in order.
+pub spec fn Switch.are_names_in(self, numbers: [Symbol], attributes: [Attribute]) -> Bool {
+  :name(names) = @lookup else return false
+  are_numbers_of(numbers, names.texts, names_of(attributes)) and every later in 0..numbers.size {
+    every at in 0..later { numbers[at] <= numbers[later] }
   }
 }
 
@@ -78,6 +102,7 @@ pub spec fn Switch.selects(self, symbol: Int, move: Move) -> Bool {
   is_listed = 0 <= at < texts.size
   test.is_negated != match test.comparison {
     :exists => true
+    :present => @lookup is not :name(_) or (is_listed and operand_of(move) == texts[at])
     :equals(text) | :has_word(text) => is_listed and texts[at] == text
     :differs(text) => not (is_listed and texts[at] == text)
     :starts_with(prefix) => is_listed and meaning.starts_with(texts[at], prefix)
@@ -90,11 +115,11 @@ pub spec fn Switch.selects(self, symbol: Int, move: Move) -> Bool {
 
 // The first of the tests that are left to decide, when the last symbol was `after`.
 pub spec fn Switch.first_open(self, after: Int) -> Int {
-  if @lookup is :word(_) { after } else { 0 }
+  if @lookup is :word(_) | :name(_) { after } else { 0 }
 }
 
 pub spec fn Switch.asks_again(self, symbol: Int) -> Bool {
-  @lookup is :word(_) and 0 < symbol < @checks.size
+  @lookup is :word(_) | :name(_) and 0 < symbol < @checks.size
 }
 
 // A symbol decides each test as a plain comparison would, apart from the words that it leaves for
@@ -107,7 +132,7 @@ pub proof fn symbol_decides(
   position: Int,
   at: Int,
 ) {
-  require asked.gives(symbol, value, after, position), position >= 1
+  require asked.gives(symbol, value, after, position), position >= 1, not asked.tests_names()
   require asked.first_open(after) < asked.checks.size, 0 <= at < asked.checks.size
 
   spec move = asked.checks[at].move
@@ -126,6 +151,29 @@ pub proof fn symbol_decides(
     } by {
       prefixes.prefixes_nest(text, tree.texts[one], tree.texts[symbol - 1])
     }
+  }
+}
+
+// So does the symbol for a name.
+pub proof fn name_decides(
+  asked: Switch,
+  symbol: Int,
+  attributes: [Attribute],
+  after: Int,
+  at: Int,
+) {
+  require asked.gives_name(symbol, attributes, after)
+  require after < asked.checks.size, 0 <= at < asked.checks.size
+
+  spec move = asked.checks[at].move
+  claim if asked.asks_again(symbol) { symbol > after and asked.first_open(symbol) == symbol }
+  claim if at < after or (asked.asks_again(symbol) and at >= symbol) {
+    not asked.selects(symbol, move)
+  } else {
+    move is :value(test)
+      and test.subject is :attribute(name)
+      and asked.selects(symbol, move)
+        == meaning.value_passes(test, meaning.value_of(attributes, name))
   }
 }
 
@@ -160,8 +208,8 @@ pub spec fn are_one_family(checks: [Check]) -> Bool {
 pub spec fn are_related(one: Move, other: Move) -> Bool {
   :value(test) = one else return one is :position(_) and other is :position(_)
   :value(first) = other else return false
-  test.subject == first.subject
-    and test.comparison.part() == first.comparison.part()
+  (test.subject == first.subject or test.part() == :name)
+    and test.part() == first.part()
     and (test == first or not (stands_alone(test) or stands_alone(first)))
 }
 
@@ -169,6 +217,7 @@ spec fn operand_of(move: Move) -> Text? {
   :value(test) = move else return none
   match test.comparison {
     :equals(text) | :differs(text) | :starts_with(text) | :has_word(text) => text
+    :present => if test.subject is :attribute(name) and not test.is_negated { name } else { none }
     else => none
   }
 }
@@ -191,7 +240,7 @@ spec fn wanted_by(move: Move) -> Text? {
 
 spec fn texts_of(lookup: Lookup) -> [Text] {
   match lookup {
-    :value(listed) | :word(listed) => listed.texts
+    :value(listed) | :word(listed) | :name(listed) => listed.texts
     :prefix(tree) => tree.texts
     :position(_, _) => []
   }
@@ -225,17 +274,18 @@ spec fn is_built_from(
       suits(check.move, subject, lookup) and (checks.size == 1 or not is_alone(check.move))
     })
     and has_operands(checks, texts)
-    and (lookup is not :word(_) or are_words_for(checks, texts))
+    and (lookup is not :word(_) | :name(_) or are_words_for(checks, texts))
     and has_targets(checks, checks.size, texts, first_symbol_of(lookup), targets)
     and has_others(checks, checks.size, others)
 }
 
 spec fn suits(move: Move, subject: Subject, lookup: Lookup) -> Bool {
   :value(test) = move else return false
-  test.subject == subject and match test.comparison.part() {
+  (test.subject == subject or test.part() == :name) and match test.part() {
     :whole => lookup is :value(_)
     :prefix => lookup is :prefix(_)
     :word => lookup is :word(_)
+    :name => lookup is :name(_) and subject is :attribute(_)
   }
 }
 

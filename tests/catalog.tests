@@ -15,7 +15,7 @@ fn filter_of(move: Move) -> Filter? {
         :differs(_) => "!="
         :starts_with(_) => "^="
         :has_word(_) => "~="
-        else => panic("the parser makes no lists")
+        else => panic("only rewriting makes the others")
       }
 
       operand = test.comparison.operand() else ""

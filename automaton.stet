@@ -45,6 +45,9 @@ pub data State {
   captures: List<(CaptureId, StateId)> = [],
   any_depth: StateId? = none,
 
+  // Whether it has any of `Automaton.gates`.
+  has_gates: Bool = false,
+
   // The state that the node's parent reached on the way here, from which the last step went down.
   above: StateId = StateId(0),
 
@@ -346,6 +349,7 @@ fn Builder.target(
       if known != fresh { return known }
     }
     :gate(own) => {
+      state.has_gates = true
       known = @automaton.gates.get_or_insert((source, own), fresh)
       if known != fresh { return known }
     }

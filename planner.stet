@@ -544,7 +544,7 @@ fn Planner.follow_moves(
 
   state = automaton.states[reached.state]
   if state.any_depth is some(next) { @pending.push(reached.moved_to(next)) }
-  if not automaton.gates.is_empty() and automaton.gates.get((reached.state, mode)) is some(next) {
+  if state.has_gates and automaton.gates.get((reached.state, mode)) is some(next) {
     @pending.push(reached.moved_to(next))
   }
 

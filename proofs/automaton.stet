@@ -79,7 +79,7 @@ pub spec fn Automaton.is_valid(self) -> Bool {
   @has_edges()
     and has_plain_moves(@states, @edges)
     and has_children(@states, @edges, @children, @names.texts)
-    and has_gates(@edges, @gates)
+    and has_gates(@states, @edges, @gates)
     and has_captures(@states, @edges, @captures)
     and has_reads(@states, @edges, @reads, @names.texts)
     and @has_shapes()
@@ -139,7 +139,7 @@ spec fn is_tree(
   automaton.has_edges()
     and has_plain_moves(states, edges)
     and has_children(states, edges, automaton.children, names.entry_list().map(entry => entry.key))
-    and has_gates(edges, automaton.gates)
+    and has_gates(states, edges, automaton.gates)
     and has_captures(states, edges, automaton.captures)
     and has_reads(states, edges, automaton.reads, names.entry_list().map(entry => entry.key))
     and has_targets(edges, targets)
@@ -211,11 +211,18 @@ pub spec fn has_children(
     }
 }
 
-pub spec fn has_gates(edges: [Edge], gates: Map<(StateId, ModeId), StateId>) -> Bool {
+pub spec fn has_gates(
+  states: [State],
+  edges: [Edge],
+  gates: Map<(StateId, ModeId), StateId>,
+) -> Bool {
   (every key, target in gates { is_edge(edges, Int(target), Int(key.0), :gate(key.1)) })
     and every target in 1..edges.size {
       if edges[target].move is :gate(mode) {
-        gates.get((edges[target].source, mode)) is some(id) and Int(id) == target
+        gates.get((edges[target].source, mode)) is some(id)
+          and Int(id) == target
+          and Int(edges[target].source) < states.size
+          and states[Int(edges[target].source)].has_gates
       }
     }
 }

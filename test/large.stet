@@ -156,6 +156,20 @@ fn read_bulk(edit matcher: Matcher<Int>, bulk: Bulk) {
   matcher.close()
 }
 
+// Each item has a long value whose words are all new, apart from the one in every other item.
+fn tagged_items(items: Int) -> Int {
+  var matcher = RuleTable.new([rule("/item/price[before(tags)~='sale']")]).matcher(), matches = 0
+  for number in 0..items {
+    _ = matcher.open("item")
+    tags = List.filled_by(300, n => "{number}.{n}").join(" ")
+    field(edit matcher, "tags", if number % 2 == 0 { tags + " sale" } else { tags })
+    matches += leaf(edit matcher, "price")
+    matcher.close()
+  }
+
+  matches
+}
+
 // Reads a root whose children all have different names of this size, with a `price` after every
 // thousandth. Returns how many of those names were given in their locations.
 fn located_keys(keys: Int, size: Size) -> Int {
@@ -268,6 +282,7 @@ fn main() {
     )
   }
 
+  measure("10,000 long values of new words", shop_memory, 5000, () => tagged_items(10_000))
   measure(
     "10 million nodes, with locations",
     shop_memory,

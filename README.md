@@ -160,10 +160,10 @@ and then:
 |-|-|
 | A test with `=`, `!=`, `^=` or no operator | No more than the longest operand does |
 | A capture | One or two copies, at about 0.02 ms a megabyte each. They're kept as a captured attribute's are, and the nodes below share them |
-| A test with `~=` | A reading of all its words, at about 1 ms a megabyte, or two readings if it has one of the words. Each `not(…~=…)` reads it again |
+| A test with `~=` | If it's over 1 KB, a lookup. Its words are read once, at about 1 ms a megabyte, when a sibling first asks. A shorter one is read again |
 
-So the last two grow as the value's size times the number of siblings. A megabyte that's followed by
-100,000 siblings takes seconds to capture for them all, and minutes to test with `~=`.
+So only captures grow as the value's size times the number of siblings. A megabyte that's followed
+by 100,000 siblings takes seconds to capture for them all, and milliseconds to test.
 
 ## Locations
 To ask where in the document you are, start it with `rules.locating_matcher()`. That returns a
@@ -214,14 +214,31 @@ table's names that its children have had. A plain `Matcher` pays nothing.
 A matcher works out what to do with each kind of node once, and caches that. A later node of the
 same kind costs one lookup for its name, and one for each group of tests that applies to it, such as
 all of a step's `=` tests of one attribute. So ten thousand names, values, prefixes or words cost
-about the same as one, apart from a lookup for each of those words that the node has. These cost
-more:
-- Tests of different attributes or siblings are different groups, and so is each `not(@a~='…')`. Ten
-  thousand such groups take about 0.25 ms a node.
+about the same as one, apart from a lookup for each of those words that the node has.
+
+Time grows with the table plus the document. These loads are in bench/large_tables.stet, and their
+times include building the table.
+
+| Load | Time | What it costs |
+|-|-|-|
+| A million nodes, in 500 modes of ten rules each | 0.05 s | A node doesn't pay for the tests and captures that end other modes' patterns. |
+| A million nodes, and a rule that leaves out 10,000 sellers | 0.02 s | A step's `!=` tests of one value are one group if they come in a row. So are its `not` tests with `=`, with `^=` and with `~=`, and the four kinds may be mixed. |
+| 200,000 siblings that each test the words of a megabyte | 0.01 s | The value is read once. |
+| 6 million nodes, and 300,000 locations as rules | 1.6 s | A position takes a binary search, and a new one only goes through the ranges that it's in. |
+| 18 million nodes, and a rule for each of 30,000 columns | 0.7 s | Rules that match nothing don't crowd the others out of the cache. |
+
+These cost more:
+- Tests of different attributes or siblings are different groups, and so is each rule's
+  `not(@a~='…')`. Ten thousand such groups take about 0.25 ms a node.
+- **A rule may switch to any mode, so a node pays for other modes' tests and captures if a step or a
+  position comes after them.** Tests that need an attribute, as in `//field[@a='1']/value`, cost
+  little unless the node has it. Captures, `not` and `before` cost what they would in its own mode.
+  With `//field(v=@a7)/value` and so on in 500 modes, a million fields take 6 s.
 - Keeping a short value for `before`, and reading it once, adds about 30 ns.
-- A new kind of node goes through all of a step's `!=`, `not` and position tests, one by one.
-- If thousands of names each have steps below them, the kinds of node don't all fit in the cache.
-  With ten thousand rules such as `//name/x`, a node takes about 650 ns.
+- A new kind of node goes through each rule's `!=` and `not` tests, and through each range that it's
+  in, at about 15 ns each. That adds up if thousands of rules such as `/row[7..]` overlap.
+- A node takes about 450 ns if the kinds of node don't all fit in the cache, as when ten thousand
+  rules such as `//name/x` have names that come inside each other in any order.
 
 **Read a winner's captures before your next `open`, `text` or `close`.** `stet build` and a release
 then don't copy them, though `stet run` and tests always do. If you keep them for longer, or pass
@@ -238,8 +255,9 @@ These are from one noisy machine, and include the time to make the events.
 
 Each open node keeps at most one entry, one sibling count and one captured value for each state of
 the automaton. So rules that capture one attribute in different ways may each keep a copy of it. It
-also keeps at most one child's value for each name that's in a `before`. The cache starts again when
-it has grown by about 2 MB, or more for a large table or a deep document. Room that the open nodes'
+also keeps at most one child's value for each name that's in a `before`. Which of the table's words
+a long one has is kept until another with its name and depth opens. The cache starts again when it
+has grown by about 2 MB, or more for a large table or a deep document. Room that the open nodes'
 captures have needed is kept for reuse, until the matcher is dropped. So are the Maps in which
 winners get them, with their last values. Only one of those Maps has values of over 4 KB. What's
 kept for winners can grow as the square of one rule's captures, if nodes lack different ones. The
@@ -274,15 +292,15 @@ These answers are proved, for any rules and any events:
   none, the first whose mode isn't reached.
 - `open` and `close` change the depth by one, and `text` leaves it. `close` fails exactly when
   nothing is open, and then changes nothing.
-- Building a table, and each call of a matcher, comes to an end. How soon isn't proved, and
-  [REVIEWS.md](REVIEWS.md) has loads that take minutes.
+- Building a table, and each call of a matcher, comes to an end. How soon isn't proved.
 - No text makes the pattern parser panic. In the package's own code, no index is out of range and no
   number overflows, apart from the checks at run time below.
 
 **For a given table, memory depends on the depth and on the values that patterns read, and never on
 the document's total size.** Of that rule, the limits below are proved. Memory in real bytes is only
 tested, and so is keeping no text that a pattern can't read. Here `s` is the table's number of
-states, which is roughly the number of steps, tests and captures in its patterns.
+states, which is roughly the number of steps, tests and captures in its patterns. A block list
+counts as one test.
 - An open node keeps at most `s` captured values, `s` sibling counts, and `3s` small entries that say
   how far the patterns have got.
 - When a node closes, all of those are dropped, apart from copies in the cache and in the Maps in
@@ -316,11 +334,13 @@ These are only tested:
   starts again. tests/caching.tests and tests/agreement.tests count the nodes that a matcher from
   `rules.matcher()` works out, so they don't depend on the machine's speed.
 - That a table with 100,000 modes is quick to build, which test/modes.stet tries.
-- Memory in real bytes, with the lists' spare room, the planner's scratch space and the Maps that
-  hold captures. test/large.stet streams 10 million nodes under a limit of one megabyte, fills the
-  cache in four ways under limits of 4 to 6 MB, and goes a million levels deep. It reads a million
-  items by their earlier fields in 128 KB, even past 100 MB of text that no pattern reads. It locates
-  a million differently named siblings in half a megabyte.
+- That time grows with the table plus the document. test/large_tables.sh runs the five loads under
+  [Time and memory](#time-and-memory), and drawn ones of their kinds, with a limit of 20 s for each.
+- Memory in real bytes, with the lists' spare room, the planner's scratch space, the words of long
+  values and the Maps that hold captures. test/large.stet streams 10 million nodes under a limit of
+  one megabyte, fills the cache in four ways under limits of 4 to 6 MB, and goes a million levels
+  deep. It reads a million items by their earlier fields in 128 KB, even past 100 MB of text that no
+  pattern reads. It locates a million differently named siblings in half a megabyte.
 - That a long attribute isn't read again for each word, or copied again for each node below it. Nor
   is a sibling's long value read in full by `=`, `!=` or `^=`, or copied for the nodes below the one
   that captures it. test/long_values.sh runs such loads under limits on time and memory.

@@ -1,4 +1,6 @@
 # Reviews
+Each is as it was written. The four bugs below have since been fixed, as has the cost of `~=` on a
+sibling's long value. The owner left the rest as it is, and README.md has the warnings.
 
 ## 2027-01-07, at b4c2c7c
 I found no wrong answer and no panic. I found two loads that take minutes where seconds would do.

@@ -61,9 +61,6 @@ pub fn Ranges.having(self, position: Int) -> List<Size> {
 
   var found = List<Size>(), end = @entries.partition_point(entry => entry.first <= position)
   while end > 0 {
-    invariant 0 <= end <= @entries.size and found.all_distinct(index => index)
-    invariant every at in 0..end { @entries[at].first <= position }
-    invariant every index in found { index < @all.size }
     invariant every at, entry in @entries {
       found.has(entry.index) == (at >= end and entry.first <= position <= entry.last)
     }
@@ -78,6 +75,7 @@ pub fn Ranges.having(self, position: Int) -> List<Size> {
     }
   }
 
+  // Unlike a heap sort, this is quick if thousands of ranges overlap and were given in order.
   found.sort()
   found
 }

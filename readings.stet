@@ -63,7 +63,6 @@ fn reading_of(value: Str, wanted: Dictionary) -> Reading {
   spec var seen: [[u8]] = []
   for word in value.words() {
     invariant seen + _rest.remaining() == value.word_list()
-    invariant switch.are_words_among(words, wanted.texts, seen)
 
     if wanted.number_of(word) != 0 and not words.has(word) { words.add(word) }
     spec seen = seen + [word]

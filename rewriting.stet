@@ -5,7 +5,7 @@ part proofs/rewriting
 
 import ./attribute { Comparison, Subject, ValueTest }
 import ./automaton { ModeId, are_gated_for, lasts }
-import ./meaning { Level, Sibling, captures, count_matches, matches }
+import ./meaning { Level, captures, matches }
 import ./pattern { Move, are_whole_steps, goes_down, has_no_gate }
 
 // Rewrites the patterns of one table.
@@ -25,19 +25,8 @@ internal fn Rewriter.rewrite(edit self, take moves: List<Move>, mode: ModeId) ->
   proved require are_whole_steps(moves) and has_no_gate(moves)
   claim are_whole_steps(result) and are_gated_for(result, mode) and are_alike(moves, result)
 
-  var rewritten = with_lists(moves)
-  if @has_modes {
-    spec listed = rewritten
-    rewritten = @with_presence(rewritten)
-    spec ungated = rewritten
-    rewritten = with_gate(rewritten, mode)
-    proof {
-      are_all_alike(old moves, listed, ungated)
-      are_all_alike(old moves, ungated, rewritten)
-    }
-  }
-
-  rewritten
+  listed = with_lists(moves)
+  if @has_modes { with_gate(@with_presence(listed), mode) } else { listed }
 }
 
 // The tests on the way to other nodes are made in every mode, since a rule may switch to theirs. So
@@ -50,6 +39,7 @@ fn Rewriter.with_presence(edit self, take moves: List<Move>) -> List<Move> {
   last_lasting = moves.find_last_where(lasts) else never
   var rewritten = List<Move>(), step = ""
   for at, move in take moves {
+    // What has been written means the same as what has been read.
     invariant are_alike((old moves)[..at], rewritten)
     invariant begins_like(rewritten, old moves, at) and has_no_gate(rewritten)
 
@@ -126,6 +116,7 @@ fn with_lists(take moves: List<Move>) -> List<Move> {
 
   var rewritten = List<Move>(), at = 0
   while at < moves.size {
+    // What has been written means the same as what has been read.
     invariant 0 <= at <= moves.size and are_alike(moves[..at], rewritten)
     invariant begins_like(rewritten, moves, at) and has_no_gate(rewritten)
     decreases moves.size - at

@@ -322,8 +322,6 @@ fn Stack.find_action(
   while link != no_link {
     // The node gives all the answers that lead to this link.
     invariant not cache.is_action(link) and @cache.suits(link, visit)
-    invariant identical(self, Stack { ..old self, readings: @readings })
-      and @readings.are_for(automaton, @siblings)
     decreases if link == no_link { 0 } else { Link.max_value() - link / 4 }
 
     link = @cache.follow(

@@ -220,8 +220,6 @@ proof fn has_the_winner(
   mode = modes[parent.mode]
   prove every at, rule in rules {
     matches(rule.moves, ancestry) == matches(automaton.pattern_of(at), ancestry)
-  } by {
-    rewriting.alike_at(rule.moves, automaton.pattern_of(at), ancestry)
   }
 
   if plan.winner is some(found) { is_the_only_best(rules, found.rule, mode, above, level) }
@@ -351,7 +349,6 @@ proof fn stays_a_dead_end(
       }
     } by {
       stays_stuck(automaton, RuleId(at), above, level)
-      rewriting.alike_at(rule.moves, automaton.pattern_of(at), above + [level])
     }
   }
 

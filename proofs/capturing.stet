@@ -265,9 +265,6 @@ proof fn knows_its_captures(
     rule < rules.size and stack.shown() == meaning.captures(rules[rule].moves, walk.ancestry)
   }
 
-  unfold follows_captures(stack, automaton, walk.ancestry)
-  top = stack.frames.size - 1
-  if stack.skipped == 0 { prove walk.ancestry[..top] == walk.ancestry }
   if stack.innermost().rule is some(rule) {
     rewriting.alike_at(rules[rule].moves, automaton.pattern_of(rule), walk.ancestry)
   }

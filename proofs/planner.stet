@@ -852,6 +852,7 @@ proof fn answer_decides(automaton: Automaton, sight: Sight, answer: Answer) {
     }
   } by {
     if asked.tests_names() {
+      // Each of this switch's tests is of a different attribute.
       switch.name_decides(asked, answer.symbol, sight.attributes, after, at)
     } else {
       switch.symbol_decides(

@@ -141,7 +141,6 @@ proof fn opens_with_values(
     == is_read(automaton, parent.active, automaton.names.number_of(name))
   prove has_values(before.siblings, automaton, parent, top + 1, walk.closed_children)
 
-  prove has_values(stack.siblings, automaton, stack.plans[top + 1].next, top + 2, [])
   prove every at in 0..top {
     children_of(next, at) == children_of(walk, at)
       and has_values(stack.siblings, automaton, stack.plans[at].next, at + 1, children_of(walk, at))

@@ -51,20 +51,6 @@ spec fn begins_like(rewritten: [Move], moves: [Move], done: Int) -> Bool {
 pub proof fn alike_at(one: [Move], other: [Move], ancestry: [Level]) {
   require are_alike(one, other)
   claim are_alike_at(one, other, ancestry)
-
-  prove are_alike_at(one, other, Ancestry { levels: ancestry }.levels)
-}
-
-proof fn count_alike(one: [Move], other: [Move], ancestry: [Level], children: [Sibling]) {
-  require are_alike(one, other)
-  decreases children.size
-  claim count_matches(one, ancestry, children) == count_matches(other, ancestry, children)
-
-  if children.last() is some(last) {
-    earlier_siblings = children[..children.size - 1]
-    count_alike(one, other, ancestry, earlier_siblings)
-    alike_at(one, other, ancestry + [Level { node: last.node, earlier_siblings }])
-  }
 }
 
 proof fn take_the_same_move_at(one: [Move], other: [Move], move: Move, ancestry: [Level]) {
@@ -74,13 +60,9 @@ proof fn take_the_same_move_at(one: [Move], other: [Move], move: Move, ancestry:
 
   prove (one + [move])[..one.size] == one and (other + [move])[..other.size] == other
 
-  alike_at(one, other, ancestry)
-
   if ancestry.last() is some(level) {
     above = ancestry[..ancestry.size - 1]
-    alike_at(one, other, above)
     take_the_same_move_at(one, other, move, above)
-    count_alike(one, other, above, level.earlier_siblings)
   }
 }
 
@@ -103,7 +85,6 @@ proof fn tests_only_narrow(moves: [Move], tests: [Move], ancestry: [Level]) {
   claim captures(moves + tests, ancestry) == captures(moves, ancestry)
 
   earlier = tests[..tests.size - 1]
-  prove (moves + tests)[..moves.size + tests.size - 1] == moves + earlier
   if tests.size > 1 { tests_only_narrow(moves, earlier, ancestry) }
 }
 
@@ -114,15 +95,9 @@ proof fn take_alike_tests(one: [Move], other: [Move], tests: [Move], other_tests
   prove every ancestry: Ancestry {
     are_alike_at(one + tests, other + other_tests, ancestry.levels)
   } by {
-    alike_at(one, other, ancestry.levels)
     tests_only_narrow(one, tests, ancestry.levels)
     tests_only_narrow(other, other_tests, ancestry.levels)
   }
-}
-
-proof fn are_all_alike(first: [Move], second: [Move], third: [Move]) {
-  require are_alike(first, second), are_alike(second, third)
-  claim are_alike(first, third)
 }
 
 proof fn takes_a_gate(start: [Move], mode: ModeId, rest: [Move]) {
@@ -134,10 +109,5 @@ proof fn takes_a_gate(start: [Move], mode: ModeId, rest: [Move]) {
     earlier = rest[..rest.size - 1]
     takes_a_gate(start, mode, earlier)
     take_the_same_move(start + earlier, start + [:gate(mode)] + earlier, last)
-    prove start + earlier + [last] == start + rest
-    prove start + [:gate(mode)] + earlier + [last] == start + [:gate(mode)] + rest
-  } else {
-    prove (start + [:gate(mode)])[..start.size] == start
-    prove every ancestry: Ancestry { are_alike_at(start, start + [:gate(mode)], ancestry.levels) }
   }
 }

@@ -3,7 +3,7 @@
 //
 //   stet build bench/large_tables.stet -o tmp/large_tables && tmp/large_tables [PART OF A TITLE]
 
-import pathrules { Matcher, Rule, RuleTable, default_mode }
+import pathrules { Descendants, Matcher, Rule, RuleTable, default_mode }
 import random
 import tasks
 
@@ -232,33 +232,42 @@ const earlier_steps: List<Text> = [
   "[@K]/v", "[@K='1']//v", "[@K!='2']/v", "[@K^='1'](c=@K)/v", "[@K~='1'][1]/v", "[@id][@K]/v[1]",
 ]
 
-// Draws ten rules for each of 10,000 modes, with these endings. Neighboring modes have half of
-// their attributes in common, and each can switch back to the default.
-fn drawn_modes(endings: [Text], is_of_a_child: Bool) {
+// These cost something even at a field that lacks the attribute. So they're only cheap in other
+// modes if those never switch.
+const costly_steps: List<Text> = [
+  "(c=@K)[@K]/v", "[not(@zK)][@K]//v", "[not(before(K))][@K]/v", "[@id!='K'][@K][1]/v",
+  "(c=before(K))[@K]/v",
+]
+
+// Draws ten rules for each of 10,000 modes, with these endings. If the modes are linked, neighbors
+// have half of their attributes in common, and each can switch back to the default.
+fn drawn_modes(endings: [Text], is_of_a_child: Bool, are_linked: Bool = true) {
+  stride = if are_linked { 5 } else { 10 }
   var rng = random.new(1), rules = List<Rule<Int>>()
-  keys = List.filled_by(50_005, n => "a{n}")
+  keys = List.filled_by(10_000 * stride + 5, n => "a{n}")
   for kind in 0..10_000 {
     mode = "t{kind}"
-    for key in keys[5 * kind..][..10] {
+    for key in keys[stride * kind..][..10] {
       ending = endings[rng.below(endings.size)].replace("K", key)
       rules.push(Rule { ..rule("//field{ending}", rng.between(-1, 1)), mode })
     }
 
     rules.push(Rule { ..rule("/rec[@type='{mode}']"), descendants: :mode(mode) })
-    rules.push(Rule { ..rule("//other"), mode, descendants: :mode(default_mode) })
+    descendants: Descendants = if are_linked { :mode(default_mode) } else { :skip }
+    rules.push(Rule { ..rule("//other"), mode, descendants })
   }
 
   var matcher = matcher_for(rules)
   for _ in 0..50_000 {
     kind = rng.below(10_000)
     _ = open(edit matcher, "rec", [("type", "t{kind}")], 12 * kind + 10)
-    for n, key in keys[5 * kind..][..10] {
+    for n, key in keys[stride * kind..][..10] {
       attributes = [("id", "1"), (key[..], "1")]
       read_with_child(edit matcher, "field", attributes, 12 * kind + n, is_of_a_child)
     }
 
     // Only other modes have rules for this one.
-    attributes = [("id", "1"), (keys[(5 * kind + 20) % keys.size][..], "1")]
+    attributes = [("id", "1"), (keys[(stride * kind + 20) % keys.size][..], "1")]
     read_with_child(edit matcher, "field", attributes, none, is_of_a_child)
     matcher.close()
   }
@@ -301,4 +310,5 @@ fn main() {
   measure("the last of many modes", () => many_modes(499))
   measure("drawn modes", () => drawn_modes(last_steps, false))
   measure("drawn modes whose rules go on", () => drawn_modes(earlier_steps, true))
+  measure("drawn modes that never switch", () => drawn_modes(costly_steps, true, are_linked: false))
 }

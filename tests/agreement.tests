@@ -512,6 +512,26 @@ test "so do tests of more attributes than a step asks for one by one" (seed: u64
   }
 }
 
+test "so do the tests and captures of modes that never switch" (seed: u64) {
+  var rng = random.new(seed)
+  for _ in 0..2 {
+    var rules = List.filled_by(30, number => {
+      var steps = random_steps(edit rng, [random_step(edit rng, 0)])
+      steps[0].name = none
+      steps[0].filters.insert(0, :capture("c{number}", pick(edit rng, sources)))
+      ModelRule { steps, rank: rng.between(-1, 1), mode: pick(edit rng, modes), switches_to: none }
+    })
+
+    for edit rule in rules {
+      if rule.mode == "default" and rng.chance(0.7) {
+        rule.switches_to = pick(edit rng, modes[1..])
+      }
+    }
+
+    expect_agreement(with_modes_reached(edit rng, rules), random_events(edit rng))
+  }
+}
+
 // Gives one matcher every event, and another only those outside the subtrees that it says to skip.
 // That one gets its text a character at a time.
 fn expect_skipping_loses_nothing(rules: [ModelRule], events: [Event]) {

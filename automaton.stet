@@ -45,8 +45,9 @@ pub data State {
   captures: List<(CaptureId, StateId)> = [],
   any_depth: StateId? = none,
 
-  // Whether it has any of `Automaton.gates`.
+  // Whether it has any of `Automaton.gates` and `Automaton.early_gates`.
   has_gates: Bool = false,
+  has_early_gates: Bool = false,
 
   // The state that the node's parent reached on the way here, from which the last step went down.
   above: StateId = StateId(0),
@@ -83,6 +84,11 @@ pub type Automaton {
 
   // Where each gate leads. A state's gates don't cost the nodes of other modes anything.
   pub readonly gates: Map<(StateId, ModeId), StateId> = Map(),
+  early_gates: Map<StateId, Map<ModeId, StateId>> = Map(),
+
+  // The modes that have a rule which switches to another. No other mode is ever left on the way
+  // down.
+  pub readonly switching: Set<ModeId> = Set(),
 
   // The words that are looked for in siblings' values.
   pub readonly words: Dictionary = Dictionary.new([]),
@@ -132,6 +138,22 @@ internal fn Automaton.child(self, source: StateId, name: Number) -> StateId? {
 
   if @states[source].name_bits & bit_of(name) == 0 { return none }
   @children.get((source, name))
+}
+
+// Lists where those of a state's early gates lead that a node in this mode has to follow.
+internal fn Automaton.past_early_gates(self, source: StateId, mode: ModeId) -> List<StateId> {
+  proved require has_early_gates(@states, @edges, @early_gates)
+  claim result.all_distinct(target => target)
+  claim every target in result { @is_open_gate(Int(target), Int(source), mode) }
+  claim every target in 1..@edges.size {
+    if @is_open_gate(target, Int(source), mode) {
+      any found in result { Int(found) == target }
+    }
+  }
+
+  by_mode = @early_gates.get(source) else return []
+  if @switching.has(mode) { return by_mode.values() }
+  if by_mode.get(mode) is some(target) { [target] } else { [] }
 }
 
 // The higher rank wins, and then the rule that was registered first.
@@ -186,6 +208,7 @@ internal fn Builder.add(edit self, take moves: List<Move>, mode: ModeId, candida
   rule = id_for(@automaton.rules.size)
   @automaton.rules.push(candidate)
   @automaton.modes = proof_only(@automaton.modes + [mode])
+  if candidate.next_mode is some(next) and next != mode { @automaton.switching.add(mode) }
 
   last_lasting = moves.find_last_where(lasts)
   var at = @automaton.start()
@@ -223,6 +246,7 @@ fn Builder.follow(
     and @automaton.has_ends()
   proved require @automaton.may_follow(source, move)
   proved require if move is :gate(own) { own == mode and not is_lasting }
+  proved require if move is :early_gate(own) { own == mode }
   proved require rule < @automaton.rules.size and @automaton.modes[rule] == mode
   proved require Int(source) == 0 or @automaton.routes.has((source, rule))
   proved require if is_lasting or goes_down(move) or counts(move) {
@@ -257,6 +281,7 @@ fn Automaton.add_to_route(
   proved require 0 < Int(target) < @edges.size and @edges[Int(target)].source == source
   proved require is_downward == goes_down(@edges[Int(target)].move)
   proved require if @edges[Int(target)].move is :gate(own) { own == mode and not is_lasting }
+  proved require if @edges[Int(target)].move is :early_gate(own) { own == mode }
   proved require rule < @rules.size and @modes[rule] == mode
   proved require Int(source) == 0 or @routes.has((source, rule))
   proved require if is_lasting { @states[source].is_lasting }
@@ -351,6 +376,11 @@ fn Builder.target(
     :gate(own) => {
       state.has_gates = true
       known = @automaton.gates.get_or_insert((source, own), fresh)
+      if known != fresh { return known }
+    }
+    :early_gate(own) => {
+      state.has_early_gates = true
+      known = @automaton.early_gates.get_or_insert(source, Map()).get_or_insert(own, fresh)
       if known != fresh { return known }
     }
     :value(_) | :position(_) | :capture(_) => {

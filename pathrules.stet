@@ -111,6 +111,7 @@ pub fn RuleTable.new(take rules: List<Rule<Outcome>>) -> RuleTable<Outcome> fail
   spec names = modes.entry_list().map(entry => entry.key)
   spec var plain: [PlainRule] = []
   var builder = Builder.new(), outcomes = List<Outcome>(), mode_edges = List<(Int, Int)>()
+  switching = Set.of(rules.filter_map(rule => if switches(rule) { modes[rule.mode] } else { none }))
   var rewriter = Rewriter.new(modes.size)
   outcomes.reserve_exact(rules.size)
   for index, rule in take rules {
@@ -129,7 +130,11 @@ pub fn RuleTable.new(take rules: List<Rule<Outcome>>) -> RuleTable<Outcome> fail
     }
 
     spec plain = plain + [plain_rule(rule, moves)]
-    builder.add(rewriter.rewrite(moves, mode), mode, Candidate { rank: rule.rank, next_mode })
+    builder.add(rewriter.rewrite(moves, mode, not switching.has(mode)), mode, Candidate {
+      rank: rule.rank,
+      next_mode,
+    })
+
     outcomes.push(rule.outcome)
     mode_edges.push((mode, next_mode else mode))
   }
@@ -147,6 +152,10 @@ pub fn RuleTable.new(take rules: List<Rule<Outcome>>) -> RuleTable<Outcome> fail
     rules: proof_only(plain),
     modes: proof_only(names),
   }
+}
+
+fn switches<Outcome: Owned + Copy>(rule: Rule<Outcome>) -> Bool {
+  rule.descendants is :mode(name) and name != rule.mode
 }
 
 fn number_modes<Outcome: Owned + Copy>(rules: [Rule<Outcome>]) -> Map<Text, ModeId> {

@@ -12,8 +12,10 @@ pub type Move =
   | value(ValueTest)
   | position(Positions)
   | capture(Capture)  // Every node passes this, even one that has nothing to capture.
-  // Every node passes this too, but it's only followed in this mode (rewriting.stet).
+  // Every node passes these too, which rewriting.stet adds. A gate is only followed in its mode,
+  // and an early gate also in any mode that switches.
   | gate(mode: u32)
+  | early_gate(mode: u32)
 
 pub spec fn goes_down(move: Move) -> Bool { move is :child(_) | :any_child }
 
@@ -25,7 +27,7 @@ pub spec fn are_whole_steps(moves: [Move]) -> Bool {
 }
 
 pub spec fn has_no_gate(moves: [Move]) -> Bool {
-  every move in moves { move is not :gate(_) }
+  every move in moves { move is not :gate(_) | :early_gate(_) }
 }
 
 pub data Capture { name: Text, source: Source }

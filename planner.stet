@@ -7,6 +7,7 @@ part proofs/planner, proofs/script, proofs/plan_size
 import ./attribute { Attribute, Subject, value_of }
 import ./automaton {
   Automaton, CaptureId, ModeId, RuleId, StateId, SwitchId, Edge, is_edge, is_test, outranks,
+  serves_its_rules,
 }
 import ./captures { SheetId }
 import ./counts { Counter, Counts }
@@ -546,6 +547,11 @@ fn Planner.follow_moves(
   if state.any_depth is some(next) { @pending.push(reached.moved_to(next)) }
   if state.has_gates and automaton.gates.get((reached.state, mode)) is some(next) {
     @pending.push(reached.moved_to(next))
+  }
+
+  if state.has_early_gates {
+    gates = automaton.past_early_gates(reached.state, mode)
+    @pending.append(gates.map(next => reached.moved_to(next)))
   }
 
   spec before = @pending

@@ -8,7 +8,7 @@ must only panic explicitly
 part proofs/agreement, proofs/capturing, proofs/locating, proofs/reading
 
 import ./attribute { Subject }
-import ./automaton { Automaton, ModeId, RuleId, StateId, is_edge }
+import ./automaton { Automaton, ModeId, RuleId, StateId, is_edge, serves_its_rules }
 import ./counts { Counts }
 import ./dictionary { Number }
 import ./kept { Making, Snapshot }

@@ -12,26 +12,86 @@ import ./pattern { Move, are_whole_steps, goes_down, has_no_gate }
 pub type Rewriter {
   has_modes: Bool,
 
-  // For each name of a step, the first few attributes that it has tested on the way to other nodes.
-  common: Map<Text, List<Text>> = Map(),
+  // For each name of a step, the first few costs that it has had on the way to other nodes.
+  common: Map<Text, List<Cost>> = Map(),
+
+  // For each of the others, the mode of the first rule that had it.
+  first_modes: Map<(Text, Cost), ModeId> = Map(),
 }
 
-// Asking for this many attributes one by one is about as quick as looking up those that a node has.
-const max_common_attributes = 8
+// What a node pays for, however many of a step's rules have it.
+type Cost = lookup(Subject) | own_move(Move)
+
+// Paying this many costs is about as quick as avoiding them.
+const max_common_costs = 8
 
 pub fn Rewriter.new(mode_count: Size) -> Rewriter { Rewriter { has_modes: mode_count > 1 } }
 
-internal fn Rewriter.rewrite(edit self, take moves: List<Move>, mode: ModeId) -> List<Move> {
+// A mode is final if none of its rules switches to another.
+internal fn Rewriter.rewrite(
+  edit self,
+  take moves: List<Move>,
+  mode: ModeId,
+  is_final: Bool,
+) -> List<Move> {
   proved require are_whole_steps(moves) and has_no_gate(moves)
   claim are_whole_steps(result) and are_gated_for(result, mode) and are_alike(moves, result)
 
-  listed = with_lists(moves)
-  if @has_modes { with_gate(@with_presence(listed), mode) } else { listed }
+  var rewritten = with_lists(moves)
+  if not @has_modes { return rewritten }
+
+  rewritten = @with_presence(rewritten)
+  if is_final and @place_for_early_gate(rewritten, mode) is some(at) {
+    proof takes_a_gate(rewritten[..at], :early_gate(mode), rewritten[at..])
+    rewritten.insert(at, :early_gate(mode))
+  }
+
+  with_gate(rewritten, mode)
 }
 
-// The tests on the way to other nodes are made in every mode, since a rule may switch to theirs. So
-// one that needs an uncommon attribute first asks whether that's present, which one switch answers
-// for all of a state's attributes.
+// Finds the first capture or test on the way to other nodes that every node would pay for, and that
+// only this mode has had. Other final modes needn't come to it.
+fn Rewriter.place_for_early_gate(edit self, moves: [Move], mode: ModeId) -> Size? {
+  proved require are_whole_steps(moves)
+  claim if result is some(at) { 0 < at < moves.size and not goes_down(moves[at]) }
+
+  // A later step's `before` makes a node's value readable in every mode, so it has to be reached.
+  last_read = moves.find_last_where(move => pattern.sibling_read_by(move) is not none) else 0
+  start = moves[..last_read].find_last_where(move => move is :child(_) | :any_child) else 0
+  var step = ""
+  for at in start..(moves.find_last_where(lasts) else never) {
+    if step_of(moves[at]) is some(name) { step = name }
+    cost = unavoidable_cost_of(moves[at]) else continue
+    if not @is_common(step, cost) and @first_modes.get_or_insert((copy step, cost), mode) == mode {
+      return at
+    }
+  }
+
+  none
+}
+
+fn step_of(move: Move) -> Str? {
+  match move {
+    :child(name) => name
+    :any_child => "*"
+    else => none
+  }
+}
+
+// `with_presence` sees to the tests that need an attribute.
+fn unavoidable_cost_of(move: Move) -> Cost? {
+  match move {
+    :capture(_) => :own_move(move)
+    :value(test) if test.is_negated or test.comparison is :differs(_) | :differs_from_all(_) =>
+      :own_move(move)
+    :value(ValueTest { subject: :before(name), .. }) => :lookup(:before(name))
+    else => none
+  }
+}
+
+// The tests on the way to other nodes are made in other modes too, since a rule may switch to
+// theirs. So one that needs an uncommon attribute first asks whether that's present, which one
+// switch answers for all of a state's attributes.
 fn Rewriter.with_presence(edit self, take moves: List<Move>) -> List<Move> {
   proved require are_whole_steps(moves) and has_no_gate(moves)
   claim are_whole_steps(result) and has_no_gate(result) and are_alike(moves, result)
@@ -43,12 +103,12 @@ fn Rewriter.with_presence(edit self, take moves: List<Move>) -> List<Move> {
     invariant are_alike((old moves)[..at], rewritten)
     invariant begins_like(rewritten, old moves, at) and has_no_gate(rewritten)
 
-    if move is :child(name) { step = name } else if move is :any_child { step = "*" }
+    if step_of(move) is some(name) { step = name }
     if at < last_lasting
         and move is :value(test)
         and not test.is_negated
-        and test.subject is :attribute(name)
-        and not @is_common(step, name) {
+        and test.subject is :attribute(_)
+        and not @is_common(step, :lookup(test.subject)) {
       tests = after_presence(test)
       proof take_alike_tests((old moves)[..at], rewritten, [move], tests)
       rewritten.append(tests)
@@ -61,10 +121,10 @@ fn Rewriter.with_presence(edit self, take moves: List<Move>) -> List<Move> {
   rewritten
 }
 
-fn Rewriter.is_common(edit self, step: Str, attribute: Str) -> Bool {
+fn Rewriter.is_common(edit self, step: Str, cost: Cost) -> Bool {
   edit common = @common.get_or_insert(step, [])
-  if common.size < max_common_attributes { common.push_unique(attribute) }
-  common.has(attribute)
+  if common.size < max_common_costs { common.push_unique(cost) }
+  common.has(cost)
 }
 
 fn after_presence(test: ValueTest) -> List<Move> {
@@ -78,12 +138,12 @@ fn after_presence(test: ValueTest) -> List<Move> {
 // Puts a gate before the tests and captures that end a pattern. They only bear on the node's own
 // winner, so a node in another mode needn't come to them.
 fn with_gate(take moves: List<Move>, mode: ModeId) -> List<Move> {
-  proved require are_whole_steps(moves) and has_no_gate(moves)
+  proved require are_whole_steps(moves) and are_gated_for(moves, mode)
   claim are_whole_steps(result) and are_gated_for(result, mode) and are_alike(old moves, result)
 
   at = (moves.find_last_where(lasts) else never) + 1
   if at < moves.size {
-    proof takes_a_gate(moves[..at], mode, moves[at..])
+    proof takes_a_gate(moves[..at], :gate(mode), moves[at..])
     moves.insert(at, :gate(mode))
   }
 

@@ -17,7 +17,13 @@ spec fn follows(
     })
     and (every at in 0..stack.frames.size {
       stack.plans[at].next.active.is_empty()
-        or has_counts(stack.kept.counts, automaton, walk.ancestry[..at], children_of(walk, at))
+        or has_counts(
+          stack.kept.counts,
+          automaton,
+          stack.plans[at].next.mode,
+          walk.ancestry[..at],
+          children_of(walk, at),
+        )
     })
 }
 
@@ -50,11 +56,12 @@ spec fn reaches(automaton: Automaton, state: Int, ancestry: [Level]) -> Bool {
 
 spec fn has_states(context: Context, automaton: Automaton, ancestry: [Level]) -> Bool {
   every state in 0..automaton.states.size {
-    if is_active(context.active, state) {
-      reaches(automaton, state, ancestry)
-    } else {
-      not (automaton.states[state].has_child_moves() and reaches(automaton, state, ancestry))
-    }
+    not automaton.serves(state, context.mode)
+      or if is_active(context.active, state) {
+        reaches(automaton, state, ancestry)
+      } else {
+        not (automaton.states[state].has_child_moves() and reaches(automaton, state, ancestry))
+      }
   }
 }
 
@@ -68,8 +75,9 @@ spec fn with_its_siblings(level: Level) -> [Sibling] {
   level.earlier_siblings + [Sibling { node: level.node, value: none }]
 }
 
-spec fn is_counting(automaton: Automaton, state: StateId) -> Bool {
+spec fn is_counting(automaton: Automaton, state: StateId, mode: ModeId) -> Bool {
   Int(state) < automaton.states.size
+    and automaton.serves(Int(state), mode)
     and Int(state) < automaton.edges.size
     and automaton.states[state].counts_siblings
     and not automaton.states[state].is_inherited
@@ -78,11 +86,12 @@ spec fn is_counting(automaton: Automaton, state: StateId) -> Bool {
 spec fn has_counts(
   counts: Counts,
   automaton: Automaton,
+  mode: ModeId,
   ancestry: [Level],
   children: [Sibling],
 ) -> Bool {
   every state: StateId {
-    if is_counting(automaton, state) {
+    if is_counting(automaton, state, mode) {
       counts.reached(state, ancestry.size + 1)
         == count_matches(automaton.edges[Int(state)].path, ancestry, children)
     }
@@ -131,7 +140,7 @@ spec fn describe(
     and sight.depth == above.size + 1
     and has_values(sight.siblings, automaton, parent, sight.depth, level.earlier_siblings)
     and every state: StateId {
-      if is_counting(automaton, state) {
+      if is_counting(automaton, state, parent.mode) {
         sight.position(Int(state))
           == count_matches(automaton.edges[Int(state)].path, above, level.earlier_siblings) + 1
       }
@@ -148,9 +157,11 @@ spec fn hits_as_it_matches(
   state: Int,
 ) -> Bool {
   0 <= state < automaton.states.size
-    and reaches(automaton, state, above + [level])
-      == (hits(automaton, parent.active, name, sight, state)
-        or (automaton.states[state].is_inherited and reaches(automaton, state, above)))
+    and if automaton.serves(state, parent.mode) {
+      reaches(automaton, state, above + [level])
+        == (hits(automaton, parent.active, name, sight, state)
+          or (automaton.states[state].is_inherited and reaches(automaton, state, above)))
+    }
 }
 
 proof fn hits_what_matches(
@@ -200,6 +211,8 @@ proof fn has_the_winner(
   plan: Plan,
 ) {
   require automaton.has_edges(),
+    automaton.has_routes(),
+    automaton.has_lasting(),
     automaton.has_ends(),
     automaton.ends.size == automaton.rules.size,
     automaton.stands_for(rules, modes)
@@ -218,6 +231,10 @@ proof fn has_the_winner(
   }
 
   mode = modes[parent.mode]
+  prove every rule, end in automaton.ends { automaton.serves(Int(end), automaton.modes[rule]) } by {
+    serves_its_rules(automaton, end, RuleId(rule))
+  }
+
   prove every at, rule in rules {
     matches(rule.moves, ancestry) == matches(automaton.pattern_of(at), ancestry)
   }
@@ -259,7 +276,7 @@ proof fn has_the_plan(
   spec ancestry = above + [level]
   claim is_plan_for(plan, automaton, rules, modes, ancestry)
   claim every state: StateId {
-    if is_counting(automaton, state) {
+    if is_counting(automaton, state, parent.next.mode) {
       plan.counted.count_of(state) == Int(reaches(automaton, Int(state), ancestry))
     }
   }
@@ -272,6 +289,7 @@ proof fn has_the_plan(
 
   has_the_winner(automaton, rules, modes, parent.next, name, sight, above, level, plan)
   if planner.mode_after(automaton, parent.next.mode, plan.winner?.rule) is some(mode) {
+    prove mode == parent.next.mode or automaton.switching.has(parent.next.mode)
     if plan.next.active.is_empty() { finds_a_dead_end(automaton, rules, modes, ancestry, mode) }
   }
 }
@@ -280,6 +298,7 @@ spec fn has_no_way_down(automaton: Automaton, mode: ModeId, ancestry: [Level]) -
   every state: StateId {
     if Int(state) < automaton.states.size
         and automaton.states[state].has_child_moves()
+        and automaton.serves(Int(state), mode)
         and reaches(automaton, Int(state), ancestry) {
       not automaton.modes_below.has((state, mode))
     }
@@ -293,11 +312,22 @@ proof fn finds_a_dead_end(
   ancestry: [Level],
   mode: ModeId,
 ) {
-  require automaton.has_edges(), automaton.has_routes(), dictionary.are_distinct(modes)
+  require automaton.has_edges(), automaton.has_routes(), automaton.has_lasting()
+  require dictionary.are_distinct(modes)
   require mode < modes.size,
     meaning.mode_below(rules, ancestry) == modes[mode],
     has_no_way_down(automaton, mode, ancestry)
   claim is_dead_end(automaton, rules, modes, ancestry)
+
+  prove every rule: RuleId {
+    every state: StateId {
+      if automaton.routes.has((state, rule)) {
+        automaton.serves(Int(automaton.edges[Int(state)].source), automaton.modes[rule])
+      }
+    }
+  } by {
+    serves_its_rules(automaton, state, rule)
+  }
 }
 
 proof fn stuck_rule_misses(
@@ -437,7 +467,13 @@ proof fn describes_the_node(
   claim top == walk.ancestry.size
     and walk.ancestry[..top] == walk.ancestry
     and not stack.plans[top].next.active.is_empty()
-  claim has_counts(stack.kept.counts, automaton, walk.ancestry, walk.closed_children)
+  claim has_counts(
+    stack.kept.counts,
+    automaton,
+    stack.plans[top].next.mode,
+    walk.ancestry,
+    walk.closed_children,
+  )
   claim describe(
     automaton,
     stack.plans[top].next,
@@ -492,7 +528,13 @@ proof fn opens_a_frame(
 
   prove every at in 0..top {
     stack.plans[at].next.active.is_empty()
-      or has_counts(stack.kept.counts, automaton, walk.ancestry[..at], children_of(walk, at))
+      or has_counts(
+        stack.kept.counts,
+        automaton,
+        stack.plans[at].next.mode,
+        walk.ancestry[..at],
+        children_of(walk, at),
+      )
   }
 }
 

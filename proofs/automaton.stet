@@ -20,11 +20,14 @@ pub spec fn counts(move: Move) -> Bool {
   move is :position(_) | :capture(Capture { source: :position, .. })
 }
 
-// Whether any gate is for this mode, and has nothing after it that could affect other nodes.
+// Whether each gate is for this mode, and only an early one has moves after it that could affect
+// other nodes.
 pub spec fn are_gated_for(moves: [Move], mode: ModeId) -> Bool {
   every at, move in moves {
     if move is :gate(own) {
       own == mode and every later in at..moves.size { not lasts(moves[later]) }
+    } else {
+      if move is :early_gate(own) { own == mode }
     }
   }
 }
@@ -56,6 +59,36 @@ pub spec fn Automaton.is_named_child(self, target: Int, source: Int, name: Numbe
     and @edges[target].name == name
 }
 
+pub spec fn Automaton.is_open_gate(self, target: Int, source: Int, mode: ModeId) -> Bool {
+  0 < target < @edges.size
+    and Int(@edges[target].source) == source
+    and @edges[target].move is :early_gate(own)
+    and (own == mode or @switching.has(mode))
+}
+
+// Whether a state is kept track of in a mode. It isn't if it's past an early gate that's shut,
+// since no rule that goes through it can apply to any descendant.
+pub spec fn Automaton.serves(self, state: Int, mode: ModeId) -> Bool {
+  decreases state
+
+  if @switching.has(mode) or not 0 < state < @edges.size { return true }
+
+  Edge { source, move, .. } = @edges[state]
+  not (move is :early_gate(own) and own != mode)
+    and (Int(source) >= state or @serves(Int(source), mode))
+}
+
+pub proof fn serves_its_rules(automaton: Automaton, state: StateId, rule: RuleId) {
+  require automaton.has_edges(), automaton.has_routes(), automaton.has_lasting()
+  require automaton.routes.has((state, rule))
+  decreases Int(state)
+  claim automaton.serves(Int(state), automaton.modes[rule])
+  claim automaton.serves(Int(automaton.edges[Int(state)].source), automaton.modes[rule])
+
+  source = automaton.edges[Int(state)].source
+  if Int(source) > 0 { serves_its_rules(automaton, source, rule) }
+}
+
 // Whether it has these rules, with patterns that mean the same. `names` has the name of each of its
 // modes.
 pub spec fn Automaton.stands_for(self, plain: [PlainRule], names: [Text]) -> Bool {
@@ -80,6 +113,7 @@ pub spec fn Automaton.is_valid(self) -> Bool {
     and has_plain_moves(@states, @edges)
     and has_children(@states, @edges, @children, @names.texts)
     and has_gates(@states, @edges, @gates)
+    and has_early_gates(@states, @edges, @early_gates)
     and has_captures(@states, @edges, @captures)
     and has_reads(@states, @edges, @reads, @names.texts)
     and @has_shapes()
@@ -140,6 +174,7 @@ spec fn is_tree(
     and has_plain_moves(states, edges)
     and has_children(states, edges, automaton.children, names.entry_list().map(entry => entry.key))
     and has_gates(states, edges, automaton.gates)
+    and has_early_gates(states, edges, automaton.early_gates)
     and has_captures(states, edges, automaton.captures)
     and has_reads(states, edges, automaton.reads, names.entry_list().map(entry => entry.key))
     and has_targets(edges, targets)
@@ -227,6 +262,25 @@ pub spec fn has_gates(
     }
 }
 
+pub spec fn has_early_gates(
+  states: [State],
+  edges: [Edge],
+  gates: Map<StateId, Map<ModeId, StateId>>,
+) -> Bool {
+  (every source, by_mode in gates {
+    every mode, target in by_mode { is_edge(edges, Int(target), Int(source), :early_gate(mode)) }
+  })
+    and every target in 1..edges.size {
+      if edges[target].move is :early_gate(mode) {
+        gates.get(edges[target].source) is some(by_mode)
+          and by_mode.get(mode) is some(id)
+          and Int(id) == target
+          and Int(edges[target].source) < states.size
+          and states[Int(edges[target].source)].has_early_gates
+      }
+    }
+}
+
 pub spec fn has_captures(states: [State], edges: [Edge], captures: [SharedCapture]) -> Bool {
   (every source, state in states {
     every at, entry in state.captures {
@@ -282,6 +336,9 @@ pub spec fn Automaton.has_routes(self) -> Bool {
   @modes.size == @rules.size
     and @edges.size == @states.size
     and (every at in 1..@states.size { @states[at].ceiling < @rules.size })
+    and (every at, rule in @rules {
+      if rule.next_mode is some(next) { next == @modes[at] or @switching.has(@modes[at]) }
+    })
     and every id: StateId {
       every rule: RuleId {
         if @routes.has((id, rule)) {
@@ -306,6 +363,7 @@ pub spec fn Automaton.has_lasting(self) -> Bool {
     and every target in 1..@states.size {
       Int(@edges[target].source) < @states.size
         and (not @states[target].is_lasting or @states[@edges[target].source].is_lasting)
+        and (if @edges[target].move is :early_gate(mode) { @states[target].only_mode == mode })
         and if @edges[target].move is :gate(mode) {
           not @states[target].is_lasting and @states[target].only_mode == mode
         }
@@ -492,6 +550,7 @@ proof fn keeps_tree(
   require after.edges == before.edges,
     identical(after.children, before.children),
     identical(after.gates, before.gates),
+    identical(after.early_gates, before.early_gates),
     identical(after.reads, before.reads)
   require identical(after.captures, before.captures),
     after.switches.is_empty(),

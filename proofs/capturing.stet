@@ -31,7 +31,9 @@ spec fn has_contents(
 ) -> Bool {
   every reached in context.active {
     state = Int(reached.state)
-    if state < automaton.states.size and automaton.states[state].has_child_moves() {
+    if state < automaton.states.size
+        and automaton.states[state].has_child_moves()
+        and automaton.serves(state, context.mode) {
       contents.get(contents.size + reached.register) == captures_at(automaton, state, ancestry)
     }
   }
@@ -59,7 +61,7 @@ proof fn captures_by_its_edge(automaton: Automaton, state: Int, above: [Level], 
       captures_at(automaton, state, above)
     }
     :child(_) | :any_child => captures_at(automaton, source, above)
-    :value(_) | :position(_) | :gate(_) => captures_at(automaton, source, ancestry)
+    :value(_) | :position(_) | :gate(_) | :early_gate(_) => captures_at(automaton, source, ancestry)
     :capture(capture) => {
       position = count_matches(automaton.edges[source].path, above, level.earlier_siblings) + 1
       captures_at(automaton, source, ancestry) + meaning.captured_by(capture, level, position)
@@ -81,7 +83,7 @@ spec fn is_making(
     and making.depth == above.size + 1
     and has_contents(parent, making.contents, automaton, above)
     and has_values(making.siblings, automaton, parent, making.depth, level.earlier_siblings)
-    and has_counts(making.counts, automaton, above, with_its_siblings(level))
+    and has_counts(making.counts, automaton, parent.mode, above, with_its_siblings(level))
     and every state in 0..automaton.states.size {
       hits_as_it_matches(automaton, parent, name, sight, above, level, state)
     }
@@ -99,7 +101,7 @@ proof fn recipe_gives_the_captures(
   spec automaton = making.automaton
 
   require automaton.is_valid(), is_making(making, parent, name, sight, above, level)
-  require hits(automaton, parent.active, name, sight, state)
+  require hits(automaton, parent.active, name, sight, state), automaton.serves(state, parent.mode)
   decreases state
 
   claim making.chain_for(planner.recipe_of(automaton, parent.active, state))
@@ -135,6 +137,7 @@ proof fn inherits_its_captures(making: Making, parent: Context, above: [Level], 
 
   require has_contents(parent, making.contents, automaton, above), is_active(parent.active, state)
   require state < automaton.states.size, automaton.states[state].has_child_moves()
+  require automaton.serves(state, parent.mode)
 
   claim making.chain_for(planner.Recipe {
     base: planner.register_of(parent.active, state),
@@ -162,7 +165,9 @@ proof fn has_the_captures(
 
   prove every at, reached in plan.next.active {
     state = Int(reached.state)
-    if state < automaton.states.size and automaton.states[state].has_child_moves() {
+    if state < automaton.states.size
+        and automaton.states[state].has_child_moves()
+        and automaton.serves(state, parent.mode) {
       making.chain_for(plan.wanted[at]) == captures_at(automaton, state, above + [level])
     }
   } by {
@@ -172,7 +177,11 @@ proof fn has_the_captures(
     }
   }
 
+  prove plan.next.active.is_empty()
+    or plan.next.mode == parent.mode
+    or automaton.switching.has(parent.mode)
   if plan.winner is some(winner) {
+    serves_its_rules(automaton, automaton.ends[winner.rule], winner.rule)
     recipe_gives_the_captures(
       making,
       parent,

@@ -192,7 +192,9 @@ pub spec fn Plan.has_right_counts(
   sight: Sight,
 ) -> Bool {
   every state: StateId {
-    if Int(state) < automaton.states.size and automaton.states[state].counts_siblings {
+    if Int(state) < automaton.states.size
+        and automaton.states[state].counts_siblings
+        and automaton.serves(Int(state), parent.mode) {
       @counted.count_of(state) == Int(hits(automaton, parent.active, name, sight, Int(state)))
     }
   }
@@ -214,6 +216,7 @@ pub spec fn Plan.has_right_context(
     and every state: StateId {
       if Int(state) < automaton.states.size
           and automaton.states[state].has_child_moves()
+          and automaton.serves(Int(state), parent.mode)
           and (hits(automaton, parent.active, name, sight, Int(state))
             or inherits(automaton, parent.active, Int(state))) {
         is_active(@next.active, Int(state))
@@ -400,9 +403,10 @@ spec fn tests_left(automaton: Automaton, question: Question) -> Int {
 spec fn are_idle(automaton: Automaton, stages: [Stage], mode: ModeId, best: RuleId?) -> Bool {
   stages.size == automaton.states.size and every at, state in automaton.states {
     if stages[at] is :dropped {
-      not state.is_lasting
-        and (not outranks(automaton.rules, state.ceiling, best)
-          or (state.only_mode is some(only) and only != mode))
+      not automaton.serves(at, mode)
+        or (not state.is_lasting
+          and (not outranks(automaton.rules, state.ceiling, best)
+            or (state.only_mode is some(only) and only != mode)))
     }
   }
 }
@@ -452,7 +456,8 @@ spec fn always_follows(automaton: Automaton, state: Int, source: Int, mode: Mode
   0 < state < automaton.edges.size
     and Int(automaton.edges[state].source) == source
     and (automaton.edges[state].move is :any_depth | :capture(_)
-      or automaton.edges[state].move == :gate(mode))
+      or automaton.edges[state].move == :gate(mode)
+      or automaton.is_open_gate(state, source, mode))
 }
 
 spec fn after_visit(automaton: Automaton, stages: [Stage], visited: Int, mode: ModeId) -> [Stage] {
@@ -477,7 +482,11 @@ spec fn stage_after_visit(
   if always_follows(automaton, state, visited, mode) { return :pending }
 
   edge = automaton.edges.get(state) else return stage
-  if state > 0 and Int(edge.source) == visited and edge.move is :gate(_) { :dropped } else { stage }
+  if state > 0 and Int(edge.source) == visited and edge.move is :gate(_) | :early_gate(_) {
+    :dropped
+  } else {
+    stage
+  }
 }
 
 // The position of a state's test in a switch, if it's there.
@@ -927,7 +936,8 @@ proof fn visits_lasting_hits(
   require are_idle(automaton, stages, parent.mode, best), 0 <= state < stages.size
   decreases state
   claim if hits(automaton, parent.active, name, sight, state)
-      and automaton.states[state].is_lasting {
+      and automaton.states[state].is_lasting
+      and automaton.serves(state, parent.mode) {
     stages[state] is :visited
   }
 
@@ -954,7 +964,8 @@ proof fn visits_better_hits(
   rule: RuleId,
   state: StateId,
 ) {
-  require automaton.has_routes(), is_settled(automaton, parent.active, name, sight, stages)
+  require automaton.has_edges(), automaton.has_routes(), automaton.has_lasting()
+  require is_settled(automaton, parent.active, name, sight, stages)
   require are_idle(automaton, stages, parent.mode, best), automaton.routes.has((state, rule))
   require automaton.modes.get(rule) == parent.mode, outranks(automaton.rules, rule, best)
   decreases Int(state)
@@ -962,6 +973,7 @@ proof fn visits_better_hits(
     stages[Int(state)] is :visited
   }
 
+  serves_its_rules(automaton, state, rule)
   source = automaton.edges[Int(state)].source
   if Int(source) > 0 {
     visits_better_hits(automaton, parent, name, sight, stages, best, rule, source)
@@ -1033,7 +1045,8 @@ proof fn finds_a_right_plan(
 
   prove every state in 0..stages.size {
     if hits(automaton, parent.active, node.name, sight, state)
-        and automaton.states[state].is_lasting {
+        and automaton.states[state].is_lasting
+        and automaton.serves(state, parent.mode) {
       stages[state] is :visited
     }
   } by {

@@ -100,14 +100,14 @@ proof fn take_alike_tests(one: [Move], other: [Move], tests: [Move], other_tests
   }
 }
 
-proof fn takes_a_gate(start: [Move], mode: ModeId, rest: [Move]) {
-  require start.size > 0, start[start.size - 1] is not :any_depth
+proof fn takes_a_gate(start: [Move], gate: Move, rest: [Move]) {
+  require start.size > 0, start[start.size - 1] is not :any_depth, gate is :gate(_) | :early_gate(_)
   decreases rest.size
-  claim are_alike(start + rest, start + [:gate(mode)] + rest)
+  claim are_alike(start + rest, start + [gate] + rest)
 
   if rest.last() is some(last) {
     earlier = rest[..rest.size - 1]
-    takes_a_gate(start, mode, earlier)
-    take_the_same_move(start + earlier, start + [:gate(mode)] + earlier, last)
+    takes_a_gate(start, gate, earlier)
+    take_the_same_move(start + earlier, start + [gate] + earlier, last)
   }
 }

@@ -151,7 +151,9 @@ pub spec fn Plan.has_right_recipes(
 ) -> Bool {
   @wanted.size == @next.active.size and every at, reached in @next.active {
     state = Int(reached.state)
-    if state < automaton.states.size and automaton.states[state].has_child_moves() {
+    if state < automaton.states.size
+        and automaton.states[state].has_child_moves()
+        and automaton.serves(state, parent.mode) {
       @wanted[at]
         == if hits(automaton, parent.active, name, sight, state) {
           recipe_of(automaton, parent.active, state)

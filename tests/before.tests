@@ -94,6 +94,21 @@ test "a value is its pieces joined, with nothing trimmed" {
   expect winners_of("v", answers) == ["0 k= é\nb "]
 }
 
+test "a value is read for each of many rules in a mode that can no longer be entered" {
+  var rules: List<Rule<Int>> = [
+    Rule { ..rule("/p"), descendants: :mode("m") },
+    Rule { ..rule("/q"), descendants: :mode("other") },
+    Rule { ..rule("/p/f/x"), mode: "m" },
+  ]
+
+  for n in 0..20 {
+    rules.push(Rule { ..rule("//f(c=@a{n})/v[before(k{n})]"), mode: "other" })
+  }
+
+  name = "k{each(0..=20)}"
+  expect descends_of(name, read(rules, "<p><f><{name}/></f></p>")) == [name != "k20"]
+}
+
 test "a value is read though its node's rule skips, and whichever mode reads it" {
   answers = read(
     [

@@ -230,10 +230,12 @@ times include building the table.
 These cost more:
 - Tests of different attributes or siblings are different groups, and so is each rule's
   `not(@a~='…')`. Ten thousand such groups take about 0.25 ms a node.
-- **A rule may switch to any mode, so a node pays for other modes' tests and captures if a step or a
-  position comes after them.** Tests that need an attribute, as in `//field[@a='1']/value`, cost
-  little unless the node has it. Captures, `not` and `before` cost what they would in its own mode.
-  With `//field(v=@a7)/value` and so on in 500 modes, a million fields take 6 s.
+- **A node may pay for another mode's captures, `not` tests and `before` tests, if a step or a
+  position comes after them,** since a switch could still lead to that mode. It doesn't if neither
+  mode has a rule that switches, no third mode has the same capture or test, and no later step of
+  the pattern has a `before`. With `//field(v=@a7)/value` and so on in 500 modes, a million fields
+  take 0.1 s, or 6 s if those modes switch. Tests that need an attribute, as in
+  `//field[@a='1']/value`, cost little either way.
 - Keeping a short value for `before`, and reading it once, adds about 30 ns.
 - A new kind of node goes through each rule's `!=` and `not` tests, and through each range that it's
   in, at about 15 ns each. That adds up if thousands of rules such as `/row[7..]` overlap.

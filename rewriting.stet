@@ -110,6 +110,8 @@ fn Rewriter.with_presence(edit self, take moves: List<Move>) -> List<Move> {
         and test.subject is :attribute(_)
         and not @is_common(step, :lookup(test.subject)) {
       tests = after_presence(test)
+
+      // A node that passes the test has the attribute.
       proof take_alike_tests((old moves)[..at], rewritten, [move], tests)
       rewritten.append(tests)
     } else {

@@ -250,7 +250,7 @@ pub fn location(rules: [ModelRule], ancestry: [Level], spellings: Map<Text, Text
   text
 }
 
-// Which of the names of a node's children a location can have, as NOTES.md says.
+// Which of the names of a node's children a location can have, as README.md and NOTES.md say.
 fn counted_names(rules: [ModelRule], names: [Text]) -> List<Text> {
   var mentioned = List<Text>(), others = List<Text>()
   for name in names {

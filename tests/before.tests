@@ -1,76 +1,7 @@
 // Examples of `before`, on documents that are written as XML.
 
-import ../pathrules { Match, Rule, RuleTable }
-
-fn rule(pattern: Str) -> Rule<Int> { Rule { pattern, outcome: 0 } }
-
-// What a node got as it opened. The winner is written as "rule name=value …", or as "-".
-data Answer { name: Text, winner: Text, descend: Bool }
-
-fn describe(winner: Match<Int>?) -> Text {
-  found = winner else return "-"
-  "{found.rule}" + found.captures.map((name, value) => " {name}={value}").join("")
-}
-
-// A tag has at most one attribute, and a | cuts text into pieces.
-fn answers_to(rules: [Rule<Int>], xml: Str, is_skipping: Bool) -> List<Answer> {
-  var matcher = RuleTable.new(copy rules).matcher(), answers = List<Answer>()
-
-  // The open nodes, apart from those that are left out, and how many of those there are.
-  var open = List<Answer>(), left_out = 0
-  for part in xml.split('<').list()[1..] {
-    (tag, text) = part.cut('>')
-    if not tag.starts_with("/") {
-      (name, attribute) = tag.trim_suffix("/").cut(' ')
-      var attributes = List<(Str, Str)>()
-      if attribute?.cut('=') is some((key, some(value))) {
-        attributes.push((key, value.trim_chars("\"")))
-      }
-
-      if is_skipping and open.last()?.descend == false {
-        left_out += 1
-      } else {
-        decision = matcher.open(name, attributes)
-        open.push(Answer { name, winner: describe(decision.winner), descend: decision.descend })
-        answers.push(open[open.size - 1])
-      }
-    }
-
-    if tag.starts_with("/") or tag.ends_with("/") {
-      if left_out > 0 {
-        left_out -= 1
-      } else {
-        // Nothing inside a node changes its winner.
-        expect open.pop()?.winner == describe(matcher.winner())
-        matcher.close()
-      }
-    }
-
-    if text is some(pieces)
-        and pieces != ""
-        and not (is_skipping and open.last()?.descend == false) {
-      for piece in pieces.split('|') { matcher.text(piece) }
-    }
-  }
-
-  answers
-}
-
-// Reads all of a document, and checks that leaving out what's skippable finds the same winners.
-fn read(rules: [Rule<Int>], xml: Str) -> List<Answer> {
-  answers = answers_to(rules, xml, false)
-  expect answers_to(rules, xml, true).filter(answer => answer.winner != "-")
-    == answers.filter(answer => answer.winner != "-")
-  answers
-}
-
-fn winners_of(name: Str, answers: [Answer]) -> List<Text> {
-  answers.filter(answer => answer.name == name).map(answer => answer.winner)
-}
-
-fn descends_of(name: Str, answers: [Answer]) -> List<Bool> {
-  answers.filter(answer => answer.name == name).map(answer => answer.descend)
-}
+import ../pathrules { Rule }
+import ./xml { descends_of, read, rule, winners_of }
 
 test "the nearest earlier sibling with the name counts, even if it has no value" {
   answers = read(
@@ -160,7 +91,7 @@ test "a page's revisions are skipped or read by its earlier fields" {
   )
 
   expect winners_of("text", answers) == ["0 title=Ant", "-", "-"]
-  expect answers.count(answer => answer.winner != "-") == 1
+  expect answers.count(answer => answer.has_winner()) == 1
   expect descends_of("revision", answers) == [true, false, false]
   for answer in answers.filter(answer => answer.name != "revision") {
     expect answer.descend == ["wiki", "page", "title", "ns"].has(answer.name)

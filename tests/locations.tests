@@ -1,41 +1,18 @@
 // Examples of locations.
 
 import ../pathrules { LocatingMatcher, NothingOpen, Rule, RuleTable }
-
-fn rule(pattern: Str) -> Rule<Int> { Rule { pattern, outcome: 0 } }
+import ./xml { read, rule }
 
 fn start(rules: [Rule<Int>]) -> LocatingMatcher<Int> {
   RuleTable.new(copy rules).locating_matcher()
 }
 
-// What a node got as it opened.
-data Answer { location: Text, has_winner: Bool, descend: Bool }
-
-// The XML has only tags, with no attributes.
-fn answers_to(rules: [Rule<Int>], xml: Str) -> List<Answer> {
-  var matcher = start(rules), answers = List<Answer>()
-  for tag in xml.split('<').list()[1..] {
-    if not tag.starts_with("/") {
-      decision = matcher.open(tag.trim_suffix(">").trim_suffix("/"))
-      answers.push(Answer {
-        location: matcher.location() else "none",
-        has_winner: decision.winner is not none,
-        descend: decision.descend,
-      })
-    }
-
-    if tag.starts_with("/") or tag.ends_with("/>") { matcher.close() }
-  }
-
-  answers
-}
-
 // Also checks that each location, as the only rule, matches just its own node.
-fn locations_in(rules: [Rule<Int>], xml: Str) -> List<Text> {
-  locations = answers_to(rules, xml).map(answer => answer.location)
+fn locations_in(rules: [Rule<Int>], document: Str) -> List<Text> {
+  locations = read(rules, document).map(answer => answer.location)
   for at, location in locations {
-    for other, answer in answers_to([rule(location)], xml) {
-      expect answer.has_winner == (other == at)
+    for other, answer in read([rule(location)], document) {
+      expect answer.has_winner() == (other == at)
     }
   }
 
@@ -51,8 +28,8 @@ fn leaf(edit matcher: LocatingMatcher<Int>, name: Str) -> Text? {
 }
 
 test "each step has its node's position among the siblings with that name" {
-  xml = "<shop><item><price/></item><note/><item><title/><price/><price/></item></shop>"
-  expect locations_in([rule("//price")], xml) == [
+  document = "<shop><item><price/></item><note/><item><title/><price/><price/></item></shop>"
+  expect locations_in([rule("//price")], document) == [
     "/shop[1]",
     "/shop[1]/item[1]",
     "/shop[1]/item[1]/price[1]",
@@ -104,8 +81,8 @@ test "text doesn't move the location, and a close goes back to the parent's" {
 
 test "a skippable node has a location, and so does each node that's sent inside it" {
   rules = [Rule { ..rule("/r/old"), descendants: :skip }, rule("/r/v")].list()
-  xml = "<r><old><v/><v><v/></v></old><v/><old/></r>"
-  expect locations_in(rules, xml) == [
+  document = "<r><old><v/><v><v/></v></old><v/><old/></r>"
+  expect locations_in(rules, document) == [
     "/r[1]",
     "/r[1]/old[1]",
     "/r[1]/old[1]/v[1]",
@@ -114,7 +91,7 @@ test "a skippable node has a location, and so does each node that's sent inside 
     "/r[1]/v[1]",
     "/r[1]/old[2]",
   ]
-  for answer in answers_to(rules, xml) { expect answer.descend == (answer.location == "/r[1]") }
+  for answer in read(rules, document) { expect answer.descend == (answer.location == "/r[1]") }
 }
 
 test "a name is in quotes only if a pattern needs them" {

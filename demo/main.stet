@@ -1,7 +1,8 @@
 // An importer that reads a catalog from standard input, and holds one line of it at a time.
 //
 // The catalog is an outline such as catalog.txt. Each line is a node, indented by two spaces for
-// each level, and is written `name key=value …: text`.
+// each level, and is written `name key=value …: text`. The format has no quotes, so a value ends at
+// the first space.
 
 import io
 import pathrules { Match, Matcher, Rule, RuleTable }

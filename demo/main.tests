@@ -37,6 +37,11 @@ test "a value may have a colon" {
     == (0, "isbn:0451: Dune: Part 1\nskipped 0 of 4 lines\n")
 }
 
+test "a value ends at the first space, even inside quotes" {
+  expect run("shop\n  section\n    item sku=t1 name=\"Cold draft beer\"\n      title: Beer\n")
+    == (0, "t1: is a draft\nskipped 1 of 4 lines\n")
+}
+
 // Returns a word that has no colon at its end, where one would begin the line's text.
 fn drawn_word(edit rng: Rng) -> Text {
   List.filled_by(rng.below(4), _ => ["a", ":", "=", "/", "é"][rng.below(5)]).join("") + "z"

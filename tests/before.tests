@@ -76,6 +76,12 @@ test "each ancestor has its own earlier siblings, and a later one isn't seen" {
   expect winners_of("price", answers) == ["0 id=B", "0", "0 id=A"]
 }
 
+test "inside not, a test passes if its field comes later" {
+  answers =
+    read([rule("/price[not(before(status)='gone')]")], "<price/><status>gone</status><price/>")
+  expect winners_of("price", answers) == ["0", "-"]
+}
+
 test "a node can still be named before" {
   expect winners_of("before", read([rule("/a/before(x=@y)")], `<a><before y="1"/></a>`))
     == ["0 x=1"]

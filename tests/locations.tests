@@ -126,6 +126,10 @@ test "so is a name with any other ASCII control character, even if the table has
   }
 }
 
+test "a name with a line separator that isn't ASCII is given as it is, in quotes" {
+  expect locations_in([rule("//v")], "<a\u{2028}b/>") == ["/'a\u{2028}b'[1]"]
+}
+
 test "once a parent's room is used up, only the names that are new to it are stars" {
   var matcher = start([rule("//price[before(sku)]")])
   names = List.filled_by(1024, n => n.zero_pad(64))

@@ -1,186 +1,17 @@
 // Compares the package with the model, on random tables and trees.
 
-import random { Rng }
+import random
 import ../captures { max_short_size }
-import ../pathrules { Decision, Matcher, Rule, RuleTable }
+import ../pathrules { Matcher, Rule, RuleTable }
 import ../readings { max_unremembered_size }
 import ../switch { max_reread_size }
+import ./comparison { any_depth_rule, expect_agreement, expect_agreement_of, open_node, table_for }
+import ./generators {
+  Event, crowded_rules, lengthen, modes, names, operators, pick, random_events, random_exclusion,
+  random_rules, random_step, random_steps, renamed, rules_in_any_modes, sources, values,
+  with_modes_reached, words,
+}
 import ./model { Filter, Level, ModelRule, Node, Step, Walk }
-
-// There are few names, so that patterns often match and overlap. Only a `before` mentions
-// the fourth, and no pattern mentions the last.
-const names: List<Text> = ["a", "b", "c", "key", "other"]
-const modes: List<Text> = ["default", "m", "n"]
-const attribute_names: List<Text> = ["x", "y"]
-const values: List<Text> = ["", "1", "12", "2 1", "1 12 2 1", "12 is longer than 16 bytes"]
-const words: List<Text> = ["1", "2", "12"]
-const sources: List<Text> = ["@x", "@y", "name()", "position()", "before(a)", "before(key)"]
-const operators: List<Text> = ["", "=", "=", "!=", "^=", "~="]
-
-fn pick(edit rng: Rng, choices: [Text]) -> Text { choices[rng.below(choices.size)] }
-
-fn random_filter(edit rng: Rng) -> Filter {
-  if rng.chance(0.4) {
-    first = rng.between(1, 3)
-    return :position(first, if rng.chance(0.3) { none } else { first + rng.below(3) })
-  }
-
-  operator = pick(edit rng, operators)
-  operand = pick(edit rng, if operator == "~=" { words } else { values })
-  is_negated = rng.chance(0.3)
-  if rng.chance(0.4) {
-    :before(pick(edit rng, ["a", "key"]), operator, operand, is_negated)
-  } else {
-    :attribute(pick(edit rng, attribute_names), operator, operand, is_negated)
-  }
-}
-
-// The step's number keeps the names of a pattern's captures apart.
-fn random_step(edit rng: Rng, number: Int) -> Step {
-  filter_count = if rng.chance(0.6) { 0 } else { rng.between(1, 3) }
-  var filters = List.filled_by(filter_count, _ => random_filter(edit rng))
-  for letter in ["p", "q"] {
-    if rng.chance(0.6) { continue }
-    filters.insert(
-      rng.below(filters.size + 1),
-      :capture("{letter}{number}", pick(edit rng, sources)),
-    )
-  }
-
-  name: Text? = if rng.chance(0.3) { none } else { pick(edit rng, names[..3]) }
-  Step { is_any_depth: rng.chance(0.5), name, filters }
-}
-
-fn random_steps(edit rng: Rng, start: [Step]) -> List<Step> {
-  var steps = copy start
-  for _ in 0..rng.between(1, 4 - start.size) { steps.push(random_step(edit rng, steps.size)) }
-  steps
-}
-
-// Adds rules that switch to the modes that aren't reached, so that every drawn table can be used.
-fn with_modes_reached(edit rng: Rng, take rules: List<ModelRule>) -> List<ModelRule> {
-  while model.first_unreached(rules) is some(index) {
-    entrance = ModelRule {
-      steps: random_steps(edit rng, []),
-      rank: rng.between(-1, 1),
-      mode: pick(edit rng, model.reached_modes(rules)),
-      switches_to: rules[index].mode,
-    }
-
-    rules.insert(rng.below(rules.size + 1), entrance)
-  }
-
-  rules
-}
-
-fn random_rules(edit rng: Rng) -> List<ModelRule> {
-  mode_count = rng.between(1, 3)
-  rule_modes = List.filled_by(rng.between(1, 8), _ => pick(edit rng, modes[..mode_count]))
-  targets = rule_modes + [model.no_mode]
-
-  // Patterns often begin alike, so that they share states.
-  stem = List.filled_by(3, number => random_step(edit rng, number))
-  rules = rule_modes.map(mode => ModelRule {
-    steps: random_steps(edit rng, stem[..rng.below(stem.size)]),
-    rank: rng.between(-1, 1),
-    mode,
-    switches_to: if rng.chance(0.5) { none } else { pick(edit rng, targets) },
-  })
-
-  with_modes_reached(edit rng, rules)
-}
-
-// A node may have two attributes with the same name.
-fn random_node(edit rng: Rng) -> Node {
-  attributes =
-    List.filled_by(rng.below(4), _ => { (pick(edit rng, attribute_names), pick(edit rng, values)) })
-
-  Node { name: pick(edit rng, names), attributes }
-}
-
-type Event = open(Node) | text(Text) | close
-
-// Returns one of the values in two pieces, or no pieces at all.
-fn random_text(edit rng: Rng) -> List<Event> {
-  if rng.chance(0.2) { return [] }
-
-  value = pick(edit rng, values)
-  cut = rng.below(value.size + 1)
-  [:text(value[..cut]), :text(value[cut..])]
-}
-
-// Returns a document with one or more roots, which may be flat or deep.
-fn random_events(edit rng: Rng) -> List<Event> {
-  var events = List<Event>(), depth = 0
-  max_depth = rng.between(2, 8)
-  for _ in 0..80 {
-    if depth == 0 or (depth < max_depth and rng.chance(0.55)) {
-      events.push(:open(random_node(edit rng)))
-      depth += 1
-    } else {
-      events.push(:close)
-      depth -= 1
-    }
-
-    events += random_text(edit rng)
-  }
-
-  events + List.filled(depth, Event.close)
-}
-
-fn table_for(rules: [ModelRule]) -> RuleTable<Int> {
-  RuleTable.new(List.filled_by(rules.size, index => Rule {
-    pattern: model.pattern_text(rules[index].steps),
-    outcome: index,
-    rank: rules[index].rank,
-    mode: rules[index].mode,
-    descendants: match rules[index].switches_to {
-      none => :same_mode
-      some(mode) => if mode == model.no_mode { :skip } else { :mode(mode) }
-    },
-  }))
-}
-
-fn open(edit matcher: Matcher<Int>, node: Node) -> Decision<Int> {
-  matcher.open(node.name, node.attributes.map(pair => (pair.0[..], pair.1[..])))
-}
-
-fn expect_agreement(rules: [ModelRule], events: [Event]) {
-  expect_agreement_of(table_for(rules).matcher(), rules, events)
-}
-
-fn expect_agreement_of(take matcher: Matcher<Int>, rules: [ModelRule], events: [Event]) {
-  var walk = Walk {}
-  for event in events {
-    match event {
-      :open(node) => {
-        walk.open(node)
-        decision = open(edit matcher, node)
-        expect decision.winner?.rule == model.winner(rules, walk.ancestry)
-        expect decision.descend
-          == (model.could_match_below(rules, walk.ancestry)
-            or model.could_be_read(rules, walk.ancestry))
-        expect decision.winner == matcher.winner()
-      }
-      :text(piece) => {
-        walk.add_text(piece)
-        matcher.text(piece)
-      }
-      :close => {
-        walk.close()
-        matcher.close()
-      }
-    }
-
-    expect matcher.depth() == walk.ancestry.size
-    expect matcher.winner()?.rule == model.winner(rules, walk.ancestry)
-    if matcher.winner() is some(winner) {
-      expect winner.outcome == winner.rule
-      captures = winner.captures.map((name, value) => (copy name, copy value))
-      expect captures == model.captures(rules[winner.rule].steps, walk.ancestry)
-    }
-  }
-}
 
 test "each node gets the rule and the captures that its full ancestry gives" (seed: u64) {
   var rng = random.new(seed)
@@ -218,7 +49,7 @@ fn plans_to_read(edit matcher: Matcher<Int>, content: [Event]) -> Int {
   _ = matcher.open("root")
   for event in content {
     match event {
-      :open(node) => _ = open(edit matcher, node)
+      :open(node) => _ = open_node(edit matcher, node)
       :text(piece) => matcher.text(piece)
       :close => matcher.close()
     }
@@ -226,18 +57,6 @@ fn plans_to_read(edit matcher: Matcher<Int>, content: [Event]) -> Int {
 
   matcher.close()
   matcher.stack.planner.plans_made - before
-}
-
-// Each rule is in one of five modes, and may switch to any that has rules, or to the default.
-fn rules_in_any_modes(edit rng: Rng) -> List<ModelRule> {
-  rule_modes = List.filled_by(rng.below(10), _ => pick(edit rng, modes + ["Default", ""]))
-  targets = rule_modes + ["default", model.no_mode]
-  rule_modes.map(mode => ModelRule {
-    steps: random_steps(edit rng, []),
-    rank: rng.between(-1, 1),
-    mode,
-    switches_to: if rng.chance(0.1) { none } else { pick(edit rng, targets) },
-  })
 }
 
 test "a table is refused for its first rule whose mode isn't reached, if it has one" (seed: u64) {
@@ -253,25 +72,6 @@ test "a table is refused for its first rule whose mode isn't reached, if it has 
   }
 }
 
-// Makes some of the values this long, or a little longer.
-fn lengthen(edit events: List<Event>, edit rng: Rng, size: Size) {
-  for number, edit event in events {
-    if event is :text(piece) and rng.chance(0.3) {
-      event = :text("{piece} {number}".pad_end(size + rng.below(3), '.'))
-    }
-
-    :open(node) = event else continue
-    var longer = node
-    for edit pair in longer.attributes {
-      if rng.chance(0.5) {
-        pair.1 = "{pair.1} {number}".pad_end(size + rng.below(3), '.')
-      }
-    }
-
-    event = :open(longer)
-  }
-}
-
 test "long values are captured as short ones are" (seed: u64) {
   var rng = random.new(seed)
   for _ in 0..3 {
@@ -282,18 +82,9 @@ test "long values are captured as short ones are" (seed: u64) {
 }
 
 test "names and values compete in a table that has hundreds of each" {
-  rules = List.filled_by(600, n => ModelRule {
-    steps: [
-      Step {
-        is_any_depth: true,
-        name: if n < 300 { "{n}" } else { none },
-        filters: if n < 300 { [] } else { [:attribute("x", "=", "{n - 300}", false)] },
-      },
-    ],
-    rank: n % 2,
-    mode: "default",
-    switches_to: none,
-  })
+  var rules = List.filled_by(300, n => any_depth_rule("{n}", []))
+    + List.filled_by(300, n => any_depth_rule(none, [:attribute("x", "=", "{n}", false)]))
+  for number, edit rule in rules { rule.rank = number % 2 }
 
   // Each pair comes twice, so that the second is answered from the cache.
   var events = List<Event>()
@@ -310,15 +101,6 @@ test "names and values compete in a table that has hundreds of each" {
 // sides of that edge, and the last is in none of a wide table's rules.
 const wide = 520
 const near_the_edge = [0, 254, 255, 256, 257, 258, 508, 509, 510, 511, 512, 513, 514, 519, 520]
-
-fn any_depth_rule(name: Text?, filters: List<Filter>) -> ModelRule {
-  ModelRule {
-    steps: [Step { is_any_depth: true, name, filters }],
-    rank: 0,
-    mode: "default",
-    switches_to: none,
-  }
-}
 
 // Each node comes once after its neighbor below has been cached, and once more from the cache. Then
 // a new matcher gets them in the other order.
@@ -388,44 +170,10 @@ test "no two filters on the same step are mistaken for each other" {
   var rng = random.new(1)
   for one in similar_filters() {
     for other in similar_filters() {
-      rules = [one, other].map(filter => ModelRule {
-        steps: [Step { is_any_depth: true, name: none, filters: [filter] }],
-        rank: 0,
-        mode: "default",
-        switches_to: none,
-      })
-
+      rules = [one, other].map(filter => any_depth_rule(none, [filter]))
       expect_agreement(rules, random_events(edit rng))
     }
   }
-}
-
-// Every pattern starts with `//*` and a test, most often the same kind of test of one value.
-fn crowded_rules(edit rng: Rng) -> List<ModelRule> {
-  is_of_a_sibling = rng.chance(0.4)
-  operator = pick(edit rng, operators)
-  rules = List.filled_by(rng.between(2, 12), _ => {
-    operand = pick(edit rng, if operator == "~=" { words } else { values })
-    filter: Filter = if rng.chance(0.3) {
-      random_filter(edit rng)
-    } else if is_of_a_sibling {
-      :before("a", operator, operand, rng.chance(0.1))
-    } else {
-      :attribute("x", operator, operand, rng.chance(0.1))
-    }
-
-    var steps: List<Step> = [Step { is_any_depth: true, name: none, filters: [filter] }]
-    if rng.chance(0.3) { steps[0].filters.push(random_filter(edit rng)) }
-    if rng.chance(0.2) { steps.push(random_step(edit rng, 1)) }
-    ModelRule {
-      steps,
-      rank: rng.between(-1, 1),
-      mode: pick(edit rng, modes[..2]),
-      switches_to: none,
-    }
-  })
-
-  with_modes_reached(edit rng, rules)
 }
 
 test "many tests of one step each get their own answer" (seed: u64) {
@@ -450,16 +198,6 @@ test "so are those of values that are long enough to have their words remembered
     var events = random_events(edit rng)
     lengthen(edit events, edit rng, max_unremembered_size)
     expect_agreement(crowded_rules(edit rng), events)
-  }
-}
-
-fn random_exclusion(edit rng: Rng) -> Filter {
-  operator = pick(edit rng, ["=", "!=", "^=", "~="])
-  operand = pick(edit rng, if operator == "~=" { words } else { values[1..] })
-  if rng.chance(0.3) {
-    :before("a", operator, operand, operator != "!=")
-  } else {
-    :attribute(pick(edit rng, ["x", "x", "y"]), operator, operand, operator != "!=")
   }
 }
 
@@ -541,11 +279,11 @@ fn expect_skipping_loses_nothing(rules: [ModelRule], events: [Event]) {
     match event {
       :open(node) => {
         walk.open(node)
-        decision = open(edit reader, node)
+        decision = open_node(edit reader, node)
         if is_skipping {
           expect model.winner(rules, walk.ancestry) is none
         } else {
-          expect open(edit skipper, node) == decision
+          expect open_node(edit skipper, node) == decision
           is_skipping = not decision.descend
         }
       }
@@ -617,7 +355,7 @@ fn expect_little_is_kept(rules: [ModelRule], events: [Event]) {
 
     before = holdings_of(matcher)
     outer.push(before)
-    _ = open(edit matcher, node)
+    _ = open_node(edit matcher, node)
     after = holdings_of(matcher)
     active = if matcher.stack.descend() {
       matcher.stack.cache.context(matcher.stack.top().row).active.size
@@ -669,7 +407,7 @@ test "text is kept only while a step could read it" (seed: u64) {
       match event {
         :open(node) => {
           walk.open(node)
-          _ = open(edit matcher, node)
+          _ = open_node(edit matcher, node)
         }
         :text(piece) => {
           walk.add_text(piece)
@@ -691,23 +429,12 @@ test "text is kept only while a step could read it" (seed: u64) {
 
 const spellings = Map<Text, Text>.of_pairs([("", "''"), ("*", "'*'"), ("'a'", "'''a'''")])
 
-// Gives about half of the nodes one of these names.
-fn renamed(take events: List<Event>, edit rng: Rng, new_names: [Text]) -> List<Event> {
-  for edit event in events {
-    if event is :open(node) and rng.chance(0.5) {
-      event = :open(Node { ..node, name: pick(edit rng, new_names) })
-    }
-  }
-
-  events
-}
-
 // Returns the positions of the events whose nodes a pattern matches, as a table's only rule.
 fn events_matched_by(pattern: Str, events: [Event]) -> List<Int> {
   var matcher = RuleTable.new([Rule { pattern, outcome: 0 }]).matcher(), found = List<Int>()
   for at, event in events {
     match event {
-      :open(node) => if open(edit matcher, node).winner is not none { found.push(at) }
+      :open(node) => if open_node(edit matcher, node).winner is not none { found.push(at) }
       :text(piece) => matcher.text(piece)
       :close => matcher.close()
     }
@@ -724,7 +451,7 @@ fn expect_right_locations(rules: [ModelRule], events: [Event]) {
       :open(node) => {
         walk.open(node)
         expect locating.open(node.name, node.attributes.map(pair => (pair.0[..], pair.1[..])))
-          == open(edit plain, node)
+          == open_node(edit plain, node)
         expect locating.location() is some(location) and events_matched_by(location, events) == [at]
       }
       :text(piece) => {

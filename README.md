@@ -333,7 +333,7 @@ These are only tested:
   value a step could read. The proofs would allow a `descend` that's always true, and a value for
   every name in the table.
 - That a matcher works out each kind of node only once, and that its cache holds 2 MB before it
-  starts again. tests/caching.tests and tests/agreement.tests count the nodes that a matcher from
+  starts again. The tests in tests/caching.tests count the nodes that a matcher from
   `rules.matcher()` works out, so they don't depend on the machine's speed.
 - That a table with 100,000 modes is quick to build, which test/modes.stet tries.
 - That time grows with the table plus the document. test/large_tables.sh runs the five loads under

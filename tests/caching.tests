@@ -1,8 +1,11 @@
-// Checks that the matcher that users get works out each kind of node only once. These count the
-// plans that it makes, and so don't depend on the machine's speed.
+// Checks that the matcher that users get works out each kind of node only once, and that its cache
+// changes no answer. Counting the plans that it makes keeps the machine's speed out of it.
 
 import random
 import ../pathrules { Matcher, Rule, RuleTable }
+import ./comparison { any_depth_rule, expect_agreement, expect_agreement_of, open_node, table_for }
+import ./generators { Event, crowded_rules, random_events, random_rules }
+import ./model { ModelRule, Node, Step }
 
 fn plans_made(matcher: Matcher<Int>) -> Int { matcher.stack.planner.plans_made }
 
@@ -122,5 +125,94 @@ test "items that differ in the values that a pattern reads aren't worked out afr
 
     // The shop, the first item and its children, and the first price that isn't live.
     expect plans_made(matcher) == if number == 0 { 5 } else { 6 }
+  }
+}
+
+test "no node is worked out afresh when the same content is read again" (seed: u64) {
+  var rng = random.new(seed)
+  for round in 0..10 {
+    var rules = if round % 2 == 0 { random_rules(edit rng) } else { crowded_rules(edit rng) }
+
+    // Each reading is under a root of its own, so that its positions start again.
+    root = Step { is_any_depth: false, name: "root", filters: [] }
+    for edit rule in rules { rule.steps.insert(0, root) }
+    events = random_events(edit rng)
+    var matcher = table_for(rules).matcher()
+    expect plans_to_read(edit matcher, events) > 0
+    expect plans_to_read(edit matcher, events) == 0
+  }
+}
+
+// Reads a root that has this content, and returns the number of nodes that were worked out afresh.
+fn plans_to_read(edit matcher: Matcher<Int>, content: [Event]) -> Int {
+  before = matcher.stack.planner.plans_made
+  _ = matcher.open("root")
+  for event in content {
+    match event {
+      :open(node) => _ = open_node(edit matcher, node)
+      :text(piece) => matcher.text(piece)
+      :close => matcher.close()
+    }
+  }
+
+  matcher.close()
+  matcher.stack.planner.plans_made - before
+}
+
+test "a cache that keeps starting again changes no answer" (seed: u64) {
+  var rng = random.new(seed)
+  for _ in 0..10 {
+    rules = random_rules(edit rng)
+    expect_agreement_of(table_for(rules).matcher_with(0), rules, random_events(edit rng))
+  }
+}
+
+// The rows in the cache's first megabyte, which are all that these tests make, have cells for 512
+// symbols. Later rows have 32. A name takes two symbols. These numbers lie on both sides of the
+// 512th, and the last is in none of a wide table's rules.
+const wide = 520
+const near_the_edge = [0, 254, 255, 256, 257, 258, 508, 509, 510, 511, 512, 513, 514, 519, 520]
+
+// Each node comes once after its neighbor below has been cached, and once more from the cache. Then
+// a new matcher gets them in the other order.
+fn expect_agreement_on_leaves(rules: [ModelRule], nodes: [Node]) {
+  for order in [copy nodes, nodes.reversed()] {
+    expect_agreement(rules, order.repeat(2).flat_map(node => [Event.open(node), :close].list()))
+  }
+}
+
+test "a name beyond a row's cells gets its own rule, with or without attributes" {
+  rules = List.filled_by(wide, n => any_depth_rule("{n}", [:attribute("x", "", "", false)]))
+  nodes = near_the_edge.flat_map(
+    n => [
+      Node { name: "{n}", attributes: [("x", "")] },
+      Node { name: "{n}", attributes: [] },
+    ].list()
+  )
+
+  expect_agreement_on_leaves(rules, nodes)
+}
+
+test "a value, a prefix or a word beyond a row's cells gets its own rule" {
+  operator = each("=", "^=", "~=")
+  rules = List.filled_by(wide, n => {
+    any_depth_rule(none, [:attribute("x", operator, n.zero_pad(3), false)])
+  })
+
+  nodes = near_the_edge.map(n => Node { name: "a", attributes: [("x", n.zero_pad(3))] })
+  expect_agreement_on_leaves(rules, nodes)
+}
+
+test "a position beyond a row's cells gets its own rule" {
+  rules = List.filled_by(wide, n => any_depth_rule(none, [:position(n + 1, n + 1)]))
+  var matcher = table_for(rules).matcher()
+  for _ in 0..2 {
+    _ = matcher.open("parent")
+    for n in 0..wide + 2 {
+      expect matcher.open("a").winner?.rule == if n < wide { n } else { none }
+      matcher.close()
+    }
+
+    matcher.close()
   }
 }

@@ -1,6 +1,10 @@
-// Examples of locations.
+// Examples of locations, and then a comparison with the model's on random trees.
 
+import random
 import ../pathrules { LocatingMatcher, NothingOpen, Rule, RuleTable }
+import ./comparison { open_node, table_for }
+import ./generators { Event, random_events, random_rules, renamed }
+import ./model { ModelRule, Walk }
 import ./xml { read, rule }
 
 fn start(rules: [Rule<Int>]) -> LocatingMatcher<Int> {
@@ -158,4 +162,63 @@ test "a name that's too long, has a control character or is in the table takes n
   expect leaf(edit matcher, "{longest}y") == "/{longest}y[1]"
   expect leaf(edit matcher, longest) == "/{longest}[1]"
   expect leaf(edit matcher, "") == "/*[5]"
+}
+
+const spellings = Map<Text, Text>.of_pairs([("", "''"), ("*", "'*'"), ("'a'", "'''a'''")])
+
+// Returns the positions of the events whose nodes a pattern matches, as a table's only rule.
+fn events_matched_by(pattern: Str, events: [Event]) -> List<Int> {
+  var matcher = RuleTable.new([Rule { pattern, outcome: 0 }]).matcher(), found = List<Int>()
+  for at, event in events {
+    match event {
+      :open(node) => if open_node(edit matcher, node).winner is not none { found.push(at) }
+      :text(piece) => matcher.text(piece)
+      :close => matcher.close()
+    }
+  }
+
+  found
+}
+
+fn expect_right_locations(rules: [ModelRule], events: [Event]) {
+  table = table_for(rules)
+  var locating = table.locating_matcher(), plain = table.matcher(), walk = Walk {}
+  for at, event in events {
+    match event {
+      :open(node) => {
+        walk.open(node)
+        expect locating.open(node.name, node.attributes.map(pair => (pair.0[..], pair.1[..])))
+          == open_node(edit plain, node)
+        expect locating.location() is some(location) and events_matched_by(location, events) == [at]
+      }
+      :text(piece) => {
+        walk.add_text(piece)
+        locating.text(piece)
+        plain.text(piece)
+      }
+      :close => {
+        walk.close()
+        locating.close()
+        plain.close()
+      }
+    }
+
+    expect locating.location() == model.location(rules, walk.ancestry, spellings)
+    expect locating.winner() == plain.winner() and locating.depth() == plain.depth()
+  }
+}
+
+test "a location matches just its node, and changes no other answer" (seed: u64) {
+  var rng = random.new(seed)
+  for _ in 0..3 {
+    events = renamed(random_events(edit rng), edit rng, spellings.keys() + ["a\n", "\u{7f}"])
+    expect_right_locations(random_rules(edit rng), events)
+  }
+}
+
+test "so it is when the names don't all fit in their parent's room" {
+  var rng = random.new(u64(each(0..5)))
+  long_names = [20_000, 60_000, 70_000, 130_900].list().map(size => "x".repeat(size))
+  events = renamed(random_events(edit rng), edit rng, long_names)
+  expect_right_locations(random_rules(edit rng), events.filter(event => event is not :text(_)))
 }

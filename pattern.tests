@@ -34,7 +34,7 @@ test "a name is read back as it was written, and has quotes only if it needs the
   expect_written_plainly(name)
 }
 
-test "so is each name of one or two ASCII characters" {
+test "each name of one or two ASCII characters is read back, and has no needless quotes" {
   for first in 0..0x80 {
     expect_written_plainly("{Char(u8(first))}")
     for second in 0..0x80 {

@@ -89,7 +89,7 @@ test "the words of long values are found as those of short ones are" (seed: u64)
   }
 }
 
-test "so are those of values that are long enough to have their words remembered" (seed: u64) {
+test "remembering the words of siblings' long values changes no answer" (seed: u64) {
   var rng = random.new(seed)
   for _ in 0..10 {
     var events = random_events(edit rng)
@@ -114,7 +114,7 @@ test "tests that leave values out each count, however many come in a row" (seed:
   }
 }
 
-test "so do tests of more attributes than a step asks for one by one" (seed: u64) {
+test "each test counts when modes test many attributes on the way down" (seed: u64) {
   var rng = random.new(seed)
   keys = List.filled_by(24, n => "k{n}")
   for _ in 0..2 {
@@ -147,7 +147,7 @@ test "so do tests of more attributes than a step asks for one by one" (seed: u64
   }
 }
 
-test "so do the tests and captures of modes that never switch" (seed: u64) {
+test "a mode that never switches gets all of its own tests and captures" (seed: u64) {
   var rng = random.new(seed)
   for _ in 0..2 {
     var rules = List.filled_by(30, number => {

@@ -122,7 +122,7 @@ test "a name with a line break is a star, with its position among all of its sib
     == ["/r[1]", "/r[1]/v[1]", "/r[1]/*[2]", "/r[1]/*[2]/v[1]", "/r[1]/v[2]"]
 }
 
-test "so is a name with any other ASCII control character, even if the table has it" {
+test "a name with any ASCII control character is a star, even if the table has it" {
   for code in 0..0x100 {
     name = "a{Char(u8(code))}"
     var matcher = start([rule("/'{name.replace("'", "''")}'")])
@@ -216,7 +216,7 @@ test "a location matches just its node, and changes no other answer" (seed: u64)
   }
 }
 
-test "so it is when the names don't all fit in their parent's room" {
+test "a location matches just its node when the names don't all fit in their parent's room" {
   var rng = random.new(u64(each(0..5)))
   long_names = [20_000, 60_000, 70_000, 130_900].list().map(size => "x".repeat(size))
   events = renamed(random_events(edit rng), edit rng, long_names)

@@ -3,16 +3,20 @@
 //
 //   stet build bench/large_tables.stet -o tmp/large_tables && tmp/large_tables [PART OF A TITLE]
 
-import pathrules { Descendants, Matcher, Rule, RuleTable, default_mode }
+import pathrules { Descendants, Matcher, Rule, default_mode }
 import random
-import tasks
+import tasks { Limits }
+import ./loads { field, matcher_for, measure, rule, rules_for }
 
-fn rule(pattern: Str, rank: Int = 0) -> Rule<Int> { Rule { pattern, outcome: 0, rank } }
-
-fn matcher_for(take rules: List<Rule<Int>>) -> Matcher<Int> { RuleTable.new(rules).matcher() }
+const limits = Limits { cpu: :total(20s) }
 
 // Opens a node that has to get this rule, and returns whether to descend.
-fn open(edit matcher: Matcher<Int>, name: Str, attributes: [(Str, Str)], expected: Int?) -> Bool {
+fn open_expecting(
+  edit matcher: Matcher<Int>,
+  name: Str,
+  attributes: [(Str, Str)],
+  expected: Int?,
+) -> Bool {
   decision = matcher.open(name, attributes)
   found = decision.winner?.rule
   if found != expected {
@@ -22,8 +26,8 @@ fn open(edit matcher: Matcher<Int>, name: Str, attributes: [(Str, Str)], expecte
   decision.descend
 }
 
-fn leaf(edit matcher: Matcher<Int>, name: Str, attributes: [(Str, Str)], expected: Int?) {
-  _ = open(edit matcher, name, attributes, expected)
+fn leaf_expecting(edit matcher: Matcher<Int>, name: Str, attributes: [(Str, Str)], expected: Int?) {
+  _ = open_expecting(edit matcher, name, attributes, expected)
   matcher.close()
 }
 
@@ -35,8 +39,8 @@ fn read_with_child(
   expected: Int?,
   is_of_the_child: Bool,
 ) {
-  _ = open(edit matcher, name, attributes, if is_of_the_child { none } else { expected })
-  leaf(edit matcher, "v", [], if is_of_the_child { expected } else { none })
+  _ = open_expecting(edit matcher, name, attributes, if is_of_the_child { none } else { expected })
+  leaf_expecting(edit matcher, "v", [], if is_of_the_child { expected } else { none })
   matcher.close()
 }
 
@@ -44,11 +48,14 @@ fn read_with_child(
 fn logged_locations() {
   var matcher =
     matcher_for(List.filled_by(300_000, n => rule("/shop[1]/item[{10 * (n + 1)}]/price[1]")))
-  if not open(edit matcher, "shop", [], none) { panic("the shop is skipped") }
+  if not open_expecting(edit matcher, "shop", [], none) { panic("the shop is skipped") }
   for number in 1..=3_000_000 {
     is_logged = number % 10 == 0
-    if open(edit matcher, "item", [], none) != is_logged { panic("item {number} is wrong") }
-    if open(edit matcher, "price", [], if is_logged { number / 10 - 1 } else { none }) {
+    if open_expecting(edit matcher, "item", [], none) != is_logged {
+      panic("item {number} is wrong")
+    }
+
+    if open_expecting(edit matcher, "price", [], if is_logged { number / 10 - 1 } else { none }) {
       panic("a price isn't skipped")
     }
 
@@ -87,12 +94,12 @@ fn drawn_positions(seed: u64) {
 fn wide_sheet() {
   columns = List.filled_by(30_000, n => rule("/t/row/c[{n + 1}]/v"))
   var matcher = matcher_for(columns + List.filled_by(200, n => rule("/t/head/f{n}")))
-  _ = open(edit matcher, "t", [], none)
+  _ = open_expecting(edit matcher, "t", [], none)
   for _ in 0..300 {
-    _ = open(edit matcher, "row", [], none)
+    _ = open_expecting(edit matcher, "row", [], none)
     for column in 0..30_000 {
-      _ = open(edit matcher, "c", [], none)
-      leaf(edit matcher, "v", [], column)
+      _ = open_expecting(edit matcher, "c", [], none)
+      leaf_expecting(edit matcher, "v", [], column)
       matcher.close()
     }
 
@@ -100,33 +107,26 @@ fn wide_sheet() {
   }
 }
 
-// Opens and closes a node that has only this text.
-fn field(edit matcher: Matcher<Int>, name: Str, text: Str) {
-  _ = matcher.open(name)
-  matcher.text(text)
-  matcher.close()
-}
-
 // The answers are those of the siblings after a long value that has no x, after one that has, and
 // after a node that has no value.
 fn words_of_a_sibling(patterns: [Text], answers: [Int?; 3]) {
-  var matcher = matcher_for(patterns.map(pattern => rule(pattern)))
+  var matcher = matcher_for(rules_for(patterns))
   long = "word ".repeat(200_000)
   for at, end in ["", "x"] {
     field(edit matcher, "k", long + end)
-    for _ in 0..100_000 { leaf(edit matcher, "v", [], answers[at]) }
+    for _ in 0..100_000 { leaf_expecting(edit matcher, "v", [], answers[at]) }
   }
 
   _ = matcher.open("k")
   matcher.text("x")
-  leaf(edit matcher, "b", [], none)
+  leaf_expecting(edit matcher, "b", [], none)
   matcher.close()
-  leaf(edit matcher, "v", [], answers[2])
+  leaf_expecting(edit matcher, "v", [], answers[2])
 }
 
 // Draws 20,000 rules for the words of a long sibling, with a name for each or with a few between
 // them. Its later siblings have long values of their own below them, with other words.
-fn drawn_words(seed: u64) {
+fn drawn_sibling_words(seed: u64) {
   var rng = random.new(seed), rules = List<Rule<Int>>()
   names = List.filled_by([1, 100, 20_000][rng.below(3)], n => "v{n}")
   outer = Set.of(List.filled_by(rng.below(20_000), _ => "w{rng.below(40_000)}"))
@@ -149,10 +149,10 @@ fn drawn_words(seed: u64) {
   inner_text = inner.keys().join(" ") + " word".repeat(1000)
   for _ in 0..300_000 {
     name = rng.below(names.size)
-    _ = open(edit matcher, names[name], [], best[name][0])
+    _ = open_expecting(edit matcher, names[name], [], best[name][0])
     if rng.chance(0.1) {
       field(edit matcher, "k", inner_text)
-      leaf(edit matcher, names[name], [], best[name][1])
+      leaf_expecting(edit matcher, names[name], [], best[name][1])
     }
 
     matcher.close()
@@ -164,11 +164,17 @@ fn drawn_words(seed: u64) {
 fn block_list(test: Str, longer: Int?, missing: Int?) {
   tests = List.filled_by(10_000, n => "[{test.replace("S", "s{n}")}]")
   var matcher = matcher_for([rule("/shop/item{tests.join("")}")])
-  _ = open(edit matcher, "shop", [], none)
-  for _ in 0..1_000_000 { leaf(edit matcher, "item", [("seller", "good")], 0) }
-  for seller in ["s0", "s9999"] { leaf(edit matcher, "item", [("seller", seller)], none) }
-  leaf(edit matcher, "item", [("seller", "s10000")], longer)
-  leaf(edit matcher, "item", [], missing)
+  _ = open_expecting(edit matcher, "shop", [], none)
+  for _ in 0..1_000_000 {
+    leaf_expecting(edit matcher, "item", [("seller", "good")], 0)
+  }
+
+  for seller in ["s0", "s9999"] {
+    leaf_expecting(edit matcher, "item", [("seller", seller)], none)
+  }
+
+  leaf_expecting(edit matcher, "item", [("seller", "s10000")], longer)
+  leaf_expecting(edit matcher, "item", [], missing)
 }
 
 // Draws a rule that leaves out 100,000 sellers and brands, by every kind of test and in any order.
@@ -212,9 +218,9 @@ fn many_modes(first_type: Int) {
   var matcher = matcher_for(rules)
   for record in 0..100_000 {
     kind = first_type + record % (500 - first_type)
-    _ = open(edit matcher, "rec", [("type", "t{kind}")], kind)
+    _ = open_expecting(edit matcher, "rec", [("type", "t{kind}")], kind)
     for n in 10 * kind..10 * kind + 10 {
-      leaf(edit matcher, "field", [(keys[n][..], "1")], 500 + n)
+      leaf_expecting(edit matcher, "field", [(keys[n][..], "1")], 500 + n)
     }
 
     matcher.close()
@@ -260,7 +266,7 @@ fn drawn_modes(endings: [Text], is_of_a_child: Bool, are_linked: Bool = true) {
   var matcher = matcher_for(rules)
   for _ in 0..50_000 {
     kind = rng.below(10_000)
-    _ = open(edit matcher, "rec", [("type", "t{kind}")], 12 * kind + 10)
+    _ = open_expecting(edit matcher, "rec", [("type", "t{kind}")], 12 * kind + 10)
     for n, key in keys[stride * kind..][..10] {
       attributes = [("id", "1"), (key[..], "1")]
       read_with_child(edit matcher, "field", attributes, 12 * kind + n, is_of_a_child)
@@ -273,42 +279,40 @@ fn drawn_modes(endings: [Text], is_of_a_child: Bool, are_linked: Bool = true) {
   }
 }
 
-fn measure<E: Copy>(title: Str, load: concurrent fn() fails E) {
-  if Env.args().first() is some(part) and not title.bytes.contains(part) { return }
-
-  start = Clock.monotonic()
-  tasks.isolated(limits: tasks.Limits { cpu: :total(20s) }, load)
-  Console.print("{title}: {(Clock.monotonic() - start).ms()} ms")
-}
-
 fn main() {
-  measure("logged locations", () => logged_locations())
+  measure("logged locations", limits, () => logged_locations())
   for seed in 0..4 {
-    measure("drawn positions {seed}", () => drawn_positions(u64(seed)))
+    measure("drawn positions {seed}", limits, () => drawn_positions(u64(seed)))
   }
 
-  measure("a wide sheet", () => wide_sheet())
-  measure("words of a sibling", () => {
+  measure("a wide sheet", limits, () => wide_sheet())
+  measure("words of a sibling", limits, () => {
     words_of_a_sibling(["/v[before(k)~='x']"], [none, 0, none])
     words_of_a_sibling(["/v[not(before(k)~='x')]"], [0, none, 0])
     words_of_a_sibling(["/v[before(k)~='x']", "/v[before(k)~='word']"], [1, 0, none])
   })
 
-  for seed in 0..6 { measure("drawn words {seed}", () => drawn_words(u64(seed))) }
+  for seed in 0..6 {
+    measure("drawn words {seed}", limits, () => drawn_sibling_words(u64(seed)))
+  }
 
-  measure("block lists", () => {
+  measure("block lists", limits, () => {
     block_list("@seller!='S'", 0, none)
     block_list("not(@seller='S')", 0, 0)
     block_list("not(@seller^='S')", none, 0)
   })
 
   for seed in 0..3 {
-    measure("drawn block list {seed}", () => drawn_block_list(u64(seed)))
+    measure("drawn block list {seed}", limits, () => drawn_block_list(u64(seed)))
   }
 
-  measure("many modes", () => many_modes(0))
-  measure("the last of many modes", () => many_modes(499))
-  measure("drawn modes", () => drawn_modes(last_steps, false))
-  measure("drawn modes whose rules go on", () => drawn_modes(earlier_steps, true))
-  measure("drawn modes that never switch", () => drawn_modes(costly_steps, true, are_linked: false))
+  measure("many modes", limits, () => many_modes(0))
+  measure("the last of many modes", limits, () => many_modes(499))
+  measure("drawn modes", limits, () => drawn_modes(last_steps, false))
+  measure("drawn modes whose rules go on", limits, () => drawn_modes(earlier_steps, true))
+  measure(
+    "drawn modes that never switch",
+    limits,
+    () => drawn_modes(costly_steps, true, are_linked: false),
+  )
 }

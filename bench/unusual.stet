@@ -2,9 +2,10 @@
 //
 //   stet build bench/unusual.stet -o tmp/unusual && tmp/unusual
 
-import pathrules { Matcher, Rule, RuleTable }
+import pathrules { Matcher, RuleTable }
 import random
 import ./catalog { Reader }
+import ./loads { rules_for }
 
 type Tally { matcher: Matcher<Int>, nodes: Int = 0, sum: Int = 0 }
 
@@ -21,11 +22,9 @@ Tally is Reader {
   }
 }
 
-fn table_of(patterns: [Text]) -> RuleTable<Int> {
-  RuleTable.new(patterns.map(pattern => Rule { pattern, outcome: 0 }))
-}
+fn table_of(patterns: [Text]) -> RuleTable<Int> { RuleTable.new(rules_for(patterns)) }
 
-fn measure(title: Str, rules: RuleTable<Int>, documents: Int, stream: fn(edit Tally)) {
+fn time_each_node(title: Str, rules: RuleTable<Int>, documents: Int, stream: fn(edit Tally)) {
   start = Clock.monotonic()
   var nodes = 0, sum = 0
   for _ in 0..documents {
@@ -49,26 +48,42 @@ fn wander(edit tally: Tally, names: [Text], keys: [Text]) {
 }
 
 fn main() {
-  measure("documents of 3 nodes", table_of(["/a(id=@id)/b", "//c"]), 300_000, (edit tally) => {
-    for name in ["a", "b", "c"] { _ = tally.open(name, [("id", "1")]) }
-  })
+  time_each_node(
+    "documents of 3 nodes",
+    table_of(["/a(id=@id)/b", "//c"]),
+    300_000,
+    (edit tally) => {
+      for name in ["a", "b", "c"] { _ = tally.open(name, [("id", "1")]) }
+    },
+  )
 
-  measure("documents of one product", RuleTable.new(catalog.rules()), 10_000, (edit tally) => {
-    catalog.stream(edit tally, 1)
-  })
+  time_each_node(
+    "documents of one product",
+    RuleTable.new(catalog.rules()),
+    10_000,
+    (edit tally) => { catalog.stream(edit tally, 1) },
+  )
 
   names = List.filled_by(40, n => "n{n}")
   pairs = table_of(List.filled_by(40, n => "//{names[n]}//{names[(n + 1) % 40]}"))
-  measure("ancestries that never repeat", pairs, 1, (edit tally) => wander(edit tally, names, [
-    "x",
-  ]))
+  time_each_node(
+    "ancestries that never repeat",
+    pairs,
+    1,
+    (edit tally) => wander(edit tally, names, ["x"]),
+  )
 
   tests = table_of(List.filled_by(40, n => "//*[not(@{names[n]})][@{names[(n + 1) % 40]}]"))
-  measure("40 tests of each node", tests, 1, (edit tally) => wander(edit tally, ["a"], names))
+  time_each_node(
+    "40 tests of each node",
+    tests,
+    1,
+    (edit tally) => wander(edit tally, ["a"], names),
+  )
 
   long = names.map(name => "http://example.com/schemas/{name}/catalog#element")
   quoted = table_of(long.map(name => "//'{name}'[@'{name}']"))
-  measure("long names", quoted, 1, (edit tally) => wander(edit tally, long, long))
+  time_each_node("long names", quoted, 1, (edit tally) => wander(edit tally, long, long))
 
   start = Clock.monotonic()
   _ = table_of(List.filled_by(200_000, n => "/shop//item[@id='{n}']/n{n}[@a^='x'](v=@v)"))

@@ -3,15 +3,15 @@
 
 import pathrules { Matcher, Rule, RuleTable }
 import random
-import tasks
+import tasks { Limits }
+import ../bench/loads { field, matcher_for, measure_count, megabyte, rule }
 
-const megabyte = 1 << 20
-const shop_memory = megabyte / 8
+fn kilobytes(count: Int) -> Limits { Limits { memory: count * 1024 } }
 
-fn rule(pattern: Str) -> Rule<Int> { Rule { pattern, outcome: 0 } }
+fn megabytes(count: Int) -> Limits { Limits { memory: count * megabyte } }
 
 // Opens and closes a node that has no children, and returns 1 if it matched.
-fn leaf(edit matcher: Matcher<Int>, name: Str, attributes: [(Str, Str)] = []) -> Int {
+fn count_leaf_match(edit matcher: Matcher<Int>, name: Str, attributes: [(Str, Str)] = []) -> Int {
   is_match = matcher.open(name, attributes).winner is not none
   matcher.close()
   Int(is_match)
@@ -19,13 +19,16 @@ fn leaf(edit matcher: Matcher<Int>, name: Str, attributes: [(Str, Str)] = []) ->
 
 // Each item has five nodes, and one of them has a name that no other node has.
 fn catalog(take rules: List<Rule<Int>>, items: Int) -> Int {
-  var matcher = RuleTable.new(rules).matcher(), matches = 0, id = ""
+  var matcher = matcher_for(rules), matches = 0, id = ""
   _ = matcher.open("shop")
   for number in 0..items {
     id.clear()
     id.add_int(number)
     matches += Int(matcher.open("item", [("id", id)]).winner is not none)
-    for name in ["title", "price", "price", id[..]] { matches += leaf(edit matcher, name) }
+    for name in ["title", "price", "price", id[..]] {
+      matches += count_leaf_match(edit matcher, name)
+    }
+
     matcher.close()
   }
 
@@ -33,7 +36,7 @@ fn catalog(take rules: List<Rule<Int>>, items: Int) -> Int {
 }
 
 fn chain(take rules: List<Rule<Int>>, depth: Int) -> Int {
-  var matcher = RuleTable.new(rules).matcher(), matches = 0
+  var matcher = matcher_for(rules), matches = 0
   for _ in 0..depth {
     matches += Int(matcher.open("a", [("id", "x")]).winner is not none)
   }
@@ -43,15 +46,15 @@ fn chain(take rules: List<Rule<Int>>, depth: Int) -> Int {
 }
 
 // Each chain of 16 nodes has its own mixture of 40 names, and only its last node matches.
-fn mixtures(chains: Int) -> Int {
+fn mixtures_of_names(chains: Int) -> Int {
   rules = List.filled_by(40, n => rule("//{n}//end"))
-  var matcher = RuleTable.new(rules).matcher(), matches = 0, rng = random.new(1)
+  var matcher = matcher_for(rules), matches = 0, rng = random.new(1)
   for _ in 0..chains {
     for _ in 0..15 {
       matches += Int(matcher.open("{rng.below(40)}").winner is not none)
     }
 
-    matches += leaf(edit matcher, "end")
+    matches += count_leaf_match(edit matcher, "end")
     for _ in 0..15 { matcher.close() }
   }
 
@@ -60,13 +63,13 @@ fn mixtures(chains: Int) -> Int {
 
 // Each node has four of 1,000 words, so that few nodes take the same way through the questions'
 // rows. Only a node's `x` matches.
-fn drawn_words(nodes: Int) -> Int {
+fn mixtures_of_words(nodes: Int) -> Int {
   rules = List.filled_by(1000, n => rule("//*[@c~='w{n}']/x"))
-  var matcher = RuleTable.new(rules).matcher(), matches = 0, rng = random.new(1)
+  var matcher = matcher_for(rules), matches = 0, rng = random.new(1)
   for _ in 0..nodes {
     words = List.filled_by(4, _ => "w{rng.below(1000)}").join(" ")
     matches += Int(matcher.open("a", [("c", words)]).winner is not none)
-    matches += leaf(edit matcher, "x")
+    matches += count_leaf_match(edit matcher, "x")
     matcher.close()
   }
 
@@ -77,10 +80,10 @@ fn drawn_words(nodes: Int) -> Int {
 // that rows have no cells for.
 fn wide_rows() -> Int {
   rules = List.filled_by(100, n => rule("/{n}/x")) + List.filled_by(5000, n => rule("/*/{n}"))
-  var matcher = RuleTable.new(rules).matcher(), matches = 0
+  var matcher = matcher_for(rules), matches = 0
   for parent in 0..100 {
     _ = matcher.open("{parent}")
-    for n in 0..5000 { matches += leaf(edit matcher, "{n}") }
+    for n in 0..5000 { matches += count_leaf_match(edit matcher, "{n}") }
     matcher.close()
   }
 
@@ -88,24 +91,17 @@ fn wide_rows() -> Int {
 }
 
 // Each node has about half of 40 words, and so the cache fills with long contexts and scripts.
-fn drawn_captures(nodes: Int) -> Int {
+fn mixtures_of_captures(nodes: Int) -> Int {
   rules = List.filled_by(40, n => rule("//*[@c~='w{n}'](v{n}=name())[1..]/x"))
-  var matcher = RuleTable.new(rules).matcher(), matches = 0, rng = random.new(1)
+  var matcher = matcher_for(rules), matches = 0, rng = random.new(1)
   for _ in 0..nodes {
     words = List.filled_by(30, _ => "w{rng.below(40)}").join(" ")
     _ = matcher.open("a", [("c", words)])
-    matches += leaf(edit matcher, "x")
+    matches += count_leaf_match(edit matcher, "x")
     matcher.close()
   }
 
   matches
-}
-
-// Opens and closes a node that has only this text.
-fn field(edit matcher: Matcher<Int>, name: Str, text: Str) {
-  _ = matcher.open(name)
-  matcher.text(text)
-  matcher.close()
 }
 
 // 100 MB of text that no pattern reads, or that isn't a value since its node has children.
@@ -115,7 +111,7 @@ type Bulk = nothing | long_note | sku_with_children
 // prices that won with their own item's SKU.
 fn shop(items: Int, bulk: Bulk) -> Int {
   rules = [rule("/shop/item/price[before(status)='live'](sku=before(sku))")].list()
-  var matcher = RuleTable.new(rules).matcher(), matches = 0, sku = ""
+  var matcher = matcher_for(rules), matches = 0, sku = ""
   _ = matcher.open("shop")
   for number in 0..items {
     _ = matcher.open("item")
@@ -147,7 +143,7 @@ fn read_bulk(edit matcher: Matcher<Int>, bulk: Bulk) {
     :sku_with_children => {
       _ = matcher.open("sku")
       for _ in 0..1_000_000 {
-        _ = leaf(edit matcher, "b")
+        _ = count_leaf_match(edit matcher, "b")
         matcher.text(piece[..100])
       }
     }
@@ -158,12 +154,12 @@ fn read_bulk(edit matcher: Matcher<Int>, bulk: Bulk) {
 
 // Each item has a long value whose words are all new, apart from the one in every other item.
 fn tagged_items(items: Int) -> Int {
-  var matcher = RuleTable.new([rule("/item/price[before(tags)~='sale']")]).matcher(), matches = 0
+  var matcher = matcher_for([rule("/item/price[before(tags)~='sale']")]), matches = 0
   for number in 0..items {
     _ = matcher.open("item")
     tags = List.filled_by(300, n => "{number}.{n}").join(" ")
     field(edit matcher, "tags", if number % 2 == 0 { tags + " sale" } else { tags })
-    matches += leaf(edit matcher, "price")
+    matches += count_leaf_match(edit matcher, "price")
     matcher.close()
   }
 
@@ -221,27 +217,15 @@ fn located_chain(depth: Int) -> Int {
   chain([rule(matcher.location() else panic("nothing is open"))], depth)
 }
 
-fn measure<E: Copy>(
-  title: Str,
-  memory: Int,
-  expected: Int,
-  count_matches: concurrent fn() -> Int fails E,
-) {
-  start = Clock.monotonic()
-  matches = tasks.isolated(limits: tasks.Limits { memory }, count_matches)
-  if matches != expected { panic("{title}: {matches} matches, and not {expected}") }
-  Console.print("{title}: {(Clock.monotonic() - start).ms()} ms")
-}
-
 fn main() {
-  measure(
+  measure_count(
     "10 million nodes",
-    megabyte,
+    megabytes(1),
     2_000_000,
     () => catalog([rule("/shop/item/title")], 2_000_000),
   )
 
-  measure("10 million nodes, with positions and captures", megabyte, 4_000_000, () => {
+  measure_count("10 million nodes, with positions and captures", megabytes(1), 4_000_000, () => {
     catalog(
       [
         rule("//item(id=@id)//price[2]"),
@@ -252,50 +236,70 @@ fn main() {
     )
   })
 
-  measure("10 million nodes, with 10,000 rules for names", 6 * megabyte, 10_000, () => {
+  measure_count("10 million nodes, with 10,000 rules for names", megabytes(6), 10_000, () => {
     catalog(List.filled_by(10_000, n => rule("//item/{n}")), 2_000_000)
   })
 
-  measure("10 million nodes, with 10,000 rules for ids", 12 * megabyte, 10_000, () => {
+  measure_count("10 million nodes, with 10,000 rules for ids", megabytes(12), 10_000, () => {
     catalog(List.filled_by(10_000, n => rule("//item[@id='{n}']/title")), 2_000_000)
   })
 
-  measure(
+  measure_count(
     "2 million nodes whose ancestries don't repeat",
-    4 * megabyte,
+    megabytes(4),
     125_000,
-    () => mixtures(125_000),
+    () => mixtures_of_names(125_000),
   )
 
-  measure("100,000 nodes of drawn words", 5 * megabyte, 100_000, () => drawn_words(100_000))
-  measure("500,000 pairs of names", 6 * megabyte, 500_000, () => wide_rows())
-  measure("20,000 nodes of drawn captures", 4 * megabyte, 20_000, () => drawn_captures(20_000))
+  measure_count(
+    "100,000 nodes of drawn words",
+    megabytes(5),
+    100_000,
+    () => mixtures_of_words(100_000),
+  )
+  measure_count("500,000 pairs of names", megabytes(6), 500_000, () => wide_rows())
+  measure_count(
+    "20,000 nodes of drawn captures",
+    megabytes(4),
+    20_000,
+    () => mixtures_of_captures(20_000),
+  )
 
   // A thousand items and a million get the same limit.
-  measure("1,000 items that have fields", shop_memory, 500, () => shop(1000, :nothing))
+  measure_count("1,000 items that have fields", kilobytes(128), 500, () => shop(1000, :nothing))
   for bulk in Bulk.all {
-    measure(
+    measure_count(
       "1 million items that have fields, and {bulk.name}",
-      shop_memory,
+      kilobytes(128),
       500_000,
       () => shop(1_000_000, bulk),
     )
   }
 
-  measure("10,000 long values of new words", shop_memory, 5000, () => tagged_items(10_000))
-  measure(
+  measure_count("10,000 long values of new words", kilobytes(128), 5000, () => tagged_items(10_000))
+  measure_count(
     "10 million nodes, with locations",
-    shop_memory,
+    kilobytes(128),
     2_000_000,
     () => located_catalog(2_000_000),
   )
 
   // A parent's 128 KB has room for 1,820 names of 8 bytes, or 13 of 10,000.
-  measure("locations of 1 million names", megabyte / 2, 1820, () => located_keys(1_000_000, 8))
-  measure("locations of 10,000 long names", megabyte / 2, 13, () => located_keys(10_000, 10_000))
-  measure("a location of 100,000 levels", 128 * megabyte, 1, () => located_chain(100_000))
+  measure_count(
+    "locations of 1 million names",
+    kilobytes(512),
+    1820,
+    () => located_keys(1_000_000, 8),
+  )
+  measure_count(
+    "locations of 10,000 long names",
+    kilobytes(512),
+    13,
+    () => located_keys(10_000, 10_000),
+  )
+  measure_count("a location of 100,000 levels", megabytes(128), 1, () => located_chain(100_000))
 
-  measure("1 million levels", 320 * megabyte, 999_998, () => {
+  measure_count("1 million levels", megabytes(320), 999_998, () => {
     chain([rule("//a(id=@id)//a[1]//a")], 1_000_000)
   })
 }

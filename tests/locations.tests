@@ -24,7 +24,7 @@ fn locations_in(rules: [Rule<Int>], document: Str) -> List<Text> {
 }
 
 // Opens and closes a node, and returns its location.
-fn leaf(edit matcher: LocatingMatcher<Int>, name: Str) -> Text? {
+fn locate_leaf(edit matcher: LocatingMatcher<Int>, name: Str) -> Text? {
   _ = matcher.open(name)
   location = matcher.location()
   matcher.close()
@@ -54,8 +54,8 @@ test "a new matcher from the same table starts again" {
   rules = RuleTable.new([rule("//a")])
   for _ in 0..2 {
     var matcher = rules.locating_matcher()
-    expect leaf(edit matcher, "a") == "/a[1]"
-    expect leaf(edit matcher, "a") == "/a[2]"
+    expect locate_leaf(edit matcher, "a") == "/a[1]"
+    expect locate_leaf(edit matcher, "a") == "/a[2]"
   }
 }
 
@@ -63,7 +63,7 @@ test "text doesn't move the location, and a close goes back to the parent's" {
   var matcher = start([rule("/r/v[@x](n=position(), k=before(k))")])
   expect matcher.location() is none
   _ = matcher.open("r")
-  _ = leaf(edit matcher, "v")
+  _ = locate_leaf(edit matcher, "v")
   _ = matcher.open("k")
   matcher.text("K")
   matcher.close()
@@ -80,7 +80,7 @@ test "text doesn't move the location, and a close goes back to the parent's" {
   expect matcher.location() is none
   expect matcher.close() fails NothingOpen {}
   expect matcher.location() is none
-  expect leaf(edit matcher, "r") == "/r[2]"
+  expect locate_leaf(edit matcher, "r") == "/r[2]"
 }
 
 test "a skippable node has a location, and so does each node that's sent inside it" {
@@ -113,7 +113,7 @@ test "a name is in quotes only if a pattern needs them" {
   )
 
   var matcher = start([rule("/*")]), finder = start([rule(location)])
-  expect leaf(edit matcher, name) == location
+  expect locate_leaf(edit matcher, name) == location
   expect finder.open(name).winner is not none
 }
 
@@ -126,7 +126,7 @@ test "a name with any ASCII control character is a star, even if the table has i
   for code in 0..0x100 {
     name = "a{Char(u8(code))}"
     var matcher = start([rule("/'{name.replace("'", "''")}'")])
-    expect (code, leaf(edit matcher, name) == "/*[1]") == (code, code < 32 or code == 127)
+    expect (code, locate_leaf(edit matcher, name) == "/*[1]") == (code, code < 32 or code == 127)
   }
 }
 
@@ -138,30 +138,30 @@ test "once a parent's room is used up, only the names that are new to it are sta
   var matcher = start([rule("//price[before(sku)]")])
   names = List.filled_by(1024, n => n.zero_pad(64))
   _ = matcher.open("r")
-  for name in names { expect leaf(edit matcher, name) == "/r[1]/{name}[1]" }
+  for name in names { expect locate_leaf(edit matcher, name) == "/r[1]/{name}[1]" }
 
-  expect leaf(edit matcher, "late") == "/r[1]/*[1025]"
-  expect leaf(edit matcher, names[0]) == "/r[1]/{names[0]}[2]"
-  expect leaf(edit matcher, "price") == "/r[1]/price[1]"
-  expect leaf(edit matcher, "sku") == "/r[1]/sku[1]"
-  expect leaf(edit matcher, "price") == "/r[1]/price[2]"
+  expect locate_leaf(edit matcher, "late") == "/r[1]/*[1025]"
+  expect locate_leaf(edit matcher, names[0]) == "/r[1]/{names[0]}[2]"
+  expect locate_leaf(edit matcher, "price") == "/r[1]/price[1]"
+  expect locate_leaf(edit matcher, "sku") == "/r[1]/sku[1]"
+  expect locate_leaf(edit matcher, "price") == "/r[1]/price[2]"
 
   // A child has its own room, and so does the next parent.
   _ = matcher.open("late")
-  expect leaf(edit matcher, "late") == "/r[1]/*[1030]/late[1]"
+  expect locate_leaf(edit matcher, "late") == "/r[1]/*[1030]/late[1]"
   for _ in 0..2 { matcher.close() }
   _ = matcher.open("r")
-  expect leaf(edit matcher, "late") == "/r[2]/late[1]"
+  expect locate_leaf(edit matcher, "late") == "/r[2]/late[1]"
 }
 
 test "a name that's too long, has a control character or is in the table takes no room" {
   longest = "x".repeat(128 * 1024 - 64)
   var matcher = start([rule("/{longest}y")])
-  expect leaf(edit matcher, "{longest}x") == "/*[1]"
-  expect leaf(edit matcher, "\t") == "/*[2]"
-  expect leaf(edit matcher, "{longest}y") == "/{longest}y[1]"
-  expect leaf(edit matcher, longest) == "/{longest}[1]"
-  expect leaf(edit matcher, "") == "/*[5]"
+  expect locate_leaf(edit matcher, "{longest}x") == "/*[1]"
+  expect locate_leaf(edit matcher, "\t") == "/*[2]"
+  expect locate_leaf(edit matcher, "{longest}y") == "/{longest}y[1]"
+  expect locate_leaf(edit matcher, longest) == "/{longest}[1]"
+  expect locate_leaf(edit matcher, "") == "/*[5]"
 }
 
 const spellings = Map<Text, Text>.of_pairs([("", "''"), ("*", "'*'"), ("'a'", "'''a'''")])

@@ -1,4 +1,4 @@
-test "it finds the ranges that a search of the whole list would" (drawn: List<(u8, u8?)>) {
+test "a position is in the ranges that a plain search finds" (drawn: List<(u8, u8?)>) {
   all = drawn.map(((start, size)) => {
     Positions { first: Int(start) + 1, last: size.map(more => Int(start) + 1 + more / 8) }
   })

@@ -1,3 +1,3 @@
-test "it agrees with a list's own sort" (numbers: List<Int>) {
+test "sorted agrees with a list's own sort" (numbers: List<Int>) {
   expect sorted(numbers, (a, b) => a < b) == numbers.sorted()
 }

@@ -1,5 +1,6 @@
 // A node's attributes, and the tests that a pattern can make of them or of a sibling's value.
 
+import ./block_list { BlockList }
 import ./dictionary { Needle }
 import ./meaning
 
@@ -9,26 +10,22 @@ pub type Attribute = (Str, Str)
 // What has a value: one of the node's attributes, or its nearest earlier sibling with a name.
 pub type Subject = attribute(Text) | before(Text)
 
-pub type Operands = List<Text> where it.size > 0
-
 pub type Comparison =
   | exists
   | equals(Text)
   | differs(Text)
   | starts_with(Text)
   | has_word(Text)
-  // Only rewriting.stet makes the rest. This one means `exists`, but is answered by a lookup of
-  // each of the node's attributes. Each of the others stands for the tests of a block list.
+  // Only rewriting.stet makes these two. The first means `exists`, but is answered by a lookup of
+  // each of the node's attributes.
   | present
-  | equals_any(Operands)
-  | differs_from_all(Operands)
-  | starts_with_any(Operands)
-  | has_any_word(Operands)
+  | avoids(BlockList)
 
 // What a test looks at: some of a value, or an attribute's name.
 pub type Part = whole | prefix | word | name
 
 pub data ValueTest { subject: Subject, comparison: Comparison, is_negated: Bool = false }
+  where not (is_negated and comparison is :avoids(_))
 
 // If a name is given twice, the first one counts.
 pub inline fn value_of(attributes: [Attribute], name: Needle) -> Str? {
@@ -42,14 +39,18 @@ pub inline fn value_of(attributes: [Attribute], name: Needle) -> Str? {
   none
 }
 
-// As in XPath, every comparison is false of a missing value, even `differs`.
 internal fn ValueTest.passes(self, value: Str?) -> Bool {
   // Words are left to a switch, since a long value mustn't be read again.
   proved require @part() != :word
   claim result == meaning.value_passes(self, value)
 
-  holds = value is some(text) and @comparison.holds(text)
-  holds != @is_negated
+  text = value else return @allows_missing()
+  @comparison.holds(text) != @is_negated
+}
+
+// As in XPath, each comparison that a pattern can have is false of a missing value, even `differs`.
+fn ValueTest.allows_missing(self) -> Bool {
+  if @comparison is :avoids(blocked) { blocked.allows_missing() } else { @is_negated }
 }
 
 // The operand, if the test asks for a value that has it, and not for one that lacks it.
@@ -63,9 +64,14 @@ pub fn ValueTest.operand(self) -> Str? {
 
 pub fn ValueTest.part(self) -> Part {
   match @comparison {
-    :exists | :equals(_) | :differs(_) | :equals_any(_) | :differs_from_all(_) => :whole
-    :starts_with(_) | :starts_with_any(_) => :prefix
-    :has_word(_) | :has_any_word(_) => :word
+    :exists | :equals(_) | :differs(_) => :whole
+    :starts_with(_) => :prefix
+    :has_word(_) => :word
+    :avoids(blocked) => match blocked.exclusion {
+      :differs | :not_equal => :whole
+      :not_prefix => :prefix
+      :not_word => :word
+    }
     :present => if @subject is :attribute(_) and not @is_negated { :name } else { :whole }
   }
 }
@@ -77,25 +83,19 @@ pub fn Comparison.operand(self) -> Str? {
   }
 }
 
-// Its operands, if it's for a block list.
-pub fn Comparison.list(self) -> [Text] {
-  match self {
-    :equals_any(all) | :differs_from_all(all) | :starts_with_any(all) | :has_any_word(all) => all
-    else => []
-  }
+pub fn Comparison.blocked_operands(self) -> [Text] {
+  if self is :avoids(blocked) { blocked.operands } else { [] }
 }
 
 fn Comparison.holds(self, value: Str) -> Bool {
-  proved require self is not :has_word(_) | :has_any_word(_)
+  proved require self is not :has_word(_) | :avoids(BlockList { exclusion: :not_word, .. })
 
   match self {
     :exists | :present => true
     :equals(other) => value == other
     :differs(other) => value != other
     :starts_with(prefix) => value.starts_with(prefix)
-    :equals_any(others) => others.any(other => value == other)
-    :differs_from_all(others) => others.all(other => value != other)
-    :starts_with_any(prefixes) => prefixes.any(prefix => value.starts_with(prefix))
-    :has_word(_) | :has_any_word(_) => never
+    :avoids(blocked) => not blocked.blocks(value)
+    :has_word(_) => never
   }
 }

@@ -29,10 +29,11 @@ pub data Candidate {
   next_mode: ModeId?,
 }
 
-pub type Source = value(Locator) | node_name | position
+// A capture's Source, in a form that's quick to find.
+pub type SourceLocator = value(Locator) | node_name | position
 
 // A capture, as it's made in all the patterns that have the same names before it.
-pub data SharedCapture { name: Text, shape: Shape, source: Source }
+pub data SharedCapture { name: Text, shape: Shape, source: SourceLocator }
 
 pub data State {
   // The moves to a child of the node that reached this state. Those to a named child are in
@@ -419,7 +420,7 @@ fn Builder.shared_capture(edit self, before: Shape, capture: Capture) -> Capture
     spec names = @automaton.shape_names
     @automaton.shape_names =
       proof_only(if shape == names.size { names + [capture.name] } else { names })
-    source: Source = match capture.source {
+    source: SourceLocator = match capture.source {
       :value(subject) => :value(siblings.locator_for(subject))
       :node_name => :node_name
       :position => :position

@@ -11,7 +11,7 @@ import ./counts { Counter, Counts }
 import ./dictionary { Number }
 import ./kept { Legend }
 import ./planner { Answer, Context, FoundWords, Node, Plan, Question, Register, Script, Sight }
-import ./readings { Readings }
+import ./sibling_words { SiblingWords }
 import ./rows { Link, Row, Rows, no_link }
 import ./siblings { Siblings }
 
@@ -122,20 +122,20 @@ internal inline fn Cache.follow(
   visit: ProofOnly<Visit>,
   node: Node,
   edit words: FoundWords,
-  edit readings: Readings,
+  edit remembered: SiblingWords,
 ) -> Link {
   proved require @is_ready_for(visit, node) and identical(automaton, visit.automaton)
   proved require counts.states == visit.legend.states
     and node.is_seen_by(automaton, counts, siblings)
   proved require is_question(link) and @suits(link, visit)
   proved require words.are_for(automaton, node.sight)
-  proved require automaton.has_words() and readings.are_for(automaton, siblings)
+  proved require automaton.has_words() and remembered.are_for(automaton, siblings)
   claim @suits(result, visit) and (not is_question(result) or result / 4 > link / 4)
-  claim words.are_for(automaton, node.sight) and readings.are_for(automaton, siblings)
+  claim words.are_for(automaton, node.sight) and remembered.are_for(automaton, siblings)
 
   row = link / 4
   question = Question { switch: @rows.id(row), argument: @rows.argument(row) }
-  symbol = question.symbol(automaton, counts, siblings, node, edit words, edit readings)
+  symbol = question.symbol(automaton, counts, siblings, node, edit words, edit remembered)
   proof follows_an_answer(self, row, symbol, visit)
   @rows.link(row, symbol)
 }
@@ -214,7 +214,7 @@ internal fn Cache.add(
   claim is_action(result) and @suits(result, visit)
   claim @footprint() <= (old self).footprint() + plan_bytes(automaton.states.size)
 
-  spec start = Trail {
+  spec start = CachePath {
     parent: visit.parent,
     name: node.name,
     is_bare: node.attributes.is_empty(),
@@ -226,7 +226,7 @@ internal fn Cache.add(
     invariant @is_valid(automaton, visit.legend) and @only_adds_to(old self)
     invariant @rows.has_slot(row, symbol)
       and @footprint() <= (old self).footprint() + at * question_bytes
-    invariant @trail_to(row, symbol) == Trail { ..start, answers: plan.answers[..at] }
+    invariant @path_to(row, symbol) == CachePath { ..start, answers: plan.answers[..at] }
 
     row = @question_row(automaton, row, symbol, answer.question, proof_only(visit.legend))
     symbol = answer.symbol
@@ -242,10 +242,10 @@ internal fn Cache.add(
     is_read: plan.is_read,
   }
 
-  spec lesson = Lesson { trail: Trail { ..start, answers: plan.answers }, plan, action: 0 }
+  spec lesson = Lesson { path: CachePath { ..start, answers: plan.answers }, plan, action: 0 }
   prove @only_adds_to(asked)
     and @rows.has_slot(row, symbol)
-    and @trail_to(row, symbol) == lesson.trail
+    and @path_to(row, symbol) == lesson.path
   @add_action(row, symbol, action, proof_only(lesson), proof_only(visit))
 }
 
@@ -261,8 +261,8 @@ fn Cache.question_row(
   proved require @is_valid(automaton, legend) and @rows.has_slot(row, symbol)
   proved require question.is_valid(automaton, legend.states)
   claim @is_valid(automaton, legend) and @only_adds_to(old self)
-  claim (old self).trail_to(row, symbol) is some(trail)
-    and @purposes.get(result) == :question(trail, question)
+  claim (old self).path_to(row, symbol) is some(path)
+    and @purposes.get(result) == :question(path, question)
   claim @footprint() <= (old self).footprint() + question_bytes
 
   // The planner always asks the same after the same answers, but no answer has to depend on that.
@@ -272,10 +272,10 @@ fn Cache.question_row(
     return link / 4
   }
 
-  spec trail = @trail_to(row, symbol) else never
+  spec path = @path_to(row, symbol) else never
   asked = automaton.switches[switch]
   added = @rows.add(switch, argument, asked.symbol_count())
-  @purposes = proof_only(@purposes.with_entry(added, :question(trail, question)))
+  @purposes = proof_only(@purposes.with_entry(added, :question(path, question)))
   proof keeps_its_links(old self, self, automaton, legend)
 
   spec unlinked = self
@@ -294,7 +294,7 @@ fn Cache.add_action(
   visit: ProofOnly<Visit>,
 ) -> Link {
   proved require @is_valid(visit.automaton, visit.legend) and @rows.has_slot(row, symbol)
-  proved require @trail_to(row, symbol) == lesson.trail and lesson.trail.fits(visit)
+  proved require @path_to(row, symbol) == lesson.path and lesson.path.fits(visit)
   proved require lesson.is_sound(visit.automaton, visit.legend)
     and @carries_out(action, lesson.plan)
   claim @is_valid(visit.automaton, visit.legend) and @only_adds_to(old self)

@@ -61,13 +61,13 @@ type Sheet {
   map: Map<Text, Text> = Map(),
 
   // The value that each of the Map's entries came from.
-  sources: List<Source> = [],
+  origins: List<Origin> = [],
 
   // What it shows, which may be gone.
   chain: Chain = empty_chain,
 }
 
-data Source { name: SheetId, serial: Int }
+data Origin { name: SheetId, serial: Int }
 
 // A chain that was being shown when a node at this depth needed its sheet.
 pub data Covered { depth: Size, chain: Chain }
@@ -279,26 +279,26 @@ fn Captures.fill(edit self, chain: Chain) {
     return
   }
 
-  (map, sources) = entries_for(chain, @values, @text, @sheets, edit @spares, proof_only(known))
+  (map, origins) = entries_for(chain, @values, @text, @sheets, edit @spares, proof_only(known))
   edit sheet = @sheets.value_at(chain.sheet)
-  (sheet.map, sheet.sources, sheet.chain) = (map, sources, chain)
+  (sheet.map, sheet.origins, sheet.chain) = (map, origins, chain)
 }
 
 // Moves out the long values whose nodes are still open. The sheet then has to be filled anew.
 fn Sheet.give_up_spares(edit self, edit spares: Map<Int, Text?>, known: ProofOnly<Known>) {
   spec was = known.history[(old @chain).serial].all
   proved require 0 <= @chain.serial < known.history.size
-    and shows_all(@map, @sources, was, known.history, known.names)
+    and shows_all(@map, @origins, was, known.history, known.names)
   proved require are_copies(spares, known.history)
   claim are_copies(spares, known.history) and have_same_keys(spares, old spares)
 
-  for at, source in @sources {
+  for at, origin in @origins {
     invariant are_copies(spares, known.history) and have_same_keys(spares, old spares)
     invariant @map.size == was.size and every left in at..was.size {
-      shows_one(@map, @sources, was, left, known.history, known.names)
+      shows_one(@map, @origins, was, left, known.history, known.names)
     }
 
-    if edit spares.get(source.serial) is some(spare) { spare = replace(edit @map.value_at(at), "") }
+    if edit spares.get(origin.serial) is some(spare) { spare = replace(edit @map.value_at(at), "") }
   }
 }
 
@@ -322,30 +322,30 @@ inline fn Sheet.overwrite(
   spec was = known.history[(old @chain).serial].all
   spec all = known.history[chain.serial].all
   proved require 0 <= @chain.serial < known.history.size
-    and shows_all(@map, @sources, was, known.history, known.names)
+    and shows_all(@map, @origins, was, known.history, known.names)
   claim @chain == chain
-  claim if result { shows_all(@map, @sources, all, known.history, known.names) }
+  claim if result { shows_all(@map, @origins, all, known.history, known.names) }
 
   @chain = chain
-  if @sources.size != values[chain.at].chain_size { return false }
+  if @origins.size != values[chain.at].chain_size { return false }
 
   var link = chain.at
-  for at in reverse 0..@sources.size {
-    invariant @sources.size == all.size and @map.size == all.size and was.size == all.size
+  for at in reverse 0..@origins.size {
+    invariant @origins.size == all.size and @map.size == all.size and was.size == all.size
     invariant link < values.size and known.history[values[link].serial].all == all[..at]
     invariant every left in 0..at {
-      shows_one(@map, @sources, was, left, known.history, known.names)
+      shows_one(@map, @origins, was, left, known.history, known.names)
     }
 
     invariant every done in at..all.size {
-      shows_one(@map, @sources, all, done, known.history, known.names)
+      shows_one(@map, @origins, all, done, known.history, known.names)
     }
 
     value = values[link]
-    edit source = @sources[at]
+    edit origin = @origins[at]
 
     // The same value has the same chain behind it.
-    if source.serial == value.serial {
+    if origin.serial == value.serial {
       prove every left in 0..at + 1 {
         was[..left + 1] == all[..left + 1] and was[left] == all[left]
       }
@@ -353,9 +353,9 @@ inline fn Sheet.overwrite(
       return true
     }
 
-    if source.name != value.name { return false }
+    if origin.name != value.name { return false }
 
-    source.serial = value.serial
+    origin.serial = value.serial
     edit shown = @map.value_at(at)
     shown.clear()
     shown.add(text_of(values, text, link))
@@ -374,7 +374,7 @@ fn entries_for(
   sheets: Map<Shape?, Sheet>,
   edit spares: Map<Int, Text?>,
   known: ProofOnly<Known>,
-) -> (Map<Text, Text>, List<Source>) {
+) -> (Map<Text, Text>, List<Origin>) {
   proved require are_recorded(values, text, known.history, known.names) and has_chain(values, chain)
   proved require are_named(sheets.entry_list(), known.names) and are_copies(spares, known.history)
   spec all = known.history[chain.serial].all
@@ -394,25 +394,25 @@ fn entries_for(
     link = values[link].previous
   }
 
-  var map = Map<Text, Text>(), sources = List<Source>()
+  var map = Map<Text, Text>(), origins = List<Origin>()
   for left, at in reverse links {
-    invariant sources.size == all.size - left and map.size == sources.size
+    invariant origins.size == all.size - left and map.size == origins.size
     invariant are_copies(spares, known.history) and have_same_keys(spares, old spares)
-    invariant every done in 0..sources.size {
-      shows_one(map, sources, all, done, known.history, known.names)
+    invariant every done in 0..origins.size {
+      shows_one(map, origins, all, done, known.history, known.names)
     }
 
     value = values[at]
-    prove all[sources.size] == Captured {
+    prove all[origins.size] == Captured {
       name: known.names[value.name],
       value: text.bytes[values[at - 1].end..value.end],
     }
 
     spare = if edit spares.get(value.serial) is some(slot) { slot.take() } else { none }
     map[sheets.value_at(value.name).name] = spare else text_of(values, text, at)
-    sources.push(Source { name: value.name, serial: value.serial })
-    if map.size != sources.size { panic("a pattern's captures have different names") }
+    origins.push(Origin { name: value.name, serial: value.serial })
+    if map.size != origins.size { panic("a pattern's captures have different names") }
   }
 
-  (map, sources)
+  (map, origins)
 }

@@ -160,7 +160,7 @@ internal fn Kept.run(
   }
 
   chain = @registers[base + wanted].chain
-  @registers.truncate(base + script.kept)
+  @registers.truncate(base + script.handed_down)
   proof loading_preserves(old self, self, depth)
   chain
 }

@@ -1,7 +1,8 @@
 // What a table means, in the plainest terms. This is only for claims, and calls none of the code
 // that they judge.
 
-import ./attribute { Attribute, ValueTest, Subject }
+import ./attribute { Attribute, Comparison, ValueTest, Subject }
+import ./block_list { BlockList }
 import ./pattern { Capture, Move, Positions }
 import ./trail { Step }
 
@@ -151,17 +152,26 @@ pub spec fn starts_with(text: [u8], prefix: [u8]) -> Bool {
 }
 
 pub spec fn value_passes(test: ValueTest, value: [u8]?) -> Bool {
-  text = value else return test.is_negated
-  test.is_negated != match test.comparison {
+  test.is_negated != holds(test.comparison, value)
+}
+
+spec fn holds(comparison: Comparison, value: [u8]?) -> Bool {
+  text = value else return comparison is :avoids(blocked) and blocked.exclusion != :differs
+  match comparison {
     :exists | :present => true
     :equals(other) => text == other
     :differs(other) => text != other
     :starts_with(prefix) => starts_with(text, prefix)
     :has_word(word) => text.word_list().has(word)
-    :equals_any(others) => any other in others { text == other }
-    :differs_from_all(others) => every other in others { text != other }
-    :starts_with_any(prefixes) => any prefix in prefixes { starts_with(text, prefix) }
-    :has_any_word(words) => any word in words { text.word_list().has(word) }
+    :avoids(blocked) => not blocks(blocked, text)
+  }
+}
+
+pub spec fn blocks(blocked: BlockList, text: [u8]) -> Bool {
+  match blocked.exclusion {
+    :differs | :not_equal => any other in blocked.operands { text == other }
+    :not_prefix => any prefix in blocked.operands { starts_with(text, prefix) }
+    :not_word => any word in blocked.operands { text.word_list().has(word) }
   }
 }
 

@@ -15,7 +15,7 @@ import ./dictionary { Number }
 import ./kept { Kept, Legend }
 import ./meaning
 import ./pattern { goes_down }
-import ./readings { Readings, max_unremembered_size }
+import ./sibling_words { SiblingWords, max_unremembered_size }
 import ./siblings { Place, Siblings, subject_of }
 import ./switch { Symbol, max_reread_attributes }
 
@@ -45,8 +45,8 @@ pub type Load =
   | repeat(Register)
   | capture(onto: Register, id: CaptureId, sheet: SheetId, counter: Counter)
 
-// What a node changes. The first `kept` of the registers that it adds are for its children.
-pub data Script { counters: List<Counter>, loads: List<Load>, kept: u32 }
+// What a node changes. Its children get the first `handed_down` of the registers that it adds.
+pub data Script { counters: List<Counter>, loads: List<Load>, handed_down: u32 }
 
 pub data Winner { rule: RuleId, register: Register }
 
@@ -56,7 +56,7 @@ pub data Plan {
   // The first counter that counts the node. It's apart from the script, since it's often all there
   // is.
   counter: Counter? = none,
-  script: Script = Script { counters: [], loads: [], kept: 0 },
+  script: Script = Script { counters: [], loads: [], handed_down: 0 },
   winner: Winner? = none,
 
   // Whether a step could read the node's value, from a later sibling.
@@ -141,14 +141,14 @@ internal inline fn Question.symbol(
   siblings: Siblings,
   node: Node,
   edit words: FoundWords,
-  edit readings: Readings,
+  edit remembered: SiblingWords,
 ) -> Symbol {
   proved require automaton.has_switches()
     and @is_valid(automaton, counts.states)
     and node.is_seen_by(automaton, counts, siblings)
   proved require words.are_for(automaton, node.sight)
-  proved require automaton.has_words() and readings.are_for(automaton, siblings)
-  claim words.are_for(automaton, node.sight) and readings.are_for(automaton, siblings)
+  proved require automaton.has_words() and remembered.are_for(automaton, siblings)
+  claim words.are_for(automaton, node.sight) and remembered.are_for(automaton, siblings)
   claim result < automaton.switches[@switch].symbol_count()
   claim node.sight.gives(automaton, Answer { question: self, symbol: result })
 
@@ -169,7 +169,7 @@ internal inline fn Question.symbol(
       node.depth,
       node.sight,
       edit words,
-      edit readings,
+      edit remembered,
     )
   }
 }
@@ -204,14 +204,14 @@ fn Question.other_symbol(
   depth: Size,
   sight: ProofOnly<Sight>,
   edit words: FoundWords,
-  edit readings: Readings,
+  edit remembered: SiblingWords,
 ) -> Symbol {
   proved require @switch < automaton.switches.size and words.are_for(automaton, sight)
   proved require not automaton.switches[@switch].tests_positions()
   proved require not automaton.switches[@switch].tests_names()
   proved require sight.is_of(attributes, siblings, depth)
-  proved require automaton.has_words() and readings.are_for(automaton, siblings)
-  claim words.are_for(automaton, sight) and readings.are_for(automaton, siblings)
+  proved require automaton.has_words() and remembered.are_for(automaton, siblings)
+  claim words.are_for(automaton, sight) and remembered.are_for(automaton, siblings)
   claim result < automaton.switches[@switch].symbol_count()
   claim every position: Int {
     automaton.switches[@switch].gives(
@@ -228,7 +228,7 @@ fn Question.other_symbol(
 
   if asked.locator is :before(name) and value is some(text) and text.size > max_unremembered_size {
     place = Place { depth, name: automaton.names.number_of(name) }
-    return readings.word_after(automaton, @switch, place, text, @argument, proof_only(siblings))
+    return remembered.word_after(automaton, @switch, place, text, @argument, proof_only(siblings))
   }
 
   if @argument == 0 { return asked.symbol_for(value, 0) }
@@ -243,14 +243,14 @@ internal fn Planner.make_plan(
   parent: Context,
   node: Node,
   siblings: Siblings,
-  edit readings: Readings,
+  edit remembered: SiblingWords,
   edit kept: Kept,
 ) {
   proved require automaton.is_valid() and is_context(automaton, parent.active)
   proved require node.is_seen_by(automaton, kept.counts, siblings)
   proved require kept.is_for(automaton) and are_old(parent.active)
-  proved require readings.are_for(automaton, siblings)
-  claim readings.are_for(automaton, siblings)
+  proved require remembered.are_for(automaton, siblings)
+  claim remembered.are_for(automaton, siblings)
   claim kept.only_knows_more_than(old kept) and kept.is_for(automaton)
   claim @plan.is_well_formed(automaton, kept.counts.states)
   claim @plan.has_script(automaton, parent.active, kept.legend())
@@ -281,7 +281,7 @@ internal fn Planner.make_plan(
     if not @pending.is_empty() {
       @visit_next(automaton, parent, node, edit kept)
     } else if not @questions.is_empty() {
-      @ask_next(automaton, parent, node, kept.counts, siblings, edit words, edit readings)
+      @ask_next(automaton, parent, node, kept.counts, siblings, edit words, edit remembered)
     } else {
       break
     }
@@ -614,17 +614,17 @@ fn Planner.ask_next(
   counts: Counts,
   siblings: Siblings,
   edit words: FoundWords,
-  edit readings: Readings,
+  edit remembered: SiblingWords,
 ) {
   proved require automaton.is_valid() and node.is_seen_by(automaton, counts, siblings)
-  proved require words.are_for(automaton, node.sight) and readings.are_for(automaton, siblings)
+  proved require words.are_for(automaton, node.sight) and remembered.are_for(automaton, siblings)
   proved require @pending.is_empty() and @questions.size > 0 and @is_paid_for()
   proved require @is_searching(automaton, parent, node, counts.states)
   proved require @has_registers(automaton, parent.active, counts.states)
   claim @is_searching(automaton, parent, node, counts.states)
   claim @has_registers(automaton, parent.active, counts.states)
   claim @is_paid_for()
-  claim words.are_for(automaton, node.sight) and readings.are_for(automaton, siblings)
+  claim words.are_for(automaton, node.sight) and remembered.are_for(automaton, siblings)
   claim @stages.count(stage => stage != :visited) == old @stages.count(stage => stage != :visited)
   claim 0 <= questions_left(automaton, @questions) < questions_left(automaton, old @questions)
 
@@ -642,7 +642,7 @@ fn Planner.ask_next(
     return
   }
 
-  symbol = question.symbol(automaton, counts, siblings, node, edit words, edit readings)
+  symbol = question.symbol(automaton, counts, siblings, node, edit words, edit remembered)
   if not (asked.tests_attributes() and node.attributes.is_empty()) {
     @plan.answers.push(Answer { question, symbol })
   }
@@ -786,16 +786,16 @@ fn Planner.write_script(
   }
 
   prove @captures_in_all() == old @offers.size
-  lasting = register_at(@plan.script.loads.size)
-  @plan.script.kept = u32(lasting)
+  handed_down = register_at(@plan.script.loads.size)
+  @plan.script.handed_down = u32(handed_down)
   spec unshifted = @plan.next.active
   for at in 0..@plan.next.active.size {
     invariant @plan.next.active.size == unshifted.size and every one, reached in @plan.next.active {
       reached.state == unshifted[one].state
-        and reached.register == unshifted[one].register - if one < at { lasting } else { 0 }
+        and reached.register == unshifted[one].register - if one < at { handed_down } else { 0 }
     }
 
-    @plan.next.active[at].register -= lasting
+    @plan.next.active[at].register -= handed_down
   }
 
   prove @plan.has_next_registers(above)

@@ -3,8 +3,9 @@
 
 part proofs/rewriting
 
-import ./attribute { Comparison, Subject, ValueTest }
+import ./attribute { Subject, ValueTest }
 import ./automaton { ModeId, are_gated_for, lasts }
+import ./block_list { BlockList, Exclusion }
 import ./meaning { Level, captures, matches }
 import ./pattern { Move, are_whole_steps, goes_down, has_no_gate }
 
@@ -37,7 +38,7 @@ internal fn Rewriter.rewrite(
   proved require are_whole_steps(moves) and has_no_gate(moves)
   claim are_whole_steps(result) and are_gated_for(result, mode) and are_alike(moves, result)
 
-  var rewritten = with_lists(moves)
+  var rewritten = with_block_lists(moves)
   if not @has_modes { return rewritten }
 
   rewritten = @with_presence(rewritten)
@@ -82,7 +83,7 @@ fn step_of(move: Move) -> Str? {
 fn unavoidable_cost_of(move: Move) -> Cost? {
   match move {
     :capture(_) => :own_move(move)
-    :value(test) if test.is_negated or test.comparison is :differs(_) | :differs_from_all(_) =>
+    :value(test) if test.is_negated or test.comparison is :differs(_) | :avoids(_) =>
       :own_move(move)
     :value(ValueTest { subject: :before(name), .. }) => :lookup(:before(name))
     else => none
@@ -152,9 +153,6 @@ fn with_gate(take moves: List<Move>, mode: ModeId) -> List<Move> {
   moves
 }
 
-// The ways for a test to leave out the values that are like its operand.
-type Exclusion = differs | not_equal | not_prefix | not_word
-
 fn exclusion_of(move: Move) -> Exclusion? {
   :value(test) = move else return none
   match (test.comparison, test.is_negated) {
@@ -170,7 +168,7 @@ fn is_exclusion(move: Move) -> Bool { exclusion_of(move) is not none }
 
 // Turns the tests of a block list into one. Nearly every node passes them all, and so would be
 // asked a question for each.
-fn with_lists(take moves: List<Move>) -> List<Move> {
+fn with_block_lists(take moves: List<Move>) -> List<Move> {
   proved require are_whole_steps(moves) and has_no_gate(moves)
   claim are_whole_steps(result) and has_no_gate(result) and are_alike(moves, result)
 
@@ -189,9 +187,9 @@ fn with_lists(take moves: List<Move>) -> List<Move> {
       rewritten.push(moves[at])
       at += 1
     } else {
-      lists = lists_for(run)
-      proof take_alike_tests(moves[..at], rewritten, run, lists)
-      rewritten.append(lists)
+      merged = block_lists_for(run)
+      proof take_alike_tests(moves[..at], rewritten, run, merged)
+      rewritten.append(merged)
       at += run.size
     }
   }
@@ -201,59 +199,56 @@ fn with_lists(take moves: List<Move>) -> List<Move> {
 
 // Gives one test for each subject and kind of exclusion. It takes the place of the last that it
 // stands for, so that rules which only differ in their last test still share the others.
-fn lists_for(run: [Move]) -> List<Move> {
+fn block_lists_for(run: [Move]) -> List<Move> {
   proved require run.size > 0 and every move in run { is_exclusion(move) }
   claim are_alike_tests(run, result)
 
   backward = run.reversed()
-  groups = backward.group_by(list_of)
-  prove every list, tests in groups {
-    every move in tests { backward.has(move) and list_of(move) == list }
+  groups = backward.group_by(block_key_of)
+  prove every key, tests in groups {
+    every move in tests { backward.has(move) and block_key_of(move) == key }
   }
 
-  prove every move in backward { groups.get(list_of(move)) is some(tests) and tests.has(move) }
-  var lists = List<Move>()
+  prove every move in backward {
+    groups.get(block_key_of(move)) is some(tests) and tests.has(move)
+  }
+
+  var merged = List<Move>()
   for at in 0..groups.size {
-    invariant lists.size == at and every test in lists { test is :value(_) }
+    invariant merged.size == at and every test in merged { test is :value(_) }
     invariant every done in 0..at {
       every level: Level {
-        passes(lists[done], level) == passes_all(groups.value_at(done), level)
+        passes(merged[done], level) == passes_all(groups.value_at(done), level)
       }
     }
 
-    lists.push(test_for(groups.key_at(at), groups.value_at(at)))
+    merged.push(test_for(groups.key_at(at), groups.value_at(at)))
   }
 
-  prove are_alike_tests(backward, lists)
-  lists.reversed()
+  prove are_alike_tests(backward, merged)
+  merged.reversed()
 }
 
-data BlockList { subject: Subject, exclusion: Exclusion }
+// What the tests of one block list have in common.
+data BlockKey { subject: Subject, exclusion: Exclusion }
 
-fn list_of(move: Move) -> BlockList? {
+fn block_key_of(move: Move) -> BlockKey? {
   :value(test) = move else return none
-  BlockList { subject: test.subject, exclusion: try exclusion_of(move) }
+  BlockKey { subject: test.subject, exclusion: try exclusion_of(move) }
 }
 
-fn test_for(list: BlockList?, tests: [Move]) -> Move {
-  proved require list is not none
+fn test_for(key: BlockKey?, tests: [Move]) -> Move {
+  proved require key is not none
     and tests.size > 0
-    and every move in tests { list_of(move) == list }
+    and every move in tests { block_key_of(move) == key }
   claim result is :value(_)
   claim every level: Level { passes(result, level) == passes_all(tests, level) }
 
   if tests.size == 1 { return tests[0] }
 
-  BlockList { subject, exclusion } = list else never
-  operands = tests.map(operand_of)
-  comparison: Comparison = match exclusion {
-    :differs => :differs_from_all(operands)
-    :not_equal => :equals_any(operands)
-    :not_prefix => :starts_with_any(operands)
-    :not_word => :has_any_word(operands)
-  }
-
-  :value(ValueTest { subject, comparison, is_negated: exclusion != :differs })
+  BlockKey { subject, exclusion } = key else never
+  blocked = BlockList { exclusion, operands: tests.map(operand_of) }
+  :value(ValueTest { subject, comparison: :avoids(blocked) })
 }
 
 fn operand_of(move: Move) -> Text {

@@ -28,3 +28,5 @@ pub fn sorted<T>(take items: List<T>, before: fn(T, T) -> Bool) -> List<T> {
 
   ordered
 }
+
+pub fn sorted_texts(take texts: List<Str>) -> List<Str> { sorted(texts, (a, b) => a < b) }

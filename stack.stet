@@ -12,7 +12,7 @@ import ./dictionary { Number }
 import ./kept { Kept, Making, Snapshot }
 import ./meaning { Captured, PlainNode }
 import ./planner { FoundWords, Node, Plan, Planner, Reached, Sight }
-import ./readings { Readings }
+import ./sibling_words { SiblingWords }
 import ./rows { Link, Row, no_link }
 import ./siblings { Place, Siblings, are_within }
 
@@ -34,7 +34,7 @@ pub type Stack {
 
   pub readonly kept: Kept,
   pub readonly siblings: Siblings = Siblings.new(),
-  pub readonly readings: Readings = Readings.new(),
+  pub readonly remembered: SiblingWords = SiblingWords.new(),
   pub readonly cache: Cache,
   pub readonly planner: Planner = Planner.new(),
 
@@ -187,7 +187,7 @@ inline fn Stack.enter(edit self, automaton: Automaton, link: Link, name: Str, no
   @siblings.stop_reading()
   if is_read {
     place = Place { depth, name: node.name }
-    @readings.forget(place)
+    @remembered.forget(place)
     @siblings.start_reading(place)
   }
 
@@ -332,7 +332,7 @@ fn Stack.find_action(
       proof_only(visit),
       node,
       edit words,
-      edit @readings,
+      edit @remembered,
     )
     if cache.is_action(link) { return link }
   }
@@ -347,7 +347,14 @@ fn Stack.learn(edit self, automaton: Automaton, node: Node) -> Link {
 
   if @cache.bytes() > @cache_limit { @restart_cache(automaton) }
   parent = @top().row
-  @planner.make_plan(automaton, @cache.context(parent), node, @siblings, edit @readings, edit @kept)
+  @planner.make_plan(
+    automaton,
+    @cache.context(parent),
+    node,
+    @siblings,
+    edit @remembered,
+    edit @kept,
+  )
   proof {
     cache.stays_valid(@cache, automaton, (old @kept).legend(), @kept.legend())
     kept.knowing_preserves(old @kept, @kept, @frames.size)

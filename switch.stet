@@ -5,24 +5,22 @@ part proofs/switch
 
 import ./attribute { Attribute, Part, Subject, ValueTest, value_of }
 import ./automaton { StateId }
+import ./block_list { BlockIndex }
 import ./dictionary { Dictionary }
 import ./meaning
 import ./pattern { Move, Positions }
 import ./prefixes { Prefixes }
 import ./ranges { Ranges }
 import ./siblings { Locator, subject_of }
-import ./sorting
+import ./sorting { sorted_texts }
 
 pub type Symbol = u32
 
 // A move that tests a value or a position.
 pub data Test { source: StateId, move: read Move, target: StateId }
 
-// A long block list has a lookup of its own operands.
-data Branch { test: ValueTest, target: StateId, list: Lookup? }
-
-// A list of this many operands is as quick to go through.
-const max_scanned_size = 8
+// It only has an index if its test is a long block list.
+data Branch { test: ValueTest, target: StateId, index: BlockIndex? }
 
 // There's a target for each of the ranges.
 data PositionBranches { ranges: Ranges, targets: List<StateId> }
@@ -38,7 +36,7 @@ pub fn family_of(move: Move) -> Family {
 
 // A switch finds one word at a time, which can't settle these tests if it has other words too.
 fn stands_alone(test: ValueTest) -> Bool {
-  test.comparison is :has_any_word(_) or (test.comparison is :has_word(_) and test.is_negated)
+  test.part() == :word and (test.is_negated or test.comparison is :avoids(_))
 }
 
 // The symbol is 0 if the value is missing, and otherwise as below. Operands count from 1.
@@ -98,7 +96,8 @@ internal fn Switch.new(tests: [Test]) -> Switch {
     if test.wanted() is some(operand) {
       targets[first_symbol + operands.number_of(operand) - 1] = target
     } else {
-      others.push(Branch { test, target, list: lookup_of_list(test) })
+      index = if test.comparison is :avoids(blocked) { blocked.index() } else { none }
+      others.push(Branch { test, target, index })
     }
   }
 
@@ -134,7 +133,7 @@ fn operands_of(tests: [Test], first: ValueTest) -> List<Str> {
   for at, test in tests {
     invariant every done in 0..at {
       (if operand_of(checks[done].move) is some(operand) { operands.has(operand) })
-        and every operand in list_in(checks[done].move) { operands.has(operand) }
+        and every operand in blocked_by(checks[done].move) { operands.has(operand) }
     }
 
     invariant if first.part() is :word | :name { are_words_for(checks[..at], operands.keys()) }
@@ -142,42 +141,18 @@ fn operands_of(tests: [Test], first: ValueTest) -> List<Str> {
     prove checks[at].move == test.move
     :value(each) = test.move else never
     if each.operand() is some(operand) { operands.add(operand) }
-    operands.extend(each.comparison.list().map(operand => operand[..]))
+    operands.extend(each.comparison.blocked_operands().map(operand => operand[..]))
   }
 
   if first.part() == :prefix { sorted_texts(operands.keys()) } else { operands.keys() }
 }
 
-fn sorted_texts(take texts: List<Str>) -> List<Str> { sorting.sorted(texts, (a, b) => a < b) }
-
-// A list of words needs none, since it has a switch to itself.
-fn lookup_of_list(test: ValueTest) -> Lookup? {
-  claim if result is some(lookup) { is_lookup_of_list(lookup, test) }
-
-  list = test.comparison.list()
-  if list.size <= max_scanned_size { return none }
-
-  texts = Set.of(list.map(operand => operand[..])).keys()
-  match test.part() {
-    :whole => :value(Dictionary.new(texts))
-    :prefix => :prefix(Prefixes.new(sorted_texts(texts)))
-    :word | :name => none
-  }
-}
-
 fn Branch.passes(self, value: Str?) -> Bool {
-  proved require if @list is some(lookup) { is_lookup_of_list(lookup, @test) }
-  proved require @test.part() != :word
+  proved require @has_right_index() and @test.part() != :word
   claim result == meaning.value_passes(@test, value)
 
-  text = value else return @test.is_negated
-  is_listed = match @list {
-    some(:value(values)) => values.number_of(text) != 0
-    some(:prefix(prefixes)) => prefixes.longest_of(text) != 0
-    else => return @test.passes(value)
-  }
-
-  (is_listed != (@test.comparison is :differs_from_all(_))) != @test.is_negated
+  if @index is some(index) and value is some(text) { return not index.blocks(text) }
+  @test.passes(value)
 }
 
 fn of_positions(tests: [Test]) -> Switch {
@@ -538,13 +513,8 @@ fn Switch.find_others(
             or any done in 0..at { @others[done].target == check.target }))
     }
 
-    // The value isn't read again for a word that it mustn't have.
-    passes = if @lookup is :word(_) {
-      (symbol == 0) == branch.test.is_negated
-    } else {
-      branch.passes(value)
-    }
-
+    // These tests of words each stand alone, and ask for a value with none of the switch's words.
+    passes = if @lookup is :word(_) { symbol == 0 } else { branch.passes(value) }
     if passes { found.push(branch.target) }
   }
 }

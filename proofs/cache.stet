@@ -10,32 +10,32 @@ pub spec data Visit {
 }
 
 // What the nodes that come to a link have in common.
-pub spec data Trail { parent: Context, name: Int, is_bare: Bool, answers: List<Answer> }
+pub spec data CachePath { parent: Context, name: Int, is_bare: Bool, answers: List<Answer> }
 
-pub spec type Purpose = names(Context) | question(Trail, Question)
+pub spec type Purpose = names(Context) | question(CachePath, Question)
 
-spec data Lesson { trail: Trail, plan: Plan, action: Int }
+spec data Lesson { path: CachePath, plan: Plan, action: Int }
 
-spec fn Trail.fits(self, visit: Visit) -> Bool {
+spec fn CachePath.fits(self, visit: Visit) -> Bool {
   @parent == visit.parent
     and @name == visit.name
     and visit.sight.agrees_with(visit.automaton, @is_bare, @answers)
 }
 
 spec fn Lesson.is_sound(self, automaton: Automaton, legend: Legend) -> Bool {
-  @plan.answers == @trail.answers
-    and 0 <= @trail.name <= Number.max_value()
+  @plan.answers == @path.answers
+    and 0 <= @path.name <= Number.max_value()
     and @plan.is_well_formed(automaton, legend.states)
-    and @plan.has_script(automaton, @trail.parent.active, legend)
-    and @plan.is_sound(automaton, @trail.parent, Number(@trail.name), @trail.is_bare)
+    and @plan.has_script(automaton, @path.parent.active, legend)
+    and @plan.is_sound(automaton, @path.parent, Number(@path.name), @path.is_bare)
 }
 
-spec fn Cache.trail_to(self, row: Row, symbol: Size) -> Trail? {
+spec fn Cache.path_to(self, row: Row, symbol: Size) -> CachePath? {
   match try @purposes.get(row) {
-    :names(parent) => Trail { parent, name: symbol / 2, is_bare: symbol % 2 == 1, answers: [] }
-    :question(trail, question) => Trail {
-      ..trail,
-      answers: trail.answers + [Answer { question, symbol: try u32.of(symbol) }],
+    :names(parent) => CachePath { parent, name: symbol / 2, is_bare: symbol % 2 == 1, answers: [] }
+    :question(path, question) => CachePath {
+      ..path,
+      answers: path.answers + [Answer { question, symbol: try u32.of(symbol) }],
     }
   }
 }
@@ -128,19 +128,19 @@ spec fn Cache.has_links(self, automaton: Automaton) -> Bool {
 
 // A question's row comes after the row that leads to it, so links have no cycles.
 spec fn Cache.is_link_from(self, automaton: Automaton, row: Row, symbol: Size, link: Link) -> Bool {
-  trail = @trail_to(row, symbol) else return false
+  path = @path_to(row, symbol) else return false
   if is_action(link) {
-    return any lesson in @lessons { lesson.action == link / 4 and lesson.trail == trail }
+    return any lesson in @lessons { lesson.action == link / 4 and lesson.path == path }
   }
 
-  link / 4 > row and @asked_at(automaton, link) == trail
+  link / 4 > row and @asked_at(automaton, link) == path
 }
 
-spec fn Cache.asked_at(self, automaton: Automaton, link: Link) -> Trail? {
-  :question(trail, question) = try @purposes.get(link / 4) else return none
+spec fn Cache.asked_at(self, automaton: Automaton, link: Link) -> CachePath? {
+  :question(path, question) = try @purposes.get(link / 4) else return none
   asked = try automaton.switches.get(question.switch)
   if link % 4 == (if asked.tests_values() { value_question_kind } else { other_question_kind }) {
-    trail
+    path
   } else {
     none
   }
@@ -157,16 +157,16 @@ spec fn Cache.has_lessons(self, automaton: Automaton, legend: Legend) -> Bool {
 // Whether a node may take a link.
 pub spec fn Cache.suits(self, link: Link, visit: Visit) -> Bool {
   if is_action(link) {
-    return any lesson in @lessons { lesson.action == link / 4 and lesson.trail.fits(visit) }
+    return any lesson in @lessons { lesson.action == link / 4 and lesson.path.fits(visit) }
   }
 
-  link == no_link or (@asked_at(visit.automaton, link) is some(trail) and trail.fits(visit))
+  link == no_link or (@asked_at(visit.automaton, link) is some(path) and path.fits(visit))
 }
 
 pub spec fn Cache.plan_at(self, link: Link, visit: Visit) -> Plan {
   opaque
 
-  at = @lessons.find_where(lesson => lesson.action == link / 4 and lesson.trail.fits(visit))
+  at = @lessons.find_where(lesson => lesson.action == link / 4 and lesson.path.fits(visit))
     else return Plan {}
   @lessons[at].plan
 }
@@ -203,14 +203,14 @@ pub proof fn stays_valid(cache: Cache, automaton: Automaton, before: Legend, leg
   claim cache.is_valid(automaton, legend)
 
   prove every lesson in cache.lessons {
-    lesson.plan.has_script(automaton, lesson.trail.parent.active, legend)
+    lesson.plan.has_script(automaton, lesson.path.parent.active, legend)
   }
 }
 
 proof fn follows_an_answer(cache: Cache, row: Row, symbol: u32, visit: Visit) {
   require cache.has_links(visit.automaton)
-  require cache.purposes.get(row) is some(:question(trail, question))
-    and trail.fits(visit)
+  require cache.purposes.get(row) is some(:question(path, question))
+    and path.fits(visit)
     and visit.sight.gives(visit.automaton, Answer { question, symbol })
 
   spec link = cache.rows.links.get((row, symbol)) else no_link

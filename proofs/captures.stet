@@ -123,11 +123,11 @@ spec fn are_filled(sheets: [MapEntry<Shape?, Sheet>], history: [Record], names: 
     and sheets.size > long_sheet
     and sheets[0].key == empty_shape
     and every at, entry in sheets {
-      Sheet { map, sources, chain, .. } = entry.value
+      Sheet { map, origins, chain, .. } = entry.value
       0 <= chain.serial < history.size
         and history[chain.serial].chain == chain
         and (chain == empty_chain or chain.sheet == at)
-        and shows_all(map, sources, history[chain.serial].all, history, names)
+        and shows_all(map, origins, history[chain.serial].all, history, names)
     }
 }
 
@@ -147,28 +147,28 @@ spec fn have_same_keys(spares: Map<Int, Text?>, before: Map<Int, Text?>) -> Bool
 
 spec fn shows_all(
   map: Map<Text, Text>,
-  sources: [Source],
+  origins: [Origin],
   all: [Captured],
   history: [Record],
   names: [Text],
 ) -> Bool {
   map.size == all.size
-    and sources.size == all.size
-    and every at in 0..all.size { shows_one(map, sources, all, at, history, names) }
+    and origins.size == all.size
+    and every at in 0..all.size { shows_one(map, origins, all, at, history, names) }
 }
 
 spec fn shows_one(
   map: Map<Text, Text>,
-  sources: [Source],
+  origins: [Origin],
   all: [Captured],
   at: Int,
   history: [Record],
   names: [Text],
 ) -> Bool {
-  0 <= at < min(map.size, min(sources.size, all.size))
+  0 <= at < min(map.size, min(origins.size, all.size))
     and map.entry_list()[at].key == all[at].name
     and map.entry_list()[at].value == all[at].value
-    and names.get(sources[at].name) == all[at].name
-    and 0 <= sources[at].serial < history.size
-    and history[sources[at].serial].all == all[..at + 1]
+    and names.get(origins[at].name) == all[at].name
+    and 0 <= origins[at].serial < history.size
+    and history[origins[at].serial].all == all[..at + 1]
 }

@@ -124,7 +124,7 @@ pub spec fn taken(
 
 pub spec fn Kept.can_run(self, automaton: Automaton, plan: Plan, above: [Reached]) -> Bool {
   plan.has_loads(automaton, above, @legend())
-    and plan.script.kept <= plan.recipes.size
+    and plan.script.handed_down <= plan.recipes.size
     and (every counter in plan.counters() { counter < @counts.states.size })
     and every reached in above { -@registers.size <= reached.register }
 }
@@ -137,8 +137,8 @@ pub spec fn Kept.has_made(
   making: Making,
 ) -> Bool {
   base = making.contents.size
-  plan.script.kept <= plan.recipes.size
-    and @registers.size == base + plan.script.kept
+  plan.script.handed_down <= plan.recipes.size
+    and @registers.size == base + plan.script.handed_down
     and (every at in 0..base { @held_in(at) == making.contents[at] })
     and (every at in base..@registers.size {
       @held_in(at) == making.chain_for(plan.recipes[at - base])

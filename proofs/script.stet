@@ -105,11 +105,12 @@ pub spec fn Plan.has_loads(self, automaton: Automaton, above: [Reached], legend:
 }
 
 pub spec fn Plan.has_next_registers(self, above: [Reached]) -> Bool {
-  @script.kept <= @recipes.size
+  @script.handed_down <= @recipes.size
     and @wanted.size == @next.active.size
     and every at, reached in @next.active {
-      register = reached.register + @script.kept
-      is_register(above, register, @script.kept) and recipe_at(@recipes, register) == @wanted[at]
+      register = reached.register + @script.handed_down
+      is_register(above, register, @script.handed_down)
+        and recipe_at(@recipes, register) == @wanted[at]
     }
 }
 

@@ -48,7 +48,7 @@ pub spec fn Stack.is_valid(self, automaton: Automaton) -> Bool {
   @cache.is_valid(automaton, @kept.legend())
     and @cache.footprint() <= @cache_limit + cache.plan_bytes(automaton.states.size)
     and @kept.is_for(automaton)
-    and @readings.are_for(automaton, @siblings)
+    and @remembered.are_for(automaton, @siblings)
     and (every at, frame in @frames {
       frame.agrees_with(automaton, @plans[at], @snapshots[at])
         and @cache.stands_for(frame.row, @plans[at].next)

@@ -95,7 +95,7 @@ pub spec fn Switch.selects(self, symbol: Int, move: Move) -> Bool {
   }
 
   :value(test) = move else return false
-  if symbol == 0 { return test.is_negated }
+  if symbol == 0 { return meaning.value_passes(test, none) }
 
   texts = texts_of(@lookup)
   at = symbol - first_symbol_of(@lookup)
@@ -106,10 +106,12 @@ pub spec fn Switch.selects(self, symbol: Int, move: Move) -> Bool {
     :equals(text) | :has_word(text) => is_listed and texts[at] == text
     :differs(text) => not (is_listed and texts[at] == text)
     :starts_with(prefix) => is_listed and meaning.starts_with(texts[at], prefix)
-    :equals_any(list) | :has_any_word(list) => is_listed and list.has(texts[at])
-    :differs_from_all(list) => not (is_listed and list.has(texts[at]))
-    :starts_with_any(list) => is_listed
-      and any prefix in list { meaning.starts_with(texts[at], prefix) }
+    :avoids(blocked) => not is_listed
+      or not if blocked.exclusion is :not_prefix {
+        any prefix in blocked.operands { meaning.starts_with(texts[at], prefix) }
+      } else {
+        blocked.operands.has(texts[at])
+      }
   }
 }
 
@@ -222,12 +224,8 @@ spec fn operand_of(move: Move) -> Text? {
   }
 }
 
-spec fn list_in(move: Move) -> [Text] {
-  :value(test) = move else return []
-  match test.comparison {
-    :equals_any(all) | :differs_from_all(all) | :starts_with_any(all) | :has_any_word(all) => all
-    else => []
-  }
+spec fn blocked_by(move: Move) -> [Text] {
+  if move is :value(test) and test.comparison is :avoids(blocked) { blocked.operands } else { [] }
 }
 
 spec fn wanted_by(move: Move) -> Text? {
@@ -294,23 +292,19 @@ spec fn is_alone(move: Move) -> Bool { move is :value(test) and stands_alone(tes
 spec fn has_operands(checks: [Check], texts: [Str]) -> Bool {
   every check in checks {
     (if operand_of(check.move) is some(operand) { texts.has(operand) })
-      and every operand in list_in(check.move) { texts.has(operand) }
+      and every operand in blocked_by(check.move) { texts.has(operand) }
   }
 }
 
-spec fn is_lookup_of_list(lookup: Lookup, test: ValueTest) -> Bool {
-  (list, texts) = (list_in(:value(test)), texts_of(lookup))
-  list.size > 0
-    and lookup is :value(_) | :prefix(_)
-    and suits(:value(test), test.subject, lookup)
-    and (every operand in list { texts.has(operand) })
-    and every text in texts { list.has(text) }
+spec fn Branch.has_right_index(self) -> Bool {
+  index = @index else return true
+  @test.comparison is :avoids(blocked) and index.is_of(blocked)
 }
 
-// The words are those of the one test's list, or else there's one for each test.
+// The words are those of the one test's block list, or else there's one for each test.
 spec fn are_words_for(checks: [Check], texts: [Str]) -> Bool {
-  if checks.size == 1 and list_in(checks[0].move).size > 0 {
-    return every text in texts { list_in(checks[0].move).has(text) }
+  if checks.size == 1 and blocked_by(checks[0].move).size > 0 {
+    return every text in texts { blocked_by(checks[0].move).has(text) }
   }
 
   texts.size == checks.size
@@ -353,9 +347,7 @@ spec fn has_others(checks: [Check], count: Int, others: [Branch]) -> Bool {
           and wanted_by(checks[at].move) is none
       }
     })
-    and (every branch in others {
-      if branch.list is some(lookup) { is_lookup_of_list(lookup, branch.test) }
-    })
+    and (every branch in others { branch.has_right_index() })
     and (every at in 0..count {
       wanted_by(checks[at].move) is not none
         or any branch in others { branch.target == checks[at].target }

@@ -2,7 +2,7 @@
 
 import random
 import ../captures { max_short_size }
-import ../readings { max_unremembered_size }
+import ../sibling_words { max_unremembered_size }
 import ../switch { max_reread_size }
 import ./comparison { any_depth_rule, expect_agreement }
 import ./generators {

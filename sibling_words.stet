@@ -9,7 +9,7 @@ import ./switch { Symbol }
 // In bytes. Reading a value of this size again costs little more than remembering its words would.
 pub const max_unremembered_size = 1024
 
-data Reading {
+data ValueWords {
   // Only those that the table asks siblings for, so that the table limits their number.
   words: Set<Text>,
 
@@ -18,19 +18,19 @@ data Reading {
   value: ProofOnly<List<u8>>,
 }
 
-// A reading is kept until another node is read at its place.
-pub type Readings { by_place: Map<Place, Reading> = Map() }
+// A value's words are kept until another node is read at its place.
+pub type SiblingWords { by_place: Map<Place, ValueWords> = Map() }
 
-pub fn Readings.new() -> Readings {
+pub fn SiblingWords.new() -> SiblingWords {
   claim every automaton: Automaton {
     every siblings: Siblings { result.are_for(automaton, siblings) }
   }
 
-  Readings {}
+  SiblingWords {}
 }
 
 // Does what `Switch.symbol_for` does, for a switch that tests the words of the value at a place.
-internal fn Readings.word_after(
+internal fn SiblingWords.word_after(
   edit self,
   automaton: Automaton,
   id: SwitchId,
@@ -47,15 +47,15 @@ internal fn Readings.word_after(
   claim every position: Int { automaton.switches[id].gives(result, value, after, position) }
 
   asked = automaton.switches[id]
-  edit reading = @by_place.get_or_insert_by(place, () => reading_of(value, automaton.words))
-  if not reading.by_switch.has(id) {
-    reading.by_switch[id] = asked.words_among(reading.words, proof_only(value))
+  edit known = @by_place.get_or_insert_by(place, () => words_of(value, automaton.words))
+  if not known.by_switch.has(id) {
+    known.by_switch[id] = asked.words_among(known.words, proof_only(value))
   }
 
-  asked.word_after(reading.by_switch[id], proof_only(value), after)
+  asked.word_after(known.by_switch[id], proof_only(value), after)
 }
 
-fn reading_of(value: Str, wanted: Dictionary) -> Reading {
+fn words_of(value: Str, wanted: Dictionary) -> ValueWords {
   claim result.value == value and result.by_switch.is_empty()
   claim switch.are_words_among(result.words, wanted.texts, value.word_list())
 
@@ -68,11 +68,11 @@ fn reading_of(value: Str, wanted: Dictionary) -> Reading {
     spec seen = seen + [word]
   }
 
-  Reading { words, value: proof_only(value) }
+  ValueWords { words, value: proof_only(value) }
 }
 
 // Call this when a node takes over a place.
-pub inline fn Readings.forget(edit self, place: Place) {
+pub inline fn SiblingWords.forget(edit self, place: Place) {
   claim @has_forgotten(old self, place)
 
   if not @by_place.is_empty() { @by_place.swap_remove(place) }
@@ -80,24 +80,24 @@ pub inline fn Readings.forget(edit self, place: Place) {
 
 // The rest is only for claims.
 
-// Whether each reading is of the value that its place has, if that has one or is about to.
-pub spec fn Readings.are_for(self, automaton: Automaton, siblings: Siblings) -> Bool {
-  every place, reading in @by_place {
-    reading.is_right(automaton)
+// Whether each entry is of the value that its place has, if that has one or is about to.
+pub spec fn SiblingWords.are_for(self, automaton: Automaton, siblings: Siblings) -> Bool {
+  every place, known in @by_place {
+    known.is_right(automaton)
       and siblings.reading != place
-      and if siblings.values.get(place) is some(value) { value == reading.value }
+      and if siblings.values.get(place) is some(value) { value == known.value }
   }
 }
 
-spec fn Reading.is_right(self, automaton: Automaton) -> Bool {
+spec fn ValueWords.is_right(self, automaton: Automaton) -> Bool {
   switch.are_words_among(@words, automaton.words.texts, @value.word_list())
     and every id, numbers in @by_switch {
       id < automaton.switches.size and automaton.switches[id].are_words_in(numbers, @value)
     }
 }
 
-pub spec fn Readings.has_forgotten(self, before: Readings, place: Place) -> Bool {
-  every other, reading in @by_place {
-    other != place and before.by_place.get(other) is some(was) and identical(reading, was)
+pub spec fn SiblingWords.has_forgotten(self, before: SiblingWords, place: Place) -> Bool {
+  every other, known in @by_place {
+    other != place and before.by_place.get(other) is some(was) and identical(known, was)
   }
 }

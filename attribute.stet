@@ -22,7 +22,7 @@ pub type Comparison =
   | avoids(BlockList)
 
 // What a test looks at: some of a value, or an attribute's name.
-pub type Part = whole | prefix | word | name
+pub type Part = whole | prefix | word | attribute_name
 
 pub data ValueTest { subject: Subject, comparison: Comparison, is_negated: Bool = false }
   where not (is_negated and comparison is :avoids(_))
@@ -59,7 +59,11 @@ pub fn ValueTest.wanted(self) -> Str? {
 }
 
 pub fn ValueTest.operand(self) -> Str? {
-  if @part() == :name and @subject is :attribute(name) { name } else { @comparison.operand() }
+  if @part() == :attribute_name and @subject is :attribute(name) {
+    name
+  } else {
+    @comparison.operand()
+  }
 }
 
 pub fn ValueTest.part(self) -> Part {
@@ -72,7 +76,7 @@ pub fn ValueTest.part(self) -> Part {
       :not_prefix => :prefix
       :not_word => :word
     }
-    :present => if @subject is :attribute(_) and not @is_negated { :name } else { :whole }
+    :present => if @subject is :attribute(_) and not @is_negated { :attribute_name } else { :whole }
   }
 }
 

@@ -469,7 +469,7 @@ fn words_of_siblings(switches: [Switch]) -> Dictionary {
   for at, asked in switches {
     invariant have_words_in(switches[..at], words.keys())
 
-    if asked.locator is :before(_) { words.extend(asked.words) }
+    if asked.locator is some(:before(_)) { words.extend(asked.words) }
   }
 
   Dictionary.new(words.keys())

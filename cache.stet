@@ -10,7 +10,7 @@ import ./automaton { Automaton, RuleId }
 import ./counts { Counter, Counts }
 import ./dictionary { Number }
 import ./kept { Legend }
-import ./planner { Answer, Context, FoundWords, Node, Plan, Question, Register, Script, Sight }
+import ./planner { Answer, Context, FoundTerms, Node, Plan, Question, Register, Script, Sight }
 import ./sibling_words { SiblingWords }
 import ./rows { Link, Row, Rows, no_link }
 import ./siblings { Siblings }
@@ -20,16 +20,16 @@ pub const no_row: Row = 0
 
 // The kinds of link.
 const action_kind: Link = 0
-const value_question_kind: Link = 1
+const whole_attribute_kind: Link = 1
 const other_question_kind: Link = 2
 
 pub fn is_action(link: Link) -> Bool { link % 4 == action_kind }
 
 pub fn is_question(link: Link) -> Bool {
-  link % 4 == other_question_kind or is_value_question(link)
+  link % 4 == other_question_kind or asks_whole_attribute(link)
 }
 
-pub fn is_value_question(link: Link) -> Bool { link % 4 == value_question_kind }
+pub fn asks_whole_attribute(link: Link) -> Bool { link % 4 == whole_attribute_kind }
 
 // A position in `Cache.scripts`, counting from 1. It's 0 for a script that does nothing.
 pub type ScriptId = u32
@@ -95,7 +95,7 @@ internal inline fn Cache.follow_name(self, row: Row, visit: ProofOnly<Visit>, no
 // A node with no attributes has a link of its own, which leads past all the questions about them.
 fn first_symbol(node: Node) -> Size { 2 * Int(node.name) + Int(node.attributes.is_empty()) }
 
-internal inline fn Cache.follow_value(
+internal inline fn Cache.follow_whole_attribute(
   self,
   automaton: Automaton,
   link: Link,
@@ -103,11 +103,11 @@ internal inline fn Cache.follow_value(
   node: Node,
 ) -> Link {
   proved require @is_ready_for(visit, node) and identical(automaton, visit.automaton)
-  proved require is_value_question(link) and @suits(link, visit)
+  proved require asks_whole_attribute(link) and @suits(link, visit)
   claim @suits(result, visit)
 
   row = link / 4
-  symbol = automaton.switches[@rows.id(row)].value_symbol(node.attributes)
+  symbol = automaton.switches[@rows.id(row)].whole_attribute_symbol(node.attributes)
   proof follows_an_answer(self, row, symbol, visit)
   @rows.link(row, symbol)
 }
@@ -121,21 +121,21 @@ internal inline fn Cache.follow(
   siblings: Siblings,
   visit: ProofOnly<Visit>,
   node: Node,
-  edit words: FoundWords,
+  edit found_terms: FoundTerms,
   edit remembered: SiblingWords,
 ) -> Link {
   proved require @is_ready_for(visit, node) and identical(automaton, visit.automaton)
   proved require counts.states == visit.legend.states
     and node.is_seen_by(automaton, counts, siblings)
   proved require is_question(link) and @suits(link, visit)
-  proved require words.are_for(automaton, node.sight)
+  proved require found_terms.are_for(automaton, node.sight)
   proved require automaton.has_words() and remembered.are_for(automaton, siblings)
   claim @suits(result, visit) and (not is_question(result) or result / 4 > link / 4)
-  claim words.are_for(automaton, node.sight) and remembered.are_for(automaton, siblings)
+  claim found_terms.are_for(automaton, node.sight) and remembered.are_for(automaton, siblings)
 
   row = link / 4
   question = Question { switch: @rows.id(row), argument: @rows.argument(row) }
-  symbol = question.symbol(automaton, counts, siblings, node, edit words, edit remembered)
+  symbol = question.symbol(automaton, counts, siblings, node, edit found_terms, edit remembered)
   proof follows_an_answer(self, row, symbol, visit)
   @rows.link(row, symbol)
 }
@@ -279,7 +279,7 @@ fn Cache.question_row(
   proof keeps_its_links(old self, self, automaton, legend)
 
   spec unlinked = self
-  kind = if asked.tests_values() { value_question_kind } else { other_question_kind }
+  kind = if asked.tests_whole_attribute() { whole_attribute_kind } else { other_question_kind }
   @rows.set_link(row, symbol, 4 * added + kind)
   proof takes_a_link(unlinked, self, automaton, legend, row, symbol, 4 * added + kind)
   added

@@ -15,9 +15,10 @@ import ./dictionary { Number }
 import ./kept { Kept, Legend }
 import ./meaning
 import ./pattern { goes_down }
-import ./sibling_words { SiblingWords, max_unremembered_size }
+import ./sibling_words { SiblingWords }
 import ./siblings { Place, Siblings, subject_of }
-import ./switch { Symbol, max_reread_attributes }
+import ./switch { Symbol }
+import ./terms { Terms, attribute_names }
 
 // Chains of captures are held in a stack of registers, so that a plan can refer to them without
 // knowing their values. This counts from the stack's end as it is before the node: -1 is the last
@@ -35,8 +36,7 @@ pub data Context {
   active: List<Reached>,
 }
 
-// A use of a switch. The argument is the counter for positions, and the last symbol for words
-// and names.
+// A use of a switch. The argument is the counter for positions, and the last symbol for terms.
 pub data Question { switch: SwitchId, argument: u32 }
 pub data Answer { question: Question, symbol: Symbol }
 
@@ -75,9 +75,8 @@ pub data Plan {
 
 pub data Node { name: Number, attributes: [Attribute], depth: Size, sight: ProofOnly<Sight> }
 
-// A switch is asked again for each of its words or names that a node has. So that a long value or
-// many attributes aren't read each time, this lists them. It's only good for one node.
-pub data FoundWords { by_switch: Map<SwitchId, List<Symbol>> = Map() }
+// What `Switch.terms_in` gives for one node, for each switch whose search is `:once_for_the_node`.
+pub data FoundTerms { by_switch: Map<SwitchId, List<Symbol>> = Map() }
 
 // A capture that the node passed, which is only made if something turns out to need it.
 data Offer { onto: Register, id: CaptureId, counter: Counter }
@@ -140,27 +139,25 @@ internal inline fn Question.symbol(
   counts: Counts,
   siblings: Siblings,
   node: Node,
-  edit words: FoundWords,
+  edit found_terms: FoundTerms,
   edit remembered: SiblingWords,
 ) -> Symbol {
   proved require automaton.has_switches()
     and @is_valid(automaton, counts.states)
     and node.is_seen_by(automaton, counts, siblings)
-  proved require words.are_for(automaton, node.sight)
+  proved require found_terms.are_for(automaton, node.sight)
   proved require automaton.has_words() and remembered.are_for(automaton, siblings)
-  claim words.are_for(automaton, node.sight) and remembered.are_for(automaton, siblings)
+  claim found_terms.are_for(automaton, node.sight) and remembered.are_for(automaton, siblings)
   claim result < automaton.switches[@switch].symbol_count()
   claim node.sight.gives(automaton, Answer { question: self, symbol: result })
 
   asked = automaton.switches[@switch]
-  if asked.tests_values() {
-    asked.value_symbol(node.attributes)
+  if asked.tests_whole_attribute() {
+    asked.whole_attribute_symbol(node.attributes)
   } else if asked.tests_positions() {
     asked.position_symbol(counts.next_position(@argument, node.depth))
-  } else if asked.tests_names() {
-    @name_symbol(automaton, node.attributes, node.sight, edit words)
-  } else if asked.locator is :attribute(name) and @argument == 0 {
-    asked.symbol_for(value_of(node.attributes, name), 0)
+  } else if asked.locator is some(:attribute(name)) and @argument == 0 {
+    asked.symbol_for(value_of(node.attributes, name))
   } else {
     @other_symbol(
       automaton,
@@ -168,34 +165,14 @@ internal inline fn Question.symbol(
       node.attributes,
       node.depth,
       node.sight,
-      edit words,
+      edit found_terms,
       edit remembered,
     )
   }
 }
 
-fn Question.name_symbol(
-  self,
-  automaton: Automaton,
-  attributes: [Attribute],
-  sight: ProofOnly<Sight>,
-  edit words: FoundWords,
-) -> Symbol {
-  proved require @switch < automaton.switches.size and automaton.switches[@switch].tests_names()
-  proved require words.are_for(automaton, sight) and sight.attributes == attributes
-  claim words.are_for(automaton, sight) and result < automaton.switches[@switch].symbol_count()
-  claim automaton.switches[@switch].gives_name(result, attributes, @argument)
-
-  asked = automaton.switches[@switch]
-  if @argument == 0 or attributes.size <= max_reread_attributes {
-    return asked.name_symbol(attributes, @argument)
-  }
-
-  numbers = words.by_switch.get_or_insert_by(@switch, () => asked.names_in(attributes))
-  asked.name_after(numbers, proof_only(attributes), @argument)
-}
-
-// Answers a question about a sibling, or about a later word. Inlining this would slow the others.
+// Answers a question about a sibling, a later word or attributes' names. Inlining this would slow
+// the others.
 fn Question.other_symbol(
   self,
   automaton: Automaton,
@@ -203,38 +180,70 @@ fn Question.other_symbol(
   attributes: [Attribute],
   depth: Size,
   sight: ProofOnly<Sight>,
-  edit words: FoundWords,
+  edit found_terms: FoundTerms,
   edit remembered: SiblingWords,
 ) -> Symbol {
-  proved require @switch < automaton.switches.size and words.are_for(automaton, sight)
-  proved require not automaton.switches[@switch].tests_positions()
-  proved require not automaton.switches[@switch].tests_names()
+  proved require @switch < automaton.switches.size and found_terms.are_for(automaton, sight)
+  proved require @switch < automaton.owners.size
+    and not automaton.switches[@switch].tests_positions()
   proved require sight.is_of(attributes, siblings, depth)
   proved require automaton.has_words() and remembered.are_for(automaton, siblings)
-  claim words.are_for(automaton, sight) and remembered.are_for(automaton, siblings)
+  claim found_terms.are_for(automaton, sight) and remembered.are_for(automaton, siblings)
   claim result < automaton.switches[@switch].symbol_count()
-  claim every position: Int {
-    automaton.switches[@switch].gives(
-      result,
-      sight.value_for(automaton, @switch),
-      @argument,
-      position,
-    )
-  }
+  claim sight.gives(automaton, Answer { question: self, symbol: result })
 
   asked = automaton.switches[@switch]
-  value = siblings.find(automaton.names, asked.locator, attributes, depth)
-  if not asked.has_long_value(value) { return asked.symbol_for(value, @argument) }
+  match asked.locator {
+    none =>
+      @term_symbol(automaton, :names_of(attributes), none, sight, edit found_terms, edit remembered)
+    some(:attribute(name)) => {
+      value = value_of(attributes, name) else return 0
+      if not asked.tests_words() { return asked.symbol_for(value) }
+      @term_symbol(automaton, :words_of(value), none, sight, edit found_terms, edit remembered)
+    }
+    some(:before(name)) => {
+      place = Place { depth, name: automaton.names.number_of(name) }
+      value = siblings.values.get(place) else return 0
+      if not asked.tests_words() { return asked.symbol_for(value) }
+      @term_symbol(automaton, :words_of(value), place, sight, edit found_terms, edit remembered)
+    }
+  }
+}
 
-  if asked.locator is :before(name) and value is some(text) and text.size > max_unremembered_size {
-    place = Place { depth, name: automaton.names.number_of(name) }
-    return remembered.word_after(automaton, @switch, place, text, @argument, proof_only(siblings))
+// Finds a node's next term. There's a place if the terms are the words of the sibling there.
+inline fn Question.term_symbol(
+  self,
+  automaton: Automaton,
+  own: Terms,
+  place: Place?,
+  sight: ProofOnly<Sight>,
+  edit found_terms: FoundTerms,
+  edit remembered: SiblingWords,
+) -> Symbol {
+  proved require @switch < automaton.switches.size and automaton.switches[@switch].tests_terms()
+  proved require own.all() == sight.terms_for(automaton, @switch)
+    and found_terms.are_for(automaton, sight)
+  proved require automaton.has_words() and remembered.are_for(automaton, sight.siblings)
+  proved require if place is some(at) {
+    automaton.switches[@switch].locator is some(:before(_))
+      and own is :words_of(value)
+      and sight.siblings.values.get(at) == value
   }
 
-  if @argument == 0 { return asked.symbol_for(value, 0) }
+  claim found_terms.are_for(automaton, sight) and remembered.are_for(automaton, sight.siblings)
+  claim result < automaton.switches[@switch].symbol_count()
+  claim automaton.switches[@switch].gives_term(result, own.all(), @argument)
 
-  numbers = words.by_switch.get_or_insert_by(@switch, () => asked.words_in(value))
-  asked.word_after(numbers, proof_only(value), @argument)
+  asked = automaton.switches[@switch]
+  match own.search(@argument, place) {
+    :scan => asked.next_term(own, @argument)
+    :once_for_the_node => {
+      symbols = found_terms.by_switch.get_or_insert_by(@switch, () => asked.terms_in(own))
+      asked.term_after(symbols, proof_only(own.all()), @argument)
+    }
+    :once_for_the_value(at, value) =>
+      remembered.word_after(automaton, @switch, at, value, @argument, proof_only(sight.siblings))
+  }
 }
 
 internal fn Planner.make_plan(
@@ -259,7 +268,7 @@ internal fn Planner.make_plan(
 
   @plans_made += 1
   @begin(automaton, parent, node, proof_only(kept.counts.states))
-  var words = FoundWords {}
+  var found_terms = FoundTerms {}
 
   // Questions wait until nothing else is left, since a rule that's found may make them needless.
   // Only one move leads to each state, so none is visited twice, and no sibling is counted twice.
@@ -281,7 +290,7 @@ internal fn Planner.make_plan(
     if not @pending.is_empty() {
       @visit_next(automaton, parent, node, edit kept)
     } else if not @questions.is_empty() {
-      @ask_next(automaton, parent, node, kept.counts, siblings, edit words, edit remembered)
+      @ask_next(automaton, parent, node, kept.counts, siblings, edit found_terms, edit remembered)
     } else {
       break
     }
@@ -613,24 +622,25 @@ fn Planner.ask_next(
   node: Node,
   counts: Counts,
   siblings: Siblings,
-  edit words: FoundWords,
+  edit found_terms: FoundTerms,
   edit remembered: SiblingWords,
 ) {
   proved require automaton.is_valid() and node.is_seen_by(automaton, counts, siblings)
-  proved require words.are_for(automaton, node.sight) and remembered.are_for(automaton, siblings)
+  proved require found_terms.are_for(automaton, node.sight)
+    and remembered.are_for(automaton, siblings)
   proved require @pending.is_empty() and @questions.size > 0 and @is_paid_for()
   proved require @is_searching(automaton, parent, node, counts.states)
   proved require @has_registers(automaton, parent.active, counts.states)
   claim @is_searching(automaton, parent, node, counts.states)
   claim @has_registers(automaton, parent.active, counts.states)
   claim @is_paid_for()
-  claim words.are_for(automaton, node.sight) and remembered.are_for(automaton, siblings)
+  claim found_terms.are_for(automaton, node.sight) and remembered.are_for(automaton, siblings)
   claim @stages.count(stage => stage != :visited) == old @stages.count(stage => stage != :visited)
   claim 0 <= questions_left(automaton, @questions) < questions_left(automaton, old @questions)
 
   OpenQuestion { question, register } = @questions.pop() else never
   asked = automaton.switches[question.switch]
-  hoped_for = asked.next_word_target(question.argument) else asked.first_target
+  hoped_for = asked.next_term_target(question.argument) else asked.first_target
   if not automaton.matters(hoped_for, @plan.winner?.rule) {
     @stages = proof_only(after_giving_up(automaton, @stages, question))
     proof {
@@ -642,14 +652,20 @@ fn Planner.ask_next(
     return
   }
 
-  symbol = question.symbol(automaton, counts, siblings, node, edit words, edit remembered)
+  symbol = question.symbol(automaton, counts, siblings, node, edit found_terms, edit remembered)
   if not (asked.tests_attributes() and node.attributes.is_empty()) {
     @plan.answers.push(Answer { question, symbol })
   }
 
+  value = if asked.locator is some(locator) {
+    siblings.find(automaton.names, locator, node.attributes, node.depth)
+  } else {
+    none
+  }
+
   asked.find_targets(
     symbol,
-    siblings.find(automaton.names, asked.locator, node.attributes, node.depth),
+    value,
     proof_only(question.argument),
     proof_only(counts.reached(automaton.owners[question.switch], node.depth) + 1),
     edit @found,
@@ -657,7 +673,7 @@ fn Planner.ask_next(
 
   for state in @found { @pending.push(Reached { state, register }) }
 
-  if asked.next_word_target(symbol) is not none {
+  if asked.next_term_target(symbol) is not none {
     @questions.push(OpenQuestion { question: Question { ..question, argument: symbol }, register })
   }
 

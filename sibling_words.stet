@@ -6,14 +6,11 @@ import ./dictionary { Dictionary }
 import ./siblings { Place, Siblings }
 import ./switch { Symbol }
 
-// In bytes. Reading a value of this size again costs little more than remembering its words would.
-pub const max_unremembered_size = 1024
-
 data ValueWords {
   // Only those that the table asks siblings for, so that the table limits their number.
   words: Set<Text>,
 
-  // What `Switch.words_in` gives, for each switch that has asked.
+  // What `Switch.terms_in` gives, for each switch that has asked.
   by_switch: Map<SwitchId, List<Symbol>> = Map(),
   value: ProofOnly<List<u8>>,
 }
@@ -29,7 +26,7 @@ pub fn SiblingWords.new() -> SiblingWords {
   SiblingWords {}
 }
 
-// Does what `Switch.symbol_for` does, for a switch that tests the words of the value at a place.
+// Does what `Switch.next_term` does, for a switch that tests the words of the value at a place.
 internal fn SiblingWords.word_after(
   edit self,
   automaton: Automaton,
@@ -41,10 +38,10 @@ internal fn SiblingWords.word_after(
 ) -> Symbol {
   proved require automaton.has_words() and @are_for(automaton, siblings)
   proved require id < automaton.switches.size and automaton.switches[id].tests_words()
-  proved require automaton.switches[id].locator is :before(_)
+  proved require automaton.switches[id].locator is some(:before(_))
     and siblings.values.get(place) == value
   claim @are_for(automaton, siblings) and result < automaton.switches[id].symbol_count()
-  claim every position: Int { automaton.switches[id].gives(result, value, after, position) }
+  claim automaton.switches[id].gives_term(result, value.word_list(), after)
 
   asked = automaton.switches[id]
   edit known = @by_place.get_or_insert_by(place, () => words_of(value, automaton.words))
@@ -52,7 +49,7 @@ internal fn SiblingWords.word_after(
     known.by_switch[id] = asked.words_among(known.words, proof_only(value))
   }
 
-  asked.word_after(known.by_switch[id], proof_only(value), after)
+  asked.term_after(known.by_switch[id], proof_only(value.word_list()), after)
 }
 
 fn words_of(value: Str, wanted: Dictionary) -> ValueWords {
@@ -92,7 +89,8 @@ pub spec fn SiblingWords.are_for(self, automaton: Automaton, siblings: Siblings)
 spec fn ValueWords.is_right(self, automaton: Automaton) -> Bool {
   switch.are_words_among(@words, automaton.words.texts, @value.word_list())
     and every id, numbers in @by_switch {
-      id < automaton.switches.size and automaton.switches[id].are_words_in(numbers, @value)
+      id < automaton.switches.size
+        and automaton.switches[id].are_terms_in(numbers, @value.word_list())
     }
 }
 

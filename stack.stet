@@ -11,7 +11,7 @@ import ./counts { Counter, Counts }
 import ./dictionary { Number }
 import ./kept { Kept, Making, Snapshot }
 import ./meaning { Captured, PlainNode }
-import ./planner { FoundWords, Node, Plan, Planner, Reached, Sight }
+import ./planner { FoundTerms, Node, Plan, Planner, Reached, Sight }
 import ./sibling_words { SiblingWords }
 import ./rows { Link, Row, no_link }
 import ./siblings { Place, Siblings, are_within }
@@ -292,8 +292,8 @@ inline fn Stack.link_for(edit self, automaton: Automaton, node: Node) -> Link {
 
   spec visit = @visit_of(automaton, node)
   var link = @cache.follow_name(@top().row, proof_only(visit), node)
-  if cache.is_value_question(link) {
-    link = @cache.follow_value(automaton, link, proof_only(visit), node)
+  if cache.asks_whole_attribute(link) {
+    link = @cache.follow_whole_attribute(automaton, link, proof_only(visit), node)
   }
 
   if cache.is_action(link) {
@@ -318,7 +318,7 @@ fn Stack.find_action(
   claim @has_found(result, automaton, old self, opened)
 
   node = @node_for(automaton, name, attributes)
-  var link = start, words = FoundWords {}
+  var link = start, found_terms = FoundTerms {}
   while link != no_link {
     // The node gives all the answers that lead to this link.
     invariant not cache.is_action(link) and @cache.suits(link, visit)
@@ -331,7 +331,7 @@ fn Stack.find_action(
       @siblings,
       proof_only(visit),
       node,
-      edit words,
+      edit found_terms,
       edit @remembered,
     )
     if cache.is_action(link) { return link }

@@ -13,6 +13,7 @@ import ./prefixes { Prefixes }
 import ./ranges { Ranges }
 import ./siblings { Locator, subject_of }
 import ./sorting { sorted_texts }
+import ./terms { Terms, are_numbers_of, are_ordered_numbers_of, attribute_names, in_order, is_next }
 
 pub type Symbol = u32
 
@@ -26,11 +27,11 @@ data Branch { test: ValueTest, target: StateId, index: BlockIndex? }
 data PositionBranches { ranges: Ranges, targets: List<StateId> }
 
 // A state's tests share a switch if they're in the same family.
-pub type Family = value(Subject, Part) | alone(ValueTest) | name | position
+pub type Family = value(Subject, Part) | alone(ValueTest) | attribute_name | position
 
 pub fn family_of(move: Move) -> Family {
   :value(test) = move else return :position
-  if test.part() == :name { return :name }
+  if test.part() == :attribute_name { return :attribute_name }
   if stands_alone(test) { :alone(test) } else { :value(test.subject, test.part()) }
 }
 
@@ -44,12 +45,12 @@ type Lookup =
   | value(Dictionary)  // One more than the number of the operand that it equals.
   | prefix(Prefixes)  // The number of the longest operand that it starts with.
   | word(Dictionary)  // The lowest number of an operand that's one of its words.
-  | name(Dictionary)  // The same, of the names of the node's attributes. It has no one value.
+  | attribute_name(Dictionary)  // The same, of the names of the node's attributes.
   | position(ends: List<Int>, branches: PositionBranches)  // How many ends it's beyond.
 
 pub type Switch {
-  // Where to find the value that it tests, unless it tests positions.
-  pub readonly locator: Locator,
+  // Where to find the value that it tests, unless it tests positions or attributes' names.
+  pub readonly locator: Locator?,
   lookup: Lookup,
 
   // Where its most promising test leads.
@@ -69,7 +70,7 @@ pub type Switch {
 }
   claim @checks.size > 0 and @first_target == @checks[0].target
   claim has_one_place_for_each(@checks)
-  claim is_built_from(@checks, subject_of(@locator), @lookup, @targets, @others)
+  claim is_built_from(@checks, @locator, @lookup, @targets, @others)
   claim if @lookup is :word(listed) { @words == listed.texts }
 
 // The tests have to be of one family, with the most promising first. Words are numbered in that
@@ -105,11 +106,11 @@ internal fn Switch.new(tests: [Test]) -> Switch {
     :whole => :value(operands)
     :prefix => :prefix(Prefixes.new(texts))
     :word => :word(operands)
-    :name => :name(operands)
+    :attribute_name => :attribute_name(operands)
   }
 
   Switch {
-    locator: siblings.locator_for(first.subject),
+    locator: if kind == :attribute_name { none } else { siblings.locator_for(first.subject) },
     lookup,
     first_target: tests[0].target,
     targets,
@@ -126,7 +127,7 @@ fn operands_of(tests: [Test], first: ValueTest) -> List<Str> {
   proved require are_one_family(checks_of(tests)) and has_one_place_for_each(checks_of(tests))
   claim dictionary.are_distinct(result) and has_operands(checks_of(tests), result)
   claim if first.part() == :prefix { result.size > 0 and prefixes.are_in_order(result) }
-  claim if first.part() is :word | :name { are_words_for(checks_of(tests), result) }
+  claim if first.part() is :word | :attribute_name { are_words_for(checks_of(tests), result) }
 
   spec checks = checks_of(tests)
   var operands = Set<Str>()
@@ -136,7 +137,9 @@ fn operands_of(tests: [Test], first: ValueTest) -> List<Str> {
         and every operand in blocked_by(checks[done].move) { operands.has(operand) }
     }
 
-    invariant if first.part() is :word | :name { are_words_for(checks[..at], operands.keys()) }
+    invariant if first.part() is :word | :attribute_name {
+      are_words_for(checks[..at], operands.keys())
+    }
 
     prove checks[at].move == test.move
     :value(each) = test.move else never
@@ -178,7 +181,7 @@ fn of_positions(tests: [Test]) -> Switch {
 
   branches = PositionBranches { ranges: Ranges.new(all), targets: tests.map(test => test.target) }
   Switch {
-    locator: siblings.locator_for(:attribute("")),
+    locator: none,
     first_target: tests[0].target,
     targets: List<StateId?>.filled(ends.size + 1, none),
     lookup: :position(ends, branches),
@@ -195,17 +198,23 @@ pub fn Switch.symbol_count(self) -> Size {
 pub fn Switch.tests_positions(self) -> Bool { @lookup is :position(_, _) }
 
 pub fn Switch.tests_attributes(self) -> Bool {
-  not @tests_positions() and @locator is :attribute(_)
+  @locator is some(:attribute(_)) or @tests_attribute_names()
 }
 
-pub fn Switch.tests_names(self) -> Bool { @lookup is :name(_) }
+pub fn Switch.tests_attribute_names(self) -> Bool { @lookup is :attribute_name(_) }
+
+pub fn Switch.tests_words(self) -> Bool { @lookup is :word(_) }
+
+pub fn Switch.tests_terms(self) -> Bool { @tests_words() or @tests_attribute_names() }
 
 // Whether it looks up an attribute's whole value, which is what most switches do.
-pub fn Switch.tests_values(self) -> Bool { @lookup is :value(_) and @locator is :attribute(_) }
+pub fn Switch.tests_whole_attribute(self) -> Bool {
+  @lookup is :value(_) and @locator is some(:attribute(_))
+}
 
-internal inline fn Switch.value_symbol(self, attributes: [Attribute]) -> Symbol {
-  proved require @tests_values()
-  spec value = if @locator is :attribute(key) {
+internal inline fn Switch.whole_attribute_symbol(self, attributes: [Attribute]) -> Symbol {
+  proved require @tests_whole_attribute()
+  spec value = if @locator is some(:attribute(key)) {
     meaning.value_of(attributes, key.text)
   } else {
     none
@@ -217,7 +226,7 @@ internal inline fn Switch.value_symbol(self, attributes: [Attribute]) -> Symbol 
   }
 
   :value(values) = @lookup else never
-  :attribute(name) = @locator else never
+  some(:attribute(name)) = @locator else never
   values.number_of(value_of(attributes, name) else return 0) + 1
 }
 
@@ -230,129 +239,56 @@ internal inline fn Switch.position_symbol(self, position: Int) -> Symbol {
   Symbol(ends.partition_point(end => end < position))
 }
 
-// A value can have several of a switch's words. To find the next, pass the last symbol as `after`.
-internal inline fn Switch.symbol_for(self, value: Str?, after: Symbol) -> Symbol {
-  proved require not @tests_positions() and not @tests_names()
+// If it tests words, this finds the first.
+internal inline fn Switch.symbol_for(self, value: Str?) -> Symbol {
+  proved require @locator is not none
   claim result < @symbol_count()
-  claim every position: Int { @gives(result, value, after, position) }
+  claim every after: Symbol {
+    every position: Int {
+      @first_open(after) > 0 or @gives(result, value, after, position)
+    }
+  }
 
   text = value else return 0
   match @lookup {
     :value(values) => values.number_of(text) + 1
     :prefix(prefixes) => prefixes.longest_of(text)
-    :word(words) => next_word(words, text, after)
-    :name(_) | :position(_, _) => never
+    :word(_) => @next_term(:words_of(text), 0)
+    :attribute_name(_) | :position(_, _) => never
   }
 }
 
-fn next_word(words: Dictionary, value: Str, after: Symbol) -> Symbol {
-  claim is_next_word(result, words.texts, value.word_list(), after)
+// The words or the attributes' names that it looks for.
+inline fn Switch.listed_terms(self) -> read Dictionary {
+  proved require @tests_terms()
 
-  // Numbers up to `after` wrap to the top of the range, so that the least needs no branch.
-  var least_gap = Symbol.max_value()
-  spec var seen: [[u8]] = []
-  for word in value.words() {
-    invariant seen + _rest.remaining() == value.word_list()
-    invariant is_next_word(
-      if least_gap < words.texts.size - after { after + least_gap + 1 } else { 0 },
-      words.texts,
-      seen,
-      after,
-    )
-
-    least_gap = min(least_gap, words.number_of(word) -% after -% 1)
-    spec seen = seen + [word]
+  match @lookup {
+    :word(listed) | :attribute_name(listed) => listed
+    :value(_) | :prefix(_) | :position(_, _) => never
   }
-
-  if least_gap < words.size() - after { after + least_gap + 1 } else { 0 }
 }
 
-// As with words, pass the last symbol as `after` to find the next name.
-internal fn Switch.name_symbol(self, attributes: [Attribute], after: Symbol) -> Symbol {
-  proved require @tests_names()
-  claim result < @symbol_count() and @gives_name(result, attributes, after)
+// A node can have several of a switch's terms. To find the next, pass the last symbol as `after`.
+internal inline fn Switch.next_term(self, own: Terms, after: Symbol) -> Symbol {
+  proved require @tests_terms()
+  claim result < @symbol_count() and @gives_term(result, own.all(), after)
 
-  :name(names) = @lookup else never
-  var least: Symbol = 0
-  for at, (name, _) in attributes {
-    invariant is_next_word(least, names.texts, names_of(attributes[..at]), after)
-
-    number = names.number_of(name)
-    if number > after and (least == 0 or number < least) { least = number }
-  }
-
-  least
+  own.next_number(@listed_terms(), after)
 }
 
-// Looking up this many attributes again for each name costs less than listing their numbers.
-pub const max_reread_attributes = 8
+// Lists all the symbols that `next_term` would find, in order.
+internal fn Switch.terms_in(self, own: Terms) -> List<Symbol> {
+  proved require @tests_terms()
+  claim @are_terms_in(result, own.all())
 
-// Lists the numbers of the names that a node's attributes have, in order.
-internal fn Switch.names_in(self, attributes: [Attribute]) -> List<Symbol> {
-  proved require @tests_names()
-  claim @are_names_in(result, attributes)
-
-  :name(names) = @lookup else never
-  var numbers = List<Symbol>()
-  for at, (name, _) in attributes {
-    invariant are_numbers_of(numbers, names.texts, names_of(attributes[..at]))
-
-    number = names.number_of(name)
-    if number != 0 { numbers.push(number) }
-  }
-
-  in_order(numbers)
+  own.numbers(@listed_terms())
 }
 
-// Does what `name_symbol` does, given the list from `names_in`.
-internal fn Switch.name_after(
-  self,
-  numbers: [Symbol],
-  attributes: ProofOnly<List<Attribute>>,
-  after: Symbol,
-) -> Symbol {
-  proved require @are_names_in(numbers, attributes)
-  claim result < @symbol_count() and @gives_name(result, attributes, after)
-
-  number_after(numbers, after)
-}
-
-// In bytes. Reading a value of this size again for each word costs less than listing its words.
-pub const max_reread_size = 128
-
-// Whether it tests the words of a value that's too long to read again for each.
-pub fn Switch.has_long_value(self, value: Str?) -> Bool {
-  claim if result { @tests_words() }
-
-  @lookup is :word(_) and (value?.size else 0) > max_reread_size
-}
-
-// Lists the numbers of the words that a value has, in order.
-internal fn Switch.words_in(self, value: Str?) -> List<Symbol> {
-  proved require @tests_words()
-  claim @are_words_in(result, value)
-
-  :word(words) = @lookup else never
-  text = value else return []
-  var numbers = List<Symbol>()
-  spec var seen: [[u8]] = []
-  for word in text.words() {
-    invariant seen + _rest.remaining() == text.word_list()
-    invariant are_numbers_of(numbers, words.texts, seen)
-
-    number = words.number_of(word)
-    if number != 0 { numbers.push(number) }
-    spec seen = seen + [word]
-  }
-
-  in_order(numbers)
-}
-
-// Does what `words_in` does, given a set that has those of the value's words which it tests. It
+// Does what `terms_in` does, given a set that has those of the value's words which it tests. It
 // goes through that or its own words, whichever are fewer.
 internal fn Switch.words_among(self, found: Set<Text>, value: ProofOnly<List<u8>>) -> List<Symbol> {
   proved require @tests_words() and are_words_among(found, @words, value.word_list())
-  claim @are_words_in(result, value)
+  claim @are_terms_in(result, value.word_list())
 
   :word(listed) = @lookup else never
   common = if found.size < @words.size {
@@ -372,39 +308,28 @@ internal fn Switch.words_among(self, found: Set<Text>, value: ProofOnly<List<u8>
   in_order(numbers)
 }
 
-fn in_order(take numbers: List<Symbol>) -> List<Symbol> { sorting.sorted(numbers, (a, b) => a < b) }
-
-// Does what `symbol_for` does, given the list from `words_in`.
-internal fn Switch.word_after(
+// Does what `next_term` does, given the list from `terms_in`.
+internal fn Switch.term_after(
   self,
-  numbers: [Symbol],
-  value: ProofOnly<List<u8>?>,
+  symbols: [Symbol],
+  own: ProofOnly<List<List<u8>>>,
   after: Symbol,
 ) -> Symbol {
-  proved require @are_words_in(numbers, value)
-  claim result < @symbol_count()
-  claim every position: Int { @gives(result, value, after, position) }
+  proved require @are_terms_in(symbols, own)
+  claim result < @symbol_count() and @gives_term(result, own, after)
 
-  number_after(numbers, after)
+  symbols.get(symbols.partition_point(symbol => symbol <= after)) else 0
 }
 
-inline fn number_after(numbers: [Symbol], after: Symbol) -> Symbol {
-  numbers.get(numbers.partition_point(number => number <= after)) else 0
-}
-
-// If a node with this symbol could have a later word or name too, returns where the first leads.
-pub fn Switch.next_word_target(self, symbol: Symbol) -> StateId? {
+// If a node with this symbol could have a later term too, returns where the first leads.
+pub fn Switch.next_term_target(self, symbol: Symbol) -> StateId? {
   claim if @asks_again(symbol) {
     symbol < @checks.size and result == @checks[symbol].target
   } else {
     result is none
   }
 
-  if @lookup is :word(_) | :name(_) and symbol != 0 {
-    try @targets.get(Int(symbol) + 1)
-  } else {
-    none
-  }
+  if @tests_terms() and symbol != 0 { try @targets.get(Int(symbol) + 1) } else { none }
 }
 
 // Lists the target of each test that a node with this symbol passes.
@@ -429,7 +354,7 @@ internal fn Switch.find_targets(
       found = branches.ranges.having(first).map(at => branches.targets[at])
       return
     }
-    :name(_) => {
+    :attribute_name(_) => {
       if @targets[symbol] is some(target) { found.push(target) }
       return
     }
@@ -493,7 +418,9 @@ fn Switch.find_others(
   after: ProofOnly<Symbol>,
   edit found: List<StateId>,
 ) {
-  proved require not @tests_positions() and not @tests_names() and @first_open(after) < @checks.size
+  proved require not @tests_positions()
+    and not @tests_attribute_names()
+    and @first_open(after) < @checks.size
   proved require @gives(symbol, value, after, 1) and @has_found_wanted(found, symbol)
   claim are_targets(found, @checks)
   claim every check in @checks { found.has(check.target) == @selects(symbol, check.move) }

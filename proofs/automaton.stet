@@ -425,7 +425,7 @@ pub spec fn Automaton.has_words(self) -> Bool { have_words_in(@switches, @words.
 
 spec fn have_words_in(switches: [Switch], words: [Text]) -> Bool {
   every asked in switches {
-    asked.locator is :attribute(_) or every word in asked.words { words.has(word) }
+    asked.locator is not some(:before(_)) or every word in asked.words { words.has(word) }
   }
 }
 

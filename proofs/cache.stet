@@ -139,7 +139,8 @@ spec fn Cache.is_link_from(self, automaton: Automaton, row: Row, symbol: Size, l
 spec fn Cache.asked_at(self, automaton: Automaton, link: Link) -> CachePath? {
   :question(path, question) = try @purposes.get(link / 4) else return none
   asked = try automaton.switches.get(question.switch)
-  if link % 4 == (if asked.tests_values() { value_question_kind } else { other_question_kind }) {
+  if link % 4
+      == (if asked.tests_whole_attribute() { whole_attribute_kind } else { other_question_kind }) {
     path
   } else {
     none

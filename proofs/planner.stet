@@ -21,7 +21,17 @@ pub spec fn Sight.value_of(self, automaton: Automaton, subject: Subject) -> [u8]
 
 // The value that a switch tests.
 pub spec fn Sight.value_for(self, automaton: Automaton, switch: SwitchId) -> [u8]? {
-  @value_of(automaton, subject_of((try automaton.switches.get(switch)).locator))
+  @value_of(automaton, subject_of(try automaton.switches.get(switch)?.locator))
+}
+
+// The terms that a switch looks at, if it tests terms.
+spec fn Sight.terms_for(self, automaton: Automaton, switch: SwitchId) -> [[u8]] {
+  if automaton.switches.get(switch) is some(asked) and asked.tests_attribute_names() {
+    return attribute_names(@attributes)
+  }
+
+  value = @value_for(automaton, switch) else return []
+  value.word_list()
 }
 
 pub spec fn Node.is_seen_by(
@@ -40,14 +50,10 @@ pub spec fn Node.is_seen_by(
     }
 }
 
-pub spec fn FoundWords.are_for(self, automaton: Automaton, sight: Sight) -> Bool {
+pub spec fn FoundTerms.are_for(self, automaton: Automaton, sight: Sight) -> Bool {
   every id, numbers in @by_switch {
     id < automaton.switches.size
-      and if automaton.switches[id].tests_names() {
-        automaton.switches[id].are_names_in(numbers, sight.attributes)
-      } else {
-        automaton.switches[id].are_words_in(numbers, sight.value_for(automaton, id))
-      }
+      and automaton.switches[id].are_terms_in(numbers, sight.terms_for(automaton, id))
   }
 }
 
@@ -61,8 +67,8 @@ pub spec fn Sight.gives(self, automaton: Automaton, answer: Answer) -> Bool {
       argument,
       @position(Int(automaton.owners[switch])),
     )
-    and if automaton.switches[switch].tests_names() {
-      automaton.switches[switch].gives_name(answer.symbol, @attributes, argument)
+    and if automaton.switches[switch].tests_attribute_names() {
+      automaton.switches[switch].gives_term(answer.symbol, attribute_names(@attributes), argument)
     }
 }
 
@@ -860,9 +866,9 @@ proof fn answer_decides(automaton: Automaton, sight: Sight, answer: Answer) {
       asked.selects(answer.symbol, check.move) == sight.passes(automaton, Int(check.target))
     }
   } by {
-    if asked.tests_names() {
+    if asked.tests_attribute_names() {
       // Each of this switch's tests is of a different attribute.
-      switch.name_decides(asked, answer.symbol, sight.attributes, after, at)
+      switch.attribute_name_decides(asked, answer.symbol, sight.attributes, after, at)
     } else {
       switch.symbol_decides(
         asked,

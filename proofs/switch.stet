@@ -14,8 +14,8 @@ pub spec fn Switch.gives(self, symbol: Int, value: [u8]?, after: Int, position: 
       and (symbol == ends.size or position <= ends[symbol])
   }
 
-  // `gives_name` has the rest, since it doesn't depend on one value.
-  if @lookup is :name(names) {
+  // `gives_term` has the rest, since it doesn't depend on one value.
+  if @lookup is :attribute_name(names) {
     return symbol == 0 or 0 <= after < symbol <= names.texts.size
   }
 
@@ -23,47 +23,20 @@ pub spec fn Switch.gives(self, symbol: Int, value: [u8]?, after: Int, position: 
   match @lookup {
     :value(values) => dictionary.is_number_of(symbol - 1, text, values.texts)
     :prefix(tree) => prefixes.is_longest(symbol, text, tree.texts, tree.texts.size)
-    :word(words) => is_next_word(symbol, words.texts, text.word_list(), after)
-    :name(_) | :position(_, _) => false
+    :word(words) => is_next(symbol, words.texts, text.word_list(), after)
+    :attribute_name(_) | :position(_, _) => false
   }
 }
 
-pub spec fn Switch.gives_name(self, symbol: Int, attributes: [Attribute], after: Int) -> Bool {
-  @lookup is :name(names) and is_next_word(symbol, names.texts, names_of(attributes), after)
+// Whether a node that has these terms gets this symbol.
+pub spec fn Switch.gives_term(self, symbol: Int, own: [[u8]], after: Int) -> Bool {
+  @lookup is :word(_) | :attribute_name(_) and is_next(symbol, texts_of(@lookup), own, after)
 }
 
-spec fn names_of(attributes: [Attribute]) -> [[u8]] {
-  claim result.size == attributes.size
-  claim every at in 0..attributes.size { result[at] == attributes[at].0 }
-
-  attributes.map(attribute => attribute.0.bytes)
-}
-
-// Whether these are the numbers of the switch's names that some attributes have, in order.
-pub spec fn Switch.are_names_in(self, numbers: [Symbol], attributes: [Attribute]) -> Bool {
-  :name(names) = @lookup else return false
-  are_numbers_of(numbers, names.texts, names_of(attributes)) and every later in 0..numbers.size {
-    every at in 0..later { numbers[at] <= numbers[later] }
-  }
-}
-
-spec fn is_next_word(number: Int, listed: [[u8]], words: [[u8]], after: Int) -> Bool {
-  after >= 0
-    and (number == 0 or (after < number <= listed.size and words.has(listed[number - 1])))
-    and every at in after..(if number == 0 { listed.size } else { number - 1 }) {
-      not words.has(listed[at])
-    }
-}
-
-pub spec fn Switch.tests_words(self) -> Bool { @lookup is :word(_) }
-
-// Whether these are the numbers of the switch's words that a value has, in order.
-pub spec fn Switch.are_words_in(self, numbers: [Symbol], value: [u8]?) -> Bool {
-  :word(words) = @lookup else return false
-  text = value else return numbers.is_empty()
-  are_numbers_of(numbers, words.texts, text.word_list()) and every later in 0..numbers.size {
-    every at in 0..later { numbers[at] <= numbers[later] }
-  }
+// Whether these are the symbols of those of a node's terms that the switch has, in order.
+pub spec fn Switch.are_terms_in(self, symbols: [Symbol], own: [[u8]]) -> Bool {
+  @lookup is :word(_) | :attribute_name(_)
+    and are_ordered_numbers_of(symbols, texts_of(@lookup), own)
 }
 
 // Whether a set only has some of a value's words, and has all those that are wanted.
@@ -73,15 +46,6 @@ pub spec fn are_words_among(found: Set<Text>, wanted: [[u8]], words: [[u8]]) -> 
       any one in found { one == word }
     }
   }
-}
-
-spec fn are_numbers_of(numbers: [Symbol], listed: [[u8]], words: [[u8]]) -> Bool {
-  (every number in numbers { 0 < number <= listed.size and words.has(listed[number - 1]) })
-    and every at in 0..listed.size {
-      if words.has(listed[at]) {
-        any number in numbers { number == at + 1 }
-      }
-    }
 }
 
 // Whether a symbol says that a test has passed.
@@ -102,7 +66,7 @@ pub spec fn Switch.selects(self, symbol: Int, move: Move) -> Bool {
   is_listed = 0 <= at < texts.size
   test.is_negated != match test.comparison {
     :exists => true
-    :present => @lookup is not :name(_) or (is_listed and operand_of(move) == texts[at])
+    :present => @lookup is not :attribute_name(_) or (is_listed and operand_of(move) == texts[at])
     :equals(text) | :has_word(text) => is_listed and texts[at] == text
     :differs(text) => not (is_listed and texts[at] == text)
     :starts_with(prefix) => is_listed and meaning.starts_with(texts[at], prefix)
@@ -117,11 +81,11 @@ pub spec fn Switch.selects(self, symbol: Int, move: Move) -> Bool {
 
 // The first of the tests that are left to decide, when the last symbol was `after`.
 pub spec fn Switch.first_open(self, after: Int) -> Int {
-  if @lookup is :word(_) | :name(_) { after } else { 0 }
+  if @lookup is :word(_) | :attribute_name(_) { after } else { 0 }
 }
 
 pub spec fn Switch.asks_again(self, symbol: Int) -> Bool {
-  @lookup is :word(_) | :name(_) and 0 < symbol < @checks.size
+  @lookup is :word(_) | :attribute_name(_) and 0 < symbol < @checks.size
 }
 
 // A symbol decides each test as a plain comparison would, apart from the words that it leaves for
@@ -134,7 +98,9 @@ pub proof fn symbol_decides(
   position: Int,
   at: Int,
 ) {
-  require asked.gives(symbol, value, after, position), position >= 1, not asked.tests_names()
+  require asked.gives(symbol, value, after, position),
+    position >= 1,
+    not asked.tests_attribute_names()
   require asked.first_open(after) < asked.checks.size, 0 <= at < asked.checks.size
 
   spec move = asked.checks[at].move
@@ -156,15 +122,16 @@ pub proof fn symbol_decides(
   }
 }
 
-// So does the symbol for a name.
-pub proof fn name_decides(
+// So does the symbol for an attribute's name.
+pub proof fn attribute_name_decides(
   asked: Switch,
   symbol: Int,
   attributes: [Attribute],
   after: Int,
   at: Int,
 ) {
-  require asked.gives_name(symbol, attributes, after)
+  require asked.tests_attribute_names(),
+    asked.gives_term(symbol, attribute_names(attributes), after)
   require after < asked.checks.size, 0 <= at < asked.checks.size
 
   spec move = asked.checks[at].move
@@ -210,7 +177,7 @@ pub spec fn are_one_family(checks: [Check]) -> Bool {
 pub spec fn are_related(one: Move, other: Move) -> Bool {
   :value(test) = one else return one is :position(_) and other is :position(_)
   :value(first) = other else return false
-  (test.subject == first.subject or test.part() == :name)
+  (test.subject == first.subject or test.part() == :attribute_name)
     and test.part() == first.part()
     and (test == first or not (stands_alone(test) or stands_alone(first)))
 }
@@ -238,7 +205,7 @@ spec fn wanted_by(move: Move) -> Text? {
 
 spec fn texts_of(lookup: Lookup) -> [Text] {
   match lookup {
-    :value(listed) | :word(listed) | :name(listed) => listed.texts
+    :value(listed) | :word(listed) | :attribute_name(listed) => listed.texts
     :prefix(tree) => tree.texts
     :position(_, _) => []
   }
@@ -250,13 +217,14 @@ spec fn first_symbol_of(lookup: Lookup) -> Int {
 
 spec fn is_built_from(
   checks: [Check],
-  subject: Subject,
+  locator: Locator?,
   lookup: Lookup,
   targets: [StateId?],
   others: [Branch],
 ) -> Bool {
   if lookup is :position(ends, branches) {
-    return targets.size == ends.size + 1 <= Symbol.max_value()
+    return locator is none
+      and targets.size == ends.size + 1 <= Symbol.max_value()
       and branches.ranges.all.size == checks.size
       and branches.targets.size == checks.size
       and (every at, check in checks { branches.targets[at] == check.target })
@@ -268,22 +236,23 @@ spec fn is_built_from(
 
   texts = texts_of(lookup)
   targets.size == first_symbol_of(lookup) + texts.size <= 1 << 32
+    and (locator is none) == (lookup is :attribute_name(_))
     and (every check in checks {
-      suits(check.move, subject, lookup) and (checks.size == 1 or not is_alone(check.move))
+      suits(check.move, locator, lookup) and (checks.size == 1 or not is_alone(check.move))
     })
     and has_operands(checks, texts)
-    and (lookup is not :word(_) | :name(_) or are_words_for(checks, texts))
+    and (lookup is not :word(_) | :attribute_name(_) or are_words_for(checks, texts))
     and has_targets(checks, checks.size, texts, first_symbol_of(lookup), targets)
     and has_others(checks, checks.size, others)
 }
 
-spec fn suits(move: Move, subject: Subject, lookup: Lookup) -> Bool {
+spec fn suits(move: Move, locator: Locator?, lookup: Lookup) -> Bool {
   :value(test) = move else return false
-  (test.subject == subject or test.part() == :name) and match test.part() {
+  (if locator is some(own) { test.subject == subject_of(own) }) and match test.part() {
     :whole => lookup is :value(_)
     :prefix => lookup is :prefix(_)
     :word => lookup is :word(_)
-    :name => lookup is :name(_) and subject is :attribute(_)
+    :attribute_name => lookup is :attribute_name(_)
   }
 }
 

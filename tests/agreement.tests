@@ -2,8 +2,7 @@
 
 import random
 import ../captures { max_short_size }
-import ../sibling_words { max_unremembered_size }
-import ../switch { max_reread_size }
+import ../terms { max_scanned_size, max_unremembered_size }
 import ./comparison { any_depth_rule, expect_agreement }
 import ./generators {
   Event, crowded_rules, lengthen, modes, operators, pick, random_events, random_exclusion,
@@ -84,7 +83,7 @@ test "the words of long values are found as those of short ones are" (seed: u64)
   var rng = random.new(seed)
   for _ in 0..10 {
     var events = random_events(edit rng)
-    lengthen(edit events, edit rng, max_reread_size)
+    lengthen(edit events, edit rng, max_scanned_size)
     expect_agreement(crowded_rules(edit rng), events)
   }
 }

@@ -6,6 +6,7 @@ part proofs/automaton
 
 import ./captures { Shape, empty_shape }
 import ./dictionary { Dictionary, Number }
+import ./gates { Gate, Gates }
 import ./meaning { PlainRule }
 import ./pattern { Capture, Move, goes_down }
 import ./rewriting
@@ -46,8 +47,8 @@ pub data State {
   captures: List<(CaptureId, StateId)> = [],
   any_depth: StateId? = none,
 
-  // Whether it has any of `Automaton.gates` and `Automaton.early_gates`.
-  has_gates: Bool = false,
+  // Whether it has gates of each kind, in `Automaton.gates`.
+  has_late_gates: Bool = false,
   has_early_gates: Bool = false,
 
   // The state that the node's parent reached on the way here, from which the last step went down.
@@ -83,13 +84,7 @@ pub type Automaton {
   pub readonly names: Dictionary = Dictionary.new([]),
   children: Map<(StateId, Number), StateId> = Map(),
 
-  // Where each gate leads. A state's gates don't cost the nodes of other modes anything.
-  pub readonly gates: Map<(StateId, ModeId), StateId> = Map(),
-  early_gates: Map<StateId, Map<ModeId, StateId>> = Map(),
-
-  // The modes that have a rule which switches to another. No other mode is ever left on the way
-  // down.
-  pub readonly switching: Set<ModeId> = Set(),
+  pub readonly gates: Gates,
 
   // The words that are looked for in siblings' values.
   pub readonly words: Dictionary = Dictionary.new([]),
@@ -141,22 +136,6 @@ internal fn Automaton.child(self, source: StateId, name: Number) -> StateId? {
   @children.get((source, name))
 }
 
-// Lists where those of a state's early gates lead that a node in this mode has to follow.
-internal fn Automaton.past_early_gates(self, source: StateId, mode: ModeId) -> List<StateId> {
-  proved require has_early_gates(@states, @edges, @early_gates)
-  claim result.all_distinct(target => target)
-  claim every target in result { @is_open_gate(Int(target), Int(source), mode) }
-  claim every target in 1..@edges.size {
-    if @is_open_gate(target, Int(source), mode) {
-      any found in result { Int(found) == target }
-    }
-  }
-
-  by_mode = @early_gates.get(source) else return []
-  if @switching.has(mode) { return by_mode.values() }
-  if by_mode.get(mode) is some(target) { [target] } else { [] }
-}
-
 // The higher rank wins, and then the rule that was registered first.
 internal fn Automaton.beats(self, rule: RuleId, rival: RuleId?) -> Bool {
   proved require rule < @rules.size and (rival else rule) < @rules.size
@@ -177,7 +156,7 @@ internal fn Automaton.matters(self, id: StateId, best: RuleId?) -> Bool {
 
 // Holds what's only needed while rules are being added.
 pub type Builder {
-  pub readonly automaton: Automaton = Automaton {},
+  pub readonly automaton: Automaton,
   names: Map<Text, Number> = Map(),
 
   // Where tests and captures lead.
@@ -188,16 +167,19 @@ pub type Builder {
   shapes: Map<(Shape, Text), Shape> = Map(),
 }
 
-pub fn Builder.new() -> Builder {
+// The switching modes are those that will have a rule which switches to another.
+pub fn Builder.new(take switching: Set<ModeId>) -> Builder {
   claim result.is_valid() and result.automaton.rules.is_empty()
+  claim identical(result.automaton.gates.switching, switching)
 
-  Builder {}
+  Builder { automaton: Automaton { gates: Gates.new(switching) } }
 }
 
 // Adds the table's next rule.
 internal fn Builder.add(edit self, take moves: List<Move>, mode: ModeId, candidate: Candidate) {
   proved require @is_valid() and pattern.are_whole_steps(moves) and are_gated_for(moves, mode)
-  claim @is_valid()
+  proved require (candidate.next_mode else mode) == mode or @automaton.gates.switching.has(mode)
+  claim @is_valid() and identical(@automaton.gates.switching, old @automaton.gates.switching)
   claim @automaton.rules == old @automaton.rules + [candidate]
   claim @automaton.modes == old @automaton.modes + [mode]
   claim every rule in 0..old @automaton.rules.size {
@@ -209,7 +191,6 @@ internal fn Builder.add(edit self, take moves: List<Move>, mode: ModeId, candida
   rule = id_for(@automaton.rules.size)
   @automaton.rules.push(candidate)
   @automaton.modes = proof_only(@automaton.modes + [mode])
-  if candidate.next_mode is some(next) and next != mode { @automaton.switching.add(mode) }
 
   last_lasting = moves.find_last_where(lasts)
   var at = @automaton.start()
@@ -246,8 +227,10 @@ fn Builder.follow(
     and @automaton.has_lasting()
     and @automaton.has_ends()
   proved require @automaton.may_follow(source, move)
-  proved require if move is :gate(own) { own == mode and not is_lasting }
-  proved require if move is :early_gate(own) { own == mode }
+  proved require if move is :gate(gate) {
+    gate.mode == mode and (gate.kind == :early or not is_lasting)
+  }
+
   proved require rule < @automaton.rules.size and @automaton.modes[rule] == mode
   proved require Int(source) == 0 or @automaton.routes.has((source, rule))
   proved require if is_lasting or goes_down(move) or counts(move) {
@@ -281,8 +264,10 @@ fn Automaton.add_to_route(
   proved require @has_edges() and @has_routes() and @has_lasting() and @has_ends()
   proved require 0 < Int(target) < @edges.size and @edges[Int(target)].source == source
   proved require is_downward == goes_down(@edges[Int(target)].move)
-  proved require if @edges[Int(target)].move is :gate(own) { own == mode and not is_lasting }
-  proved require if @edges[Int(target)].move is :early_gate(own) { own == mode }
+  proved require if @edges[Int(target)].move is :gate(gate) {
+    gate.mode == mode and (gate.kind == :early or not is_lasting)
+  }
+
   proved require rule < @rules.size and @modes[rule] == mode
   proved require Int(source) == 0 or @routes.has((source, rule))
   proved require if is_lasting { @states[source].is_lasting }
@@ -374,14 +359,9 @@ fn Builder.target(
       known = @automaton.children.get_or_insert((source, number), fresh)
       if known != fresh { return known }
     }
-    :gate(own) => {
-      state.has_gates = true
-      known = @automaton.gates.get_or_insert((source, own), fresh)
-      if known != fresh { return known }
-    }
-    :early_gate(own) => {
-      state.has_early_gates = true
-      known = @automaton.early_gates.get_or_insert(source, Map()).get_or_insert(own, fresh)
+    :gate(gate) => {
+      if gate.kind == :early { state.has_early_gates = true } else { state.has_late_gates = true }
+      known = @automaton.gates.add(source, gate, fresh)
       if known != fresh { return known }
     }
     :value(_) | :position(_) | :capture(_) => {

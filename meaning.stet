@@ -60,7 +60,7 @@ pub spec fn matches(moves: [Move], ancestry: [Level]) -> Bool {
     :any_depth => matches(before, ancestry) or matches(moves, above)
     :child(name) => level.node.name == name and matches(before, above)
     :any_child => matches(before, above)
-    :value(_) | :position(_) | :capture(_) | :gate(_) | :early_gate(_) => {
+    :value(_) | :position(_) | :capture(_) | :gate(_) => {
       position = count_matches(before, above, level.earlier_siblings) + 1
       matches(before, ancestry) and passes(move, tested_by(move, level), position)
     }
@@ -95,7 +95,7 @@ pub spec fn captures(moves: [Move], ancestry: [Level]) -> [Captured] {
       captures(moves, above)
     }
     :child(_) | :any_child => captures(before, above)
-    :value(_) | :position(_) | :gate(_) | :early_gate(_) => captures(before, ancestry)
+    :value(_) | :position(_) | :gate(_) => captures(before, ancestry)
     :capture(capture) => {
       position = count_matches(before, above, level.earlier_siblings) + 1
       captures(before, ancestry) + captured_by(capture, level, position)
@@ -186,7 +186,7 @@ pub spec fn passes(move: Move, value: [u8]?, position: Int) -> Bool {
   match move {
     :value(test) => value_passes(test, value)
     :position(range) => range.first <= position <= (range.last else position)
-    :any_depth | :child(_) | :any_child | :capture(_) | :gate(_) | :early_gate(_) => true
+    :any_depth | :child(_) | :any_child | :capture(_) | :gate(_) => true
   }
 }
 

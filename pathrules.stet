@@ -110,13 +110,14 @@ pub fn RuleTable.new(take rules: List<Rule<Outcome>>) -> RuleTable<Outcome> fail
   modes = number_modes(rules)
   spec names = modes.entry_list().map(entry => entry.key)
   spec var plain: [PlainRule] = []
-  var builder = Builder.new(), outcomes = List<Outcome>(), mode_edges = List<(Int, Int)>()
-  switching = Set.of(rules.filter_map(rule => if switches(rule) { modes[rule.mode] } else { none }))
+  switching = switching_modes(rules, modes)
+  var builder = Builder.new(switching), outcomes = List<Outcome>(), mode_edges = List<(Int, Int)>()
   var rewriter = Rewriter.new(modes.size)
   outcomes.reserve_exact(rules.size)
   for index, rule in take rules {
     // The automaton has just the rules that have been read so far.
     invariant builder.is_valid() and builder.automaton.stands_for(plain, names)
+    invariant identical(builder.automaton.gates.switching, switching)
     invariant plain.size == index and outcomes.size == index
     invariant mode_edges.size == index and are_mode_edges(mode_edges, old rules, names)
 
@@ -130,11 +131,8 @@ pub fn RuleTable.new(take rules: List<Rule<Outcome>>) -> RuleTable<Outcome> fail
     }
 
     spec plain = plain + [plain_rule(rule, moves)]
-    builder.add(rewriter.rewrite(moves, mode, not switching.has(mode)), mode, Candidate {
-      rank: rule.rank,
-      next_mode,
-    })
-
+    rewritten = rewriter.rewrite(moves, mode, is_switching: switching.has(mode))
+    builder.add(rewritten, mode, Candidate { rank: rule.rank, next_mode })
     outcomes.push(rule.outcome)
     mode_edges.push((mode, next_mode else mode))
   }
@@ -152,6 +150,19 @@ pub fn RuleTable.new(take rules: List<Rule<Outcome>>) -> RuleTable<Outcome> fail
     rules: proof_only(plain),
     modes: proof_only(names),
   }
+}
+
+// The modes that have a rule which switches to another.
+fn switching_modes<Outcome: Owned + Copy>(
+  rules: [Rule<Outcome>],
+  modes: Map<Text, ModeId>,
+) -> Set<ModeId> {
+  proved require every rule in rules { modes.has(rule.mode) }
+  claim every rule in rules {
+    if switches(rule) { result.has(modes[rule.mode]) }
+  }
+
+  Set.of(rules.filter_map(rule => if switches(rule) { modes[rule.mode] } else { none }))
 }
 
 fn switches<Outcome: Owned + Copy>(rule: Rule<Outcome>) -> Bool {

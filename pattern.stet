@@ -3,6 +3,7 @@
 import scan { Scanner }
 import unicode
 import ./attribute { ValueTest, Comparison, Subject }
+import ./gates { Gate }
 
 // A step of a pattern is one or more moves. `//item` is `any_depth` and then `child("item")`.
 pub type Move =
@@ -12,10 +13,7 @@ pub type Move =
   | value(ValueTest)
   | position(Positions)
   | capture(Capture)  // Every node passes this, even one that has nothing to capture.
-  // Every node passes these too, which rewriting.stet adds. A gate is only followed in its mode,
-  // and an early gate also in any mode that switches.
-  | gate(mode: u32)
-  | early_gate(mode: u32)
+  | gate(Gate)        // Only rewriting.stet makes this, and every node passes it too.
 
 pub spec fn goes_down(move: Move) -> Bool { move is :child(_) | :any_child }
 
@@ -27,7 +25,7 @@ pub spec fn are_whole_steps(moves: [Move]) -> Bool {
 }
 
 pub spec fn has_no_gate(moves: [Move]) -> Bool {
-  every move in moves { move is not :gate(_) | :early_gate(_) }
+  every move in moves { move is not :gate(_) }
 }
 
 pub data Capture { name: Text, source: Source }

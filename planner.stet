@@ -12,6 +12,7 @@ import ./automaton {
 import ./captures { SheetId }
 import ./counts { Counter, Counts }
 import ./dictionary { Number }
+import ./gates { Gate }
 import ./kept { Kept, Legend }
 import ./meaning
 import ./pattern { goes_down }
@@ -518,7 +519,7 @@ fn open_questions(
   }
 }
 
-// Follows a state's moves that every node passes, apart from the gates of other modes.
+// Follows a state's moves that every node passes, apart from the gates that are shut.
 fn Planner.follow_moves(
   edit self,
   automaton: Automaton,
@@ -554,13 +555,13 @@ fn Planner.follow_moves(
 
   state = automaton.states[reached.state]
   if state.any_depth is some(next) { @pending.push(reached.moved_to(next)) }
-  if state.has_gates and automaton.gates.get((reached.state, mode)) is some(next) {
+  if state.has_late_gates and automaton.gates.past_late(reached.state, mode) is some(next) {
     @pending.push(reached.moved_to(next))
   }
 
   if state.has_early_gates {
-    gates = automaton.past_early_gates(reached.state, mode)
-    @pending.append(gates.map(next => reached.moved_to(next)))
+    targets = automaton.gates.past_early(reached.state, mode, automaton.edges)
+    @pending.append(targets.map(next => reached.moved_to(next)))
   }
 
   spec before = @pending

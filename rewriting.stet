@@ -1,11 +1,12 @@
 // Rewrites a pattern's moves into others that match the same nodes and capture the same values, and
-// that a matcher gets through with fewer questions.
+// that a matcher gets through with fewer questions. gates.stet says why its gates are safe.
 
 part proofs/rewriting
 
 import ./attribute { Subject, ValueTest }
 import ./automaton { ModeId, are_gated_for, lasts }
 import ./block_list { BlockList, Exclusion }
+import ./gates { Gate }
 import ./meaning { Level, captures, matches }
 import ./pattern { Move, are_whole_steps, goes_down, has_no_gate }
 
@@ -23,17 +24,19 @@ pub type Rewriter {
 // What a node pays for, however many of a step's rules have it.
 type Cost = lookup(Subject) | own_move(Move)
 
+// Every node pays for a step's common costs. Only the uncommon ones are worth rewriting.
+type Rarity = common | uncommon
+
 // Paying this many costs is about as quick as avoiding them.
 const max_common_costs = 8
 
 pub fn Rewriter.new(mode_count: Size) -> Rewriter { Rewriter { has_modes: mode_count > 1 } }
 
-// A mode is final if none of its rules switches to another.
 internal fn Rewriter.rewrite(
   edit self,
   take moves: List<Move>,
   mode: ModeId,
-  is_final: Bool,
+  is_switching: Bool,
 ) -> List<Move> {
   proved require are_whole_steps(moves) and has_no_gate(moves)
   claim are_whole_steps(result) and are_gated_for(result, mode) and are_alike(moves, result)
@@ -42,19 +45,15 @@ internal fn Rewriter.rewrite(
   if not @has_modes { return rewritten }
 
   rewritten = @with_presence(rewritten)
-  if is_final and @place_for_early_gate(rewritten, mode) is some(at) {
-    proof takes_a_gate(rewritten[..at], :early_gate(mode), rewritten[at..])
-    rewritten.insert(at, :early_gate(mode))
-  }
-
-  with_gate(rewritten, mode)
+  if not is_switching { rewritten = @with_early_gate(rewritten, mode) }
+  with_late_gate(rewritten, mode)
 }
 
-// Finds the first capture or test on the way to other nodes that every node would pay for, and that
-// only this mode has had. Other final modes needn't come to it.
-fn Rewriter.place_for_early_gate(edit self, moves: [Move], mode: ModeId) -> Size? {
-  proved require are_whole_steps(moves)
-  claim if result is some(at) { 0 < at < moves.size and not goes_down(moves[at]) }
+// Puts a gate before the first uncommon capture or test on the way to other nodes that every node
+// would pay for, and that no other mode had first.
+fn Rewriter.with_early_gate(edit self, take moves: List<Move>, mode: ModeId) -> List<Move> {
+  proved require are_whole_steps(moves) and has_no_gate(moves)
+  claim are_whole_steps(result) and are_gated_for(result, mode) and are_alike(old moves, result)
 
   // A later step's `before` makes a node's value readable in every mode, so it has to be reached.
   last_read = moves.find_last_where(move => pattern.sibling_read_by(move) is not none) else 0
@@ -63,12 +62,31 @@ fn Rewriter.place_for_early_gate(edit self, moves: [Move], mode: ModeId) -> Size
   for at in start..(moves.find_last_where(lasts) else never) {
     if step_of(moves[at]) is some(name) { step = name }
     cost = unavoidable_cost_of(moves[at]) else continue
-    if not @is_common(step, cost) and @first_modes.get_or_insert((copy step, cost), mode) == mode {
-      return at
+    if @record_cost(step, cost) is :uncommon
+        and @first_modes.get_or_insert((copy step, cost), mode) == mode {
+      return with_gate(moves, at, Gate { kind: :early, mode })
     }
   }
 
-  none
+  moves
+}
+
+// Puts a gate before the tests and captures that end a pattern.
+fn with_late_gate(take moves: List<Move>, mode: ModeId) -> List<Move> {
+  proved require are_whole_steps(moves) and are_gated_for(moves, mode)
+  claim are_whole_steps(result) and are_gated_for(result, mode) and are_alike(old moves, result)
+
+  at = (moves.find_last_where(lasts) else never) + 1
+  if at < moves.size { with_gate(moves, at, Gate { kind: :late, mode }) } else { moves }
+}
+
+fn with_gate(take moves: List<Move>, at: Size, gate: Gate) -> List<Move> {
+  proved require are_whole_steps(moves) and 0 < at < moves.size and not goes_down(moves[at])
+  claim are_whole_steps(result) and are_alike(old moves, result)
+
+  proof takes_a_gate(moves[..at], :gate(gate), moves[at..])
+  moves.insert(at, :gate(gate))
+  moves
 }
 
 fn step_of(move: Move) -> Str? {
@@ -109,7 +127,7 @@ fn Rewriter.with_presence(edit self, take moves: List<Move>) -> List<Move> {
         and move is :value(test)
         and not test.is_negated
         and test.subject is :attribute(_)
-        and not @is_common(step, :lookup(test.subject)) {
+        and @record_cost(step, :lookup(test.subject)) is :uncommon {
       tests = after_presence(test)
 
       // A node that passes the test has the attribute.
@@ -124,10 +142,14 @@ fn Rewriter.with_presence(edit self, take moves: List<Move>) -> List<Move> {
   rewritten
 }
 
-fn Rewriter.is_common(edit self, step: Str, cost: Cost) -> Bool {
+// Notes that a step has a cost, which becomes one of its common ones if there's still room.
+fn Rewriter.record_cost(edit self, step: Str, cost: Cost) -> Rarity {
   edit common = @common.get_or_insert(step, [])
-  if common.size < max_common_costs { common.push_unique(cost) }
-  common.has(cost)
+  if common.has(cost) { return :common }
+  if common.size >= max_common_costs { return :uncommon }
+
+  common.push(cost)
+  :common
 }
 
 fn after_presence(test: ValueTest) -> List<Move> {
@@ -136,21 +158,6 @@ fn after_presence(test: ValueTest) -> List<Move> {
 
   presence: Move = :value(ValueTest { subject: test.subject, comparison: :present })
   if test.comparison is :exists { [presence] } else { [presence, :value(test)] }
-}
-
-// Puts a gate before the tests and captures that end a pattern. They only bear on the node's own
-// winner, so a node in another mode needn't come to them.
-fn with_gate(take moves: List<Move>, mode: ModeId) -> List<Move> {
-  proved require are_whole_steps(moves) and are_gated_for(moves, mode)
-  claim are_whole_steps(result) and are_gated_for(result, mode) and are_alike(old moves, result)
-
-  at = (moves.find_last_where(lasts) else never) + 1
-  if at < moves.size {
-    proof takes_a_gate(moves[..at], :gate(mode), moves[at..])
-    moves.insert(at, :gate(mode))
-  }
-
-  moves
 }
 
 fn exclusion_of(move: Move) -> Exclusion? {

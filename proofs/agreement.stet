@@ -289,7 +289,7 @@ proof fn has_the_plan(
 
   has_the_winner(automaton, rules, modes, parent.next, name, sight, above, level, plan)
   if planner.mode_after(automaton, parent.next.mode, plan.winner?.rule) is some(mode) {
-    prove mode == parent.next.mode or automaton.switching.has(parent.next.mode)
+    prove mode == parent.next.mode or automaton.gates.switching.has(parent.next.mode)
     if plan.next.active.is_empty() { finds_a_dead_end(automaton, rules, modes, ancestry, mode) }
   }
 }

@@ -24,10 +24,9 @@ pub spec fn counts(move: Move) -> Bool {
 // other nodes.
 pub spec fn are_gated_for(moves: [Move], mode: ModeId) -> Bool {
   every at, move in moves {
-    if move is :gate(own) {
-      own == mode and every later in at..moves.size { not lasts(moves[later]) }
-    } else {
-      if move is :early_gate(own) { own == mode }
+    if move is :gate(gate) {
+      gate.mode == mode
+        and (gate.kind == :early or every later in at..moves.size { not lasts(moves[later]) })
     }
   }
 }
@@ -59,22 +58,15 @@ pub spec fn Automaton.is_named_child(self, target: Int, source: Int, name: Numbe
     and @edges[target].name == name
 }
 
-pub spec fn Automaton.is_open_gate(self, target: Int, source: Int, mode: ModeId) -> Bool {
-  0 < target < @edges.size
-    and Int(@edges[target].source) == source
-    and @edges[target].move is :early_gate(own)
-    and (own == mode or @switching.has(mode))
-}
-
 // Whether a state is kept track of in a mode. It isn't if it's past an early gate that's shut,
 // since no rule that goes through it can apply to any descendant.
 pub spec fn Automaton.serves(self, state: Int, mode: ModeId) -> Bool {
   decreases state
 
-  if @switching.has(mode) or not 0 < state < @edges.size { return true }
+  if @gates.switching.has(mode) or not 0 < state < @edges.size { return true }
 
   Edge { source, move, .. } = @edges[state]
-  not (move is :early_gate(own) and own != mode)
+  not (move is :gate(Gate { kind: :early, mode: own }) and own != mode)
     and (Int(source) >= state or @serves(Int(source), mode))
 }
 
@@ -113,7 +105,6 @@ pub spec fn Automaton.is_valid(self) -> Bool {
     and has_plain_moves(@states, @edges)
     and has_children(@states, @edges, @children, @names.texts)
     and has_gates(@states, @edges, @gates)
-    and has_early_gates(@states, @edges, @early_gates)
     and has_captures(@states, @edges, @captures)
     and has_reads(@states, @edges, @reads, @names.texts)
     and @has_shapes()
@@ -174,7 +165,6 @@ spec fn is_tree(
     and has_plain_moves(states, edges)
     and has_children(states, edges, automaton.children, names.entry_list().map(entry => entry.key))
     and has_gates(states, edges, automaton.gates)
-    and has_early_gates(states, edges, automaton.early_gates)
     and has_captures(states, edges, automaton.captures)
     and has_reads(states, edges, automaton.reads, names.entry_list().map(entry => entry.key))
     and has_targets(edges, targets)
@@ -246,39 +236,16 @@ pub spec fn has_children(
     }
 }
 
-pub spec fn has_gates(
-  states: [State],
-  edges: [Edge],
-  gates: Map<(StateId, ModeId), StateId>,
-) -> Bool {
-  (every key, target in gates { is_edge(edges, Int(target), Int(key.0), :gate(key.1)) })
-    and every target in 1..edges.size {
-      if edges[target].move is :gate(mode) {
-        gates.get((edges[target].source, mode)) is some(id)
-          and Int(id) == target
-          and Int(edges[target].source) < states.size
-          and states[Int(edges[target].source)].has_gates
+pub spec fn has_gates(states: [State], edges: [Edge], all: Gates) -> Bool {
+  all.are_for(edges) and every target in 1..edges.size {
+    source = Int(edges[target].source)
+    if edges[target].move is :gate(gate) {
+      source < states.size and match gate.kind {
+        :early => states[source].has_early_gates
+        :late => states[source].has_late_gates
       }
     }
-}
-
-pub spec fn has_early_gates(
-  states: [State],
-  edges: [Edge],
-  gates: Map<StateId, Map<ModeId, StateId>>,
-) -> Bool {
-  (every source, by_mode in gates {
-    every mode, target in by_mode { is_edge(edges, Int(target), Int(source), :early_gate(mode)) }
-  })
-    and every target in 1..edges.size {
-      if edges[target].move is :early_gate(mode) {
-        gates.get(edges[target].source) is some(by_mode)
-          and by_mode.get(mode) is some(id)
-          and Int(id) == target
-          and Int(edges[target].source) < states.size
-          and states[Int(edges[target].source)].has_early_gates
-      }
-    }
+  }
 }
 
 pub spec fn has_captures(states: [State], edges: [Edge], captures: [SharedCapture]) -> Bool {
@@ -337,7 +304,7 @@ pub spec fn Automaton.has_routes(self) -> Bool {
     and @edges.size == @states.size
     and (every at in 1..@states.size { @states[at].ceiling < @rules.size })
     and (every at, rule in @rules {
-      if rule.next_mode is some(next) { next == @modes[at] or @switching.has(@modes[at]) }
+      if rule.next_mode is some(next) { next == @modes[at] or @gates.switching.has(@modes[at]) }
     })
     and every id: StateId {
       every rule: RuleId {
@@ -363,9 +330,9 @@ pub spec fn Automaton.has_lasting(self) -> Bool {
     and every target in 1..@states.size {
       Int(@edges[target].source) < @states.size
         and (not @states[target].is_lasting or @states[@edges[target].source].is_lasting)
-        and (if @edges[target].move is :early_gate(mode) { @states[target].only_mode == mode })
-        and if @edges[target].move is :gate(mode) {
-          not @states[target].is_lasting and @states[target].only_mode == mode
+        and if @edges[target].move is :gate(gate) {
+          @states[target].only_mode == gate.mode
+            and (gate.kind == :early or not @states[target].is_lasting)
         }
     }
 }
@@ -550,7 +517,6 @@ proof fn keeps_tree(
   require after.edges == before.edges,
     identical(after.children, before.children),
     identical(after.gates, before.gates),
-    identical(after.early_gates, before.early_gates),
     identical(after.reads, before.reads)
   require identical(after.captures, before.captures),
     after.switches.is_empty(),

@@ -61,7 +61,7 @@ proof fn captures_by_its_edge(automaton: Automaton, state: Int, above: [Level], 
       captures_at(automaton, state, above)
     }
     :child(_) | :any_child => captures_at(automaton, source, above)
-    :value(_) | :position(_) | :gate(_) | :early_gate(_) => captures_at(automaton, source, ancestry)
+    :value(_) | :position(_) | :gate(_) => captures_at(automaton, source, ancestry)
     :capture(capture) => {
       position = count_matches(automaton.edges[source].path, above, level.earlier_siblings) + 1
       captures_at(automaton, source, ancestry) + meaning.captured_by(capture, level, position)
@@ -179,7 +179,7 @@ proof fn has_the_captures(
 
   prove plan.next.active.is_empty()
     or plan.next.mode == parent.mode
-    or automaton.switching.has(parent.mode)
+    or automaton.gates.switching.has(parent.mode)
   if plan.winner is some(winner) {
     serves_its_rules(automaton, automaton.ends[winner.rule], winner.rule)
     recipe_gives_the_captures(

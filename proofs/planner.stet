@@ -462,8 +462,8 @@ spec fn always_follows(automaton: Automaton, state: Int, source: Int, mode: Mode
   0 < state < automaton.edges.size
     and Int(automaton.edges[state].source) == source
     and (automaton.edges[state].move is :any_depth | :capture(_)
-      or automaton.edges[state].move == :gate(mode)
-      or automaton.is_open_gate(state, source, mode))
+      or automaton.edges[state].move == :gate(Gate { kind: :late, mode })
+      or automaton.gates.is_open_early(automaton.edges, state, source, mode))
 }
 
 spec fn after_visit(automaton: Automaton, stages: [Stage], visited: Int, mode: ModeId) -> [Stage] {
@@ -488,11 +488,7 @@ spec fn stage_after_visit(
   if always_follows(automaton, state, visited, mode) { return :pending }
 
   edge = automaton.edges.get(state) else return stage
-  if state > 0 and Int(edge.source) == visited and edge.move is :gate(_) | :early_gate(_) {
-    :dropped
-  } else {
-    stage
-  }
+  if state > 0 and Int(edge.source) == visited and edge.move is :gate(_) { :dropped } else { stage }
 }
 
 // The position of a state's test in a switch, if it's there.

@@ -101,7 +101,7 @@ proof fn take_alike_tests(one: [Move], other: [Move], tests: [Move], other_tests
 }
 
 proof fn takes_a_gate(start: [Move], gate: Move, rest: [Move]) {
-  require start.size > 0, start[start.size - 1] is not :any_depth, gate is :gate(_) | :early_gate(_)
+  require start.size > 0, start[start.size - 1] is not :any_depth, gate is :gate(_)
   decreases rest.size
   claim are_alike(start + rest, start + [gate] + rest)
 

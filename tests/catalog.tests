@@ -7,7 +7,7 @@ import ./model { Filter, ModelRule, Node, Step, Walk }
 
 fn filter_of(move: Move) -> Filter? {
   match move {
-    :any_depth | :child(_) | :any_child | :gate(_) | :early_gate(_) => none
+    :any_depth | :child(_) | :any_child | :gate(_) => none
     :value(test) => {
       operator: Str = match test.comparison {
         :exists => ""

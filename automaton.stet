@@ -154,13 +154,16 @@ internal fn Automaton.matters(self, id: StateId, best: RuleId?) -> Bool {
   @states[id].is_lasting or @beats(@states[id].ceiling, best)
 }
 
+// A move, with the state that it leaves.
+type Exit = (StateId, Move)
+
 // Holds what's only needed while rules are being added.
 pub type Builder {
   pub readonly automaton: Automaton,
   names: Map<Text, Number> = Map(),
 
   // Where tests and captures lead.
-  targets: Map<(StateId, Move), StateId> = Map(),
+  targets: Map<Exit, StateId> = Map(),
 
   // What a capture, or just its name, makes of the shape before it.
   captures: Map<(Shape, Capture), CaptureId> = Map(),
@@ -324,69 +327,85 @@ fn Builder.target(
   claim is_edge(@automaton.edges, Int(result), Int(source), move)
   claim @automaton.only_adds_a_move_to(old @automaton, source, move, rule, mode)
 
-  spec var edge = Edge {
-    source,
-    move,
-    name: 0,
-    capture: 0,
-    path: @automaton.edges[Int(source)].path + [move],
-  }
-
+  exit = (source, take move)
   fresh = StateId(@automaton.states.size)
-  var added = State {
-    above: if move is :child(_) | :any_child { source } else { @automaton.states[source].above },
-    shape: @automaton.states[source].shape,
-    is_inherited: move is :any_depth,
-    ceiling: rule,
-    only_mode: mode,
-  }
+  target = @link(exit, fresh)
+  if target == fresh { @add_state(source, exit.1, rule, mode) }
+  target
+}
 
+// Returns where a move leads from its state, after making that `fresh` if the move is new there.
+inline fn Builder.link(edit self, exit: Exit, fresh: StateId) -> StateId {
+  proved require Int(exit.0) < @automaton.states.size
+
+  (source, move) = exit
   edit state = @automaton.states[source]
   if is_counted(move) { state.counts_siblings = true }
   match move {
-    :any_depth => {
-      if state.any_depth is some(known) { return known }
-      state.any_depth = fresh
-    }
-    :any_child => {
-      if state.any_child is some(known) { return known }
-      state.any_child = fresh
-    }
+    :any_depth => fill(edit state.any_depth, fresh)
+    :any_child => fill(edit state.any_child, fresh)
     :child(name) => {
-      number = @names.get_or_insert(name, dictionary.number_at(@names.size))
-      spec edge.name = number
+      number = number_name(edit @names, name)
       state.name_bits |= bit_of(number)
-      known = @automaton.children.get_or_insert((source, number), fresh)
-      if known != fresh { return known }
+      @automaton.children.get_or_insert((source, number), fresh)
     }
     :gate(gate) => {
       if gate.kind == :early { state.has_early_gates = true } else { state.has_late_gates = true }
-      known = @automaton.gates.add(source, gate, fresh)
-      if known != fresh { return known }
+      @automaton.gates.add(source, gate, fresh)
     }
-    :value(_) | :position(_) | :capture(_) => {
-      step = (source, take move)
-      known = @targets.get_or_insert(step, fresh)
-      if known != fresh { return known }
+    :value(_) | :position(_) | :capture(_) => @targets.get_or_insert(exit, fresh)
+  }
+}
 
-      if pattern.sibling_read_by(step.1) is some(name) {
-        number = @names.get_or_insert(name, dictionary.number_at(@names.size))
-        spec edge.name = number
-        @automaton.reads.add((added.above, number))
-      }
+fn fill(edit slot: StateId?, fresh: StateId) -> StateId {
+  target = slot else fresh
+  slot = target
+  target
+}
 
-      if step.1 is :capture(capture) {
-        id = @shared_capture(added.shape, capture)
-        spec edge.capture = id
-        @automaton.states[source].captures.push((id, fresh))
-        added.shape = @automaton.captures[id].shape
-      }
-    }
+fn number_name(edit names: Map<Text, Number>, name: Str) -> Number {
+  names.get_or_insert(name, dictionary.number_at(names.size))
+}
+
+// Adds the state that a new move leads to.
+inline fn Builder.add_state(edit self, source: StateId, move: Move, rule: RuleId, mode: ModeId) {
+  proved require Int(source) < @automaton.states.size and @has_capture_tables()
+
+  above = if move is :child(_) | :any_child { source } else { @automaton.states[source].above }
+  spec var edge = @edge_for(source, move)
+  if pattern.sibling_read_by(move) is some(name) {
+    @record_read(above, name)
+    spec edge.name = @names[name]
   }
 
-  @automaton.states.push(added)
+  var shape = @automaton.states[source].shape
+  if move is :capture(capture) {
+    id = @record_capture(source, capture, StateId(@automaton.states.size))
+    spec edge.capture = id
+    shape = @automaton.captures[id].shape
+  }
+
+  is_inherited = move is :any_depth
+  @automaton.states.push(State { above, shape, is_inherited, ceiling: rule, only_mode: mode })
   @automaton.edges = proof_only(@automaton.edges + [edge])
-  fresh
+}
+
+// Notes that a step which goes down from a state has this name in a `before`.
+fn Builder.record_read(edit self, above: StateId, name: Str) {
+  @automaton.reads.add((above, number_name(edit @names, name)))
+}
+
+fn Builder.record_capture(
+  edit self,
+  source: StateId,
+  capture: Capture,
+  target: StateId,
+) -> CaptureId {
+  proved require Int(source) < @automaton.states.size and @has_capture_tables()
+
+  id = @shared_capture(@automaton.states[source].shape, capture)
+  @automaton.states[source].captures.push((id, target))
+  id
 }
 
 fn Builder.shared_capture(edit self, before: Shape, capture: Capture) -> CaptureId {
@@ -456,7 +475,7 @@ fn words_of_siblings(switches: [Switch]) -> Dictionary {
 }
 
 // Lists the tests by their states, with the most promising of each state's first.
-fn Automaton.ranked_tests(self, targets: Map<(StateId, Move), StateId>) -> List<Test> {
+fn Automaton.ranked_tests(self, targets: Map<Exit, StateId>) -> List<Test> {
   from targets
   proved require @has_edges() and @has_routes() and has_targets(@edges, targets)
   claim @are_ranked_tests(result)

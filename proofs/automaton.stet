@@ -14,6 +14,13 @@ spec fn start_edge() -> Edge {
   Edge { source: StateId(0), move: :any_child, name: 0, capture: 0, path: [] }
 }
 
+// It has a child's number, but not yet a sibling's or a capture's.
+spec fn Builder.edge_for(self, source: StateId, move: Move) -> Edge {
+  name = if move is :child(text) { @names.get(text) else 0 } else { 0 }
+  before = @automaton.edges.get(Int(source)) else start_edge()
+  Edge { source, move, name, capture: 0, path: before.path + [move] }
+}
+
 pub spec fn is_test(move: Move) -> Bool { move is :value(_) | :position(_) }
 
 pub spec fn counts(move: Move) -> Bool {
@@ -158,7 +165,7 @@ pub spec fn SharedCapture.is_for(self, capture: Capture) -> Bool {
 spec fn is_tree(
   automaton: Automaton,
   names: Map<Text, Number>,
-  targets: Map<(StateId, Move), StateId>,
+  targets: Map<Exit, StateId>,
 ) -> Bool {
   Automaton { states, edges, .. } = automaton
   automaton.has_edges()
@@ -287,7 +294,7 @@ pub spec fn has_reads(
   }
 }
 
-spec fn has_targets(edges: [Edge], targets: Map<(StateId, Move), StateId>) -> Bool {
+spec fn has_targets(edges: [Edge], targets: Map<Exit, StateId>) -> Bool {
   (every step, target in targets {
     is_edge(edges, Int(target), Int(step.0), step.1) and (is_test(step.1) or step.1 is :capture(_))
   })
@@ -422,7 +429,7 @@ spec fn Automaton.are_ranked_tests(self, tests: [Test]) -> Bool {
     }
 }
 
-spec fn Automaton.is_rank_of(self, ranked: Ranked, targets: Map<(StateId, Move), StateId>) -> Bool {
+spec fn Automaton.is_rank_of(self, ranked: Ranked, targets: Map<Exit, StateId>) -> Bool {
   if ranked.at >= targets.size { return false }
 
   entry = targets.entry_list()[ranked.at]
@@ -511,7 +518,7 @@ proof fn keeps_tree(
   before: Automaton,
   after: Automaton,
   names: Map<Text, Number>,
-  targets: Map<(StateId, Move), StateId>,
+  targets: Map<Exit, StateId>,
 ) {
   require is_tree(before, names, targets), have_same_moves(after.states, before.states)
   require after.edges == before.edges,
@@ -529,7 +536,7 @@ proof fn is_finished(
   automaton: Automaton,
   before: Automaton,
   names: Map<Text, Number>,
-  targets: Map<(StateId, Move), StateId>,
+  targets: Map<Exit, StateId>,
 ) {
   require is_tree(before, names, targets),
     before.has_routes(),

@@ -49,7 +49,7 @@ internal fn ValueTest.passes(self, value: Str?) -> Bool {
 }
 
 // As in XPath, each comparison that a pattern can have is false of a missing value, even `differs`.
-fn ValueTest.allows_missing(self) -> Bool {
+pub fn ValueTest.allows_missing(self) -> Bool {
   if @comparison is :avoids(blocked) { blocked.allows_missing() } else { @is_negated }
 }
 

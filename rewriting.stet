@@ -125,7 +125,7 @@ fn Rewriter.with_presence(edit self, take moves: List<Move>) -> List<Move> {
     if step_of(move) is some(name) { step = name }
     if at < last_lasting
         and move is :value(test)
-        and not test.is_negated
+        and not test.allows_missing()
         and test.subject is :attribute(_)
         and @record_cost(step, :lookup(test.subject)) is :uncommon {
       tests = after_presence(test)
@@ -153,7 +153,7 @@ fn Rewriter.record_cost(edit self, step: Str, cost: Cost) -> Rarity {
 }
 
 fn after_presence(test: ValueTest) -> List<Move> {
-  proved require not test.is_negated
+  proved require not test.allows_missing()
   claim are_alike_tests([:value(test)], result)
 
   presence: Move = :value(ValueTest { subject: test.subject, comparison: :present })

@@ -34,6 +34,17 @@ test "a node that switches the mode makes the captures of each of the new mode's
     == ["0", "1", "2 c=p", "13 c=q", "12"]
 }
 
+test "a missing attribute passes a block list of nots, however many attributes the step tests" {
+  var rules = List.filled_by(12, n => rule("/f[@a{n}]/v"))
+  operator = each("=", "^=", "~=")
+  rules += [
+    Rule { ..rule("/f[not(@s{operator}'x')][not(@s{operator}'y')]/v"), descendants: :mode("m") },
+    Rule { ..rule("//other"), mode: "m" },
+  ]
+
+  expect winners_of("v", read(rules, `<f><v/></f><f s="y"><v/></f>`)) == ["12", "-"]
+}
+
 test "a step whose tests contradict each other is descended for, and never matches" {
   answers = read([rule("/a/b[@x='1'][@x='2']")], `<a><b x="1"/><b x="2"/><b x="1" x="2"/></a>`)
   expect descends_of("a", answers) == [true]

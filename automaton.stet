@@ -369,8 +369,6 @@ fn number_name(edit names: Map<Text, Number>, name: Str) -> Number {
 
 // Adds the state that a new move leads to.
 inline fn Builder.add_state(edit self, source: StateId, move: Move, rule: RuleId, mode: ModeId) {
-  proved require Int(source) < @automaton.states.size and @has_capture_tables()
-
   above = if move is :child(_) | :any_child { source } else { @automaton.states[source].above }
   spec var edge = @edge_for(source, move)
   if pattern.sibling_read_by(move) is some(name) {
@@ -380,9 +378,8 @@ inline fn Builder.add_state(edit self, source: StateId, move: Move, rule: RuleId
 
   var shape = @automaton.states[source].shape
   if move is :capture(capture) {
-    id = @record_capture(source, capture, StateId(@automaton.states.size))
+    id = @record_capture(source, capture, edit shape)
     spec edge.capture = id
-    shape = @automaton.captures[id].shape
   }
 
   is_inherited = move is :any_depth
@@ -391,20 +388,22 @@ inline fn Builder.add_state(edit self, source: StateId, move: Move, rule: RuleId
 }
 
 // Notes that a step which goes down from a state has this name in a `before`.
-fn Builder.record_read(edit self, above: StateId, name: Str) {
+inline fn Builder.record_read(edit self, above: StateId, name: Str) {
   @automaton.reads.add((above, number_name(edit @names, name)))
 }
 
-fn Builder.record_capture(
+// Notes that a capture leads from a state to the next that's added, and adds its name to the shape.
+inline fn Builder.record_capture(
   edit self,
   source: StateId,
   capture: Capture,
-  target: StateId,
+  edit shape: Shape,
 ) -> CaptureId {
   proved require Int(source) < @automaton.states.size and @has_capture_tables()
 
-  id = @shared_capture(@automaton.states[source].shape, capture)
-  @automaton.states[source].captures.push((id, target))
+  id = @shared_capture(shape, capture)
+  shape = @automaton.captures[id].shape
+  @automaton.states[source].captures.push((id, StateId(@automaton.states.size)))
   id
 }
 

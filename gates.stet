@@ -14,8 +14,12 @@
 //   those in the gate's mode. So it's open in each *switching* mode, which is one that has a rule
 //   that switches to another. It's shut in the rest, which a node's descendants can never leave.
 //
-// An early gate would be safe in any rule, but only those of modes that don't switch get one. Rules
-// don't share states past different gates, so a node that finds them all open pays for each.
+// An early gate mustn't come ahead of a later step that has a `before`, since that makes a node's
+// value readable in every mode, and so bears on `descend`.
+//
+// Rules don't share the states past different gates, so a node that finds them all open pays for
+// each. That's why a rule only gets an early gate if its own mode doesn't switch, and only before a
+// capture or a test that's uncommon and that its mode had first.
 
 import ./automaton { Edge, ModeId, StateId, is_edge }
 
